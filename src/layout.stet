@@ -1,0 +1,55 @@
+// The fixed shape of a tube network.
+//
+// Each zone is a tree, with its blower above the root. The forks are diverters and the leaves are
+// docks, where a carrier can come to rest. A station's receiving bin is a dock in one zone, and a
+// holding bay is a dock that two zones share.
+
+// How far a carrier is sucked past its junction, so that the diverter is clear to turn.
+pub const overrun_meters = 4
+
+pub type Meters = Int where overrun_meters <= it <= 10_000
+pub type Places = Int where 1 <= it <= 1_000
+pub type Stock = Int where 0 <= it <= 1_000
+
+pub type ZoneId = index of Layout.zones
+pub type DockId = index of Layout.docks
+pub type NodeId = index of Zone.nodes
+
+pub data Layout { zones: List<Zone> = [], docks: List<Dock> = [] }
+
+pub data Zone { name: Text, nodes: List<Node> = [] }
+
+// A diverter or a dock's mouth, with the stretch of tube that leads from it toward the blower.
+pub data Node {
+  name: Text,
+  parent: NodeId?,  // This is none for the diverter next to the blower.
+  meters: Meters,
+  dock: DockId?,  // This is none for a diverter.
+}
+
+pub data Dock { name: Text, places: Places, kind: DockKind }
+
+// A station's stock is the number of empties that it starts with, and would like to have.
+pub type DockKind = station(zone: ZoneId, stock: Stock) | bay(ZoneId, ZoneId)
+
+// The tube between a node and its parent.
+pub data Stretch { zone: ZoneId, node: NodeId }
+
+pub fn Layout.stretches(self) -> List<Stretch> {
+  var stretches = List<Stretch>()
+  for zone: ZoneId, tree in @zones {
+    for node: NodeId, _ in tree.nodes { stretches.push(Stretch { zone, node }) }
+  }
+
+  stretches
+}
+
+pub fn Layout.node(self, stretch: Stretch) -> read Node { @zones[stretch.zone].nodes[stretch.node] }
+
+// A stretch is named for its ends, with the one nearer the blower first.
+pub fn Layout.stretch_name(self, stretch: Stretch) -> Text {
+  zone = @zones[stretch.zone]
+  node = @node(stretch)
+  inner = if node.parent is some(parent) { zone.nodes[parent].name } else { zone.name }
+  "{inner}/{node.name}"
+}

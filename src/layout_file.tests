@@ -1,0 +1,46 @@
+test "the built-in hospital has four zones, nine stations and three bays" {
+  site = parse(hospital)
+  expect site.zones.map(zone => zone.name) == ["stores", "acute", "wards", "trunk"]
+  expect site.docks.count(dock => dock.kind is :station(_, _)) == 9
+  expect site.docks[0] == Dock { name: "storeroom", places: 8, kind: :station(ZoneId(0), 12) }
+  expect site.docks[11] == Dock { name: "wards-bay", places: 2, kind: :bay(ZoneId(2), ZoneId(3)) }
+}
+
+fn failure(text: Str) -> InvalidLayout? {
+  _ = parse(text) catch e { return e }
+  none
+}
+
+test "a mistake is reported with its line" {
+  cases: List<(Text, Problem)> = [
+    ("tube t", :bad_line),
+    ("station s on d 8m", :bad_line),
+    ("zone Upper", :bad_name),
+    ("zone a/b", :bad_name),
+    ("zone {"a".repeat(41)}", :bad_name),
+    ("zone d", :repeated_name),
+    ("station z on d 8m bin 1 empties 0", :repeated_name),
+    ("diverter e on d 3m", :bad_length),
+    ("diverter e on d 8", :bad_length),
+    ("diverter e on d 99999999999999999999m", :bad_length),
+    ("station s on d 8m bin 0 empties 0", :bad_places),
+    ("station s on d 8m bin 1 empties -1", :bad_stock),
+    ("diverter e on e 8m", :unknown_diverter),
+    ("station s on z 8m bin 1 empties 0", :unknown_diverter),
+    ("diverter e on z 8m", :blower_taken),
+    ("bay b on d 8m and d 8m places 1", :bay_in_one_zone),
+  ]
+  for (line, problem) in cases {
+    expect failure("zone z # a comment\n\ndiverter d on z 8m\n{line}")
+      == InvalidLayout { line_number: 4, problem }
+  }
+}
+
+test "a layout has a limited number of zones and names" {
+  zones = List.filled_by(65, i => "zone z{i}").join("\n")
+  expect failure(zones) == InvalidLayout { line_number: 65, problem: :too_many_zones }
+
+  chain = List.filled_by(2_000, i => "diverter d{i + 1} on d{i} 8m").join("\n")
+  expect failure("zone d0\n{chain}")
+    == InvalidLayout { line_number: 2_001, problem: :too_many_names }
+}
