@@ -17,7 +17,14 @@ pub type NodeId = index of Zone.nodes
 
 pub data Layout { zones: List<Zone> = [], docks: List<Dock> = [] }
 
-pub data Zone { name: Text, nodes: List<Node> = [] }
+pub data Zone {
+  name: Text,
+  nodes: List<Node> = [],               // Each node comes after its parent.
+  mouths: Map<DockId, NodeId> = Map(),  // The node at which each dock opens into this zone.
+  exits: Map<ZoneId, Exit> = Map(),     // The first step toward each other zone.
+}
+
+pub data Exit { bay: DockId, into: ZoneId }
 
 // A diverter or a dock's mouth, with the stretch of tube that leads from it toward the blower.
 pub data Node {
@@ -34,6 +41,15 @@ pub type DockKind = station(zone: ZoneId, stock: Stock) | bay(ZoneId, ZoneId)
 
 // The tube between a node and its parent.
 pub data Stretch { zone: ZoneId, node: NodeId }
+
+pub fn Zone.parent_of(self, node: NodeId) -> NodeId {
+  @nodes[node].parent else panic("nothing goes beyond the diverter next to the blower")
+}
+
+pub fn Layout.zone_of(self, station: DockId) -> ZoneId {
+  :station(zone, _) = @docks[station].kind else panic("expected a station")
+  zone
+}
 
 pub fn Layout.stretches(self) -> List<Stretch> {
   var stretches = List<Stretch>()

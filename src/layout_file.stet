@@ -1,5 +1,6 @@
 // Reads a layout from its text, whose format README.md describes.
 import ./layout { Dock, DockId, Layout, Meters, Node, NodeId, Places, Stock, Zone, ZoneId }
+import ./routes
 
 const max_zones = 64
 const max_names = 2_000
@@ -19,6 +20,7 @@ pub table Problem  | message: Literal {
   unknown_diverter | "expected a diverter from an earlier line"
   blower_taken     | "only one diverter can be on a zone's blower"
   bay_in_one_zone  | "a bay has to join two different zones"
+  unreachable_zone | "no bays lead from this zone to the first one"
 }
 
 pub data InvalidLayout { line_number: Int, problem: Problem }
@@ -30,9 +32,17 @@ pub InvalidLayout is Shown {
 pub fn parse(text: Str) -> Layout {
   var builder = Builder {}
   for index, line in text.lines() {
+    line_number = index + 1
     (content, _) = line.cut('#')
-    builder.add_line(content.words().list()) catch problem {
-      fail InvalidLayout { line_number: index + 1, problem }
+    builder.add_line(content.words().list(), line_number) catch problem {
+      fail InvalidLayout { line_number, problem }
+    }
+  }
+
+  routes.find_exits(edit builder.layout)
+  for index, zone in builder.layout.zones {
+    if index > 0 and not zone.exits.has(ZoneId(0)) {
+      fail InvalidLayout { line_number: builder.zone_lines[index], problem: :unreachable_zone }
     }
   }
 
@@ -43,12 +53,13 @@ type Builder {
   layout: Layout = Layout {},
   names: Set<Text> = Set(),
   diverters: Map<Text, (ZoneId, NodeId)> = Map(),
+  zone_lines: List<Int> = [],
 }
 
-fn Builder.add_line(edit self, words: [Str]) {
+fn Builder.add_line(edit self, words: [Str], line_number: Int) {
   match words {
     [] => {}
-    ["zone", name] => @add_zone(name)
+    ["zone", name] => @add_zone(name, line_number)
     ["diverter", name, "on", parent, length] => @add_diverter(name, parent, length)
     ["station", name, "on", parent, length, "bin", places, "empties", stock] => {
       zone = @add_mouth(name, parent, length)
@@ -71,10 +82,11 @@ fn Builder.add_name(edit self, name: Str) {
   if @names.size > max_names { fail Problem.too_many_names }
 }
 
-fn Builder.add_zone(edit self, name: Str) {
+fn Builder.add_zone(edit self, name: Str, line_number: Int) {
   @add_name(name)
   if @layout.zones.size >= max_zones { fail Problem.too_many_zones }
   @layout.zones.push(Zone { name })
+  @zone_lines.push(line_number)
 }
 
 fn Builder.add_diverter(edit self, name: Str, parent_name: Str, length: Str) {
@@ -97,7 +109,10 @@ fn Builder.find_blower_or_diverter(self, name: Str) -> (ZoneId, NodeId?) {
 fn Builder.add_mouth(edit self, name: Str, parent_name: Str, length: Str) -> ZoneId {
   (zone, parent) = @diverters.get(parent_name) else fail Problem.unknown_diverter
   meters = parse_meters(length) else fail Problem.bad_length
-  @layout.zones[zone].nodes.push(Node { name, parent, meters, dock: DockId(@layout.docks.size) })
+  dock = DockId(@layout.docks.size)
+  edit tree = @layout.zones[zone]
+  tree.mouths[dock] = NodeId(tree.nodes.size)
+  tree.nodes.push(Node { name, parent, meters, dock })
   zone
 }
 

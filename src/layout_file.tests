@@ -29,6 +29,7 @@ test "a mistake is reported with its line" {
     ("station s on z 8m bin 1 empties 0", :unknown_diverter),
     ("diverter e on z 8m", :blower_taken),
     ("bay b on d 8m and d 8m places 1", :bay_in_one_zone),
+    ("zone island", :unreachable_zone),
   ]
   for (line, problem) in cases {
     expect failure("zone z # a comment\n\ndiverter d on z 8m\n{line}")
