@@ -1,0 +1,207 @@
+// The equipment: where each carrier is, which places it has booked, and where each diverter points.
+//
+// Only this module can change any of those, so the claims on Plant hold whatever the dispatcher
+// decides. It knows nothing of time, loads or urgency.
+import ./layout { DockId, Layout, NodeId, ZoneId }
+import ./routes { Leg }
+
+pub type CarrierId = distinct Int
+
+pub data Diverter { zone: ZoneId, node: NodeId }
+
+pub type Part = stretch(NodeId) | diverter(NodeId)
+
+// The steps of a leg. The carrier is at rest while diverters are aligning or reversing.
+pub type Phase = aligning | sucking | reversing | pushing
+
+pub data Position { zone: ZoneId, part: Part, phase: Phase }
+
+// A rack is the shelf at a station, which has no limit. A dock is a receiving bin or a holding bay.
+pub type Place = rack(DockId) | dock(DockId) | tube(Position)
+
+pub data Carrier {
+  place: Place,
+  legs: List<Leg> = [],  // The legs that it hasn't finished. It has a place at the end of each.
+}
+
+// Whether the carrier is in this dock, or has booked a place in it.
+pub fn Carrier.holds(self, dock: DockId) -> Bool {
+  @place == :dock(dock) or @legs.any(leg => leg.to == dock)
+}
+
+pub fn Carrier.is_moving_in(self, zone: ZoneId) -> Bool {
+  @place is :tube(position) and position.zone == zone
+}
+
+pub type Plant {
+  pub readonly site: Frozen<Layout>,
+  pub readonly carriers: Map<CarrierId, Carrier> = Map(),
+  // A diverter is closed until it's first used.
+  pub readonly settings: Map<Diverter, NodeId> = Map(),
+  next_id: Int = 1,
+}
+  // A zone never has two carriers moving.
+  claim every id, carrier in @carriers {
+    every other_id, other in @carriers {
+      if id != other_id and carrier.place is :tube(here) and other.place is :tube(there) {
+        here.zone != there.zone
+      }
+    }
+  }
+  // A diverter never turns with a carrier inside, or as one enters or leaves it.
+  claim every method {
+    turns_none_around(old @carriers, old @settings, @settings)
+      and turns_none_around(@carriers, old @settings, @settings)
+  }
+  // A carrier in a tube has booked somewhere to land, and no dock is overbooked.
+  claim every _, carrier in @carriers { carrier.place is not :tube(_) or carrier.legs.size > 0 }
+  claim every dock: DockId {
+    if Int(dock) < @site.docks.size { places_taken(@carriers, dock) <= @site.docks[dock].places }
+  }
+  // Only `add` and `remove` change which carriers there are.
+  claim every method except [add, remove] {
+    @carriers.size == old @carriers.size
+      and every id: CarrierId { @carriers.has(id) == (old @carriers).has(id) }
+  }
+  claim every id, _ in @carriers { Int(id) < @next_id }
+
+spec fn turns_none_around(
+  carriers: Map<CarrierId, Carrier>,
+  before: Map<Diverter, NodeId>,
+  after: Map<Diverter, NodeId>,
+) -> Bool {
+  every _, carrier in carriers {
+    if carrier.place is :tube(Position { zone, part: :diverter(node), .. }) {
+      after.get(Diverter { zone, node }) == before.get(Diverter { zone, node })
+    }
+  }
+}
+
+fn places_taken(carriers: Map<CarrierId, Carrier>, dock: DockId) -> Int {
+  carriers.count((_, carrier) => carrier.holds(dock))
+}
+
+pub fn Plant.new(take site: Layout) -> Plant { Plant { site: Frozen.of(site) } }
+
+// Puts a new carrier on a station's rack.
+pub fn Plant.add(edit self, station: DockId) -> CarrierId {
+  claim not (old @carriers).has(result) and @carriers.size == old @carriers.size + 1
+  claim every id: CarrierId {
+    @carriers.has(id) == (id == result or (old @carriers).has(id))
+  }
+
+  added = CarrierId(@next_id)
+  @next_id += 1
+  @carriers[added] = Carrier { place: :rack(station) }
+  added
+}
+
+// Takes a carrier out of the network, which frees the places that it had booked.
+pub fn Plant.remove(edit self, removed: CarrierId) {
+  require @carriers.has(removed)
+  claim @carriers.size == old @carriers.size - 1
+  claim every id: CarrierId {
+    @carriers.has(id) == (id != removed and (old @carriers).has(id))
+  }
+
+  _ = @carriers.swap_remove(removed)
+}
+
+// Moves a carrier that has arrived from its station's bin to the rack.
+pub fn Plant.shelve(edit self, id: CarrierId) {
+  :dock(station) = @carriers[id].place else panic("only a carrier in a bin can be shelved")
+  if not @carriers[id].legs.is_empty() { panic("a carrier can't be shelved at a bay") }
+  @carriers[id] = Carrier { place: :rack(station) }
+}
+
+// This is the interlock on every launch.
+pub fn Plant.can_launch(self, id: CarrierId, route: [Leg]) -> Bool {
+  // A carrier that's waiting in a bay can go on as soon as its next zone is idle.
+  claim if @carriers.get(id) is some(waiting) and route.first() is some(next) {
+    if waiting.legs == route and waiting.place == :dock(next.from) {
+      result == every _, other in @carriers { not other.is_moving_in(next.zone) }
+    }
+  }
+
+  carrier = @carriers.get(id) else return false
+  first = route.first() else return false
+  (carrier.place == :rack(first.from) or carrier.place == :dock(first.from))
+    and not @carriers.any((_, other) => other.is_moving_in(first.zone))
+    and route.all(
+      leg => carrier.holds(leg.to) or places_taken(@carriers, leg.to) < @site.docks[leg.to].places
+    )
+}
+
+// Books a place at the end of each leg, and puts the carrier in the mouth of the first leg's tube.
+//
+// Booking the whole route at once is what rules out a deadlock. A carrier in a bay only ever waits
+// for a blower, and never for another carrier to give up a place.
+pub fn Plant.launch(edit self, id: CarrierId, take route: List<Leg>) {
+  require @can_launch(id, route)
+  claim @carriers[id].is_moving_in((old route)[0].zone) and @carriers[id].legs == old route
+
+  Leg { zone, from, .. } = route[0]
+  mouth = @site.zones[zone].mouths[from]
+  align(edit @settings, @site.value, zone, mouth)
+  position = Position { zone, part: :stretch(mouth), phase: :aligning }
+  @carriers[id] = Carrier { place: :tube(position), legs: route }
+}
+
+// Takes a carrier in a tube to its next part or phase, or lands it.
+pub fn Plant.step(edit self, id: CarrierId) {
+  var carrier = copy @carriers[id]
+  :tube(position) = carrier.place else panic("only a carrier in a tube can move")
+  leg = carrier.legs[0]
+  carrier.place = @place_after(position, leg)
+  match carrier.place {
+    :dock(dock) => {
+      if dock != leg.to { panic("the diverters led to a dock that wasn't booked") }
+      _ = carrier.legs.remove(0)
+    }
+    :tube(Position { zone, phase: :reversing, .. }) => {
+      align(edit @settings, @site.value, zone, @site.zones[zone].mouths[leg.to])
+    }
+    :tube(_) | :rack(_) => {}
+  }
+
+  @carriers[id] = carrier
+}
+
+// A carrier follows the diverters as they're set, and not its route, so a wrong setting would show.
+fn Plant.place_after(self, position: Position, leg: Leg) -> Place {
+  zone = position.zone
+  tree = @site.zones[zone]
+  match (position.phase, position.part) {
+    (:aligning, _) => :tube(Position { ..position, phase: :sucking })
+    (:sucking, :stretch(node)) if node == routes.junction(@site.value, leg) => {
+      :tube(Position { ..position, phase: :reversing })
+    }
+    (:sucking, :stretch(node)) => {
+      parent = tree.parent_of(node)
+      if @settings[Diverter { zone, node: parent }] != node { panic("a carrier hit a closed port") }
+      :tube(Position { ..position, part: :diverter(parent) })
+    }
+    (:sucking, :diverter(node)) => :tube(Position { ..position, part: :stretch(node) })
+    (:reversing, _) => :tube(Position { ..position, phase: :pushing })
+    (:pushing, :stretch(node)) => {
+      if tree.nodes[node].dock is some(dock) { return :dock(dock) }
+      :tube(Position { ..position, part: :diverter(node) })
+    }
+    (:pushing, :diverter(node)) => {
+      :tube(Position { ..position, part: :stretch(@settings[Diverter { zone, node }]) })
+    }
+  }
+}
+
+// Points every diverter between a zone's blower and a mouth toward that mouth.
+fn align(edit settings: Map<Diverter, NodeId>, site: Layout, zone: ZoneId, mouth: NodeId) {
+  claim every diverter: Diverter {
+    diverter.zone == zone or settings.get(diverter) == (old settings).get(diverter)
+  }
+
+  var node = mouth
+  while site.zones[zone].nodes[node].parent is some(parent) {
+    settings[Diverter { zone, node: parent }] = node
+    node = parent
+  }
+}
