@@ -1,6 +1,10 @@
-// Layouts that several modules' tests use.
+// Layouts and helpers that several modules' tests use.
+import ./commands
 import ./layout { DockId, Layout }
 import ./layout_file
+import ./network { Network }
+import ./polls
+import ./protocol
 
 pub const hospital: Layout = layout_file.parse(layout_file.hospital)
 
@@ -21,4 +25,24 @@ pub fn ring() -> Layout {
 
 pub fn dock(name: Str, site: Layout = hospital) -> DockId {
   DockId(site.docks.find_where(each => each.name == name) else panic("no such dock"))
+}
+
+// Answers a request as the server would, but with no connection.
+pub fn ask(edit network: Network, line: Str) -> Text {
+  respond(edit network, line) catch refusal { "ERR {refusal.name}" }
+}
+
+fn respond(edit network: Network, line: Str) -> Text {
+  match protocol.parse(network.plant.site.value, line) {
+    :command(command) => commands.run(edit network, command)
+    :poll(poll) => polls.answer(network, poll)
+  }
+}
+
+// Returns the rows of a listing.
+pub fn rows(edit network: Network, line: Str) -> List<Text> {
+  reply = ask(edit network, line)
+  lines = reply.lines()
+  expect lines[0] == "OK {lines.size - 1}"
+  lines[1..].map(row => "{row}")
 }

@@ -7,6 +7,8 @@
 // How far a carrier is sucked past its junction, so that the diverter is clear to turn.
 pub const overrun_meters = 4
 
+pub const max_carriers = 2_000
+
 pub type Meters = Int where overrun_meters <= it <= 10_000
 pub type Places = Int where 1 <= it <= 1_000
 pub type Stock = Int where 0 <= it <= 1_000
@@ -49,6 +51,21 @@ pub fn Zone.parent_of(self, node: NodeId) -> NodeId {
 pub fn Layout.zone_of(self, station: DockId) -> ZoneId {
   :station(zone, _) = @docks[station].kind else panic("expected a station")
   zone
+}
+
+pub fn Layout.stock_of(self, station: DockId) -> Stock {
+  :station(_, stock) = @docks[station].kind else panic("expected a station")
+  stock
+}
+
+pub fn Layout.stations(self) -> List<DockId> {
+  @dock_ids().filter(dock => @docks[dock].kind is :station(_, _))
+}
+
+fn Layout.dock_ids(self) -> List<DockId> { List.filled_by(@docks.size, index => DockId(index)) }
+
+pub fn Layout.find_station(self, name: Str) -> DockId? {
+  @stations().first_where(station => @docks[station].name == name)
 }
 
 pub fn Layout.stretches(self) -> List<Stretch> {

@@ -14,6 +14,7 @@ pub table Problem  | message: Literal {
   repeated_name    | "this name is already in use"
   too_many_names   | "a layout has at most 2,000 names"
   too_many_zones   | "a layout has at most 64 zones"
+  too_many_empties | "a layout has at most 2,000 empties in all"
   bad_length       | "a length is from 4m to 10000m"
   bad_places       | "a bin or a bay has from 1 to 1000 places"
   bad_stock        | "a station has from 0 to 1000 empties"
@@ -54,6 +55,7 @@ type Builder {
   names: Set<Text> = Set(),
   diverters: Map<Text, (ZoneId, NodeId)> = Map(),
   zone_lines: List<Int> = [],
+  total_stock: Int = 0,
 }
 
 fn Builder.add_line(edit self, words: [Str], line_number: Int) {
@@ -63,7 +65,7 @@ fn Builder.add_line(edit self, words: [Str], line_number: Int) {
     ["diverter", name, "on", parent, length] => @add_diverter(name, parent, length)
     ["station", name, "on", parent, length, "bin", places, "empties", stock] => {
       zone = @add_mouth(name, parent, length)
-      @add_dock(name, places, :station(zone, parse_stock(stock) else fail Problem.bad_stock))
+      @add_dock(name, places, :station(zone, @add_stock(stock)))
     }
     ["bay", name, "on", parent, length, "and", other_parent, other_length, "places", places] => {
       zone = @add_mouth(name, parent, length)
@@ -114,6 +116,13 @@ fn Builder.add_mouth(edit self, name: Str, parent_name: Str, length: Str) -> Zon
   tree.mouths[dock] = NodeId(tree.nodes.size)
   tree.nodes.push(Node { name, parent, meters, dock })
   zone
+}
+
+fn Builder.add_stock(edit self, word: Str) -> Stock {
+  stock = parse_stock(word) else fail Problem.bad_stock
+  @total_stock += stock
+  if @total_stock > layout.max_carriers { fail Problem.too_many_empties }
+  stock
 }
 
 fn Builder.add_dock(edit self, name: Str, places: Str, kind: layout.DockKind) {

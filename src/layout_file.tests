@@ -45,3 +45,9 @@ test "a layout has a limited number of zones and names" {
   expect failure("zone d0\n{chain}")
     == InvalidLayout { line_number: 2_001, problem: :too_many_names }
 }
+
+test "a layout can't start with more carriers than the network may have" {
+  stations = List.filled_by(3, i => "station s{i} on d 8m bin 1 empties 1000").join("\n")
+  expect failure("zone z\ndiverter d on z 8m\n{stations}")
+    == InvalidLayout { line_number: 5, problem: :too_many_empties }
+}

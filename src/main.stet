@@ -5,6 +5,7 @@ import net
 import tasks
 import server/listener
 import ./layout_file
+import ./network { Shared }
 import ./talk
 
 // Simulates a hospital's pneumatic tube network.
@@ -16,13 +17,15 @@ data Options is cli.Cli {
 fn main() {
   options = cli.read<Options>("tubes")
   site = layout_file.parse(layout_file.hospital)
-  has_listened = listener.serve(
-    options.listen.host,
-    options.listen.port,
-    talk.options,
-    port => Console.line("listening on {options.listen.line_with_port(port)}"),
-    connection => talk.handle_connection(edit connection, site),
-    talk.send_goodbye,
-  )
-  if not has_listened { tasks.quit(1) }
+  with Shared = network.share(site) {
+    has_listened = listener.serve(
+      options.listen.host,
+      options.listen.port,
+      talk.options,
+      port => Console.line("listening on {options.listen.line_with_port(port)}"),
+      connection => talk.handle_connection(edit connection, site),
+      talk.send_goodbye,
+    )
+    if not has_listened { tasks.quit(1) }
+  }
 }

@@ -83,6 +83,10 @@ fn places_taken(carriers: Map<CarrierId, Carrier>, dock: DockId) -> Int {
 
 pub fn Plant.new(take site: Layout) -> Plant { Plant { site: Frozen.of(site) } }
 
+pub fn Plant.carriers_at(self, place: Place) -> List<CarrierId> {
+  @carriers.filter_map((id, carrier) => if carrier.place == place { id } else { none }).sorted()
+}
+
 // Puts a new carrier on a station's rack.
 pub fn Plant.add(edit self, station: DockId) -> CarrierId {
   claim not (old @carriers).has(result) and @carriers.size == old @carriers.size + 1

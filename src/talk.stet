@@ -1,9 +1,13 @@
 // Handles one connection: it reads each line, and sends the reply.
 import net
+import shared_state
 import tasks
 import server/listener
+import ./commands
 import ./layout { Layout }
+import ./network { Shared }
 import ./polls
+import ./protocol
 
 const max_line_size = 256
 
@@ -17,11 +21,23 @@ pub fn handle_connection(edit connection: listener.Connection, site: Layout) {
   loop {
     connection.mark_idle()  // A shutdown doesn't wait for a connection that is between requests.
     line = connection.read_line(max_line_size)
+    reply = respond(site, line) catch refusal {
+      connection.send("ERR {refusal.name}\n")
 
-    // A line that isn't a command closes the connection, since the client may be speaking some
-    // other protocol.
-    if line != "STRETCHES" { return connection.send("ERR unknown_command\n") }
-    connection.send("{polls.stretches(site)}\n")
+      // The client may be speaking some other protocol, so don't run its later lines.
+      if refusal is :unknown_command { return }
+      continue
+    }
+
+    connection.send("{reply}\n")
+  }
+}
+
+fn respond(site: Layout, line: [u8]) -> Text {
+  match protocol.parse(site, line) {
+    :command(command) =>
+      shared_state.change(Shared, (state, _) => commands.run(edit state, command))
+    :poll(poll) => shared_state.read(Shared, state => polls.answer(state, poll))
   }
 }
 

@@ -46,6 +46,9 @@ def check_many_clients():
         clients = [Client() for _ in range(100)]
         for client in clients:
             assert len(client.rows("STRETCHES")) == 22
+            client.socket.sendall(b"ADD storeroom\n")
+        added = [int(fields(client.replies.readline())["carrier"]) for client in clients]
+        assert sorted(added) == list(range(31, 131))
 
 
 check_many_clients()
