@@ -23,6 +23,8 @@ pub type Blowers {
   pub readonly runs: Map<ZoneId, Run> = Map(),
 }
 
+pub fn Blowers.new() -> Blowers { Blowers {} }
+
 // Something that the dispatcher has to react to.
 pub type Event = landed(CarrierId)
 

@@ -1,5 +1,6 @@
 // Layouts and helpers that several modules' tests use.
 import ./commands
+import ./journeys { JourneyId }
 import ./layout { DockId, Layout }
 import ./layout_file
 import ./network { Network }
@@ -45,4 +46,31 @@ pub fn rows(edit network: Network, line: Str) -> List<Text> {
   lines = reply.lines()
   expect lines[0] == "OK {lines.size - 1}"
   lines[1..].map(row => "{row}")
+}
+
+// Sends a carrier, and returns its journey's number.
+pub fn send(edit network: Network, arguments: Str) -> ignorable Int {
+  value_of(ask(edit network, "SEND {arguments}"), "journey").to_int() else panic("not a number")
+}
+
+pub fn value_of(row: Str, key: Str) -> Text {
+  for word in row.words() {
+    if word.strip_prefix("{key}=") is some(value) { return value }
+  }
+
+  panic("the reply has no such field")
+}
+
+fn journey_row(network: Network, journey: Int) -> Text {
+  polls.answer(network, :journey(JourneyId(journey))) catch _ { panic("no such journey") }
+}
+
+pub fn field(network: Network, journey: Int, key: Str) -> Text {
+  value_of(journey_row(network, journey), key)
+}
+
+// Returns the part of a journey's row that changes.
+pub fn state_of(network: Network, journey: Int) -> Text {
+  row = journey_row(network, journey)
+  row[(row.find_bytes("state=") else panic("a journey has a state"))..]
 }

@@ -1,13 +1,21 @@
 // The whole simulation, which all connections share, and the changes that a client can make to it.
 // A change runs on a draft, so one that's refused leaves no trace.
-import shared_state { SharedState }
+import shared_state { SharedState, Visitor }
+import ./blowers { Blowers }
+import ./dispatch { Hold }
+import ./journeys { JourneyId, Journeys, Order }
 import ./layout { DockId, Layout, max_carriers }
 import ./plant { CarrierId, Plant }
 import ./refusal { Refusal }
 
 pub shared port Shared = SharedState<Network>
 
-pub type Network { pub readonly plant: Plant }
+pub type Network {
+  pub readonly plant: Plant,
+  pub readonly blowers: Blowers = Blowers(),
+  pub readonly journeys: Journeys = Journeys(),
+  pub readonly holds: Map<CarrierId, Hold> = Map(),  // Why each waiting carrier is waiting.
+}
 
 // Starts with each station's stock of empties on its rack.
 pub fn Network.new(site: Layout) -> Network {
@@ -20,9 +28,56 @@ pub fn Network.new(site: Layout) -> Network {
   Network { plant }
 }
 
-pub fn share(site: Layout) -> SharedState<Network> { shared_state.new(Network(site)) }
+pub fn share(site: Layout) -> SharedState<Network> {
+  shared_state.new(Network(site), Network.visit_tables)
+}
+
+fn Network.visit_tables(edit self, edit visitor: Visitor) { @journeys.visit(edit visitor) }
+
+// Returns the carriers on a station's rack that aren't loaded and waiting to leave.
+pub fn Network.empties_at(self, station: DockId) -> List<CarrierId> {
+  @plant.carriers_at(:rack(station)).filter(id => not @journeys.active.has(id))
+}
+
+pub fn Network.send(edit self, order: Order) -> JourneyId {
+  if order.from == order.to { fail Refusal.same_station }
+  if not @plant.carriers.has(order.carrier) { fail Refusal.unknown_carrier }
+  if not @empties_at(order.from).has(order.carrier) { fail Refusal.carrier_unavailable }
+  id = @journeys.begin(order, @blowers.now)
+  @dispatch()
+  id
+}
 
 pub fn Network.add_carrier(edit self, station: DockId) -> CarrierId {
   if @plant.carriers.size >= max_carriers { fail Refusal.too_many_carriers }
   @plant.add(station)
+}
+
+// Lets simulated time pass.
+pub fn Network.advance(edit self, time: Duration) {
+  limit = @blowers.now + time
+  while @blowers.run_until(edit @plant, limit) is some(event) {
+    match event {
+      :landed(carrier) => @receive(carrier)
+    }
+
+    @dispatch()
+  }
+}
+
+fn Network.receive(edit self, carrier: CarrierId) {
+  order = @journeys.active[carrier].order
+  if @plant.carriers[carrier].place != :dock(order.to) { return }
+  @journeys.end(carrier, :delivered, @blowers.now)
+}
+
+// Launches all that can go. Call this after any change that could free a zone or a place.
+fn Network.dispatch(edit self) {
+  plan = dispatch.plan(@plant, @journeys.active.values())
+  for launch in plan.launches {
+    load = @journeys.active[launch.carrier].order.load
+    @blowers.launch(edit @plant, launch.carrier, launch.route, load)
+  }
+
+  @holds = plan.holds
 }

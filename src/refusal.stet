@@ -1,2 +1,11 @@
 // Why a request was refused. The client gets `ERR` and the case's name.
-pub type Refusal = unknown_command | bad_arguments | unknown_station | too_many_carriers
+pub type Refusal =
+  | unknown_command
+  | bad_arguments
+  | unknown_station
+  | unknown_carrier
+  | unknown_journey
+  | same_station
+  | no_empties
+  | carrier_unavailable
+  | too_many_carriers
