@@ -7,10 +7,12 @@ import server/listener
 import ./layout_file
 import ./network { Shared }
 import ./talk
+import ./ticker
 
 // Simulates a hospital's pneumatic tube network.
 data Options is cli.Cli {
-  listen: net.Address,  // where clients connect
+  listen: net.Address,      // where clients connect
+  speed: ticker.Speed = 1,  // simulated seconds for each real one, from 1 to 100
 }
 
 // The exit code is 2 for a bad option, and 1 for any other failure.
@@ -25,6 +27,7 @@ fn main() {
       port => Console.line("listening on {options.listen.line_with_port(port)}"),
       connection => talk.handle_connection(edit connection, site),
       talk.send_goodbye,
+      background: () => ticker.run(options.speed),
     )
     if not has_listened { tasks.quit(1) }
   }

@@ -1,5 +1,6 @@
 // These tests run the real main on a simulated network and clock.
-import server/scenarios { checkpoint, send_sigterm, write_bytes }
+import tasks
+import server/scenarios { checkpoint, send_sigterm, wait, write_bytes }
 
 with scenarios
 
@@ -16,6 +17,42 @@ test "the stretches are listed" {
   with_server(() => {
     expect ask("a", "STRETCHES").lines()[..3]
       == ["OK 22", "stretch=stores/stores-1 meters=8", "stretch=stores-1/storeroom meters=24"]
+  })
+}
+
+test "a journey goes on in real time, and any client can follow it" {
+  with_server(() => {
+    expect ask("a", "SEND storeroom any lab stat") == "OK journey=1 carrier=1"
+    wait(15s)
+    expect ask("b", "JOURNEY 1").ends_with("state=moving at=stretch:stores-2/lab phase=pushing")
+    wait(3s)
+    expect ask("b", "JOURNEY 1").contains("state=delivered")
+  })
+}
+
+test "--speed makes time pass faster" {
+  scenarios.run(main, settings: ["--listen", "127.0.0.1:8090", "--speed", "10"], () => {
+    expect ask("a", "SEND storeroom any lab stat") == "OK journey=1 carrier=1"
+    wait(1s)
+    expect ask("a", "JOURNEY 1").contains("state=moving")
+    wait(1s)
+    expect ask("a", "JOURNEY 1").contains("state=delivered")
+  })
+}
+
+test "when clients send at once, each carrier goes to one of them, and only one moves" {
+  with_server(() => {
+    replies =
+      simulate(only: [], () => tasks.map_index(3, i => ask("client-{i}", "SEND icu any lab stat")))
+    expect replies.sorted()
+      == ["ERR no_empties", "OK journey=1 carrier=22", "OK journey=2 carrier=23"]
+    expect ask("a", "JOURNEYS").count("state=moving") == 1
+  })
+}
+
+test "a refused request leaves the connection open" {
+  with_server(() => {
+    expect ask("a", "ADD morgue\r\nADD icu\r") == "ERR unknown_station\nOK carrier=31"
   })
 }
 
