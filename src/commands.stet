@@ -1,12 +1,14 @@
 // Carries out the requests that change the network, and words their replies.
 import ./journeys { Order }
 import ./network { Network }
+import ./polls
 import ./protocol { Command, Send }
 import ./refusal { Refusal }
 
 pub fn run(edit network: Network, command: Command) -> Text {
   match command {
     :send(request) => run_send(edit network, request)
+    :unload(station) => polls.listing(network.unload(station).map(id => "carrier={id}"))
     :add(station) => "OK carrier={network.add_carrier(station)}"
   }
 }

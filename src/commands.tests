@@ -1,4 +1,4 @@
-import ./fixtures { ask, hospital, rows, state_of }
+import ./fixtures { ask, field, hospital, rows, send, state_of }
 
 test "each station starts with its stock of empties" {
   var network = Network(hospital)
@@ -63,4 +63,40 @@ test "a carrier that's loaded can't be sent again" {
   expect ask(edit network, "SEND icu any lab stat") == "OK journey=2 carrier=23"
   expect ask(edit network, "SEND icu {each(22, 23)} surgery stat") == "ERR carrier_unavailable"
   expect ask(edit network, "SEND icu any lab stat") == "ERR no_empties"
+}
+
+test "a full bin shows in a poll, and unloading it lets the next carrier go" {
+  var network = Network(hospital)
+  for _ in 0..3 { send(edit network, "storeroom any oncology routine") }
+  expect ask(edit network, "FULL") == "OK 0"
+
+  network.advance(10m)
+  expect rows(edit network, "FULL")
+    == ["station=oncology zone=wards empties=1 wanted=1 holding=2 incoming=0 places=2"]
+  expect field(network, 3, "state") == "waiting"
+
+  expect rows(edit network, "UNLOAD oncology") == ["carrier=1", "carrier=2"]
+  expect field(network, 3, "state") == "moving"
+  expect ask(edit network, "FULL") == "OK 0"
+  expect ask(edit network, "UNLOAD oncology") == "OK 0"
+}
+
+test "polls show the blowers, the diverters and the bays" {
+  var network = Network(hospital)
+  send(edit network, "storeroom any icu routine")
+  expect rows(edit network, "DIVERTERS")[..2]
+    == ["diverter=stores-1 zone=stores toward=storeroom", "diverter=stores-2 zone=stores toward=-"]
+
+  network.advance(15s)
+  expect ask(edit network, "STATUS") == "OK time=15.000 carriers=30 journeys=1"
+  expect rows(edit network, "DIVERTERS")[0] == "diverter=stores-1 zone=stores toward=stores-bay"
+  expect rows(edit network, "ZONES")[2..] == [
+    "zone=wards state=idle",
+    "zone=trunk carrier=1 state=moving at=stretch:trunk-1/stores-bay phase=sucking",
+  ]
+  expect rows(edit network, "BAYS") == [
+    "bay=stores-bay holding=0 incoming=0 places=3",
+    "bay=acute-bay holding=0 incoming=1 places=2",
+    "bay=wards-bay holding=0 incoming=0 places=2",
+  ]
 }

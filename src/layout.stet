@@ -62,6 +62,10 @@ pub fn Layout.stations(self) -> List<DockId> {
   @dock_ids().filter(dock => @docks[dock].kind is :station(_, _))
 }
 
+pub fn Layout.bays(self) -> List<DockId> {
+  @dock_ids().filter(dock => @docks[dock].kind is :bay(_, _))
+}
+
 fn Layout.dock_ids(self) -> List<DockId> { List.filled_by(@docks.size, index => DockId(index)) }
 
 pub fn Layout.find_station(self, name: Str) -> DockId? {

@@ -53,6 +53,14 @@ pub fn Network.add_carrier(edit self, station: DockId) -> CarrierId {
   @plant.add(station)
 }
 
+// Empties a station's bin. Its carriers go on the rack as empties, and are returned.
+pub fn Network.unload(edit self, station: DockId) -> List<CarrierId> {
+  arrivals = @plant.carriers_at(:dock(station))
+  for carrier in arrivals { @plant.shelve(carrier) }
+  @dispatch()
+  arrivals
+}
+
 // Lets simulated time pass.
 pub fn Network.advance(edit self, time: Duration) {
   limit = @blowers.now + time

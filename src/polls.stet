@@ -1,9 +1,9 @@
 // Answers the requests that change nothing.
 import ./dispatch { Hold }
 import ./journeys { Journey }
-import ./layout { DockId, Layout, Stretch }
+import ./layout { DockId, Layout, Stretch, ZoneId }
 import ./network { Network }
-import ./plant { Place, Plant, Position }
+import ./plant { Diverter, Place, Plant, Position }
 import ./protocol { Poll }
 import ./refusal { Refusal }
 
@@ -17,8 +17,16 @@ pub fn answer(network: Network, poll: Poll) -> Text {
     }
     :journeys => listing(journey_rows(network))
     :stations => listing(site.stations().map(station => station_row(network, station)))
+    :full_bins => listing(full_bins(plant).map(station => station_row(network, station)))
+    :bays => listing(site.bays().map(bay => "bay={site.docks[bay].name} {occupancy(plant, bay)}"))
+    :zones => listing(List.filled_by(site.zones.size, index => zone_row(network, ZoneId(index))))
+    :diverters => listing(site.stretches().filter_map(stretch => diverter_row(plant, stretch)))
     :carriers => listing(carrier_rows(plant))
     :stretches => listing(site.stretches().map(stretch => stretch_row(site, stretch)))
+    :status => {
+      "OK time={seconds(network.blowers.now)} carriers={plant.carriers.size}"
+        + " journeys={network.journeys.active.size}"
+    }
   }
 }
 
@@ -61,7 +69,34 @@ fn station_row(network: Network, station: DockId) -> Text {
   site = network.plant.site.value
   empties = network.empties_at(station).size
   "station={site.docks[station].name} zone={site.zones[site.zone_of(station)].name}"
-    + " empties={empties} wanted={site.stock_of(station)}"
+    + " empties={empties} wanted={site.stock_of(station)} {occupancy(network.plant, station)}"
+}
+
+fn full_bins(plant: Plant) -> List<DockId> {
+  plant.site.stations()
+    .filter(station => plant.carriers_at(:dock(station)).size == plant.site.docks[station].places)
+}
+
+fn occupancy(plant: Plant, dock: DockId) -> Text {
+  holding = plant.carriers_at(:dock(dock)).size
+  incoming = plant.carriers.count((_, carrier) => carrier.holds(dock)) - holding
+  "holding={holding} incoming={incoming} places={plant.site.docks[dock].places}"
+}
+
+fn zone_row(network: Network, zone: ZoneId) -> Text {
+  name = network.plant.site.zones[zone].name
+  run = network.blowers.runs.get(zone) else return "zone={name} state=idle"
+  "zone={name} carrier={run.carrier} {progress(network, network.journeys.active[run.carrier])}"
+}
+
+// Describes the diverter at the outer end of a stretch, if there is one.
+fn diverter_row(plant: Plant, stretch: Stretch) -> Text? {
+  tree = plant.site.zones[stretch.zone]
+  node = tree.nodes[stretch.node]
+  if node.dock is not none { return none }
+  setting = plant.settings.get(Diverter { zone: stretch.zone, node: stretch.node })
+  toward: Str = if setting is some(branch) { tree.nodes[branch].name } else { "-" }
+  "diverter={node.name} zone={tree.name} toward={toward}"
 }
 
 fn carrier_rows(plant: Plant) -> List<Text> {

@@ -7,25 +7,42 @@ import ./refusal { Refusal }
 
 pub type Request = command(Command) | poll(Poll)
 
-pub type Command = send(Send) | add(DockId)
+pub type Command = send(Send) | unload(DockId) | add(DockId)
 
 // With no carrier, the station chooses one of its empties.
 pub data Send { from: DockId, carrier: CarrierId?, to: DockId, urgency: Urgency, load: Load }
 
-pub type Poll = journey(JourneyId) | journeys | stations | carriers | stretches
+pub type Poll =
+  | journey(JourneyId)
+  | journeys
+  | stations
+  | full_bins
+  | bays
+  | zones
+  | diverters
+  | carriers
+  | stretches
+  | status
 
-const verbs = "SEND ADD JOURNEY JOURNEYS STATIONS CARRIERS STRETCHES"
+const verbs =
+  "SEND UNLOAD ADD JOURNEY JOURNEYS STATIONS FULL BAYS ZONES DIVERTERS CARRIERS STRETCHES STATUS"
 
 pub fn parse(site: Layout, line: [u8]) -> Request {
   words = (line.utf8() else fail Refusal.unknown_command).words().list()
   match words {
     ["SEND", ..] => :command(:send(parse_send(site, words[1..])))
+    ["UNLOAD", station] => :command(:unload(parse_station(site, station)))
     ["ADD", station] => :command(:add(parse_station(site, station)))
     ["JOURNEY", id] => :poll(:journey(JourneyId(parse_number(id))))
     ["JOURNEYS"] => :poll(:journeys)
     ["STATIONS"] => :poll(:stations)
+    ["FULL"] => :poll(:full_bins)
+    ["BAYS"] => :poll(:bays)
+    ["ZONES"] => :poll(:zones)
+    ["DIVERTERS"] => :poll(:diverters)
     ["CARRIERS"] => :poll(:carriers)
     ["STRETCHES"] => :poll(:stretches)
+    ["STATUS"] => :poll(:status)
     [verb, ..] if verbs.words().has(verb) => fail Refusal.bad_arguments
     else => fail Refusal.unknown_command
   }
