@@ -1,7 +1,7 @@
 // Decides which waiting carriers to launch. It only proposes, and the plant checks each launch.
-import ./journeys { Journey }
+import ./journeys { Journey, Order }
 import ./layout { DockId, ZoneId }
-import ./plant { CarrierId, Plant }
+import ./plant { Carrier, CarrierId, Plant }
 import ./routes { Leg }
 
 // Why a carrier is waiting.
@@ -13,19 +13,20 @@ pub type Plan {
   pub readonly launches: List<Launch> = [],
   pub readonly holds: Map<CarrierId, Hold> = Map(),
   busy_zones: Set<ZoneId> = Set(),
-  free_places: SideTable<DockId, Int>,
+  free_places: SideTable<DockId, Int>,  // Those not booked, or set aside earlier in this plan.
+  in_bays: List<Launch> = [],           // Those that haven't had their turn yet, in order.
+  hurried_docks: Set<DockId> = Set(),   // Those whose holders have all had their turn.
 }
 
 // Serves the journeys by urgency, and then in the order that they were sent.
 pub fn plan(plant: Plant, journeys: [Journey]) -> Plan {
-  var plan = Plan(plant)
-  for journey in journeys.sorted_by(each => (Int(each.order.urgency), each.id)) {
-    id = journey.order.carrier
-    carrier = plant.carriers[id]
-    match carrier.place {
+  orders = journeys.sorted_by(each => (Int(each.order.urgency), each.id)).map(each => each.order)
+  var plan = Plan(plant, orders)
+  for order in orders {
+    match plant.carriers[order.carrier].place {
       :rack(from) =>
-        plan.leave_station(id, routes.between(plant.site.value, from, journey.order.to))
-      :dock(_) => plan.leave_bay(id, carrier.legs)
+        plan.leave_station(order.carrier, routes.between(plant.site.value, from, order.to))
+      :dock(_) => plan.leave_bays(waiting => waiting.carrier == order.carrier)
       :tube(_) => {}
     }
   }
@@ -33,18 +34,26 @@ pub fn plan(plant: Plant, journeys: [Journey]) -> Plan {
   plan
 }
 
-fn Plan.new(plant: Plant) -> Plan {
+fn Plan.new(plant: Plant, orders: [Order]) -> Plan {
   var plan = Plan { free_places: SideTable.filled_by(plant.site.docks, dock => Int(dock.places)) }
   for _, carrier in plant.carriers {
-    for leg in carrier.legs { plan.free_places[leg.to] -= 1 }
-    match carrier.place {
-      :dock(dock) => plan.free_places[dock] -= 1
-      :tube(position) => _ = plan.busy_zones.add(position.zone)
-      :rack(_) => {}
+    subtract_places(edit plan.free_places, carrier)
+    if carrier.place is :tube(position) { plan.busy_zones.add(position.zone) }
+  }
+
+  for order in orders {
+    carrier = plant.carriers[order.carrier]
+    if carrier.place is :dock(_) {
+      plan.in_bays.push(Launch { carrier: order.carrier, route: carrier.legs })
     }
   }
 
   plan
+}
+
+fn subtract_places(edit places: SideTable<DockId, Int>, carrier: Carrier) {
+  for leg in carrier.legs { places[leg.to] -= 1 }
+  if carrier.place is :dock(dock) { places[dock] -= 1 }
 }
 
 // Returns what keeps a carrier from setting out on this route. A full bin is named before a bay.
@@ -54,22 +63,46 @@ fn Plan.hold(self, route: [Leg]) -> Hold? {
 }
 
 fn Plan.leave_station(edit self, carrier: CarrierId, route: [Leg]) {
-  if @hold(route) is some(hold) {
-    @holds[carrier] = hold
-    return
+  hold = @hold(route) else return @book_and_launch(carrier, route)
+  @holds[carrier] = hold
+
+  // A bin may stay full for hours, so a carrier that's waiting for one has no call on the bays.
+  bin = route[route.size - 1].to
+  if @free_places[bin] == 0 { return @wait_for_place(bin) }
+  for leg in route { @wait_for_place(leg.to) }
+}
+
+// Keeps those who are later in line from taking a place that a waiting carrier needs. Otherwise a
+// long route's places and its blower might never all be free at once. If the dock has no place,
+// whoever holds one takes this carrier's turn, to get out of its way.
+fn Plan.wait_for_place(edit self, dock: DockId) {
+  if @free_places[dock] > 0 {
+    @free_places[dock] -= 1
+  } else if @hurried_docks.add(dock) {
+    @leave_bays(waiting => waiting.route.any(leg => leg.from == dock or leg.to == dock))
+  }
+}
+
+// Gives a turn to the chosen carriers in bays. They've booked their places, and only need a blower.
+fn Plan.leave_bays(edit self, is_chosen: fn(Launch) -> Bool) {
+  for waiting in @in_bays.filter(is_chosen) {
+    zone = waiting.route[0].zone
+    if @busy_zones.has(zone) {
+      @holds[waiting.carrier] = :zone_busy(zone)
+    } else {
+      @launch(waiting)
+    }
   }
 
+  @in_bays.retain(waiting => not is_chosen(waiting))
+}
+
+fn Plan.book_and_launch(edit self, carrier: CarrierId, route: [Leg]) {
   for leg in route { @free_places[leg.to] -= 1 }
-  @launch(carrier, route)
+  @launch(Launch { carrier, route })
 }
 
-// A carrier in a bay has booked its places already, so all that it needs is the blower.
-fn Plan.leave_bay(edit self, carrier: CarrierId, route: [Leg]) {
-  zone = route[0].zone
-  if @busy_zones.has(zone) { @holds[carrier] = :zone_busy(zone) } else { @launch(carrier, route) }
-}
-
-fn Plan.launch(edit self, carrier: CarrierId, route: [Leg]) {
-  @busy_zones.add(route[0].zone)
-  @launches.push(Launch { carrier, route })
+fn Plan.launch(edit self, take launch: Launch) {
+  @busy_zones.add(launch.route[0].zone)
+  @launches.push(launch)
 }

@@ -1,4 +1,4 @@
-import ./fixtures { field, hospital, send, state_of }
+import ./fixtures { field, hospital, ring, send, state_of }
 import ./network { Network }
 
 test "the most urgent journey goes next, and then the oldest" {
@@ -28,4 +28,35 @@ test "a carrier waits in a bay for the next zone's blower" {
   second = send(edit network, "storeroom any maternity routine")
   network.advance(25s)
   expect state_of(network, second) == "state=waiting at=bay:stores-bay reason=zone_busy:trunk"
+}
+
+test "a place that a stat carrier is waiting for isn't taken by routine traffic from an idle zone" {
+  var network = Network(ring())
+  send(edit network, "s0 any t0 routine")
+  stat = send(edit network, "s0 any s1 stat")
+  (arguments, reason) = each(("t1 any s1", "no_room:s1"), ("t1 any t0", "no_room:b0"))
+  routine = send(edit network, "{arguments} routine")
+  expect field(network, stat, "reason") == "zone_busy:z0"
+  expect field(network, routine, "reason") == reason
+}
+
+test "a routine carrier in a bay goes first if a stat carrier needs its place" {
+  var network = Network(ring())
+  routine = send(edit network, "s0 any s2 routine")
+  network.advance(1s)
+  send(edit network, "s1 any t1 urgent")
+  urgent = send(edit network, "s1 any t1 urgent")
+  has_stat = each(false, true)
+  if has_stat { send(edit network, "t0 any s1 stat") }
+
+  // By now the routine carrier is in b0, and z1 has just finished its first run.
+  network.advance(8s)
+  expect field(network, if has_stat { routine } else { urgent }, "state") == "moving"
+}
+
+test "carriers that chase each other around a ring all arrive" {
+  var network = Network(ring())
+  ids = List.filled_by(5, i => send(edit network, "s{i} any s{(i + 2) % 5} routine"))
+  network.advance(10m)
+  for id in ids { expect field(network, id, "state") == "delivered" }
 }
