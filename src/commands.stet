@@ -10,6 +10,14 @@ pub fn run(edit network: Network, command: Command) -> Text {
     :send(request) => run_send(edit network, request)
     :unload(station) => polls.listing(network.unload(station).map(id => "carrier={id}"))
     :add(station) => "OK carrier={network.add_carrier(station)}"
+    :jam(stretch) => {
+      network.jam(stretch)
+      "OK"
+    }
+    :clear(stretch) => {
+      network.clear(stretch)
+      "OK"
+    }
   }
 }
 

@@ -1,4 +1,4 @@
-import ./fixtures { ask, field, hospital, rows, send, state_of }
+import ./fixtures { ask, field, hospital, rows, send, state_of, value_of }
 
 test "each station starts with its stock of empties" {
   var network = Network(hospital)
@@ -32,6 +32,7 @@ test "a refused request is told why" {
     ("SEND icu 1 lab stat", "carrier_unavailable"),
     ("JOURNEY 1", "unknown_journey"),
     ("JOURNEY 99999999999999999999", "bad_arguments"),
+    ("JAM lab/stores-2", "unknown_stretch"),
     ("ADD morgue", "unknown_station"),
     ("ADD stores-bay", "unknown_station"),
   ] {
@@ -99,4 +100,41 @@ test "polls show the blowers, the diverters and the bays" {
     "bay=acute-bay holding=0 incoming=1 places=2",
     "bay=wards-bay holding=0 incoming=0 places=2",
   ]
+}
+
+test "a carrier is missing once it's 5 s late, and goes on when its stretch is cleared" {
+  var network = Network(hospital)
+  expect ask(edit network, "JAM stores-2/lab") == "OK"
+  send(edit network, "storeroom any lab stat")
+  network.advance(22.374s)
+  expect ask(edit network, "MISSING") == "OK 0"
+
+  network.advance(1ms)
+  expect ask(edit network, "CLEAR stores-2/pharmacy") == "OK"
+  expect rows(edit network, "MISSING")
+    == ["carrier=1 journey=1 zone=stores stretch=stores-2/lab overdue=5.000"]
+  expect state_of(network, 1) == "state=missing at=stretch:stores-2/lab"
+
+  expect ask(edit network, "CLEAR stores-2/lab") == "OK"
+  expect ask(edit network, "MISSING") == "OK 0"
+  network.advance(1m)
+  expect state_of(network, 1) == "state=delivered ended=27.375"
+}
+
+test "a jam in any stretch of a route is found there, and one elsewhere has no effect" {
+  on_route = [
+    "stores-1/storeroom", "stores/stores-1", "stores-1/stores-bay",
+    "trunk-1/stores-bay", "trunk/trunk-1", "trunk-1/acute-bay",
+    "acute-1/acute-bay", "acute/acute-1", "acute-1/acute-2", "acute-2/icu",
+  ]
+  jammed = hospital.stretch_name(hospital.stretches()[each(0..22)])
+  var network = Network(hospital)
+  expect ask(edit network, "JAM {jammed}") == "OK"
+  send(edit network, "storeroom any icu stat")
+  network.advance(10m)
+  if on_route.has(jammed) {
+    expect rows(edit network, "MISSING").map(row => value_of(row, "stretch")) == [jammed]
+  } else {
+    expect field(network, 1, "state") == "delivered"
+  }
 }

@@ -5,7 +5,7 @@ import ./plant { Carrier, CarrierId, Plant }
 import ./routes { Leg }
 
 // Why a carrier is waiting.
-pub type Hold = zone_busy(ZoneId) | no_room(DockId)
+pub type Hold = zone_busy(ZoneId) | zone_blocked(ZoneId) | no_room(DockId)
 
 pub data Launch { carrier: CarrierId, route: List<Leg> }
 
@@ -13,15 +13,17 @@ pub type Plan {
   pub readonly launches: List<Launch> = [],
   pub readonly holds: Map<CarrierId, Hold> = Map(),
   busy_zones: Set<ZoneId> = Set(),
-  free_places: SideTable<DockId, Int>,  // Those not booked, or set aside earlier in this plan.
-  in_bays: List<Launch> = [],           // Those that haven't had their turn yet, in order.
-  hurried_docks: Set<DockId> = Set(),   // Those whose holders have all had their turn.
+  blocked_zones: Set<ZoneId>,
+  usable_places: SideTable<DockId, Int>,  // Those not held by a carrier that a jam has stranded.
+  free_places: SideTable<DockId, Int>,    // Those not booked, or set aside earlier in this plan.
+  in_bays: List<Launch> = [],             // Those that haven't had their turn yet, in order.
+  hurried_docks: Set<DockId> = Set(),     // Those whose holders have all had their turn.
 }
 
 // Serves the journeys by urgency, and then in the order that they were sent.
-pub fn plan(plant: Plant, journeys: [Journey]) -> Plan {
+pub fn plan(plant: Plant, journeys: [Journey], blocked_zones: Set<ZoneId>) -> Plan {
   orders = journeys.sorted_by(each => (Int(each.order.urgency), each.id)).map(each => each.order)
-  var plan = Plan(plant, orders)
+  var plan = Plan(plant, orders, blocked_zones)
   for order in orders {
     match plant.carriers[order.carrier].place {
       :rack(from) =>
@@ -34,10 +36,13 @@ pub fn plan(plant: Plant, journeys: [Journey]) -> Plan {
   plan
 }
 
-fn Plan.new(plant: Plant, orders: [Order]) -> Plan {
-  var plan = Plan { free_places: SideTable.filled_by(plant.site.docks, dock => Int(dock.places)) }
+fn Plan.new(plant: Plant, orders: [Order], blocked_zones: Set<ZoneId>) -> Plan {
+  places = SideTable<DockId, Int>.filled_by(plant.site.docks, dock => Int(dock.places))
+  var plan = Plan { blocked_zones, usable_places: places, free_places: places }
   for _, carrier in plant.carriers {
     subtract_places(edit plan.free_places, carrier)
+    is_stranded = carrier.legs.any(leg => blocked_zones.has(leg.zone))
+    if is_stranded { subtract_places(edit plan.usable_places, carrier) }
     if carrier.place is :tube(position) { plan.busy_zones.add(position.zone) }
   }
 
@@ -58,15 +63,32 @@ fn subtract_places(edit places: SideTable<DockId, Int>, carrier: Carrier) {
 
 // Returns what keeps a carrier from setting out on this route. A full bin is named before a bay.
 fn Plan.hold(self, route: [Leg]) -> Hold? {
+  if @hold_by_jam(route) is some(hold) { return hold }
   if route.last_where(leg => @free_places[leg.to] == 0) is some(full) { return :no_room(full.to) }
-  if @busy_zones.has(route[0].zone) { :zone_busy(route[0].zone) } else { none }
+  @hold_by_zone(route[0].zone)
+}
+
+fn Plan.hold_by_jam(self, route: [Leg]) -> Hold? {
+  if route.first_where(leg => @blocked_zones.has(leg.zone)) is some(blocked) {
+    return :zone_blocked(blocked.zone)
+  }
+
+  full = try route.first_where(leg => @usable_places[leg.to] == 0)
+  :no_room(full.to)
+}
+
+fn Plan.hold_by_zone(self, zone: ZoneId) -> Hold? {
+  if @blocked_zones.has(zone) { return :zone_blocked(zone) }
+  if @busy_zones.has(zone) { :zone_busy(zone) } else { none }
 }
 
 fn Plan.leave_station(edit self, carrier: CarrierId, route: [Leg]) {
   hold = @hold(route) else return @book_and_launch(carrier, route)
   @holds[carrier] = hold
 
-  // A bin may stay full for hours, so a carrier that's waiting for one has no call on the bays.
+  // A jam or a full bin may last for hours, so a carrier that's held by one keeps no bay for
+  // itself.
+  if @hold_by_jam(route) is not none { return }
   bin = route[route.size - 1].to
   if @free_places[bin] == 0 { return @wait_for_place(bin) }
   for leg in route { @wait_for_place(leg.to) }
@@ -86,11 +108,9 @@ fn Plan.wait_for_place(edit self, dock: DockId) {
 // Gives a turn to the chosen carriers in bays. They've booked their places, and only need a blower.
 fn Plan.leave_bays(edit self, is_chosen: fn(Launch) -> Bool) {
   for waiting in @in_bays.filter(is_chosen) {
-    zone = waiting.route[0].zone
-    if @busy_zones.has(zone) {
-      @holds[waiting.carrier] = :zone_busy(zone)
-    } else {
-      @launch(waiting)
+    match @hold_by_zone(waiting.route[0].zone) {
+      some(hold) => @holds[waiting.carrier] = hold
+      none => @launch(waiting)
     }
   }
 

@@ -1,4 +1,4 @@
-import ./fixtures { field, hospital, ring, send, state_of }
+import ./fixtures { ask, field, hospital, ring, send, state_of }
 import ./network { Network }
 
 test "the most urgent journey goes next, and then the oldest" {
@@ -59,4 +59,33 @@ test "carriers that chase each other around a ring all arrive" {
   ids = List.filled_by(5, i => send(edit network, "s{i} any s{(i + 2) % 5} routine"))
   network.advance(10m)
   for id in ids { expect field(network, id, "state") == "delivered" }
+}
+
+test "nothing sets out for a blocked zone, and the rest of the hospital carries on" {
+  var network = Network(hospital)
+  expect ask(edit network, "JAM acute-2/surgery") == "OK"
+  send(edit network, "icu any surgery routine")
+  early = send(edit network, "storeroom any icu routine")
+  network.advance(1m)
+  held = List.filled_by(4, _ => send(edit network, "storeroom any emergency stat"))
+  other = send(edit network, "storeroom any maternity routine")
+  network.advance(10m)
+  expect state_of(network, early) == "state=waiting at=bay:acute-bay reason=zone_blocked:acute"
+  expect state_of(network, held[0]) == "state=waiting at=rack:storeroom reason=zone_blocked:acute"
+  expect field(network, other, "state") == "delivered"
+
+  expect ask(edit network, "CLEAR acute-2/surgery") == "OK"
+  network.advance(10m)
+  for id in held + [early] { expect field(network, id, "state") == "delivered" }
+}
+
+test "a carrier whose bay is booked by a stuck one doesn't tie up the rest of its route" {
+  var network = Network(ring())
+  expect ask(edit network, "JAM d0/s0") == "OK"
+  send(edit network, "s0 any s2 routine")
+  network.advance(1m)
+  held = send(edit network, "s1 any s3 stat")
+  other = send(edit network, "t2 any t3 routine")
+  expect field(network, held, "reason") == "no_room:b1"
+  expect field(network, other, "state") == "moving"
 }

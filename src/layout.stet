@@ -90,3 +90,7 @@ pub fn Layout.stretch_name(self, stretch: Stretch) -> Text {
   inner = if node.parent is some(parent) { zone.nodes[parent].name } else { zone.name }
   "{inner}/{node.name}"
 }
+
+pub fn Layout.find_stretch(self, name: Str) -> Stretch? {
+  @stretches().first_where(stretch => @stretch_name(stretch) == name)
+}

@@ -4,7 +4,7 @@ import shared_state { SharedState, Visitor }
 import ./blowers { Blowers }
 import ./dispatch { Hold }
 import ./journeys { JourneyId, Journeys, Order }
-import ./layout { DockId, Layout, max_carriers }
+import ./layout { DockId, Layout, Stretch, max_carriers }
 import ./plant { CarrierId, Plant }
 import ./refusal { Refusal }
 
@@ -61,12 +61,20 @@ pub fn Network.unload(edit self, station: DockId) -> List<CarrierId> {
   arrivals
 }
 
+pub fn Network.jam(edit self, stretch: Stretch) { @blowers.jam(stretch) }
+
+pub fn Network.clear(edit self, stretch: Stretch) {
+  @blowers.clear(@plant, stretch)
+  @dispatch()
+}
+
 // Lets simulated time pass.
 pub fn Network.advance(edit self, time: Duration) {
   limit = @blowers.now + time
   while @blowers.run_until(edit @plant, limit) is some(event) {
     match event {
       :landed(carrier) => @receive(carrier)
+      :went_missing => {}
     }
 
     @dispatch()
@@ -81,7 +89,7 @@ fn Network.receive(edit self, carrier: CarrierId) {
 
 // Launches all that can go. Call this after any change that could free a zone or a place.
 fn Network.dispatch(edit self) {
-  plan = dispatch.plan(@plant, @journeys.active.values())
+  plan = dispatch.plan(@plant, @journeys.active.values(), @blowers.blocked_zones())
   for launch in plan.launches {
     load = @journeys.active[launch.carrier].order.load
     @blowers.launch(edit @plant, launch.carrier, launch.route, load)

@@ -2,7 +2,7 @@
 //
 // Only this module can change any of those, so the claims on Plant hold whatever the dispatcher
 // decides. It knows nothing of time, loads or urgency.
-import ./layout { DockId, Layout, NodeId, ZoneId }
+import ./layout { DockId, Layout, NodeId, Stretch, ZoneId }
 import ./routes { Leg }
 
 pub type CarrierId = distinct Int
@@ -15,6 +15,13 @@ pub type Part = stretch(NodeId) | diverter(NodeId)
 pub type Phase = aligning | sucking | reversing | pushing
 
 pub data Position { zone: ZoneId, part: Part, phase: Phase }
+
+// Returns the stretch that the carrier is being blown along. It's none if it's at rest or in a
+// diverter.
+pub fn Position.traveled_stretch(self) -> Stretch? {
+  :stretch(node) = @part else return none
+  if @phase is :sucking | :pushing { Stretch { zone: @zone, node } } else { none }
+}
 
 // A rack is the shelf at a station, which has no limit. A dock is a receiving bin or a holding bay.
 pub type Place = rack(DockId) | dock(DockId) | tube(Position)

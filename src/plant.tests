@@ -1,5 +1,4 @@
 import ./fixtures { dock, hospital }
-import ./layout { Stretch }
 
 fn route(from: Str, to: Str) -> List<Leg> { routes.between(hospital, dock(from), dock(to)) }
 

@@ -1,4 +1,5 @@
 // Answers the requests that change nothing.
+import ./blowers { Run }
 import ./dispatch { Hold }
 import ./journeys { Journey }
 import ./layout { DockId, Layout, Stretch, ZoneId }
@@ -18,6 +19,7 @@ pub fn answer(network: Network, poll: Poll) -> Text {
     :journeys => listing(journey_rows(network))
     :stations => listing(site.stations().map(station => station_row(network, station)))
     :full_bins => listing(full_bins(plant).map(station => station_row(network, station)))
+    :missing => listing(missing_runs(network).map(run => missing_row(network, run)))
     :bays => listing(site.bays().map(bay => "bay={site.docks[bay].name} {occupancy(plant, bay)}"))
     :zones => listing(List.filled_by(site.zones.size, index => zone_row(network, ZoneId(index))))
     :diverters => listing(site.stretches().filter_map(stretch => diverter_row(plant, stretch)))
@@ -62,7 +64,20 @@ fn progress(network: Network, journey: Journey) -> Text {
   :tube(position) =
     place else return "state=waiting at={at} reason={hold_name(site, network.holds[carrier])}"
 
+  if network.blowers.runs[position.zone].is_missing { return "state=missing at={at}" }
   "state=moving at={at} phase={position.phase.name}"
+}
+
+fn missing_runs(network: Network) -> List<Run> {
+  network.blowers.runs.values().filter(run => run.is_missing).sorted_by(run => run.carrier)
+}
+
+fn missing_row(network: Network, run: Run) -> Text {
+  site = network.plant.site.value
+  stretch = run.stretch else panic("a carrier only goes missing in a stretch")
+  "carrier={run.carrier} journey={network.journeys.active[run.carrier].id}"
+    + " zone={site.zones[stretch.zone].name} stretch={site.stretch_name(stretch)}"
+    + " overdue={seconds(network.blowers.now - run.due)}"
 }
 
 fn station_row(network: Network, station: DockId) -> Text {
@@ -126,6 +141,7 @@ fn place_name(site: Layout, place: Place) -> Text {
 fn hold_name(site: Layout, hold: Hold) -> Text {
   match hold {
     :zone_busy(zone) => "zone_busy:{site.zones[zone].name}"
+    :zone_blocked(zone) => "zone_blocked:{site.zones[zone].name}"
     :no_room(dock) => "no_room:{site.docks[dock].name}"
   }
 }

@@ -1,13 +1,13 @@
 // Parses a line into a request, and looks up the names in it.
 import ./blowers { Load }
 import ./journeys { JourneyId, Urgency }
-import ./layout { DockId, Layout }
+import ./layout { DockId, Layout, Stretch }
 import ./plant { CarrierId }
 import ./refusal { Refusal }
 
 pub type Request = command(Command) | poll(Poll)
 
-pub type Command = send(Send) | unload(DockId) | add(DockId)
+pub type Command = send(Send) | unload(DockId) | add(DockId) | jam(Stretch) | clear(Stretch)
 
 // With no carrier, the station chooses one of its empties.
 pub data Send { from: DockId, carrier: CarrierId?, to: DockId, urgency: Urgency, load: Load }
@@ -17,6 +17,7 @@ pub type Poll =
   | journeys
   | stations
   | full_bins
+  | missing
   | bays
   | zones
   | diverters
@@ -24,8 +25,10 @@ pub type Poll =
   | stretches
   | status
 
-const verbs =
-  "SEND UNLOAD ADD JOURNEY JOURNEYS STATIONS FULL BAYS ZONES DIVERTERS CARRIERS STRETCHES STATUS"
+const verbs = """
+  SEND UNLOAD ADD JAM CLEAR
+  JOURNEY JOURNEYS STATIONS FULL MISSING BAYS ZONES DIVERTERS CARRIERS STRETCHES STATUS
+  """
 
 pub fn parse(site: Layout, line: [u8]) -> Request {
   words = (line.utf8() else fail Refusal.unknown_command).words().list()
@@ -33,10 +36,13 @@ pub fn parse(site: Layout, line: [u8]) -> Request {
     ["SEND", ..] => :command(:send(parse_send(site, words[1..])))
     ["UNLOAD", station] => :command(:unload(parse_station(site, station)))
     ["ADD", station] => :command(:add(parse_station(site, station)))
+    ["JAM", stretch] => :command(:jam(parse_stretch(site, stretch)))
+    ["CLEAR", stretch] => :command(:clear(parse_stretch(site, stretch)))
     ["JOURNEY", id] => :poll(:journey(JourneyId(parse_number(id))))
     ["JOURNEYS"] => :poll(:journeys)
     ["STATIONS"] => :poll(:stations)
     ["FULL"] => :poll(:full_bins)
+    ["MISSING"] => :poll(:missing)
     ["BAYS"] => :poll(:bays)
     ["ZONES"] => :poll(:zones)
     ["DIVERTERS"] => :poll(:diverters)
@@ -67,4 +73,8 @@ fn parse_number(word: Str) -> Int { word.parse_digits(10) else fail Refusal.bad_
 
 fn parse_station(site: Layout, name: Str) -> DockId {
   site.find_station(name) else fail Refusal.unknown_station
+}
+
+fn parse_stretch(site: Layout, name: Str) -> Stretch {
+  site.find_stretch(name) else fail Refusal.unknown_stretch
 }

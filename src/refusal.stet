@@ -3,6 +3,7 @@ pub type Refusal =
   | unknown_command
   | bad_arguments
   | unknown_station
+  | unknown_stretch
   | unknown_carrier
   | unknown_journey
   | same_station
