@@ -90,6 +90,14 @@ pub fn Blowers.clear(edit self, plant: Plant, stretch: Stretch) {
   if run.stretch == stretch and run.due <= @now { @time_next_step(plant, run.carrier, run.load) }
 }
 
+// Ends the run of a missing carrier that's being pulled out of its tube, along with its jam.
+pub fn Blowers.abandon(edit self, zone: ZoneId) {
+  require @runs[zone].is_missing
+
+  @jams.swap_remove(@runs[zone].stretch else panic("a carrier only goes missing in a stretch"))
+  _ = @runs.swap_remove(zone)
+}
+
 fn Blowers.time_next_step(edit self, plant: Plant, id: CarrierId, load: Load) {
   carrier = plant.carriers[id]
   :tube(position) = carrier.place else panic("a run's carrier is in a tube")

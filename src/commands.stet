@@ -6,19 +6,25 @@ import ./protocol { Command, Send }
 import ./refusal { Refusal }
 
 pub fn run(edit network: Network, command: Command) -> Text {
-  match command {
-    :send(request) => run_send(edit network, request)
-    :unload(station) => polls.listing(network.unload(station).map(id => "carrier={id}"))
-    :add(station) => "OK carrier={network.add_carrier(station)}"
-    :jam(stretch) => {
-      network.jam(stretch)
-      "OK"
-    }
-    :clear(stretch) => {
-      network.clear(stretch)
-      "OK"
-    }
+  // Only ADD and REMOVE change the number of carriers, by one, and only if they're answered with
+  // OK.
+  claim network.plant.carriers.size - old network.plant.carriers.size == match command {
+    :add(_) if succeeds => 1
+    :remove(_) if succeeds => -1
+    else => 0
   }
+
+  match command {
+    :send(request) => return run_send(edit network, request)
+    :unload(station) => return polls.listing(network.unload(station).map(id => "carrier={id}"))
+    :add(station) => return "OK carrier={network.add_carrier(station)}"
+    :cancel(journey) => network.cancel(journey)
+    :remove(carrier) => network.remove_carrier(carrier)
+    :jam(stretch) => network.jam(stretch)
+    :clear(stretch) => network.clear(stretch)
+  }
+
+  "OK"
 }
 
 fn run_send(edit network: Network, request: Send) -> Text {

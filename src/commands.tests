@@ -33,6 +33,8 @@ test "a refused request is told why" {
     ("JOURNEY 1", "unknown_journey"),
     ("JOURNEY 99999999999999999999", "bad_arguments"),
     ("JAM lab/stores-2", "unknown_stretch"),
+    ("CANCEL 1", "unknown_journey"),
+    ("REMOVE 31", "unknown_carrier"),
     ("ADD morgue", "unknown_station"),
     ("ADD stores-bay", "unknown_station"),
   ] {
@@ -137,4 +139,40 @@ test "a jam in any stretch of a route is found there, and one elsewhere has no e
   } else {
     expect field(network, 1, "state") == "delivered"
   }
+}
+
+test "a journey can be canceled until it's launched" {
+  var network = Network(hospital)
+  for _ in 0..2 { send(edit network, "storeroom any lab routine") }
+  expect ask(edit network, "CANCEL 1") == "ERR already_launched"
+  expect ask(edit network, "CANCEL 2") == "OK"
+  expect state_of(network, 2) == "state=canceled ended=0.000"
+
+  // Canceling it again mustn't touch its carrier's next journey.
+  again = send(edit network, "storeroom 2 lab routine")
+  expect ask(edit network, "CANCEL 2") == "ERR already_ended"
+  expect field(network, again, "state") == "waiting"
+}
+
+test "removing a carrier frees its place, and its number isn't used again" {
+  var network = Network(hospital)
+  for _ in 0..3 { send(edit network, "storeroom any oncology routine") }
+  network.advance(10m)
+  for id in [1, 30] { expect ask(edit network, "REMOVE {id}") == "OK" }
+  expect field(network, 3, "state") == "moving"
+  expect ask(edit network, "ADD lab") == "OK carrier=31"
+  expect rows(edit network, "CARRIERS").size == 29
+}
+
+test "a carrier in a tube can be removed only once it's missing, which reopens its zone" {
+  var network = Network(hospital)
+  expect ask(edit network, "JAM stores-2/lab") == "OK"
+  for _ in 0..2 { send(edit network, "storeroom any lab routine") }
+  expect ask(edit network, "REMOVE 1") == "ERR carrier_moving"
+
+  network.advance(1m)
+  expect ask(edit network, "REMOVE 1") == "OK"
+  network.advance(1m)
+  expect state_of(network, 1) == "state=removed ended=60.000"
+  expect field(network, 2, "state") == "delivered"
 }

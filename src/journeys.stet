@@ -13,7 +13,7 @@ pub type Urgency = stat | urgent | routine
 
 pub data Order { carrier: CarrierId, from: DockId, to: DockId, urgency: Urgency, load: Load }
 
-pub type Outcome = | delivered
+pub type Outcome = delivered | canceled | removed
 
 pub data Ending { outcome: Outcome, at: Duration }
 

@@ -16,6 +16,10 @@ pub type Network {
   pub readonly journeys: Journeys = Journeys(),
   pub readonly holds: Map<CarrierId, Hold> = Map(),  // Why each waiting carrier is waiting.
 }
+  // Neither time nor any other command changes the number of carriers.
+  claim every method except [add_carrier, remove_carrier] {
+    @plant.carriers.size == old @plant.carriers.size
+  }
 
 // Starts with each station's stock of empties on its rack.
 pub fn Network.new(site: Layout) -> Network {
@@ -48,9 +52,32 @@ pub fn Network.send(edit self, order: Order) -> JourneyId {
   id
 }
 
+// Calls off a journey that hasn't left its station. The carrier stays there as an empty.
+pub fn Network.cancel(edit self, id: JourneyId) {
+  journey = @journeys.find(id) else fail Refusal.unknown_journey
+  if journey.ending is not none { fail Refusal.already_ended }
+  carrier = journey.order.carrier
+  if @plant.carriers[carrier].place is not :rack(_) { fail Refusal.already_launched }
+  @journeys.end(carrier, :canceled, @blowers.now)
+  @dispatch()
+}
+
 pub fn Network.add_carrier(edit self, station: DockId) -> CarrierId {
   if @plant.carriers.size >= max_carriers { fail Refusal.too_many_carriers }
   @plant.add(station)
+}
+
+// Takes out a carrier that's at rest or missing.
+pub fn Network.remove_carrier(edit self, id: CarrierId) {
+  carrier = @plant.carriers.get(id) else fail Refusal.unknown_carrier
+  if carrier.place is :tube(position) {
+    if not @blowers.runs[position.zone].is_missing { fail Refusal.carrier_moving }
+    @blowers.abandon(position.zone)
+  }
+
+  if @journeys.active.has(id) { @journeys.end(id, :removed, @blowers.now) }
+  @plant.remove(id)
+  @dispatch()
 }
 
 // Empties a station's bin. Its carriers go on the rack as empties, and are returned.

@@ -7,7 +7,14 @@ import ./refusal { Refusal }
 
 pub type Request = command(Command) | poll(Poll)
 
-pub type Command = send(Send) | unload(DockId) | add(DockId) | jam(Stretch) | clear(Stretch)
+pub type Command =
+  | send(Send)
+  | unload(DockId)
+  | cancel(JourneyId)
+  | add(DockId)
+  | remove(CarrierId)
+  | jam(Stretch)
+  | clear(Stretch)
 
 // With no carrier, the station chooses one of its empties.
 pub data Send { from: DockId, carrier: CarrierId?, to: DockId, urgency: Urgency, load: Load }
@@ -26,7 +33,7 @@ pub type Poll =
   | status
 
 const verbs = """
-  SEND UNLOAD ADD JAM CLEAR
+  SEND UNLOAD CANCEL ADD REMOVE JAM CLEAR
   JOURNEY JOURNEYS STATIONS FULL MISSING BAYS ZONES DIVERTERS CARRIERS STRETCHES STATUS
   """
 
@@ -35,7 +42,9 @@ pub fn parse(site: Layout, line: [u8]) -> Request {
   match words {
     ["SEND", ..] => :command(:send(parse_send(site, words[1..])))
     ["UNLOAD", station] => :command(:unload(parse_station(site, station)))
+    ["CANCEL", id] => :command(:cancel(JourneyId(parse_number(id))))
     ["ADD", station] => :command(:add(parse_station(site, station)))
+    ["REMOVE", id] => :command(:remove(CarrierId(parse_number(id))))
     ["JAM", stretch] => :command(:jam(parse_stretch(site, stretch)))
     ["CLEAR", stretch] => :command(:clear(parse_stretch(site, stretch)))
     ["JOURNEY", id] => :poll(:journey(JourneyId(parse_number(id))))

@@ -9,4 +9,7 @@ pub type Refusal =
   | same_station
   | no_empties
   | carrier_unavailable
+  | carrier_moving
+  | already_launched
+  | already_ended
   | too_many_carriers
