@@ -1,5 +1,5 @@
 // Decides which waiting carriers to launch. It only proposes, and the plant checks each launch.
-import ./journeys { Journey, Order }
+import ./journeys { Order }
 import ./layout { DockId, ZoneId }
 import ./plant { Carrier, CarrierId, Plant }
 import ./routes { Leg }
@@ -7,7 +7,7 @@ import ./routes { Leg }
 // Why a carrier is waiting.
 pub type Hold = zone_busy(ZoneId) | zone_blocked(ZoneId) | no_room(DockId)
 
-pub data Launch { carrier: CarrierId, route: List<Leg> }
+pub data Launch { order: Order, route: List<Leg> }
 
 pub type Plan {
   pub readonly launches: List<Launch> = [],
@@ -20,41 +20,41 @@ pub type Plan {
   hurried_docks: Set<DockId> = Set(),     // Those whose holders have all had their turn.
 }
 
-// Serves the journeys by urgency, and then in the order that they were sent.
-pub fn plan(plant: Plant, journeys: [Journey], blocked_zones: Set<ZoneId>) -> Plan {
-  orders = journeys.sorted_by(each => (Int(each.order.urgency), each.id)).map(each => each.order)
-  var plan = Plan(plant, orders, blocked_zones)
-  for order in orders {
-    match plant.carriers[order.carrier].place {
-      :rack(from) =>
-        plan.leave_station(order.carrier, routes.between(plant.site.value, from, order.to))
-      :dock(_) => plan.leave_bays(waiting => waiting.carrier == order.carrier)
-      :tube(_) => {}
-    }
-  }
-
-  plan
-}
-
-fn Plan.new(plant: Plant, orders: [Order], blocked_zones: Set<ZoneId>) -> Plan {
+pub fn Plan.new(plant: Plant, blocked_zones: Set<ZoneId>) -> Plan {
   places = SideTable<DockId, Int>.filled_by(plant.site.docks, dock => Int(dock.places))
   var plan = Plan { blocked_zones, usable_places: places, free_places: places }
   for _, carrier in plant.carriers {
     subtract_places(edit plan.free_places, carrier)
-    is_stranded = carrier.legs.any(leg => blocked_zones.has(leg.zone))
-    if is_stranded { subtract_places(edit plan.usable_places, carrier) }
+    if plan.is_stranded(carrier) { subtract_places(edit plan.usable_places, carrier) }
     if carrier.place is :tube(position) { plan.busy_zones.add(position.zone) }
-  }
-
-  for order in orders {
-    carrier = plant.carriers[order.carrier]
-    if carrier.place is :dock(_) {
-      plan.in_bays.push(Launch { carrier: order.carrier, route: carrier.legs })
-    }
   }
 
   plan
 }
+
+// Serves the orders by urgency, and otherwise as they're listed.
+pub fn Plan.serve(edit self, plant: Plant, orders: [Order]) {
+  line = orders.sorted_by(order => Int(order.urgency))
+  for order in line {
+    carrier = plant.carriers[order.carrier]
+    if carrier.place is :dock(_) { @in_bays.push(Launch { order, route: carrier.legs }) }
+  }
+
+  for order in line {
+    match plant.carriers[order.carrier].place {
+      :rack(from) => @leave_station(order, routes.between(plant.site.value, from, order.to))
+      :dock(_) => @leave_bays(waiting => waiting.order.carrier == order.carrier)
+      :tube(_) => {}
+    }
+  }
+}
+
+// Whether a carrier that's under way can't finish until a jam is cleared.
+pub fn Plan.is_stranded(self, carrier: Carrier) -> Bool {
+  carrier.legs.any(leg => @blocked_zones.has(leg.zone))
+}
+
+pub fn Plan.has_room(self, dock: DockId) -> Bool { @free_places[dock] > 0 }
 
 fn subtract_places(edit places: SideTable<DockId, Int>, carrier: Carrier) {
   for leg in carrier.legs { places[leg.to] -= 1 }
@@ -64,11 +64,11 @@ fn subtract_places(edit places: SideTable<DockId, Int>, carrier: Carrier) {
 // Returns what keeps a carrier from setting out on this route. A full bin is named before a bay.
 fn Plan.hold(self, route: [Leg]) -> Hold? {
   if @hold_by_jam(route) is some(hold) { return hold }
-  if route.last_where(leg => @free_places[leg.to] == 0) is some(full) { return :no_room(full.to) }
+  if route.last_where(leg => not @has_room(leg.to)) is some(full) { return :no_room(full.to) }
   @hold_by_zone(route[0].zone)
 }
 
-fn Plan.hold_by_jam(self, route: [Leg]) -> Hold? {
+pub fn Plan.hold_by_jam(self, route: [Leg]) -> Hold? {
   if route.first_where(leg => @blocked_zones.has(leg.zone)) is some(blocked) {
     return :zone_blocked(blocked.zone)
   }
@@ -82,15 +82,15 @@ fn Plan.hold_by_zone(self, zone: ZoneId) -> Hold? {
   if @busy_zones.has(zone) { :zone_busy(zone) } else { none }
 }
 
-fn Plan.leave_station(edit self, carrier: CarrierId, route: [Leg]) {
-  hold = @hold(route) else return @book_and_launch(carrier, route)
-  @holds[carrier] = hold
+fn Plan.leave_station(edit self, order: Order, route: [Leg]) {
+  hold = @hold(route) else return @book_and_launch(order, route)
+  @holds[order.carrier] = hold
 
   // A jam or a full bin may last for hours, so a carrier that's held by one keeps no bay for
   // itself.
   if @hold_by_jam(route) is not none { return }
   bin = route[route.size - 1].to
-  if @free_places[bin] == 0 { return @wait_for_place(bin) }
+  if not @has_room(bin) { return @wait_for_place(bin) }
   for leg in route { @wait_for_place(leg.to) }
 }
 
@@ -98,7 +98,7 @@ fn Plan.leave_station(edit self, carrier: CarrierId, route: [Leg]) {
 // long route's places and its blower might never all be free at once. If the dock has no place,
 // whoever holds one takes this carrier's turn, to get out of its way.
 fn Plan.wait_for_place(edit self, dock: DockId) {
-  if @free_places[dock] > 0 {
+  if @has_room(dock) {
     @free_places[dock] -= 1
   } else if @hurried_docks.add(dock) {
     @leave_bays(waiting => waiting.route.any(leg => leg.from == dock or leg.to == dock))
@@ -109,7 +109,7 @@ fn Plan.wait_for_place(edit self, dock: DockId) {
 fn Plan.leave_bays(edit self, is_chosen: fn(Launch) -> Bool) {
   for waiting in @in_bays.filter(is_chosen) {
     match @hold_by_zone(waiting.route[0].zone) {
-      some(hold) => @holds[waiting.carrier] = hold
+      some(hold) => @holds[waiting.order.carrier] = hold
       none => @launch(waiting)
     }
   }
@@ -117,9 +117,9 @@ fn Plan.leave_bays(edit self, is_chosen: fn(Launch) -> Bool) {
   @in_bays.retain(waiting => not is_chosen(waiting))
 }
 
-fn Plan.book_and_launch(edit self, carrier: CarrierId, route: [Leg]) {
+fn Plan.book_and_launch(edit self, order: Order, route: [Leg]) {
   for leg in route { @free_places[leg.to] -= 1 }
-  @launch(Launch { carrier, route })
+  @launch(Launch { order, route })
 }
 
 fn Plan.launch(edit self, take launch: Launch) {

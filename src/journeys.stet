@@ -44,6 +44,8 @@ pub fn Journeys.end(edit self, carrier: CarrierId, outcome: Outcome, now: Durati
   if @ended.size() > max_ended { @ended.pop_front() }
 }
 
+pub fn Journeys.oldest_first(self) -> List<Journey> { @active.values().sorted_by(each => each.id) }
+
 pub fn Journeys.find(self, id: JourneyId) -> Journey? {
   for _, journey in @active {
     if journey.id == id { return journey }

@@ -26,7 +26,7 @@ pub data Zone {
   exits: Map<ZoneId, Exit> = Map(),     // The first step toward each other zone.
 }
 
-pub data Exit { bay: DockId, into: ZoneId }
+pub data Exit { bay: DockId, into: ZoneId, bays_in_all: Int }
 
 // A diverter or a dock's mouth, with the stretch of tube that leads from it toward the blower.
 pub data Node {
@@ -51,6 +51,10 @@ pub fn Zone.parent_of(self, node: NodeId) -> NodeId {
 pub fn Layout.zone_of(self, station: DockId) -> ZoneId {
   :station(zone, _) = @docks[station].kind else panic("expected a station")
   zone
+}
+
+pub fn Layout.bays_between(self, from: ZoneId, to: ZoneId) -> Int {
+  if from == to { 0 } else { @zones[from].exits[to].bays_in_all }
 }
 
 pub fn Layout.stock_of(self, station: DockId) -> Stock {

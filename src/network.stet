@@ -2,7 +2,8 @@
 // A change runs on a draft, so one that's refused leaves no trace.
 import shared_state { SharedState, Visitor }
 import ./blowers { Blowers }
-import ./dispatch { Hold }
+import ./dispatch { Hold, Launch, Plan }
+import ./empties
 import ./journeys { JourneyId, Journeys, Order }
 import ./layout { DockId, Layout, Stretch, max_carriers }
 import ./plant { CarrierId, Plant }
@@ -64,7 +65,9 @@ pub fn Network.cancel(edit self, id: JourneyId) {
 
 pub fn Network.add_carrier(edit self, station: DockId) -> CarrierId {
   if @plant.carriers.size >= max_carriers { fail Refusal.too_many_carriers }
-  @plant.add(station)
+  id = @plant.add(station)
+  @dispatch()
+  id
 }
 
 // Takes out a carrier that's at rest or missing.
@@ -112,14 +115,19 @@ fn Network.receive(edit self, carrier: CarrierId) {
   order = @journeys.active[carrier].order
   if @plant.carriers[carrier].place != :dock(order.to) { return }
   @journeys.end(carrier, :delivered, @blowers.now)
+  if order.load is :empty { @plant.shelve(carrier) }
 }
 
-// Launches all that can go. Call this after any change that could free a zone or a place.
+// Launches all that can go. Call this after any change to the carriers, journeys or blocked zones.
 fn Network.dispatch(edit self) {
-  plan = dispatch.plan(@plant, @journeys.active.values(), @blowers.blocked_zones())
+  var plan = Plan(@plant, @blowers.blocked_zones())
+  orders = @journeys.oldest_first().map(journey => journey.order)
+  restocking = empties.propose(@plant, @journeys.active, plan)
+  plan.serve(@plant, orders + restocking)
   for launch in plan.launches {
-    load = @journeys.active[launch.carrier].order.load
-    @blowers.launch(edit @plant, launch.carrier, launch.route, load)
+    Launch { order, route } = launch
+    if not @journeys.active.has(order.carrier) { _ = @journeys.begin(order, @blowers.now) }
+    @blowers.launch(edit @plant, order.carrier, route, order.load)
   }
 
   @holds = plan.holds

@@ -16,7 +16,7 @@ pub fn answer(network: Network, poll: Poll) -> Text {
       journey = network.journeys.find(id) else fail Refusal.unknown_journey
       "OK {journey_row(network, journey)}"
     }
-    :journeys => listing(journey_rows(network))
+    :journeys => listing(network.journeys.oldest_first().map(each => journey_row(network, each)))
     :stations => listing(site.stations().map(station => station_row(network, station)))
     :full_bins => listing(full_bins(plant).map(station => station_row(network, station)))
     :missing => listing(missing_runs(network).map(run => missing_row(network, run)))
@@ -36,12 +36,6 @@ pub fn listing(rows: [Text]) -> Text {
   var reply = "OK {rows.size}"
   for row in rows { reply.add("\n{row}") }
   reply
-}
-
-fn journey_rows(network: Network) -> List<Text> {
-  network.journeys.active.values()
-    .sorted_by(journey => journey.id)
-    .map(journey => journey_row(network, journey))
 }
 
 fn journey_row(network: Network, journey: Journey) -> Text {

@@ -39,10 +39,11 @@ pub fn find_exits(edit site: Layout) {
     var frontier = Deque<ZoneId>()
     frontier.push_back(destination)
     while frontier.pop_front() is some(into) {
+      bays_in_all = site.bays_between(into, destination) + 1
       for (bay, neighbor) in neighbors(site, into) {
         edit exits = site.zones[neighbor].exits
         if neighbor == destination or exits.has(destination) { continue }
-        exits[destination] = Exit { bay, into }
+        exits[destination] = Exit { bay, into, bays_in_all }
         frontier.push_back(neighbor)
       }
     }

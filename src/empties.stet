@@ -1,0 +1,97 @@
+// Decides which empty carriers should go where.
+//
+// The orders are only proposals, and are made afresh at each dispatch. An empty doesn't get a
+// journey until it's launched, so until then its own station can still use it.
+import ./dispatch { Plan }
+import ./journeys { Journey, Order, Urgency }
+import ./layout { DockId, Layout, Stock, ZoneId }
+import ./plant { CarrierId, Plant }
+import ./routes
+
+data Supply { station: DockId, wanted: Stock, on_rack: List<CarrierId> = [], incoming: Size = 0 }
+
+fn Supply.expected(self) -> Int { @on_rack.size + @incoming }
+
+// An empty, with the number that its station would have left without it.
+data Candidate { carrier: CarrierId, from: DockId, left: Size, wanted: Stock }
+
+fn Candidate.is_surplus(self) -> Bool { @left >= @wanted }
+
+// A station gives up more than its surplus only for one that has run out.
+fn Candidate.can_be_spared(self, has_run_out: Bool) -> Bool {
+  @is_surplus() or (has_run_out and @left > 0)
+}
+
+// Proposes one empty for each station that's short, starting with those that have the fewest.
+pub fn propose(plant: Plant, journeys: Map<CarrierId, Journey>, plan: Plan) -> List<Order> {
+  site = plant.site.value
+  supplies = count_supplies(plant, journeys, plan)
+  var candidates = candidates_by_zone(site, supplies), orders = List<Order>()
+  shortages = supplies.filter(each => each.expected() < each.wanted and plan.has_room(each.station))
+  for shortage in shortages.sorted_by(each => each.expected()) {
+    zone = choose_zone(site, plan, candidates, shortage) else continue
+    Candidate { carrier, from, .. } = candidates[zone].pop() else panic("that zone has a candidate")
+    urgency: Urgency = if shortage.expected() == 0 { :urgent } else { :routine }
+    orders.push(Order { carrier, from, to: shortage.station, urgency, load: :empty })
+  }
+
+  orders
+}
+
+fn count_supplies(plant: Plant, journeys: Map<CarrierId, Journey>, plan: Plan) -> List<Supply> {
+  site = plant.site.value
+  var supplies = Map.of(
+    site.stations(),
+    station => (station, Supply { station, wanted: site.stock_of(station) }),
+  )
+  for id, carrier in plant.carriers {
+    if carrier.place is :rack(station) and not journeys.has(id) {
+      supplies[station].on_rack.push(id)
+    }
+  }
+
+  for id, journey in journeys {
+    if journey.order.load is :empty and not plan.is_stranded(plant.carriers[id]) {
+      supplies[journey.order.to].incoming += 1
+    }
+  }
+
+  supplies.values()
+}
+
+// Lists the empties that each zone could give up, with the one that it would miss least at the end.
+fn candidates_by_zone(site: Layout, supplies: [Supply]) -> SideTable<ZoneId, List<Candidate>> {
+  var candidates = SideTable<ZoneId, List<Candidate>>.filled(site.zones, [])
+  for supply in supplies {
+    for left, carrier in supply.on_rack {
+      candidate = Candidate { carrier, from: supply.station, left, wanted: supply.wanted }
+      if candidate.can_be_spared(has_run_out: true) {
+        candidates[site.zone_of(supply.station)].push(candidate)
+      }
+    }
+  }
+
+  for edit list in candidates.items { list.sort_by(each => each.left - each.wanted) }
+
+  candidates
+}
+
+// Returns the nearest zone with an open route and a surplus, or else the nearest that can lend one.
+fn choose_zone(
+  site: Layout,
+  plan: Plan,
+  candidates: SideTable<ZoneId, List<Candidate>>,
+  shortage: Supply,
+) -> ZoneId? {
+  to = site.zone_of(shortage.station)
+  offers = candidates.items
+    .filter_map(list => list.last())
+    .filter(offer => offer.can_be_spared(shortage.expected() == 0))
+  ranked = offers.sorted_by(
+    offer => (not offer.is_surplus(), site.bays_between(site.zone_of(offer.from), to))
+  )
+  best = try ranked.first_where(
+    offer => plan.hold_by_jam(routes.between(site, offer.from, shortage.station)) is none
+  )
+  site.zone_of(best.from)
+}
