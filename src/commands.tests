@@ -176,3 +176,19 @@ test "a carrier in a tube can be removed only once it's missing, which reopens i
   expect state_of(network, 1) == "state=removed ended=60.000"
   expect field(network, 2, "state") == "delivered"
 }
+
+test "any line is answered, and one that's refused changes nothing" (
+  verb: u8,
+  picks: List<u8>,
+  noise: Text,
+) {
+  verbs = ["SEND", "UNLOAD", "CANCEL", "ADD", "REMOVE", "JAM", "CLEAR", "JOURNEY"]
+  words: List<Text> = ["icu", "lab", "any", "1", "22", "stat", "fragile", "acute-2/icu", noise]
+  arguments = picks.map(pick => words[pick % words.size]).join(" ")
+  var network = Network(hospital)
+  send(edit network, "storeroom any lab routine")
+  before = ask(edit network, "JOURNEYS") + ask(edit network, "CARRIERS")
+  if ask(edit network, "{verbs[verb % verbs.size]} {arguments}").starts_with("ERR") {
+    expect ask(edit network, "JOURNEYS") + ask(edit network, "CARRIERS") == before
+  }
+}
