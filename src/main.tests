@@ -40,6 +40,18 @@ test "--speed makes time pass faster" {
   })
 }
 
+test "--layout replaces the built-in hospital" {
+  scenarios.run(
+    main,
+    settings: ["--listen", "127.0.0.1:8090", "--layout", "clinic"],
+    files: [("clinic", "zone z\ndiverter d on z 4m\nstation desk on d 9m bin 2 empties 3\n")],
+    () => {
+      expect ask("a", "STATIONS")
+        == "OK 1\nstation=desk zone=z empties=3 wanted=3 holding=0 incoming=0 places=2"
+    },
+  )
+}
+
 test "when clients send at once, each carrier goes to one of them, and only one moves" {
   with_server(() => {
     replies =

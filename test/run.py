@@ -2,8 +2,10 @@
 """Drives the built server over real sockets. PROGRAM is its path, and PORT is a free port."""
 import contextlib
 import os
+import random
 import socket
 import subprocess
+import time
 
 PROGRAM = os.environ["PROGRAM"]
 PORT = int(os.environ["PORT"])
@@ -51,4 +53,69 @@ def check_many_clients():
         assert sorted(added) == list(range(31, 131))
 
 
+def wait_until(condition):
+    deadline = time.monotonic() + 30
+    while not condition():
+        assert time.monotonic() < deadline
+        time.sleep(0.05)
+
+
+def check_jammed_delivery():
+    with server("--speed", "100"):
+        client = Client()
+        assert client.ask("JAM acute-2/icu") == "OK"
+        assert client.ask("SEND storeroom any icu stat fragile") == "OK journey=1 carrier=1"
+        wait_until(lambda: client.rows("MISSING"))
+        assert client.rows("MISSING")[0]["stretch"] == "acute-2/icu"
+        assert client.ask("CLEAR acute-2/icu") == "OK"
+        wait_until(lambda: "state=delivered" in client.ask("JOURNEY 1"))
+        assert client.rows("UNLOAD icu") == [{"carrier": "1"}]
+        wait_until(lambda: client.rows("STATIONS")[0]["empties"] == "12")
+
+
+def check_bad_layout():
+    with open("bad.layout", "w") as file:
+        file.write("zone z\ndiverter d on z 1m\n")
+    command = [PROGRAM, "--listen", f"127.0.0.1:{PORT}", "--layout", "bad.layout"]
+    result = subprocess.run(command, capture_output=True, text=True, timeout=30)
+    assert result.returncode == 2 and "line 2 of the layout: a length" in result.stderr, result
+
+
+def write_largest_layout(path, bay_places):
+    """Writes 64 zones in a row, with 2,000 names and 2,000 carriers. Returns the stations."""
+    stations = [f"station-{i:032}" for i in range(2000 - 64 - 64 - 63)]
+    with open(path, "w") as file:
+        for i in range(64):
+            file.write(f"zone z{i}\ndiverter d{i} on z{i} 4m\n")
+        for i in range(63):
+            file.write(f"bay b{i} on d{i} 4m and d{i + 1} 4m places {bay_places}\n")
+        for i, name in enumerate(stations):
+            empties = 2 if i < 2000 - len(stations) else 1
+            file.write(f"station {name} on d{i % 64} 4m bin 4 empties {empties}\n")
+    return stations
+
+
+def check_largest_network(bay_places):
+    stations = write_largest_layout("largest.layout", bay_places)
+    rng = random.Random(1)
+    with server("--layout", "largest.layout", "--speed", "100"):
+        client = Client()
+        assert client.ask(f"ADD {stations[0]}") == "ERR too_many_carriers"
+        started, slowest = time.monotonic(), 0
+        for i, station in enumerate(stations):
+            destination = stations[(i + rng.randrange(1, len(stations))) % len(stations)]
+            asked = time.monotonic()
+            assert client.ask(f"SEND {station} any {destination} routine").startswith("OK")
+            slowest = max(slowest, time.monotonic() - asked)
+        print(f"sent in {time.monotonic() - started:.1f} s, slowest reply {slowest:.2f} s")
+
+        for poll in "JOURNEYS STATIONS FULL MISSING BAYS ZONES DIVERTERS STRETCHES".split():
+            client.rows(poll)
+        assert len(client.rows("CARRIERS")) == 2000
+
+
 check_many_clients()
+check_jammed_delivery()
+check_bad_layout()
+check_largest_network(bay_places=2)
+check_largest_network(bay_places=1000)
