@@ -14,10 +14,14 @@ pub type Plan {
   pub readonly holds: Map<CarrierId, Hold> = Map(),
   busy_zones: Set<ZoneId> = Set(),
   blocked_zones: Set<ZoneId>,
-  usable_places: SideTable<DockId, Int>,  // Those not held by a carrier that a jam has stranded.
-  free_places: SideTable<DockId, Int>,    // Those not booked, or set aside earlier in this plan.
-  in_bays: List<Launch> = [],             // Those that haven't had their turn yet, in order.
-  hurried_docks: Set<DockId> = Set(),     // Those whose holders have all had their turn.
+  // The places that aren't held by a carrier that a jam has stranded.
+  usable_places: SideTable<DockId, Int>,
+  // The places that aren't held by any carrier, or set aside earlier in this plan.
+  free_places: SideTable<DockId, Int>,
+  // For each dock, the carriers that hold a place in it and are waiting in some bay, in turn.
+  holders: Map<DockId, List<Order>> = Map(),
+  // The carriers in bays that have had their turn.
+  served: Set<CarrierId> = Set(),
 }
 
 pub fn Plan.new(plant: Plant, blocked_zones: Set<ZoneId>) -> Plan {
@@ -37,13 +41,15 @@ pub fn Plan.serve(edit self, plant: Plant, orders: [Order]) {
   line = orders.sorted_by(order => Int(order.urgency))
   for order in line {
     carrier = plant.carriers[order.carrier]
-    if carrier.place is :dock(_) { @in_bays.push(Launch { order, route: carrier.legs }) }
+    :dock(bay) = carrier.place else continue
+    @holders.get_or_insert(bay, []).push(order)
+    for leg in carrier.legs { @holders.get_or_insert(leg.to, []).push(order) }
   }
 
   for order in line {
     match plant.carriers[order.carrier].place {
-      :rack(from) => @leave_station(order, routes.between(plant.site.value, from, order.to))
-      :dock(_) => @leave_bays(waiting => waiting.order.carrier == order.carrier)
+      :rack(_) => @leave_station(plant, order)
+      :dock(_) => @leave_bay(plant, order)
       :tube(_) => {}
     }
   }
@@ -82,7 +88,8 @@ fn Plan.hold_by_zone(self, zone: ZoneId) -> Hold? {
   if @busy_zones.has(zone) { :zone_busy(zone) } else { none }
 }
 
-fn Plan.leave_station(edit self, order: Order, route: [Leg]) {
+fn Plan.leave_station(edit self, plant: Plant, order: Order) {
+  route = routes.between(plant.site.value, order.from, order.to)
   hold = @hold(route) else return @book_and_launch(order, route)
   @holds[order.carrier] = hold
 
@@ -90,31 +97,29 @@ fn Plan.leave_station(edit self, order: Order, route: [Leg]) {
   // itself.
   if @hold_by_jam(route) is not none { return }
   bin = route[route.size - 1].to
-  if not @has_room(bin) { return @wait_for_place(bin) }
-  for leg in route { @wait_for_place(leg.to) }
+  if not @has_room(bin) { return @wait_for_place(plant, bin) }
+  for leg in route { @wait_for_place(plant, leg.to) }
 }
 
 // Keeps those who are later in line from taking a place that a waiting carrier needs. Otherwise a
 // long route's places and its blower might never all be free at once. If the dock has no place,
 // whoever holds one takes this carrier's turn, to get out of its way.
-fn Plan.wait_for_place(edit self, dock: DockId) {
+fn Plan.wait_for_place(edit self, plant: Plant, dock: DockId) {
   if @has_room(dock) {
     @free_places[dock] -= 1
-  } else if @hurried_docks.add(dock) {
-    @leave_bays(waiting => waiting.route.any(leg => leg.from == dock or leg.to == dock))
+  } else if @holders.swap_remove(dock) is some(holders) {
+    for order in holders { @leave_bay(plant, order) }
   }
 }
 
-// Gives a turn to the chosen carriers in bays. They've booked their places, and only need a blower.
-fn Plan.leave_bays(edit self, is_chosen: fn(Launch) -> Bool) {
-  for waiting in @in_bays.filter(is_chosen) {
-    match @hold_by_zone(waiting.route[0].zone) {
-      some(hold) => @holds[waiting.order.carrier] = hold
-      none => @launch(waiting)
-    }
+// A carrier in a bay has booked its places already, so all that it needs is the blower.
+fn Plan.leave_bay(edit self, plant: Plant, order: Order) {
+  if not @served.add(order.carrier) { return }
+  route = plant.carriers[order.carrier].legs
+  match @hold_by_zone(route[0].zone) {
+    some(hold) => @holds[order.carrier] = hold
+    none => @launch(Launch { order, route })
   }
-
-  @in_bays.retain(waiting => not is_chosen(waiting))
 }
 
 fn Plan.book_and_launch(edit self, order: Order, route: [Leg]) {

@@ -11,6 +11,7 @@ import ./refusal { Refusal }
 
 pub shared port Shared = SharedState<Network>
 
+// Each change copies the carriers and the journeys under way, which max_carriers keeps small.
 pub type Network {
   pub readonly plant: Plant,
   pub readonly blowers: Blowers = Blowers(),

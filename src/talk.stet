@@ -14,6 +14,7 @@ const max_line_size = 256
 pub const options: listener.Options = listener.Options {
   shutdown_timeout: 4s,
   files_per_connection: 0,
+  memory_per_connection: 1 << 20,  // The longest listing fits in this.
   limits: tasks.Limits { cpu: :per_slice(10s), memory: 32 << 20 },
 }
 
