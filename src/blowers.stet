@@ -36,6 +36,7 @@ pub fn Blowers.new() -> Blowers { Blowers {} }
 pub type Event = landed(CarrierId) | went_missing
 
 pub fn Blowers.launch(edit self, edit plant: Plant, carrier: CarrierId, route: [Leg], load: Load) {
+  // allow(slow-guard): the interlock is meant to check each of the dispatcher's launches
   plant.launch(carrier, route)
   @time_next_step(plant, carrier, load)
 }

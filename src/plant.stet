@@ -63,7 +63,9 @@ pub type Plant {
   // A carrier in a tube has booked somewhere to land, and no dock is overbooked.
   claim every _, carrier in @carriers { carrier.place is not :tube(_) or carrier.legs.size > 0 }
   claim every dock: DockId {
-    if Int(dock) < @site.docks.size { places_taken(@carriers, dock) <= @site.docks[dock].places }
+    if Int(dock) < @site.docks.size {
+      inside_or_coming(@carriers, dock) <= @site.docks[dock].places
+    }
   }
   // Only `add` and `remove` change which carriers there are.
   claim every method except [add, remove] {
@@ -82,6 +84,18 @@ spec fn turns_none_around(
       after.get(Diverter { zone, node }) == before.get(Diverter { zone, node })
     }
   }
+}
+
+// This is kept apart from `places_taken`, so that a slip in the interlock can't also be in its
+// claim.
+spec fn inside_or_coming(carriers: Map<CarrierId, Carrier>, dock: DockId) -> Int {
+  carriers.count((_, each) => each.place == :dock(dock) or each.legs.any(leg => leg.to == dock))
+}
+
+pub proof fn no_dock_overflows(plant: Plant, dock: DockId) {
+  require Int(dock) < plant.site.docks.size
+  claim plant.carriers.count((_, each) => each.place == :dock(dock))
+    <= plant.site.docks[dock].places
 }
 
 fn places_taken(carriers: Map<CarrierId, Carrier>, dock: DockId) -> Int {
