@@ -13,3 +13,18 @@
 5. What I send arrives where I sent it, as long as bins are unloaded and jams are cleared.
 6. A fragile load never travels at full speed.
 7. A carrier that's reported missing is in the stretch that the report names.
+
+## Other rules
+- Carriers travel at 8 m/s, or 4 m/s if fragile. A diverter is 1 m long, a carrier stops 4 m past its junction, and diverters take 2 s to turn, twice in each leg.
+- A route crosses as few bays as possible, and doesn't change to avoid a jam.
+- Waiting carriers go by urgency, and then in the order that they were sent. A moving carrier is never interrupted, and endless stat traffic keeps routine traffic waiting.
+- A waiting carrier has first call on the places that it needs, so one behind it may show `no_room` for a bin or a bay that still looks free.
+- A carrier in a bay takes the turn of one that's waiting for a place that it holds.
+- A carrier that's waiting at its station for a full bin, or because of a jam, keeps no bay for itself. Even a stat carrier waits for a full bin.
+- A carrier is missing once it's 5 s late for the end of a stretch. Nothing sets out through its zone until it's freed or removed, and carriers that are already under way keep their bookings.
+- No poll shows a jam until it catches a carrier. After CLEAR, a late carrier starts that stretch again. Removing a missing carrier also clears its jam.
+- A station that's short of empties gets the nearest surplus, counted in bays, after the routine traffic. An empty that's held up by a jam isn't counted as coming.
+- A station that wants empties, and has none on its rack or coming, gets one ahead of the routine traffic. If no surplus can reach it, it borrows, but never another station's last.
+- An empty needs a place in the bin like any carrier, but goes straight on to the rack. Until it's launched, its own station can still use it.
+- Carrier and journey numbers aren't used twice in a run. The last 10,000 journeys to end can still be polled.
+- If the machine can't keep up, simulated time runs slower than `--speed` asks.

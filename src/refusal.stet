@@ -5,11 +5,11 @@ pub type Refusal =
   | unknown_station
   | unknown_stretch
   | unknown_carrier
-  | unknown_journey
-  | same_station
-  | no_empties
-  | carrier_unavailable
-  | carrier_moving
+  | unknown_journey      // It never began, or it ended too long ago.
+  | same_station         // A carrier can't be sent to where it already is.
+  | no_empties           // The station has no empty to load.
+  | carrier_unavailable  // That carrier isn't an empty on this station's rack.
+  | carrier_moving       // A carrier in a tube can be removed only once it's missing.
   | already_launched
   | already_ended
   | too_many_carriers
