@@ -18,7 +18,7 @@ const max_layout_size = 1 << 20
 data Options is cli.Cli {
   listen: net.Address,      // where clients connect
   layout: cli.File?,        // the network to simulate, in place of the built-in hospital
-  speed: ticker.Speed = 1,  // simulated seconds for each real one, from 1 to 100
+  speed: ticker.Speed = 1,  // simulated seconds for each real one
 }
 
 fn load_layout(file: cli.File?) -> Layout {
