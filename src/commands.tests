@@ -123,6 +123,39 @@ test "a carrier is missing once it's 5 s late, and goes on when its stretch is c
   expect state_of(network, 1) == "state=delivered ended=27.375"
 }
 
+test "a fragile carrier that's freed runs its stretch again at half speed" {
+  var network = Network(hospital)
+  expect ask(edit network, "JAM stores-2/lab") == "OK"
+  send(edit network, "storeroom any lab stat fragile")
+
+  // It's due at 30.75 s, so it's either late or missing. The stretch is 40 m long.
+  seconds = each(32, 60)
+  network.advance(1s * seconds)
+  expect ask(edit network, "CLEAR stores-2/lab") == "OK"
+  network.advance(1m)
+  expect state_of(network, 1) == "state=delivered ended={seconds + 10}.000"
+}
+
+test "CLEAR doesn't set back a carrier that isn't due yet" {
+  var network = Network(hospital)
+  if each(false, true) { expect ask(edit network, "JAM stores-2/lab") == "OK" }
+  send(edit network, "storeroom any lab stat")
+  network.advance(17.374s)
+  expect ask(edit network, "CLEAR stores-2/lab") == "OK"
+  network.advance(1m)
+  expect state_of(network, 1) == "state=delivered ended=17.375"
+}
+
+test "a carrier that a jam holds at the moment when it's due starts its stretch again" {
+  var network = Network(hospital)
+  expect ask(edit network, "JAM stores-2/lab") == "OK"
+  send(edit network, "storeroom any lab stat")
+  network.advance(17.375s)
+  expect ask(edit network, "CLEAR stores-2/lab") == "OK"
+  network.advance(1m)
+  expect state_of(network, 1) == "state=delivered ended=22.375"
+}
+
 test "a jam in any stretch of a route is found there, and one elsewhere has no effect" {
   on_route = [
     "stores-1/storeroom", "stores/stores-1", "stores-1/stores-bay",

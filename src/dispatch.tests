@@ -40,6 +40,16 @@ test "a place that a stat carrier is waiting for isn't taken by routine traffic 
   expect field(network, routine, "reason") == reason
 }
 
+test "the places that a journey had first call on go to the next in line when it's called off" {
+  var network = Network(ring())
+  send(edit network, "s0 any t0 routine")
+  stat = send(edit network, "s0 2 s1 stat")
+  routine = send(edit network, "t1 any s1 routine")
+  expect field(network, routine, "reason") == "no_room:s1"
+  expect ask(edit network, each("CANCEL {stat}", "REMOVE 2")) == "OK"
+  expect field(network, routine, "state") == "moving"
+}
+
 test "a routine carrier in a bay goes first if a stat carrier needs its place" {
   var network = Network(ring())
   routine = send(edit network, "s0 any s2 routine")
@@ -52,6 +62,20 @@ test "a routine carrier in a bay goes first if a stat carrier needs its place" {
   // By now the routine carrier is in b0, and z1 has just finished its first run.
   network.advance(8s)
   expect field(network, if has_stat { routine } else { urgent }, "state") == "moving"
+}
+
+test "a routine carrier in a bay goes first if a stat carrier needs a place that it has booked" {
+  var network = Network(ring())
+  routine = send(edit network, "s0 any s2 routine")
+  network.advance(1s)
+  for _ in 0..2 { send(edit network, "s1 any t1 urgent") }
+  (to, booked) = each(("s2", "s2"), ("s1", "b1"))
+  stat = send(edit network, "t2 any {to} stat")
+  expect field(network, stat, "reason") == "no_room:{booked}"
+
+  // By now the routine carrier is in b0, and z1 has just finished its first run.
+  network.advance(8s)
+  expect field(network, routine, "state") == "moving"
 }
 
 test "carriers that chase each other around a ring all arrive" {

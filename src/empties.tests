@@ -34,6 +34,15 @@ test "a new carrier goes to a station that's short" {
   expect empties(edit network) == "12 4 2 3 2 2 2 2 1"
 }
 
+test "the station with the fewest empties is served first, wherever it is in the layout" {
+  var network = Network(hospital)
+  (taken_from_pharmacy, neediest) = each((1, "emergency"), (3, "pharmacy"))
+  for id in 13..13 + taken_from_pharmacy { expect ask(edit network, "REMOVE {id}") == "OK" }
+  expect ask(edit network, "REMOVE 19") == "OK"  // That leaves emergency with two.
+  expect ask(edit network, "ADD oncology") == "OK carrier=31"
+  expect field(network, 1, "to") == neediest
+}
+
 test "a station that has run out borrows one empty, ahead of routine traffic" {
   var network = Network(hospital)
   routine = List.filled_by(3, _ => send(edit network, "storeroom any pharmacy routine"))
