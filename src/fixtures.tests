@@ -1,4 +1,5 @@
 // Layouts and helpers that several modules' tests use.
+import random
 import ./commands
 import ./journeys { JourneyId }
 import ./layout { DockId, Layout }
@@ -22,6 +23,41 @@ pub fn ring() -> Layout {
   }
 
   layout_file.parse(text)
+}
+
+// Up to six zones, with trees of any shape. Bays join them all, and may form rings or be doubled.
+// Bins and bays are small, so that carriers get in each other's way.
+pub fn random_layout(seed: u64) -> Layout {
+  var rng = random.new(seed), text = ""
+  sizes = List.filled_by(rng.between(1, 6), _ => rng.between(1, 4))
+  for zone, size in sizes {
+    text.add("zone z{zone}\ndiverter d{zone}-0 on z{zone} {rng.between(4, 12)}m\n")
+    for i in 1..size {
+      text.add("diverter d{zone}-{i} on {any_branch(edit rng, zone, i)}\n")
+    }
+  }
+
+  var docks = List<Text>()
+  for i in 0..rng.between(2, 8) {
+    zone = rng.below(sizes.size)
+    branch = any_branch(edit rng, zone, sizes[zone])
+    docks.push("station s{i} on {branch} bin {rng.between(1, 3)} empties {rng.below(6)}")
+  }
+
+  for zone in 1..sizes.size {
+    for i in 0..rng.between(1, 2) {
+      ends = [zone, rng.below(zone)].map(end => any_branch(edit rng, end, sizes[end]))
+      docks.push("bay b{zone}-{i} on {ends.join(" and ")} places {rng.between(1, 3)}")
+    }
+  }
+
+  rng.shuffle(edit docks)
+  layout_file.parse(text + docks.join("\n"))
+}
+
+// Names one of a zone's first few diverters, and a length of tube from it.
+fn any_branch(edit rng: random.Rng, zone: Int, diverters: Int) -> Text {
+  "d{zone}-{rng.below(diverters)} {rng.between(4, 20)}m"
 }
 
 pub fn dock(name: Str, site: Layout = hospital) -> DockId {

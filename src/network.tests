@@ -1,6 +1,6 @@
 // Plays random shifts against the network, and watches for anything that breaks a rule in NOTES.md.
 import random
-import ./fixtures { ask, field, hospital, ring, rows, value_of }
+import ./fixtures { ask, field, hospital, random_layout, ring, rows, value_of }
 import ./plant { Diverter, Position }
 
 // Everything in the simulation takes a multiple of this, so no move goes unseen.
@@ -63,7 +63,7 @@ fn Shift.send_something(edit self) {
 }
 
 fn Shift.remove_something(edit self) {
-  id = @carriers.keys()[@rng.below(@carriers.size)]
+  id = @rng.choice(@carriers.keys()) else return
   missing = rows(edit @network, "MISSING").filter(row => number(row, "carrier") == Int(id))
   journeys = rows(edit @network, "JOURNEYS").filter(row => number(row, "carrier") == Int(id))
   if ask(edit @network, "REMOVE {id}") == "ERR carrier_moving" { return }
@@ -149,7 +149,18 @@ test "a random shift breaks no rule, and ends with everything delivered" (
   seed: u64,
   on_ring: Bool,
 ) {
-  var shift = Shift(if on_ring { ring() } else { hospital }, seed)
+  play_shift(if on_ring { ring() } else { hospital }, seed)
+}
+
+test "a shift in a random layout breaks no rule, and ends with everything delivered" (
+  layout_seed: u64,
+  seed: u64,
+) {
+  play_shift(random_layout(layout_seed), seed)
+}
+
+fn play_shift(site: Layout, seed: u64) {
+  var shift = Shift(site, seed)
   for _ in 0..100 {
     shift.act()
     shift.check_carriers()

@@ -1,4 +1,4 @@
-import ./fixtures { dock, hospital, ring }
+import ./fixtures { dock, hospital, random_layout, ring }
 
 fn describe(site: Layout, from: Str, to: Str) -> List<Text> {
   between(site, dock(from, site), dock(to, site)).map(
@@ -15,6 +15,34 @@ test "a route has a leg for each zone that it crosses" {
 test "a route takes the shorter way around a ring" {
   expect describe(ring(), "s0", "s2") == ["z0: s0 b0", "z1: b0 b1", "z2: b1 s2"]
   expect describe(ring(), "s0", "s3") == ["z0: s0 b4", "z4: b4 b3", "z3: b3 s3"]
+}
+
+// Counts the fewest bays between two zones, from the list of bays alone.
+fn fewest_bays(site: Layout, from: ZoneId, to: ZoneId) -> Int {
+  var reached = Set.of([from]), bays = 0
+  while not reached.has(to) {
+    nearer = copy reached
+    for each in site.docks {
+      :bay(one, other) = each.kind else continue
+      if nearer.has(one) or nearer.has(other) { reached.extend([one, other]) }
+    }
+
+    bays += 1
+  }
+
+  bays
+}
+
+test "in any layout, a route joins its two stations through as few bays as possible" (seed: u64) {
+  site = random_layout(seed)
+  for from in site.stations() {
+    for to in site.stations() {
+      legs = between(site, from, to)
+      expect [from] + legs.map(leg => leg.to) == legs.map(leg => leg.from) + [to]
+      expect legs.all(leg => [leg.from, leg.to].all(end => site.zones[leg.zone].mouths.has(end)))
+      expect legs.size == fewest_bays(site, site.zone_of(from), site.zone_of(to)) + 1
+    }
+  }
 }
 
 fn junction_name(from: Str, to: Str) -> Text {
