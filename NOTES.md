@@ -19,7 +19,7 @@
 - A route crosses as few bays as possible, and doesn't change to avoid a jam.
 - Waiting carriers go by urgency, and then in the order that they were sent. A moving carrier is never interrupted, and endless stat traffic keeps routine traffic waiting.
 - A waiting carrier has first call on the places that it needs, so one behind it may show `no_room` for a bin or a bay that still looks free.
-- A carrier in a bay takes the turn of one that's waiting for a place that it holds.
+- A carrier in a bay takes the turn of one that's waiting for a place that it holds. Once it leaves, its place in that bay goes to the first in line.
 - A carrier that's waiting at its station for a full bin, or because of a jam, keeps no bay for itself. Even a stat carrier waits for a full bin.
 - A carrier is missing once it's 5 s late for the end of a stretch. Nothing sets out through its zone until it's freed or removed, and carriers that are already under way keep their bookings.
 - No poll shows a jam until it catches a carrier. After CLEAR, a late carrier starts that stretch again. Removing a missing carrier also clears its jam.

@@ -28,9 +28,18 @@ pub fn Plan.new(plant: Plant, blocked_zones: Set<ZoneId>) -> Plan {
   places = SideTable<DockId, Int>.filled_by(plant.site.docks, dock => Int(dock.places))
   var plan = Plan { blocked_zones, usable_places: places, free_places: places }
   for _, carrier in plant.carriers {
-    subtract_places(edit plan.free_places, carrier)
-    if plan.is_stranded(carrier) { subtract_places(edit plan.usable_places, carrier) }
-    if carrier.place is :tube(position) { plan.busy_zones.add(position.zone) }
+    subtract_bookings(edit plan.free_places, carrier.legs)
+    if plan.is_stranded(carrier) { subtract_bookings(edit plan.usable_places, carrier.legs) }
+    match carrier.place {
+      :tube(position) => plan.busy_zones.add(position.zone)
+      :dock(dock) => {
+        plan.free_places[dock] -= 1
+        if carrier.legs.first() is some(next) and blocked_zones.has(next.zone) {
+          plan.usable_places[dock] -= 1
+        }
+      }
+      :rack(_) => {}
+    }
   }
 
   plan
@@ -62,14 +71,12 @@ pub fn Plan.is_stranded(self, carrier: Carrier) -> Bool {
 
 pub fn Plan.has_room(self, dock: DockId) -> Bool { @free_places[dock] > 0 }
 
-fn subtract_places(edit places: SideTable<DockId, Int>, carrier: Carrier) {
-  for leg in carrier.legs { places[leg.to] -= 1 }
-  if carrier.place is :dock(dock) { places[dock] -= 1 }
+fn subtract_bookings(edit places: SideTable<DockId, Int>, legs: [Leg]) {
+  for leg in legs { places[leg.to] -= 1 }
 }
 
-// Returns what keeps a carrier from setting out on this route. A full bin is named before a bay.
+// Returns what keeps a carrier off a route that no jam affects. A full bin is named before a bay.
 fn Plan.hold(self, route: [Leg]) -> Hold? {
-  if @hold_by_jam(route) is some(hold) { return hold }
   if route.last_where(leg => not @has_room(leg.to)) is some(full) { return :no_room(full.to) }
   @hold_by_zone(route[0].zone)
 }
@@ -90,26 +97,31 @@ fn Plan.hold_by_zone(self, zone: ZoneId) -> Hold? {
 
 fn Plan.leave_station(edit self, plant: Plant, order: Order) {
   route = routes.between(plant.site.value, order.from, order.to)
-  hold = @hold(route) else return @book_and_launch(order, route)
-  @holds[order.carrier] = hold
 
   // A jam or a full bin may last for hours, so a carrier that's held by one keeps no bay for
   // itself.
-  if @hold_by_jam(route) is not none { return }
-  bin = route[route.size - 1].to
-  if not @has_room(bin) { return @wait_for_place(plant, bin) }
-  for leg in route { @wait_for_place(plant, leg.to) }
+  if @hold_by_jam(route) is some(jam) {
+    @holds[order.carrier] = jam
+    return
+  }
+
+  needed = if @has_room(order.to) { route[..] } else { route.last_items(1) }
+  for leg in needed { @make_way(plant, leg.to) }
+  hold = @hold(route) else return @book_and_launch(order, route)
+  @holds[order.carrier] = hold
+
+  // Those who are later in line mustn't take a place that this carrier needs. Otherwise a long
+  // route's places and its blower might never all be free at once.
+  for leg in needed {
+    if @has_room(leg.to) { @free_places[leg.to] -= 1 }
+  }
 }
 
-// Keeps those who are later in line from taking a place that a waiting carrier needs. Otherwise a
-// long route's places and its blower might never all be free at once. If the dock has no place,
-// whoever holds one takes this carrier's turn, to get out of its way.
-fn Plan.wait_for_place(edit self, plant: Plant, dock: DockId) {
-  if @has_room(dock) {
-    @free_places[dock] -= 1
-  } else if @holders.swap_remove(dock) is some(holders) {
-    for order in holders { @leave_bay(plant, order) }
-  }
+// If a dock has no room, whoever holds a place in it takes the current turn, to get out of the way.
+fn Plan.make_way(edit self, plant: Plant, dock: DockId) {
+  if @has_room(dock) { return }
+  holders = @holders.swap_remove(dock) else return
+  for order in holders { @leave_bay(plant, order) }
 }
 
 // A carrier in a bay has booked its places already, so all that it needs is the blower.
@@ -118,7 +130,10 @@ fn Plan.leave_bay(edit self, plant: Plant, order: Order) {
   route = plant.carriers[order.carrier].legs
   match @hold_by_zone(route[0].zone) {
     some(hold) => @holds[order.carrier] = hold
-    none => @launch(Launch { order, route })
+    none => {
+      @free_places[route[0].from] += 1
+      @launch(Launch { order, route })
+    }
   }
 }
 

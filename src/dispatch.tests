@@ -30,6 +30,31 @@ test "a carrier waits in a bay for the next zone's blower" {
   expect state_of(network, second) == "state=waiting at=bay:stores-bay reason=zone_busy:trunk"
 }
 
+test "a place in a bay goes to the first in line as soon as its carrier leaves" {
+  var network = Network(ring())
+  send(edit network, "t0 any t1 {each("stat", "routine")}")
+  stat = send(edit network, "t0 any s1 stat")
+  routine = send(edit network, "s0 any t0 routine")
+
+  // The first carrier has just passed through b0, which leaves both that bay and z0 free.
+  network.advance(7.25s)
+  expect state_of(network, stat) == "state=moving at=stretch:d0/t0 phase=aligning"
+  expect field(network, routine, "reason") == "zone_busy:z0"
+}
+
+test "a carrier that's heading for a jam gives up its bay as soon as it leaves" {
+  var network = Network(ring())
+  expect ask(edit network, "JAM d2/t2") == "OK"
+  send(edit network, "t2 any s2 routine")
+  network.advance(4s)
+  send(edit network, "t0 any t2 routine")
+  next = send(edit network, "t0 any t1 routine")
+
+  // z2 is blocked at 8 s, and the carrier that's going there passes through b0 at 11.25 s.
+  network.advance(7.25s)
+  expect state_of(network, next) == "state=moving at=stretch:d0/t0 phase=aligning"
+}
+
 test "a place that a stat carrier is waiting for isn't taken by routine traffic from an idle zone" {
   var network = Network(ring())
   send(edit network, "s0 any t0 routine")
