@@ -1,6 +1,8 @@
 // Plays random shifts against the network, and watches for anything that breaks a rule in NOTES.md.
 import random
-import ./fixtures { ask, field, hospital, random_layout, ring, rows, value_of }
+import ./fixtures { ask, field, hospital, random_layout, ring, rows, state_of, value_of }
+import ./journeys { Urgency }
+import ./model { Model }
 import ./plant { Diverter, Position }
 
 // Everything in the simulation takes a multiple of this, so no move goes unseen.
@@ -188,4 +190,73 @@ test "the outcome doesn't depend on how often the clock ticks" (seed: u64) {
   for poll in ["JOURNEYS", "CARRIERS", "DIVERTERS", "MISSING"] {
     expect ask(edit at_once, poll) == ask(edit shift.network, poll)
   }
+}
+
+// Makes a random request of the model, and returns it with the first line of the model's reply.
+fn ask_model(edit plain: Model, site: Layout, edit rng: random.Rng) -> (Text, Text) {
+  (stations, stretches) = (site.stations(), site.stretches())
+  (from, to) = (stations[rng.below(stations.size)], stations[rng.below(stations.size)])
+  name = site.docks[from].name
+
+  // Most stretches have nothing in them, so favor the carriers in tubes, and their stretches.
+  in_tubes = plain.places.keys().filter(id => plain.places[id].starts_with("stretch:"))
+  favored = if rng.chance(0.6) { rng.choice(in_tubes) } else { none }
+  carrier = favored else CarrierId(rng.between(0, plain.last_carrier))
+  stretch: Text = match favored {
+    some(id) => plain.places[id].trim_prefix("stretch:")
+    none => site.stretch_name(stretches[rng.below(stretches.size)])
+  }
+
+  journey = max(plain.last_journey + 1 - rng.below(8), 0)
+  urgency = Urgency.all[rng.below(3)]
+  send = "SEND {name} any {site.docks[to].name} {urgency}"
+  match rng.below(24) {
+    0..=6 => (send, plain.send(from, to, urgency, :supplies))
+    7..=9 => ("{send} fragile", plain.send(from, to, urgency, :fragile))
+    10..=14 => ("UNLOAD {name}", plain.unload(from))
+    15 | 16 => ("CANCEL {journey}", plain.cancel(journey))
+    17 => ("ADD {name}", plain.add(from))
+    18 => ("REMOVE {carrier}", plain.remove(carrier))
+    19 => ("JAM {stretch}", plain.jam(stretch))
+    else => ("CLEAR {stretch}", plain.clear(stretch))
+  }
+}
+
+fn compare_polls(edit network: Network, plain: Model) {
+  expect rows(edit network, "JOURNEYS") == plain.journey_rows()
+  expect rows(edit network, "ZONES") == plain.zone_rows()
+  expect rows(edit network, "MISSING") == plain.missing_rows()
+  expect rows(edit network, "BAYS") == plain.bay_rows()
+  stations = plain.station_rows()
+  expect rows(edit network, "STATIONS") == stations
+  expect rows(edit network, "FULL")
+    == stations.filter(row => number(row, "holding") == number(row, "places"))
+  expect rows(edit network, "CARRIERS")
+    == plain.places.keys().sorted().map(id => "carrier={id} at={plain.places[id]}")
+}
+
+fn compare_with_model(site: Layout, seed: u64) {
+  var network = Network(site), plain = Model(site), rng = random.new(seed)
+  longest_wait = rng.between(8, 160)
+  for _ in 0..120 {
+    (request, reply) = ask_model(edit plain, site, edit rng)
+    expect ask(edit network, request).lines()[0] == reply
+    if rng.chance(0.5) {
+      time = step * rng.below(longest_wait)
+      network.advance(time)
+      plain.advance(time)
+    }
+
+    compare_polls(edit network, plain)
+  }
+
+  for journey, ending in plain.endings { expect state_of(network, journey) == ending }
+}
+
+test "launches, times and reasons agree with a plain model" (seed: u64, on_ring: Bool) {
+  compare_with_model(if on_ring { ring() } else { hospital }, seed)
+}
+
+test "the plain model agrees in a random layout too" (layout_seed: u64, seed: u64) {
+  compare_with_model(random_layout(layout_seed), seed)
 }

@@ -1,0 +1,409 @@
+// A slow, plain version of the network, written from README.md and NOTES.md, to compare the real
+// one with. It keeps no tables, and works each answer out from the journeys under way. The only
+// rule that it shares with the real one is the choice of route, which routes.tests checks.
+import ./blowers { Load }
+import ./journeys { Order, Urgency }
+import ./layout { DockId, Layout, NodeId, Stretch, ZoneId }
+import ./plant { CarrierId }
+import ./routes { Leg }
+
+// Part of a leg. Places are named as the polls name them.
+data Step { at: Text, phase: Text, time: Duration }
+
+data Trip {
+  number: Int,
+  order: Order,
+  sent: Duration,
+  legs: List<Leg> = [],    // The legs that are booked and not yet finished.
+  steps: List<Step> = [],  // What's left of the current leg, while it's in a tube.
+  due: Duration = 0s,
+  is_missing: Bool = false,
+}
+
+pub type Model {
+  site: Layout,
+  pub readonly now: Duration = 0s,
+  pub readonly places: Map<CarrierId, Text> = Map(),
+  trips: Map<CarrierId, Trip> = Map(),  // The oldest is first.
+  reasons: Map<CarrierId, Text> = Map(),
+  pub readonly endings: Map<Int, Text> = Map(),
+  jams: Set<Text> = Set(),
+  pub readonly last_carrier: Int = 0,
+  pub readonly last_journey: Int = 0,
+}
+
+pub fn Model.new(site: Layout) -> Model {
+  var model = Model { site }
+  for station in site.stations() {
+    for _ in 0..site.stock_of(station) { model.put_on_rack(station) }
+  }
+
+  model
+}
+
+fn Model.name(self, dock: DockId) -> Text { @site.docks[dock].name }
+
+fn Model.inside(self, dock: DockId) -> Text {
+  if @site.docks[dock].kind is :bay(_, _) { "bay:{@name(dock)}" } else { "bin:{@name(dock)}" }
+}
+
+fn Model.carriers_at(self, place: Str) -> List<CarrierId> {
+  @places.filter_map((id, at) => if at == place { id } else { none })
+}
+
+fn Model.empties(self, station: DockId) -> List<CarrierId> {
+  @carriers_at("rack:{@name(station)}").filter(id => not @trips.has(id))
+}
+
+fn Model.put_on_rack(edit self, station: DockId) {
+  @last_carrier += 1
+  @places[CarrierId(@last_carrier)] = "rack:{@name(station)}"
+}
+
+fn Model.begin(edit self, order: Order) {
+  @last_journey += 1
+  @trips[order.carrier] = Trip { number: @last_journey, order, sent: @now }
+}
+
+fn Model.end(edit self, id: CarrierId, outcome: Str) {
+  @endings[@trips[id].number] = "state={outcome} ended={seconds(@now)}"
+  @trips.retain((other, _) => other != id)
+}
+
+fn seconds(time: Duration) -> Text { time.float_seconds().to_fixed(3) }
+
+// The commands, each of which returns the first line of its reply.
+
+pub fn Model.send(edit self, from: DockId, to: DockId, urgency: Urgency, load: Load) -> Text {
+  carrier = @empties(from).min() else return "ERR no_empties"
+  if from == to { return "ERR same_station" }
+  @begin(Order { carrier, from, to, urgency, load })
+  reply = "OK journey={@last_journey} carrier={carrier}"
+  @dispatch()
+  reply
+}
+
+pub fn Model.cancel(edit self, number: Int) -> Text {
+  if @endings.has(number) { return "ERR already_ended" }
+  trips = @trips.values()
+  trip = trips.first_where(each => each.number == number) else return "ERR unknown_journey"
+  if not trip.legs.is_empty() { return "ERR already_launched" }
+  @end(trip.order.carrier, "canceled")
+  @dispatch()
+  "OK"
+}
+
+pub fn Model.unload(edit self, station: DockId) -> Text {
+  arrivals = @carriers_at(@inside(station))
+  for id in arrivals { @places[id] = "rack:{@name(station)}" }
+  @dispatch()
+  "OK {arrivals.size}"
+}
+
+pub fn Model.add(edit self, station: DockId) -> Text {
+  @put_on_rack(station)
+  @dispatch()
+  "OK carrier={@last_carrier}"
+}
+
+pub fn Model.remove(edit self, id: CarrierId) -> Text {
+  if not @places.has(id) { return "ERR unknown_carrier" }
+  if @trips.get(id) is some(trip) {
+    if not trip.steps.is_empty() and not trip.is_missing { return "ERR carrier_moving" }
+    @jams.swap_remove(@places[id])
+    @end(id, "removed")
+  }
+
+  _ = @places.swap_remove(id)
+  @dispatch()
+  "OK"
+}
+
+pub fn Model.jam(edit self, stretch: Str) -> Text {
+  @jams.add("stretch:{stretch}")
+  "OK"
+}
+
+pub fn Model.clear(edit self, stretch: Str) -> Text {
+  for id in @carriers_at("stretch:{stretch}") {
+    if @is_caught(@trips[id]) and @trips[id].due <= @now { @start_step(id) }
+  }
+
+  @jams.swap_remove("stretch:{stretch}")
+  @dispatch()
+  "OK"
+}
+
+// Travel.
+
+// Lists the nodes from a dock's mouth to the blower.
+fn path(site: Layout, zone: ZoneId, dock: DockId) -> List<NodeId> {
+  tree = site.zones[zone]
+  var nodes: List<NodeId> = [tree.mouths[dock]]
+  while tree.nodes[nodes[nodes.size - 1]].parent is some(parent) { nodes.push(parent) }
+  nodes
+}
+
+// Lists the places from a dock's mouth to just past the junction with another, and their lengths.
+fn way_back(site: Layout, zone: ZoneId, dock: DockId, other: DockId) -> List<(Text, Int)> {
+  var way = List<(Text, Int)>()
+  for node in path(site, zone, dock) {
+    stretch = Stretch { zone, node }
+    is_junction = path(site, zone, other).has(node)
+    if not way.is_empty() { way.push(("diverter:{site.node(stretch).name}", 1)) }
+    meters = if is_junction { 4 } else { site.node(stretch).meters }
+    way.push(("stretch:{site.stretch_name(stretch)}", meters))
+    if is_junction { break }
+  }
+
+  way
+}
+
+fn steps_of(site: Layout, leg: Leg, load: Load) -> List<Step> {
+  speed = if load is :fragile { 4 } else { 8 }
+  back = way_back(site, leg.zone, leg.from, leg.to)
+  out = way_back(site, leg.zone, leg.to, leg.from).reversed()
+  var steps: List<Step> = [Step { at: back[0].0, phase: "aligning", time: 2s }]
+  for (at, meters) in back {
+    steps.push(Step { at, phase: "sucking", time: 1s * meters / speed })
+  }
+
+  steps.push(Step { at: out[0].0, phase: "reversing", time: 2s })
+  for (at, meters) in out {
+    steps.push(Step { at, phase: "pushing", time: 1s * meters / speed })
+  }
+
+  steps
+}
+
+fn Model.is_caught(self, trip: Trip) -> Bool {
+  step = trip.steps[0]
+  @jams.has(step.at) and (step.phase == "sucking" or step.phase == "pushing")
+}
+
+fn Model.start_step(edit self, id: CarrierId) {
+  edit trip = @trips[id]
+  @places[id] = trip.steps[0].at
+  (trip.due, trip.is_missing) = (@now + trip.steps[0].time, false)
+}
+
+// When a carrier will next move or be missed. Ties go to the earlier zone.
+fn Model.next_event(self, trip: Trip) -> (Duration, ZoneId, CarrierId)? {
+  if trip.steps.is_empty() or trip.is_missing { return none }
+  (trip.due + if @is_caught(trip) { 5s } else { 0s }, trip.legs[0].zone, trip.order.carrier)
+}
+
+pub fn Model.advance(edit self, time: Duration) {
+  limit = @now + time
+  while @trips.filter_map((_, trip) => @next_event(trip)).min() is some((at, _, id)) {
+    if at > limit { break }
+    @now = at
+    if @is_caught(@trips[id]) {
+      @trips[id].is_missing = true
+      @dispatch()
+    } else {
+      _ = @trips[id].steps.remove(0)
+      if @trips[id].steps.is_empty() { @land(id) } else { @start_step(id) }
+    }
+  }
+
+  @now = limit
+}
+
+fn Model.land(edit self, id: CarrierId) {
+  dock = @trips[id].legs.remove(0).to
+  @places[id] = @inside(dock)
+  if @trips[id].legs.is_empty() {
+    if @trips[id].order.load is :empty { @places[id] = "rack:{@name(dock)}" }
+    @end(id, "delivered")
+  }
+
+  @dispatch()
+}
+
+// The order of launches.
+
+fn Model.is_blocked(self, zone: ZoneId) -> Bool {
+  @trips.any((_, trip) => trip.is_missing and trip.legs[0].zone == zone)
+}
+
+fn Model.zone_reason(self, zone: ZoneId) -> Text? {
+  name = @site.zones[zone].name
+  if @is_blocked(zone) { return "zone_blocked:{name}" }
+  is_busy = @trips.any((_, trip) => not trip.steps.is_empty() and trip.legs[0].zone == zone)
+  if is_busy { "zone_busy:{name}" } else { none }
+}
+
+fn Trip.has_booked(self, dock: DockId) -> Bool { @legs.any(leg => leg.to == dock) }
+fn Trip.is_in_a_bay(self) -> Bool { @steps.is_empty() and not @legs.is_empty() }
+fn Trip.is_in(self, bay: DockId) -> Bool { @is_in_a_bay() and @legs[0].from == bay }
+
+fn Model.holding(self, dock: DockId) -> Int { @carriers_at(@inside(dock)).size }
+fn Model.incoming(self, dock: DockId) -> Int { @trips.count((_, trip) => trip.has_booked(dock)) }
+
+fn Model.room(self, dock: DockId) -> Int {
+  @site.docks[dock].places - @holding(dock) - @incoming(dock)
+}
+
+fn Model.is_stranded(self, trip: Trip) -> Bool { trip.legs.any(leg => @is_blocked(leg.zone)) }
+
+fn Model.is_tied_up(self, dock: DockId) -> Bool {
+  booked = @trips.count((_, trip) => trip.has_booked(dock) and @is_stranded(trip))
+  shut_in = @trips.count((_, trip) => trip.is_in(dock) and @is_blocked(trip.legs[0].zone))
+  booked + shut_in == @site.docks[dock].places
+}
+
+fn Model.jam_reason(self, route: [Leg]) -> Text? {
+  if route.first_where(leg => @is_blocked(leg.zone)) is some(shut) {
+    return @zone_reason(shut.zone)
+  }
+
+  "no_room:{@name((try route.first_where(leg => @is_tied_up(leg.to))).to)}"
+}
+
+fn Model.dispatch(edit self) {
+  orders = @trips.map((_, trip) => trip.order) + @restocking()
+  line = Urgency.all.flat_map(urgency => orders.filter(order => order.urgency == urgency))
+  var kept = List<DockId>()
+  for order in line {
+    if @places[order.carrier].starts_with("rack:") {
+      @leave_station(order, line, edit kept)
+    } else {
+      @leave_bay(order)
+    }
+  }
+}
+
+// `kept` has an entry for each place that someone earlier in line has first call on.
+fn Model.leave_station(edit self, order: Order, line: [Order], edit kept: List<DockId>) {
+  route = routes.between(@site, order.from, order.to)
+  if @jam_reason(route) is some(reason) {
+    @reasons[order.carrier] = reason
+    return
+  }
+
+  needed: List<DockId> = if @is_full(order.to, kept) {
+    [order.to]
+  } else {
+    route.map(leg => leg.to)
+  }
+
+  for dock in needed {
+    if not @is_full(dock, kept) { continue }
+    for other in line {
+      trip = @trips.get(other.carrier) else continue
+      if trip.is_in(dock) or trip.has_booked(dock) { @leave_bay(other) }
+    }
+  }
+
+  full = needed.last_where(dock => @is_full(dock, kept))
+  reason = full.map(dock => "no_room:{@name(dock)}") else @zone_reason(route[0].zone)
+  @reasons[order.carrier] = reason else return @launch(order, route)
+  kept.extend(needed)
+}
+
+fn Model.is_full(self, dock: DockId, kept: [DockId]) -> Bool {
+  @room(dock) <= kept.count(each => each == dock)
+}
+
+fn Model.leave_bay(edit self, order: Order) {
+  trip = @trips[order.carrier]
+  if not trip.is_in_a_bay() { return }
+  @reasons[order.carrier] = @zone_reason(trip.legs[0].zone) else return @launch(order, trip.legs)
+}
+
+fn Model.launch(edit self, order: Order, route: [Leg]) {
+  if not @trips.has(order.carrier) { @begin(order) }
+  edit trip = @trips[order.carrier]
+  (trip.legs, trip.steps) = (copy route, steps_of(@site, route[0], order.load))
+  @start_step(order.carrier)
+}
+
+// Empties.
+
+fn Model.expected(self, station: DockId) -> Int {
+  @empties(station).size + @trips.count(
+    (_, trip) => trip.order.to == station and trip.order.load is :empty and not @is_stranded(trip)
+  )
+}
+
+fn Model.restocking(self) -> List<Order> {
+  short = @site.stations().filter(to => @expected(to) < @site.stock_of(to) and @room(to) > 0)
+  var orders = List<Order>()
+  for to in short.sorted_by(station => @expected(station)) {
+    has_run_out = @expected(to) == 0
+    givers = @site.stations().filter(from => {
+      left = @unpromised(from, orders).size - 1
+      (left >= @site.stock_of(from) or (has_run_out and left > 0))
+        and @jam_reason(routes.between(@site, from, to)) is none
+    })
+
+    from = givers.min_by(giver => @rank(giver, to, orders)) else continue
+    carrier = @unpromised(from, orders).last() else panic("a giver has an empty")
+    urgency: Urgency = if has_run_out { :urgent } else { :routine }
+    orders.push(Order { carrier, from, to, urgency, load: :empty })
+  }
+
+  orders
+}
+
+fn Model.unpromised(self, station: DockId, orders: [Order]) -> List<CarrierId> {
+  @empties(station).filter(id => not orders.any(order => order.carrier == id))
+}
+
+// A surplus comes before a loan, and then the nearest zone, and there the station with most to
+// spare.
+fn Model.rank(self, from: DockId, to: DockId, orders: [Order]) -> (Bool, Int, ZoneId, Int, Int) {
+  spare = @unpromised(from, orders).size - @site.stock_of(from)
+  (spare <= 0, routes.between(@site, from, to).size, @site.zone_of(from), -spare, -Int(from))
+}
+
+// The polls, each of which returns its rows.
+
+pub fn Model.journey_rows(self) -> List<Text> {
+  @trips.map((id, trip) => {
+    Order { from, to, urgency, load, .. } = trip.order
+    "journey={trip.number} carrier={id} from={@name(from)} to={@name(to)} urgency={urgency}"
+      + " load={load} sent={seconds(trip.sent)} {@progress(id)}"
+  })
+}
+
+fn Model.progress(self, id: CarrierId) -> Text {
+  step = @trips[id].steps.first() else return "state=waiting at={@places[id]} reason={@reasons[id]}"
+  if @trips[id].is_missing { return "state=missing at={@places[id]}" }
+  "state=moving at={@places[id]} phase={step.phase}"
+}
+
+pub fn Model.zone_rows(self) -> List<Text> {
+  in_tubes = @trips.keys().filter(id => not @trips[id].steps.is_empty())
+  List.filled_by(@site.zones.size, zone => {
+    name = @site.zones[zone].name
+    match in_tubes.first_where(id => @trips[id].legs[0].zone == ZoneId(zone)) {
+      some(id) => "zone={name} carrier={id} {@progress(id)}"
+      none => "zone={name} state=idle"
+    }
+  })
+}
+
+pub fn Model.missing_rows(self) -> List<Text> {
+  @trips.keys().sorted().filter(id => @trips[id].is_missing).map(id => {
+    trip = @trips[id]
+    "carrier={id} journey={trip.number} zone={@site.zones[trip.legs[0].zone].name}"
+      + " stretch={@places[id].trim_prefix("stretch:")} overdue={seconds(@now - trip.due)}"
+  })
+}
+
+fn Model.occupancy(self, dock: DockId) -> Text {
+  "holding={@holding(dock)} incoming={@incoming(dock)} places={@site.docks[dock].places}"
+}
+
+pub fn Model.bay_rows(self) -> List<Text> {
+  @site.bays().map(bay => "bay={@name(bay)} {@occupancy(bay)}")
+}
+
+pub fn Model.station_rows(self) -> List<Text> {
+  @site.stations().map(station => {
+    "station={@name(station)} zone={@site.zones[@site.zone_of(station)].name}"
+      + " empties={@empties(station).size} wanted={@site.stock_of(station)} {@occupancy(station)}"
+  })
+}
