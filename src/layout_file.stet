@@ -31,8 +31,12 @@ pub InvalidLayout is Shown {
 }
 
 pub fn parse(text: Str) -> Layout {
+  claim if succeeds { result.is_sound() }
+
   var builder = Builder {}
   for index, line in text.lines() {
+    invariant builder.is_sound_so_far()
+
     line_number = index + 1
     (content, _) = line.cut('#')
     builder.add_line(content.words().list(), line_number) catch problem {
@@ -42,9 +46,23 @@ pub fn parse(text: Str) -> Layout {
 
   routes.find_exits(edit builder.layout)
   for index, zone in builder.layout.zones {
+    invariant every from: ZoneId {
+      Int(from) >= index or builder.layout.reaches(from, ZoneId(0))
+    }
+
     if index > 0 and not zone.exits.has(ZoneId(0)) {
       fail InvalidLayout { line_number: builder.zone_lines[index], problem: :unreachable_zone }
     }
+  }
+
+  spec site = builder.layout
+  prove every from: ZoneId {
+    every to: ZoneId {
+      if Int(from) < site.zones.size and Int(to) < site.zones.size { site.reaches(from, to) }
+    }
+  } by {
+    routes.reaches_by_first(site, from, to)
+    routes.reaches_by_first(site, to, to)
   }
 
   builder.layout
@@ -58,7 +76,21 @@ type Builder {
   total_stock: Int = 0,
 }
 
+spec fn Builder.is_sound_so_far(self) -> Bool {
+  @layout.has_trees()
+    and @layout.has_mouths()
+    and every zone in @layout.zones { zone.exits.is_empty() }
+    and every _, (zone, node) in @diverters {
+      Int(zone) < @layout.zones.size
+        and Int(node) < @layout.zones[zone].nodes.size
+        and @layout.zones[zone].nodes[node].dock is none
+    }
+}
+
 fn Builder.add_line(edit self, words: [Str], line_number: Int) {
+  proved require @is_sound_so_far()
+  claim if succeeds { @is_sound_so_far() }
+
   match words {
     [] => {}
     ["zone", name] => @add_zone(name, line_number)
@@ -85,6 +117,9 @@ fn Builder.add_name(edit self, name: Str) {
 }
 
 fn Builder.add_zone(edit self, name: Str, line_number: Int) {
+  proved require @is_sound_so_far()
+  claim @is_sound_so_far()
+
   @add_name(name)
   if @layout.zones.size >= max_zones { fail Problem.too_many_zones }
   @layout.zones.push(Zone { name })
@@ -92,6 +127,9 @@ fn Builder.add_zone(edit self, name: Str, line_number: Int) {
 }
 
 fn Builder.add_diverter(edit self, name: Str, parent_name: Str, length: Str) {
+  proved require @is_sound_so_far()
+  claim @is_sound_so_far()
+
   @add_name(name)
   (zone, parent) = @find_blower_or_diverter(parent_name)
   meters = parse_meters(length) else fail Problem.bad_length
@@ -109,6 +147,16 @@ fn Builder.find_blower_or_diverter(self, name: Str) -> (ZoneId, NodeId?) {
 
 // Adds a tube to the dock that will be added next, and returns that tube's zone.
 fn Builder.add_mouth(edit self, name: Str, parent_name: Str, length: Str) -> ZoneId {
+  proved require @is_sound_so_far()
+  claim @is_sound_so_far(), @layout.docks == old @layout.docks
+  claim every next: DockId {
+    every each: ZoneId {
+      if succeeds and Int(next) == @layout.docks.size {
+        @layout.opens_into(next, each) == (each == result or (old @layout).opens_into(next, each))
+      }
+    }
+  }
+
   (zone, parent) = @diverters.get(parent_name) else fail Problem.unknown_diverter
   meters = parse_meters(length) else fail Problem.bad_length
   dock = DockId(@layout.docks.size)

@@ -32,25 +32,116 @@ pub fn junction(site: Layout, leg: Leg) -> NodeId {
   one
 }
 
-// Fills in each zone's exits, by a breadth-first search outward from each destination.
+// Fills in each zone's exits.
 pub fn find_exits(edit site: Layout) {
+  proved require site.has_trees(), site.has_mouths()
+  proved require every zone in site.zones { zone.exits.is_empty() }
+  claim site.has_trees(), site.has_mouths(), site.has_right_exits()
+  claim every to: ZoneId { Int(to) >= site.zones.size or is_searched(site, to) }
+
   for index in 0..site.zones.size {
-    destination = ZoneId(index)
-    var frontier = Deque<ZoneId>()
-    frontier.push_back(destination)
-    while frontier.pop_front() is some(into) {
-      bays_in_all = site.bays_between(into, destination) + 1
-      for (bay, neighbor) in neighbors(site, into) {
-        edit exits = site.zones[neighbor].exits
-        if neighbor == destination or exits.has(destination) { continue }
-        exits[destination] = Exit { bay, into, bays_in_all }
-        frontier.push_back(neighbor)
-      }
+    invariant site.zones.size == old site.zones.size
+    invariant site.has_trees(), site.has_mouths(), site.has_right_exits()
+    invariant every to: ZoneId { Int(to) >= index or is_searched(site, to) }
+    invariant every zone in site.zones {
+      every to, _ in zone.exits { Int(to) < index }
+    }
+
+    find_exits_toward(edit site, ZoneId(index))
+  }
+}
+
+// Whether each neighbor of a zone that reaches the destination does so too.
+pub spec fn is_searched(site: Layout, destination: ZoneId) -> Bool {
+  every bay: DockId {
+    if site.kind_of(bay) is some(:bay(one, other)) {
+      site.reaches(one, destination) == site.reaches(other, destination)
     }
   }
 }
 
+// A zone that reaches the first one reaches the same zones as that does.
+pub proof fn reaches_by_first(site: Layout, from: ZoneId, to: ZoneId) {
+  require site.has_right_exits(), is_searched(site, to), site.reaches(from, ZoneId(0))
+  decreases site.distance(from, ZoneId(0))
+  claim site.reaches(from, to) == site.reaches(ZoneId(0), to)
+
+  if from != ZoneId(0) {
+    reaches_by_first(site, site.zones[from].exits[ZoneId(0)].into, to)
+  }
+}
+
+// This is a breadth-first search outward from the destination.
+fn find_exits_toward(edit site: Layout, destination: ZoneId) {
+  proved require Int(destination) < site.zones.size
+  proved require site.has_mouths(), site.has_right_exits()
+  proved require every zone in site.zones { not zone.exits.has(destination) }
+  claim only_gained_exits(old site, site, destination)
+  claim site.has_right_exits(), is_searched(site, destination)
+
+  var frontier = Deque<ZoneId>()
+  frontier.push_back(destination)
+  while frontier.pop_front() is some(into) {
+    invariant only_gained_exits(old site, site, destination), site.has_right_exits()
+    invariant every zone in frontier.items() { site.reaches(zone, destination) }
+    invariant every zone: ZoneId {
+      if site.reaches(zone, destination) {
+        frontier.items().has(zone) or neighbors_reach(site, zone, destination)
+      }
+    }
+
+    bays_in_all = site.bays_between(into, destination) + 1
+    around = neighbors(site, into)
+    for done, (bay, neighbor) in around {
+      invariant only_gained_exits(old site, site, destination), site.has_right_exits()
+      invariant site.reaches(into, destination), site.distance(into, destination) + 1 == bays_in_all
+      invariant every zone in frontier.items() { site.reaches(zone, destination) }
+      invariant every at in 0..done { site.reaches(around[at].1, destination) }
+      invariant every zone: ZoneId {
+        if zone != into and site.reaches(zone, destination) {
+          frontier.items().has(zone) or neighbors_reach(site, zone, destination)
+        }
+      }
+
+      edit exits = site.zones[neighbor].exits
+      if neighbor == destination or exits.has(destination) { continue }
+      exits[destination] = Exit { bay, into, bays_in_all }
+      frontier.push_back(neighbor)
+    }
+
+    prove neighbors_reach(site, into, destination)
+  }
+}
+
+spec fn neighbors_reach(site: Layout, zone: ZoneId, destination: ZoneId) -> Bool {
+  every bay: DockId {
+    if across(site, bay, zone) is some(neighbor) { site.reaches(neighbor, destination) }
+  }
+}
+
+spec fn across(site: Layout, bay: DockId, zone: ZoneId) -> ZoneId? {
+  some(:bay(one, other)) = site.kind_of(bay) else return none
+  if one == zone { other } else if other == zone { one } else { none }
+}
+
+spec fn only_gained_exits(before: Layout, after: Layout, destination: ZoneId) -> Bool {
+  after.docks == before.docks
+    and after.zones.size == before.zones.size
+    and every index, zone in after.zones {
+      zone.nodes == before.zones[index].nodes
+        and identical(zone.mouths, before.zones[index].mouths)
+        and every to: ZoneId {
+          to == destination or zone.exits.get(to) == before.zones[index].exits.get(to)
+        }
+    }
+}
+
 fn neighbors(site: Layout, zone: ZoneId) -> List<(DockId, ZoneId)> {
+  claim every pair in result { site.joins(pair.0, pair.1, zone) }
+  claim every bay: DockId {
+    if across(site, bay, zone) is some(neighbor) { result.has((bay, neighbor)) }
+  }
+
   var found = List<(DockId, ZoneId)>()
   for bay: DockId, dock in site.docks {
     :bay(one, other) = dock.kind else continue
