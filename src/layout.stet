@@ -76,6 +76,8 @@ pub spec fn Layout.kind_of(self, dock: DockId) -> DockKind? {
   if Int(dock) < @docks.size { @docks[dock].kind } else { none }
 }
 
+pub spec fn Layout.is_bay(self, dock: DockId) -> Bool { @kind_of(dock) is some(:bay(_, _)) }
+
 pub spec fn Layout.opens_into(self, dock: DockId, zone: ZoneId) -> Bool {
   Int(zone) < @zones.size and @zones[zone].mouths.has(dock)
 }
@@ -119,6 +121,41 @@ pub spec fn Layout.is_connected(self) -> Bool {
   }
 }
 
+// Whether the way from a node to the blower includes `inner`, which may be the node itself.
+pub spec fn Zone.passes(self, node: NodeId, inner: NodeId) -> Bool {
+  decreases Int(node)
+  claim if result { inner <= node }
+
+  if node == inner { return true }
+  Int(node) < @nodes.size
+    and @nodes[node].parent is some(parent)
+    and parent < node
+    and @passes(parent, inner)
+}
+
+// A way that passes a node goes on through its parent.
+pub proof fn passes_parent(tree: Zone, node: NodeId, inner: NodeId) {
+  require tree.is_tree(), Int(node) < tree.nodes.size, tree.passes(node, inner)
+  decreases Int(node)
+  claim if tree.nodes[inner].parent is some(parent) { tree.passes(node, parent) }
+
+  if node != inner and tree.nodes[node].parent is some(next) { passes_parent(tree, next, inner) }
+}
+
+// The branch of a diverter that a node is on.
+pub spec fn Zone.branch_toward(self, diverter: NodeId, node: NodeId) -> NodeId {
+  decreases Int(node)
+  claim if node != diverter and @passes(node, diverter) {
+    @passes(node, result) and Int(result) < @nodes.size and @nodes[result].parent == diverter
+  }
+
+  if Int(node) < @nodes.size and @nodes[node].parent is some(parent) and diverter < parent < node {
+    @branch_toward(diverter, parent)
+  } else {
+    node
+  }
+}
+
 pub fn Zone.parent_of(self, node: NodeId) -> NodeId {
   @nodes[node].parent else panic("nothing goes beyond the diverter next to the blower")
 }
@@ -137,9 +174,11 @@ pub fn Layout.stock_of(self, station: DockId) -> Stock {
   stock
 }
 
-pub fn Layout.stations(self) -> List<DockId> {
-  @dock_ids().filter(dock => @docks[dock].kind is :station(_, _))
+pub fn Layout.is_station(self, dock: DockId) -> Bool {
+  Int(dock) < @docks.size and @docks[dock].kind is :station(_, _)
 }
+
+pub fn Layout.stations(self) -> List<DockId> { @dock_ids().filter(dock => @is_station(dock)) }
 
 pub fn Layout.bays(self) -> List<DockId> {
   @dock_ids().filter(dock => @docks[dock].kind is :bay(_, _))

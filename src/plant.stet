@@ -2,7 +2,7 @@
 //
 // Only this module can change any of those, so the claims on Plant hold whatever the dispatcher
 // decides. It knows nothing of time, loads or urgency.
-import ./layout { DockId, Layout, NodeId, Stretch, ZoneId }
+import ./layout { DockId, Layout, NodeId, Stretch, Zone, ZoneId }
 import ./routes { Leg }
 
 pub type CarrierId = distinct Int
@@ -21,6 +21,23 @@ pub data Position { zone: ZoneId, part: Part, phase: Phase }
 pub fn Position.traveled_stretch(self) -> Stretch? {
   :stretch(node) = @part else return none
   if @phase is :sucking | :pushing { Stretch { zone: @zone, node } } else { none }
+}
+
+pub spec fn Position.node(self) -> NodeId {
+  match @part {
+    :stretch(node) | :diverter(node) => node
+  }
+}
+
+// A limit on the steps that are left of a leg. Nodes are numbered outward from the blower.
+pub spec fn Position.steps_left(self, nodes: Int) -> Int {
+  depth = 2 * Int(@node()) + if @part is :diverter(_) { 1 } else { 0 }
+  match @phase {
+    :aligning => 2 * nodes + depth + 3
+    :sucking => 2 * nodes + depth + 2
+    :reversing => 2 * nodes - depth + 1
+    :pushing => 2 * nodes - depth
+  }
 }
 
 // A rack is the shelf at a station, which has no limit. A dock is a receiving bin or a holding bay.
@@ -73,6 +90,75 @@ pub type Plant {
       and every id: CarrierId { @carriers.has(id) == (old @carriers).has(id) }
   }
   claim every id, _ in @carriers { Int(id) < @next_id }
+  claim @site.is_sound()
+  claim every method { identical(@site, old @site) }
+  // Each carrier is on the route that it has booked, and the diverters will keep it there.
+  claim every _, carrier in @carriers { is_on_route(@site.value, @settings, carrier) }
+
+spec fn is_on_route(site: Layout, settings: Map<Diverter, NodeId>, carrier: Carrier) -> Bool {
+  routes.is_route(site, carrier.legs) and match (carrier.place, carrier.legs.first()) {
+    (:rack(station) | :dock(station), none) => site.is_station(station)
+    (:dock(bay), some(leg)) =>
+      bay == leg.from and site.is_bay(bay) and carrier.legs.all(each => each.to != bay)
+    (:tube(position), some(leg)) =>
+      position.zone == leg.zone and is_on_leg(site, settings, position, leg)
+    (:rack(_), some(_)) | (:tube(_), none) => false
+  }
+}
+
+// A carrier is between its first dock and the junction, and then on the way to its second dock.
+spec fn is_on_leg(
+  site: Layout,
+  settings: Map<Diverter, NodeId>,
+  position: Position,
+  leg: Leg,
+) -> Bool {
+  opaque
+  if not routes.is_leg(site, leg) or not site.has_trees() { return false }
+  tree = site.zones[leg.zone]
+  is_inbound = position.phase is :aligning | :sucking
+  mouth = tree.mouths[if is_inbound { leg.from } else { leg.to }]
+  tree.passes(mouth, position.node())
+    and (position.part is :stretch(_) or position.node() != mouth)
+    and is_aligned(tree, settings, leg.zone, mouth)
+    and (not is_inbound or tree.passes(position.node(), routes.junction(site, leg)))
+}
+
+spec fn is_aligned(
+  tree: Zone,
+  settings: Map<Diverter, NodeId>,
+  zone: ZoneId,
+  mouth: NodeId,
+) -> Bool {
+  every node: NodeId {
+    if tree.passes(mouth, node)
+        and Int(node) < tree.nodes.size
+        and tree.nodes[node].parent is some(parent) {
+      settings.get(Diverter { zone, node: parent }) == node
+    }
+  }
+}
+
+// Turning one zone's diverters doesn't send the carriers in other zones astray.
+proof fn stays_on_route(
+  site: Layout,
+  before: Map<Diverter, NodeId>,
+  after: Map<Diverter, NodeId>,
+  zone: ZoneId,
+  carrier: Carrier,
+) {
+  require every diverter: Diverter {
+    diverter.zone == zone or after.get(diverter) == before.get(diverter)
+  }
+
+  require is_on_route(site, before, carrier), not carrier.is_moving_in(zone)
+  claim is_on_route(site, after, carrier)
+
+  if carrier.place is :tube(position) {
+    unfold is_on_leg(site, before, position, carrier.legs[0])
+    unfold is_on_leg(site, after, position, carrier.legs[0])
+  }
+}
 
 spec fn turns_none_around(
   carriers: Map<CarrierId, Carrier>,
@@ -102,7 +188,11 @@ fn places_taken(carriers: Map<CarrierId, Carrier>, dock: DockId) -> Int {
   carriers.count((_, carrier) => carrier.holds(dock))
 }
 
-pub fn Plant.new(take site: Layout) -> Plant { Plant { site: Frozen.of(site) } }
+pub fn Plant.new(take site: Layout) -> Plant {
+  proved require site.is_sound()
+
+  Plant { site: Frozen.of(site) }
+}
 
 pub fn Plant.carriers_at(self, place: Place) -> List<CarrierId> {
   @carriers.filter_map((id, carrier) => if carrier.place == place { id } else { none }).sorted()
@@ -110,6 +200,7 @@ pub fn Plant.carriers_at(self, place: Place) -> List<CarrierId> {
 
 // Puts a new carrier on a station's rack.
 pub fn Plant.add(edit self, station: DockId) -> CarrierId {
+  proved require @site.is_station(station)
   claim not (old @carriers).has(result) and @carriers.size == old @carriers.size + 1
   claim every id: CarrierId {
     @carriers.has(id) == (id == result or (old @carriers).has(id))
@@ -163,17 +254,55 @@ pub fn Plant.can_launch(self, id: CarrierId, route: [Leg]) -> Bool {
 // for a blower, and never for another carrier to give up a place.
 pub fn Plant.launch(edit self, id: CarrierId, take route: List<Leg>) {
   require @can_launch(id, route)
+  proved require routes.is_route(@site.value, route)
+  claim never panics
   claim @carriers[id].is_moving_in((old route)[0].zone) and @carriers[id].legs == old route
+  claim every other: CarrierId {
+    other == id or @carriers.get(other) == (old @carriers).get(other)
+  }
+
+  prove every leg in route {
+    @carriers[id].holds(leg.to) or inside_or_coming(@carriers, leg.to) < @site.docks[leg.to].places
+  }
 
   Leg { zone, from, .. } = route[0]
   mouth = @site.zones[zone].mouths[from]
   align(edit @settings, @site.value, zone, mouth)
   position = Position { zone, part: :stretch(mouth), phase: :aligning }
+  prove every _, other in @carriers { is_on_route(@site.value, @settings, other) } by {
+    stays_on_route(@site.value, old @settings, @settings, zone, other)
+  }
+
+  prove is_on_leg(@site.value, @settings, position, route[0]) by {
+    unfold is_on_leg(@site.value, @settings, position, route[0])
+  }
+
   @carriers[id] = Carrier { place: :tube(position), legs: route }
 }
 
 // Takes a carrier in a tube to its next part or phase, or lands it.
 pub fn Plant.step(edit self, id: CarrierId) {
+  proved require @carriers.get(id) is some(Carrier { place: :tube(_), .. })
+  spec before = old @carriers[id]
+
+  // A carrier never hits a closed port. Each step takes it nearer to the end of its leg, where it
+  // lands in the dock that it booked.
+  claim never panics
+  claim match (before.place, @carriers[id].place) {
+    (:tube(from), :tube(to)) => {
+      nodes = @site.zones[from.zone].nodes.size
+      to.zone == from.zone
+        and @carriers[id].legs == before.legs
+        and 0 < to.steps_left(nodes) < from.steps_left(nodes)
+    }
+    (_, :dock(dock)) => dock == before.legs[0].to and @carriers[id].legs == before.legs[1..]
+    else => false
+  }
+
+  claim every other: CarrierId {
+    other == id or @carriers.get(other) == (old @carriers).get(other)
+  }
+
   var carrier = copy @carriers[id]
   :tube(position) = carrier.place else panic("only a carrier in a tube can move")
   leg = carrier.legs[0]
@@ -189,13 +318,54 @@ pub fn Plant.step(edit self, id: CarrierId) {
     :tube(_) | :rack(_) => {}
   }
 
+  prove every other_id, other in @carriers {
+    if other_id != id { is_on_route(@site.value, @settings, other) }
+  } by {
+    stays_on_route(@site.value, old @settings, @settings, position.zone, other)
+  }
+
+  prove if carrier.place is :tube(next) { is_on_leg(@site.value, @settings, next, leg) }
+  prove is_on_route(@site.value, @settings, carrier)
   @carriers[id] = carrier
 }
 
 // A carrier follows the diverters as they're set, and not its route, so a wrong setting would show.
 fn Plant.place_after(self, position: Position, leg: Leg) -> Place {
+  proved require routes.is_leg(@site.value, leg), position.zone == leg.zone
+  proved require is_on_leg(@site.value, @settings, position, leg)
+  spec nodes = @site.zones[leg.zone].nodes.size
+  claim never panics
+  claim match result {
+    :tube(next) => next.zone == leg.zone and 0 < next.steps_left(nodes) < position.steps_left(nodes)
+    :dock(dock) => dock == leg.to
+    :rack(_) => false
+  }
+
+  claim if result is :tube(next) {
+    if next.phase is :reversing {
+      next.part is :stretch(node)
+        and @site.zones[leg.zone].passes(@site.zones[leg.zone].mouths[leg.to], node)
+    } else {
+      is_on_leg(@site.value, @settings, next, leg)
+    }
+  }
+
   zone = position.zone
   tree = @site.zones[zone]
+  proof {
+    unfold is_on_leg(@site.value, @settings, position, leg)
+    prove tree.is_tree()
+    if position.phase is :sucking {
+      layout.passes_parent(tree, tree.mouths[leg.from], position.node())
+    }
+
+    if position.phase is :pushing and position.node() != tree.mouths[leg.to] {
+      branch = tree.branch_toward(position.node(), tree.mouths[leg.to])
+      prove tree.nodes[branch].parent == position.node()
+      prove @settings.get(Diverter { zone, node: position.node() }) == branch
+    }
+  }
+
   match (position.phase, position.part) {
     (:aligning, _) => :tube(Position { ..position, phase: :sucking })
     (:sucking, :stretch(node)) if node == routes.junction(@site.value, leg) => {
@@ -220,12 +390,27 @@ fn Plant.place_after(self, position: Position, leg: Leg) -> Place {
 
 // Points every diverter between a zone's blower and a mouth toward that mouth.
 fn align(edit settings: Map<Diverter, NodeId>, site: Layout, zone: ZoneId, mouth: NodeId) {
+  proved require Int(zone) < site.zones.size
+  spec tree = site.zones[zone]
+  proved require tree.is_tree(), Int(mouth) < tree.nodes.size
+  claim never panics
+  claim is_aligned(tree, settings, zone, mouth)
   claim every diverter: Diverter {
     diverter.zone == zone or settings.get(diverter) == (old settings).get(diverter)
   }
 
   var node = mouth
   while site.zones[zone].nodes[node].parent is some(parent) {
+    invariant tree.passes(mouth, node)
+    invariant every outer: NodeId {
+      if tree.passes(mouth, outer) and not tree.passes(node, outer) {
+        tree.nodes[outer].parent is some(turned)
+          and turned >= node
+          and settings.get(Diverter { zone, node: turned }) == outer
+      }
+    }
+
+    proof layout.passes_parent(tree, mouth, node)
     settings[Diverter { zone, node: parent }] = node
     node = parent
   }

@@ -4,11 +4,57 @@ import ./layout { DockId, Exit, Layout, NodeId, Zone, ZoneId }
 // The part of a route that one blower handles.
 pub data Leg { zone: ZoneId, from: DockId, to: DockId }
 
+// Whether these legs join up at bays and end at a station, and each one's zone has both its docks.
+pub spec fn is_route(site: Layout, legs: [Leg]) -> Bool {
+  opaque
+  every leg in legs { is_leg(site, leg) }
+    and every i in 1..legs.size { legs[i - 1].to == legs[i].from and site.is_bay(legs[i].from) }
+    and has_no_repeats(legs)
+    and (legs.size == 0 or site.is_station(legs[legs.size - 1].to))
+}
+
+pub spec fn has_no_repeats(legs: [Leg]) -> Bool {
+  every j in 0..legs.size {
+    every i in 0..j { legs[i].to != legs[j].to }
+  }
+}
+
+pub spec fn is_leg(site: Layout, leg: Leg) -> Bool {
+  Int(leg.from) < site.docks.size
+    and Int(leg.to) < site.docks.size
+    and site.opens_into(leg.from, leg.zone)
+    and site.opens_into(leg.to, leg.zone)
+}
+
 // Returns the legs between two stations, through as few bays as possible.
 pub fn between(site: Layout, from: DockId, to: DockId) -> List<Leg> {
+  proved require site.is_sound(), site.is_station(from), site.is_station(to)
+  claim never panics
+  claim terminates
+  claim is_route(site, result), result.size > 0
+  claim result[0].from == from and result[result.size - 1].to == to
+  claim site.kind_of(from) is some(:station(home, _)) and result[0].zone == home
+
   last_zone = site.zone_of(to)
   var legs = List<Leg>(), zone = site.zone_of(from), dock = from
   while zone != last_zone {
+    decreases site.distance(zone, last_zone)
+    invariant legs.size + site.distance(zone, last_zone)
+      == site.distance(site.zone_of(from), last_zone)
+    invariant Int(dock) < site.docks.size and site.opens_into(dock, zone)
+    invariant every leg in legs { is_leg(site, leg) and site.is_bay(leg.to) }
+    invariant every i in 1..legs.size { legs[i - 1].to == legs[i].from }
+    invariant has_no_repeats(legs)
+    invariant every leg in legs {
+      far_side(site, leg.to, last_zone) > site.distance(zone, last_zone)
+    }
+
+    invariant if legs.size == 0 {
+      dock == from and zone == site.zone_of(from)
+    } else {
+      dock == legs[legs.size - 1].to and legs[0].from == from and legs[0].zone == site.zone_of(from)
+    }
+
     exit = site.zones[zone].exits[last_zone]
     legs.push(Leg { zone, from: dock, to: exit.bay })
     zone = exit.into
@@ -19,13 +65,30 @@ pub fn between(site: Layout, from: DockId, to: DockId) -> List<Leg> {
   legs
 }
 
+// How far it is to a destination from the further of a bay's two zones.
+spec fn far_side(site: Layout, bay: DockId, destination: ZoneId) -> Int {
+  some(:bay(one, other)) = site.kind_of(bay) else return 0
+  max(site.distance(one, destination), site.distance(other, destination))
+}
+
 // Returns the diverter at which the tubes from a leg's two docks meet.
 pub fn junction(site: Layout, leg: Leg) -> NodeId {
+  proved require site.has_trees(), is_leg(site, leg)
+  spec tree = site.zones[leg.zone]
+  claim never panics
+  claim terminates
+  claim tree.passes(tree.mouths[leg.from], result) and tree.passes(tree.mouths[leg.to], result)
+
   zone = site.zones[leg.zone]
   var one = zone.mouths[leg.from], other = zone.mouths[leg.to]
 
   // A node comes after its parent, so the later of two nodes can't be their junction.
   while one != other {
+    decreases Int(one) + Int(other)
+    invariant tree.passes(tree.mouths[leg.from], one) and tree.passes(tree.mouths[leg.to], other)
+
+    proof layout.passes_parent(tree, tree.mouths[leg.from], one)
+    proof layout.passes_parent(tree, tree.mouths[leg.to], other)
     if one > other { one = zone.parent_of(one) } else { other = zone.parent_of(other) }
   }
 
