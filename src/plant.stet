@@ -178,6 +178,17 @@ spec fn inside_or_coming(carriers: Map<CarrierId, Carrier>, dock: DockId) -> Int
   carriers.count((_, each) => each.place == :dock(dock) or each.legs.any(leg => leg.to == dock))
 }
 
+// What other modules need to know of a carrier that's in a tube.
+pub proof fn is_in_its_zone(plant: Plant, id: CarrierId) {
+  require plant.carriers.has(id)
+  claim if plant.carriers[id].place is :tube(position) {
+    leg = plant.carriers[id].legs[0]
+    routes.is_leg(plant.site.value, leg)
+      and position.zone == leg.zone
+      and Int(position.node()) < plant.site.zones[leg.zone].nodes.size
+  }
+}
+
 pub proof fn no_dock_overflows(plant: Plant, dock: DockId) {
   require Int(dock) < plant.site.docks.size
   claim plant.carriers.count((_, each) => each.place == :dock(dock))
