@@ -1,8 +1,10 @@
 // Decides which waiting carriers to launch. It only proposes, and the plant checks each launch.
 import ./journeys { Order }
 import ./layout { DockId, ZoneId }
-import ./plant { Carrier, CarrierId, Plant }
+import ./plant { Carrier, CarrierId, Plant, has_a_route, inside_or_coming }
 import ./routes { Leg }
+
+part proofs/dispatch
 
 // Why a carrier is waiting.
 pub type Hold = zone_busy(ZoneId) | zone_blocked(ZoneId) | no_room(DockId)
@@ -13,7 +15,7 @@ pub type Plan {
   pub readonly launches: List<Launch> = [],
   pub readonly holds: Map<CarrierId, Hold> = Map(),
   busy_zones: Set<ZoneId> = Set(),
-  blocked_zones: Set<ZoneId>,
+  pub readonly blocked_zones: Set<ZoneId>,
   // The places that aren't held by a carrier that a jam has stranded.
   usable_places: SideTable<DockId, Int>,
   // The places that aren't held by any carrier, or set aside earlier in this plan.
@@ -22,40 +24,130 @@ pub type Plan {
   holders: Map<DockId, List<Order>> = Map(),
   // The carriers in bays that have had their turn.
   served: Set<CarrierId> = Set(),
+  pub readonly orders: ProofOnly<List<Order>> = proof_only([]),  // All that are being served.
+}
+
+// Whether an order's carrier is still on the rack where it starts, or is booked through to its end.
+pub spec fn is_in_hand(plant: Plant, order: Order) -> Bool {
+  carrier = plant.carriers.get(order.carrier) else return false
+  plant.site.is_station(order.from)
+    and plant.site.is_station(order.to)
+    and match carrier.legs.last() {
+      some(leg) => leg.to == order.to
+      none => carrier.place == :rack(order.from)
+    }
 }
 
 pub fn Plan.new(plant: Plant, blocked_zones: Set<ZoneId>) -> Plan {
-  places = SideTable<DockId, Int>.filled_by(plant.site.docks, dock => Int(dock.places))
-  var plan = Plan { blocked_zones, usable_places: places, free_places: places }
-  for _, carrier in plant.carriers {
-    subtract_bookings(edit plan.free_places, carrier.legs)
-    if plan.is_stranded(carrier) { subtract_bookings(edit plan.usable_places, carrier.legs) }
-    match carrier.place {
-      :tube(position) => plan.busy_zones.add(position.zone)
-      :dock(dock) => {
-        plan.free_places[dock] -= 1
-        if carrier.legs.first() is some(next) and blocked_zones.has(next.zone) {
-          plan.usable_places[dock] -= 1
-        }
-      }
-      :rack(_) => {}
-    }
+  claim never panics
+  claim result.fits(plant),
+    result.launches.is_empty(),
+    result.orders.is_empty(),
+    identical(result.blocked_zones, blocked_zones)
+
+  Plan {
+    busy_zones: zones_in_use(plant),
+    blocked_zones,
+    usable_places: count_usable_places(plant, blocked_zones),
+    free_places: count_free_places(plant),
+  }
+}
+
+fn zones_in_use(plant: Plant) -> Set<ZoneId> {
+  claim never panics
+  claim every zone: ZoneId {
+    result.has(zone) == any _, carrier in plant.carriers { carrier.is_moving_in(zone) }
   }
 
-  plan
+  var zones = Set<ZoneId>()
+  for _, carrier in plant.carriers {
+    if carrier.place is :tube(position) { zones.add(position.zone) }
+  }
+
+  zones
+}
+
+fn all_places(plant: Plant) -> SideTable<DockId, Int> {
+  SideTable<DockId, Int>.filled_by(plant.site.docks, dock => Int(dock.places))
+}
+
+fn count_free_places(plant: Plant) -> SideTable<DockId, Int> {
+  claim never panics
+  claim result.items.size == plant.site.docks.size
+  claim every dock: DockId {
+    Int(dock) >= result.items.size or result[dock] == room(plant, dock)
+  }
+
+  var places = all_places(plant)
+  for id, carrier in plant.carriers {
+    invariant places.items.size == plant.site.docks.size
+    invariant every dock: DockId {
+      Int(dock) >= places.items.size
+        or places[dock]
+          == room(plant, dock) + _rest.entry_list().count(entry => entry.value.holds(dock))
+    }
+
+    proof has_a_route(plant, id)
+    subtract_bookings(edit places, carrier.legs)
+    if carrier.place is :dock(dock) { places[dock] -= 1 }
+  }
+
+  places
+}
+
+fn count_usable_places(plant: Plant, blocked_zones: Set<ZoneId>) -> SideTable<DockId, Int> {
+  claim never panics
+  claim result.items.size == plant.site.docks.size
+  claim if blocked_zones.is_empty() {
+    every usable in result.items { usable > 0 }
+  }
+
+  var places = all_places(plant)
+  if blocked_zones.is_empty() { return places }
+
+  for id, carrier in plant.carriers {
+    invariant places.items.size == plant.site.docks.size
+    invariant every dock: DockId {
+      Int(dock) >= places.items.size or places[dock] > _rest.size() - plant.carriers.size
+    }
+
+    if not crosses(carrier.legs, blocked_zones) { continue }
+    proof has_a_route(plant, id)
+    subtract_bookings(edit places, carrier.legs)
+    if carrier.place is :dock(bay) and blocked_zones.has(carrier.legs[0].zone) { places[bay] -= 1 }
+  }
+
+  places
 }
 
 // Serves the orders by urgency, and otherwise as they're listed.
 pub fn Plan.serve(edit self, plant: Plant, orders: [Order]) {
+  proved require @fits(plant),
+    @orders.is_empty(),
+    every order in orders { is_in_hand(plant, order) }
+  claim never panics
+  claim @fits(plant), @orders == orders, identical(@blocked_zones, old @blocked_zones)
+  claim every order in orders { @has_settled(plant, order) }
+
+  @orders = proof_only(orders)
   line = orders.sorted_by(order => Int(order.urgency))
   for order in line {
+    invariant @has_right_holders(plant)
+
     carrier = plant.carriers[order.carrier]
     :dock(bay) = carrier.place else continue
     @holders.get_or_insert(bay, []).push(order)
-    for leg in carrier.legs { @holders.get_or_insert(leg.to, []).push(order) }
+    for leg in carrier.legs {
+      invariant @has_right_holders(plant)
+
+      @holders.get_or_insert(leg.to, []).push(order)
+    }
   }
 
-  for order in line {
+  for done, order in line {
+    invariant @fits(plant), @orders == orders, identical(@blocked_zones, old @blocked_zones)
+    invariant every at in 0..done { @has_settled(plant, line[at]) }
+
     match plant.carriers[order.carrier].place {
       :rack(_) => @leave_station(plant, order)
       :dock(_) => @leave_bay(plant, order)
@@ -65,13 +157,24 @@ pub fn Plan.serve(edit self, plant: Plant, orders: [Order]) {
 }
 
 // Whether a carrier that's under way can't finish until a jam is cleared.
-pub fn Plan.is_stranded(self, carrier: Carrier) -> Bool {
-  carrier.legs.any(leg => @blocked_zones.has(leg.zone))
-}
+pub fn Plan.is_stranded(self, carrier: Carrier) -> Bool { crosses(carrier.legs, @blocked_zones) }
+
+fn crosses(legs: [Leg], zones: Set<ZoneId>) -> Bool { legs.any(leg => zones.has(leg.zone)) }
 
 pub fn Plan.has_room(self, dock: DockId) -> Bool { @free_places[dock] > 0 }
 
 fn subtract_bookings(edit places: SideTable<DockId, Int>, legs: [Leg]) {
+  proved require routes.has_no_repeats(legs)
+  proved require every leg in legs {
+    Int(leg.to) < places.items.size and places[leg.to] > Int.min_value()
+  }
+
+  claim never panics
+  claim places.items.size == old places.items.size
+  claim every dock: DockId {
+    if Int(dock) < places.items.size { places[dock] == (old places)[dock] - bookings(legs, dock) }
+  }
+
   for leg in legs { places[leg.to] -= 1 }
 }
 
@@ -96,6 +199,12 @@ fn Plan.hold_by_zone(self, zone: ZoneId) -> Hold? {
 }
 
 fn Plan.leave_station(edit self, plant: Plant, order: Order) {
+  proved require @fits(plant), @orders.has(order), is_in_hand(plant, order)
+  proved require plant.carriers[order.carrier].place is :rack(_)
+  claim never panics
+  claim @fits(plant), @adds_to(old self)
+  claim @has_settled(plant, order)
+
   route = routes.between(plant.site.value, order.from, order.to)
 
   // A jam or a full bin may last for hours, so a carrier that's held by one keeps no bay for
@@ -106,19 +215,43 @@ fn Plan.leave_station(edit self, plant: Plant, order: Order) {
   }
 
   needed = if @has_room(order.to) { route[..] } else { route.last_items(1) }
-  for leg in needed { @make_way(plant, leg.to) }
-  hold = @hold(route) else return @book_and_launch(order, route)
+  for leg in needed {
+    invariant @fits(plant), @adds_to(old self)
+
+    @make_way(plant, leg.to)
+  }
+
+  proof if @is_idle(plant) and room(plant, order.to) > 0 {
+    idle_plan_holds_nothing(self, plant, route)
+  }
+
+  hold = @hold(route) else return @book_and_launch(plant, order, route)
   @holds[order.carrier] = hold
 
   // Those who are later in line mustn't take a place that this carrier needs. Otherwise a long
   // route's places and its blower might never all be free at once.
-  for leg in needed {
+  @set_aside(needed)
+}
+
+fn Plan.set_aside(edit self, legs: [Leg]) {
+  proved require every leg in legs { Int(leg.to) < @free_places.items.size }
+  claim never panics
+  claim identical(self, Plan { ..old self, free_places: @free_places })
+  claim @free_places.items.size == old @free_places.items.size
+  claim every at, free in @free_places.items { free <= (old @free_places.items)[at] }
+  claim if every leg in legs { not (old self).has_room(leg.to) } { identical(self, old self) }
+
+  for leg in legs {
     if @has_room(leg.to) { @free_places[leg.to] -= 1 }
   }
 }
 
 // If a dock has no room, whoever holds a place in it takes the current turn, to get out of the way.
 fn Plan.make_way(edit self, plant: Plant, dock: DockId) {
+  proved require @fits(plant), Int(dock) < plant.site.docks.size
+  claim never panics
+  claim @fits(plant), @adds_to(old self)
+
   if @has_room(dock) { return }
   holders = @holders.swap_remove(dock) else return
   for order in holders { @leave_bay(plant, order) }
@@ -126,6 +259,12 @@ fn Plan.make_way(edit self, plant: Plant, dock: DockId) {
 
 // A carrier in a bay has booked its places already, so all that it needs is the blower.
 fn Plan.leave_bay(edit self, plant: Plant, order: Order) {
+  proved require @fits(plant), @orders.has(order), is_in_hand(plant, order)
+  proved require plant.carriers[order.carrier].place is :dock(_)
+  claim never panics
+  claim @fits(plant), @adds_to(old self)
+  claim @has_settled(plant, order)
+
   if not @served.add(order.carrier) { return }
   route = plant.carriers[order.carrier].legs
   match @hold_by_zone(route[0].zone) {
@@ -137,8 +276,15 @@ fn Plan.leave_bay(edit self, plant: Plant, order: Order) {
   }
 }
 
-fn Plan.book_and_launch(edit self, order: Order, route: [Leg]) {
-  for leg in route { @free_places[leg.to] -= 1 }
+fn Plan.book_and_launch(edit self, _plant: Plant, order: Order, route: [Leg]) {
+  proved require @fits(_plant), @orders.has(order), is_proper(_plant, Launch { order, route })
+  proved require _plant.carriers[order.carrier].place is :rack(_)
+  proved require every leg in route { Int(leg.to) < _plant.site.docks.size and @has_room(leg.to) }
+  proved require not @busy_zones.has(route[0].zone)
+  claim never panics
+  claim @fits(_plant), @adds_to(old self), @has_launched(order.carrier)
+
+  subtract_bookings(edit @free_places, route)
   @launch(Launch { order, route })
 }
 

@@ -174,8 +174,26 @@ spec fn turns_none_around(
 
 // This is kept apart from `places_taken`, so that a slip in the interlock can't also be in its
 // claim.
-spec fn inside_or_coming(carriers: Map<CarrierId, Carrier>, dock: DockId) -> Int {
+pub spec fn inside_or_coming(carriers: Map<CarrierId, Carrier>, dock: DockId) -> Int {
   carriers.count((_, each) => each.place == :dock(dock) or each.legs.any(leg => leg.to == dock))
+}
+
+// A carrier with no legs left is at a station. Any other is in a tube or at the start of its next.
+pub proof fn has_a_route(plant: Plant, id: CarrierId) {
+  require plant.carriers.has(id)
+
+  spec carrier = plant.carriers[id]
+  spec site = plant.site.value
+  claim routes.is_route(site, carrier.legs), routes.has_no_repeats(carrier.legs)
+  claim every leg in carrier.legs {
+    Int(leg.to) < site.docks.size and carrier.place != :dock(leg.to)
+  }
+
+  claim match (carrier.place, carrier.legs.first()) {
+    (:rack(station) | :dock(station), none) => site.is_station(station)
+    (:dock(bay), some(leg)) => bay == leg.from and site.is_bay(bay)
+    (place, leg) => place is :tube(_) and leg is not none
+  }
 }
 
 // What other modules need to know of a carrier that's in a tube.
