@@ -1,6 +1,6 @@
 // Decides which waiting carriers to launch. It only proposes, and the plant checks each launch.
 import ./journeys { Order }
-import ./layout { DockId, ZoneId }
+import ./layout { DockId, Layout, ZoneId }
 import ./plant { Carrier, CarrierId, Plant, has_a_route, inside_or_coming }
 import ./routes { Leg }
 

@@ -2,10 +2,10 @@
 //
 // The orders are only proposals, and are made afresh at each dispatch. An empty doesn't get a
 // journey until it's launched, so until then its own station can still use it.
-import ./dispatch { Plan }
+import ./dispatch { Plan, is_in_hand }
 import ./journeys { Journey, Order, Urgency }
 import ./layout { DockId, Layout, Stock, ZoneId }
-import ./plant { CarrierId, Plant }
+import ./plant { Carrier, CarrierId, Plant, has_a_route }
 import ./routes
 
 data Supply { station: DockId, wanted: Stock, on_rack: List<CarrierId> = [], incoming: Size = 0 }
@@ -22,13 +22,51 @@ fn Candidate.can_be_spared(self, has_run_out: Bool) -> Bool {
   @is_surplus() or (has_run_out and @left > 0)
 }
 
+spec fn is_empty_at(
+  plant: Plant,
+  journeys: Map<CarrierId, Journey>,
+  id: CarrierId,
+  station: DockId,
+) -> Bool {
+  plant.carriers.get(id) is some(carrier)
+    and carrier.place == :rack(station)
+    and carrier.legs.is_empty()
+    and not journeys.has(id)
+    and plant.site.is_station(station)
+}
+
 // Proposes one empty for each station that's short, starting with those that have the fewest.
 pub fn propose(plant: Plant, journeys: Map<CarrierId, Journey>, plan: Plan) -> List<Order> {
+  proved require plan.has_tables_for(plant.site.value)
+  proved require every id, journey in journeys {
+    plant.carriers.has(id) and plant.site.is_station(journey.order.to)
+  }
+
+  claim never panics
+
+  // A carrier that someone has loaded, or that's still in a bin, is never sent off as an empty.
+  claim every order in result {
+    order.load is :empty
+      and is_empty_at(plant, journeys, order.carrier, order.from)
+      and plant.site.is_station(order.to)
+  }
+
   site = plant.site.value
   supplies = count_supplies(plant, journeys, plan)
   var candidates = candidates_by_zone(site, supplies), orders = List<Order>()
   shortages = supplies.filter(each => each.expected() < each.wanted and plan.has_room(each.station))
   for shortage in shortages.sorted_by(each => each.expected()) {
+    invariant lists_by_zone(site, candidates)
+    invariant every list in candidates.items {
+      every each in list { is_empty_at(plant, journeys, each.carrier, each.from) }
+    }
+
+    invariant every order in orders {
+      order.load is :empty
+        and is_empty_at(plant, journeys, order.carrier, order.from)
+        and site.is_station(order.to)
+    }
+
     zone = choose_zone(site, plan, candidates, shortage) else continue
     Candidate { carrier, from, .. } = candidates[zone].pop() else panic("that zone has a candidate")
     urgency: Urgency = if shortage.expected() == 0 { :urgent } else { :routine }
@@ -38,19 +76,44 @@ pub fn propose(plant: Plant, journeys: Map<CarrierId, Journey>, plan: Plan) -> L
   orders
 }
 
+spec fn Supply.is_right(self, plant: Plant, journeys: Map<CarrierId, Journey>) -> Bool {
+  plant.site.is_station(@station)
+    and every id in @on_rack { is_empty_at(plant, journeys, id, @station) }
+}
+
 fn count_supplies(plant: Plant, journeys: Map<CarrierId, Journey>, plan: Plan) -> List<Supply> {
+  proved require every id, journey in journeys {
+    plant.carriers.has(id) and plant.site.is_station(journey.order.to)
+  }
+
+  claim never panics
+  claim every supply in result { supply.is_right(plant, journeys) }
+
   site = plant.site.value
   var supplies = Map.of(
     site.stations(),
     station => (station, Supply { station, wanted: site.stock_of(station) }),
   )
   for id, carrier in plant.carriers {
+    invariant every dock: DockId { supplies.has(dock) == site.is_station(dock) }
+    invariant every dock, supply in supplies {
+      supply.station == dock and supply.is_right(plant, journeys) and supply.incoming == 0
+    }
+
+    proof has_a_route(plant, id)
     if carrier.place is :rack(station) and not journeys.has(id) {
       supplies[station].on_rack.push(id)
     }
   }
 
   for id, journey in journeys {
+    invariant every dock: DockId { supplies.has(dock) == site.is_station(dock) }
+    invariant every dock, supply in supplies {
+      supply.station == dock
+        and supply.is_right(plant, journeys)
+        and supply.incoming <= journeys.size - _rest.size()
+    }
+
     if journey.order.load is :empty and not plan.is_stranded(plant.carriers[id]) {
       supplies[journey.order.to].incoming += 1
     }
@@ -59,8 +122,27 @@ fn count_supplies(plant: Plant, journeys: Map<CarrierId, Journey>, plan: Plan) -
   supplies.values()
 }
 
+spec fn lists_by_zone(site: Layout, candidates: SideTable<ZoneId, List<Candidate>>) -> Bool {
+  candidates.items.size == site.zones.size and every index, list in candidates.items {
+    every each in list {
+      site.kind_of(each.from) is some(:station(zone, _)) and Int(zone) == index
+    }
+  }
+}
+
+spec fn Candidate.is_among(self, supplies: [Supply]) -> Bool {
+  any supply in supplies { supply.station == @from and supply.on_rack.has(@carrier) }
+}
+
 // Lists the empties that each zone could give up, with the one that it would miss least at the end.
 fn candidates_by_zone(site: Layout, supplies: [Supply]) -> SideTable<ZoneId, List<Candidate>> {
+  proved require site.has_mouths(), every supply in supplies { site.is_station(supply.station) }
+  claim never panics
+  claim lists_by_zone(site, result)
+  claim every list in result.items {
+    every each in list { each.is_among(supplies) }
+  }
+
   var candidates = SideTable<ZoneId, List<Candidate>>.filled(site.zones, [])
   for supply in supplies {
     for left, carrier in supply.on_rack {
@@ -83,6 +165,13 @@ fn choose_zone(
   candidates: SideTable<ZoneId, List<Candidate>>,
   shortage: Supply,
 ) -> ZoneId? {
+  proved require site.is_sound(), lists_by_zone(site, candidates), site.is_station(shortage.station)
+  proved require plan.has_tables_for(site)
+  claim never panics
+  claim if result is some(zone) {
+    Int(zone) < site.zones.size and not candidates[zone].is_empty()
+  }
+
   to = site.zone_of(shortage.station)
   offers = candidates.items
     .filter_map(list => list.last())

@@ -62,8 +62,9 @@ pub spec fn Zone.is_tree(self) -> Bool {
   } and every dock, mouth in @mouths { Int(mouth) < @nodes.size and @nodes[mouth].dock == dock }
 }
 
+// Each dock has an id, and a mouth in each of its zones.
 pub spec fn Layout.has_mouths(self) -> Bool {
-  every dock: DockId {
+  @docks.size <= 1 << 32 and every dock: DockId {
     match @kind_of(dock) {
       some(:station(zone, _)) => @opens_into(dock, zone)
       some(:bay(one, other)) => @opens_into(dock, one) and @opens_into(dock, other)
@@ -178,7 +179,11 @@ pub fn Layout.is_station(self, dock: DockId) -> Bool {
   Int(dock) < @docks.size and @docks[dock].kind is :station(_, _)
 }
 
-pub fn Layout.stations(self) -> List<DockId> { @dock_ids().filter(dock => @is_station(dock)) }
+pub fn Layout.stations(self) -> List<DockId> {
+  claim every dock: DockId { result.has(dock) == @is_station(dock) }
+
+  @dock_ids().filter(dock => @is_station(dock))
+}
 
 pub fn Layout.bays(self) -> List<DockId> {
   @dock_ids().filter(dock => @docks[dock].kind is :bay(_, _))

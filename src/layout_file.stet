@@ -149,6 +149,7 @@ fn Builder.find_blower_or_diverter(self, name: Str) -> (ZoneId, NodeId?) {
 fn Builder.add_mouth(edit self, name: Str, parent_name: Str, length: Str) -> ZoneId {
   proved require @is_sound_so_far()
   claim @is_sound_so_far(), @layout.docks == old @layout.docks
+  claim if succeeds { @layout.docks.size < 1 << 32 }
   claim every next: DockId {
     every each: ZoneId {
       if succeeds and Int(next) == @layout.docks.size {

@@ -2,7 +2,7 @@
 part of dispatch
 
 pub spec fn Plan.fits(self, plant: Plant) -> Bool {
-  @has_tables_for(plant)
+  @has_tables_for(plant.site.value)
     and can_all_go(plant, @launches)
     and @counts_no_taken_place(plant)
     and @knows_busy_zones(plant)
@@ -12,9 +12,8 @@ pub spec fn Plan.fits(self, plant: Plant) -> Bool {
     and (not @is_idle(plant) or @keeps_no_place(plant))
 }
 
-pub spec fn Plan.has_tables_for(self, plant: Plant) -> Bool {
-  @free_places.items.size == plant.site.docks.size
-    and @usable_places.items.size == plant.site.docks.size
+pub spec fn Plan.has_tables_for(self, site: Layout) -> Bool {
+  @free_places.items.size == site.docks.size and @usable_places.items.size == site.docks.size
 }
 
 // Whether each launch will find its zone idle and its places free, after those before it.
