@@ -2,8 +2,8 @@
 //
 // Each stretch has a sensor at both ends. Nobody sees a jam itself, only a carrier that passed one
 // sensor and is late for the next, which puts it in the stretch between them.
-import ./layout { Layout, Stretch, ZoneId }
-import ./plant { Carrier, CarrierId, Plant, Position, is_in_its_zone }
+import ./layout { DockId, Layout, Stretch, ZoneId }
+import ./plant { Carrier, CarrierId, Plant, Position, inside_or_coming, is_in_its_zone }
 import ./routes { Leg }
 
 const turning_time = 2s
@@ -145,6 +145,11 @@ pub fn Blowers.launch(edit self, edit plant: Plant, carrier: CarrierId, route: [
     zone == route[0].zone or identical(@runs.get(zone), (old @runs).get(zone))
   }
 
+  claim every dock: DockId {
+    inside_or_coming(plant.carriers, dock) - inside_or_coming(old plant.carriers, dock)
+      == plant.carriers[carrier].places_in(dock) - (old plant.carriers)[carrier].places_in(dock)
+  }
+
   // allow(slow-guard): the interlock is meant to check each of the dispatcher's launches
   plant.launch(carrier, route)
   @time_next_step(plant, carrier, load)
@@ -159,6 +164,7 @@ pub fn Blowers.run_until(edit self, edit plant: Plant, limit: Duration) -> Event
     identical(plant.site, old plant.site),
     plant.carriers.size == old plant.carriers.size
   claim only_moved(old plant.carriers, plant.carriers, result), @carries_on_from(old self, result)
+  claim if (old @runs).is_empty() { identical(plant, old plant) }
   claim if result is none { @now == limit } else { @now <= limit }
 
   while @next_step() is some((at, zone)) and at <= limit {
@@ -166,6 +172,7 @@ pub fn Blowers.run_until(edit self, edit plant: Plant, limit: Duration) -> Event
       identical(plant.site, old plant.site),
       plant.carriers.size == old plant.carriers.size
     invariant only_moved(old plant.carriers, plant.carriers, none), @carries_on_from(old self, none)
+    invariant if (old @runs).is_empty() { identical(plant, old plant) }
     invariant old @now <= @now <= limit
 
     @now = at

@@ -1,5 +1,5 @@
 // The record of journeys: those under way, and the latest ones to have ended.
-import shared_state { Queue, Visitor }
+import shared_state { Queue, Table, Visitor }
 import ./blowers { Load }
 import ./layout { DockId }
 import ./plant { CarrierId }
@@ -19,11 +19,14 @@ pub data Ending { outcome: Outcome, at: Duration }
 
 pub data Journey { id: JourneyId, order: Order, sent: Duration, ending: Ending? = none }
 
+type EndedJourney = Journey where it.ending is not none
+
 pub type Journeys {
   pub readonly active: Map<CarrierId, Journey> = Map(),
-  ended: Queue<Journey> = Queue(),
+  ended: Queue<EndedJourney> = Queue(),
   next_id: Int = 1,
 }
+  claim every id, journey in @active { journey.order.carrier == id and journey.ending is none }
 
 pub fn Journeys.new() -> Journeys { Journeys {} }
 
@@ -31,14 +34,28 @@ pub fn Journeys.visit(edit self, edit visitor: Visitor) { @ended.visit(edit visi
 
 pub fn Journeys.begin(edit self, order: Order, now: Duration) -> JourneyId {
   require not @active.has(order.carrier)
+  claim never panics except [out_of_numbers]
+  claim @active.get(order.carrier) == Journey { id: result, order, sent: now }
+  claim every other: CarrierId {
+    other == order.carrier or @active.get(other) == (old @active).get(other)
+  }
 
   id = JourneyId(@next_id)
-  @next_id += 1
+  @next_id = @next_id.checked_add(1) else out_of_numbers()
   @active[order.carrier] = Journey { id, order, sent: now }
   id
 }
 
+pub fn out_of_numbers() -> never { panic("there have been 2^63 journeys") }
+
 pub fn Journeys.end(edit self, carrier: CarrierId, outcome: Outcome, now: Duration) {
+  proved require @active.has(carrier)
+  claim never panics except [Table.put, Table.remove]
+  claim not @active.has(carrier)
+  claim every other: CarrierId {
+    other == carrier or @active.get(other) == (old @active).get(other)
+  }
+
   journey = @active.swap_remove(carrier) else panic("only a journey that's under way can end")
   @ended.push_back(Journey { ..journey, ending: Ending { outcome, at: now } })
   if @ended.size() > max_ended { @ended.pop_front() }
@@ -47,6 +64,12 @@ pub fn Journeys.end(edit self, carrier: CarrierId, outcome: Outcome, now: Durati
 pub fn Journeys.oldest_first(self) -> List<Journey> { @active.values().sorted_by(each => each.id) }
 
 pub fn Journeys.find(self, id: JourneyId) -> Journey? {
+  claim if result is some(found) and found.ending is none {
+    @active.get(found.order.carrier) == found
+  }
+
+  claim if result is some(found) { found.id == id }
+
   for _, journey in @active {
     if journey.id == id { return journey }
   }

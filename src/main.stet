@@ -22,6 +22,8 @@ data Options is cli.Cli {
 }
 
 fn load_layout(file: cli.File?) -> Layout {
+  claim if succeeds { result.is_sound() }
+
   text: Text = match file {
     some(given) => io.read_text(given.path(), max_layout_size)
     none => layout_file.hospital

@@ -1,12 +1,12 @@
 // The whole simulation, which all connections share, and the changes that a client can make to it.
 // A change runs on a draft, so one that's refused leaves no trace.
-import shared_state { SharedState, Visitor }
+import shared_state { SharedState, Table, Visitor }
 import ./blowers { Blowers }
-import ./dispatch { Hold, Launch, Plan }
-import ./empties
-import ./journeys { JourneyId, Journeys, Order }
+import ./dispatch { Hold }
+import ./journeys { JourneyId, Journeys, Order, out_of_numbers }
+import ./launching { all_have_reasons, are_in_step, has_no_deadlock, launch_all }
 import ./layout { DockId, Layout, Stretch, max_carriers }
-import ./plant { CarrierId, Plant }
+import ./plant { CarrierId, Plant, has_a_route }
 import ./refusal { Refusal }
 
 pub shared port Shared = SharedState<Network>
@@ -22,19 +22,38 @@ pub type Network {
   claim every method except [add_carrier, remove_carrier] {
     @plant.carriers.size == old @plant.carriers.size
   }
+  // The blowers' runs are exactly the carriers in tubes. Each carrier that's under way has a
+  // journey, is booked through to that journey's destination, and is timed for its load.
+  claim are_in_step(@plant, @blowers, @journeys.active)
+  claim all_have_reasons(@plant, @blowers, @journeys.active, @holds)
+  claim has_no_deadlock(@plant, @blowers, @journeys.active)
 
 // Starts with each station's stock of empties on its rack.
 pub fn Network.new(site: Layout) -> Network {
+  proved require site.is_sound()
+
   var plant = Plant(site)
-  for station: DockId, dock in site.docks {
-    :station(_, stock) = dock.kind else continue
-    for _ in 0..stock { _ = plant.add(station) }
+  for station in site.stations() {
+    invariant is_unused(plant, site)
+
+    for _ in 0..site.stock_of(station) {
+      invariant is_unused(plant, site)
+
+      _ = plant.add(station)
+    }
   }
 
   Network { plant }
 }
 
+spec fn is_unused(plant: Plant, site: Layout) -> Bool {
+  identical(plant.site.value, site)
+    and every _, carrier in plant.carriers { carrier.legs.is_empty() }
+}
+
 pub fn share(site: Layout) -> SharedState<Network> {
+  proved require site.is_sound()
+
   shared_state.new(Network(site), Network.visit_tables)
 }
 
@@ -46,11 +65,14 @@ pub fn Network.empties_at(self, station: DockId) -> List<CarrierId> {
 }
 
 pub fn Network.send(edit self, order: Order) -> JourneyId {
+  require @plant.site.is_station(order.to)
+
   if order.from == order.to { fail Refusal.same_station }
   if not @plant.carriers.has(order.carrier) { fail Refusal.unknown_carrier }
   if not @empties_at(order.from).has(order.carrier) { fail Refusal.carrier_unavailable }
+  proof has_a_route(@plant, order.carrier)
   id = @journeys.begin(order, @blowers.now)
-  @dispatch()
+  @holds = launch_all(edit @plant, edit @blowers, edit @journeys)
   id
 }
 
@@ -61,34 +83,35 @@ pub fn Network.cancel(edit self, id: JourneyId) {
   carrier = journey.order.carrier
   if @plant.carriers[carrier].place is not :rack(_) { fail Refusal.already_launched }
   @journeys.end(carrier, :canceled, @blowers.now)
-  @dispatch()
+  @holds = launch_all(edit @plant, edit @blowers, edit @journeys)
 }
 
 pub fn Network.add_carrier(edit self, station: DockId) -> CarrierId {
+  require @plant.site.is_station(station)
+
   if @plant.carriers.size >= max_carriers { fail Refusal.too_many_carriers }
   id = @plant.add(station)
-  @dispatch()
+  @holds = launch_all(edit @plant, edit @blowers, edit @journeys)
   id
 }
 
 // Takes out a carrier that's at rest or missing.
 pub fn Network.remove_carrier(edit self, id: CarrierId) {
   carrier = @plant.carriers.get(id) else fail Refusal.unknown_carrier
-  if carrier.place is :tube(position) {
-    if not @blowers.runs[position.zone].is_missing { fail Refusal.carrier_moving }
-    @blowers.abandon(position.zone)
+  if carrier.place is :tube(position) and not @blowers.runs[position.zone].is_missing {
+    fail Refusal.carrier_moving
   }
 
-  if @journeys.active.has(id) { @journeys.end(id, :removed, @blowers.now) }
-  @plant.remove(id)
-  @dispatch()
+  launching.take_out(edit @plant, edit @blowers, edit @journeys, id)
+  @holds = launch_all(edit @plant, edit @blowers, edit @journeys)
 }
 
 // Empties a station's bin. Its carriers go on the rack as empties, and are returned.
 pub fn Network.unload(edit self, station: DockId) -> List<CarrierId> {
-  arrivals = @plant.carriers_at(:dock(station))
-  for carrier in arrivals { @plant.shelve(carrier) }
-  @dispatch()
+  require @plant.site.is_station(station)
+
+  arrivals = @plant.unload(station)
+  @holds = launch_all(edit @plant, edit @blowers, edit @journeys)
   arrivals
 }
 
@@ -96,40 +119,47 @@ pub fn Network.jam(edit self, stretch: Stretch) { @blowers.jam(stretch) }
 
 pub fn Network.clear(edit self, stretch: Stretch) {
   @blowers.clear(@plant, stretch)
-  @dispatch()
+  @holds = launch_all(edit @plant, edit @blowers, edit @journeys)
 }
 
 // Lets simulated time pass.
 pub fn Network.advance(edit self, time: Duration) {
+  proved require time >= 0s
+
+  // A panic here would end the server. The Table holds the journeys that have ended.
+  claim never panics except [out_of_numbers, Table.put, Table.remove]
+  claim @blowers.now == old @blowers.now + time
+
   limit = @blowers.now + time
-  while @blowers.run_until(edit @plant, limit) is some(event) {
-    match event {
-      :landed(carrier) => @receive(carrier)
-      :went_missing => {}
+  while @advance_to_event(limit) {
+    invariant @blowers.now <= limit
+  }
+}
+
+// Runs the clock to the next event, and reacts to it. Returns false if `limit` comes first.
+fn Network.advance_to_event(edit self, limit: Duration) -> Bool {
+  proved require limit >= @blowers.now
+  claim never panics except [out_of_numbers, Table.put, Table.remove]
+  claim if result { @blowers.now <= limit } else { @blowers.now == limit }
+
+  event = @blowers.run_until(edit @plant, limit)
+  proof launching.stay_in_step(old @plant, @plant, old @blowers, @blowers, @journeys.active, event)
+  match event {
+    some(:landed(carrier)) => launching.receive(edit @plant, @blowers, edit @journeys, carrier)
+    some(:went_missing) => {}
+    none => {
+      proof launching.stay_settled(
+        old @plant,
+        @plant,
+        old @blowers,
+        @blowers,
+        @journeys.active,
+        @holds,
+      )
+      return false
     }
-
-    @dispatch()
-  }
-}
-
-fn Network.receive(edit self, carrier: CarrierId) {
-  order = @journeys.active[carrier].order
-  if @plant.carriers[carrier].place != :dock(order.to) { return }
-  @journeys.end(carrier, :delivered, @blowers.now)
-  if order.load is :empty { @plant.shelve(carrier) }
-}
-
-// Launches all that can go. Call this after any change to the carriers, journeys or blocked zones.
-fn Network.dispatch(edit self) {
-  var plan = Plan(@plant, @blowers.blocked_zones())
-  orders = @journeys.oldest_first().map(journey => journey.order)
-  restocking = empties.propose(@plant, @journeys.active, plan)
-  plan.serve(@plant, orders + restocking)
-  for launch in plan.launches {
-    Launch { order, route } = launch
-    if not @journeys.active.has(order.carrier) { _ = @journeys.begin(order, @blowers.now) }
-    @blowers.launch(edit @plant, order.carrier, route, order.load)
   }
 
-  @holds = plan.holds
+  @holds = launch_all(edit @plant, edit @blowers, edit @journeys)
+  true
 }

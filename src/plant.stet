@@ -53,6 +53,10 @@ pub fn Carrier.holds(self, dock: DockId) -> Bool {
   @place == :dock(dock) or @legs.any(leg => leg.to == dock)
 }
 
+pub spec fn Carrier.places_in(self, dock: DockId) -> Int {
+  if @holds(dock) { 1 } else { 0 }
+}
+
 pub fn Carrier.is_moving_in(self, zone: ZoneId) -> Bool {
   @place is :tube(position) and position.zone == zone
 }
@@ -224,6 +228,10 @@ pub fn Plant.new(take site: Layout) -> Plant {
 }
 
 pub fn Plant.carriers_at(self, place: Place) -> List<CarrierId> {
+  claim every id: CarrierId {
+    result.has(id) == (@carriers.get(id) is some(carrier) and carrier.place == place)
+  }
+
   @carriers.filter_map((id, carrier) => if carrier.place == place { id } else { none }).sorted()
 }
 
@@ -233,6 +241,11 @@ pub fn Plant.add(edit self, station: DockId) -> CarrierId {
   claim not (old @carriers).has(result) and @carriers.size == old @carriers.size + 1
   claim every id: CarrierId {
     @carriers.has(id) == (id == result or (old @carriers).has(id))
+  }
+
+  claim @carriers[result].place == :rack(station) and @carriers[result].legs.is_empty()
+  claim every other: CarrierId {
+    other == result or @carriers.get(other) == (old @carriers).get(other)
   }
 
   added = CarrierId(@next_id)
@@ -246,7 +259,7 @@ pub fn Plant.remove(edit self, removed: CarrierId) {
   require @carriers.has(removed)
   claim @carriers.size == old @carriers.size - 1
   claim every id: CarrierId {
-    @carriers.has(id) == (id != removed and (old @carriers).has(id))
+    @carriers.get(id) == if id == removed { none } else { (old @carriers).get(id) }
   }
 
   _ = @carriers.swap_remove(removed)
@@ -254,9 +267,50 @@ pub fn Plant.remove(edit self, removed: CarrierId) {
 
 // Moves a carrier that has arrived from its station's bin to the rack.
 pub fn Plant.shelve(edit self, id: CarrierId) {
+  claim (old @carriers)[id].place is :dock(bin) and @carriers[id].place == :rack(bin)
+  claim @carriers[id].legs.is_empty() and (old @carriers)[id].legs.is_empty()
+  claim every other: CarrierId {
+    other == id or @carriers.get(other) == (old @carriers).get(other)
+  }
+
   :dock(station) = @carriers[id].place else panic("only a carrier in a bin can be shelved")
   if not @carriers[id].legs.is_empty() { panic("a carrier can't be shelved at a bay") }
   @carriers[id] = Carrier { place: :rack(station) }
+}
+
+// Shelves all the carriers in a station's bin, and returns them.
+pub fn Plant.unload(edit self, station: DockId) -> List<CarrierId> {
+  claim only_shelved(old @carriers, @carriers, station)
+  claim every _, carrier in @carriers { carrier.place != :dock(station) }
+
+  arrivals = @carriers_at(:dock(station))
+  for done, id in arrivals {
+    invariant only_shelved(old @carriers, @carriers, station), @carriers.size == old @carriers.size
+    invariant identical(@site, old @site), identical(@settings, old @settings)
+    invariant every at in 0..done {
+      @carriers.get(arrivals[at]) is some(Carrier { place: :rack(_), .. })
+    }
+
+    @shelve(id)
+  }
+
+  arrivals
+}
+
+spec fn only_shelved(
+  before: Map<CarrierId, Carrier>,
+  after: Map<CarrierId, Carrier>,
+  station: DockId,
+) -> Bool {
+  every id: CarrierId {
+    after.get(id) == before.get(id)
+      or (before.get(id) is some(was)
+        and was.place == :dock(station)
+        and was.legs.is_empty()
+        and after.get(id) is some(now)
+        and now.place == :rack(station)
+        and now.legs.is_empty())
+  }
 }
 
 // This is the interlock on every launch.
@@ -268,13 +322,27 @@ pub fn Plant.can_launch(self, id: CarrierId, route: [Leg]) -> Bool {
     }
   }
 
+  // One at a station can set out once its zone is idle and each dock on its route has room.
+  claim if @carriers.get(id) is some(waiting) and route.first() is some(next) {
+    if waiting.place == :rack(next.from) {
+      result
+        == (every _, other in @carriers { not other.is_moving_in(next.zone) }
+          and every leg in route {
+            Int(leg.to) < @site.docks.size
+              and inside_or_coming(@carriers, leg.to) < @site.docks[leg.to].places
+          })
+    }
+  }
+
   carrier = @carriers.get(id) else return false
   first = route.first() else return false
   (carrier.place == :rack(first.from) or carrier.place == :dock(first.from))
     and not @carriers.any((_, other) => other.is_moving_in(first.zone))
-    and route.all(
-      leg => carrier.holds(leg.to) or places_taken(@carriers, leg.to) < @site.docks[leg.to].places
-    )
+    and route.all(leg => carrier.holds(leg.to) or @has_room(leg.to))
+}
+
+fn Plant.has_room(self, dock: DockId) -> Bool {
+  @site.docks.get(Int(dock)) is some(found) and places_taken(@carriers, dock) < found.places
 }
 
 // Books a place at the end of each leg, and puts the carrier in the mouth of the first leg's tube.
@@ -286,6 +354,11 @@ pub fn Plant.launch(edit self, id: CarrierId, take route: List<Leg>) {
   proved require routes.is_route(@site.value, route)
   claim never panics
   claim @carriers[id].is_moving_in((old route)[0].zone) and @carriers[id].legs == old route
+  claim every dock: DockId {
+    inside_or_coming(@carriers, dock) - inside_or_coming(old @carriers, dock)
+      == @carriers[id].places_in(dock) - (old @carriers)[id].places_in(dock)
+  }
+
   claim every other: CarrierId {
     other == id or @carriers.get(other) == (old @carriers).get(other)
   }
