@@ -42,6 +42,15 @@ pub type Blowers {
     if run.stretch is some(stretch) { stretch.zone == zone }
   }
   claim every method { @now >= old @now }
+  // A step is never timed from a moment that has already passed.
+  claim every method { @has_no_backdated_run(old self) }
+
+spec fn Blowers.has_no_backdated_run(self, before: Blowers) -> Bool {
+  every zone, run in @runs {
+    run.since >= before.now
+      or (before.runs.get(zone) is some(was) and was.since == run.since and was.due == run.due)
+  }
+}
 
 // Whether the runs are exactly the carriers in tubes, each with the right stretch and time.
 pub spec fn Blowers.follows(self, plant: Plant) -> Bool {
@@ -173,7 +182,7 @@ pub fn Blowers.run_until(edit self, edit plant: Plant, limit: Duration) -> Event
       plant.carriers.size == old plant.carriers.size
     invariant only_moved(old plant.carriers, plant.carriers, none), @carries_on_from(old self, none)
     invariant if (old @runs).is_empty() { identical(plant, old plant) }
-    invariant old @now <= @now <= limit
+    invariant old @now <= @now <= limit, @has_no_backdated_run(old self)
 
     @now = at
     if @is_jammed(@runs[zone]) {

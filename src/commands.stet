@@ -14,6 +14,16 @@ pub fn run(edit network: Network, command: Command) -> Text {
     else => 0
   }
 
+  // A SEND that's answered with OK begins the journey that was asked for.
+  claim if succeeds and command is :send(request) {
+    any id, journey in network.journeys.active {
+      Order { from, to, urgency, load, .. } = journey.order
+      not (old network.journeys.active).has(id)
+        and (request.carrier else id) == id
+        and request == Send { from, carrier: request.carrier, to, urgency, load }
+    }
+  }
+
   match command {
     :send(request) => return run_send(edit network, request)
     :unload(station) => return polls.listing(network.unload(station).map(id => "carrier={id}"))

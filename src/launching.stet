@@ -111,6 +111,18 @@ pub fn receive(edit plant: Plant, blowers: Blowers, edit journeys: Journeys, id:
   claim never panics except [Table.put, Table.remove]
   claim are_in_step(plant, blowers, journeys.active)
   claim identical(plant.site, old plant.site), plant.carriers.size == old plant.carriers.size
+  claim changes_only(id, old plant, plant, old journeys.active, journeys.active)
+  spec journey = (old journeys.active)[id]
+  claim before Journeys.end(_, ended, outcome, _) {
+    ended == id
+      and outcome is :delivered
+      and (old plant.carriers)[id].place == :dock(journey.order.to)
+  }
+
+  claim journey.order.load is :empty or plant.carriers.get(id) == (old plant.carriers).get(id)
+  claim journeys.active.get(id) == journey
+    or ((old plant.carriers)[id].place == :dock(journey.order.to)
+      and (old plant.carriers)[id].legs.is_empty())
 
   proof has_a_route(plant, id)
   order = journeys.active[id].order
@@ -126,6 +138,7 @@ pub fn take_out(edit plant: Plant, edit blowers: Blowers, edit journeys: Journey
   claim never panics except [Table.put, Table.remove]
   claim are_in_step(plant, blowers, journeys.active)
   claim identical(plant.site, old plant.site), plant.carriers.size == old plant.carriers.size - 1
+  claim changes_only(id, old plant, plant, old journeys.active, journeys.active)
 
   if plant.carriers[id].place is :tube(position) { blowers.abandon(position.zone) }
   if journeys.active.has(id) { journeys.end(id, :removed, blowers.now) }
@@ -226,6 +239,20 @@ pub spec fn only_launched(before: Plant, after: Plant) -> Bool {
           and now.place is :tube(_)
           and (was.place is :rack(_) or (was.place is :dock(_) and not was.legs.is_empty())))
     }
+}
+
+pub spec fn changes_only(
+  id: CarrierId,
+  before: Plant,
+  after: Plant,
+  journeys_before: Map<CarrierId, Journey>,
+  journeys: Map<CarrierId, Journey>,
+) -> Bool {
+  every other: CarrierId {
+    other == id
+      or (after.carriers.get(other) == before.carriers.get(other)
+        and journeys.get(other) == journeys_before.get(other))
+  }
 }
 
 pub spec fn keeps_runs(before: Blowers, after: Blowers) -> Bool {
@@ -342,11 +369,7 @@ fn launch_one(edit plant: Plant, edit blowers: Blowers, edit journeys: Journeys,
   }
 
   claim plant.carriers.get(id) is some(carrier) and carrier.is_moving_in(launch.route[0].zone)
-  claim every other: CarrierId {
-    other == id
-      or (plant.carriers.get(other) == (old plant.carriers).get(other)
-        and journeys.active.get(other) == (old journeys.active).get(other))
-  }
+  claim changes_only(id, old plant, plant, old journeys.active, journeys.active)
 
   proof has_a_route(plant, id)
   Launch { order, route } = launch

@@ -6,11 +6,16 @@ import net
 import tasks
 import server/config
 import server/listener
+import ./blowers
 import ./layout { Layout }
 import ./layout_file
 import ./network { Shared }
+import ./plant
 import ./talk
 import ./ticker
+
+// The only way that a carrier moves along a tube is by the step that waits until it's due.
+claim never uses plant.Plant.step except [blowers.Blowers.move_on]
 
 const max_layout_size = 1 << 20
 

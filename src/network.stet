@@ -1,9 +1,9 @@
 // The whole simulation, which all connections share, and the changes that a client can make to it.
 // A change runs on a draft, so one that's refused leaves no trace.
 import shared_state { SharedState, Table, Visitor }
-import ./blowers { Blowers }
+import ./blowers { Blowers, length_of }
 import ./dispatch { Hold }
-import ./journeys { JourneyId, Journeys, Order, out_of_numbers }
+import ./journeys { Journey, JourneyId, Journeys, Order, out_of_numbers }
 import ./launching { all_have_reasons, are_in_step, has_no_deadlock, launch_all }
 import ./layout { DockId, Layout, Stretch, max_carriers }
 import ./plant { CarrierId, Plant, has_a_route }
@@ -27,6 +27,34 @@ pub type Network {
   claim are_in_step(@plant, @blowers, @journeys.active)
   claim all_have_reasons(@plant, @blowers, @journeys.active, @holds)
   claim has_no_deadlock(@plant, @blowers, @journeys.active)
+  // A load's journey goes on until its carrier is in the bin that it was sent to.
+  claim every method except [cancel, remove_carrier] { @loses_no_load_of(old @journeys.active) }
+
+spec fn Network.loses_no_load_of(self, earlier: Map<CarrierId, Journey>) -> Bool {
+  every id, journey in earlier {
+    journey.order.load is :empty
+      or @journeys.active.get(id) == journey
+      or @has_delivered(id, journey.order.to)
+  }
+}
+
+spec fn Network.has_delivered(self, id: CarrierId, bin: DockId) -> Bool {
+  @plant.carriers.get(id) is some(carrier)
+    and carrier.place == :dock(bin)
+    and carrier.legs.is_empty()
+}
+
+// A carrier that was sent as fragile is given 250 ms for each meter that it's blown along.
+pub proof fn fragile_load_is_slow(network: Network, id: CarrierId) {
+  require network.journeys.active.get(id) is some(journey) and journey.order.load is :fragile
+
+  spec carrier = network.plant.carriers[id]
+  claim if carrier.place is :tube(position) and position.phase is :sucking | :pushing {
+    run = network.blowers.runs[position.zone]
+    meters = length_of(network.plant.site.value, position, carrier.legs[0])
+    run.carrier == id and run.due == run.since + 250ms * meters
+  }
+}
 
 // Starts with each station's stock of empties on its rack.
 pub fn Network.new(site: Layout) -> Network {
@@ -66,6 +94,19 @@ pub fn Network.empties_at(self, station: DockId) -> List<CarrierId> {
 
 pub fn Network.send(edit self, order: Order) -> JourneyId {
   require @plant.site.is_station(order.to)
+  claim never panics except [out_of_numbers]
+
+  // Any empty on a rack can be sent to any other station.
+  claim succeeds
+    == (order.from != order.to
+      and not (old @journeys.active).has(order.carrier)
+      and (old @plant.carriers).get(order.carrier) is some(carrier)
+      and carrier.place == :rack(order.from))
+  claim if succeeds {
+    @journeys.active.get(order.carrier) is some(journey)
+      and journey.id == result
+      and journey.order == order
+  }
 
   if order.from == order.to { fail Refusal.same_station }
   if not @plant.carriers.has(order.carrier) { fail Refusal.unknown_carrier }
@@ -78,6 +119,10 @@ pub fn Network.send(edit self, order: Order) -> JourneyId {
 
 // Calls off a journey that hasn't left its station. The carrier stays there as an empty.
 pub fn Network.cancel(edit self, id: JourneyId) {
+  claim every carrier, other in old @journeys.active {
+    other.id == id or @journeys.active.get(carrier) == other
+  }
+
   journey = @journeys.find(id) else fail Refusal.unknown_journey
   if journey.ending is not none { fail Refusal.already_ended }
   carrier = journey.order.carrier
@@ -97,6 +142,11 @@ pub fn Network.add_carrier(edit self, station: DockId) -> CarrierId {
 
 // Takes out a carrier that's at rest or missing.
 pub fn Network.remove_carrier(edit self, id: CarrierId) {
+  claim never panics except [out_of_numbers, Table.put, Table.remove]
+  claim every other, journey in old @journeys.active {
+    other == id or @journeys.active.get(other) == journey
+  }
+
   carrier = @plant.carriers.get(id) else fail Refusal.unknown_carrier
   if carrier.place is :tube(position) and not @blowers.runs[position.zone].is_missing {
     fail Refusal.carrier_moving
@@ -132,7 +182,7 @@ pub fn Network.advance(edit self, time: Duration) {
 
   limit = @blowers.now + time
   while @advance_to_event(limit) {
-    invariant @blowers.now <= limit
+    invariant @blowers.now <= limit, @loses_no_load_of(old @journeys.active)
   }
 }
 
@@ -141,6 +191,9 @@ fn Network.advance_to_event(edit self, limit: Duration) -> Bool {
   proved require limit >= @blowers.now
   claim never panics except [out_of_numbers, Table.put, Table.remove]
   claim if result { @blowers.now <= limit } else { @blowers.now == limit }
+  claim every id, carrier in old @plant.carriers {
+    if carrier.place is :dock(bin) and carrier.legs.is_empty() { @has_delivered(id, bin) }
+  }
 
   event = @blowers.run_until(edit @plant, limit)
   proof launching.stay_in_step(old @plant, @plant, old @blowers, @blowers, @journeys.active, event)
