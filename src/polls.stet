@@ -4,7 +4,7 @@ import ./dispatch { Hold }
 import ./journeys { Journey }
 import ./layout { DockId, Layout, Stretch, ZoneId }
 import ./network { Network }
-import ./plant { Diverter, Place, Plant, Position }
+import ./plant { Diverter, Place, Plant, Position, has_a_route, is_in_its_zone }
 import ./protocol { Poll }
 import ./refusal { Refusal }
 
@@ -39,6 +39,8 @@ pub fn listing(rows: [Text]) -> Text {
 }
 
 fn journey_row(network: Network, journey: Journey) -> Text {
+  proved require is_current(network, journey)
+
   site = network.plant.site.value
   order = journey.order
   "journey={journey.id} carrier={order.carrier} from={site.docks[order.from].name}"
@@ -46,13 +48,26 @@ fn journey_row(network: Network, journey: Journey) -> Text {
     + " sent={seconds(journey.sent)} {progress(network, journey)}"
 }
 
+spec fn is_current(network: Network, journey: Journey) -> Bool {
+  journey.ending is not none or network.journeys.active.has(journey.order.carrier)
+}
+
 fn progress(network: Network, journey: Journey) -> Text {
+  proved require is_current(network, journey)
+  claim never panics  // A waiting carrier has a reason, and one in a tube has a run.
+
   if journey.ending is some(ending) {
     return "state={ending.outcome.name} ended={seconds(ending.at)}"
   }
 
   site = network.plant.site.value
   carrier = journey.order.carrier
+  proof has_a_route(network.plant, carrier)
+  proof is_in_its_zone(network.plant, carrier)
+  prove every zone, run in network.blowers.runs { Int(zone) < site.zones.size } by {
+    is_in_its_zone(network.plant, run.carrier)
+  }
+
   place = network.plant.carriers[carrier].place
   at = place_name(site, place)
   :tube(position) =
@@ -63,10 +78,31 @@ fn progress(network: Network, journey: Journey) -> Text {
 }
 
 fn missing_runs(network: Network) -> List<Run> {
+  claim every run in result {
+    run.is_missing and any _, each in network.blowers.runs { identical(each, run) }
+  }
+
+  claim every _, run in network.blowers.runs {
+    not run.is_missing or any each in result { identical(each, run) }
+  }
+
   network.blowers.runs.values().filter(run => run.is_missing).sorted_by(run => run.carrier)
 }
 
 fn missing_row(network: Network, run: Run) -> Text {
+  proved require run.is_missing and any _, each in network.blowers.runs { identical(each, run) }
+  claim never panics
+
+  // A carrier that's reported missing is in the stretch that the report names.
+  claim network.plant.carriers[run.carrier].place
+      is :tube(Position { zone, part: :stretch(node), .. })
+    and result
+      == "carrier={run.carrier} journey={network.journeys.active[run.carrier].id}"
+        + " zone={network.plant.site.zones[zone].name}"
+        + " stretch={network.plant.site.stretch_name(Stretch { zone, node })}"
+        + " overdue={seconds(network.blowers.now - run.due)}"
+
+  proof is_in_its_zone(network.plant, run.carrier)
   site = network.plant.site.value
   stretch = run.stretch else panic("a carrier only goes missing in a stretch")
   "carrier={run.carrier} journey={network.journeys.active[run.carrier].id}"
@@ -93,6 +129,9 @@ fn occupancy(plant: Plant, dock: DockId) -> Text {
 }
 
 fn zone_row(network: Network, zone: ZoneId) -> Text {
+  proved require Int(zone) < network.plant.site.zones.size
+  claim never panics  // Each run's carrier has a journey.
+
   name = network.plant.site.zones[zone].name
   run = network.blowers.runs.get(zone) else return "zone={name} state=idle"
   "zone={name} carrier={run.carrier} {progress(network, network.journeys.active[run.carrier])}"
