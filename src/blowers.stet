@@ -301,7 +301,6 @@ fn Blowers.time_next_step(edit self, plant: Plant, id: CarrierId, load: Load) {
       }
   }
 
-  proof is_in_its_zone(plant, id)
   carrier = plant.carriers[id]
   :tube(position) = carrier.place else panic("a run's carrier is in a tube")
   due = @now + time_at(plant.site.value, position, carrier.legs[0], load)

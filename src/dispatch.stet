@@ -106,7 +106,6 @@ fn count_usable_places(plant: Plant, blocked_zones: Set<ZoneId>) -> SideTable<Do
   if blocked_zones.is_empty() { return places }
 
   for id, carrier in plant.carriers {
-    invariant places.items.size == plant.site.docks.size
     invariant every dock: DockId {
       Int(dock) >= places.items.size or places[dock] > _rest.size() - plant.carriers.size
     }

@@ -61,12 +61,6 @@ pub fn propose(plant: Plant, journeys: Map<CarrierId, Journey>, plan: Plan) -> L
       every each in list { is_empty_at(plant, journeys, each.carrier, each.from) }
     }
 
-    invariant every order in orders {
-      order.load is :empty
-        and is_empty_at(plant, journeys, order.carrier, order.from)
-        and site.is_station(order.to)
-    }
-
     zone = choose_zone(site, plan, candidates, shortage) else continue
     Candidate { carrier, from, .. } = candidates[zone].pop() else panic("that zone has a candidate")
     urgency: Urgency = if shortage.expected() == 0 { :urgent } else { :routine }

@@ -197,8 +197,6 @@ pub proof fn stay_settled(
     not blowers_before.runs.is_empty() or identical(after, before)
   claim all_have_reasons(after, blowers, journeys, holds), has_no_deadlock(after, blowers, journeys)
 
-  prove every zone, _ in blowers_before.runs { blowers.runs.has(zone) }
-
   if blowers_before.runs.keys().first() is some(zone) { prove blowers.runs.has(zone) }
 }
 
@@ -215,7 +213,6 @@ fn make_plan(plant: Plant, blowers: Blowers, journeys: Journeys) -> Plan {
     is_in_hand(plant, order) and is_as_ordered(journeys.active, order)
   }
 
-  prove every _, journey in journeys.active { (orders + restocking).has(journey.order) }
   plan.serve(plant, orders + restocking)
   plan
 }
@@ -414,7 +411,6 @@ proof fn gives_reasons(
     if carrier.place is not :tube(_) and journeys.has(id) { plan.holds.has(id) }
   } by {
     prove not plan.has_launched(id)
-    prove journeys_before.get(id) == journeys[id] and before.carriers.get(id) == carrier
     prove plan.has_settled(before, journeys[id].order)
   }
 }

@@ -35,8 +35,6 @@ pub fn parse(text: Str) -> Layout {
 
   var builder = Builder {}
   for index, line in text.lines() {
-    invariant builder.is_sound_so_far()
-
     line_number = index + 1
     (content, _) = line.cut('#')
     builder.add_line(content.words().list(), line_number) catch problem {
@@ -46,10 +44,6 @@ pub fn parse(text: Str) -> Layout {
 
   routes.find_exits(edit builder.layout)
   for index, zone in builder.layout.zones {
-    invariant every from: ZoneId {
-      Int(from) >= index or builder.layout.reaches(from, ZoneId(0))
-    }
-
     if index > 0 and not zone.exits.has(ZoneId(0)) {
       fail InvalidLayout { line_number: builder.zone_lines[index], problem: :unreachable_zone }
     }
@@ -61,8 +55,9 @@ pub fn parse(text: Str) -> Layout {
       if Int(from) < site.zones.size and Int(to) < site.zones.size { site.reaches(from, to) }
     }
   } by {
-    routes.reaches_by_first(site, from, to)
+    // A zone reaches itself, so the first zone reaches it, and so does every other.
     routes.reaches_by_first(site, to, to)
+    routes.reaches_by_first(site, from, to)
   }
 
   builder.layout

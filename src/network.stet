@@ -64,11 +64,7 @@ pub fn Network.new(site: Layout) -> Network {
   for station in site.stations() {
     invariant is_unused(plant, site)
 
-    for _ in 0..site.stock_of(station) {
-      invariant is_unused(plant, site)
-
-      _ = plant.add(station)
-    }
+    for _ in 0..site.stock_of(station) { _ = plant.add(station) }
   }
 
   Network { plant }
@@ -111,7 +107,6 @@ pub fn Network.send(edit self, order: Order) -> JourneyId {
   if order.from == order.to { fail Refusal.same_station }
   if not @plant.carriers.has(order.carrier) { fail Refusal.unknown_carrier }
   if not @empties_at(order.from).has(order.carrier) { fail Refusal.carrier_unavailable }
-  proof has_a_route(@plant, order.carrier)
   id = @journeys.begin(order, @blowers.now)
   @holds = launch_all(edit @plant, edit @blowers, edit @journeys)
   id
@@ -181,9 +176,7 @@ pub fn Network.advance(edit self, time: Duration) {
   claim @blowers.now == old @blowers.now + time
 
   limit = @blowers.now + time
-  while @advance_to_event(limit) {
-    invariant @blowers.now <= limit, @loses_no_load_of(old @journeys.active)
-  }
+  while @advance_to_event(limit) {}
 }
 
 // Runs the clock to the next event, and reacts to it. Returns false if `limit` comes first.

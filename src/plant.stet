@@ -157,11 +157,6 @@ proof fn stays_on_route(
 
   require is_on_route(site, before, carrier), not carrier.is_moving_in(zone)
   claim is_on_route(site, after, carrier)
-
-  if carrier.place is :tube(position) {
-    unfold is_on_leg(site, before, position, carrier.legs[0])
-    unfold is_on_leg(site, after, position, carrier.legs[0])
-  }
 }
 
 spec fn turns_none_around(
@@ -503,7 +498,6 @@ fn align(edit settings: Map<Diverter, NodeId>, site: Layout, zone: ZoneId, mouth
 
   var node = mouth
   while site.zones[zone].nodes[node].parent is some(parent) {
-    invariant tree.passes(mouth, node)
     invariant every outer: NodeId {
       if tree.passes(mouth, outer) and not tree.passes(node, outer) {
         tree.nodes[outer].parent is some(turned)

@@ -39,20 +39,11 @@ pub fn between(site: Layout, from: DockId, to: DockId) -> List<Leg> {
   var legs = List<Leg>(), zone = site.zone_of(from), dock = from
   while zone != last_zone {
     decreases site.distance(zone, last_zone)
-    invariant legs.size + site.distance(zone, last_zone)
-      == site.distance(site.zone_of(from), last_zone)
     invariant Int(dock) < site.docks.size and site.opens_into(dock, zone)
     invariant every leg in legs { is_leg(site, leg) and site.is_bay(leg.to) }
-    invariant every i in 1..legs.size { legs[i - 1].to == legs[i].from }
     invariant has_no_repeats(legs)
     invariant every leg in legs {
       far_side(site, leg.to, last_zone) > site.distance(zone, last_zone)
-    }
-
-    invariant if legs.size == 0 {
-      dock == from and zone == site.zone_of(from)
-    } else {
-      dock == legs[legs.size - 1].to and legs[0].from == from and legs[0].zone == site.zone_of(from)
     }
 
     exit = site.zones[zone].exits[last_zone]
@@ -87,8 +78,12 @@ pub fn junction(site: Layout, leg: Leg) -> NodeId {
     decreases Int(one) + Int(other)
     invariant tree.passes(tree.mouths[leg.from], one) and tree.passes(tree.mouths[leg.to], other)
 
-    proof layout.passes_parent(tree, tree.mouths[leg.from], one)
-    proof layout.passes_parent(tree, tree.mouths[leg.to], other)
+    // Whichever of the two moves, it stays on its own way to the blower.
+    proof {
+      layout.passes_parent(tree, tree.mouths[leg.from], one)
+      layout.passes_parent(tree, tree.mouths[leg.to], other)
+    }
+
     if one > other { one = zone.parent_of(one) } else { other = zone.parent_of(other) }
   }
 
@@ -146,7 +141,6 @@ fn find_exits_toward(edit site: Layout, destination: ZoneId) {
   frontier.push_back(destination)
   while frontier.pop_front() is some(into) {
     invariant only_gained_exits(old site, site, destination), site.has_right_exits()
-    invariant every zone in frontier.items() { site.reaches(zone, destination) }
     invariant every zone: ZoneId {
       if site.reaches(zone, destination) {
         frontier.items().has(zone) or neighbors_reach(site, zone, destination)
@@ -158,7 +152,6 @@ fn find_exits_toward(edit site: Layout, destination: ZoneId) {
     for done, (bay, neighbor) in around {
       invariant only_gained_exits(old site, site, destination), site.has_right_exits()
       invariant site.reaches(into, destination), site.distance(into, destination) + 1 == bays_in_all
-      invariant every zone in frontier.items() { site.reaches(zone, destination) }
       invariant every at in 0..done { site.reaches(around[at].1, destination) }
       invariant every zone: ZoneId {
         if zone != into and site.reaches(zone, destination) {

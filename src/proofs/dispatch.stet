@@ -172,12 +172,4 @@ proof fn idle_plan_holds_nothing(plan: Plan, plant: Plant, route: [Leg]) {
   } by {
     has_a_route(plant, id)
   }
-
-  prove every dock: DockId {
-    if plant.site.is_bay(dock) { room(plant, dock) > 0 }
-  }
-
-  prove every at in 0..route.size - 1 {
-    route[at].to == route[at + 1].from and plant.site.is_bay(route[at].to)
-  }
 }
