@@ -4,9 +4,9 @@ import shared_state { SharedState, Table, Visitor }
 import ./blowers { Blowers, length_of }
 import ./dispatch { Hold }
 import ./journeys { Journey, JourneyId, Journeys, Order, out_of_numbers }
-import ./launching { all_have_reasons, are_in_step, has_no_deadlock, launch_all }
+import ./launching { launch_all, snapshot }
 import ./layout { DockId, Layout, Stretch, max_carriers }
-import ./plant { CarrierId, Plant, has_a_route }
+import ./plant { CarrierId, Plant }
 import ./refusal { Refusal }
 
 pub shared port Shared = SharedState<Network>
@@ -24,9 +24,10 @@ pub type Network {
   }
   // The blowers' runs are exactly the carriers in tubes. Each carrier that's under way has a
   // journey, is booked through to that journey's destination, and is timed for its load.
-  claim are_in_step(@plant, @blowers, @journeys.active)
-  claim all_have_reasons(@plant, @blowers, @journeys.active, @holds)
-  claim has_no_deadlock(@plant, @blowers, @journeys.active)
+  claim snapshot(@plant, @blowers, @journeys).is_in_step()
+  // Every waiting carrier has a reason, and they never wait for each other in a circle.
+  claim snapshot(@plant, @blowers, @journeys).is_explained_by(@holds)
+  claim snapshot(@plant, @blowers, @journeys).has_no_deadlock()
   // A load's journey goes on until its carrier is in the bin that it was sent to.
   claim every method except [cancel, remove_carrier] { @loses_no_load_of(old @journeys.active) }
 
@@ -188,20 +189,14 @@ fn Network.advance_to_event(edit self, limit: Duration) -> Bool {
     if carrier.place is :dock(bin) and carrier.legs.is_empty() { @has_delivered(id, bin) }
   }
 
+  spec start = snapshot(@plant, @blowers, @journeys)
   event = @blowers.run_until(edit @plant, limit)
-  proof launching.stay_in_step(old @plant, @plant, old @blowers, @blowers, @journeys.active, event)
+  proof launching.stays_in_step(start, snapshot(@plant, @blowers, @journeys), event)
   match event {
     some(:landed(carrier)) => launching.receive(edit @plant, @blowers, edit @journeys, carrier)
     some(:went_missing) => {}
     none => {
-      proof launching.stay_settled(
-        old @plant,
-        @plant,
-        old @blowers,
-        @blowers,
-        @journeys.active,
-        @holds,
-      )
+      proof launching.stays_settled(start, snapshot(@plant, @blowers, @journeys), @holds)
       return false
     }
   }
