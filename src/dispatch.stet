@@ -16,7 +16,7 @@ pub type Plan {
   pub readonly holds: Map<CarrierId, Hold> = Map(),
   busy_zones: Set<ZoneId> = Set(),
   pub readonly blocked_zones: Set<ZoneId>,
-  // The places that aren't held by a carrier that a jam has stranded.
+  // The places that aren't booked by a carrier that a jam has stranded.
   usable_places: SideTable<DockId, Int>,
   // The places that aren't held by any carrier, or set aside earlier in this plan.
   free_places: SideTable<DockId, Int>,
@@ -95,6 +95,8 @@ fn count_free_places(plant: Plant) -> SideTable<DockId, Int> {
   places
 }
 
+// The bay that a stranded carrier is in doesn't count. Either it will leave, or that bay leads into
+// a blocked zone, which already stops every route through it.
 fn count_usable_places(plant: Plant, blocked_zones: Set<ZoneId>) -> SideTable<DockId, Int> {
   claim never panics
   claim result.items.size == plant.site.docks.size
@@ -113,7 +115,6 @@ fn count_usable_places(plant: Plant, blocked_zones: Set<ZoneId>) -> SideTable<Do
     if not crosses(carrier.legs, blocked_zones) { continue }
     proof has_a_route(plant, id)
     subtract_bookings(edit places, carrier.legs)
-    if carrier.place is :dock(bay) and blocked_zones.has(carrier.legs[0].zone) { places[bay] -= 1 }
   }
 
   places
