@@ -23,6 +23,9 @@ test "a mistake is reported with its line" {
     ("diverter e on d 3m", :bad_length),
     ("diverter e on d 8", :bad_length),
     ("diverter e on d 99999999999999999999m", :bad_length),
+    ("station s on d 10001m bin 1 empties 0", :bad_length),
+    ("station s on d 8m bin 1001 empties 0", :bad_places),
+    ("station s on d 8m bin 1 empties 1001", :bad_stock),
     ("station s on d 8m bin 0 empties 0", :bad_places),
     ("station s on d 8m bin 1 empties -1", :bad_stock),
     ("diverter e on e 8m", :unknown_diverter),
@@ -35,6 +38,11 @@ test "a mistake is reported with its line" {
     expect failure("zone z # a comment\n\ndiverter d on z 8m\n{line}")
       == InvalidLayout { line_number: 4, problem }
   }
+}
+
+test "the longest name and stretch, and the largest bin and stock, are accepted" {
+  station = "station {"a".repeat(40)} on d 10000m bin 1000 empties 1000"
+  expect failure("zone z\ndiverter d on z 4m\n{station}") is none
 }
 
 test "a layout has a limited number of zones and names" {

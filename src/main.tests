@@ -76,6 +76,13 @@ test "a line that isn't a command closes the connection, and the lines after it 
   })
 }
 
+test "a line may have 256 bytes, and no more" {
+  with_server(() => {
+    expect ask("a", "FULL".pad_end(256)) == "OK 0"
+    expect ask("a", "FULL".pad_end(257)) == "ERR line_too_long"
+  })
+}
+
 test "a line that's too long closes the connection" {
   with_server(() => {
     reply = write_bytes("a", "x".repeat(300), 1s)

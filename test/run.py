@@ -3,6 +3,7 @@
 import contextlib
 import os
 import random
+import signal
 import socket
 import subprocess
 import time
@@ -17,7 +18,7 @@ def server(*options):
     with subprocess.Popen(command, stdout=subprocess.PIPE) as process:
         try:
             assert process.stdout.readline().startswith(b"listening on")
-            yield
+            yield process
             process.terminate()
             assert process.wait(10) == 0
         finally:
@@ -73,6 +74,19 @@ def check_jammed_delivery():
         wait_until(lambda: client.rows("STATIONS")[0]["empties"] == "12")
 
 
+def check_stall_is_not_made_up():
+    with server() as process:
+        client = Client()
+        started = time.monotonic()
+        before = float(fields(client.ask("STATUS"))["time"])
+        process.send_signal(signal.SIGSTOP)
+        time.sleep(2)
+        process.send_signal(signal.SIGCONT)
+        time.sleep(0.3)
+        simulated = float(fields(client.ask("STATUS"))["time"]) - before
+        assert simulated < time.monotonic() - started - 1, simulated
+
+
 def check_bad_layout():
     with open("bad.layout", "w") as file:
         file.write("zone z\ndiverter d on z 1m\n")
@@ -116,6 +130,7 @@ def check_largest_network(bay_places):
 
 check_many_clients()
 check_jammed_delivery()
+check_stall_is_not_made_up()
 check_bad_layout()
 check_largest_network(bay_places=2)
 check_largest_network(bay_places=1000)
