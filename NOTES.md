@@ -22,8 +22,8 @@
 - A carrier in a bay takes the turn of one that's waiting for a place that it holds. Once it leaves, its place in that bay goes to the first in line.
 - A carrier that's waiting at its station for a full bin, or because of a jam, keeps no bay for itself. Even a stat carrier waits for a full bin.
 - A carrier is missing once it's 5 s late for the end of a stretch. Nothing sets out through its zone until it's freed or removed, and carriers that are already under way keep their bookings.
-- No poll shows a jam until it catches a carrier. After CLEAR, a late carrier starts that stretch again. Removing a missing carrier also clears its jam.
-- A station that's short of empties gets the nearest surplus, counted in bays, after the routine traffic. An empty that's held up by a jam isn't counted as coming.
+- No poll shows a jam until it catches a carrier. After CLEAR, a carrier that's due or late starts that stretch again, and any other carries on. Removing a missing carrier also clears its jam.
+- A station that's short of empties gets the nearest surplus, counted in bays, after the routine traffic. Those with the fewest are served first. An empty that's held up by a jam isn't counted as coming.
 - A station that wants empties, and has none on its rack or coming, gets one ahead of the routine traffic. If no surplus can reach it, it borrows, but never another station's last.
 - An empty needs a place in the bin like any carrier, but goes straight on to the rack. Until it's launched, its own station can still use it.
 - Carrier and journey numbers aren't used twice in a run. The last 10,000 journeys to end can still be polled.
