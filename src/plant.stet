@@ -403,7 +403,6 @@ fn align(edit settings: Map<Diverter, NodeId>, site: Layout, zone: ZoneId, mouth
       }
     }
 
-    proof layout.passes_parent(tree, mouth, node)
     settings[Diverter { zone, node: parent }] = node
     node = parent
   }

@@ -72,9 +72,11 @@ pub fn junction(site: Layout, leg: Leg) -> NodeId {
   // A node comes after its parent, so the later of two nodes can't be their junction.
   while one != other {
     decreases Int(one) + Int(other)
+
+    // Each of the two is on the way from its own mouth to the blower.
     invariant tree.passes(tree.mouths[leg.from], one) and tree.passes(tree.mouths[leg.to], other)
 
-    // Whichever of the two moves, it stays on its own way to the blower.
+    // That stays true whichever of them moves.
     proof {
       layout.passes_parent(tree, tree.mouths[leg.from], one)
       layout.passes_parent(tree, tree.mouths[leg.to], other)

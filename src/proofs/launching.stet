@@ -77,13 +77,10 @@ proof fn passes_interlock(before: Snapshot, after: Snapshot, launches: [Launch],
   claim is_proper(now, launch), now.can_launch(id, launch.route)
 
   prove is_proper(before.plant, launch)
-  unfold dispatch.can_follow(before.plant, launches[..done], launch)
-  prove not is_busy_after(before.plant, launches[..done], launch.route[0].zone)
   prove every earlier in launches[..done] {
     is_proper(before.plant, earlier) and earlier.order.carrier != id
   }
 
-  prove now.carriers.get(id) == before.plant.carriers.get(id)
   prove every _, other in now.carriers { not other.is_moving_in(launch.route[0].zone) }
   prove every leg in launch.route { now.carriers[id].holds(leg.to) or room(now, leg.to) > 0 }
 }
