@@ -138,3 +138,33 @@ test "a carrier whose bay is booked by a stuck one doesn't tie up the rest of it
   expect field(network, held, "reason") == "no_room:b1"
   expect field(network, other, "state") == "moving"
 }
+
+test "a stat carrier keeps its bin while one that's heading for a jam passes through its bay" {
+  var network = Network(ring())
+  expect ask(edit network, "JAM d2/t2") == "OK"
+  send(edit network, "t2 any s2 routine")
+  network.advance(4s)
+  send(edit network, "t0 any t2 routine")
+
+  // z2 is blocked at 8 s, and the carrier that's going there passes through b0 at 11.25 s.
+  network.advance(5s)
+  stat = send(edit network, "t0 any s1 stat")
+  routine = send(edit network, "t1 any s1 routine")
+  network.advance(10m)
+  expect field(network, stat, "state") == "delivered"
+  expect field(network, routine, "reason") == "no_room:s1"
+}
+
+test "a carrier that's heading for a jam takes a stat carrier's turn, to get out of its way" {
+  var network = Network(ring(9))
+  expect ask(edit network, "JAM d3/t3") == "OK"
+  send(edit network, "t3 any s3 routine")
+  routine = send(edit network, "s0 any t3 routine")
+  network.advance(1s)
+  for _ in 0..2 { send(edit network, "s1 any t1 urgent") }
+  send(edit network, "t2 any s1 stat")
+
+  // z3 is blocked at 8 s. The routine carrier is in b0, and has booked b1, which it can still pass.
+  network.advance(8s)
+  expect field(network, routine, "state") == "moving"
+}

@@ -10,16 +10,16 @@ import ./protocol
 
 pub const hospital: Layout = layout_file.parse(layout_file.hospital)
 
-// Five zones in a circle, with the smallest bins and bays. A careless dispatcher deadlocks here.
-pub fn ring() -> Layout {
+// Zones in a circle, with the smallest bins and bays. A careless dispatcher deadlocks here.
+pub fn ring(zones: Int = 5) -> Layout {
   var text = ""
-  for i in 0..5 {
+  for i in 0..zones {
     text.add("zone z{i}\ndiverter d{i} on z{i} 4m\n")
     text.add("station s{i} on d{i} 8m bin 1 empties 2\nstation t{i} on d{i} 8m bin 2 empties 3\n")
   }
 
-  for i in 0..5 {
-    text.add("bay b{i} on d{i} 8m and d{(i + 1) % 5} 8m places 1\n")
+  for i in 0..zones {
+    text.add("bay b{i} on d{i} 8m and d{(i + 1) % zones} 8m places 1\n")
   }
 
   layout_file.parse(text)
