@@ -20,7 +20,8 @@
 - Waiting carriers go by urgency, and then in the order that they were sent. A moving carrier is never interrupted, and endless stat traffic keeps routine traffic waiting.
 - A waiting carrier has first call on the places that it needs, so one behind it may show `no_room` for a bin or a bay that still looks free.
 - A carrier in a bay takes the turn of one that's waiting for a place that it holds. Once it leaves, its place in that bay goes to the first in line.
-- A carrier that's waiting at its station for a full bin, or because of a jam, keeps no bay for itself. Even a stat carrier waits for a full bin.
+- A carrier that's waiting at its station for a full bin keeps no bay for itself. Even a stat carrier waits for a full bin.
+- A jam holds a carrier at its station if its route crosses the blocked zone, or needs a bin or a bay whose places are all booked by carriers that the jam keeps from reaching it. It then has first call on no place, not even in its bin.
 - A carrier is missing once it's 5 s late for the end of a stretch. Nothing sets out through its zone until it's freed or removed, and carriers that are already under way keep their bookings.
 - No poll shows a jam until it catches a carrier. After CLEAR, a carrier that's due or late starts that stretch again, and any other carries on. Removing a missing carrier also clears its jam.
 - A station that's short of empties gets the nearest surplus, counted in bays, after the routine traffic. Those with the fewest are served first. An empty that's held up by a jam isn't counted as coming.

@@ -16,7 +16,7 @@ pub type Plan {
   pub readonly holds: Map<CarrierId, Hold> = Map(),
   busy_zones: Set<ZoneId> = Set(),
   pub readonly blocked_zones: Set<ZoneId>,
-  // The places that aren't booked by a carrier that a jam has stranded.
+  // The places that aren't booked by a carrier that a jam keeps from reaching them.
   usable_places: SideTable<DockId, Int>,
   // The places that aren't held by any carrier, or set aside earlier in this plan.
   free_places: SideTable<DockId, Int>,
@@ -95,8 +95,8 @@ fn count_free_places(plant: Plant) -> SideTable<DockId, Int> {
   places
 }
 
-// The bay that a stranded carrier is in doesn't count. Either it will leave, or that bay leads into
-// a blocked zone, which already stops every route through it.
+// A stranded carrier's places on its side of the jam don't count. Either it will pass through them,
+// or the bay leads into a blocked zone, which already stops every route through it.
 fn count_usable_places(plant: Plant, blocked_zones: Set<ZoneId>) -> SideTable<DockId, Int> {
   claim never panics
   claim result.items.size == plant.site.docks.size
@@ -112,9 +112,9 @@ fn count_usable_places(plant: Plant, blocked_zones: Set<ZoneId>) -> SideTable<Do
       Int(dock) >= places.items.size or places[dock] > _rest.size() - plant.carriers.size
     }
 
-    if not crosses(carrier.legs, blocked_zones) { continue }
+    blocked = carrier.legs.find_where(leg => blocked_zones.has(leg.zone)) else continue
     proof has_a_route(plant, id)
-    subtract_bookings(edit places, carrier.legs)
+    subtract_bookings(edit places, carrier.legs[blocked..])
   }
 
   places
@@ -157,9 +157,9 @@ pub fn Plan.serve(edit self, plant: Plant, orders: [Order]) {
 }
 
 // Whether a carrier that's under way can't finish until a jam is cleared.
-pub fn Plan.is_stranded(self, carrier: Carrier) -> Bool { crosses(carrier.legs, @blocked_zones) }
-
-fn crosses(legs: [Leg], zones: Set<ZoneId>) -> Bool { legs.any(leg => zones.has(leg.zone)) }
+pub fn Plan.is_stranded(self, carrier: Carrier) -> Bool {
+  carrier.legs.any(leg => @blocked_zones.has(leg.zone))
+}
 
 pub fn Plan.has_room(self, dock: DockId) -> Bool { @free_places[dock] > 0 }
 

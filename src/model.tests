@@ -247,8 +247,13 @@ fn Model.room(self, dock: DockId) -> Int {
 
 fn Model.is_stranded(self, trip: Trip) -> Bool { trip.legs.any(leg => @is_blocked(leg.zone)) }
 
+fn Model.is_cut_off_from(self, trip: Trip, dock: DockId) -> Bool {
+  last = trip.legs.find_where(leg => leg.to == dock) else return false
+  trip.legs[..last + 1].any(leg => @is_blocked(leg.zone))
+}
+
 fn Model.is_tied_up(self, dock: DockId) -> Bool {
-  booked = @trips.count((_, trip) => trip.has_booked(dock) and @is_stranded(trip))
+  booked = @trips.count((_, trip) => @is_cut_off_from(trip, dock))
   shut_in = @trips.count((_, trip) => trip.is_in(dock) and @is_blocked(trip.legs[0].zone))
   booked + shut_in == @site.docks[dock].places
 }
