@@ -168,3 +168,18 @@ test "a carrier that's heading for a jam takes a stat carrier's turn, to get out
   network.advance(8s)
   expect field(network, routine, "state") == "moving"
 }
+
+test "a stat carrier doesn't lend its blower when a place in its bay can be freed without it" {
+  var network = Network(hospital)
+  inbound = send(edit network, "storeroom any icu routine")
+  network.advance(30s)
+  send(edit network, "emergency any maternity {each("urgent", "routine")}")
+  stat = send(edit network, "icu any lab stat")
+  network.advance(13s)
+  expect state_of(network, inbound) == "state=waiting at=bay:acute-bay reason=zone_busy:acute"
+  expect field(network, stat, "reason") == "no_room:acute-bay"
+
+  // The outbound carrier passes through acute-bay, which frees both a place and the blower.
+  network.advance(0.25s)
+  expect state_of(network, stat) == "state=moving at=stretch:acute-2/icu phase=aligning"
+}
