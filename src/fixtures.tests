@@ -10,8 +10,8 @@ import ./protocol
 
 pub const hospital: Layout = layout_file.parse(layout_file.hospital)
 
-// Zones in a circle, with the smallest bins and bays. A careless dispatcher deadlocks here.
-pub fn ring(zones: Int = 5) -> Layout {
+// Zones in a circle, with small bins and bays. A careless dispatcher deadlocks here.
+pub fn ring(zones: Int = 5, bay_places: Int = 1) -> Layout {
   var text = ""
   for i in 0..zones {
     text.add("zone z{i}\ndiverter d{i} on z{i} 4m\n")
@@ -19,7 +19,7 @@ pub fn ring(zones: Int = 5) -> Layout {
   }
 
   for i in 0..zones {
-    text.add("bay b{i} on d{i} 8m and d{(i + 1) % zones} 8m places 1\n")
+    text.add("bay b{i} on d{i} 8m and d{(i + 1) % zones} 8m places {bay_places}\n")
   }
 
   layout_file.parse(text)

@@ -1,13 +1,26 @@
 // Checks that less urgent traffic doesn't hold up a stat load. These tests say what its sender
 // would see, and know nothing of how the dispatcher or the plain model shares out turns.
 import random
-import ./fixtures { ask, field, random_layout, ring, rows, send, value_of }
+import ./fixtures { ask, field, random_layout, ring, rows, send, state_of, value_of }
 import ./journeys { Urgency }
-import ./layout { DockId, Layout }
+import ./layout { DockId, ZoneId }
 import ./network { Network }
+import ./routes
 
-// A network whose stations never stop sending.
-type Rush { network: Network, rng: random.Rng }
+// A network whose stations never stop sending. Urgent loads stay in their zone if they can, and
+// routine ones go anywhere.
+type Rush { network: Network, rng: random.Rng, urgent_share: F64 }
+
+fn Rush.new(seed: u64) -> Rush {
+  var rng = random.new(seed)
+  site = match rng.below(3) {
+    0 => ring(rng.between(5, 9))
+    1 => ring(rng.between(3, 6), bay_places: rng.between(2, 3))
+    else => random_layout(seed)
+  }
+
+  Rush { network: Network(site), urgent_share: rng.float() * 0.7, rng }
+}
 
 fn Rush.name(self, station: DockId) -> Text { @network.plant.site.docks[station].name }
 
@@ -35,16 +48,23 @@ fn Rush.keep_busy(edit self, left_full: DockId? = none) {
 
     on_rack = @network.plant.carriers_at(:rack(station))
     if on_rack.count(id => @network.journeys.active.has(id)) >= 2 { continue }
-    is_near = @rng.chance(0.5)
+    is_near = @rng.chance(@urgent_share)
     @load(station, @other_station(station, is_near), if is_near { :urgent } else { :routine })
   }
 }
 
-// Jams a stretch that a carrier is traveling along, if there is one.
-fn Rush.catch_a_carrier(edit self) {
+// Jams a carrier in the zone that another has furthest to go to, and waits until it's missing.
+fn Rush.block_a_zone(edit self) {
   stretches = @network.blowers.runs.filter_map((_, run) => run.stretch)
-  stretch = @rng.choice(stretches) else return
+  stretch = stretches.max_by(each => most_legs_before(@network, each.zone)) else return
   expect ask(edit @network, "JAM {@network.plant.site.stretch_name(stretch)}") == "OK"
+  @network.advance(@network.blowers.runs[stretch.zone].due + 5s - @network.blowers.now)
+}
+
+fn most_legs_before(network: Network, zone: ZoneId) -> Int {
+  carriers = network.plant.carriers
+  carriers.filter_map((_, each) => each.legs.find_where(leg => leg.zone == zone)).max()
+    else panic("the zone has a carrier")
 }
 
 fn arrives_if_left_alone(take network: Network, journey: Int) -> Bool {
@@ -53,6 +73,11 @@ fn arrives_if_left_alone(take network: Network, journey: Int) -> Bool {
 }
 
 fn arrives_in_the_rush(take rush: Rush, journey: Int, to: DockId) -> Bool {
+  // Others try to fill its bin, which nobody unloads.
+  for _ in 0..3 {
+    rush.load(rush.other_station(to, is_near: true), to, :urgent)
+  }
+
   for _ in 0..360 {
     if field(rush.network, journey, "state") == "delivered" { return true }
     rush.keep_busy(left_full: to)
@@ -62,24 +87,63 @@ fn arrives_in_the_rush(take rush: Rush, journey: Int, to: DockId) -> Bool {
   false
 }
 
-fn any_layout(seed: u64) -> Layout {
-  if seed % 2 == 0 { ring(5 + Int(seed % 3) * 2) } else { random_layout(seed) }
-}
-
 test "a stat load that would arrive if nothing more were sent arrives whatever is" (seed: u64) {
-  site = any_layout(seed)
-  var rush = Rush { network: Network(site), rng: random.new(seed) }
-  for _ in 0..rush.rng.between(1, 6) {
+  var rush = Rush(seed)
+  for _ in 0..rush.rng.between(1, 3) {
     rush.keep_busy()
-    rush.network.advance(125ms * rush.rng.below(80))
+    rush.network.advance(125ms * rush.rng.between(16, 48))
   }
 
-  rush.catch_a_carrier()
-  rush.network.advance(125ms * rush.rng.below(80))
-  for from in site.stations() {
+  rush.block_a_zone()
+  for from in rush.network.plant.site.stations() {
     var trial = copy rush
     to = rush.other_station(from, is_near: false)
     stat = trial.load(from, to, :stat)
     if arrives_if_left_alone(trial.network, stat) { expect arrives_in_the_rush(trial, stat, to) }
+  }
+}
+
+// The zones in which a run has ended.
+fn finished_zones(before: Network, after: Network) -> List<ZoneId> {
+  before.blowers.runs.filter_map(
+    (zone, run) => if after.blowers.runs.get(zone)?.carrier == run.carrier { none } else { zone }
+  )
+}
+
+// Whether the carrier in a zone has just given up the only place in a bay that's left for another.
+fn has_made_the_only_room(network: Network, zone: ZoneId, bay: DockId) -> Bool {
+  plant = network.plant
+  plant.carriers[network.blowers.runs[zone].carrier].legs[0].from == bay
+    and plant.carriers.count((_, carrier) => carrier.holds(bay)) == plant.site.docks[bay].places - 1
+}
+
+// Follows a stat load until it leaves its station, or for a minute.
+fn check_launch(take rush: Rush, from: DockId) {
+  to = rush.other_station(from, is_near: false)
+  first = routes.between(rush.network.plant.site.value, from, to)[0]
+  stat = rush.load(from, to, :stat)
+  for step in 0..480 {
+    if field(rush.network, stat, "state") != "waiting" { return }
+    if step % 40 == 0 { rush.keep_busy() }
+    before = copy rush.network
+    rush.network.advance(125ms)
+
+    // Runs that end at the same moment are dealt with one by one, and this can't see between them.
+    if finished_zones(before, rush.network) != [first.zone] { continue }
+    if state_of(rush.network, stat).contains("at=rack:")
+        and field(rush.network, stat, "reason").starts_with("zone_busy:") {
+      expect has_made_the_only_room(rush.network, first.zone, first.to)
+    }
+  }
+}
+
+test "a stat load with room gets its blower next, unless another needs it to make that room" (
+  seed: u64,
+) {
+  var rush = Rush(seed)
+  for from in rush.network.plant.site.stations() {
+    rush.keep_busy()
+    rush.network.advance(125ms * rush.rng.below(160))
+    check_launch(rush, from)
   }
 }
