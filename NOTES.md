@@ -19,7 +19,7 @@
 - A route crosses as few bays as possible, and doesn't change to avoid a jam.
 - Waiting carriers go by urgency, and then in the order that they were sent. A moving carrier is never interrupted, and endless stat traffic keeps routine traffic waiting.
 - A waiting carrier has first call on the places that it needs, so one behind it may show `no_room` for a bin or a bay that still looks free.
-- A carrier in a bay takes the turn of one that's waiting for a place that it holds. Once it leaves, its place in that bay goes to the first in line.
+- A carrier in a bay takes the turn of one that's waiting for a place that it holds, but only until a place is free. Those inside the full bay go first, starting with any that don't need the waiting carrier's blower. Once one leaves, its place in that bay goes to the first in line.
 - A carrier that's waiting at its station for a full bin keeps no bay for itself. Even a stat carrier waits for a full bin.
 - A jam holds a carrier at its station if its route crosses the blocked zone, or needs a bin or a bay whose places are all booked by carriers that the jam keeps from reaching it. It then has first call on no place, not even in its bin.
 - A carrier is missing once it's 5 s late for the end of a stretch. Nothing sets out through its zone until it's freed or removed, and carriers that are already under way keep their bookings.

@@ -218,7 +218,7 @@ fn Plan.leave_station(edit self, plant: Plant, order: Order) {
   for leg in needed {
     invariant @fits(plant), @adds_to(old self)
 
-    @make_way(plant, leg.to)
+    @make_way(plant, leg.to, route[0].zone)
   }
 
   proof if @is_idle(plant) and room(plant, order.to) > 0 {
@@ -246,15 +246,32 @@ fn Plan.set_aside(edit self, legs: [Leg]) {
   }
 }
 
-// If a dock has no room, whoever holds a place in it takes the current turn, to get out of the way.
-fn Plan.make_way(edit self, plant: Plant, dock: DockId) {
+// While a dock has no room, those who hold a place in it take the current turn, to get out of the
+// way. The turn belongs to a carrier in `own_zone`.
+fn Plan.make_way(edit self, plant: Plant, dock: DockId, own_zone: ZoneId) {
   proved require @fits(plant), Int(dock) < plant.site.docks.size
   claim never panics
   claim @fits(plant), @adds_to(old self)
 
   if @has_room(dock) { return }
   holders = @holders.swap_remove(dock) else return
-  for order in holders { @leave_bay(plant, order) }
+  for order in holders.sorted_by(each => cost_of_lending(plant, each, dock, own_zone)) {
+    @leave_bay(plant, order)
+    if @has_room(dock) {
+      @holders[dock] = holders  // Someone later in line may need a place too.
+      return
+    }
+  }
+}
+
+// A turn is best lent to a carrier that's inside the dock, since that frees a place at once, and
+// to one that leaves the lender's blower free.
+fn cost_of_lending(plant: Plant, holder: Order, dock: DockId, own_zone: ZoneId) -> (Bool, Bool) {
+  proved require is_in_hand(plant, holder), plant.carriers[holder.carrier].place is :dock(_)
+  claim never panics
+
+  next = plant.carriers[holder.carrier].legs[0]
+  (next.from != dock, next.zone == own_zone)
 }
 
 // A carrier in a bay has booked its places already, so all that it needs is the blower.

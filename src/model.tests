@@ -294,10 +294,13 @@ fn Model.leave_station(edit self, order: Order, line: [Order], edit kept: List<D
   }
 
   for dock in needed {
-    if not @is_full(dock, kept) { continue }
-    for other in line {
-      trip = @trips.get(other.carrier) else continue
-      if trip.is_in(dock) or trip.has_booked(dock) { @leave_bay(other) }
+    trips = line.filter_map(other => @trips.get(other.carrier))
+    inside = trips.filter(trip => trip.is_in(dock))
+    holders = inside.filter(trip => trip.legs[0].zone != route[0].zone)
+      + inside.filter(trip => trip.legs[0].zone == route[0].zone)
+      + trips.filter(trip => trip.has_booked(dock))
+    for holder in holders {
+      if @is_full(dock, kept) { @leave_bay(holder.order) }
     }
   }
 
