@@ -29,10 +29,14 @@ class Client:
     def __init__(self):
         self.socket = socket.create_connection(("127.0.0.1", PORT), timeout=30)
         self.replies = self.socket.makefile()
+        self.slowest = 0
 
     def ask(self, request):
+        asked = time.monotonic()
         self.socket.sendall(f"{request}\n".encode())
-        return self.replies.readline().rstrip()
+        reply = self.replies.readline().rstrip()
+        self.slowest = max(self.slowest, time.monotonic() - asked)
+        return reply
 
     def rows(self, request):
         status, count = self.ask(request).split()
@@ -95,14 +99,18 @@ def check_bad_layout():
     assert result.returncode == 2 and "line 2 of the layout: a length" in result.stderr, result
 
 
+def write_row_of_zones(file, bay_places):
+    for i in range(64):
+        file.write(f"zone z{i}\ndiverter d{i} on z{i} 4m\n")
+    for i in range(63):
+        file.write(f"bay b{i} on d{i} 4m and d{i + 1} 4m places {bay_places}\n")
+
+
 def write_largest_layout(path, bay_places):
     """Writes 64 zones in a row, with 2,000 names and 2,000 carriers. Returns the stations."""
     stations = [f"station-{i:032}" for i in range(2000 - 64 - 64 - 63)]
     with open(path, "w") as file:
-        for i in range(64):
-            file.write(f"zone z{i}\ndiverter d{i} on z{i} 4m\n")
-        for i in range(63):
-            file.write(f"bay b{i} on d{i} 4m and d{i + 1} 4m places {bay_places}\n")
+        write_row_of_zones(file, bay_places)
         for i, name in enumerate(stations):
             empties = 2 if i < 2000 - len(stations) else 1
             file.write(f"station {name} on d{i % 64} 4m bin 4 empties {empties}\n")
@@ -115,17 +123,44 @@ def check_largest_network(bay_places):
     with server("--layout", "largest.layout", "--speed", "100"):
         client = Client()
         assert client.ask(f"ADD {stations[0]}") == "ERR too_many_carriers"
-        started, slowest = time.monotonic(), 0
+        started = time.monotonic()
         for i, station in enumerate(stations):
             destination = stations[(i + rng.randrange(1, len(stations))) % len(stations)]
-            asked = time.monotonic()
             assert client.ask(f"SEND {station} any {destination} routine").startswith("OK")
-            slowest = max(slowest, time.monotonic() - asked)
-        print(f"sent in {time.monotonic() - started:.1f} s, slowest reply {slowest:.2f} s")
+        print(f"sent in {time.monotonic() - started:.1f} s, slowest reply {client.slowest:.2f} s")
 
         for poll in "JOURNEYS STATIONS FULL MISSING BAYS ZONES DIVERTERS STRETCHES".split():
             client.rows(poll)
         assert len(client.rows("CARRIERS")) == 2000
+
+
+def check_shortages_behind_a_jam():
+    """Has 1,600 stations run out in a blocked zone, while every other zone has empties to spare."""
+    with open("cut-off.layout", "w") as file:
+        write_row_of_zones(file, bay_places=2)
+        for i in range(1600):
+            file.write(f"station ward{i} on d63 4m bin 4 empties 1\n")
+        for i in range(63):
+            file.write(f"station from{i} on d{i} 4m bin 4 empties 0\n")
+            file.write(f"station to{i} on d{i} 200m bin 4 empties 0\n")
+
+    with server("--layout", "cut-off.layout", "--speed", "10"):
+        client = Client()
+        assert client.ask("JAM d63/ward0") == "OK"
+        assert client.ask("SEND ward0 1 ward1 stat").startswith("OK")
+        wait_until(lambda: client.rows("MISSING"))
+        for carrier in range(2, 1601):
+            assert client.ask(f"REMOVE {carrier}") == "OK"
+
+        # These loads all land at about the same time, and each landing makes a new plan.
+        for i in range(63):
+            assert client.ask(f"ADD from{i}").startswith("OK")
+            assert client.ask(f"SEND from{i} any to{i} routine").startswith("OK")
+        for i in range(63):
+            assert client.ask(f"ADD from{i}").startswith("OK")
+        wait_until(lambda: client.ask("STATUS").endswith("journeys=1"))
+        print(f"behind a jam, slowest reply {client.slowest:.2f} s")
+        assert client.slowest < 1
 
 
 check_many_clients()
@@ -134,3 +169,4 @@ check_stall_is_not_made_up()
 check_bad_layout()
 check_largest_network(bay_places=2)
 check_largest_network(bay_places=1000)
+check_shortages_behind_a_jam()
