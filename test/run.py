@@ -11,6 +11,9 @@ import time
 PROGRAM = os.environ["PROGRAM"]
 PORT = int(os.environ["PORT"])
 
+# No reply may take this many seconds, whatever the network is doing. The slowest take under 0.1.
+STALL = 1
+
 
 @contextlib.contextmanager
 def server(*options):
@@ -36,6 +39,7 @@ class Client:
         self.socket.sendall(f"{request}\n".encode())
         reply = self.replies.readline().rstrip()
         self.slowest = max(self.slowest, time.monotonic() - asked)
+        assert self.slowest < STALL, f"{request} took {self.slowest:.2f} s"
         return reply
 
     def rows(self, request):
@@ -129,6 +133,16 @@ def check_largest_network(bay_places):
             assert client.ask(f"SEND {station} any {destination} routine").startswith("OK")
         print(f"sent in {time.monotonic() - started:.1f} s, slowest reply {client.slowest:.2f} s")
 
+        # Block some zones, and move carriers about, so that there are empties to spare as well.
+        for zone in rng.sample(range(64), 8):
+            assert client.ask(f"JAM z{zone}/d{zone}") == "OK"
+        wait_until(lambda: client.rows("MISSING"))
+        waiting = [row for row in client.rows("JOURNEYS") if row["at"].startswith("rack:")]
+        for row in waiting[::4]:
+            if client.ask(f"REMOVE {row['carrier']}") == "OK":
+                assert client.ask(f"ADD {rng.choice(stations)}").startswith("OK")
+        print(f"with jams, slowest reply {client.slowest:.2f} s")
+
         for poll in "JOURNEYS STATIONS FULL MISSING BAYS ZONES DIVERTERS STRETCHES".split():
             client.rows(poll)
         assert len(client.rows("CARRIERS")) == 2000
@@ -160,7 +174,6 @@ def check_shortages_behind_a_jam():
             assert client.ask(f"ADD from{i}").startswith("OK")
         wait_until(lambda: client.ask("STATUS").endswith("journeys=1"))
         print(f"behind a jam, slowest reply {client.slowest:.2f} s")
-        assert client.slowest < 1
 
 
 check_many_clients()
