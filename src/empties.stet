@@ -54,14 +54,27 @@ pub fn propose(plant: Plant, journeys: Map<CarrierId, Journey>, plan: Plan) -> L
   site = plant.site.value
   supplies = count_supplies(plant, journeys, plan)
   var candidates = candidates_by_zone(site, supplies), orders = List<Order>()
+  prove every supply in supplies { site.is_station(supply.station) }
   shortages = supplies.filter(each => each.expected() < each.wanted and plan.has_room(each.station))
+
+  // The stations in a zone share one search for open routes, since hundreds may be short at once.
+  var sources = Map<ZoneId, List<ZoneId>>()
   for shortage in shortages.sorted_by(each => each.expected()) {
     invariant lists_by_zone(site, candidates)
     invariant every list in candidates.items {
       every each in list { is_empty_at(plant, journeys, each.carrier, each.from) }
     }
 
-    zone = choose_zone(site, plan, candidates, shortage) else continue
+    invariant every _, zones in sources {
+      every zone in zones { Int(zone) < site.zones.size }
+    }
+
+    home = site.zone_of(shortage.station)
+    if not sources.has(home) {
+      sources[home] = open_sources(site, plan, candidates, shortage.station)
+    }
+
+    zone = choose_zone(candidates, sources[home], shortage) else continue
     Candidate { carrier, from, .. } = candidates[zone].pop() else panic("that zone has a candidate")
     urgency: Urgency = if shortage.expected() == 0 { :urgent } else { :routine }
     orders.push(Order { carrier, from, to: shortage.station, urgency, load: :empty })
@@ -152,29 +165,48 @@ fn candidates_by_zone(site: Layout, supplies: [Supply]) -> SideTable<ZoneId, Lis
   candidates
 }
 
-// Returns the nearest zone with an open route and a surplus, or else the nearest that can lend one.
-fn choose_zone(
+// Lists the zones that have candidates and an open route to a station, with the nearest first. It's
+// the same list for each station in a zone whose bin has room.
+fn open_sources(
   site: Layout,
   plan: Plan,
   candidates: SideTable<ZoneId, List<Candidate>>,
-  shortage: Supply,
-) -> ZoneId? {
-  proved require site.is_sound(), lists_by_zone(site, candidates), site.is_station(shortage.station)
+  to: DockId,
+) -> List<ZoneId> {
+  proved require site.is_sound(), lists_by_zone(site, candidates), site.is_station(to)
   proved require plan.has_tables_for(site)
   claim never panics
-  claim if result is some(zone) {
-    Int(zone) < site.zones.size and not candidates[zone].is_empty()
+  claim every zone in result { Int(zone) < site.zones.size }
+
+  home = site.zone_of(to)
+  var zones = List<ZoneId>()
+  for list in candidates.items {
+    invariant every zone in zones { Int(zone) < site.zones.size }
+
+    offer = list.last() else continue
+    is_open = plan.blocked_zones.is_empty()
+      or plan.hold_by_jam(routes.between(site, offer.from, to)) is none
+    if is_open { zones.push(site.zone_of(offer.from)) }
   }
 
-  to = site.zone_of(shortage.station)
-  offers = candidates.items
-    .filter_map(list => list.last())
-    .filter(offer => offer.can_be_spared(shortage.expected() == 0))
-  ranked = offers.sorted_by(
-    offer => (not offer.is_surplus(), site.bays_between(site.zone_of(offer.from), to))
-  )
-  best = try ranked.first_where(
-    offer => plan.hold_by_jam(routes.between(site, offer.from, shortage.station)) is none
-  )
-  site.zone_of(best.from)
+  zones.sorted_by(zone => site.bays_between(zone, home))
+}
+
+// Returns the first of these zones that has a surplus, or else the first that can lend an empty.
+fn choose_zone(
+  candidates: SideTable<ZoneId, List<Candidate>>,
+  sources: [ZoneId],
+  shortage: Supply,
+) -> ZoneId? {
+  proved require every zone in sources { Int(zone) < candidates.items.size }
+  claim never panics
+  claim if result is some(zone) {
+    Int(zone) < candidates.items.size and not candidates[zone].is_empty()
+  }
+
+  has_run_out = shortage.expected() == 0
+  sources.first_where(zone => candidates[zone].last() is some(offer) and offer.is_surplus())
+    else sources.first_where(
+      zone => candidates[zone].last() is some(offer) and offer.can_be_spared(has_run_out)
+    )
 }
