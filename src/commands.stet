@@ -14,6 +14,15 @@ pub fn run(edit network: Network, command: Command) -> Text {
     else => 0
   }
 
+  // A SEND to another station isn't refused if the rack has an empty that fits it.
+  claim if command is :send(request) and request.from != request.to {
+    succeeds == any id, carrier in old network.plant.carriers {
+      carrier.place == :rack(request.from)
+        and not (old network.journeys.active).has(id)
+        and (request.carrier else id) == id
+    }
+  }
+
   // A SEND that's answered with OK begins the journey that was asked for.
   claim if succeeds and command is :send(request) {
     any id, journey in network.journeys.active {
