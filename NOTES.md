@@ -1,6 +1,8 @@
 # Notes
 
 ## Open questions
+- Should a load that has waited long enough go ahead of more urgent traffic? Today it never does, which is the exception in rule 5. Routine SENDs alone can bring that about: a station that loads each empty as it arrives keeps getting urgent empties, and if its bin has one place, they can keep a routine load from another zone out for good. The alternative is to raise a load's urgency after a set wait, which would sometimes delay urgent loads and restocking.
+- Should traffic be spread over equally short routes? Today two stations always use the same route, so a second bay between the same two zones is accepted but never used. The alternative is to choose a route at launch, by which has room.
 - Should the simulation outlive a restart? SPEC.md doesn't ask for it, so nothing is saved, and each start is a new hospital with its first carriers.
 - Should callers sign in? SPEC.md names no users, so anyone who can reach the port may do everything.
 - Is a free holding bay enough of "somewhere to land"? We take the stricter reading: a carrier leaves its station only once it has a place in every bay on its way, and in the receiving bin at the end.
@@ -10,21 +12,22 @@
 2. A diverter never turns with a carrier inside.
 3. A carrier isn't launched unless it has somewhere to land, so no bin or bay overflows.
 4. No carrier appears or vanishes unless someone adds or removes it.
-5. What I send arrives where I sent it, as long as bins are unloaded and jams are cleared.
+5. What I send arrives where I sent it, as long as bins are unloaded, jams are cleared and more urgent traffic lets up.
 6. A fragile load never travels at full speed.
 7. A carrier that's reported missing is in the stretch that the report names.
 
 ## Other rules
 - Carriers travel at 8 m/s, or 4 m/s if fragile. A diverter is 1 m long, a carrier stops 4 m past its junction, and diverters take 2 s to turn, twice in each leg.
 - A route crosses as few bays as possible, and doesn't change to avoid a jam.
-- Waiting carriers go by urgency, and then in the order that they were sent. A moving carrier is never interrupted, and endless stat traffic keeps routine traffic waiting.
+- Waiting carriers go by urgency, and then in the order that they were sent. A moving carrier is never interrupted.
+- Carriers that land or go missing at the same moment are dealt with one at a time, in the layout's order of zones. So a blower may go to a routine carrier in the same moment that a stat carrier reaches its bay.
 - A waiting carrier has first call on the places that it needs, so one behind it may show `no_room` for a bin or a bay that still looks free.
 - A carrier in a bay takes the turn of one that's waiting for a place that it holds, but only until a place is free. Those inside the full bay go first, starting with any that don't need the waiting carrier's blower. Once one leaves, its place in that bay goes to the first in line.
 - A carrier that's waiting at its station for a full bin keeps no bay for itself. Even a stat carrier waits for a full bin.
 - A jam holds a carrier at its station if its route crosses the blocked zone, or needs a bin or a bay whose places are all booked by carriers that the jam keeps from reaching it. It then has first call on no place, not even in its bin.
 - A carrier is missing once it's 5 s late for the end of a stretch. Nothing sets out through its zone until it's freed or removed, and carriers that are already under way keep their bookings.
 - No poll shows a jam until it catches a carrier. After CLEAR, a carrier that's due or late starts that stretch again, and any other carries on. Removing a missing carrier also clears its jam.
-- A station that's short of empties gets the nearest surplus, counted in bays, after the routine traffic. Those with the fewest are served first. An empty that's held up by a jam isn't counted as coming.
+- A station that's short of empties gets the nearest surplus, counted in bays, after the routine traffic. Those with the fewest are served first, and a station is sent at most one empty at each command or landing. An empty that's held up by a jam isn't counted as coming.
 - A station that wants empties, and has none on its rack or coming, gets one ahead of the routine traffic. If no surplus can reach it, it borrows, but never another station's last.
 - An empty needs a place in the bin like any carrier, but goes straight on to the rack. Until it's launched, its own station can still use it.
 - Carrier and journey numbers aren't used twice in a run. The last 10,000 journeys to end can still be polled.
