@@ -27,7 +27,7 @@
 - A jam holds a carrier at its station if its route crosses the blocked zone, or needs a bin or a bay whose places are all booked by carriers that the jam keeps from reaching it. It then has first call on no place, not even in its bin.
 - A carrier is missing once it's 5 s late for the end of a stretch. Nothing sets out through its zone until it's freed or removed, and carriers that are already under way keep their bookings.
 - No poll shows a jam until it catches a carrier. After CLEAR, a carrier that's due or late starts that stretch again, and any other carries on. Removing a missing carrier also clears its jam.
-- A station that's short of empties gets the nearest surplus, counted in bays, after the routine traffic. Those with the fewest are served first, and a station is sent at most one empty at each command or landing. An empty that's held up by a jam isn't counted as coming.
+- A station that's short of empties gets the nearest surplus, counted in bays, after the routine traffic. Those with the fewest are served first, and each is sent at most one empty after a command, a landing or a carrier going missing. An empty that's held up by a jam isn't counted as coming.
 - A station that wants empties, and has none on its rack or coming, gets one ahead of the routine traffic. If no surplus can reach it, it borrows, but never another station's last.
 - An empty needs a place in the bin like any carrier, but goes straight on to the rack. Until it's launched, its own station can still use it.
 - Carrier and journey numbers aren't used twice in a run. The last 10,000 journeys to end can still be polled.
