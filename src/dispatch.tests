@@ -1,5 +1,16 @@
 import ./fixtures { ask, field, hospital, ring, send, state_of }
+import ./layout_file
 import ./network { Network }
+
+fn time_of(network: Network, journey: Int, key: Str) -> F64 {
+  field(network, journey, key).to_float() else panic("not a time")
+}
+
+fn in_order_of_delivery(network: Network, journeys: [Int]) -> List<Int> {
+  journeys
+    .filter(id => field(network, id, "state") == "delivered")
+    .sorted_by(id => time_of(network, id, "ended"))
+}
 
 test "the most urgent journey goes next, and then the oldest" {
   var network = Network(hospital)
@@ -7,8 +18,7 @@ test "the most urgent journey goes next, and then the oldest" {
     urgency => send(edit network, "storeroom any lab {urgency}")
   )
   network.advance(10m)
-  expect ids.sorted_by(id => field(network, id, "ended").to_float() else panic("it didn't end"))
-    == [ids[0], ids[3], ids[2], ids[4], ids[1]]
+  expect in_order_of_delivery(network, ids) == [ids[0], ids[3], ids[2], ids[4], ids[1]]
 }
 
 test "a carrier waits at its station for a full bin, and doesn't hold up others" {
@@ -182,4 +192,93 @@ test "a stat carrier doesn't lend its blower when a place in its bay can be free
   // The outbound carrier passes through acute-bay, which frees both a place and the blower.
   network.advance(0.25s)
   expect state_of(network, stat) == "state=moving at=stretch:acute-2/icu phase=aligning"
+}
+
+const two_floors = """
+  zone ground
+  diverter hall on ground 8m
+  station pharmacy on hall 80m bin 4 empties 2
+  station lab on hall 80m bin 4 empties 2
+  zone upstairs
+  diverter landing on upstairs 8m
+  station ward on landing 8m bin 1 empties 1
+  station store on landing 8m bin 4 empties 3
+  bay lift on hall 12m and landing 12m places 2
+  """
+
+fn keep_the_ward_sending(edit network: Network, seconds: Int) {
+  for _ in 0..seconds {
+    for station in ["pharmacy", "lab", "ward", "store"] {
+      _ = ask(edit network, "UNLOAD {station}")
+    }
+
+    _ = ask(edit network, "SEND ward any lab routine")
+    network.advance(1s)
+  }
+}
+
+test "a routine load gets into the bin of a station that keeps running out of empties" {
+  var network = Network(layout_file.parse(two_floors))
+  keep_the_ward_sending(edit network, 60)
+  load = send(edit network, "pharmacy any ward routine")
+  keep_the_ward_sending(edit network, 400)
+  expect field(network, load, "state") == "delivered"
+}
+
+fn with_oncology_full() -> Network {
+  var network = Network(hospital)
+  for _ in 0..2 { send(edit network, "storeroom any oncology routine") }
+  network.advance(200s)
+  network
+}
+
+test "a routine load that has waited 300 s goes ahead of a later urgent one, but not a stat one" {
+  var network = with_oncology_full()
+  routine = send(edit network, "storeroom any oncology routine")
+  network.advance(310s)
+  urgent = send(edit network, "storeroom any oncology urgent")
+  stat = send(edit network, "storeroom any oncology stat")
+  _ = ask(edit network, "UNLOAD oncology")
+  network.advance(400s)
+  expect in_order_of_delivery(network, [routine, urgent, stat]) == [stat, routine]
+  expect field(network, routine, "urgency") == "routine"
+  expect field(network, urgent, "reason") == "no_room:oncology"
+}
+
+test "a routine load that has waited less stays behind a later urgent one" {
+  var network = with_oncology_full()
+  routine = send(edit network, "storeroom any oncology routine")
+  network.advance(200s)
+  urgent = send(edit network, "storeroom any oncology urgent")
+  stat = send(edit network, "storeroom any oncology stat")
+  _ = ask(edit network, "UNLOAD oncology")
+  network.advance(400s)
+  expect in_order_of_delivery(network, [routine, urgent, stat]) == [stat, urgent]
+  expect field(network, routine, "reason") == "no_room:oncology"
+}
+
+test "an urgent load never rises to stat" {
+  var network = with_oncology_full()
+  urgent = send(edit network, "storeroom any oncology urgent")
+  network.advance(400s)
+  stats = List.filled_by(2, _ => send(edit network, "storeroom any oncology stat"))
+  _ = ask(edit network, "UNLOAD oncology")
+  network.advance(400s)
+  expect in_order_of_delivery(network, stats) == stats
+  expect field(network, urgent, "state") == "waiting"
+}
+
+test "a routine load that has waited 300 s in a bay gets its blower before a later urgent one" {
+  var network = Network(hospital)
+  expect ask(edit network, "JAM acute-2/icu") == "OK"
+  routine = send(edit network, "storeroom any surgery routine")
+  stat = send(edit network, "emergency any icu stat")
+  network.advance(400s)
+  expect field(network, routine, "at") == "bay:acute-bay"
+  expect field(network, stat, "state") == "missing"
+
+  urgent = send(edit network, "emergency any surgery urgent")
+  expect ask(edit network, "CLEAR acute-2/icu") == "OK"
+  network.advance(10m)
+  expect in_order_of_delivery(network, [routine, stat, urgent]) == [stat, routine, urgent]
 }
