@@ -1,5 +1,6 @@
-// Checks that less urgent traffic doesn't hold up a stat load. These tests say what its sender
-// would see, and know nothing of how the dispatcher or the plain model shares out turns.
+// Checks that less urgent traffic doesn't hold up a stat load, and that no load waits for ever.
+// These tests say what a sender would see, and know nothing of how the dispatcher or the plain
+// model shares out turns.
 import random
 import ./fixtures { ask, field, random_layout, ring, rows, send, state_of, value_of }
 import ./journeys { Urgency }
@@ -34,6 +35,9 @@ fn Rush.other_station(edit self, from: DockId, is_near: Bool) -> DockId {
 
 fn Rush.load(edit self, from: DockId, to: DockId, urgency: Urgency) -> ignorable Int {
   _ = ask(edit @network, "ADD {@name(from)}")
+
+  // That one may have left at once, for a station that's short.
+  if @network.empties_at(from).is_empty() { _ = ask(edit @network, "ADD {@name(from)}") }
   send(edit @network, "{@name(from)} any {@name(to)} {urgency}")
 }
 
@@ -46,10 +50,24 @@ fn Rush.keep_busy(edit self, left_full: DockId? = none) {
       }
     }
 
-    on_rack = @network.plant.carriers_at(:rack(station))
-    if on_rack.count(id => @network.journeys.active.has(id)) >= 2 { continue }
+    if @waiting_at(station) >= 2 { continue }
     is_near = @rng.chance(@urgent_share)
     @load(station, @other_station(station, is_near), if is_near { :urgent } else { :routine })
+  }
+}
+
+fn Rush.waiting_at(self, station: DockId) -> Int {
+  @network.plant.carriers_at(:rack(station)).count(id => @network.journeys.active.has(id))
+}
+
+// Unloads the full bins, and keeps a station short by sending off each empty that it gets.
+fn Rush.keep_short(edit self, from: DockId, to: DockId) {
+  for row in rows(edit @network, "FULL") {
+    _ = ask(edit @network, "UNLOAD {value_of(row, "station")}")
+  }
+
+  for carrier in @network.empties_at(from) {
+    _ = ask(edit @network, "SEND {@name(from)} {carrier} {@name(to)} routine")
   }
 }
 
@@ -146,4 +164,69 @@ test "a stat load with room gets its blower next, unless another needs it to mak
     rush.network.advance(125ms * rush.rng.below(160))
     check_launch(rush, from)
   }
+}
+
+// Keeps up the traffic until all the journeys that are now under way have arrived, or for an hour.
+fn all_arrive(edit rush: Rush, keep_sending: fn(edit Rush)) -> Bool {
+  var left = rush.network.journeys.oldest_first().map(journey => Int(journey.id))
+  for _ in 0..3_600 {
+    keep_sending(edit rush)
+    rush.network.advance(1s)
+    left.retain(id => field(rush.network, id, "state") != "delivered")
+    if left.is_empty() { return true }
+  }
+
+  false
+}
+
+test "every load arrives, however long urgent and routine traffic goes on" (seed: u64) {
+  var rush = Rush(seed)
+  rush.keep_busy()
+  for from in rush.network.plant.site.stations() {
+    urgency = Urgency.all[rush.rng.below(3)]
+    rush.load(from, rush.other_station(from, is_near: false), urgency)
+  }
+
+  rush.urgent_share = 0.5 + rush.rng.float() * 0.5
+  expect all_arrive(edit rush, each => each.keep_busy())
+}
+
+test "every load arrives, however long its destination keeps calling for empties" (seed: u64) {
+  var rush = Rush(seed)
+  stations = rush.network.plant.site.stations()
+  short = stations.min_by(station => rush.network.plant.site.docks[station].places)
+    else panic("a layout has a station")
+  to = rush.other_station(short, is_near: false)
+  for _ in 0..60 {
+    rush.keep_short(short, to)
+    rush.network.advance(1s)
+  }
+
+  for from in stations {
+    if from != short { rush.load(from, short, :routine) }
+  }
+
+  expect all_arrive(edit rush, each => each.keep_short(short, to))
+}
+
+test "a stat load gets the first place in a bin, however long others have waited for it" (
+  seed: u64,
+) {
+  var rush = Rush(seed)
+  stations = rush.network.plant.site.stations()
+  to = stations[rush.rng.below(stations.size)]
+  for _ in 0..8 {
+    urgency: Urgency = if rush.rng.chance(0.5) { :urgent } else { :routine }
+    rush.load(rush.other_station(to, is_near: false), to, urgency)
+  }
+
+  rush.network.advance(10m * 3.pow(rush.rng.below(12)))
+  stat = rush.load(rush.other_station(to, is_near: false), to, :stat)
+  rush.network.advance(10m)
+  expect field(rush.network, stat, "reason") == "no_room:{rush.name(to)}"
+
+  // Taking one carrier out of the bin makes room for just one more.
+  first = rush.network.plant.carriers_at(:dock(to))[0]
+  expect ask(edit rush.network, "REMOVE {first}") == "OK"
+  expect arrives_if_left_alone(rush.network, stat)
 }
