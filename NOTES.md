@@ -1,7 +1,6 @@
 # Notes
 
 ## Open questions
-- Should a load that has waited long enough go ahead of more urgent traffic? Today it never does, which is the exception in rule 5. Routine SENDs alone can bring that about: a station that loads each empty as it arrives keeps getting urgent empties, and if its bin has one place, they can keep a routine load from another zone out for good. The alternative is to raise a load's urgency after a set wait, which would sometimes delay urgent loads and restocking.
 - Should traffic be spread over equally short routes? Today two stations always use the same route, so a second bay between the same two zones is accepted but never used. The alternative is to choose a route at launch, by which has room.
 - Should the simulation outlive a restart? SPEC.md doesn't ask for it, so nothing is saved, and each start is a new hospital with its first carriers.
 - Should callers sign in? SPEC.md names no users, so anyone who can reach the port may do everything.
@@ -12,14 +11,17 @@
 2. A diverter never turns with a carrier inside.
 3. A carrier isn't launched unless it has somewhere to land, so no bin or bay overflows.
 4. No carrier appears or vanishes unless someone adds or removes it.
-5. What I send arrives where I sent it, as long as bins are unloaded, jams are cleared and more urgent traffic lets up.
+5. What I send arrives where I sent it, as long as bins are unloaded, jams are cleared and stat traffic lets up. No amount of urgent or routine traffic, or of empties, can keep it waiting for ever.
 6. A fragile load never travels at full speed.
 7. A carrier that's reported missing is in the stretch that the report names.
+8. No journey gets ahead of a stat one just by having waited.
 
 ## Other rules
 - Carriers travel at 8 m/s, or 4 m/s if fragile. A diverter is 1 m long, a carrier stops 4 m past its junction, and diverters take 2 s to turn, twice in each leg.
 - A route crosses as few bays as possible, and doesn't change to avoid a jam.
-- Waiting carriers go by urgency, and then in the order that they were sent. A moving carrier is never interrupted.
+- Waiting carriers go by urgency, and then in the order that they were sent, with empties that haven't been launched last. A moving carrier is never interrupted.
+- A routine journey goes in line as an urgent one once it's 300 s old or more, counted from its `sent` time. That goes for a load or an empty, at its station or in a bay, and for its blower, its first call on places and the turn that it lends or is lent. Nothing rises to stat, and polls show the urgency that it was sent with.
+- Turning 300 s old launches nothing by itself. It counts from the next time that launches are decided, which is after a landing, a carrier going missing, or any command but JAM that isn't refused.
 - Carriers that land or go missing at the same moment are dealt with one at a time, in the layout's order of zones. So a blower may go to a routine carrier in the same moment that a stat carrier reaches its bay.
 - A waiting carrier has first call on the places that it needs, so one behind it may show `no_room` for a bin or a bay that still looks free.
 - A carrier in a bay takes the turn of one that's waiting for a place that it holds, but only until a place is free. Those inside the full bay go first, starting with any that don't need the waiting carrier's blower. Once one leaves, its place in that bay goes to the first in line.

@@ -1,5 +1,5 @@
 // Decides which waiting carriers to launch. It only proposes, and the plant checks each launch.
-import ./journeys { Order }
+import ./journeys { Journey, Order }
 import ./layout { DockId, Layout, ZoneId }
 import ./plant { Carrier, CarrierId, Plant, has_a_route, inside_or_coming }
 import ./routes { Leg }
@@ -120,17 +120,39 @@ fn count_usable_places(plant: Plant, blocked_zones: Set<ZoneId>) -> SideTable<Do
   places
 }
 
-// Serves the orders by urgency, and otherwise as they're listed.
-pub fn Plan.serve(edit self, plant: Plant, orders: [Order]) {
-  proved require @fits(plant),
-    @orders.is_empty(),
-    every order in orders { is_in_hand(plant, order) }
+// Puts the orders in line by urgency. Within one, the journeys go as they're listed, and then the
+// empties that haven't been launched.
+pub fn line_up(journeys: [Journey], restocking: [Order], now: Duration) -> List<Order> {
   claim never panics
-  claim @fits(plant), @orders == orders, identical(@blocked_zones, old @blocked_zones)
-  claim every order in orders { @has_settled(plant, order) }
+  claim every order: Order {
+    result.has(order) == (restocking.has(order) or any each in journeys { each.order == order })
+  }
 
-  @orders = proof_only(orders)
-  line = orders.sorted_by(order => Int(order.urgency))
+  claim has_stat_first(result)
+
+  turns = journeys.map(journey => (journey.urgency_at(now), journey.order))
+    + restocking.map(order => (order.urgency, order))
+  turns.sorted_by(((urgency, _)) => Int(urgency)).map(((_, order)) => order)
+}
+
+// Whether all that's ahead of a stat order was sent as stat too.
+pub spec fn has_stat_first(line: [Order]) -> Bool {
+  every at, order in line {
+    if order.urgency is :stat {
+      every ahead in 0..at { line[ahead].urgency is :stat }
+    }
+  }
+}
+
+// Gives each order in the line its turn.
+pub fn Plan.serve(edit self, plant: Plant, line: [Order]) {
+  proved require @fits(plant), @orders.is_empty(), every order in line { is_in_hand(plant, order) }
+  proved require has_stat_first(line)
+  claim never panics
+  claim @fits(plant), @orders == line, identical(@blocked_zones, old @blocked_zones)
+  claim every order in line { @has_settled(plant, order) }
+
+  @orders = proof_only(line)
   for order in line {
     invariant @has_right_holders(plant)
 
@@ -145,7 +167,7 @@ pub fn Plan.serve(edit self, plant: Plant, orders: [Order]) {
   }
 
   for done, order in line {
-    invariant @fits(plant), @orders == orders, identical(@blocked_zones, old @blocked_zones)
+    invariant @fits(plant), @orders == line, identical(@blocked_zones, old @blocked_zones)
     invariant every at in 0..done { @has_settled(plant, line[at]) }
 
     match plant.carriers[order.carrier].place {

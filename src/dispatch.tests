@@ -282,3 +282,80 @@ test "a routine load that has waited 300 s in a bay gets its blower before a lat
   network.advance(10m)
   expect in_order_of_delivery(network, [routine, stat, urgent]) == [stat, routine, urgent]
 }
+
+test "a routine empty that has waited 300 s in a bay goes in line as an urgent one too" {
+  var network = Network(hospital)
+  expect ask(edit network, "JAM acute-2/icu") == "OK"
+  for line in ["REMOVE 24", "ADD storeroom"] { _ = ask(edit network, line) }
+  empty = 1
+  expect field(network, empty, "load") == "empty" and field(network, empty, "urgency") == "routine"
+  send(edit network, "emergency any icu stat")
+  (wait, goes_first) = each((200s, false), (400s, true))
+  network.advance(wait)
+  expect field(network, empty, "at") == "bay:acute-bay"
+
+  urgent = send(edit network, "emergency any surgery urgent")
+  expect ask(edit network, "CLEAR acute-2/icu") == "OK"
+  network.advance(10m)
+  expect in_order_of_delivery(network, [empty, urgent])
+    == if goes_first { [empty, urgent] } else { [urgent, empty] }
+}
+
+test "a routine load that has waited 300 s stays behind an urgent one that was sent before it" {
+  var network = with_oncology_full()
+  ids = ["urgent", "routine", "urgent"].map(
+    urgency => send(edit network, "storeroom any oncology {urgency}")
+  )
+  network.advance(1h)
+  _ = ask(edit network, "UNLOAD oncology")
+  network.advance(10m)
+  expect in_order_of_delivery(network, ids) == [ids[0], ids[1]]
+}
+
+const long_tube = """
+  zone annex
+  diverter yard on annex 4m
+  station gate on yard 4m bin 1 empties 0
+  station clinic on yard 4000m bin 1 empties 0
+  zone main
+  diverter hall on main 4m
+  station lab on hall 4m bin 1 empties 0
+  station ward on hall 4m bin 1 empties 0
+  station store on hall 4m bin 1 empties 0
+  bay link on yard 4m and hall 4m places 1
+  """
+
+test "a load's age counts from exactly 300 s, but only when launches are next decided" {
+  var network = Network(layout_file.parse(long_tube))
+  for station in ["gate", "gate", "lab", "lab"] { _ = ask(edit network, "ADD {station}") }
+  send(edit network, "gate any clinic routine")
+  send(edit network, "lab any store routine")
+  routine = send(edit network, "lab any ward routine")
+  send(edit network, "gate any ward urgent")
+
+  // The urgent load has first call on the ward's bin, and won't get its blower for over 500 s.
+  network.advance(299.999s)
+  expect ask(edit network, "UNLOAD lab") == "OK 0"
+  network.advance(each(1ms, 100s))
+  expect state_of(network, routine) == "state=waiting at=rack:lab reason=no_room:ward"
+  expect ask(edit network, "UNLOAD lab") == "OK 0"
+  expect field(network, routine, "state") == "moving"
+}
+
+test "a routine load that has waited 300 s lends its turn as an urgent one" {
+  var network = Network(ring())
+  send(edit network, "t1 any s1 routine")
+  network.advance(10s)
+  send(edit network, "t0 any s1 routine")
+  (wait, lends) = each((200s, false), (300s, true))
+  network.advance(wait)
+
+  // While s1 is full, a later routine carrier takes b0, and z1 has urgent loads to move.
+  holder = send(edit network, "s0 any s2 routine")
+  network.advance(1s)
+  send(edit network, "s1 any t1 urgent")
+  urgent = send(edit network, "s1 any t1 urgent")
+  _ = ask(edit network, "UNLOAD s1")
+  network.advance(8s)
+  expect field(network, if lends { holder } else { urgent }, "state") == "moving"
+}

@@ -5,6 +5,7 @@ import ./layout { DockId }
 import ./plant { CarrierId }
 
 const max_ended = 10_000
+const long_wait = 300s
 
 pub type JourneyId = distinct Int
 
@@ -18,6 +19,11 @@ pub type Outcome = delivered | canceled | removed
 pub data Ending { outcome: Outcome, at: Duration }
 
 pub data Journey { id: JourneyId, order: Order, sent: Duration, ending: Ending? = none }
+
+// The urgency with which a journey goes in line. Its order keeps the one that it was sent with.
+pub fn Journey.urgency_at(self, now: Duration) -> Urgency {
+  if @order.urgency is :routine and now - @sent >= long_wait { :urgent } else { @order.urgency }
+}
 
 type EndedJourney = Journey where it.ending is not none
 

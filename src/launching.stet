@@ -90,10 +90,10 @@ fn make_plan(plant: Plant, blowers: Blowers, journeys: Journeys) -> Plan {
   claim is_plan_for(result, start), every launch in result.launches { start.allows(launch.order) }
 
   var plan = Plan(plant, blowers.blocked_zones())
-  orders = journeys.oldest_first().map(journey => journey.order)
   restocking = empties.propose(plant, journeys.active, plan)
-  prove every order in orders + restocking { is_in_hand(plant, order) and start.allows(order) }
-  plan.serve(plant, orders + restocking)
+  line = dispatch.line_up(journeys.oldest_first(), restocking, blowers.now)
+  prove every order in line { is_in_hand(plant, order) and start.allows(order) }
+  plan.serve(plant, line)
   plan
 }
 

@@ -266,9 +266,19 @@ fn Model.jam_reason(self, route: [Leg]) -> Text? {
   "no_room:{@name((try route.first_where(leg => @is_tied_up(leg.to))).to)}"
 }
 
+// An empty that hasn't been launched has no trip, and so no age.
+fn Model.urgency_in_line(self, order: Order) -> Urgency {
+  is_old = @trips.get(order.carrier) is some(trip) and trip.sent + 5m <= @now
+  match order.urgency {
+    :stat => :stat
+    :urgent => :urgent
+    :routine => if is_old { :urgent } else { :routine }
+  }
+}
+
 fn Model.dispatch(edit self) {
   orders = @trips.map((_, trip) => trip.order) + @restocking()
-  line = Urgency.all.flat_map(urgency => orders.filter(order => order.urgency == urgency))
+  line = Urgency.all.flat_map(urgency => orders.filter(order => @urgency_in_line(order) == urgency))
   var kept = List<DockId>()
   for order in line {
     if @places[order.carrier].starts_with("rack:") {
