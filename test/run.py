@@ -95,12 +95,27 @@ def check_stall_is_not_made_up():
         assert simulated < time.monotonic() - started - 1, simulated
 
 
-def check_bad_layout():
+def check_refused(layout, error):
     with open("bad.layout", "w") as file:
-        file.write("zone z\ndiverter d on z 1m\n")
+        file.write(layout)
     command = [PROGRAM, "--listen", f"127.0.0.1:{PORT}", "--layout", "bad.layout"]
     result = subprocess.run(command, capture_output=True, text=True, timeout=30)
-    assert result.returncode == 2 and "line 2 of the layout: a length" in result.stderr, result
+    assert result.returncode == 2 and error in result.stderr, result
+
+
+def check_starts(layout, station):
+    with open("good.layout", "w") as file:
+        file.write(layout)
+    with server("--layout", "good.layout"):
+        assert [row["station"] for row in Client().rows("STATIONS")] == [station]
+
+
+def check_layouts():
+    check_refused("zone z\ndiverter d on z 1m\n", "line 2 of the layout: a length")
+    tubes = "zone a\ndiverter d on a 4m\n"
+    check_refused("", "no stations")
+    check_refused(tubes, "no stations")
+    check_starts(f"{tubes}station s on d 4m bin 1 empties 1\n", "s")
 
 
 def write_row_of_zones(file, bay_places):
@@ -179,7 +194,7 @@ def check_shortages_behind_a_jam():
 check_many_clients()
 check_jammed_delivery()
 check_stall_is_not_made_up()
-check_bad_layout()
+check_layouts()
 check_largest_network(bay_places=2)
 check_largest_network(bay_places=1000)
 check_shortages_behind_a_jam()
