@@ -68,6 +68,10 @@ pub fn Layout.is_station(self, dock: DockId) -> Bool {
   Int(dock) < @docks.size and @docks[dock].kind is :station(_, _)
 }
 
+pub spec fn Layout.has_a_station(self) -> Bool {
+  any dock in @docks { dock.kind is :station(_, _) }
+}
+
 pub fn Layout.stations(self) -> List<DockId> {
   claim every dock: DockId { result.has(dock) == @is_station(dock) }
 

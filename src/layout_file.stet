@@ -31,7 +31,7 @@ pub InvalidLayout is Shown {
 }
 
 pub fn parse(text: Str) -> Layout {
-  claim if succeeds { result.is_sound() }
+  claim if succeeds { result.is_sound() and result.has_a_station() }
 
   var builder = Builder {}
   for index, line in text.lines() {

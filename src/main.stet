@@ -27,7 +27,7 @@ data Options is cli.Cli {
 }
 
 fn load_layout(file: cli.File?) -> Layout {
-  claim if succeeds { result.is_sound() }
+  claim if succeeds { result.is_sound() and result.has_a_station() }
 
   text: Text = match file {
     some(given) => io.read_text(given.path(), max_layout_size)
