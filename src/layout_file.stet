@@ -22,12 +22,17 @@ pub table Problem  | message: Literal {
   blower_taken     | "only one diverter can be on a zone's blower"
   bay_in_one_zone  | "a bay has to join two different zones"
   unreachable_zone | "no bays lead from this zone to the first one"
+  no_stations      | "there are no stations"
 }
 
-pub data InvalidLayout { line_number: Int, problem: Problem }
+// There's no line number if the layout as a whole is at fault.
+pub data InvalidLayout { line_number: Int?, problem: Problem }
 
 pub InvalidLayout is Shown {
-  fn text(self) -> LogLine { "line {@line_number} of the layout: {@problem.message}" }
+  fn text(self) -> LogLine {
+    number = @line_number else return "the layout: {@problem.message}"
+    "line {number} of the layout: {@problem.message}"
+  }
 }
 
 pub fn parse(text: Str) -> Layout {
@@ -47,6 +52,10 @@ pub fn parse(text: Str) -> Layout {
     if index > 0 and not zone.exits.has(ZoneId(0)) {
       fail InvalidLayout { line_number: builder.zone_lines[index], problem: :unreachable_zone }
     }
+  }
+
+  if builder.layout.stations().is_empty() {
+    fail InvalidLayout { line_number: none, problem: :no_stations }
   }
 
   spec site = builder.layout

@@ -40,6 +40,12 @@ test "a mistake is reported with its line" {
   }
 }
 
+test "a layout needs a station, and a bay isn't one" {
+  two_zones = "zone a\ndiverter d on a 4m\nzone b\ndiverter e on b 4m"
+  text = each("", "# a comment\n\n", "zone a", "{two_zones}\nbay c on d 4m and e 4m places 1")
+  expect failure(text) == InvalidLayout { line_number: none, problem: :no_stations }
+}
+
 test "the longest name and stretch, and the largest bin and stock, are accepted" {
   station = "station {"a".repeat(40)} on d 10000m bin 1000 empties 1000"
   expect failure("zone z\ndiverter d on z 4m\n{station}") is none
