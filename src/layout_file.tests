@@ -17,6 +17,9 @@ test "a mistake is reported with its line" {
     ("station s on d 8m", :bad_line),
     ("zone Upper", :bad_name),
     ("zone a/b", :bad_name),
+    ("zone -", :bad_name),
+    ("diverter - on d 8m", :bad_name),
+    ("station - on d 8m bin 1 empties 0", :bad_name),
     ("zone {"a".repeat(41)}", :bad_name),
     ("zone d", :repeated_name),
     ("station z on d 8m bin 1 empties 0", :repeated_name),
@@ -44,6 +47,17 @@ test "a layout needs a station, and a bay isn't one" {
   two_zones = "zone a\ndiverter d on a 4m\nzone b\ndiverter e on b 4m"
   text = each("", "# a comment\n\n", "zone a", "{two_zones}\nbay c on d 4m and e 4m places 1")
   expect failure(text) == InvalidLayout { line_number: none, problem: :no_stations }
+}
+
+test "a bay can't be named with just a hyphen" {
+  two_zones = "zone a\ndiverter d on a 4m\nzone b\ndiverter e on b 4m"
+  expect failure("{two_zones}\nbay - on d 4m and e 4m places 1")
+    == InvalidLayout { line_number: 5, problem: :bad_name }
+}
+
+test "any other name may have hyphens" {
+  station = "station {each("x-ray", "--", "-a", "a-")} on d 4m bin 1 empties 1"
+  expect failure("zone z\ndiverter d on z 4m\n{station}") is none
 }
 
 test "the longest name and stretch, and the largest bin and stock, are accepted" {

@@ -116,6 +116,8 @@ def check_layouts():
     check_refused("", "no stations")
     check_refused(tubes, "no stations")
     check_starts(f"{tubes}station s on d 4m bin 1 empties 1\n", "s")
+    check_refused(f"{tubes}station - on d 4m bin 1 empties 1\n", "line 3")
+    check_starts(f"{tubes}station x-ray on d 4m bin 1 empties 1\n", "x-ray")
 
 
 def write_row_of_zones(file, bay_places):
