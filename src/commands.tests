@@ -1,4 +1,5 @@
 import ./fixtures { ask, field, hospital, rows, send, state_of, value_of }
+import ./layout_file
 
 test "each station starts with its stock of empties" {
   var network = Network(hospital)
@@ -102,6 +103,18 @@ test "polls show the blowers, the diverters and the bays" {
     "bay=acute-bay holding=0 incoming=1 places=2",
     "bay=wards-bay holding=0 incoming=0 places=2",
   ]
+}
+
+test "whatever a layout's names are, DIVERTERS shows when a diverter has been set" {
+  characters = List.filled_by(94, i => "{Char(u8(33 + i))}")
+  for name in characters + characters.map(one => one.repeat(2)) + ["none", "closed", "nowhere"] {
+    text = "zone main\ndiverter hall on main 4m\nstation desk on hall 4m bin 1 empties 0"
+      + "\nstation {name} on hall 4m bin 1 empties 1"
+    var network = Network(layout_file.parse(text) catch _ { continue })
+    closed = ask(edit network, "DIVERTERS")
+    send(edit network, "{name} any desk routine")
+    expect ask(edit network, "DIVERTERS") != closed
+  }
 }
 
 test "a carrier is missing once it's 5 s late, and goes on when its stretch is cleared" {
