@@ -10,7 +10,7 @@ pub const hospital: Str = embed "hospital.layout"
 
 pub table Problem  | message: Literal {
   bad_line         | "expected a zone, a diverter, a station or a bay, as in README.md"
-  bad_name         | "a name has up to 40 lower-case letters, digits and hyphens"
+  bad_name         | "a name has up to 40 lower-case letters, digits and hyphens, and isn't just -"
   repeated_name    | "this name is already in use"
   too_many_names   | "a layout has at most 2,000 names"
   too_many_zones   | "a layout has at most 64 zones"
@@ -116,6 +116,7 @@ fn Builder.add_line(edit self, words: [Str], line_number: Int) {
 fn Builder.add_name(edit self, name: Str) {
   is_plain = name.bytes.all(byte => byte is 'a'..='z' | '0'..='9' | '-')
   if not is_plain or name.size > max_name_size { fail Problem.bad_name }
+  if name == "-" { fail Problem.bad_name }  // DIVERTERS shows this for one that points nowhere.
   if not @names.add(name) { fail Problem.repeated_name }
   if @names.size > max_names { fail Problem.too_many_names }
 }
