@@ -1,4 +1,4 @@
-import ./fixtures { ask, field, hospital, ring, send, state_of }
+import ./fixtures { ask, field, hospital, ring, rows, send, state_of }
 import ./layout_file
 import ./network { Network }
 
@@ -358,4 +358,21 @@ test "a routine load that has waited 300 s lends its turn as an urgent one" {
   _ = ask(edit network, "UNLOAD s1")
   network.advance(8s)
   expect field(network, if lends { holder } else { urgent }, "state") == "moving"
+}
+
+test "each carrier that's waiting for a place in a full bay lends its turn, not only the first" {
+  var network = Network(hospital)
+  expect ask(edit network, "JAM acute-1/emergency") == "OK"
+  send(edit network, "emergency any lab routine")
+  inbound = send(edit network, "storeroom any icu routine")
+  network.advance(60s)
+  send(edit network, "maternity any emergency stat")
+  second_stat = send(edit network, "pediatrics any emergency stat")
+  urgent = send(edit network, "icu any surgery urgent")
+  expect ask(edit network, "CLEAR acute-1/emergency") == "OK"
+  network.advance(15s)
+  expect field(network, inbound, "carrier") == "1"
+  expect rows(edit network, "ZONES")[1].starts_with("zone=acute carrier=1 state=moving")
+  expect field(network, second_stat, "reason") == "zone_busy:wards"
+  expect field(network, urgent, "reason") == "zone_busy:acute"
 }
