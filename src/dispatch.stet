@@ -153,14 +153,19 @@ pub fn Plan.serve(edit self, plant: Plant, line: [Order]) {
   claim every order in line { @has_settled(plant, order) }
 
   @orders = proof_only(line)
-  for order in line {
-    invariant @has_right_holders(plant)
+  for done, order in line {
+    invariant @has_right_holders(plant), @lists_all_holders(plant, line[..done])
 
     carrier = plant.carriers[order.carrier]
     :dock(bay) = carrier.place else continue
     @holders.get_or_insert(bay, []).push(order)
-    for leg in carrier.legs {
-      invariant @has_right_holders(plant)
+    for booked, leg in carrier.legs {
+      invariant @has_right_holders(plant), @lists_all_holders(plant, line[..done])
+      invariant every dock: DockId {
+        if dock == bay or bookings(carrier.legs[..booked], dock) > 0 {
+          @holders.get(dock) is some(holders) and holders.has(order)
+        }
+      }
 
       @holders.get_or_insert(leg.to, []).push(order)
     }
@@ -169,6 +174,7 @@ pub fn Plan.serve(edit self, plant: Plant, line: [Order]) {
   for done, order in line {
     invariant @fits(plant), @orders == line, identical(@blocked_zones, old @blocked_zones)
     invariant every at in 0..done { @has_settled(plant, line[at]) }
+    invariant @lists_all_holders(plant, line)
 
     match plant.carriers[order.carrier].place {
       :rack(_) => @leave_station(plant, order)
@@ -223,8 +229,9 @@ fn Plan.hold_by_zone(self, zone: ZoneId) -> Hold? {
 fn Plan.leave_station(edit self, plant: Plant, order: Order) {
   proved require @fits(plant), @orders.has(order), is_in_hand(plant, order)
   proved require plant.carriers[order.carrier].place is :rack(_)
+  proved require @lists_all_holders(plant, @orders)
   claim never panics
-  claim @fits(plant), @adds_to(old self)
+  claim @fits(plant), @adds_to(old self), @lists_all_holders(plant, @orders)
   claim @has_settled(plant, order)
 
   route = routes.between(plant.site.value, order.from, order.to)
@@ -238,7 +245,7 @@ fn Plan.leave_station(edit self, plant: Plant, order: Order) {
 
   needed = if @has_room(order.to) { route[..] } else { route.last_items(1) }
   for leg in needed {
-    invariant @fits(plant), @adds_to(old self)
+    invariant @fits(plant), @adds_to(old self), @lists_all_holders(plant, @orders)
 
     @make_way(plant, leg.to, route[0].zone)
   }
@@ -272,8 +279,14 @@ fn Plan.set_aside(edit self, legs: [Leg]) {
 // way. The turn belongs to a carrier in `own_zone`.
 fn Plan.make_way(edit self, plant: Plant, dock: DockId, own_zone: ZoneId) {
   proved require @fits(plant), Int(dock) < plant.site.docks.size
+  proved require @lists_all_holders(plant, @orders)
   claim never panics
-  claim @fits(plant), @adds_to(old self)
+  claim @fits(plant), @adds_to(old self), @lists_all_holders(plant, @orders)
+
+  // Whoever asks, the dock is left full only if each carrier that's in the way has had a turn.
+  claim @has_room(dock) or every order in @orders {
+    if is_in_the_way(plant, order.carrier, dock) { @served.has(order.carrier) }
+  }
 
   if @has_room(dock) { return }
   holders = @holders.swap_remove(dock) else return
@@ -303,6 +316,9 @@ fn Plan.leave_bay(edit self, plant: Plant, order: Order) {
   claim never panics
   claim @fits(plant), @adds_to(old self)
   claim @has_settled(plant, order)
+  claim every id: CarrierId {
+    @served.has(id) == (id == order.carrier or (old @served).has(id))
+  }
 
   if not @served.add(order.carrier) { return }
   route = plant.carriers[order.carrier].legs

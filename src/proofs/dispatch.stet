@@ -102,6 +102,22 @@ spec fn Plan.has_right_holders(self, plant: Plant) -> Bool {
   }
 }
 
+// Whether a carrier is waiting in some bay, and is in this dock or has booked a place in it.
+spec fn is_in_the_way(plant: Plant, id: CarrierId, dock: DockId) -> Bool {
+  plant.carriers.get(id) is some(carrier) and carrier.place is :dock(_) and carrier.holds(dock)
+}
+
+// Whether each of these that's in a dock's way is among its holders, until it has had a turn.
+spec fn Plan.lists_all_holders(self, plant: Plant, orders: [Order]) -> Bool {
+  every order in orders {
+    every dock: DockId {
+      if is_in_the_way(plant, order.carrier, dock) and not @served.has(order.carrier) {
+        @holders.get(dock) is some(holders) and holders.has(order)
+      }
+    }
+  }
+}
+
 spec fn Plan.has_true_holds(self) -> Bool {
   every _, hold in @holds {
     match hold {
