@@ -2,7 +2,7 @@
 // These tests say what a sender would see, and know nothing of how the dispatcher or the plain
 // model shares out turns.
 import random
-import ./fixtures { ask, field, random_layout, ring, rows, send, state_of, value_of }
+import ./fixtures { ask, field, hospital, random_layout, ring, rows, send, state_of, value_of }
 import ./journeys { Urgency }
 import ./layout { DockId, ZoneId }
 import ./network { Network }
@@ -229,4 +229,30 @@ test "a stat load gets the first place in a bin, however long others have waited
   first = rush.network.plant.carriers_at(:dock(to))[0]
   expect ask(edit rush.network, "REMOVE {first}") == "OK"
   expect arrives_if_left_alone(rush.network, stat)
+}
+
+// Holds up two loads with a jam, so that they'll meet in acute-bay going opposite ways. Then sends
+// two stat loads, clears the jam, and returns how they're doing just after that meeting.
+fn stats_after_a_jam(held: [Text], wait: Duration, stats: [Text]) -> List<Text> {
+  var network = Network(hospital)
+  expect ask(edit network, "JAM acute-1/emergency") == "OK"
+  for arguments in held { send(edit network, arguments) }
+  network.advance(wait)
+  ids = stats.map(arguments => send(edit network, "{arguments} stat"))
+  expect ask(edit network, "CLEAR acute-1/emergency") == "OK"
+  network.advance(15s)
+  ids.map(id => state_of(network, id))
+}
+
+test "two stat loads do as well after others have waited ten minutes as after one" {
+  inbound = "storeroom any icu {each("routine", "urgent")}"
+  outbound = "emergency any lab {each("routine", "urgent")}"
+  held = each([inbound, outbound], [outbound, inbound])
+  trips: List<Text> = ["maternity any emergency", "icu any surgery", "surgery any pharmacy"]
+  for first in trips {
+    for second in trips {
+      stats = [first, second]
+      expect stats_after_a_jam(held, 10m, stats) == stats_after_a_jam(held, 1m, stats)
+    }
+  }
 }
