@@ -20,11 +20,11 @@
 - Carriers travel at 8 m/s, or 4 m/s if fragile. A diverter is 1 m long, a carrier stops 4 m past its junction, and diverters take 2 s to turn, twice in each leg.
 - A route crosses as few bays as possible, and doesn't change to avoid a jam.
 - Waiting carriers go by urgency, and then in the order that they were sent, with empties that haven't been launched last. A moving carrier is never interrupted.
-- A routine journey goes in line as an urgent one once it's 300 s old or more, counted from its `sent` time. That goes for a load or an empty, at its station or in a bay, and for its blower, its first call on places and the turn that it lends or is lent. Nothing rises to stat, and polls show the urgency that it was sent with.
+- A routine journey goes in line as an urgent one once it's 300 s old or more, counted from its `sent` time. That goes for a load or an empty, at its station or in a bay, and for its blower, its first call on places and the turn that it lends. Nothing rises to stat, and polls show the urgency that it was sent with.
 - Turning 300 s old launches nothing by itself. It counts from the next time that launches are decided, which is after a landing, a carrier going missing, or any command but JAM that isn't refused.
 - Carriers that land or go missing at the same moment are dealt with one at a time, in the layout's order of zones. So a blower may go to a routine carrier in the same moment that a stat carrier reaches its bay.
 - A waiting carrier has first call on the places that it needs, so one behind it may show `no_room` for a bin or a bay that still looks free.
-- A carrier in a bay takes the turn of one that's waiting for a place that it holds, but only until a place is free. Those inside the full bay go first, starting with any that don't need the waiting carrier's blower. Once one leaves, its place in that bay goes to the first in line.
+- A carrier in a bay takes the turn of one that's waiting for a place that it holds, but only until a place is free. Those inside the full bay go first, starting with any that don't need the waiting carrier's blower. Otherwise they go by their places in line, except that a long wait doesn't change which way out of the bay a stat carrier's turn is used. Once one leaves, its place in that bay goes to the first in line.
 - A carrier that's waiting at its station for a full bin keeps no bay for itself. Even a stat carrier waits for a full bin.
 - A jam holds a carrier at its station if its route crosses the blocked zone, or needs a bin or a bay whose places are all booked by carriers that the jam keeps from reaching it. It then has first call on no place, not even in its bin.
 - A carrier is missing once it's 5 s late for the end of a stretch. Nothing sets out through its zone until it's freed or removed, and carriers that are already under way keep their bookings.

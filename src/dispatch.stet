@@ -1,5 +1,5 @@
 // Decides which waiting carriers to launch. It only proposes, and the plant checks each launch.
-import ./journeys { Journey, Order }
+import ./journeys { Journey, Order, Urgency }
 import ./layout { DockId, Layout, ZoneId }
 import ./plant { Carrier, CarrierId, Plant, has_a_route, inside_or_coming }
 import ./routes { Leg }
@@ -247,7 +247,7 @@ fn Plan.leave_station(edit self, plant: Plant, order: Order) {
   for leg in needed {
     invariant @fits(plant), @adds_to(old self), @lists_all_holders(plant, @orders)
 
-    @make_way(plant, leg.to, route[0].zone)
+    @make_way(plant, leg.to, route[0].zone, order.urgency)
   }
 
   proof if @is_idle(plant) and room(plant, order.to) > 0 {
@@ -276,8 +276,8 @@ fn Plan.set_aside(edit self, legs: [Leg]) {
 }
 
 // While a dock has no room, those who hold a place in it take the current turn, to get out of the
-// way. The turn belongs to a carrier in `own_zone`.
-fn Plan.make_way(edit self, plant: Plant, dock: DockId, own_zone: ZoneId) {
+// way. The turn belongs to a carrier in `own_zone`, which was sent with this urgency.
+fn Plan.make_way(edit self, plant: Plant, dock: DockId, own_zone: ZoneId, urgency: Urgency) {
   proved require @fits(plant), Int(dock) < plant.site.docks.size
   proved require @lists_all_holders(plant, @orders)
   claim never panics
@@ -290,13 +290,39 @@ fn Plan.make_way(edit self, plant: Plant, dock: DockId, own_zone: ZoneId) {
 
   if @has_room(dock) { return }
   holders = @holders.swap_remove(dock) else return
-  for order in holders.sorted_by(each => cost_of_lending(plant, each, dock, own_zone)) {
+  for order in in_order_of_lending(plant, holders, dock, own_zone, urgency) {
     @leave_bay(plant, order)
     if @has_room(dock) {
       @holders[dock] = holders  // Someone later in line may need a place too.
       return
     }
   }
+}
+
+// Which blower a stat turn is spent on goes by the urgencies that were sent. Otherwise a long wait
+// could move it to one that the next stat carrier needs. Those who want that blower keep their
+// order.
+fn in_order_of_lending(
+  plant: Plant,
+  holders: [Order],
+  dock: DockId,
+  own_zone: ZoneId,
+  urgency: Urgency,
+) -> List<Order> {
+  proved require every each in holders {
+    is_in_hand(plant, each) and plant.carriers[each.carrier].place is :dock(_)
+  }
+
+  claim never panics
+  claim every order: Order { result.has(order) == holders.has(order) }
+
+  first = holders.min_by(each => (cost_of_lending(plant, each, dock, own_zone), Int(each.urgency)))
+    else return []
+  blower = plant.carriers[first.carrier].legs[0].zone
+  holders.sorted_by(each => {
+    needs_another = urgency is :stat and plant.carriers[each.carrier].legs[0].zone != blower
+    (cost_of_lending(plant, each, dock, own_zone), needs_another)
+  })
 }
 
 // A turn is best lent to a carrier that's inside the dock, since that frees a place at once, and

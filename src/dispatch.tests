@@ -376,3 +376,18 @@ test "each carrier that's waiting for a place in a full bay lends its turn, not 
   expect field(network, second_stat, "reason") == "zone_busy:wards"
   expect field(network, urgent, "reason") == "zone_busy:acute"
 }
+
+test "after 300 s, a routine load takes a lent turn before a later urgent one going its way" {
+  var network = Network(hospital)
+  expect ask(edit network, "JAM acute-2/icu") == "OK"
+  ids = ["routine", "urgent"].map(urgency => send(edit network, "storeroom any surgery {urgency}"))
+  network.advance(20s)
+  send(edit network, "emergency any icu stat")
+  network.advance(10m)
+  for id in ids { expect field(network, id, "at") == "bay:acute-bay" }
+
+  send(edit network, "maternity any emergency stat")
+  expect ask(edit network, "CLEAR acute-2/icu") == "OK"
+  network.advance(10m)
+  expect in_order_of_delivery(network, ids) == ids
+}

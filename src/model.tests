@@ -306,7 +306,10 @@ fn Model.leave_station(edit self, order: Order, line: [Order], edit kept: List<D
   for dock in needed {
     trips = line.filter_map(other => @trips.get(other.carrier))
     inside = trips.filter(trip => trip.is_in(dock))
-    holders = inside.filter(trip => trip.legs[0].zone != route[0].zone)
+    elsewhere = inside.filter(trip => trip.legs[0].zone != route[0].zone)
+    unaged_first = elsewhere.min_by(trip => (Int(trip.order.urgency), trip.number))
+    same_way = elsewhere.filter(trip => trip.legs[0].zone == unaged_first?.legs.first()?.zone)
+    holders = (if order.urgency is :stat { same_way + elsewhere } else { elsewhere })
       + inside.filter(trip => trip.legs[0].zone == route[0].zone)
       + trips.filter(trip => trip.has_booked(dock))
     for holder in holders {
