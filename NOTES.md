@@ -1,10 +1,7 @@
 # Notes
 
 ## Open questions
-- Should traffic be spread over equally short routes? Today two stations always use the same route, so a second bay between the same two zones is accepted but never used. The alternative is to choose a route at launch, by which has room.
-- Should the simulation outlive a restart? SPEC.md doesn't ask for it, so nothing is saved, and each start is a new hospital with its first carriers.
-- Should callers sign in? SPEC.md names no users, so anyone who can reach the port may do everything.
-- Is a free holding bay enough of "somewhere to land"? We take the stricter reading: a carrier leaves its station only once it has a place in every bay on its way, and in the receiving bin at the end.
+- When a stat load's turn is lent, and two carriers that are in its way want the same blower, should age count? Today it does, so a routine one that's 300 s old goes before a later urgent one. If they're in different bays, a second stat load that needs the urgent one's place then waits one run longer. We don't count that against rule 8, since the turn was an earlier stat load's. The alternative is to ignore age whenever a stat turn is lent.
 
 ## What must always hold
 1. A zone never has two carriers moving.
@@ -18,7 +15,8 @@
 
 ## Other rules
 - Carriers travel at 8 m/s, or 4 m/s if fragile. A diverter is 1 m long, a carrier stops 4 m past its junction, and diverters take 2 s to turn, twice in each leg.
-- A route crosses as few bays as possible, and doesn't change to avoid a jam.
+- A route crosses as few bays as possible, and doesn't change to avoid a jam. Traffic isn't spread over equally short routes.
+- "Somewhere to land" means a place in every bay on the way, and in the receiving bin at the end. A carrier leaves its station only once it has them all.
 - Waiting carriers go by urgency, and then in the order that they were sent, with empties that haven't been launched last. A moving carrier is never interrupted.
 - A routine journey goes in line as an urgent one once it's 300 s old or more, counted from its `sent` time. That goes for a load or an empty, at its station or in a bay, and for its blower, its first call on places and the turn that it lends. Nothing rises to stat, and polls show the urgency that it was sent with.
 - Turning 300 s old launches nothing by itself. It counts from the next time that launches are decided, which is after a landing, a carrier going missing, or any command but JAM that isn't refused.

@@ -1,4 +1,5 @@
 import ./fixtures { dock, hospital, random_layout, ring }
+import ./layout_file
 
 fn describe(site: Layout, from: Str, to: Str) -> List<Text> {
   between(site, dock(from, site), dock(to, site)).map(
@@ -15,6 +16,22 @@ test "a route has a leg for each zone that it crosses" {
 test "a route takes the shorter way around a ring" {
   expect describe(ring(), "s0", "s2") == ["z0: s0 b0", "z1: b0 b1", "z2: b1 s2"]
   expect describe(ring(), "s0", "s3") == ["z0: s0 b4", "z4: b4 b3", "z3: b3 s3"]
+}
+
+test "a second bay between the same two zones is never used" {
+  text = """
+    zone a
+    diverter da on a 4m
+    station sa on da 4m bin 1 empties 0
+    zone b
+    diverter db on b 4m
+    station sb on db 4m bin 1 empties 0
+    bay first on da 90m and db 90m places 1
+    bay second on db 4m and da 4m places 9
+    """
+  site = layout_file.parse(text)
+  expect describe(site, "sa", "sb") == ["a: sa first", "b: first sb"]
+  expect describe(site, "sb", "sa") == ["b: sb first", "a: first sa"]
 }
 
 // Counts the fewest bays between two zones, from the list of bays alone.
