@@ -1,17 +1,20 @@
 # Notes
 
 ## Open questions
-- When a stat load's turn is lent, and two carriers that are in its way want the same blower, should age count? Today it does, so a routine one that's 300 s old goes before a later urgent one. If they're in different bays, a second stat load that needs the urgent one's place then waits one run longer. We don't count that against rule 8, since the turn was an earlier stat load's. The alternative is to ignore age whenever a stat turn is lent.
+- May a missing carrier be redirected back through the zone that it's blocking? Today it may: the leg that it's on counts as part of "the rest of its old route", and the zone is open again by the time that it turns back. The alternative is `ERR zone_blocked`.
+- Does an urgent empty that hasn't been launched count as "a journey ahead in line"? It has no number yet, but today it does, so a routine load can't be redirected into the place that a station with no empties is waiting to use.
+- What if a REDIRECT names the journey's present destination, and that's closed? Today it's treated like any REDIRECT to a closed station, so it goes to the stand-in or is refused. The alternative is to leave it as it is, and answer `OK`.
 
 ## What must always hold
 1. A zone never has two carriers moving.
 2. A diverter never turns with a carrier inside.
-3. A carrier isn't launched unless it has somewhere to land, so no bin or bay overflows.
+3. A carrier isn't launched or redirected unless it has somewhere to land, so no bin or bay overflows.
 4. No carrier appears or vanishes unless someone adds or removes it.
-5. What I send arrives where I sent it, as long as bins are unloaded, jams are cleared and stat traffic lets up. No amount of urgent or routine traffic, or of empties, can keep it waiting for ever.
+5. What I send arrives where its `to` says, once that station is open, as long as bins are unloaded, jams are cleared and stat traffic lets up. Only REDIRECT or a stand-in changes its `to`. No amount of urgent or routine traffic, or of empties, can keep it waiting for ever.
 6. A fragile load never travels at full speed.
 7. A carrier that's reported missing is in the stretch that the report names.
 8. No journey gets ahead of a stat one just by having waited.
+9. Nothing lands at a closed station, apart from the journeys that its CLOSE listed.
 
 ## Other rules
 - Carriers travel at 8 m/s, or 4 m/s if fragile. A diverter is 1 m long, a carrier stops 4 m past its junction, and diverters take 2 s to turn, twice in each leg.
@@ -23,6 +26,7 @@
 - Carriers that land or go missing at the same moment are dealt with one at a time, in the layout's order of zones. So a blower may go to a routine carrier in the same moment that a stat carrier reaches its bay.
 - A waiting carrier has first call on the places that it needs, so one behind it may show `no_room` for a bin or a bay that still looks free.
 - A carrier in a bay takes the turn of one that's waiting for a place that it holds, but only until a place is free. Those inside the full bay go first, starting with any that don't need the waiting carrier's blower. Otherwise they go by their places in line, except that a long wait doesn't change which way out of the bay a stat carrier's turn is used. Once one leaves, its place in that bay goes to the first in line.
+- When a stat turn is lent and two carriers want the same blower, age counts, even if a second stat load then waits a run longer. That isn't against rule 8.
 - A carrier that's waiting at its station for a full bin keeps no bay for itself. Even a stat carrier waits for a full bin.
 - A jam holds a carrier at its station if its route crosses the blocked zone, or needs a bin or a bay whose places are all booked by carriers that the jam keeps from reaching it. It then has first call on no place, not even in its bin.
 - A carrier is missing once it's 5 s late for the end of a stretch. Nothing sets out through its zone until it's freed or removed, and carriers that are already under way keep their bookings.
@@ -30,5 +34,12 @@
 - A station that's short of empties gets the nearest surplus, counted in bays, after the routine traffic. Those with the fewest are served first, and each is sent at most one empty after a command, a landing or a carrier going missing. An empty that's held up by a jam isn't counted as coming.
 - A station that wants empties, and has none on its rack or coming, gets one ahead of the routine traffic. If no surplus can reach it, it borrows, but never another station's last.
 - An empty needs a place in the bin like any carrier, but goes straight on to the rack. Until it's launched, its own station can still use it.
+- A redirected journey keeps its number, urgency, load and `sent` time. Naming its present destination leaves it as it is. One that hasn't left can go anywhere but its own station (`same_station`).
+- One in a tube, moving or missing, first finishes that leg, so it's `too_late` if the leg ends in a bin. From the bay that it's in or heading for, it takes the route with the fewest bays, which may lead back, even to its sender. If both ways out are equally short, it keeps the one that it was going to take.
+- That route can't enter a blocked zone that the rest of its old one didn't (`zone_blocked`). It's booked all at once, and the places that are no longer needed are given up. A new place has to be free, and no carrier ahead in line may have first call on it (`no_room`). Ages in that line are as of the request.
+- Nothing sets out for a closed station. A journey for it that hasn't left shows `closed:STATION` whatever else holds it, has first call on no place, and lends no turn. The station can still send and be unloaded, and wants no empties, so all on its rack are surplus.
+- A stand-in must be open (`station_closed`), and then another station (`same_station`). Closing a closed station starts afresh, with the new stand-in or none.
+- CLOSE redirects each journey that's bound for the station to the stand-in, in the order of the line, and one whose REDIRECT would be refused keeps its destination. The line is drawn up once, as the station closes, and nothing is launched until all have been tried. OPEN brings none of them back.
+- A SEND or a REDIRECT to a closed station goes to its stand-in, or if that's closed too, to that one's, and so on. `same_station` goes by where it ends up. If the chain ends at a closed station, it's `station_closed`, and only a malformed request, an unknown station, or an unknown or ended journey is refused before that.
 - Carrier and journey numbers aren't used twice in a run. The last 10,000 journeys to end can still be polled.
 - If the machine can't keep up, simulated time runs slower than `--speed` asks.
