@@ -1,4 +1,4 @@
-// Finds the way from one station to another.
+// Finds the way to a station, from another or from a bay.
 import ./layout { DockId, Exit, Layout, NodeId, Zone, ZoneId }
 
 part proofs/routes
@@ -37,8 +37,35 @@ pub fn between(site: Layout, from: DockId, to: DockId) -> List<Leg> {
   claim result[0].from == from and result[result.size - 1].to == to
   claim site.kind_of(from) is some(:station(home, _)) and result[0].zone == home
 
+  starting_in(site, site.zone_of(from), from, to)
+}
+
+// Returns the legs from a bay to a station, through as few more bays as possible. If both ways out
+// are equally short, it's the way through `planned`.
+pub fn from_bay(site: Layout, bay: DockId, planned: ZoneId, to: DockId) -> List<Leg> {
+  proved require site.is_sound(), site.is_bay(bay), site.is_station(to)
+  claim never panics
+  claim is_route(site, result), result.size > 0
+  claim result[0].from == bay and result[result.size - 1].to == to
+  claim every leg in result { leg.to != bay }
+
+  :bay(one, other) = site.docks[bay].kind else panic("expected a bay")
   last_zone = site.zone_of(to)
-  var legs = List<Leg>(), zone = site.zone_of(from), dock = from
+  (by_one, by_other) = (site.bays_between(one, last_zone), site.bays_between(other, last_zone))
+  is_by_one = if by_one == by_other { one == planned } else { by_one < by_other }
+  starting_in(site, if is_by_one { one } else { other }, bay, to)
+}
+
+fn starting_in(site: Layout, first_zone: ZoneId, from: DockId, to: DockId) -> List<Leg> {
+  proved require site.is_sound(), site.is_station(to)
+  proved require Int(from) < site.docks.size, site.opens_into(from, first_zone)
+  claim never panics
+  claim terminates
+  claim is_route(site, result), result.size > 0
+  claim result[0].from == from and result[0].zone == first_zone and result[result.size - 1].to == to
+
+  last_zone = site.zone_of(to)
+  var legs = List<Leg>(), zone = first_zone, dock = from
   while zone != last_zone {
     decreases site.distance(zone, last_zone)
     invariant Int(dock) < site.docks.size and site.opens_into(dock, zone)

@@ -62,6 +62,24 @@ test "in any layout, a route joins its two stations through as few bays as possi
   }
 }
 
+test "from a bay, a route takes the shorter way out, or else the one that was planned" (seed: u64) {
+  site = random_layout(seed)
+  for bay in site.bays() {
+    :bay(one, other) = site.docks[bay].kind else panic("expected a bay")
+    for (planned, back) in [(one, other), (other, one)] {
+      for to in site.stations() {
+        legs = from_bay(site, bay, planned, to)
+        expect [bay] + legs.map(leg => leg.to) == legs.map(leg => leg.from) + [to]
+        expect legs.all(leg => [leg.from, leg.to].all(end => site.zones[leg.zone].mouths.has(end)))
+        ahead = fewest_bays(site, planned, site.zone_of(to))
+        behind = fewest_bays(site, back, site.zone_of(to))
+        expect legs.size == min(ahead, behind) + 1
+        expect legs[0].zone == if behind < ahead { back } else { planned }
+      }
+    }
+  }
+}
+
 fn junction_name(from: Str, to: Str) -> Text {
   leg = between(hospital, dock(from), dock(to))[0]
   hospital.zones[leg.zone].nodes[junction(hospital, leg)].name
