@@ -1,5 +1,6 @@
 // Carries out the requests that change the network, and words their replies.
-import ./journeys { Order }
+import ./journeys { JourneyId, Order }
+import ./layout { DockId }
 import ./network { Network }
 import ./polls
 import ./protocol { Command, Send }
@@ -37,6 +38,7 @@ pub fn run(edit network: Network, command: Command) -> Text {
     :send(request) => return run_send(edit network, request)
     :unload(station) => return polls.listing(network.unload(station).map(id => "carrier={id}"))
     :add(station) => return "OK carrier={network.add_carrier(station)}"
+    :redirect(journey, to) => return run_redirect(edit network, journey, to)
     :cancel(journey) => network.cancel(journey)
     :remove(carrier) => network.remove_carrier(carrier)
     :jam(stretch) => network.jam(stretch)
@@ -51,4 +53,9 @@ fn run_send(edit network: Network, request: Send) -> Text {
   carrier = request.carrier else network.empties_at(from).first() else fail Refusal.no_empties
   journey = network.send(Order { carrier, from, to, urgency, load })
   "OK journey={journey} carrier={carrier}"
+}
+
+fn run_redirect(edit network: Network, journey: JourneyId, to: DockId) -> Text {
+  network.redirect(journey, to)
+  "OK to={network.plant.site.docks[to].name}"
 }

@@ -35,6 +35,10 @@ test "a refused request is told why" {
     ("JOURNEY 99999999999999999999", "bad_arguments"),
     ("JAM lab/stores-2", "unknown_stretch"),
     ("CANCEL 1", "unknown_journey"),
+    ("REDIRECT 1", "bad_arguments"),
+    ("REDIRECT first icu", "bad_arguments"),
+    ("REDIRECT 1 acute-bay", "unknown_station"),
+    ("REDIRECT 1 icu", "unknown_journey"),
     ("REMOVE 31", "unknown_carrier"),
     ("ADD morgue", "unknown_station"),
     ("ADD stores-bay", "unknown_station"),
@@ -228,7 +232,7 @@ test "any line is answered, and one that's refused changes nothing" (
   picks: List<u8>,
   noise: Text,
 ) {
-  verbs = ["SEND", "UNLOAD", "CANCEL", "ADD", "REMOVE", "JAM", "CLEAR", "JOURNEY"]
+  verbs = ["SEND", "UNLOAD", "CANCEL", "REDIRECT", "ADD", "REMOVE", "JAM", "CLEAR", "JOURNEY"]
   words: List<Text> = ["icu", "lab", "any", "1", "22", "stat", "fragile", "acute-2/icu", noise]
   arguments = picks.map(pick => words[pick % words.size]).join(" ")
   var network = Network(hospital)

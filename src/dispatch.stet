@@ -243,7 +243,7 @@ fn Plan.leave_station(edit self, plant: Plant, order: Order) {
     return
   }
 
-  needed = if @has_room(order.to) { route[..] } else { route.last_items(1) }
+  needed = @needed_legs(route)
   for leg in needed {
     invariant @fits(plant), @adds_to(old self), @lists_all_holders(plant, @orders)
 
@@ -260,6 +260,22 @@ fn Plan.leave_station(edit self, plant: Plant, order: Order) {
   // Those who are later in line mustn't take a place that this carrier needs. Otherwise a long
   // route's places and its blower might never all be free at once.
   @set_aside(needed)
+}
+
+// The legs at whose ends a carrier that's waiting at its station has first call on a place.
+fn Plan.needed_legs(self, route: [Leg]) -> [Leg] {
+  from route
+
+  bin = route.last_items(1)
+  if @has_room(bin[0].to) { route } else { bin }
+}
+
+// Gives an order in the line its first call on places, but launches nothing. This is how to find
+// the places that are left for a carrier that's being redirected.
+pub fn Plan.keep_places_for(edit self, plant: Plant, order: Order) {
+  if plant.carriers[order.carrier].place is not :rack(_) { return }
+  route = routes.between(plant.site.value, order.from, order.to)
+  if @hold_by_jam(route) is none { @set_aside(@needed_legs(route)) }
 }
 
 fn Plan.set_aside(edit self, legs: [Leg]) {

@@ -84,6 +84,15 @@ pub fn rows(edit network: Network, line: Str) -> List<Text> {
   lines[1..].map(row => "{row}")
 }
 
+// Lists the bins and then the bays that have places booked, with how many.
+pub fn incoming(edit network: Network) -> Text {
+  docks = rows(edit network, "STATIONS") + rows(edit network, "BAYS")
+  docks
+    .filter(row => value_of(row, "incoming") != "0")
+    .map(row => "{row.cut(' ').0.cut('=').1 else panic("no name")}={value_of(row, "incoming")}")
+    .join(" ")
+}
+
 // Sends a carrier, and returns its journey's number.
 pub fn send(edit network: Network, arguments: Str) -> ignorable Int {
   value_of(ask(edit network, "SEND {arguments}"), "journey").to_int() else panic("not a number")

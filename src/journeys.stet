@@ -18,7 +18,13 @@ pub type Outcome = delivered | canceled | removed
 
 pub data Ending { outcome: Outcome, at: Duration }
 
-pub data Journey { id: JourneyId, order: Order, sent: Duration, ending: Ending? = none }
+pub data Journey {
+  id: JourneyId,
+  order: Order,
+  asked: DockId,  // The station that was first asked for. The order has where it's going now.
+  sent: Duration,
+  ending: Ending? = none,
+}
 
 // The urgency with which a journey goes in line. Its order keeps the one that it was sent with.
 pub fn Journey.urgency_at(self, now: Duration) -> Urgency {
@@ -41,18 +47,22 @@ pub fn Journeys.visit(edit self, edit visitor: Visitor) { @ended.visit(edit visi
 pub fn Journeys.begin(edit self, order: Order, now: Duration) -> JourneyId {
   require not @active.has(order.carrier)
   claim never panics except [out_of_numbers]
-  claim @active.get(order.carrier) == Journey { id: result, order, sent: now }
+  claim @active.get(order.carrier) == Journey { id: result, order, asked: order.to, sent: now }
   claim every other: CarrierId {
     other == order.carrier or @active.get(other) == (old @active).get(other)
   }
 
   id = JourneyId(@next_id)
   @next_id = @next_id.checked_add(1) else out_of_numbers()
-  @active[order.carrier] = Journey { id, order, sent: now }
+  @active[order.carrier] = Journey { id, order, asked: order.to, sent: now }
   id
 }
 
 pub fn out_of_numbers() -> never { panic("there have been 2^63 journeys") }
+
+pub fn Journeys.redirect(edit self, carrier: CarrierId, to: DockId) {
+  @active[carrier].order.to = to
+}
 
 pub fn Journeys.end(edit self, carrier: CarrierId, outcome: Outcome, now: Duration) {
   proved require @active.has(carrier)

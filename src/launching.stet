@@ -90,11 +90,21 @@ fn make_plan(plant: Plant, blowers: Blowers, journeys: Journeys) -> Plan {
   claim is_plan_for(result, start), every launch in result.launches { start.allows(launch.order) }
 
   var plan = Plan(plant, blowers.blocked_zones())
-  restocking = empties.propose(plant, journeys.active, plan)
-  line = dispatch.line_up(journeys.oldest_first(), restocking, blowers.now)
-  prove every order in line { is_in_hand(plant, order) and start.allows(order) }
-  plan.serve(plant, line)
+  plan.serve(plant, line_for(plant, blowers, journeys, plan))
   plan
+}
+
+// Lines up the journeys, and the empties that should be sent, for a plan that's just been begun.
+pub fn line_for(plant: Plant, blowers: Blowers, journeys: Journeys, plan: Plan) -> List<Order> {
+  spec start = snapshot(plant, blowers, journeys)
+  proved require start.is_in_step(), plan.has_tables_for(plant.site.value)
+  claim never panics
+  claim every order in result { is_in_hand(plant, order) and start.allows(order) }
+  claim every _, journey in journeys.active { result.has(journey.order) }
+  claim dispatch.has_stat_first(result)
+
+  restocking = empties.propose(plant, journeys.active, plan)
+  dispatch.line_up(journeys.oldest_first(), restocking, blowers.now)
 }
 
 fn carry_out(

@@ -7,6 +7,7 @@ import ./journeys { Journey, JourneyId, Journeys, Order, out_of_numbers }
 import ./launching { launch_all, snapshot }
 import ./layout { DockId, Layout, Stretch, max_carriers }
 import ./plant { CarrierId, Plant }
+import ./redirecting
 import ./refusal { Refusal }
 
 pub shared port Shared = SharedState<Network>
@@ -29,7 +30,9 @@ pub type Network {
   claim snapshot(@plant, @blowers, @journeys).is_explained_by(@holds)
   claim snapshot(@plant, @blowers, @journeys).has_no_deadlock()
   // A load's journey goes on until its carrier is in the bin that it was sent to.
-  claim every method except [cancel, remove_carrier] { @loses_no_load_of(old @journeys.active) }
+  claim every method except [cancel, redirect, remove_carrier] {
+    @loses_no_load_of(old @journeys.active)
+  }
 
 spec fn Network.loses_no_load_of(self, earlier: Map<CarrierId, Journey>) -> Bool {
   every id, journey in earlier {
@@ -119,12 +122,26 @@ pub fn Network.cancel(edit self, id: JourneyId) {
     other.id == id or @journeys.active.get(carrier) == other
   }
 
-  journey = @journeys.find(id) else fail Refusal.unknown_journey
-  if journey.ending is not none { fail Refusal.already_ended }
-  carrier = journey.order.carrier
+  carrier = @carrier_of(id)
   if @plant.carriers[carrier].place is not :rack(_) { fail Refusal.already_launched }
   @journeys.end(carrier, :canceled, @blowers.now)
   @holds = launch_all(edit @plant, edit @blowers, edit @journeys)
+}
+
+// Changes the destination of a load or an empty.
+pub fn Network.redirect(edit self, id: JourneyId, to: DockId) {
+  require @plant.site.is_station(to)
+
+  carrier = @carrier_of(id)
+  redirecting.redirect(edit @plant, @blowers, edit @journeys, carrier, to)
+  @holds = launch_all(edit @plant, edit @blowers, edit @journeys)
+}
+
+// Fails unless the journey is under way.
+fn Network.carrier_of(self, id: JourneyId) -> CarrierId {
+  journey = @journeys.find(id) else fail Refusal.unknown_journey
+  if journey.ending is not none { fail Refusal.already_ended }
+  journey.order.carrier
 }
 
 pub fn Network.add_carrier(edit self, station: DockId) -> CarrierId {

@@ -274,6 +274,9 @@ pub fn Plant.launch(edit self, id: CarrierId, take route: List<Leg>) {
   @carriers[id] = Carrier { place: :tube(position), legs: route }
 }
 
+// Gives a carrier that's under way other legs to finish, and so other places.
+pub fn Plant.rebook(edit self, id: CarrierId, take legs: List<Leg>) { @carriers[id].legs = legs }
+
 // Takes a carrier in a tube to its next part or phase, or lands it.
 pub fn Plant.step(edit self, id: CarrierId) {
   proved require @carriers.get(id) is some(Carrier { place: :tube(_), .. })

@@ -43,9 +43,10 @@ fn journey_row(network: Network, journey: Journey) -> Text {
 
   site = network.plant.site.value
   order = journey.order
+  asked = if journey.asked == order.to { "" } else { " asked={site.docks[journey.asked].name}" }
   "journey={journey.id} carrier={order.carrier} from={site.docks[order.from].name}"
     + " to={site.docks[order.to].name} urgency={order.urgency.name} load={order.load.name}"
-    + " sent={seconds(journey.sent)} {progress(network, journey)}"
+    + " sent={seconds(journey.sent)} {progress(network, journey)}{asked}"
 }
 
 spec fn is_current(network: Network, journey: Journey) -> Bool {

@@ -11,6 +11,7 @@ pub type Command =
   | send(Send)
   | unload(DockId)
   | cancel(JourneyId)
+  | redirect(JourneyId, DockId)
   | add(DockId)
   | remove(CarrierId)
   | jam(Stretch)
@@ -33,7 +34,7 @@ pub type Poll =
   | status
 
 const verbs = """
-  SEND UNLOAD CANCEL ADD REMOVE JAM CLEAR
+  SEND UNLOAD CANCEL REDIRECT ADD REMOVE JAM CLEAR
   JOURNEY JOURNEYS STATIONS FULL MISSING BAYS ZONES DIVERTERS CARRIERS STRETCHES STATUS
   """
 
@@ -43,6 +44,8 @@ pub fn parse(site: Layout, line: [u8]) -> Request {
     ["SEND", ..] => :command(:send(parse_send(site, words[1..])))
     ["UNLOAD", station] => :command(:unload(parse_station(site, station)))
     ["CANCEL", id] => :command(:cancel(JourneyId(parse_number(id))))
+    ["REDIRECT", id, station] =>
+      :command(:redirect(JourneyId(parse_number(id)), parse_station(site, station)))
     ["ADD", station] => :command(:add(parse_station(site, station)))
     ["REMOVE", id] => :command(:remove(CarrierId(parse_number(id))))
     ["JAM", stretch] => :command(:jam(parse_stretch(site, stretch)))

@@ -1,0 +1,62 @@
+// Changes where journeys are going. Like launching's, these steps come partway through a change, so
+// they take the network's parts.
+import ./blowers { Blowers }
+import ./dispatch { Plan }
+import ./journeys { Journeys, Order }
+import ./launching { line_for }
+import ./layout { DockId, Layout }
+import ./plant { Carrier, CarrierId, Plant }
+import ./refusal { Refusal }
+import ./routes { Leg }
+
+// Gives a carrier's journey a new destination, or fails and changes nothing.
+pub fn redirect(
+  edit plant: Plant,
+  blowers: Blowers,
+  edit journeys: Journeys,
+  id: CarrierId,
+  to: DockId,
+) {
+  var plan = Plan(plant, blowers.blocked_zones())
+  for order in line_for(plant, blowers, journeys, plan) {
+    if order.carrier == id { break }
+    plan.keep_places_for(plant, order)
+  }
+
+  change_destination(edit plant, edit journeys, plan, id, to)
+}
+
+// The plan has kept places for all who are ahead of this journey in line.
+fn change_destination(
+  edit plant: Plant,
+  edit journeys: Journeys,
+  plan: Plan,
+  id: CarrierId,
+  to: DockId,
+) {
+  order = journeys.active[id].order
+  if to == order.to { return }
+
+  carrier = plant.carriers[id]
+  if carrier.place is :rack(_) {
+    if to == order.from { fail Refusal.same_station }
+  } else {
+    legs = new_legs(plant.site.value, carrier, to) else fail Refusal.too_late
+    if legs.any(leg => enters_another_jam(plan, carrier, leg)) { fail Refusal.zone_blocked }
+    if not legs.all(leg => plan.has_room(leg.to) or carrier.holds(leg.to)) { fail Refusal.no_room }
+    plant.rebook(id, legs)
+  }
+
+  journeys.redirect(id, to)
+}
+
+// Returns all the legs that a carrier would have left, or none if it has no bay to turn in.
+fn new_legs(site: Layout, carrier: Carrier, to: DockId) -> List<Leg>? {
+  kept = if carrier.place is :tube(_) { 1 } else { 0 }
+  next = try carrier.legs.get(kept)
+  carrier.legs[..kept] + routes.from_bay(site, next.from, next.zone, to)
+}
+
+fn enters_another_jam(plan: Plan, carrier: Carrier, leg: Leg) -> Bool {
+  plan.blocked_zones.has(leg.zone) and not carrier.legs.any(booked => booked.zone == leg.zone)
+}
