@@ -13,6 +13,7 @@ data Step { at: Text, phase: Text, time: Duration }
 data Trip {
   number: Int,
   order: Order,
+  asked: DockId,
   sent: Duration,
   legs: List<Leg> = [],    // The legs that are booked and not yet finished.
   steps: List<Step> = [],  // What's left of the current leg, while it's in a tube.
@@ -62,12 +63,16 @@ fn Model.put_on_rack(edit self, station: DockId) {
 
 fn Model.begin(edit self, order: Order) {
   @last_journey += 1
-  @trips[order.carrier] = Trip { number: @last_journey, order, sent: @now }
+  @trips[order.carrier] = Trip { number: @last_journey, order, asked: order.to, sent: @now }
 }
 
 fn Model.end(edit self, id: CarrierId, outcome: Str) {
-  @endings[@trips[id].number] = "state={outcome} ended={seconds(@now)}"
+  @endings[@trips[id].number] = "state={outcome} ended={seconds(@now)}{@asked(@trips[id])}"
   @trips.retain((other, _) => other != id)
+}
+
+fn Model.asked(self, trip: Trip) -> Text {
+  if trip.asked == trip.order.to { "" } else { " asked={@name(trip.asked)}" }
 }
 
 fn seconds(time: Duration) -> Text { time.float_seconds().to_fixed(3) }
@@ -91,6 +96,39 @@ pub fn Model.cancel(edit self, number: Int) -> Text {
   @end(trip.order.carrier, "canceled")
   @dispatch()
   "OK"
+}
+
+pub fn Model.redirect(edit self, number: Int, to: DockId) -> Text {
+  if @endings.has(number) { return "ERR already_ended" }
+  trips = @trips.values()
+  trip = trips.first_where(each => each.number == number) else return "ERR unknown_journey"
+  if @turn(trip.order.carrier, to, @line()) is some(refusal) { return "ERR {refusal}" }
+  @dispatch()
+  "OK to={@name(to)}"
+}
+
+// Changes a trip's destination, or returns why it can't.
+fn Model.turn(edit self, id: CarrierId, to: DockId, line: [Order]) -> Text? {
+  trip = copy @trips[id]
+  if to == trip.order.to { return none }
+  if trip.legs.is_empty() {
+    if to == trip.order.from { return "same_station" }
+  } else {
+    if not trip.is_in_a_bay() and @site.is_station(trip.legs[0].to) { return "too_late" }
+    planned = trip.legs[if trip.is_in_a_bay() { 0 } else { 1 }]
+    route = routes.from_bay(@site, planned.from, planned.zone, to)
+    old_zones = trip.legs.map(leg => leg.zone)
+    if route.any(leg => @is_blocked(leg.zone) and not old_zones.has(leg.zone)) {
+      return "zone_blocked"
+    }
+
+    kept = @first_calls_before(id, line)
+    if route.any(leg => not trip.has_booked(leg.to) and @is_full(leg.to, kept)) { return "no_room" }
+    @trips[id].legs = if trip.is_in_a_bay() { route } else { trip.legs[..1] + route }
+  }
+
+  @trips[id].order.to = to
+  none
 }
 
 pub fn Model.unload(edit self, station: DockId) -> Text {
@@ -132,6 +170,11 @@ pub fn Model.clear(edit self, stretch: Str) -> Text {
   @jams.swap_remove("stretch:{stretch}")
   @dispatch()
   "OK"
+}
+
+// The numbers of the journeys that have left their stations.
+pub fn Model.launched(self) -> List<Int> {
+  @trips.values().filter(trip => not trip.legs.is_empty()).map(trip => trip.number)
 }
 
 // Travel.
@@ -276,9 +319,31 @@ fn Model.urgency_in_line(self, order: Order) -> Urgency {
   }
 }
 
-fn Model.dispatch(edit self) {
+fn Model.line(self) -> List<Order> {
   orders = @trips.map((_, trip) => trip.order) + @restocking()
-  line = Urgency.all.flat_map(urgency => orders.filter(order => @urgency_in_line(order) == urgency))
+  Urgency.all.flat_map(urgency => orders.filter(order => @urgency_in_line(order) == urgency))
+}
+
+// Has an entry for each place that someone ahead of a carrier has first call on.
+fn Model.first_calls_before(self, id: CarrierId, line: [Order]) -> List<DockId> {
+  var kept = List<DockId>()
+  for order in line {
+    if order.carrier == id { break }
+    route = routes.between(@site, order.from, order.to)
+    if @places[order.carrier].starts_with("rack:") and @jam_reason(route) is none {
+      kept.extend(@needed(order, route, kept))
+    }
+  }
+
+  kept
+}
+
+fn Model.needed(self, order: Order, route: [Leg], kept: [DockId]) -> List<DockId> {
+  if @is_full(order.to, kept) { [order.to] } else { route.map(leg => leg.to) }
+}
+
+fn Model.dispatch(edit self) {
+  line = @line()
   var kept = List<DockId>()
   for order in line {
     if @places[order.carrier].starts_with("rack:") {
@@ -297,12 +362,7 @@ fn Model.leave_station(edit self, order: Order, line: [Order], edit kept: List<D
     return
   }
 
-  needed: List<DockId> = if @is_full(order.to, kept) {
-    [order.to]
-  } else {
-    route.map(leg => leg.to)
-  }
-
+  needed = @needed(order, route, kept)
   for dock in needed {
     trips = line.filter_map(other => @trips.get(other.carrier))
     inside = trips.filter(trip => trip.is_in(dock))
@@ -385,7 +445,7 @@ pub fn Model.journey_rows(self) -> List<Text> {
   @trips.map((id, trip) => {
     Order { from, to, urgency, load, .. } = trip.order
     "journey={trip.number} carrier={id} from={@name(from)} to={@name(to)} urgency={urgency}"
-      + " load={load} sent={seconds(trip.sent)} {@progress(id)}"
+      + " load={load} sent={seconds(trip.sent)} {@progress(id)}{@asked(trip)}"
   })
 }
 

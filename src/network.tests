@@ -31,7 +31,7 @@ fn Shift.any_station(edit self) -> Text {
 }
 
 fn Shift.act(edit self) {
-  match @rng.below(40) {
+  match @rng.below(45) {
     0..=15 => @send_something()
     16..=21 => _ = ask(edit @network, "UNLOAD {@any_station()}")
     22 | 23 =>
@@ -48,6 +48,7 @@ fn Shift.act(edit self) {
       @jams.add(stretch)
     }
     29 => @clear_jams()
+    30..=34 => @redirect_something()
     else => @watch(@rng.below(160))
   }
 }
@@ -62,6 +63,29 @@ fn Shift.send_something(edit self) {
   journey = number(reply, "journey")
   @destinations[journey] = to
   if is_fragile { @fragile[CarrierId(number(reply, "carrier"))] = journey }
+}
+
+fn Shift.redirect_something(edit self) {
+  row = @rng.choice(rows(edit @network, "JOURNEYS")) else return
+  journey = number(row, "journey")
+  reply = ask(edit @network, "REDIRECT {journey} {@any_station()}")
+  if reply.starts_with("OK") and @destinations.has(journey) {
+    @destinations[journey] = value_of(reply, "to")
+  }
+
+  check_bookings(@network)
+}
+
+// Each carrier that has left has booked a place in its destination's bin, and there's one for it.
+fn check_bookings(network: Network) {
+  plant = network.plant
+  for id, journey in network.journeys.active {
+    expect plant.carriers[id].place is :rack(_) or plant.carriers[id].holds(journey.order.to)
+  }
+
+  for id: DockId, dock in plant.site.docks {
+    expect plant.carriers.count((_, carrier) => carrier.holds(id)) <= dock.places
+  }
 }
 
 fn Shift.remove_something(edit self) {
@@ -139,7 +163,8 @@ fn Shift.wind_down(edit self) {
     expect rows(edit @network, "ZONES").all(row => row.ends_with("state=idle"))
     full = rows(edit @network, "FULL").map(row => value_of(row, "station"))
     for row in rows(edit @network, "JOURNEYS") {
-      expect full.has(value_of(row, "to")) and row.ends_with("reason=no_room:{value_of(row, "to")}")
+      to = value_of(row, "to")
+      expect full.has(to) and value_of(row, "reason") == "no_room:{to}"
     }
 
     if full.is_empty() { return }
@@ -208,9 +233,11 @@ fn ask_model(edit plain: Model, site: Layout, edit rng: random.Rng) -> (Text, Te
   }
 
   journey = max(plain.last_journey + 1 - rng.below(8), 0)
+  under_way = if rng.chance(0.7) { rng.choice(plain.launched()) } else { none }
+  redirected = under_way else journey
   urgency = Urgency.all[rng.below(3)]
   send = "SEND {name} any {site.docks[to].name} {urgency}"
-  match rng.below(24) {
+  match rng.below(28) {
     0..=6 => (send, plain.send(from, to, urgency, :supplies))
     7..=9 => ("{send} fragile", plain.send(from, to, urgency, :fragile))
     10..=14 => ("UNLOAD {name}", plain.unload(from))
@@ -218,6 +245,7 @@ fn ask_model(edit plain: Model, site: Layout, edit rng: random.Rng) -> (Text, Te
     17 => ("ADD {name}", plain.add(from))
     18 => ("REMOVE {carrier}", plain.remove(carrier))
     19 => ("JAM {stretch}", plain.jam(stretch))
+    20..=23 => ("REDIRECT {redirected} {name}", plain.redirect(redirected, from))
     else => ("CLEAR {stretch}", plain.clear(stretch))
   }
 }
