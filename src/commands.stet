@@ -15,8 +15,10 @@ pub fn run(edit network: Network, command: Command) -> Text {
     else => 0
   }
 
-  // A SEND to another station isn't refused if the rack has an empty that fits it.
-  claim if command is :send(request) and request.from != request.to {
+  // A SEND to another open station isn't refused if the rack has an empty that fits it.
+  claim if command is :send(request)
+      and request.from != request.to
+      and not (old network.closures).is_closed(request.to) {
     succeeds == any id, carrier in old network.plant.carriers {
       carrier.place == :rack(request.from)
         and not (old network.journeys.active).has(id)
@@ -39,6 +41,8 @@ pub fn run(edit network: Network, command: Command) -> Text {
     :unload(station) => return polls.listing(network.unload(station).map(id => "carrier={id}"))
     :add(station) => return "OK carrier={network.add_carrier(station)}"
     :redirect(journey, to) => return run_redirect(edit network, journey, to)
+    :close(station) => return polls.listing(network.close(station).map(id => "journey={id}"))
+    :open(station) => network.open(station)
     :cancel(journey) => network.cancel(journey)
     :remove(carrier) => network.remove_carrier(carrier)
     :jam(stretch) => network.jam(stretch)
@@ -49,13 +53,14 @@ pub fn run(edit network: Network, command: Command) -> Text {
 }
 
 fn run_send(edit network: Network, request: Send) -> Text {
-  Send { from, to, urgency, load, .. } = request
+  Send { from, urgency, load, .. } = request
+  to = network.closures.destination_for(request.to)
   carrier = request.carrier else network.empties_at(from).first() else fail Refusal.no_empties
   journey = network.send(Order { carrier, from, to, urgency, load })
   "OK journey={journey} carrier={carrier}"
 }
 
-fn run_redirect(edit network: Network, journey: JourneyId, to: DockId) -> Text {
-  network.redirect(journey, to)
+fn run_redirect(edit network: Network, journey: JourneyId, asked: DockId) -> Text {
+  to = network.redirect(journey, asked)
   "OK to={network.plant.site.docks[to].name}"
 }

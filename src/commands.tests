@@ -39,6 +39,10 @@ test "a refused request is told why" {
     ("REDIRECT first icu", "bad_arguments"),
     ("REDIRECT 1 acute-bay", "unknown_station"),
     ("REDIRECT 1 icu", "unknown_journey"),
+    ("CLOSE", "bad_arguments"),
+    ("CLOSE acute-bay", "unknown_station"),
+    ("OPEN icu lab", "bad_arguments"),
+    ("OPEN morgue", "unknown_station"),
     ("REMOVE 31", "unknown_carrier"),
     ("ADD morgue", "unknown_station"),
     ("ADD stores-bay", "unknown_station"),
@@ -232,7 +236,10 @@ test "any line is answered, and one that's refused changes nothing" (
   picks: List<u8>,
   noise: Text,
 ) {
-  verbs = ["SEND", "UNLOAD", "CANCEL", "REDIRECT", "ADD", "REMOVE", "JAM", "CLEAR", "JOURNEY"]
+  verbs = [
+    "SEND", "UNLOAD", "CANCEL", "REDIRECT", "CLOSE", "OPEN", "ADD", "REMOVE", "JAM", "CLEAR",
+    "JOURNEY",
+  ]
   words: List<Text> = ["icu", "lab", "any", "1", "22", "stat", "fragile", "acute-2/icu", noise]
   arguments = picks.map(pick => words[pick % words.size]).join(" ")
   var network = Network(hospital)

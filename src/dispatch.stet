@@ -1,4 +1,5 @@
 // Decides which waiting carriers to launch. It only proposes, and the plant checks each launch.
+import ./closures { Closures }
 import ./journeys { Journey, Order, Urgency }
 import ./layout { DockId, Layout, ZoneId }
 import ./plant { Carrier, CarrierId, Plant, has_a_route, inside_or_coming }
@@ -7,7 +8,7 @@ import ./routes { Leg }
 part proofs/dispatch
 
 // Why a carrier is waiting.
-pub type Hold = zone_busy(ZoneId) | zone_blocked(ZoneId) | no_room(DockId)
+pub type Hold = zone_busy(ZoneId) | zone_blocked(ZoneId) | no_room(DockId) | closed(DockId)
 
 pub data Launch { order: Order, route: List<Leg> }
 
@@ -16,6 +17,7 @@ pub type Plan {
   pub readonly holds: Map<CarrierId, Hold> = Map(),
   busy_zones: Set<ZoneId> = Set(),
   pub readonly blocked_zones: Set<ZoneId>,
+  pub readonly closures: Closures,
   // The places that aren't booked by a carrier that a jam keeps from reaching them.
   usable_places: SideTable<DockId, Int>,
   // The places that aren't held by any carrier, or set aside earlier in this plan.
@@ -38,16 +40,18 @@ pub spec fn is_in_hand(plant: Plant, order: Order) -> Bool {
     }
 }
 
-pub fn Plan.new(plant: Plant, blocked_zones: Set<ZoneId>) -> Plan {
+pub fn Plan.new(plant: Plant, blocked_zones: Set<ZoneId>, closures: Closures) -> Plan {
   claim never panics
   claim result.fits(plant),
     result.launches.is_empty(),
     result.orders.is_empty(),
-    identical(result.blocked_zones, blocked_zones)
+    identical(result.blocked_zones, blocked_zones),
+    identical(result.closures, closures)
 
   Plan {
     busy_zones: zones_in_use(plant),
     blocked_zones,
+    closures,
     usable_places: count_usable_places(plant, blocked_zones),
     free_places: count_free_places(plant),
   }
@@ -150,6 +154,7 @@ pub fn Plan.serve(edit self, plant: Plant, line: [Order]) {
   proved require has_stat_first(line)
   claim never panics
   claim @fits(plant), @orders == line, identical(@blocked_zones, old @blocked_zones)
+  claim identical(@closures, old @closures)
   claim every order in line { @has_settled(plant, order) }
 
   @orders = proof_only(line)
@@ -174,7 +179,7 @@ pub fn Plan.serve(edit self, plant: Plant, line: [Order]) {
   for done, order in line {
     invariant @fits(plant), @orders == line, identical(@blocked_zones, old @blocked_zones)
     invariant every at in 0..done { @has_settled(plant, line[at]) }
-    invariant @lists_all_holders(plant, line)
+    invariant @lists_all_holders(plant, line), identical(@closures, old @closures)
 
     match plant.carriers[order.carrier].place {
       :rack(_) => @leave_station(plant, order)
@@ -212,6 +217,11 @@ fn Plan.hold(self, route: [Leg]) -> Hold? {
   @hold_by_zone(route[0].zone)
 }
 
+// Returns what keeps a carrier at its station with first call on no place.
+fn Plan.lasting_hold(self, order: Order, route: [Leg]) -> Hold? {
+  if @closures.is_closed(order.to) { :closed(order.to) } else { @hold_by_jam(route) }
+}
+
 pub fn Plan.hold_by_jam(self, route: [Leg]) -> Hold? {
   if route.first_where(leg => @blocked_zones.has(leg.zone)) is some(blocked) {
     return :zone_blocked(blocked.zone)
@@ -236,10 +246,10 @@ fn Plan.leave_station(edit self, plant: Plant, order: Order) {
 
   route = routes.between(plant.site.value, order.from, order.to)
 
-  // A jam or a full bin may last for hours, so a carrier that's held by one keeps no bay for
-  // itself.
-  if @hold_by_jam(route) is some(jam) {
-    @holds[order.carrier] = jam
+  // A closure, a jam or a full bin may last for hours, so a carrier that's held by one keeps no bay
+  // for itself.
+  if @lasting_hold(order, route) is some(lasting) {
+    @holds[order.carrier] = lasting
     return
   }
 
@@ -275,7 +285,7 @@ fn Plan.needed_legs(self, route: [Leg]) -> [Leg] {
 pub fn Plan.keep_places_for(edit self, plant: Plant, order: Order) {
   if plant.carriers[order.carrier].place is not :rack(_) { return }
   route = routes.between(plant.site.value, order.from, order.to)
-  if @hold_by_jam(route) is none { @set_aside(@needed_legs(route)) }
+  if @lasting_hold(order, route) is none { @set_aside(@needed_legs(route)) }
 }
 
 fn Plan.set_aside(edit self, legs: [Leg]) {

@@ -99,7 +99,7 @@ fn count_supplies(plant: Plant, journeys: Map<CarrierId, Journey>, plan: Plan) -
   site = plant.site.value
   var supplies = Map.of(
     site.stations(),
-    station => (station, Supply { station, wanted: site.stock_of(station) }),
+    station => (station, Supply { station, wanted: plan.closures.wanted_at(site, station) }),
   )
   for id, carrier in plant.carriers {
     invariant every dock: DockId { supplies.has(dock) == site.is_station(dock) }

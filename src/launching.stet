@@ -3,6 +3,7 @@
 // parts.
 import shared_state { Table }
 import ./blowers { Blowers, Event, only_moved }
+import ./closures { Closures }
 import ./dispatch {
   Hold, Launch, Plan, can_all_go, is_busy_after, is_in_hand, is_proper, places_used, room,
   room_after,
@@ -45,51 +46,54 @@ pub spec fn Snapshot.is_explained_by(self, holds: Map<CarrierId, Hold>) -> Bool 
       match hold {
         :zone_busy(zone) => @blowers.runs.get(zone) is some(run) and not run.is_missing
         :zone_blocked(zone) => @blowers.runs.get(zone) is some(run) and run.is_missing
-        :no_room(dock) => Int(dock) < @plant.site.docks.size
+        :no_room(dock) | :closed(dock) => Int(dock) < @plant.site.docks.size
       }
     }
 }
 
 // A carrier in a bay waits only while its next zone has a carrier in it. If no zone has one, then
-// each journey is waiting for its own bin to have room.
-pub spec fn Snapshot.has_no_deadlock(self) -> Bool {
+// each journey is waiting for its own bin to have room, or for its destination to open.
+pub spec fn Snapshot.has_no_deadlock(self, closures: Closures) -> Bool {
   every _, carrier in @plant.carriers {
     if carrier.legs.first() is some(next) { @blowers.runs.has(next.zone) }
   }
-    and (not @blowers.runs.is_empty()
-      or every _, journey in @journeys { room(@plant, journey.order.to) <= 0 })
+    and (not @blowers.runs.is_empty() or every _, journey in @journeys {
+      room(@plant, journey.order.to) <= 0 or closures.is_closed(journey.order.to)
+    })
 }
 
 // Launches all that can go, and returns why each of the others is waiting. Call this after any
-// change to the carriers, journeys or blocked zones.
+// change to the carriers, journeys, closures or blocked zones.
 pub fn launch_all(
   edit plant: Plant,
   edit blowers: Blowers,
   edit journeys: Journeys,
+  closures: Closures,
 ) -> Map<CarrierId, Hold> {
   proved require snapshot(plant, blowers, journeys).is_in_step()
   claim never panics except [out_of_numbers]
   claim snapshot(plant, blowers, journeys).is_in_step()
   claim snapshot(plant, blowers, journeys).is_explained_by(result)
-  claim snapshot(plant, blowers, journeys).has_no_deadlock()
+  claim snapshot(plant, blowers, journeys).has_no_deadlock(closures)
   claim snapshot(plant, blowers, journeys)
     .only_launched_since(old snapshot(plant, blowers, journeys))
 
   spec start = snapshot(plant, blowers, journeys)
-  plan = make_plan(plant, blowers, journeys)
+  plan = make_plan(plant, blowers, journeys, closures)
   carry_out(edit plant, edit blowers, edit journeys, plan.launches)
   proof gives_reasons(plan, start, snapshot(plant, blowers, journeys))
   proof leaves_no_deadlock(plan, start, snapshot(plant, blowers, journeys))
   plan.holds
 }
 
-fn make_plan(plant: Plant, blowers: Blowers, journeys: Journeys) -> Plan {
+fn make_plan(plant: Plant, blowers: Blowers, journeys: Journeys, closures: Closures) -> Plan {
   spec start = snapshot(plant, blowers, journeys)
   proved require start.is_in_step()
   claim never panics
   claim is_plan_for(result, start), every launch in result.launches { start.allows(launch.order) }
+  claim identical(result.closures, closures)
 
-  var plan = Plan(plant, blowers.blocked_zones())
+  var plan = Plan(plant, blowers.blocked_zones(), closures)
   plan.serve(plant, line_for(plant, blowers, journeys, plan))
   plan
 }

@@ -2,6 +2,7 @@
 // A change runs on a draft, so one that's refused leaves no trace.
 import shared_state { SharedState, Table, Visitor }
 import ./blowers { Blowers, length_of }
+import ./closures { Closures }
 import ./dispatch { Hold }
 import ./journeys { Journey, JourneyId, Journeys, Order, out_of_numbers }
 import ./launching { launch_all, snapshot }
@@ -17,6 +18,7 @@ pub type Network {
   pub readonly plant: Plant,
   pub readonly blowers: Blowers = Blowers(),
   pub readonly journeys: Journeys = Journeys(),
+  pub readonly closures: Closures = Closures(),
   pub readonly holds: Map<CarrierId, Hold> = Map(),  // Why each waiting carrier is waiting.
 }
   // Neither time nor any other command changes the number of carriers.
@@ -28,7 +30,7 @@ pub type Network {
   claim snapshot(@plant, @blowers, @journeys).is_in_step()
   // Every waiting carrier has a reason, and they never wait for each other in a circle.
   claim snapshot(@plant, @blowers, @journeys).is_explained_by(@holds)
-  claim snapshot(@plant, @blowers, @journeys).has_no_deadlock()
+  claim snapshot(@plant, @blowers, @journeys).has_no_deadlock(@closures)
   // A load's journey goes on until its carrier is in the bin that it was sent to.
   claim every method except [cancel, redirect, remove_carrier] {
     @loses_no_load_of(old @journeys.active)
@@ -112,7 +114,7 @@ pub fn Network.send(edit self, order: Order) -> JourneyId {
   if not @plant.carriers.has(order.carrier) { fail Refusal.unknown_carrier }
   if not @empties_at(order.from).has(order.carrier) { fail Refusal.carrier_unavailable }
   id = @journeys.begin(order, @blowers.now)
-  @holds = launch_all(edit @plant, edit @blowers, edit @journeys)
+  @holds = launch_all(edit @plant, edit @blowers, edit @journeys, @closures)
   id
 }
 
@@ -125,16 +127,18 @@ pub fn Network.cancel(edit self, id: JourneyId) {
   carrier = @carrier_of(id)
   if @plant.carriers[carrier].place is not :rack(_) { fail Refusal.already_launched }
   @journeys.end(carrier, :canceled, @blowers.now)
-  @holds = launch_all(edit @plant, edit @blowers, edit @journeys)
+  @holds = launch_all(edit @plant, edit @blowers, edit @journeys, @closures)
 }
 
-// Changes the destination of a load or an empty.
-pub fn Network.redirect(edit self, id: JourneyId, to: DockId) {
-  require @plant.site.is_station(to)
+// Changes the destination of a load or an empty, and returns the new one.
+pub fn Network.redirect(edit self, id: JourneyId, asked: DockId) -> DockId {
+  require @plant.site.is_station(asked)
 
   carrier = @carrier_of(id)
-  redirecting.redirect(edit @plant, @blowers, edit @journeys, carrier, to)
-  @holds = launch_all(edit @plant, edit @blowers, edit @journeys)
+  to = @closures.destination_for(asked)
+  redirecting.redirect(edit @plant, @blowers, edit @journeys, @closures, carrier, to)
+  @holds = launch_all(edit @plant, edit @blowers, edit @journeys, @closures)
+  to
 }
 
 // Fails unless the journey is under way.
@@ -144,12 +148,35 @@ fn Network.carrier_of(self, id: JourneyId) -> CarrierId {
   journey.order.carrier
 }
 
+// Closes a station, and returns the journeys that have left and will still land there.
+pub fn Network.close(edit self, station: DockId) -> List<JourneyId> {
+  require @plant.site.is_station(station)
+
+  @closures.close(station)
+  @holds = launch_all(edit @plant, edit @blowers, edit @journeys, @closures)
+  @on_their_way_to(station)
+}
+
+fn Network.on_their_way_to(self, station: DockId) -> List<JourneyId> {
+  @journeys.active
+    .filter_map((id, journey) => {
+      has_left = not @plant.carriers[id].legs.is_empty()
+      if has_left and journey.order.to == station { journey.id } else { none }
+    })
+    .sorted()
+}
+
+pub fn Network.open(edit self, station: DockId) {
+  @closures.open(station)
+  @holds = launch_all(edit @plant, edit @blowers, edit @journeys, @closures)
+}
+
 pub fn Network.add_carrier(edit self, station: DockId) -> CarrierId {
   require @plant.site.is_station(station)
 
   if @plant.carriers.size >= max_carriers { fail Refusal.too_many_carriers }
   id = @plant.add(station)
-  @holds = launch_all(edit @plant, edit @blowers, edit @journeys)
+  @holds = launch_all(edit @plant, edit @blowers, edit @journeys, @closures)
   id
 }
 
@@ -166,7 +193,7 @@ pub fn Network.remove_carrier(edit self, id: CarrierId) {
   }
 
   launching.take_out(edit @plant, edit @blowers, edit @journeys, id)
-  @holds = launch_all(edit @plant, edit @blowers, edit @journeys)
+  @holds = launch_all(edit @plant, edit @blowers, edit @journeys, @closures)
 }
 
 // Empties a station's bin. Its carriers go on the rack as empties, and are returned.
@@ -174,7 +201,7 @@ pub fn Network.unload(edit self, station: DockId) -> List<CarrierId> {
   require @plant.site.is_station(station)
 
   arrivals = @plant.unload(station)
-  @holds = launch_all(edit @plant, edit @blowers, edit @journeys)
+  @holds = launch_all(edit @plant, edit @blowers, edit @journeys, @closures)
   arrivals
 }
 
@@ -182,7 +209,7 @@ pub fn Network.jam(edit self, stretch: Stretch) { @blowers.jam(stretch) }
 
 pub fn Network.clear(edit self, stretch: Stretch) {
   @blowers.clear(@plant, stretch)
-  @holds = launch_all(edit @plant, edit @blowers, edit @journeys)
+  @holds = launch_all(edit @plant, edit @blowers, edit @journeys, @closures)
 }
 
 // Lets simulated time pass.
@@ -213,11 +240,11 @@ fn Network.advance_to_event(edit self, limit: Duration) -> Bool {
     some(:landed(carrier)) => launching.receive(edit @plant, @blowers, edit @journeys, carrier)
     some(:went_missing) => {}
     none => {
-      proof launching.stays_settled(start, snapshot(@plant, @blowers, @journeys), @holds)
+      proof launching.stays_settled(start, snapshot(@plant, @blowers, @journeys), @holds, @closures)
       return false
     }
   }
 
-  @holds = launch_all(edit @plant, edit @blowers, edit @journeys)
+  @holds = launch_all(edit @plant, edit @blowers, edit @journeys, @closures)
   true
 }

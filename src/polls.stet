@@ -114,8 +114,10 @@ fn missing_row(network: Network, run: Run) -> Text {
 fn station_row(network: Network, station: DockId) -> Text {
   site = network.plant.site.value
   empties = network.empties_at(station).size
+  wanted = network.closures.wanted_at(site, station)
+  closure = if network.closures.is_closed(station) { " state=closed forward=-" } else { "" }
   "station={site.docks[station].name} zone={site.zones[site.zone_of(station)].name}"
-    + " empties={empties} wanted={site.stock_of(station)} {occupancy(network.plant, station)}"
+    + " empties={empties} wanted={wanted} {occupancy(network.plant, station)}{closure}"
 }
 
 fn full_bins(plant: Plant) -> List<DockId> {
@@ -177,6 +179,7 @@ fn hold_name(site: Layout, hold: Hold) -> Text {
     :zone_busy(zone) => "zone_busy:{site.zones[zone].name}"
     :zone_blocked(zone) => "zone_blocked:{site.zones[zone].name}"
     :no_room(dock) => "no_room:{site.docks[dock].name}"
+    :closed(station) => "closed:{site.docks[station].name}"
   }
 }
 

@@ -12,6 +12,8 @@ pub type Command =
   | unload(DockId)
   | cancel(JourneyId)
   | redirect(JourneyId, DockId)
+  | close(DockId)
+  | open(DockId)
   | add(DockId)
   | remove(CarrierId)
   | jam(Stretch)
@@ -34,7 +36,7 @@ pub type Poll =
   | status
 
 const verbs = """
-  SEND UNLOAD CANCEL REDIRECT ADD REMOVE JAM CLEAR
+  SEND UNLOAD CANCEL REDIRECT CLOSE OPEN ADD REMOVE JAM CLEAR
   JOURNEY JOURNEYS STATIONS FULL MISSING BAYS ZONES DIVERTERS CARRIERS STRETCHES STATUS
   """
 
@@ -46,6 +48,8 @@ pub fn parse(site: Layout, line: [u8]) -> Request {
     ["CANCEL", id] => :command(:cancel(JourneyId(parse_number(id))))
     ["REDIRECT", id, station] =>
       :command(:redirect(JourneyId(parse_number(id)), parse_station(site, station)))
+    ["CLOSE", station] => :command(:close(parse_station(site, station)))
+    ["OPEN", station] => :command(:open(parse_station(site, station)))
     ["ADD", station] => :command(:add(parse_station(site, station)))
     ["REMOVE", id] => :command(:remove(CarrierId(parse_number(id))))
     ["JAM", stretch] => :command(:jam(parse_stretch(site, stretch)))

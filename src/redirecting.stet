@@ -1,6 +1,7 @@
 // Changes where journeys are going. Like launching's, these steps come partway through a change, so
 // they take the network's parts.
 import ./blowers { Blowers }
+import ./closures { Closures }
 import ./dispatch { Plan }
 import ./journeys { Journeys, Order }
 import ./launching { line_for }
@@ -14,10 +15,11 @@ pub fn redirect(
   edit plant: Plant,
   blowers: Blowers,
   edit journeys: Journeys,
+  closures: Closures,
   id: CarrierId,
   to: DockId,
 ) {
-  var plan = Plan(plant, blowers.blocked_zones())
+  var plan = Plan(plant, blowers.blocked_zones(), closures)
   for order in line_for(plant, blowers, journeys, plan) {
     if order.carrier == id { break }
     plan.keep_places_for(plant, order)

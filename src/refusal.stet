@@ -7,6 +7,7 @@ pub type Refusal =
   | unknown_carrier
   | unknown_journey      // It never began, or it ended too long ago.
   | same_station         // A carrier can't be sent to where it already is.
+  | station_closed       // The station is closed, and nothing open stands in for it.
   | no_empties           // The station has no empty to load.
   | carrier_unavailable  // That carrier isn't an empty on this station's rack.
   | carrier_moving       // A carrier in a tube can be removed only once it's missing.

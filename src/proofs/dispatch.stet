@@ -123,7 +123,7 @@ spec fn Plan.has_true_holds(self) -> Bool {
     match hold {
       :zone_busy(zone) => @busy_zones.has(zone) and not @blocked_zones.has(zone)
       :zone_blocked(zone) => @blocked_zones.has(zone)
-      :no_room(dock) => Int(dock) < @free_places.items.size
+      :no_room(dock) | :closed(dock) => Int(dock) < @free_places.items.size
     }
   }
 }
@@ -150,8 +150,9 @@ pub spec fn Plan.has_settled(self, plant: Plant, order: Order) -> Bool {
   id = order.carrier
   carrier = plant.carriers.get(id) else return false
   match carrier.place {
-    :rack(_) =>
-      @has_launched(id) or (@holds.has(id) and (not @is_idle(plant) or room(plant, order.to) <= 0))
+    :rack(_) => @has_launched(id)
+      or (@holds.has(id)
+        and (not @is_idle(plant) or room(plant, order.to) <= 0 or @closures.is_closed(order.to)))
     :dock(_) => @has_settled_in_bay(plant, id)
     :tube(_) => true
   }
@@ -169,6 +170,7 @@ spec fn Plan.adds_to(self, before: Plan) -> Bool {
     and every id, _ in before.holds { @holds.has(id) }
     and every zone in before.busy_zones { @busy_zones.has(zone) }
     and identical(@blocked_zones, before.blocked_zones)
+    and identical(@closures, before.closures)
     and @orders == before.orders
 }
 

@@ -103,7 +103,7 @@ proof fn gives_reasons(plan: Plan, before: Snapshot, after: Snapshot) {
 
 proof fn leaves_no_deadlock(plan: Plan, before: Snapshot, after: Snapshot) {
   require is_plan_for(plan, before), has_carried_out(before, after, plan.launches)
-  claim after.has_no_deadlock()
+  claim after.has_no_deadlock(plan.closures)
 
   (was, now, runs) = (before.plant, after.plant, after.blowers.runs)
   prove every zone: ZoneId {
@@ -127,11 +127,13 @@ proof fn leaves_no_deadlock(plan: Plan, before: Snapshot, after: Snapshot) {
     prove plan.launches.first() is none
     prove every id, carrier in was.carriers { now.carriers.get(id) == carrier }
     prove plan.is_idle(was)
-    prove every id, journey in after.journeys { room(now, journey.order.to) <= 0 } by {
+    prove every id, journey in after.journeys {
+      room(now, journey.order.to) <= 0 or plan.closures.is_closed(journey.order.to)
+    } by {
       prove before.journeys.get(id) == journey
       prove plan.has_settled(was, journey.order)
       prove was.carriers.get(id) == now.carriers.get(id)
-      prove room(was, journey.order.to) <= 0
+      prove room(was, journey.order.to) <= 0 or plan.closures.is_closed(journey.order.to)
     }
   }
 }
@@ -162,10 +164,15 @@ pub proof fn stays_in_step(before: Snapshot, after: Snapshot, event: Event?) {
 }
 
 // Between events, no reason for waiting changes.
-pub proof fn stays_settled(before: Snapshot, after: Snapshot, holds: Map<CarrierId, Hold>) {
-  require before.is_explained_by(holds), before.has_no_deadlock()
+pub proof fn stays_settled(
+  before: Snapshot,
+  after: Snapshot,
+  holds: Map<CarrierId, Hold>,
+  closures: Closures,
+) {
+  require before.is_explained_by(holds), before.has_no_deadlock(closures)
   require has_run_until(before, after, none)
-  claim after.is_explained_by(holds), after.has_no_deadlock()
+  claim after.is_explained_by(holds), after.has_no_deadlock(closures)
 
   if before.blowers.runs.keys().first() is some(zone) { prove after.blowers.runs.has(zone) }
 }

@@ -1,0 +1,93 @@
+import ./fixtures { ask, field, hospital, ring, rows, send, state_of }
+import ./network { Network }
+
+test "a closed station gives up all its empties, and wants them again once it's open" {
+  var network = Network(hospital)
+  expect ask(edit network, "CLOSE oncology") == "OK 0"
+  expect ask(edit network, "REMOVE 28") == "OK"
+  expect ask(edit network, "JOURNEY 1").contains("carrier=30 from=oncology to=pediatrics")
+  network.advance(100s)
+  expect ask(edit network, "JOURNEYS") == "OK 0"
+  expect rows(edit network, "STATIONS")[8]
+    == "station=oncology zone=wards empties=0 wanted=0 holding=0 incoming=0 places=2"
+      + " state=closed forward=-"
+
+  expect ask(edit network, "OPEN oncology") == "OK"
+  expect ask(edit network, "JOURNEY 2").contains("to=oncology urgency=urgent load=empty")
+  network.advance(100s)
+  expect rows(edit network, "STATIONS")[8]
+    == "station=oncology zone=wards empties=1 wanted=1 holding=0 incoming=0 places=2"
+}
+
+test "CLOSE lists the journeys that have left, which land, and the rest wait until OPEN" {
+  var network = Network(hospital)
+  for from in ["storeroom", "maternity", "pharmacy"] { send(edit network, "{from} any icu stat") }
+  expect rows(edit network, "CLOSE icu") == ["journey=1", "journey=2"]
+  expect field(network, 3, "reason") == "closed:icu"
+  network.advance(10m)
+  for id in [1, 2] { expect field(network, id, "state") == "delivered" }
+  expect state_of(network, 3) == "state=waiting at=rack:pharmacy reason=closed:icu"
+
+  expect ask(edit network, "OPEN icu") == "OK"
+  network.advance(10m)
+  expect field(network, 3, "state") == "delivered"
+}
+
+test "a closed station can still send, and be unloaded" {
+  var network = Network(hospital)
+  for _ in 0..2 { send(edit network, "storeroom any oncology routine") }
+  for _ in 0..2 { _ = ask(edit network, "ADD storeroom") }  // Or it would get oncology's empty.
+  network.advance(10m)
+  expect ask(edit network, "CLOSE oncology") == "OK 0"
+  load = send(edit network, "oncology any lab routine")
+  network.advance(10m)
+  expect field(network, load, "state") == "delivered"
+  expect rows(edit network, "FULL")[0]
+    .ends_with("wanted=0 holding=2 incoming=0 places=2 state=closed forward=-")
+  expect rows(edit network, "UNLOAD oncology") == ["carrier=1", "carrier=2"]
+}
+
+test "a journey for a closed station shows that reason, even behind a jam" {
+  var network = Network(hospital)
+  expect ask(edit network, "JAM acute-2/surgery") == "OK"
+  send(edit network, "icu any surgery routine")
+  network.advance(1m)
+  held = send(edit network, "lab any icu stat")
+  expect ask(edit network, "CLOSE icu") == "OK 0"
+  expect field(network, held, "reason") == "closed:icu"
+  expect ask(edit network, "OPEN icu") == "OK"
+  expect field(network, held, "reason") == "zone_blocked:acute"
+}
+
+test "a journey for a closed station has first call on no place" {
+  var network = Network(ring())
+  send(edit network, "t0 any s0 routine")
+  send(edit network, "t0 any s1 stat")
+  routine = send(edit network, "t1 any t0 routine")
+  expect field(network, routine, "reason") == "no_room:b0"
+  expect ask(edit network, "CLOSE s1") == "OK 0"
+  expect field(network, routine, "state") == "moving"
+}
+
+test "only a bad request, station or journey is refused before a closed station is" {
+  var network = Network(hospital)
+  for _ in 0..2 { send(edit network, "icu any surgery routine") }
+  send(edit network, "emergency any icu routine")
+  expect ask(edit network, "CANCEL 3") == "OK"
+  expect ask(edit network, "CLOSE icu") == "OK 0"
+  expect ask(edit network, "CLOSE surgery") == "OK 1\njourney=1"
+  for (line, refusal) in [
+    ("SEND lab any icu soon", "bad_arguments"),
+    ("SEND morgue any icu stat", "unknown_station"),
+    ("REDIRECT 99 icu", "unknown_journey"),
+    ("REDIRECT 3 icu", "already_ended"),
+    ("SEND icu any surgery stat", "station_closed"),  // It has no empties.
+    ("SEND icu 1 icu stat", "station_closed"),
+    ("SEND lab 99 icu stat", "station_closed"),
+    ("REDIRECT 1 icu", "station_closed"),      // It's on its last leg.
+    ("REDIRECT 2 icu", "station_closed"),      // That's its own station.
+    ("REDIRECT 2 surgery", "station_closed"),  // That's its present destination.
+  ] {
+    expect ask(edit network, line) == "ERR {refusal}"
+  }
+}
