@@ -91,3 +91,49 @@ test "only a bad request, station or journey is refused before a closed station 
     expect ask(edit network, line) == "ERR {refusal}"
   }
 }
+
+test "a SEND follows the chain of stand-ins to the first that's open" {
+  var network = Network(hospital)
+  to_oncology = "SEND storeroom any oncology routine"
+  for (line, reply) in [
+    ("CLOSE oncology oncology", "ERR same_station"),
+    ("CLOSE oncology wards-bay", "ERR unknown_station"),
+    ("CLOSE oncology pediatrics", "OK 0"),
+    ("CLOSE pediatrics oncology", "ERR station_closed"),
+    ("CLOSE pediatrics maternity", "OK 0"),
+    (to_oncology, "OK journey=1 carrier=1 to=maternity"),
+    ("CLOSE maternity", "OK 1\njourney=1"),
+    (to_oncology, "ERR station_closed"),
+    ("OPEN pediatrics", "OK"),
+    ("OPEN pediatrics", "OK"),
+  ] {
+    expect ask(edit network, line) == reply
+  }
+
+  expect state_of(network, 1).ends_with(" asked=oncology")
+  reply = ask(edit network, to_oncology)
+  expect reply.starts_with("OK") and reply.ends_with(" to=pediatrics")
+}
+
+test "a REDIRECT goes to the stand-in too, and same_station goes by that" {
+  var network = Network(hospital)
+  expect ask(edit network, "CLOSE icu surgery") == "OK 0"
+  for _ in 0..2 { send(edit network, "surgery any lab routine") }
+  expect ask(edit network, "REDIRECT 2 icu") == "ERR same_station"
+  expect ask(edit network, "REDIRECT 1 icu") == "OK to=surgery"
+  expect field(network, 1, "asked") == "lab"
+  expect ask(edit network, "SEND icu 22 icu stat") == "OK journey=3 carrier=22 to=surgery"
+}
+
+test "closing a closed station starts afresh, unless it's refused" {
+  var network = Network(hospital)
+  for (line, reply, forward) in [
+    ("CLOSE icu surgery", "OK 0", "surgery"),
+    ("CLOSE icu icu", "ERR station_closed", "surgery"),
+    ("CLOSE icu lab", "OK 0", "lab"),
+    ("CLOSE icu", "OK 0", "-"),
+  ] {
+    expect ask(edit network, line) == reply
+    expect rows(edit network, "STATIONS")[4].ends_with(" state=closed forward={forward}")
+  }
+}

@@ -26,13 +26,16 @@ pub fn run(edit network: Network, command: Command) -> Text {
     }
   }
 
-  // A SEND that's answered with OK begins the journey that was asked for.
+  // A SEND that's answered with OK begins the journey that was asked for. It goes to a stand-in
+  // only if the station that was named is closed.
   claim if succeeds and command is :send(request) {
     any id, journey in network.journeys.active {
       Order { from, to, urgency, load, .. } = journey.order
       not (old network.journeys.active).has(id)
         and (request.carrier else id) == id
-        and request == Send { from, carrier: request.carrier, to, urgency, load }
+        and request == Send { from, carrier: request.carrier, to: journey.asked, urgency, load }
+        and (to == request.to or network.closures.is_closed(request.to))
+        and not network.closures.is_closed(to)
     }
   }
 
@@ -41,7 +44,8 @@ pub fn run(edit network: Network, command: Command) -> Text {
     :unload(station) => return polls.listing(network.unload(station).map(id => "carrier={id}"))
     :add(station) => return "OK carrier={network.add_carrier(station)}"
     :redirect(journey, to) => return run_redirect(edit network, journey, to)
-    :close(station) => return polls.listing(network.close(station).map(id => "journey={id}"))
+    :close(station, stand_in) =>
+      return polls.listing(network.close(station, stand_in).map(id => "journey={id}"))
     :open(station) => network.open(station)
     :cancel(journey) => network.cancel(journey)
     :remove(carrier) => network.remove_carrier(carrier)
@@ -56,8 +60,9 @@ fn run_send(edit network: Network, request: Send) -> Text {
   Send { from, urgency, load, .. } = request
   to = network.closures.destination_for(request.to)
   carrier = request.carrier else network.empties_at(from).first() else fail Refusal.no_empties
-  journey = network.send(Order { carrier, from, to, urgency, load })
-  "OK journey={journey} carrier={carrier}"
+  journey = network.send(Order { carrier, from, to, urgency, load }, request.to)
+  forwarded = if to == request.to { "" } else { " to={network.plant.site.docks[to].name}" }
+  "OK journey={journey} carrier={carrier}{forwarded}"
 }
 
 fn run_redirect(edit network: Network, journey: JourneyId, asked: DockId) -> Text {

@@ -40,6 +40,7 @@ test "a refused request is told why" {
     ("REDIRECT 1 acute-bay", "unknown_station"),
     ("REDIRECT 1 icu", "unknown_journey"),
     ("CLOSE", "bad_arguments"),
+    ("CLOSE icu lab surgery", "bad_arguments"),
     ("CLOSE acute-bay", "unknown_station"),
     ("OPEN icu lab", "bad_arguments"),
     ("OPEN morgue", "unknown_station"),

@@ -44,17 +44,17 @@ pub fn Journeys.new() -> Journeys { Journeys {} }
 
 pub fn Journeys.visit(edit self, edit visitor: Visitor) { @ended.visit(edit visitor) }
 
-pub fn Journeys.begin(edit self, order: Order, now: Duration) -> JourneyId {
+pub fn Journeys.begin(edit self, order: Order, asked: DockId, now: Duration) -> JourneyId {
   require not @active.has(order.carrier)
   claim never panics except [out_of_numbers]
-  claim @active.get(order.carrier) == Journey { id: result, order, asked: order.to, sent: now }
+  claim @active.get(order.carrier) == Journey { id: result, order, asked, sent: now }
   claim every other: CarrierId {
     other == order.carrier or @active.get(other) == (old @active).get(other)
   }
 
   id = JourneyId(@next_id)
   @next_id = @next_id.checked_add(1) else out_of_numbers()
-  @active[order.carrier] = Journey { id, order, asked: order.to, sent: now }
+  @active[order.carrier] = Journey { id, order, asked, sent: now }
   id
 }
 

@@ -8,9 +8,9 @@ test "the last 10,000 journeys to end are remembered, and any that are under way
     load: :empty,
   }
 
-  lasting = journeys.begin(Order { ..order, carrier: CarrierId(2) }, 0s)
+  lasting = journeys.begin(Order { ..order, carrier: CarrierId(2) }, order.to, 0s)
   for _ in 0..10_001 {
-    _ = journeys.begin(order, 0s)
+    _ = journeys.begin(order, order.to, 0s)
     journeys.end(order.carrier, :delivered, 1s)
   }
 

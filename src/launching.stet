@@ -147,7 +147,7 @@ fn launch_one(edit plant: Plant, edit blowers: Blowers, edit journeys: Journeys,
 
   proof has_a_route(plant, id)
   Launch { order, route } = launch
-  if not journeys.active.has(order.carrier) { _ = journeys.begin(order, blowers.now) }
+  if not journeys.active.has(order.carrier) { _ = journeys.begin(order, order.to, blowers.now) }
   blowers.launch(edit plant, order.carrier, route, order.load)
 }
 

@@ -94,7 +94,8 @@ pub fn Network.empties_at(self, station: DockId) -> List<CarrierId> {
   @plant.carriers_at(:rack(station)).filter(id => not @journeys.active.has(id))
 }
 
-pub fn Network.send(edit self, order: Order) -> JourneyId {
+// `asked` is the station that the sender named, which the order's may be standing in for.
+pub fn Network.send(edit self, order: Order, asked: DockId) -> JourneyId {
   require @plant.site.is_station(order.to)
   claim never panics except [out_of_numbers]
 
@@ -108,12 +109,13 @@ pub fn Network.send(edit self, order: Order) -> JourneyId {
     @journeys.active.get(order.carrier) is some(journey)
       and journey.id == result
       and journey.order == order
+      and journey.asked == asked
   }
 
   if order.from == order.to { fail Refusal.same_station }
   if not @plant.carriers.has(order.carrier) { fail Refusal.unknown_carrier }
   if not @empties_at(order.from).has(order.carrier) { fail Refusal.carrier_unavailable }
-  id = @journeys.begin(order, @blowers.now)
+  id = @journeys.begin(order, asked, @blowers.now)
   @holds = launch_all(edit @plant, edit @blowers, edit @journeys, @closures)
   id
 }
@@ -149,10 +151,10 @@ fn Network.carrier_of(self, id: JourneyId) -> CarrierId {
 }
 
 // Closes a station, and returns the journeys that have left and will still land there.
-pub fn Network.close(edit self, station: DockId) -> List<JourneyId> {
+pub fn Network.close(edit self, station: DockId, stand_in: DockId?) -> List<JourneyId> {
   require @plant.site.is_station(station)
 
-  @closures.close(station)
+  @closures.close(station, stand_in)
   @holds = launch_all(edit @plant, edit @blowers, edit @journeys, @closures)
   @on_their_way_to(station)
 }

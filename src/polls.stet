@@ -115,9 +115,11 @@ fn station_row(network: Network, station: DockId) -> Text {
   site = network.plant.site.value
   empties = network.empties_at(station).size
   wanted = network.closures.wanted_at(site, station)
-  closure = if network.closures.is_closed(station) { " state=closed forward=-" } else { "" }
-  "station={site.docks[station].name} zone={site.zones[site.zone_of(station)].name}"
-    + " empties={empties} wanted={wanted} {occupancy(network.plant, station)}{closure}"
+  row = "station={site.docks[station].name} zone={site.zones[site.zone_of(station)].name}"
+    + " empties={empties} wanted={wanted} {occupancy(network.plant, station)}"
+  closure = network.closures.closed.get(station) else return row
+  forward: Str = if closure.stand_in is some(other) { site.docks[other].name } else { "-" }
+  "{row} state=closed forward={forward}"
 }
 
 fn full_bins(plant: Plant) -> List<DockId> {

@@ -12,7 +12,7 @@ pub type Command =
   | unload(DockId)
   | cancel(JourneyId)
   | redirect(JourneyId, DockId)
-  | close(DockId)
+  | close(station: DockId, stand_in: DockId?)
   | open(DockId)
   | add(DockId)
   | remove(CarrierId)
@@ -48,7 +48,9 @@ pub fn parse(site: Layout, line: [u8]) -> Request {
     ["CANCEL", id] => :command(:cancel(JourneyId(parse_number(id))))
     ["REDIRECT", id, station] =>
       :command(:redirect(JourneyId(parse_number(id)), parse_station(site, station)))
-    ["CLOSE", station] => :command(:close(parse_station(site, station)))
+    ["CLOSE", station] => :command(:close(parse_station(site, station), none))
+    ["CLOSE", station, stand_in] =>
+      :command(:close(parse_station(site, station), parse_station(site, stand_in)))
     ["OPEN", station] => :command(:open(parse_station(site, station)))
     ["ADD", station] => :command(:add(parse_station(site, station)))
     ["REMOVE", id] => :command(:remove(CarrierId(parse_number(id))))
