@@ -1,4 +1,4 @@
-import ./fixtures { ask, field, hospital, ring, rows, send, state_of }
+import ./fixtures { ask, field, hospital, ring, rows, send, state_of, time_of }
 import ./network { Network }
 
 test "a closed station gives up all its empties, and wants them again once it's open" {
@@ -136,4 +136,75 @@ test "closing a closed station starts afresh, unless it's refused" {
     expect ask(edit network, line) == reply
     expect rows(edit network, "STATIONS")[4].ends_with(" state=closed forward={forward}")
   }
+}
+
+test "CLOSE forwards each journey that it can, and one that starts at the stand-in waits" {
+  var network = Network(hospital)
+  for from in ["emergency", "storeroom", "pharmacy", "surgery"] {
+    send(edit network, "{from} any icu {if from == "storeroom" { "urgent" } else { "routine" }}")
+  }
+
+  expect rows(edit network, "CLOSE icu surgery") == ["journey=1"]
+  expect ask(edit network, "SEND lab any icu stat") == "OK journey=5 carrier=17 to=surgery"
+  expect ask(edit network, "SEND surgery any icu stat") == "ERR same_station"
+  expect rows(edit network, "STATIONS")[4]
+    == "station=icu zone=acute empties=2 wanted=0 holding=0 incoming=1 places=3"
+      + " state=closed forward=surgery"
+
+  network.advance(400s)
+  expect field(network, 1, "state") == "delivered" and field(network, 1, "to") == "icu"
+  forwarded = [2, 5, 3]
+  for id in forwarded {
+    expect field(network, id, "state") == "delivered" and field(network, id, "to") == "surgery"
+    expect state_of(network, id).ends_with(" asked=icu")
+  }
+
+  expect forwarded.map(id => time_of(network, id, "ended")).is_sorted()
+  expect field(network, 4, "reason") == "closed:icu"
+  expect ask(edit network, "OPEN icu") == "OK"
+  network.advance(100s)
+  expect state_of(network, 4) == "state=delivered ended=411.250"
+    and field(network, 4, "to") == "icu"
+}
+
+test "a stand-in's last place goes to the first in line, and stays theirs after OPEN" {
+  var network = Network(hospital)
+  send(edit network, "storeroom any oncology routine")
+  network.advance(100s)
+  send(edit network, "storeroom any icu routine")
+  send(edit network, "maternity any icu stat")
+  expect rows(edit network, "CLOSE icu oncology") == ["journey=2"]
+  if each(false, true) { expect ask(edit network, "OPEN icu") == "OK" }
+
+  network.advance(100s)
+  expect state_of(network, 3) == "state=delivered ended=125.625 asked=icu"
+  expect state_of(network, 2) == "state=delivered ended=144.875"
+  expect field(network, 3, "to") == "oncology" and field(network, 2, "to") == "icu"
+}
+
+test "a stat load that's forwarded before it leaves has first call on the stand-in's last place" {
+  var network = Network(hospital)
+  send(edit network, "storeroom any oncology routine")
+  network.advance(100s)
+  for urgency in ["routine", "stat"] { send(edit network, "storeroom any icu {urgency}") }
+  expect rows(edit network, "CLOSE icu oncology") == ["journey=2"]
+  network.advance(100s)
+  expect field(network, 3, "state") == "delivered" and field(network, 3, "to") == "oncology"
+}
+
+test "a place that one forwarded carrier gives up is kept for a stat load, and not for the next" {
+  var network = Network(ring(7))
+  is_jammed = each(false, true)
+  if is_jammed { expect ask(edit network, "JAM d0/s0") == "OK" }
+
+  // The first load has booked b1, and the second is coming around the other way.
+  send(edit network, "s0 any t3 urgent")
+  send(edit network, "s5 any t3 routine")
+  if is_jammed { network.advance(8s) }  // The first is now missing.
+  stat = send(edit network, "s2 any s1 stat")
+  expect field(network, stat, "reason") == "no_room:b1"
+
+  // Now the first has no use for b1. The second would need it, to get to t1.
+  expect rows(edit network, "CLOSE t3 t1") == ["journey=2"]
+  expect field(network, stat, "state") == "moving"
 }

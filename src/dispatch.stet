@@ -281,12 +281,32 @@ fn Plan.needed_legs(self, route: [Leg]) -> [Leg] {
 }
 
 // Gives an order in the line its first call on places, but launches nothing. This is how to find
-// the places that are left for a carrier that's being redirected.
+// the places that are left for a carrier that's being redirected. A full dock's count goes below 0,
+// so that a place that's given up later goes to those who were waiting for it.
 pub fn Plan.keep_places_for(edit self, plant: Plant, order: Order) {
   if plant.carriers[order.carrier].place is not :rack(_) { return }
   route = routes.between(plant.site.value, order.from, order.to)
-  if @lasting_hold(order, route) is none { @set_aside(@needed_legs(route)) }
+  if @lasting_hold(order, route) is not none { return }
+  for leg in @needed_legs(route) { @free_places[leg.to] -= 1 }
 }
+
+// Counts the places of a carrier that's been redirected, in place of those that it had.
+pub fn Plan.rebook(edit self, before: [Leg], after: [Leg]) {
+  for leg in before { @free_places[leg.to] += 1 }
+  for leg in after { @free_places[leg.to] -= 1 }
+  for leg in @stranded_legs(before) { @usable_places[leg.to] += 1 }
+  for leg in @stranded_legs(after) { @usable_places[leg.to] -= 1 }
+}
+
+// The legs that a carrier can't finish until a jam is cleared.
+fn Plan.stranded_legs(self, legs: [Leg]) -> [Leg] {
+  from legs
+
+  legs[legs.find_where(leg => @blocked_zones.has(leg.zone)) else legs.size..]
+}
+
+// For each dock, whether all its places are booked by carriers that a jam keeps from reaching it.
+pub fn Plan.tied_up_docks(self) -> List<Bool> { @usable_places.items.map(places => places == 0) }
 
 fn Plan.set_aside(edit self, legs: [Leg]) {
   proved require every leg in legs { Int(leg.to) < @free_places.items.size }

@@ -1,10 +1,6 @@
-import ./fixtures { ask, field, hospital, ring, rows, send, state_of }
+import ./fixtures { ask, field, hospital, ring, rows, send, state_of, time_of }
 import ./layout_file
 import ./network { Network }
-
-fn time_of(network: Network, journey: Int, key: Str) -> F64 {
-  field(network, journey, key).to_float() else panic("not a time")
-}
 
 fn in_order_of_delivery(network: Network, journeys: [Int]) -> List<Int> {
   journeys

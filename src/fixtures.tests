@@ -114,6 +114,10 @@ pub fn field(network: Network, journey: Int, key: Str) -> Text {
   value_of(journey_row(network, journey), key)
 }
 
+pub fn time_of(network: Network, journey: Int, key: Str) -> F64 {
+  field(network, journey, key).to_float() else panic("not a time")
+}
+
 // Returns the part of a journey's row that changes.
 pub fn state_of(network: Network, journey: Int) -> Text {
   row = journey_row(network, journey)

@@ -32,7 +32,7 @@ pub type Network {
   claim snapshot(@plant, @blowers, @journeys).is_explained_by(@holds)
   claim snapshot(@plant, @blowers, @journeys).has_no_deadlock(@closures)
   // A load's journey goes on until its carrier is in the bin that it was sent to.
-  claim every method except [cancel, redirect, remove_carrier] {
+  claim every method except [cancel, redirect, close, remove_carrier] {
     @loses_no_load_of(old @journeys.active)
   }
 
@@ -152,9 +152,13 @@ fn Network.carrier_of(self, id: JourneyId) -> CarrierId {
 
 // Closes a station, and returns the journeys that have left and will still land there.
 pub fn Network.close(edit self, station: DockId, stand_in: DockId?) -> List<JourneyId> {
-  require @plant.site.is_station(station)
+  require @plant.site.is_station(station), @plant.site.is_station(stand_in else station)
 
   @closures.close(station, stand_in)
+  if stand_in is some(other) {
+    redirecting.forward(edit @plant, @blowers, edit @journeys, @closures, station, other)
+  }
+
   @holds = launch_all(edit @plant, edit @blowers, edit @journeys, @closures)
   @on_their_way_to(station)
 }

@@ -19,13 +19,49 @@ pub fn redirect(
   id: CarrierId,
   to: DockId,
 ) {
-  var plan = Plan(plant, blowers.blocked_zones(), closures)
-  for order in line_for(plant, blowers, journeys, plan) {
-    if order.carrier == id { break }
-    plan.keep_places_for(plant, order)
-  }
-
+  line = line_for(plant, blowers, journeys, keep_places(plant, blowers, closures, []))
+  at = line.find_where(order => order.carrier == id) else panic("every journey is in line")
+  plan = keep_places(plant, blowers, closures, line[..at])
   change_destination(edit plant, edit journeys, plan, id, to)
+}
+
+// Redirects the journeys that are bound for a closed station, in the order of the line. One that
+// would be refused keeps its destination.
+pub fn forward(
+  edit plant: Plant,
+  blowers: Blowers,
+  edit journeys: Journeys,
+  closures: Closures,
+  station: DockId,
+  stand_in: DockId,
+) {
+  // One plan is carried down the line. With a new one for each of 1,000 journeys, it takes seconds.
+  var plan = keep_places(plant, blowers, closures, [])
+  var line = line_for(plant, blowers, journeys, plan)
+  for at in 0..line.size {
+    if line[at].to == station {
+      id = line[at].carrier
+      booked = plant.carriers[id].legs
+      change_destination(edit plant, edit journeys, plan, id, stand_in) catch _ { continue }
+      line[at].to = stand_in
+
+      // If that changes whom a jam holds, then it changes which of those ahead have first call.
+      tied_up = plan.tied_up_docks()
+      plan.rebook(booked, plant.carriers[id].legs)
+      if plan.tied_up_docks() != tied_up {
+        plan = keep_places(plant, blowers, closures, line[..at])
+      }
+    }
+
+    plan.keep_places_for(plant, line[at])
+  }
+}
+
+// Returns a plan that has kept places for these orders, and launches nothing.
+fn keep_places(plant: Plant, blowers: Blowers, closures: Closures, ahead: [Order]) -> Plan {
+  var plan = Plan(plant, blowers.blocked_zones(), closures)
+  for order in ahead { plan.keep_places_for(plant, order) }
+  plan
 }
 
 // The plan has kept places for all who are ahead of this journey in line.
