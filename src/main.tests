@@ -62,6 +62,18 @@ test "when clients send at once, each carrier goes to one of them, and only one 
   })
 }
 
+test "when a CLOSE races with a SEND and a REDIRECT, it lists all that's left bound for there" {
+  with_server(() => {
+    expect ask("a", "SEND storeroom any surgery stat") == "OK journey=1 carrier=1"
+    requests = ["CLOSE icu", "SEND maternity any icu stat", "REDIRECT 1 icu"]
+    replies = simulate(only: [], () => tasks.map_index(3, i => ask("client-{i}", requests[i])))
+    accepted = replies[1..].count(reply => reply.starts_with("OK"))
+    expect accepted + replies.count(reply => reply == "ERR station_closed") == 2
+    expect replies[0].count("journey=") == accepted
+    expect ask("a", "JOURNEYS").count("to=icu") == accepted
+  })
+}
+
 test "a refused request leaves the connection open" {
   with_server(() => {
     expect ask("a", "ADD morgue\r\nADD icu\r") == "ERR unknown_station\nOK carrier=31"

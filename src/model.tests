@@ -29,6 +29,7 @@ pub type Model {
   reasons: Map<CarrierId, Text> = Map(),
   pub readonly endings: Map<Int, Text> = Map(),
   jams: Set<Text> = Set(),
+  pub readonly closed: Map<DockId, DockId?> = Map(),  // Each with its stand-in.
   pub readonly last_carrier: Int = 0,
   pub readonly last_journey: Int = 0,
 }
@@ -61,9 +62,9 @@ fn Model.put_on_rack(edit self, station: DockId) {
   @places[CarrierId(@last_carrier)] = "rack:{@name(station)}"
 }
 
-fn Model.begin(edit self, order: Order) {
+fn Model.begin(edit self, order: Order, asked: DockId) {
   @last_journey += 1
-  @trips[order.carrier] = Trip { number: @last_journey, order, asked: order.to, sent: @now }
+  @trips[order.carrier] = Trip { number: @last_journey, order, asked, sent: @now }
 }
 
 fn Model.end(edit self, id: CarrierId, outcome: Str) {
@@ -77,16 +78,23 @@ fn Model.asked(self, trip: Trip) -> Text {
 
 fn seconds(time: Duration) -> Text { time.float_seconds().to_fixed(3) }
 
-// The commands, each of which returns the first line of its reply.
+// The commands, each of which returns its reply.
 
-pub fn Model.send(edit self, from: DockId, to: DockId, urgency: Urgency, load: Load) -> Text {
+pub fn Model.send(edit self, from: DockId, asked: DockId, urgency: Urgency, load: Load) -> Text {
+  to = @end_of_chain(asked) else return "ERR station_closed"
   carrier = @empties(from).min() else return "ERR no_empties"
   if from == to { return "ERR same_station" }
-  @begin(Order { carrier, from, to, urgency, load })
+  @begin(Order { carrier, from, to, urgency, load }, asked)
   reply = "OK journey={@last_journey} carrier={carrier}"
   @dispatch()
-  reply
+  if @closed.has(asked) { "{reply} to={@name(to)}" } else { reply }
 }
+
+fn Model.end_of_chain(self, station: DockId) -> DockId? {
+  if @closed.has(station) { @end_of_chain(try @closed[station]) } else { station }
+}
+
+fn listing(rows: [Text]) -> Text { "OK {rows.size}" + rows.map(row => "\n{row}").join("") }
 
 pub fn Model.cancel(edit self, number: Int) -> Text {
   if @endings.has(number) { return "ERR already_ended" }
@@ -98,10 +106,11 @@ pub fn Model.cancel(edit self, number: Int) -> Text {
   "OK"
 }
 
-pub fn Model.redirect(edit self, number: Int, to: DockId) -> Text {
+pub fn Model.redirect(edit self, number: Int, asked: DockId) -> Text {
   if @endings.has(number) { return "ERR already_ended" }
   trips = @trips.values()
   trip = trips.first_where(each => each.number == number) else return "ERR unknown_journey"
+  to = @end_of_chain(asked) else return "ERR station_closed"
   if @turn(trip.order.carrier, to, @line()) is some(refusal) { return "ERR {refusal}" }
   @dispatch()
   "OK to={@name(to)}"
@@ -131,11 +140,33 @@ fn Model.turn(edit self, id: CarrierId, to: DockId, line: [Order]) -> Text? {
   none
 }
 
+pub fn Model.close(edit self, station: DockId, stand_in: DockId?) -> Text {
+  if stand_in is some(other) and @closed.has(other) { return "ERR station_closed" }
+  if stand_in == station { return "ERR same_station" }
+  @closed[station] = stand_in
+  if stand_in is some(other) {
+    line = @line()
+    for order in line.filter(each => each.to == station) {
+      _ = @turn(order.carrier, other, line.map(each => @trips.get(each.carrier)?.order else each))
+    }
+  }
+
+  @dispatch()
+  coming = @trips.values().filter(trip => trip.has_booked(station))
+  listing(coming.map(trip => "journey={trip.number}"))
+}
+
+pub fn Model.open(edit self, station: DockId) -> Text {
+  _ = @closed.swap_remove(station)
+  @dispatch()
+  "OK"
+}
+
 pub fn Model.unload(edit self, station: DockId) -> Text {
   arrivals = @carriers_at(@inside(station))
   for id in arrivals { @places[id] = "rack:{@name(station)}" }
   @dispatch()
-  "OK {arrivals.size}"
+  listing(arrivals.sorted().map(id => "carrier={id}"))
 }
 
 pub fn Model.add(edit self, station: DockId) -> Text {
@@ -329,6 +360,7 @@ fn Model.first_calls_before(self, id: CarrierId, line: [Order]) -> List<DockId> 
   var kept = List<DockId>()
   for order in line {
     if order.carrier == id { break }
+    if @closed.has(order.to) { continue }
     route = routes.between(@site, order.from, order.to)
     if @places[order.carrier].starts_with("rack:") and @jam_reason(route) is none {
       kept.extend(@needed(order, route, kept))
@@ -356,6 +388,11 @@ fn Model.dispatch(edit self) {
 
 // `kept` has an entry for each place that someone earlier in line has first call on.
 fn Model.leave_station(edit self, order: Order, line: [Order], edit kept: List<DockId>) {
+  if @closed.has(order.to) {
+    @reasons[order.carrier] = "closed:{@name(order.to)}"
+    return
+  }
+
   route = routes.between(@site, order.from, order.to)
   if @jam_reason(route) is some(reason) {
     @reasons[order.carrier] = reason
@@ -394,13 +431,17 @@ fn Model.leave_bay(edit self, order: Order) {
 }
 
 fn Model.launch(edit self, order: Order, route: [Leg]) {
-  if not @trips.has(order.carrier) { @begin(order) }
+  if not @trips.has(order.carrier) { @begin(order, order.to) }
   edit trip = @trips[order.carrier]
   (trip.legs, trip.steps) = (copy route, steps_of(@site, route[0], order.load))
   @start_step(order.carrier)
 }
 
 // Empties.
+
+fn Model.wanted(self, station: DockId) -> Int {
+  if @closed.has(station) { 0 } else { @site.stock_of(station) }
+}
 
 fn Model.expected(self, station: DockId) -> Int {
   @empties(station).size + @trips.count(
@@ -409,13 +450,13 @@ fn Model.expected(self, station: DockId) -> Int {
 }
 
 fn Model.restocking(self) -> List<Order> {
-  short = @site.stations().filter(to => @expected(to) < @site.stock_of(to) and @room(to) > 0)
+  short = @site.stations().filter(to => @expected(to) < @wanted(to) and @room(to) > 0)
   var orders = List<Order>()
   for to in short.sorted_by(station => @expected(station)) {
     has_run_out = @expected(to) == 0
     givers = @site.stations().filter(from => {
       left = @unpromised(from, orders).size - 1
-      (left >= @site.stock_of(from) or (has_run_out and left > 0))
+      (left >= @wanted(from) or (has_run_out and left > 0))
         and @jam_reason(routes.between(@site, from, to)) is none
     })
 
@@ -435,7 +476,7 @@ fn Model.unpromised(self, station: DockId, orders: [Order]) -> List<CarrierId> {
 // A surplus comes before a loan, and then the nearest zone, and there the station with most to
 // spare.
 fn Model.rank(self, from: DockId, to: DockId, orders: [Order]) -> (Bool, Int, ZoneId, Int, Int) {
-  spare = @unpromised(from, orders).size - @site.stock_of(from)
+  spare = @unpromised(from, orders).size - @wanted(from)
   (spare <= 0, routes.between(@site, from, to).size, @site.zone_of(from), -spare, -Int(from))
 }
 
@@ -485,6 +526,12 @@ pub fn Model.bay_rows(self) -> List<Text> {
 pub fn Model.station_rows(self) -> List<Text> {
   @site.stations().map(station => {
     "station={@name(station)} zone={@site.zones[@site.zone_of(station)].name}"
-      + " empties={@empties(station).size} wanted={@site.stock_of(station)} {@occupancy(station)}"
+      + " empties={@empties(station).size} wanted={@wanted(station)} {@occupancy(station)}"
+      + @closure(station)
   })
+}
+
+fn Model.closure(self, station: DockId) -> Text {
+  if not @closed.has(station) { return "" }
+  " state=closed forward={@closed[station].map(stand_in => @name(stand_in)) else "-"}"
 }

@@ -16,6 +16,7 @@ type Shift {
   destinations: Map<Int, Text> = Map(),  // By journey, for those that should still arrive.
   fragile: Map<CarrierId, Int> = Map(),  // The journey on which each last had a fragile load.
   jams: Set<Text> = Set(),
+  closed: Map<Text, List<Int>> = Map(),  // The journeys that each closed station's CLOSE listed.
 }
 
 fn Shift.new(site: Layout, seed: u64) -> Shift {
@@ -31,7 +32,7 @@ fn Shift.any_station(edit self) -> Text {
 }
 
 fn Shift.act(edit self) {
-  match @rng.below(45) {
+  match @rng.below(50) {
     0..=15 => @send_something()
     16..=21 => _ = ask(edit @network, "UNLOAD {@any_station()}")
     22 | 23 =>
@@ -49,6 +50,8 @@ fn Shift.act(edit self) {
     }
     29 => @clear_jams()
     30..=34 => @redirect_something()
+    35 | 36 => @close_something()
+    37..=39 => @open(@rng.choice(@closed.keys()) else @any_station())
     else => @watch(@rng.below(160))
   }
 }
@@ -58,10 +61,12 @@ fn Shift.send_something(edit self) {
   urgency = ["stat", "urgent", "routine"][@rng.below(3)]
   suffix = if is_fragile { "fragile" } else { "" }
   reply = ask(edit @network, "SEND {from} any {to} {urgency} {suffix}")
-  if reply == "ERR no_empties" or from == to { return }
+  is_forwarded = @closed.has(to)
+  if reply == "ERR no_empties" or (from == to and not is_forwarded) { return }
+  if is_forwarded and reply is "ERR station_closed" | "ERR same_station" { return }
 
   journey = number(reply, "journey")
-  @destinations[journey] = to
+  @destinations[journey] = if is_forwarded { value_of(reply, "to") } else { to }
   if is_fragile { @fragile[CarrierId(number(reply, "carrier"))] = journey }
 }
 
@@ -74,6 +79,27 @@ fn Shift.redirect_something(edit self) {
   }
 
   check_bookings(@network)
+}
+
+fn Shift.close_something(edit self) {
+  (station, stand_in) = (@any_station(), if @rng.chance(0.7) { @any_station() } else { "" })
+  if stand_in == station or @closed.has(stand_in) { return }
+  bound = rows(edit @network, "JOURNEYS").filter(row => value_of(row, "to") == station)
+  @closed[station] =
+    rows(edit @network, "CLOSE {station} {stand_in}").map(row => number(row, "journey"))
+  for row in bound {
+    journey = number(row, "journey")
+    stays =
+      stand_in == "" or @closed[station].has(journey) or value_of(row, "at") == "rack:{stand_in}"
+    if not stays and @destinations.has(journey) { @destinations[journey] = stand_in }
+  }
+
+  check_bookings(@network)
+}
+
+fn Shift.open(edit self, station: Str) {
+  expect ask(edit @network, "OPEN {station}") == "OK"
+  _ = @closed.swap_remove(station)
 }
 
 // Each carrier that has left has booked a place in its destination's bin, and there's one for it.
@@ -107,7 +133,9 @@ fn Shift.watch(edit self, steps: Int) {
   var just_moved = Set<CarrierId>()
   for _ in 0..steps {
     before = copy @network.plant
+    under_way = @network.journeys.active.values()
     @network.advance(step)
+    for journey in under_way { @check_if_landed(journey) }
     check_diverters(before, @network.plant)
     moved = before.carriers.keys()
       .filter(id => before.carriers[id].place != @network.plant.carriers[id].place)
@@ -115,6 +143,13 @@ fn Shift.watch(edit self, steps: Int) {
     if not moved.is_empty() { check_places(@network.plant) }
     just_moved = Set.of(moved.filter(id => @network.plant.carriers[id].place is :tube(_)))
   }
+}
+
+// Empties land too, though they don't stay in the bin.
+fn Shift.check_if_landed(self, journey: Journey) {
+  if @network.journeys.active.get(journey.order.carrier)?.id == journey.id { return }
+  listed = @closed.get(@network.plant.site.docks[journey.order.to].name) else return
+  expect listed.has(Int(journey.id))
 }
 
 fn Shift.check_move(self, id: CarrierId, was_quick: Bool) {
@@ -155,9 +190,11 @@ fn Shift.check_carriers(edit self) {
   }
 }
 
-// With no jams, only a full bin may keep a carrier waiting, so unloading them ends every journey.
+// With no jams or closures, only a full bin may keep a carrier waiting, so unloading them ends
+// every journey.
 fn Shift.wind_down(edit self) {
   @clear_jams()
+  for station in @closed.keys() { @open(station) }
   loop {
     @network.advance(10h)
     expect rows(edit @network, "ZONES").all(row => row.ends_with("state=idle"))
@@ -195,8 +232,9 @@ fn play_shift(site: Layout, seed: u64) {
 
   shift.wind_down()
   shift.check_carriers()
-  for journey, _ in shift.destinations {
+  for journey, to in shift.destinations {
     expect field(shift.network, journey, "state") == "delivered"
+    expect field(shift.network, journey, "to") == to
   }
 
   // No station is left short while another has more than it wants.
@@ -217,7 +255,7 @@ test "the outcome doesn't depend on how often the clock ticks" (seed: u64) {
   }
 }
 
-// Makes a random request of the model, and returns it with the first line of the model's reply.
+// Makes a random request of the model, and returns it with the model's reply.
 fn ask_model(edit plain: Model, site: Layout, edit rng: random.Rng) -> (Text, Text) {
   (stations, stretches) = (site.stations(), site.stretches())
   (from, to) = (stations[rng.below(stations.size)], stations[rng.below(stations.size)])
@@ -235,9 +273,10 @@ fn ask_model(edit plain: Model, site: Layout, edit rng: random.Rng) -> (Text, Te
   journey = max(plain.last_journey + 1 - rng.below(8), 0)
   under_way = if rng.chance(0.7) { rng.choice(plain.launched()) } else { none }
   redirected = under_way else journey
+  opened = rng.choice(plain.closed.keys()) else from
   urgency = Urgency.all[rng.below(3)]
   send = "SEND {name} any {site.docks[to].name} {urgency}"
-  match rng.below(28) {
+  match rng.below(33) {
     0..=6 => (send, plain.send(from, to, urgency, :supplies))
     7..=9 => ("{send} fragile", plain.send(from, to, urgency, :fragile))
     10..=14 => ("UNLOAD {name}", plain.unload(from))
@@ -246,6 +285,9 @@ fn ask_model(edit plain: Model, site: Layout, edit rng: random.Rng) -> (Text, Te
     18 => ("REMOVE {carrier}", plain.remove(carrier))
     19 => ("JAM {stretch}", plain.jam(stretch))
     20..=23 => ("REDIRECT {redirected} {name}", plain.redirect(redirected, from))
+    24 => ("CLOSE {name}", plain.close(from, none))
+    25 => ("CLOSE {name} {site.docks[to].name}", plain.close(from, to))
+    26..=28 => ("OPEN {site.docks[opened].name}", plain.open(opened))
     else => ("CLEAR {stretch}", plain.clear(stretch))
   }
 }
@@ -268,7 +310,7 @@ fn compare_with_model(site: Layout, seed: u64) {
   longest_wait = rng.between(8, 160)
   for _ in 0..120 {
     (request, reply) = ask_model(edit plain, site, edit rng)
-    expect ask(edit network, request).lines()[0] == reply
+    expect ask(edit network, request) == reply
     if rng.chance(0.5) {
       time = step * rng.below(longest_wait)
       network.advance(time)
@@ -283,6 +325,29 @@ fn compare_with_model(site: Layout, seed: u64) {
 
 test "launches, times and reasons agree with a plain model" (seed: u64, on_ring: Bool) {
   compare_with_model(if on_ring { ring() } else { hospital }, seed)
+}
+
+// A shift's own CLOSEs seldom find much under way, so this piles up traffic and tries every one.
+test "the plain model agrees on what a busy station's CLOSE forwards" (seed: u64, on_ring: Bool) {
+  var rng = random.new(seed)
+  site = if on_ring { ring(rng.between(3, 7), rng.between(1, 3)) } else { random_layout(seed) }
+  var network = Network(site), plain = Model(site)
+  for _ in 0..60 {
+    (request, reply) = ask_model(edit plain, site, edit rng)
+    expect ask(edit network, request) == reply
+    time = step * rng.below(12)
+    network.advance(time)
+    plain.advance(time)
+  }
+
+  for station in site.stations() {
+    for stand_in in site.stations() {
+      var closing = copy network, expected = copy plain
+      request = "CLOSE {site.docks[station].name} {site.docks[stand_in].name}"
+      expect ask(edit closing, request) == expected.close(station, stand_in)
+      expect rows(edit closing, "JOURNEYS") == expected.journey_rows()
+    }
+  }
 }
 
 test "the plain model agrees in a random layout too" (layout_seed: u64, seed: u64) {

@@ -256,3 +256,33 @@ test "two stat loads do as well after others have waited ten minutes as after on
     }
   }
 }
+
+// Tries to turn all the traffic toward one station, by REDIRECT or by making it every stand-in.
+fn Rush.turn_all_toward(edit self, to: DockId) {
+  if @rng.chance(0.5) {
+    for journey in @network.journeys.oldest_first() {
+      _ = ask(edit @network, "REDIRECT {journey.id} {@name(to)}")
+    }
+  } else {
+    for station in @network.plant.site.stations() {
+      _ = ask(edit @network, "CLOSE {@name(station)} {@name(to)}")
+    }
+  }
+}
+
+test "nothing less urgent can be redirected into the place that a stat load needs" (seed: u64) {
+  var rush = Rush(seed)
+  for _ in 0..rush.rng.between(1, 3) {
+    rush.keep_busy()
+    rush.network.advance(125ms * rush.rng.between(16, 48))
+  }
+
+  for from in rush.network.plant.site.stations() {
+    var trial = copy rush
+    to = rush.other_station(from, is_near: false)
+    stat = trial.load(from, to, :stat)
+    if not arrives_if_left_alone(trial.network, stat) { continue }
+    trial.turn_all_toward(to)
+    expect arrives_if_left_alone(trial.network, stat)
+  }
+}
