@@ -160,6 +160,10 @@ def check_largest_network(bay_places):
                 assert client.ask(f"ADD {rng.choice(stations)}").startswith("OK")
         print(f"with jams, slowest reply {client.slowest:.2f} s")
 
+        for row in client.rows("JOURNEYS")[::20]:
+            client.ask(f"REDIRECT {row['journey']} {rng.choice(stations)}")
+        print(f"redirected, slowest reply {client.slowest:.2f} s")
+
         for poll in "JOURNEYS STATIONS FULL MISSING BAYS ZONES DIVERTERS STRETCHES".split():
             client.rows(poll)
         assert len(client.rows("CARRIERS")) == 2000
@@ -193,6 +197,52 @@ def check_shortages_behind_a_jam():
         print(f"behind a jam, slowest reply {client.slowest:.2f} s")
 
 
+def check_longest_chain_of_stand_ins():
+    stations = write_largest_layout("largest.layout", bay_places=2)
+    with server("--layout", "largest.layout"):
+        client = Client()
+        for station, stand_in in zip(stations, stations[1:]):
+            assert client.rows(f"CLOSE {station} {stand_in}") == []
+        assert client.ask(f"SEND {stations[1]} any {stations[0]} stat").endswith(stations[-1])
+        assert len(client.rows("STATIONS")) == len(stations)
+        assert client.ask(f"OPEN {stations[0]}") == "OK"
+        print(f"all closed, slowest reply {client.slowest:.2f} s")
+
+
+def check_largest_forwarding():
+    """Forwards 990 loads that have set out on long routes, with 1,000 stat ones ahead in line."""
+    with open("fan.layout", "w") as file:
+        for i in range(64):
+            file.write(f"zone z{i}\ndiverter d{i} on z{i} 4m\n")
+
+        # 30 zones feed z30, whose blower is so slow that their loads pile up in the bays.
+        for i in range(30):
+            file.write(f"station from{i} on d{i} 4m bin 1 empties 0\n")
+            file.write(f"bay b{i} on d{i} 4m and d30 10000m places 1000\n")
+        for i in range(30, 63):
+            file.write(f"bay b{i} on d{i} 10000m and d{i + 1} 4m places 1000\n")
+        file.write("station hub on d30 4m bin 1 empties 0\n")
+        for name in ["ward", "stand-in", "lab"]:
+            file.write(f"station {name} on d63 4m bin 1000 empties 0\n")
+
+    with server("--layout", "fan.layout", "--speed", "100"):
+        client = Client()
+
+        def send(station, arguments):
+            assert client.ask(f"ADD {station}").startswith("OK")
+            assert client.ask(f"SEND {station} any {arguments} fragile").startswith("OK")
+
+        for i in range(990):
+            send(f"from{i % 30}", "ward routine")
+        wait_until(lambda: client.rows("STATIONS")[31]["incoming"] == "990")
+        for _ in range(1000):
+            send("hub", "lab stat")
+        assert client.rows("CLOSE ward stand-in") == []
+        assert client.rows("STATIONS")[32]["incoming"] == "990"
+        assert client.ask("REDIRECT 990 from0") == "OK to=from0"
+        print(f"forwarded, slowest reply {client.slowest:.2f} s")
+
+
 check_many_clients()
 check_jammed_delivery()
 check_stall_is_not_made_up()
@@ -200,3 +250,5 @@ check_layouts()
 check_largest_network(bay_places=2)
 check_largest_network(bay_places=1000)
 check_shortages_behind_a_jam()
+check_longest_chain_of_stand_ins()
+check_largest_forwarding()
