@@ -2,30 +2,54 @@
 import ./layout { DockId, Layout, Stock }
 import ./refusal { Refusal }
 
-pub data Closure { stand_in: DockId? }
+// Closures are numbered as they're made, for the proof that a chain of stand-ins ends.
+pub spec data Serial { number: Int }
 
-pub type Closures { pub readonly closed: Map<DockId, Closure> = Map() }
+pub data Closure { stand_in: DockId?, serial: ProofOnly<Serial> }
+
+pub type Closures {
+  pub readonly closed: Map<DockId, Closure> = Map(),
+  next: ProofOnly<Serial> = proof_only(Serial { number: 0 }),
+}
+  // A stand-in that's closed was closed later, so no chain of them goes in a circle.
+  claim every _, closure in @closed {
+    closure.serial.number < @next.number
+      and if closure.stand_in is some(other) {
+        @closed_since(other) < @next.number - closure.serial.number
+      }
+  }
+
+// How many closures have been made, starting with this station's. It's 0 if that's open.
+spec fn Closures.closed_since(self, station: DockId) -> Int {
+  if @closed.get(station) is some(closure) { @next.number - closure.serial.number } else { 0 }
+}
 
 pub fn Closures.new() -> Closures { Closures {} }
 
 pub fn Closures.is_closed(self, station: DockId) -> Bool { @closed.has(station) }
 
-// A stand-in has to be open, so no chain of them goes in a circle.
 pub fn Closures.close(edit self, station: DockId, stand_in: DockId?) {
   if stand_in is some(other) {
     if @is_closed(other) { fail Refusal.station_closed }
     if other == station { fail Refusal.same_station }
   }
 
-  @closed[station] = Closure { stand_in }
+  @closed[station] = Closure { stand_in, serial: @next }
+  @next = proof_only(Serial { number: @next.number + 1 })
 }
 
 pub fn Closures.open(edit self, station: DockId) { _ = @closed.swap_remove(station) }
 
 // Returns where a SEND or a REDIRECT that names this station goes.
 pub fn Closures.destination_for(self, asked: DockId) -> DockId {
+  claim terminates
+  claim if succeeds { not @is_closed(result) }
+  claim if not @is_closed(asked) { succeeds and result == asked }
+
   var station = asked
   while @closed.get(station) is some(closure) {
+    decreases @closed_since(station)
+
     station = closure.stand_in else fail Refusal.station_closed
   }
 

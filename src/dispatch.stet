@@ -284,6 +284,10 @@ fn Plan.needed_legs(self, route: [Leg]) -> [Leg] {
 // the places that are left for a carrier that's being redirected. A full dock's count goes below 0,
 // so that a place that's given up later goes to those who were waiting for it.
 pub fn Plan.keep_places_for(edit self, plant: Plant, order: Order) {
+  proved require @promises_only_room_in(plant)
+  proved require plant.site.is_station(order.from), plant.site.is_station(order.to)
+  claim @promises_only_room_in(plant)
+
   if plant.carriers[order.carrier].place is not :rack(_) { return }
   route = routes.between(plant.site.value, order.from, order.to)
   if @lasting_hold(order, route) is not none { return }
@@ -292,6 +296,16 @@ pub fn Plan.keep_places_for(edit self, plant: Plant, order: Order) {
 
 // Counts the places of a carrier that's been redirected, in place of those that it had.
 pub fn Plan.rebook(edit self, before: [Leg], after: [Leg]) {
+  proved require routes.has_no_repeats(before), routes.has_no_repeats(after)
+  claim @free_places.items.size == old @free_places.items.size
+  claim @usable_places.items.size == old @usable_places.items.size
+  claim every dock: DockId {
+    if Int(dock) < @free_places.items.size {
+      @free_places[dock]
+        == (old @free_places)[dock] + bookings(before, dock) - bookings(after, dock)
+    }
+  }
+
   for leg in before { @free_places[leg.to] += 1 }
   for leg in after { @free_places[leg.to] -= 1 }
   for leg in @stranded_legs(before) { @usable_places[leg.to] += 1 }
@@ -407,7 +421,7 @@ fn Plan.book_and_launch(edit self, _plant: Plant, order: Order, route: [Leg]) {
   proved require @fits(_plant), @orders.has(order), is_proper(_plant, Launch { order, route })
   proved require _plant.carriers[order.carrier].place is :rack(_)
   proved require every leg in route { Int(leg.to) < _plant.site.docks.size and @has_room(leg.to) }
-  proved require not @busy_zones.has(route[0].zone)
+  proved require not @busy_zones.has(route[0].zone), not @closures.is_closed(order.to)
   claim never panics
   claim @fits(_plant), @adds_to(old self), @has_launched(order.carrier)
 

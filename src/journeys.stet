@@ -31,6 +31,11 @@ pub fn Journey.urgency_at(self, now: Duration) -> Urgency {
   if @order.urgency is :routine and now - @sent >= long_wait { :urgent } else { @order.urgency }
 }
 
+// The same journey, with only its destination changed.
+pub spec fn Journey.bound_for(self, to: DockId) -> Journey {
+  Journey { ..self, order: Order { ..@order, to } }
+}
+
 type EndedJourney = Journey where it.ending is not none
 
 pub type Journeys {
@@ -61,6 +66,12 @@ pub fn Journeys.begin(edit self, order: Order, asked: DockId, now: Duration) -> 
 pub fn out_of_numbers() -> never { panic("there have been 2^63 journeys") }
 
 pub fn Journeys.redirect(edit self, carrier: CarrierId, to: DockId) {
+  proved require @active.has(carrier)
+  claim @active.get(carrier) == (old @active)[carrier].bound_for(to)
+  claim every other: CarrierId {
+    other == carrier or @active.get(other) == (old @active).get(other)
+  }
+
   @active[carrier].order.to = to
 }
 

@@ -62,6 +62,19 @@ pub spec fn Snapshot.has_no_deadlock(self, closures: Closures) -> Bool {
     })
 }
 
+// Whether each journey that has left for a closed station had already left for it before.
+pub spec fn Snapshot.sent_none_to(self, closures: Closures, before: Snapshot) -> Bool {
+  every id, journey in @journeys {
+    if closures.is_closed(journey.order.to) and @has_left(id) {
+      before.has_left(id) and before.journeys.get(id) == journey
+    }
+  }
+}
+
+pub spec fn Snapshot.has_left(self, id: CarrierId) -> Bool {
+  @plant.carriers.get(id) is some(carrier) and not carrier.legs.is_empty()
+}
+
 // Launches all that can go, and returns why each of the others is waiting. Call this after any
 // change to the carriers, journeys, closures or blocked zones.
 pub fn launch_all(
@@ -77,12 +90,15 @@ pub fn launch_all(
   claim snapshot(plant, blowers, journeys).has_no_deadlock(closures)
   claim snapshot(plant, blowers, journeys)
     .only_launched_since(old snapshot(plant, blowers, journeys))
+  claim snapshot(plant, blowers, journeys)
+    .sent_none_to(closures, old snapshot(plant, blowers, journeys))
 
   spec start = snapshot(plant, blowers, journeys)
   plan = make_plan(plant, blowers, journeys, closures)
   carry_out(edit plant, edit blowers, edit journeys, plan.launches)
   proof gives_reasons(plan, start, snapshot(plant, blowers, journeys))
   proof leaves_no_deadlock(plan, start, snapshot(plant, blowers, journeys))
+  proof starts_none_for_closed(plan, start, snapshot(plant, blowers, journeys))
   plan.holds
 }
 
@@ -141,6 +157,7 @@ fn launch_one(edit plant: Plant, edit blowers: Blowers, edit journeys: Journeys,
   claim snapshot(plant, blowers, journeys).only_launched_since(start)
   claim snapshot(plant, blowers, journeys).differs_only_in(id, start)
   claim plant.carriers.get(id) is some(carrier) and carrier.is_moving_in(launch.route[0].zone)
+  claim journeys.active.get(id) is some(journey) and journey.order == launch.order
   claim every dock: DockId {
     room(plant, dock) == room(start.plant, dock) - places_used(start.plant, launch, dock)
   }

@@ -35,6 +35,13 @@ pub type Network {
   claim every method except [cancel, redirect, close, remove_carrier] {
     @loses_no_load_of(old @journeys.active)
   }
+  // Nothing sets out for a closed station, or is turned toward one. So all that lands there had
+  // left by the time that it closed, and CLOSE lists those.
+  claim every method {
+    snapshot(@plant, @blowers, @journeys)
+      .sent_none_to(@closures, old snapshot(@plant, @blowers, @journeys))
+  }
+  claim every method except [close, open] { identical(@closures, old @closures) }
 
 spec fn Network.loses_no_load_of(self, earlier: Map<CarrierId, Journey>) -> Bool {
   every id, journey in earlier {
@@ -135,6 +142,19 @@ pub fn Network.cancel(edit self, id: JourneyId) {
 // Changes the destination of a load or an empty, and returns the new one.
 pub fn Network.redirect(edit self, id: JourneyId, asked: DockId) -> DockId {
   require @plant.site.is_station(asked)
+  claim if fails { identical(self, old self) }
+  claim if succeeds {
+    (result == asked or @closures.is_closed(asked))
+      and any _, journey in @journeys.active { journey.id == id and journey.order.to == result }
+  }
+
+  // Nothing else about that journey changes, and nor does any other.
+  claim every carrier, journey in old @journeys.active {
+    @journeys.active.get(carrier) == journey
+      or (succeeds
+        and journey.id == id
+        and @journeys.active.get(carrier) == journey.bound_for(result))
+  }
 
   carrier = @carrier_of(id)
   to = @closures.destination_for(asked)
@@ -153,6 +173,22 @@ fn Network.carrier_of(self, id: JourneyId) -> CarrierId {
 // Closes a station, and returns the journeys that have left and will still land there.
 pub fn Network.close(edit self, station: DockId, stand_in: DockId?) -> List<JourneyId> {
   require @plant.site.is_station(station), @plant.site.is_station(stand_in else station)
+  claim if fails { identical(self, old self) } else { @closures.is_closed(station) }
+  claim every other: DockId {
+    other == station or @closures.is_closed(other) == (old @closures).is_closed(other)
+  }
+
+  claim every id: JourneyId {
+    if succeeds { result.has(id) == @is_on_its_way(id, station) }
+  }
+
+  // Only a journey for this station changes, and only by going to the stand-in.
+  claim every carrier, journey in old @journeys.active {
+    @journeys.active.get(carrier) == journey
+      or (journey.order.to == station
+        and stand_in is some(other)
+        and @journeys.active.get(carrier) == journey.bound_for(other))
+  }
 
   @closures.close(station, stand_in)
   if stand_in is some(other) {
@@ -163,7 +199,17 @@ pub fn Network.close(edit self, station: DockId, stand_in: DockId?) -> List<Jour
   @on_their_way_to(station)
 }
 
+spec fn Network.is_on_its_way(self, id: JourneyId, station: DockId) -> Bool {
+  any carrier, journey in @journeys.active {
+    journey.id == id
+      and journey.order.to == station
+      and snapshot(@plant, @blowers, @journeys).has_left(carrier)
+  }
+}
+
 fn Network.on_their_way_to(self, station: DockId) -> List<JourneyId> {
+  claim every id: JourneyId { result.has(id) == @is_on_its_way(id, station) }
+
   @journeys.active
     .filter_map((id, journey) => {
       has_left = not @plant.carriers[id].legs.is_empty()
@@ -173,6 +219,10 @@ fn Network.on_their_way_to(self, station: DockId) -> List<JourneyId> {
 }
 
 pub fn Network.open(edit self, station: DockId) {
+  claim every other: DockId {
+    @closures.is_closed(other) == (other != station and (old @closures).is_closed(other))
+  }
+
   @closures.open(station)
   @holds = launch_all(edit @plant, edit @blowers, edit @journeys, @closures)
 }

@@ -275,7 +275,25 @@ pub fn Plant.launch(edit self, id: CarrierId, take route: List<Leg>) {
 }
 
 // Gives a carrier that's under way other legs to finish, and so other places.
-pub fn Plant.rebook(edit self, id: CarrierId, take legs: List<Leg>) { @carriers[id].legs = legs }
+pub fn Plant.rebook(edit self, id: CarrierId, take legs: List<Leg>) {
+  proved require @carriers.get(id) is some(carrier) and can_switch_to(@site.value, carrier, legs)
+  proved require every leg in legs {
+    @carriers[id].holds(leg.to) or inside_or_coming(@carriers, leg.to) < @site.docks[leg.to].places
+  }
+
+  claim never panics
+  claim @carriers[id] == Carrier { ..(old @carriers)[id], legs: old legs }
+  claim every other: CarrierId {
+    other == id or @carriers.get(other) == (old @carriers).get(other)
+  }
+
+  claim every dock: DockId {
+    inside_or_coming(@carriers, dock) - inside_or_coming(old @carriers, dock)
+      == @carriers[id].places_in(dock) - (old @carriers)[id].places_in(dock)
+  }
+
+  @carriers[id] = Carrier { place: @carriers[id].place, legs }
+}
 
 // Takes a carrier in a tube to its next part or phase, or lands it.
 pub fn Plant.step(edit self, id: CarrierId) {

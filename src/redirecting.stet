@@ -2,13 +2,15 @@
 // they take the network's parts.
 import ./blowers { Blowers }
 import ./closures { Closures }
-import ./dispatch { Plan }
+import ./dispatch { Plan, bookings, room }
 import ./journeys { Journeys, Order }
-import ./launching { line_for }
+import ./launching { Snapshot, line_for, snapshot }
 import ./layout { DockId, Layout }
-import ./plant { Carrier, CarrierId, Plant }
+import ./plant { Carrier, CarrierId, Plant, can_switch_to, has_a_route }
 import ./refusal { Refusal }
 import ./routes { Leg }
+
+part proofs/redirecting
 
 // Gives a carrier's journey a new destination, or fails and changes nothing.
 pub fn redirect(
@@ -19,10 +21,21 @@ pub fn redirect(
   id: CarrierId,
   to: DockId,
 ) {
+  require plant.site.is_station(to)
+  spec start = old snapshot(plant, blowers, journeys)
+  proved require start.is_in_step()
+  claim if succeeds {
+    has_redirected(start, snapshot(plant, blowers, journeys), id, to)
+  }
+
+  claim if fails {
+    identical(plant, old plant) and identical(journeys, old journeys)
+  }
+
   line = line_for(plant, blowers, journeys, keep_places(plant, blowers, closures, []))
   at = line.find_where(order => order.carrier == id) else panic("every journey is in line")
   plan = keep_places(plant, blowers, closures, line[..at])
-  change_destination(edit plant, edit journeys, plan, id, to)
+  change_destination(edit plant, blowers, edit journeys, plan, id, to)
 }
 
 // Redirects the journeys that are bound for a closed station, in the order of the line. One that
@@ -35,14 +48,25 @@ pub fn forward(
   station: DockId,
   stand_in: DockId,
 ) {
+  spec start = old snapshot(plant, blowers, journeys)
+  proved require start.is_in_step(), plant.site.is_station(stand_in)
+  claim has_forwarded(start, snapshot(plant, blowers, journeys), station, stand_in)
+
   // One plan is carried down the line. With a new one for each of 1,000 journeys, it takes seconds.
   var plan = keep_places(plant, blowers, closures, [])
   var line = line_for(plant, blowers, journeys, plan)
   for at in 0..line.size {
+    invariant has_forwarded(start, snapshot(plant, blowers, journeys), station, stand_in)
+    invariant plan.promises_only_room_in(plant), are_between_stations(plant.site.value, line)
+    invariant every later in at..line.size { start.allows(line[later]) }
+
     if line[at].to == station {
       id = line[at].carrier
       booked = plant.carriers[id].legs
-      change_destination(edit plant, edit journeys, plan, id, stand_in) catch _ { continue }
+      change_destination(edit plant, blowers, edit journeys, plan, id, stand_in) catch _ {
+        continue
+      }
+
       line[at].to = stand_in
 
       // If that changes whom a jam holds, then it changes which of those ahead have first call.
@@ -59,6 +83,9 @@ pub fn forward(
 
 // Returns a plan that has kept places for these orders, and launches nothing.
 fn keep_places(plant: Plant, blowers: Blowers, closures: Closures, ahead: [Order]) -> Plan {
+  proved require are_between_stations(plant.site.value, ahead)
+  claim result.promises_only_room_in(plant)
+
   var plan = Plan(plant, blowers.blocked_zones(), closures)
   for order in ahead { plan.keep_places_for(plant, order) }
   plan
@@ -67,15 +94,34 @@ fn keep_places(plant: Plant, blowers: Blowers, closures: Closures, ahead: [Order
 // The plan has kept places for all who are ahead of this journey in line.
 fn change_destination(
   edit plant: Plant,
+  _blowers: Blowers,
   edit journeys: Journeys,
   plan: Plan,
   id: CarrierId,
   to: DockId,
 ) {
+  spec start = old snapshot(plant, _blowers, journeys)
+  proved require start.is_in_step(), plan.promises_only_room_in(plant), plant.site.is_station(to)
+  claim if succeeds {
+    has_redirected(start, snapshot(plant, _blowers, journeys), id, to)
+  }
+
+  claim if fails {
+    identical(plant, old plant) and identical(journeys, old journeys)
+  }
+
+  claim every dock: DockId {
+    if succeeds and Int(dock) < plant.site.docks.size {
+      room(plant, dock) + bookings(plant.carriers[id].legs, dock)
+        == room(start.plant, dock) + bookings(start.plant.carriers[id].legs, dock)
+    }
+  }
+
   order = journeys.active[id].order
   if to == order.to { return }
 
   carrier = plant.carriers[id]
+  proof has_a_route(plant, id)
   if carrier.place is :rack(_) {
     if to == order.from { fail Refusal.same_station }
   } else {
@@ -86,10 +132,22 @@ fn change_destination(
   }
 
   journeys.redirect(id, to)
+  proof stays_in_step(start, snapshot(plant, _blowers, journeys), id, to)
 }
 
 // Returns all the legs that a carrier would have left, or none if it has no bay to turn in.
 fn new_legs(site: Layout, carrier: Carrier, to: DockId) -> List<Leg>? {
+  proved require site.is_sound(), site.is_station(to), routes.is_route(site, carrier.legs)
+  proved require match carrier.place {
+    :tube(_) => true
+    :dock(bay) => site.is_bay(bay) and carrier.legs.first()?.from == bay
+    :rack(_) => false
+  }
+
+  claim if result is some(legs) {
+    can_switch_to(site, carrier, legs) and legs[legs.size - 1].to == to
+  }
+
   kept = if carrier.place is :tube(_) { 1 } else { 0 }
   next = try carrier.legs.get(kept)
   carrier.legs[..kept] + routes.from_bay(site, next.from, next.zone, to)

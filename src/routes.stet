@@ -64,13 +64,20 @@ fn starting_in(site: Layout, first_zone: ZoneId, from: DockId, to: DockId) -> Li
   claim is_route(site, result), result.size > 0
   claim result[0].from == from and result[0].zone == first_zone and result[result.size - 1].to == to
 
+  // Each bay on the way leads nearer.
+  spec start = site.distance(first_zone, site.zone_of(to))
+  claim every leg in result {
+    leg.to == to or near_side(site, leg.to, site.zone_of(to)) < start
+  }
+
   last_zone = site.zone_of(to)
   var legs = List<Leg>(), zone = first_zone, dock = from
   while zone != last_zone {
     decreases site.distance(zone, last_zone)
     invariant Int(dock) < site.docks.size and site.opens_into(dock, zone)
     invariant every leg in legs { is_leg(site, leg) and site.is_bay(leg.to) }
-    invariant has_no_repeats(legs)
+    invariant has_no_repeats(legs), site.distance(zone, last_zone) <= start
+    invariant every leg in legs { near_side(site, leg.to, last_zone) < start }
     invariant every leg in legs {
       far_side(site, leg.to, last_zone) > site.distance(zone, last_zone)
     }

@@ -8,12 +8,27 @@ pub spec fn Plan.fits(self, plant: Plant) -> Bool {
     and @knows_busy_zones(plant)
     and @has_right_holders(plant)
     and @has_true_holds()
+    and @starts_none_for_closed(plant)
     and every id in @served { @has_settled_in_bay(plant, id) }
     and (not @is_idle(plant) or @keeps_no_place(plant))
 }
 
 pub spec fn Plan.has_tables_for(self, site: Layout) -> Bool {
   @free_places.items.size == site.docks.size and @usable_places.items.size == site.docks.size
+}
+
+pub spec fn Plan.starts_none_for_closed(self, plant: Plant) -> Bool {
+  every launch in @launches {
+    not @closures.is_closed(launch.order.to)
+      or plant.carriers.get(launch.order.carrier) is some(Carrier { place: :dock(_), .. })
+  }
+}
+
+// Whether each place that the plan calls free is so now, with no launch needed to free it.
+pub spec fn Plan.promises_only_room_in(self, plant: Plant) -> Bool {
+  @has_tables_for(plant.site.value) and every dock: DockId {
+    if Int(dock) < @free_places.items.size { @free_places[dock] <= room(plant, dock) }
+  }
 }
 
 // Whether each launch will find its zone idle and its places free, after those before it.

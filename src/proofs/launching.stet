@@ -2,7 +2,7 @@
 part of launching
 
 // Whether an order is its carrier's own. Only an empty sets out with no journey.
-spec fn Snapshot.allows(self, order: Order) -> Bool {
+pub spec fn Snapshot.allows(self, order: Order) -> Bool {
   match @journeys.get(order.carrier) {
     some(journey) => journey.order == order
     none => order.load is :empty
@@ -56,6 +56,8 @@ spec fn has_carried_out(before: Snapshot, after: Snapshot, launches: [Launch]) -
       launch.route.size > 0
         and after.plant.carriers.get(launch.order.carrier) is some(carrier)
         and carrier.is_moving_in(launch.route[0].zone)
+        and after.journeys.get(launch.order.carrier) is some(journey)
+        and journey.order == launch.order
     }
     and every id: CarrierId {
       any launch in launches { launch.order.carrier == id }
@@ -136,6 +138,12 @@ proof fn leaves_no_deadlock(plan: Plan, before: Snapshot, after: Snapshot) {
       prove room(was, journey.order.to) <= 0 or plan.closures.is_closed(journey.order.to)
     }
   }
+}
+
+proof fn starts_none_for_closed(plan: Plan, before: Snapshot, after: Snapshot) {
+  require before.is_in_step(), is_plan_for(plan, before)
+  require has_carried_out(before, after, plan.launches)
+  claim after.sent_none_to(plan.closures, before)
 }
 
 // This is `is_in_step`, except that one carrier may have reached the end of its journey.

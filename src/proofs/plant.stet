@@ -12,6 +12,15 @@ spec fn is_on_route(site: Layout, settings: Map<Diverter, NodeId>, carrier: Carr
   }
 }
 
+// Whether these legs begin with the one that a carrier is on, or else at the bay that it's in.
+pub spec fn can_switch_to(site: Layout, carrier: Carrier, legs: [Leg]) -> Bool {
+  routes.is_route(site, legs) and legs.size > 0 and carrier.legs.size > 0 and match carrier.place {
+    :tube(_) => legs[0] == carrier.legs[0]
+    :dock(bay) => legs[0].from == bay and every leg in legs { leg.to != bay }
+    :rack(_) => false
+  }
+}
+
 // A carrier is between its first dock and the junction, and then on the way to its second dock.
 spec fn is_on_leg(
   site: Layout,

@@ -7,6 +7,11 @@ spec fn far_side(site: Layout, bay: DockId, destination: ZoneId) -> Int {
   max(site.distance(one, destination), site.distance(other, destination))
 }
 
+spec fn near_side(site: Layout, bay: DockId, destination: ZoneId) -> Int {
+  some(:bay(one, other)) = site.kind_of(bay) else return 0
+  min(site.distance(one, destination), site.distance(other, destination))
+}
+
 // Whether each neighbor of a zone that reaches the destination does so too.
 pub spec fn is_searched(site: Layout, destination: ZoneId) -> Bool {
   every bay: DockId {

@@ -1,0 +1,55 @@
+// What a redirection changes, and why the network stays in step.
+part of redirecting
+
+// Whether one journey has a new destination, and its carrier is where it was.
+pub spec fn has_redirected(before: Snapshot, after: Snapshot, id: CarrierId, to: DockId) -> Bool {
+  after.is_in_step()
+    and after.differs_only_in(id, before)
+    and after.plant.carriers.size == before.plant.carriers.size
+    and before.journeys.get(id) is some(journey)
+    and after.journeys.get(id) == journey.bound_for(to)
+}
+
+// Whether all that has happened is that some journeys for a station now go to its stand-in.
+pub spec fn has_forwarded(
+  before: Snapshot,
+  after: Snapshot,
+  station: DockId,
+  stand_in: DockId,
+) -> Bool {
+  after.is_in_step()
+    and identical(after.plant.site, before.plant.site)
+    and after.plant.carriers.size == before.plant.carriers.size
+    and every id: CarrierId {
+      (after.journeys.get(id) == before.journeys.get(id)
+          and after.has_left(id) == before.has_left(id))
+        or (before.journeys.get(id) is some(journey)
+          and journey.order.to == station
+          and after.journeys.get(id) == journey.bound_for(stand_in))
+    }
+}
+
+spec fn are_between_stations(site: Layout, orders: [Order]) -> Bool {
+  every order in orders { site.is_station(order.from) and site.is_station(order.to) }
+}
+
+// A carrier that stays where it is, and keeps any leg that it's on, needs no change to its run.
+proof fn stays_in_step(before: Snapshot, after: Snapshot, id: CarrierId, to: DockId) {
+  require before.is_in_step(), before.plant.site.is_station(to)
+  require identical(after.blowers, before.blowers), after.differs_only_in(id, before)
+  require before.journeys.get(id) is some(journey)
+    and after.journeys.get(id) == journey.bound_for(to)
+  require before.plant.carriers.has(id), after.plant.carriers.has(id)
+
+  spec was = before.plant.carriers[id]
+  spec now = after.plant.carriers[id]
+
+  require now.place == was.place, now.legs.is_empty() == was.legs.is_empty()
+  require now.legs.is_empty() or now.legs[now.legs.size - 1].to == to
+  require was.place is not :tube(_) or now.legs.first() == was.legs.first()
+
+  claim after.is_in_step()
+
+  prove after.blowers.follows(after.plant)
+  prove after.tracks_all_carriers()
+}
