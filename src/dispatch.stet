@@ -116,12 +116,19 @@ fn count_usable_places(plant: Plant, blocked_zones: Set<ZoneId>) -> SideTable<Do
       Int(dock) >= places.items.size or places[dock] > _rest.size() - plant.carriers.size
     }
 
-    blocked = carrier.legs.find_where(leg => blocked_zones.has(leg.zone)) else continue
     proof has_a_route(plant, id)
-    subtract_bookings(edit places, carrier.legs[blocked..])
+    subtract_bookings(edit places, stranded_legs(carrier.legs, blocked_zones))
   }
 
   places
+}
+
+// The legs that a carrier can't finish until a jam is cleared.
+fn stranded_legs(legs: [Leg], blocked_zones: Set<ZoneId>) -> [Leg] {
+  from legs
+
+  first = legs.find_where(leg => blocked_zones.has(leg.zone)) else legs.size
+  legs[first..]
 }
 
 // Puts the orders in line by urgency. Within one, the journeys go as they're listed, and then the
@@ -308,15 +315,8 @@ pub fn Plan.rebook(edit self, before: [Leg], after: [Leg]) {
 
   for leg in before { @free_places[leg.to] += 1 }
   for leg in after { @free_places[leg.to] -= 1 }
-  for leg in @stranded_legs(before) { @usable_places[leg.to] += 1 }
-  for leg in @stranded_legs(after) { @usable_places[leg.to] -= 1 }
-}
-
-// The legs that a carrier can't finish until a jam is cleared.
-fn Plan.stranded_legs(self, legs: [Leg]) -> [Leg] {
-  from legs
-
-  legs[legs.find_where(leg => @blocked_zones.has(leg.zone)) else legs.size..]
+  for leg in stranded_legs(before, @blocked_zones) { @usable_places[leg.to] += 1 }
+  for leg in stranded_legs(after, @blocked_zones) { @usable_places[leg.to] -= 1 }
 }
 
 // For each dock, whether all its places are booked by carriers that a jam keeps from reaching it.

@@ -52,7 +52,7 @@ pub fn forward(
   proved require start.is_in_step(), plant.site.is_station(stand_in)
   claim has_forwarded(start, snapshot(plant, blowers, journeys), station, stand_in)
 
-  // One plan is carried down the line. With a new one for each of 1,000 journeys, it takes seconds.
+  // One plan is carried down the line. A new one for each of 1,000 journeys would take seconds.
   var plan = keep_places(plant, blowers, closures, [])
   var line = line_for(plant, blowers, journeys, plan)
   for at in 0..line.size {
