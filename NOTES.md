@@ -1,9 +1,7 @@
 # Notes
 
 ## Open questions
-- May a missing carrier be redirected back through the zone that it's blocking? Today it may: the leg that it's on counts as part of "the rest of its old route", and the zone is open again by the time that it turns back. The alternative is `ERR zone_blocked`.
-- Does an urgent empty that hasn't been launched count as "a journey ahead in line"? It has no number yet, but today it does, so a routine load can't be redirected into the place that a station with no empties is waiting to use.
-- What if a REDIRECT names the journey's present destination, and that's closed? Today it's treated like any REDIRECT to a closed station, so it goes to the stand-in or is refused. The alternative is to leave it as it is, and answer `OK`.
+- Should a bin with only one place be able to have a reserve? That place is always its last, so no urgent or routine load, and no empty, could ever be sent into it, however often it was unloaded. That's against rule 5, so today `RESERVE station on` answers `ERR bin_too_small` there, though the ticket says `OK`. The built-in hospital has no such bin. The alternative is to make it a bin for stat loads only, and have rule 5 allow for that.
 
 ## What must always hold
 1. A zone never has two carriers moving.
@@ -15,6 +13,7 @@
 7. A carrier that's reported missing is in the stretch that the report names.
 8. No journey gets ahead of a stat one just by having waited.
 9. Nothing lands at a closed station, apart from the journeys that its CLOSE listed.
+10. While a station's reserve is on, only a stat journey is given the last free place in its bin.
 
 ## Other rules
 - Carriers travel at 8 m/s, or 4 m/s if fragile. A diverter is 1 m long, a carrier stops 4 m past its junction, and diverters take 2 s to turn, twice in each leg.
@@ -34,12 +33,14 @@
 - A station that's short of empties gets the nearest surplus, counted in bays, after the routine traffic. Those with the fewest are served first, and each is sent at most one empty after a command, a landing or a carrier going missing. An empty that's held up by a jam isn't counted as coming.
 - A station that wants empties, and has none on its rack or coming, gets one ahead of the routine traffic. If no surplus can reach it, it borrows, but never another station's last.
 - An empty needs a place in the bin like any carrier, but goes straight on to the rack. Until it's launched, its own station can still use it.
-- A redirected journey keeps its number, urgency, load and `sent` time. Naming its present destination leaves it as it is. One that hasn't left can go anywhere but its own station (`same_station`).
+- A redirected journey keeps its number, urgency, load and `sent` time. Naming its present destination leaves it as it is, unless that's closed, when it's like any REDIRECT to a closed station. One that hasn't left can go anywhere but its own station (`same_station`).
 - One in a tube, moving or missing, first finishes that leg, so it's `too_late` if the leg ends in a bin. From the bay that it's in or heading for, it takes the route with the fewest bays, which may lead back, even to its sender. If both ways out are equally short, it keeps the one that it was going to take.
-- That route can't enter a blocked zone that the rest of its old one didn't (`zone_blocked`). It's booked all at once, and the places that are no longer needed are given up. A new place has to be free, and no carrier ahead in line may have first call on it (`no_room`). Ages in that line are as of the request.
+- That route can't enter a blocked zone that the rest of its old one didn't (`zone_blocked`). The leg that it's on counts as part of that, so a missing carrier may turn back through the zone that it's blocking. The route is booked all at once, and the places that are no longer needed are given up. A new place has to be free, and no carrier ahead in line may have first call on it (`no_room`). That line includes empties that haven't been launched, and its ages are as of the request.
 - Nothing sets out for a closed station. A journey for it that hasn't left shows `closed:STATION` whatever else holds it, has first call on no place, and lends no turn. The station can still send and be unloaded, and wants no empties, so all on its rack are surplus.
 - A stand-in must be open (`station_closed`), and then another station (`same_station`). Closing a closed station starts afresh, with the new stand-in or none.
 - CLOSE redirects each journey that's bound for the station to the stand-in, in the order of the line, and one whose REDIRECT would be refused keeps its destination. The line is drawn up once, as the station closes, and nothing is launched until all have been tried. OPEN brings none of them back.
 - A SEND or a REDIRECT to a closed station goes to its stand-in, or if that's closed too, to that one's, and so on. `same_station` goes by where it ends up. If the chain ends at a closed station, it's `station_closed`, and only a malformed request, an unknown station, or an unknown or ended journey is refused before that.
+- While a station's reserve is on, a bin with one free place counts as full for any load or empty that isn't stat, however long it has waited. So it waits with `no_room:STATION`, lending its turn and keeping no bay, and can't be redirected or forwarded into that place. A place is free if no carrier is in it, has booked it, or is ahead in line with first call on it.
+- Every reserve starts off, and only RESERVE changes it, even at a closed station. Turning it on takes no place from a journey that has left, and bays have no reserve. A bad last word is refused (`bad_arguments`) before an unknown station is.
 - Carrier and journey numbers aren't used twice in a run. The last 10,000 journeys to end can still be polled.
 - If the machine can't keep up, simulated time runs slower than `--speed` asks.
