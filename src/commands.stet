@@ -47,6 +47,7 @@ pub fn run(edit network: Network, command: Command) -> Text {
     :close(station, stand_in) =>
       return polls.listing(network.close(station, stand_in).map(id => "journey={id}"))
     :open(station) => network.open(station)
+    :reserve(station, is_on) => network.set_reserve(station, is_on)
     :cancel(journey) => network.cancel(journey)
     :remove(carrier) => network.remove_carrier(carrier)
     :jam(stretch) => network.jam(stretch)

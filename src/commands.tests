@@ -44,6 +44,12 @@ test "a refused request is told why" {
     ("CLOSE acute-bay", "unknown_station"),
     ("OPEN icu lab", "bad_arguments"),
     ("OPEN morgue", "unknown_station"),
+    ("RESERVE icu", "bad_arguments"),
+    ("RESERVE icu yes", "bad_arguments"),
+    ("RESERVE icu on off", "bad_arguments"),
+    ("RESERVE morgue yes", "bad_arguments"),
+    ("RESERVE acute-bay on", "unknown_station"),
+    ("RESERVE morgue off", "unknown_station"),
     ("REMOVE 31", "unknown_carrier"),
     ("ADD morgue", "unknown_station"),
     ("ADD stores-bay", "unknown_station"),

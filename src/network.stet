@@ -19,6 +19,7 @@ pub type Network {
   pub readonly blowers: Blowers = Blowers(),
   pub readonly journeys: Journeys = Journeys(),
   pub readonly closures: Closures = Closures(),
+  pub readonly reserved: Set<DockId> = Set(),        // The stations whose reserve is on.
   pub readonly holds: Map<CarrierId, Hold> = Map(),  // Why each waiting carrier is waiting.
 }
   // Neither time nor any other command changes the number of carriers.
@@ -224,6 +225,16 @@ pub fn Network.open(edit self, station: DockId) {
   }
 
   @closures.open(station)
+  @holds = launch_all(edit @plant, edit @blowers, edit @journeys, @closures)
+}
+
+// Turns a station's reserve on or off. While it's on, the bin's last free place is for stat loads.
+pub fn Network.set_reserve(edit self, station: DockId, is_on: Bool) {
+  require @plant.site.is_station(station)
+
+  // With no other place, an urgent or a routine load would wait for ever.
+  if is_on and @plant.site.docks[station].places == 1 { fail Refusal.bin_too_small }
+  if is_on { @reserved.add(station) } else { @reserved.swap_remove(station) }
   @holds = launch_all(edit @plant, edit @blowers, edit @journeys, @closures)
 }
 

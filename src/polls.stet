@@ -18,7 +18,7 @@ pub fn answer(network: Network, poll: Poll) -> Text {
     }
     :journeys => listing(network.journeys.oldest_first().map(each => journey_row(network, each)))
     :stations => listing(site.stations().map(station => station_row(network, station)))
-    :full_bins => listing(full_bins(plant).map(station => station_row(network, station)))
+    :full_bins => listing(full_bins(network).map(station => station_row(network, station)))
     :missing => listing(missing_runs(network).map(run => missing_row(network, run)))
     :bays => listing(site.bays().map(bay => "bay={site.docks[bay].name} {occupancy(plant, bay)}"))
     :zones => listing(List.filled_by(site.zones.size, index => zone_row(network, ZoneId(index))))
@@ -115,16 +115,21 @@ fn station_row(network: Network, station: DockId) -> Text {
   site = network.plant.site.value
   empties = network.empties_at(station).size
   wanted = network.closures.wanted_at(site, station)
+  reserved = if network.reserved.has(station) { " reserved=1" } else { "" }
   row = "station={site.docks[station].name} zone={site.zones[site.zone_of(station)].name}"
-    + " empties={empties} wanted={wanted} {occupancy(network.plant, station)}"
+    + " empties={empties} wanted={wanted} {occupancy(network.plant, station)}{reserved}"
   closure = network.closures.closed.get(station) else return row
   forward: Str = if closure.stand_in is some(other) { site.docks[other].name } else { "-" }
   "{row} state=closed forward={forward}"
 }
 
-fn full_bins(plant: Plant) -> List<DockId> {
-  plant.site.stations()
-    .filter(station => plant.carriers_at(:dock(station)).size == plant.site.docks[station].places)
+// A bin needs unloading even if it has a place left, if that's reserved.
+fn full_bins(network: Network) -> List<DockId> {
+  plant = network.plant
+  plant.site.stations().filter(station => {
+    left = plant.site.docks[station].places - plant.carriers_at(:dock(station)).size
+    left == 0 or (left == 1 and network.reserved.has(station))
+  })
 }
 
 fn occupancy(plant: Plant, dock: DockId) -> Text {

@@ -14,6 +14,7 @@ pub type Command =
   | redirect(JourneyId, DockId)
   | close(station: DockId, stand_in: DockId?)
   | open(DockId)
+  | reserve(station: DockId, is_on: Bool)
   | add(DockId)
   | remove(CarrierId)
   | jam(Stretch)
@@ -36,7 +37,7 @@ pub type Poll =
   | status
 
 const verbs = """
-  SEND UNLOAD CANCEL REDIRECT CLOSE OPEN ADD REMOVE JAM CLEAR
+  SEND UNLOAD CANCEL REDIRECT CLOSE OPEN RESERVE ADD REMOVE JAM CLEAR
   JOURNEY JOURNEYS STATIONS FULL MISSING BAYS ZONES DIVERTERS CARRIERS STRETCHES STATUS
   """
 
@@ -52,6 +53,8 @@ pub fn parse(site: Layout, line: [u8]) -> Request {
     ["CLOSE", station, stand_in] =>
       :command(:close(parse_station(site, station), parse_station(site, stand_in)))
     ["OPEN", station] => :command(:open(parse_station(site, station)))
+    ["RESERVE", station, "on"] => :command(:reserve(parse_station(site, station), true))
+    ["RESERVE", station, "off"] => :command(:reserve(parse_station(site, station), false))
     ["ADD", station] => :command(:add(parse_station(site, station)))
     ["REMOVE", id] => :command(:remove(CarrierId(parse_number(id))))
     ["JAM", stretch] => :command(:jam(parse_stretch(site, stretch)))

@@ -13,7 +13,8 @@ pub type Refusal =
   | carrier_moving       // A carrier in a tube can be removed only once it's missing.
   | already_launched
   | already_ended
-  | too_late      // The carrier's leg ends in a bin, so it can't be redirected.
-  | zone_blocked  // Its new route would enter a blocked zone that its old one didn't.
-  | no_room       // A place on its new route can't be had.
+  | too_late       // The carrier's leg ends in a bin, so it can't be redirected.
+  | zone_blocked   // Its new route would enter a blocked zone that its old one didn't.
+  | no_room        // A place on its new route can't be had.
+  | bin_too_small  // A reserve would leave no place for anything but stat loads.
   | too_many_carriers
