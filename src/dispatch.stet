@@ -18,6 +18,7 @@ pub type Plan {
   busy_zones: Set<ZoneId> = Set(),
   pub readonly blocked_zones: Set<ZoneId>,
   pub readonly closures: Closures,
+  pub readonly reserved: Set<DockId>,
   // The places that aren't booked by a carrier that a jam keeps from reaching them.
   usable_places: SideTable<DockId, Int>,
   // The places that aren't held by any carrier, or set aside earlier in this plan.
@@ -40,7 +41,12 @@ pub spec fn is_in_hand(plant: Plant, order: Order) -> Bool {
     }
 }
 
-pub fn Plan.new(plant: Plant, blocked_zones: Set<ZoneId>, closures: Closures) -> Plan {
+pub fn Plan.new(
+  plant: Plant,
+  blocked_zones: Set<ZoneId>,
+  closures: Closures,
+  reserved: Set<DockId>,
+) -> Plan {
   claim never panics
   claim result.fits(plant),
     result.launches.is_empty(),
@@ -52,6 +58,7 @@ pub fn Plan.new(plant: Plant, blocked_zones: Set<ZoneId>, closures: Closures) ->
     busy_zones: zones_in_use(plant),
     blocked_zones,
     closures,
+    reserved,
     usable_places: count_usable_places(plant, blocked_zones),
     free_places: count_free_places(plant),
   }
@@ -201,7 +208,12 @@ pub fn Plan.is_stranded(self, carrier: Carrier) -> Bool {
   carrier.legs.any(leg => @blocked_zones.has(leg.zone))
 }
 
-pub fn Plan.has_room(self, dock: DockId) -> Bool { @free_places[dock] > 0 }
+// Whether there's a place for a carrier that was sent with this urgency. The last in a bin whose
+// reserve is on is only for a stat one.
+pub fn Plan.has_room(self, dock: DockId, urgency: Urgency) -> Bool {
+  free = @free_places[dock]
+  free > 1 or (free == 1 and (urgency is :stat or not @reserved.has(dock)))
+}
 
 fn subtract_bookings(edit places: SideTable<DockId, Int>, legs: [Leg]) {
   proved require routes.has_no_repeats(legs)
@@ -219,8 +231,11 @@ fn subtract_bookings(edit places: SideTable<DockId, Int>, legs: [Leg]) {
 }
 
 // Returns what keeps a carrier off a route that no jam affects. A full bin is named before a bay.
-fn Plan.hold(self, route: [Leg]) -> Hold? {
-  if route.last_where(leg => not @has_room(leg.to)) is some(full) { return :no_room(full.to) }
+fn Plan.hold(self, route: [Leg], urgency: Urgency) -> Hold? {
+  if route.last_where(leg => not @has_room(leg.to, urgency)) is some(full) {
+    return :no_room(full.to)
+  }
+
   @hold_by_zone(route[0].zone)
 }
 
@@ -260,7 +275,7 @@ fn Plan.leave_station(edit self, plant: Plant, order: Order) {
     return
   }
 
-  needed = @needed_legs(route)
+  needed = @needed_legs(route, order.urgency)
   for leg in needed {
     invariant @fits(plant), @adds_to(old self), @lists_all_holders(plant, @orders)
 
@@ -268,23 +283,23 @@ fn Plan.leave_station(edit self, plant: Plant, order: Order) {
   }
 
   proof if @is_idle(plant) and room(plant, order.to) > 0 {
-    idle_plan_holds_nothing(self, plant, route)
+    idle_plan_holds_nothing(self, plant, route, order.urgency)
   }
 
-  hold = @hold(route) else return @book_and_launch(plant, order, route)
+  hold = @hold(route, order.urgency) else return @book_and_launch(plant, order, route)
   @holds[order.carrier] = hold
 
   // Those who are later in line mustn't take a place that this carrier needs. Otherwise a long
   // route's places and its blower might never all be free at once.
-  @set_aside(needed)
+  @set_aside(needed, order.urgency)
 }
 
 // The legs at whose ends a carrier that's waiting at its station has first call on a place.
-fn Plan.needed_legs(self, route: [Leg]) -> [Leg] {
+fn Plan.needed_legs(self, route: [Leg], urgency: Urgency) -> [Leg] {
   from route
 
   bin = route.last_items(1)
-  if @has_room(bin[0].to) { route } else { bin }
+  if @has_room(bin[0].to, urgency) { route } else { bin }
 }
 
 // Gives an order in the line its first call on places, but launches nothing. This is how to find
@@ -298,7 +313,7 @@ pub fn Plan.keep_places_for(edit self, plant: Plant, order: Order) {
   if plant.carriers[order.carrier].place is not :rack(_) { return }
   route = routes.between(plant.site.value, order.from, order.to)
   if @lasting_hold(order, route) is not none { return }
-  for leg in @needed_legs(route) { @free_places[leg.to] -= 1 }
+  for leg in @needed_legs(route, order.urgency) { @free_places[leg.to] -= 1 }
 }
 
 // Counts the places of a carrier that's been redirected, in place of those that it had.
@@ -322,16 +337,18 @@ pub fn Plan.rebook(edit self, before: [Leg], after: [Leg]) {
 // For each dock, whether all its places are booked by carriers that a jam keeps from reaching it.
 pub fn Plan.tied_up_docks(self) -> List<Bool> { @usable_places.items.map(places => places == 0) }
 
-fn Plan.set_aside(edit self, legs: [Leg]) {
+fn Plan.set_aside(edit self, legs: [Leg], urgency: Urgency) {
   proved require every leg in legs { Int(leg.to) < @free_places.items.size }
   claim never panics
   claim identical(self, Plan { ..old self, free_places: @free_places })
   claim @free_places.items.size == old @free_places.items.size
   claim every at, free in @free_places.items { free <= (old @free_places.items)[at] }
-  claim if every leg in legs { not (old self).has_room(leg.to) } { identical(self, old self) }
+  claim if every leg in legs { not (old self).has_room(leg.to, urgency) } {
+    identical(self, old self)
+  }
 
   for leg in legs {
-    if @has_room(leg.to) { @free_places[leg.to] -= 1 }
+    if @has_room(leg.to, urgency) { @free_places[leg.to] -= 1 }
   }
 }
 
@@ -344,15 +361,15 @@ fn Plan.make_way(edit self, plant: Plant, dock: DockId, own_zone: ZoneId, urgenc
   claim @fits(plant), @adds_to(old self), @lists_all_holders(plant, @orders)
 
   // Whoever asks, the dock is left full only if each carrier that's in the way has had a turn.
-  claim @has_room(dock) or every order in @orders {
+  claim @has_room(dock, urgency) or every order in @orders {
     if is_in_the_way(plant, order.carrier, dock) { @served.has(order.carrier) }
   }
 
-  if @has_room(dock) { return }
+  if @has_room(dock, urgency) { return }
   holders = @holders.swap_remove(dock) else return
   for order in in_order_of_lending(plant, holders, dock, own_zone, urgency) {
     @leave_bay(plant, order)
-    if @has_room(dock) {
+    if @has_room(dock, urgency) {
       @holders[dock] = holders  // Someone later in line may need a place too.
       return
     }
@@ -420,7 +437,10 @@ fn Plan.leave_bay(edit self, plant: Plant, order: Order) {
 fn Plan.book_and_launch(edit self, _plant: Plant, order: Order, route: [Leg]) {
   proved require @fits(_plant), @orders.has(order), is_proper(_plant, Launch { order, route })
   proved require _plant.carriers[order.carrier].place is :rack(_)
-  proved require every leg in route { Int(leg.to) < _plant.site.docks.size and @has_room(leg.to) }
+  proved require every leg in route {
+    Int(leg.to) < _plant.site.docks.size and @has_room(leg.to, order.urgency)
+  }
+
   proved require not @busy_zones.has(route[0].zone), not @closures.is_closed(order.to)
   claim never panics
   claim @fits(_plant), @adds_to(old self), @has_launched(order.carrier)

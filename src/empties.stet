@@ -55,7 +55,10 @@ pub fn propose(plant: Plant, journeys: Map<CarrierId, Journey>, plan: Plan) -> L
   supplies = count_supplies(plant, journeys, plan)
   var candidates = candidates_by_zone(site, supplies), orders = List<Order>()
   prove every supply in supplies { site.is_station(supply.station) }
-  shortages = supplies.filter(each => each.expected() < each.wanted and plan.has_room(each.station))
+
+  // No empty is more than urgent, so none can have a reserved place.
+  shortages =
+    supplies.filter(each => each.expected() < each.wanted and plan.has_room(each.station, :urgent))
 
   // The stations in a zone share one search for open routes, since hundreds may be short at once.
   var sources = Map<ZoneId, List<ZoneId>>()

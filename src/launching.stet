@@ -76,12 +76,13 @@ pub spec fn Snapshot.has_left(self, id: CarrierId) -> Bool {
 }
 
 // Launches all that can go, and returns why each of the others is waiting. Call this after any
-// change to the carriers, journeys, closures or blocked zones.
+// change to the carriers, journeys, closures, reserves or blocked zones.
 pub fn launch_all(
   edit plant: Plant,
   edit blowers: Blowers,
   edit journeys: Journeys,
   closures: Closures,
+  reserved: Set<DockId>,
 ) -> Map<CarrierId, Hold> {
   proved require snapshot(plant, blowers, journeys).is_in_step()
   claim never panics except [out_of_numbers]
@@ -94,7 +95,7 @@ pub fn launch_all(
     .sent_none_to(closures, old snapshot(plant, blowers, journeys))
 
   spec start = snapshot(plant, blowers, journeys)
-  plan = make_plan(plant, blowers, journeys, closures)
+  plan = make_plan(plant, blowers, journeys, closures, reserved)
   carry_out(edit plant, edit blowers, edit journeys, plan.launches)
   proof gives_reasons(plan, start, snapshot(plant, blowers, journeys))
   proof leaves_no_deadlock(plan, start, snapshot(plant, blowers, journeys))
@@ -102,14 +103,20 @@ pub fn launch_all(
   plan.holds
 }
 
-fn make_plan(plant: Plant, blowers: Blowers, journeys: Journeys, closures: Closures) -> Plan {
+fn make_plan(
+  plant: Plant,
+  blowers: Blowers,
+  journeys: Journeys,
+  closures: Closures,
+  reserved: Set<DockId>,
+) -> Plan {
   spec start = snapshot(plant, blowers, journeys)
   proved require start.is_in_step()
   claim never panics
   claim is_plan_for(result, start), every launch in result.launches { start.allows(launch.order) }
   claim identical(result.closures, closures)
 
-  var plan = Plan(plant, blowers.blocked_zones(), closures)
+  var plan = Plan(plant, blowers.blocked_zones(), closures, reserved)
   plan.serve(plant, line_for(plant, blowers, journeys, plan))
   plan
 }

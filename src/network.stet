@@ -124,7 +124,7 @@ pub fn Network.send(edit self, order: Order, asked: DockId) -> JourneyId {
   if not @plant.carriers.has(order.carrier) { fail Refusal.unknown_carrier }
   if not @empties_at(order.from).has(order.carrier) { fail Refusal.carrier_unavailable }
   id = @journeys.begin(order, asked, @blowers.now)
-  @holds = launch_all(edit @plant, edit @blowers, edit @journeys, @closures)
+  @holds = launch_all(edit @plant, edit @blowers, edit @journeys, @closures, @reserved)
   id
 }
 
@@ -137,7 +137,7 @@ pub fn Network.cancel(edit self, id: JourneyId) {
   carrier = @carrier_of(id)
   if @plant.carriers[carrier].place is not :rack(_) { fail Refusal.already_launched }
   @journeys.end(carrier, :canceled, @blowers.now)
-  @holds = launch_all(edit @plant, edit @blowers, edit @journeys, @closures)
+  @holds = launch_all(edit @plant, edit @blowers, edit @journeys, @closures, @reserved)
 }
 
 // Changes the destination of a load or an empty, and returns the new one.
@@ -159,8 +159,8 @@ pub fn Network.redirect(edit self, id: JourneyId, asked: DockId) -> DockId {
 
   carrier = @carrier_of(id)
   to = @closures.destination_for(asked)
-  redirecting.redirect(edit @plant, @blowers, edit @journeys, @closures, carrier, to)
-  @holds = launch_all(edit @plant, edit @blowers, edit @journeys, @closures)
+  redirecting.redirect(edit @plant, @blowers, edit @journeys, @closures, @reserved, carrier, to)
+  @holds = launch_all(edit @plant, edit @blowers, edit @journeys, @closures, @reserved)
   to
 }
 
@@ -193,10 +193,10 @@ pub fn Network.close(edit self, station: DockId, stand_in: DockId?) -> List<Jour
 
   @closures.close(station, stand_in)
   if stand_in is some(other) {
-    redirecting.forward(edit @plant, @blowers, edit @journeys, @closures, station, other)
+    redirecting.forward(edit @plant, @blowers, edit @journeys, @closures, @reserved, station, other)
   }
 
-  @holds = launch_all(edit @plant, edit @blowers, edit @journeys, @closures)
+  @holds = launch_all(edit @plant, edit @blowers, edit @journeys, @closures, @reserved)
   @on_their_way_to(station)
 }
 
@@ -225,7 +225,7 @@ pub fn Network.open(edit self, station: DockId) {
   }
 
   @closures.open(station)
-  @holds = launch_all(edit @plant, edit @blowers, edit @journeys, @closures)
+  @holds = launch_all(edit @plant, edit @blowers, edit @journeys, @closures, @reserved)
 }
 
 // Turns a station's reserve on or off. While it's on, the bin's last free place is for stat loads.
@@ -235,7 +235,7 @@ pub fn Network.set_reserve(edit self, station: DockId, is_on: Bool) {
   // With no other place, an urgent or a routine load would wait for ever.
   if is_on and @plant.site.docks[station].places == 1 { fail Refusal.bin_too_small }
   if is_on { @reserved.add(station) } else { @reserved.swap_remove(station) }
-  @holds = launch_all(edit @plant, edit @blowers, edit @journeys, @closures)
+  @holds = launch_all(edit @plant, edit @blowers, edit @journeys, @closures, @reserved)
 }
 
 pub fn Network.add_carrier(edit self, station: DockId) -> CarrierId {
@@ -243,7 +243,7 @@ pub fn Network.add_carrier(edit self, station: DockId) -> CarrierId {
 
   if @plant.carriers.size >= max_carriers { fail Refusal.too_many_carriers }
   id = @plant.add(station)
-  @holds = launch_all(edit @plant, edit @blowers, edit @journeys, @closures)
+  @holds = launch_all(edit @plant, edit @blowers, edit @journeys, @closures, @reserved)
   id
 }
 
@@ -260,7 +260,7 @@ pub fn Network.remove_carrier(edit self, id: CarrierId) {
   }
 
   launching.take_out(edit @plant, edit @blowers, edit @journeys, id)
-  @holds = launch_all(edit @plant, edit @blowers, edit @journeys, @closures)
+  @holds = launch_all(edit @plant, edit @blowers, edit @journeys, @closures, @reserved)
 }
 
 // Empties a station's bin. Its carriers go on the rack as empties, and are returned.
@@ -268,7 +268,7 @@ pub fn Network.unload(edit self, station: DockId) -> List<CarrierId> {
   require @plant.site.is_station(station)
 
   arrivals = @plant.unload(station)
-  @holds = launch_all(edit @plant, edit @blowers, edit @journeys, @closures)
+  @holds = launch_all(edit @plant, edit @blowers, edit @journeys, @closures, @reserved)
   arrivals
 }
 
@@ -276,7 +276,7 @@ pub fn Network.jam(edit self, stretch: Stretch) { @blowers.jam(stretch) }
 
 pub fn Network.clear(edit self, stretch: Stretch) {
   @blowers.clear(@plant, stretch)
-  @holds = launch_all(edit @plant, edit @blowers, edit @journeys, @closures)
+  @holds = launch_all(edit @plant, edit @blowers, edit @journeys, @closures, @reserved)
 }
 
 // Lets simulated time pass.
@@ -312,6 +312,6 @@ fn Network.advance_to_event(edit self, limit: Duration) -> Bool {
     }
   }
 
-  @holds = launch_all(edit @plant, edit @blowers, edit @journeys, @closures)
+  @holds = launch_all(edit @plant, edit @blowers, edit @journeys, @closures, @reserved)
   true
 }

@@ -18,6 +18,7 @@ pub fn redirect(
   blowers: Blowers,
   edit journeys: Journeys,
   closures: Closures,
+  reserved: Set<DockId>,
   id: CarrierId,
   to: DockId,
 ) {
@@ -32,9 +33,9 @@ pub fn redirect(
     identical(plant, old plant) and identical(journeys, old journeys)
   }
 
-  line = line_for(plant, blowers, journeys, keep_places(plant, blowers, closures, []))
+  line = line_for(plant, blowers, journeys, keep_places(plant, blowers, closures, reserved, []))
   at = line.find_where(order => order.carrier == id) else panic("every journey is in line")
-  plan = keep_places(plant, blowers, closures, line[..at])
+  plan = keep_places(plant, blowers, closures, reserved, line[..at])
   change_destination(edit plant, blowers, edit journeys, plan, id, to)
 }
 
@@ -45,6 +46,7 @@ pub fn forward(
   blowers: Blowers,
   edit journeys: Journeys,
   closures: Closures,
+  reserved: Set<DockId>,
   station: DockId,
   stand_in: DockId,
 ) {
@@ -53,7 +55,7 @@ pub fn forward(
   claim has_forwarded(start, snapshot(plant, blowers, journeys), station, stand_in)
 
   // One plan is carried down the line. A new one for each of 1,000 journeys would take seconds.
-  var plan = keep_places(plant, blowers, closures, [])
+  var plan = keep_places(plant, blowers, closures, reserved, [])
   var line = line_for(plant, blowers, journeys, plan)
   for at in 0..line.size {
     invariant has_forwarded(start, snapshot(plant, blowers, journeys), station, stand_in)
@@ -73,7 +75,7 @@ pub fn forward(
       tied_up = plan.tied_up_docks()
       plan.rebook(booked, plant.carriers[id].legs)
       if plan.tied_up_docks() != tied_up {
-        plan = keep_places(plant, blowers, closures, line[..at])
+        plan = keep_places(plant, blowers, closures, reserved, line[..at])
       }
     }
 
@@ -82,11 +84,17 @@ pub fn forward(
 }
 
 // Returns a plan that has kept places for these orders, and launches nothing.
-fn keep_places(plant: Plant, blowers: Blowers, closures: Closures, ahead: [Order]) -> Plan {
+fn keep_places(
+  plant: Plant,
+  blowers: Blowers,
+  closures: Closures,
+  reserved: Set<DockId>,
+  ahead: [Order],
+) -> Plan {
   proved require are_between_stations(plant.site.value, ahead)
   claim result.promises_only_room_in(plant)
 
-  var plan = Plan(plant, blowers.blocked_zones(), closures)
+  var plan = Plan(plant, blowers.blocked_zones(), closures, reserved)
   for order in ahead { plan.keep_places_for(plant, order) }
   plan
 }
@@ -127,7 +135,10 @@ fn change_destination(
   } else {
     legs = new_legs(plant.site.value, carrier, to) else fail Refusal.too_late
     if legs.any(leg => enters_another_jam(plan, carrier, leg)) { fail Refusal.zone_blocked }
-    if not legs.all(leg => plan.has_room(leg.to) or carrier.holds(leg.to)) { fail Refusal.no_room }
+    if not legs.all(leg => plan.has_room(leg.to, order.urgency) or carrier.holds(leg.to)) {
+      fail Refusal.no_room
+    }
+
     plant.rebook(id, legs)
   }
 

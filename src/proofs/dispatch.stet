@@ -190,11 +190,11 @@ spec fn Plan.adds_to(self, before: Plan) -> Bool {
 }
 
 // With nothing under way, the bays are empty and the blowers are idle, so only a bin can be full.
-proof fn idle_plan_holds_nothing(plan: Plan, plant: Plant, route: [Leg]) {
+proof fn idle_plan_holds_nothing(plan: Plan, plant: Plant, route: [Leg], urgency: Urgency) {
   require plan.fits(plant), plan.is_idle(plant), routes.is_route(plant.site.value, route)
   require route.size > 0, room(plant, route[route.size - 1].to) > 0
   claim every leg in route {
-    Int(leg.to) < plant.site.docks.size and plan.has_room(leg.to)
+    Int(leg.to) < plant.site.docks.size and plan.has_room(leg.to, urgency)
   }
 
   claim not plan.busy_zones.has(route[0].zone)
