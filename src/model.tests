@@ -30,6 +30,7 @@ pub type Model {
   pub readonly endings: Map<Int, Text> = Map(),
   jams: Set<Text> = Set(),
   pub readonly closed: Map<DockId, DockId?> = Map(),  // Each with its stand-in.
+  reserved: Set<DockId> = Set(),
   pub readonly last_carrier: Int = 0,
   pub readonly last_journey: Int = 0,
 }
@@ -132,7 +133,10 @@ fn Model.turn(edit self, id: CarrierId, to: DockId, line: [Order]) -> Text? {
     }
 
     kept = @first_calls_before(id, line)
-    if route.any(leg => not trip.has_booked(leg.to) and @is_full(leg.to, kept)) { return "no_room" }
+    if route.any(leg => not trip.has_booked(leg.to) and @is_full(leg.to, trip.order, kept)) {
+      return "no_room"
+    }
+
     @trips[id].legs = if trip.is_in_a_bay() { route } else { trip.legs[..1] + route }
   }
 
@@ -158,6 +162,14 @@ pub fn Model.close(edit self, station: DockId, stand_in: DockId?) -> Text {
 
 pub fn Model.open(edit self, station: DockId) -> Text {
   _ = @closed.swap_remove(station)
+  @dispatch()
+  "OK"
+}
+
+pub fn Model.reserve(edit self, station: DockId, word: Str) -> Text {
+  if word == "on" and @site.docks[station].places < 2 { return "ERR bin_too_small" }
+  @reserved.retain(other => other != station)
+  if word == "on" { @reserved.add(station) }
   @dispatch()
   "OK"
 }
@@ -319,6 +331,11 @@ fn Model.room(self, dock: DockId) -> Int {
   @site.docks[dock].places - @holding(dock) - @incoming(dock)
 }
 
+// How many of a dock's places only a stat journey may have.
+fn Model.for_stat(self, dock: DockId) -> Int {
+  if @reserved.has(dock) { 1 } else { 0 }
+}
+
 fn Model.is_stranded(self, trip: Trip) -> Bool { trip.legs.any(leg => @is_blocked(leg.zone)) }
 
 fn Model.is_cut_off_from(self, trip: Trip, dock: DockId) -> Bool {
@@ -371,7 +388,7 @@ fn Model.first_calls_before(self, id: CarrierId, line: [Order]) -> List<DockId> 
 }
 
 fn Model.needed(self, order: Order, route: [Leg], kept: [DockId]) -> List<DockId> {
-  if @is_full(order.to, kept) { [order.to] } else { route.map(leg => leg.to) }
+  if @is_full(order.to, order, kept) { [order.to] } else { route.map(leg => leg.to) }
 }
 
 fn Model.dispatch(edit self) {
@@ -410,18 +427,19 @@ fn Model.leave_station(edit self, order: Order, line: [Order], edit kept: List<D
       + inside.filter(trip => trip.legs[0].zone == route[0].zone)
       + trips.filter(trip => trip.has_booked(dock))
     for holder in holders {
-      if @is_full(dock, kept) { @leave_bay(holder.order) }
+      if @is_full(dock, order, kept) { @leave_bay(holder.order) }
     }
   }
 
-  full = needed.last_where(dock => @is_full(dock, kept))
+  full = needed.last_where(dock => @is_full(dock, order, kept))
   reason = full.map(dock => "no_room:{@name(dock)}") else @zone_reason(route[0].zone)
   @reasons[order.carrier] = reason else return @launch(order, route)
   kept.extend(needed)
 }
 
-fn Model.is_full(self, dock: DockId, kept: [DockId]) -> Bool {
-  @room(dock) <= kept.count(each => each == dock)
+fn Model.is_full(self, dock: DockId, order: Order, kept: [DockId]) -> Bool {
+  free = @room(dock) - kept.count(each => each == dock)
+  free <= if order.urgency is :stat { 0 } else { @for_stat(dock) }
 }
 
 fn Model.leave_bay(edit self, order: Order) {
@@ -450,7 +468,7 @@ fn Model.expected(self, station: DockId) -> Int {
 }
 
 fn Model.restocking(self) -> List<Order> {
-  short = @site.stations().filter(to => @expected(to) < @wanted(to) and @room(to) > 0)
+  short = @site.stations().filter(to => @expected(to) < @wanted(to) and @room(to) > @for_stat(to))
   var orders = List<Order>()
   for to in short.sorted_by(station => @expected(station)) {
     has_run_out = @expected(to) == 0
@@ -524,11 +542,20 @@ pub fn Model.bay_rows(self) -> List<Text> {
 }
 
 pub fn Model.station_rows(self) -> List<Text> {
-  @site.stations().map(station => {
-    "station={@name(station)} zone={@site.zones[@site.zone_of(station)].name}"
-      + " empties={@empties(station).size} wanted={@wanted(station)} {@occupancy(station)}"
-      + @closure(station)
-  })
+  @site.stations().map(station => @station_row(station))
+}
+
+pub fn Model.full_rows(self) -> List<Text> {
+  @site.stations()
+    .filter(station => @holding(station) + @for_stat(station) >= @site.docks[station].places)
+    .map(station => @station_row(station))
+}
+
+fn Model.station_row(self, station: DockId) -> Text {
+  "station={@name(station)} zone={@site.zones[@site.zone_of(station)].name}"
+    + " empties={@empties(station).size} wanted={@wanted(station)} {@occupancy(station)}"
+    + " reserved=1".repeat(@for_stat(station))
+    + @closure(station)
 }
 
 fn Model.closure(self, station: DockId) -> Text {

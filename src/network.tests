@@ -17,6 +17,7 @@ type Shift {
   fragile: Map<CarrierId, Int> = Map(),  // The journey on which each last had a fragile load.
   jams: Set<Text> = Set(),
   closed: Map<Text, List<Int>> = Map(),  // The journeys that each closed station's CLOSE listed.
+  reserved: Set<Text> = Set(),
 }
 
 fn Shift.new(site: Layout, seed: u64) -> Shift {
@@ -32,7 +33,8 @@ fn Shift.any_station(edit self) -> Text {
 }
 
 fn Shift.act(edit self) {
-  match @rng.below(50) {
+  before = copy @network
+  match @rng.below(53) {
     0..=15 => @send_something()
     16..=21 => _ = ask(edit @network, "UNLOAD {@any_station()}")
     22 | 23 =>
@@ -52,8 +54,11 @@ fn Shift.act(edit self) {
     30..=34 => @redirect_something()
     35 | 36 => @close_something()
     37..=39 => @open(@rng.choice(@closed.keys()) else @any_station())
-    else => @watch(@rng.below(160))
+    40..=42 => @reserve_something()
+    else => return @watch(@rng.below(160))
   }
+
+  @check_reserves(before)
 }
 
 fn Shift.send_something(edit self) {
@@ -102,6 +107,32 @@ fn Shift.open(edit self, station: Str) {
   _ = @closed.swap_remove(station)
 }
 
+fn Shift.reserve_something(edit self) {
+  (station, is_on) = (@any_station(), @rng.chance(0.7))
+  reply = ask(edit @network, "RESERVE {station} {if is_on { "on" } else { "off" }}")
+  if reply == "ERR bin_too_small" { return }
+  expect reply == "OK"
+  if is_on { @reserved.add(station) } else { @reserved.swap_remove(station) }
+}
+
+// If anything less than stat has just booked a place in a reserved bin, then a place is left there,
+// or has just gone to a stat load.
+fn Shift.check_reserves(self, before: Network) {
+  plant = @network.plant
+  for id: DockId, dock in plant.site.docks {
+    if not @reserved.has(dock.name) { continue }
+    booked = @network.journeys.active.values().filter(journey => {
+      carrier = journey.order.carrier
+      had_a_place = before.plant.carriers.get(carrier) is some(was) and was.holds(id)
+      plant.carriers[carrier].holds(id) and not had_a_place
+    })
+
+    stats = booked.count(journey => journey.order.urgency is :stat)
+    taken = plant.carriers.count((_, carrier) => carrier.holds(id))
+    expect stats == booked.size or taken - stats < dock.places
+  }
+}
+
 // Each carrier that has left has booked a place in its destination's bin, and there's one for it.
 fn check_bookings(network: Network) {
   plant = network.plant
@@ -132,15 +163,18 @@ fn Shift.clear_jams(edit self) {
 fn Shift.watch(edit self, steps: Int) {
   var just_moved = Set<CarrierId>()
   for _ in 0..steps {
-    before = copy @network.plant
-    under_way = @network.journeys.active.values()
+    before = copy @network
     @network.advance(step)
-    for journey in under_way { @check_if_landed(journey) }
-    check_diverters(before, @network.plant)
-    moved = before.carriers.keys()
-      .filter(id => before.carriers[id].place != @network.plant.carriers[id].place)
+    for _, journey in before.journeys.active { @check_if_landed(journey) }
+    check_diverters(before.plant, @network.plant)
+    moved = before.plant.carriers.keys()
+      .filter(id => before.plant.carriers[id].place != @network.plant.carriers[id].place)
     for id in moved { @check_move(id, just_moved.has(id)) }
-    if not moved.is_empty() { check_places(@network.plant) }
+    if not moved.is_empty() {
+      check_places(@network.plant)
+      @check_reserves(before)
+    }
+
     just_moved = Set.of(moved.filter(id => @network.plant.carriers[id].place is :tube(_)))
   }
 }
@@ -191,7 +225,7 @@ fn Shift.check_carriers(edit self) {
 }
 
 // With no jams or closures, only a full bin may keep a carrier waiting, so unloading them ends
-// every journey.
+// every journey. The reserves stay as they are.
 fn Shift.wind_down(edit self) {
   @clear_jams()
   for station in @closed.keys() { @open(station) }
@@ -276,7 +310,7 @@ fn ask_model(edit plain: Model, site: Layout, edit rng: random.Rng) -> (Text, Te
   opened = rng.choice(plain.closed.keys()) else from
   urgency = Urgency.all[rng.below(3)]
   send = "SEND {name} any {site.docks[to].name} {urgency}"
-  match rng.below(33) {
+  match rng.below(36) {
     0..=6 => (send, plain.send(from, to, urgency, :supplies))
     7..=9 => ("{send} fragile", plain.send(from, to, urgency, :fragile))
     10..=14 => ("UNLOAD {name}", plain.unload(from))
@@ -288,6 +322,8 @@ fn ask_model(edit plain: Model, site: Layout, edit rng: random.Rng) -> (Text, Te
     24 => ("CLOSE {name}", plain.close(from, none))
     25 => ("CLOSE {name} {site.docks[to].name}", plain.close(from, to))
     26..=28 => ("OPEN {site.docks[opened].name}", plain.open(opened))
+    29 | 30 => ("RESERVE {name} on", plain.reserve(from, "on"))
+    31 => ("RESERVE {name} off", plain.reserve(from, "off"))
     else => ("CLEAR {stretch}", plain.clear(stretch))
   }
 }
@@ -297,10 +333,8 @@ fn compare_polls(edit network: Network, plain: Model) {
   expect rows(edit network, "ZONES") == plain.zone_rows()
   expect rows(edit network, "MISSING") == plain.missing_rows()
   expect rows(edit network, "BAYS") == plain.bay_rows()
-  stations = plain.station_rows()
-  expect rows(edit network, "STATIONS") == stations
-  expect rows(edit network, "FULL")
-    == stations.filter(row => number(row, "holding") == number(row, "places"))
+  expect rows(edit network, "STATIONS") == plain.station_rows()
+  expect rows(edit network, "FULL") == plain.full_rows()
   expect rows(edit network, "CARRIERS")
     == plain.places.keys().sorted().map(id => "carrier={id} at={plain.places[id]}")
 }
