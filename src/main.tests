@@ -1,6 +1,7 @@
 // These tests run the real main on a simulated network and clock.
 import tasks
 import server/scenarios { checkpoint, send_sigterm, wait, write_bytes }
+import ./fixtures { value_of }
 
 with scenarios
 
@@ -71,6 +72,26 @@ test "when a CLOSE races with a SEND and a REDIRECT, it lists all that's left bo
     expect accepted + replies.count(reply => reply == "ERR station_closed") == 2
     expect replies[0].count("journey=") == accepted
     expect ask("a", "JOURNEYS").count("to=icu") == accepted
+  })
+}
+
+test "when clients race for a reserved bin, the stat load gets in" {
+  with_server(() => {
+    expect ask("a", "RESERVE oncology on") == "OK"
+    expect ask("a", "SEND storeroom any icu urgent") == "OK journey=1 carrier=1"
+    requests = [
+      "REDIRECT 1 oncology",
+      "SEND maternity any oncology routine",
+      "SEND icu any oncology urgent",
+      "SEND pharmacy any oncology stat",
+    ]
+    replies = simulate(only: [], () => tasks.map_index(4, i => ask("client-{i}", requests[i])))
+    for _ in 0..3 {
+      wait(50s)
+      expect ask("a", "STATUS").starts_with("OK")  // A minute's silence would end the connection.
+    }
+
+    expect ask("a", "JOURNEY {value_of(replies[3], "journey")}").contains("state=delivered")
   })
 }
 

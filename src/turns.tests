@@ -286,3 +286,43 @@ test "nothing less urgent can be redirected into the place that a stat load need
     expect arrives_if_left_alone(trial.network, stat)
   }
 }
+
+// Asks for a reserve at every station, and returns those that agree to keep one.
+fn Rush.reserve_all(edit self) -> List<DockId> {
+  var reserved = List<DockId>()
+  for station in @network.plant.site.stations() {
+    if ask(edit @network, "RESERVE {@name(station)} on") == "OK" { reserved.push(station) }
+  }
+
+  reserved
+}
+
+test "every load arrives, however long the traffic goes on and the reserves stay on" (seed: u64) {
+  var rush = Rush(seed)
+  rush.keep_busy()
+  _ = rush.reserve_all()
+  for to in rush.network.plant.site.stations() {
+    rush.load(rush.other_station(to, is_near: false), to, :routine)
+  }
+
+  expect all_arrive(edit rush, each => each.keep_busy())
+}
+
+test "a stat load gets into a reserved bin that nobody unloads, whatever was sent before it" (
+  seed: u64,
+) {
+  var rush = Rush(seed)
+  for to in rush.reserve_all() {
+    var trial = copy rush
+    for _ in 0..rush.rng.between(1, 8) {
+      trial.keep_busy(left_full: to)
+      trial.load(trial.other_station(to, is_near: false), to, :urgent)
+      trial.network.advance(125ms * rush.rng.below(800))
+    }
+
+    trial.turn_all_toward(to)
+    trial.network.advance(1h)
+    stat = trial.load(trial.other_station(to, is_near: false), to, :stat)
+    expect arrives_if_left_alone(trial.network, stat)
+  }
+}
