@@ -209,6 +209,28 @@ def check_longest_chain_of_stand_ins():
         print(f"all closed, slowest reply {client.slowest:.2f} s")
 
 
+def check_reserves_everywhere():
+    """Has every station of the largest network keep a reserve, and send to one of a few wards."""
+    stations = write_largest_layout("largest.layout", bay_places=1000)
+    wards = stations[:64]
+    with server("--layout", "largest.layout", "--speed", "100"):
+        client = Client()
+        for station in stations:
+            assert client.ask(f"RESERVE {station} on") == "OK"
+        for i, station in enumerate(stations[64:]):
+            assert client.ask(f"SEND {station} any {wards[i % 64]} urgent").startswith("OK")
+        wait_until(lambda: len(client.rows("FULL")) == 64)
+        assert {(row["holding"], row["reserved"]) for row in client.rows("FULL")} == {("3", "1")}
+
+        stat = fields(client.ask(f"SEND {wards[1]} any {wards[0]} stat"))["journey"]
+        wait_until(lambda: "state=delivered" in client.ask(f"JOURNEY {stat}"))
+        assert client.rows(f"CLOSE {wards[2]} {wards[3]}") == []
+        for ward in wards:
+            assert client.ask(f"RESERVE {ward} off") == "OK"
+        assert sum("reserved" in row for row in client.rows("STATIONS")) == len(stations) - 64
+        print(f"all reserved, slowest reply {client.slowest:.2f} s")
+
+
 def check_largest_forwarding():
     """Forwards 990 loads that have set out on long routes, with 1,000 stat ones ahead in line."""
     with open("fan.layout", "w") as file:
@@ -251,4 +273,5 @@ check_largest_network(bay_places=2)
 check_largest_network(bay_places=1000)
 check_shortages_behind_a_jam()
 check_longest_chain_of_stand_ins()
+check_reserves_everywhere()
 check_largest_forwarding()
