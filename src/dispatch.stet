@@ -41,18 +41,29 @@ pub spec fn is_in_hand(plant: Plant, order: Order) -> Bool {
     }
 }
 
+// How many of the free places in an order's bin it may not have.
+pub spec fn places_kept_from(order: Order, reserved: Set<DockId>) -> Int {
+  if reserved.has(order.to) and order.urgency is not :stat { 1 } else { 0 }
+}
+
+pub spec fn is_full_for(plant: Plant, order: Order, reserved: Set<DockId>) -> Bool {
+  room(plant, order.to) <= places_kept_from(order, reserved)
+}
+
 pub fn Plan.new(
   plant: Plant,
   blocked_zones: Set<ZoneId>,
   closures: Closures,
   reserved: Set<DockId>,
 ) -> Plan {
+  proved require are_stations(plant.site.value, reserved)
   claim never panics
   claim result.fits(plant),
     result.launches.is_empty(),
     result.orders.is_empty(),
     identical(result.blocked_zones, blocked_zones),
-    identical(result.closures, closures)
+    identical(result.closures, closures),
+    identical(result.reserved, reserved)
 
   Plan {
     busy_zones: zones_in_use(plant),
@@ -168,7 +179,7 @@ pub fn Plan.serve(edit self, plant: Plant, line: [Order]) {
   proved require has_stat_first(line)
   claim never panics
   claim @fits(plant), @orders == line, identical(@blocked_zones, old @blocked_zones)
-  claim identical(@closures, old @closures)
+  claim identical(@closures, old @closures), identical(@reserved, old @reserved)
   claim every order in line { @has_settled(plant, order) }
 
   @orders = proof_only(line)
@@ -194,6 +205,7 @@ pub fn Plan.serve(edit self, plant: Plant, line: [Order]) {
     invariant @fits(plant), @orders == line, identical(@blocked_zones, old @blocked_zones)
     invariant every at in 0..done { @has_settled(plant, line[at]) }
     invariant @lists_all_holders(plant, line), identical(@closures, old @closures)
+    invariant identical(@reserved, old @reserved)
 
     match plant.carriers[order.carrier].place {
       :rack(_) => @leave_station(plant, order)
@@ -282,8 +294,8 @@ fn Plan.leave_station(edit self, plant: Plant, order: Order) {
     @make_way(plant, leg.to, route[0].zone, order.urgency)
   }
 
-  proof if @is_idle(plant) and room(plant, order.to) > 0 {
-    idle_plan_holds_nothing(self, plant, route, order.urgency)
+  proof if @is_idle(plant) and not is_full_for(plant, order, @reserved) {
+    idle_plan_holds_nothing(self, plant, route, order)
   }
 
   hold = @hold(route, order.urgency) else return @book_and_launch(plant, order, route)
@@ -308,7 +320,7 @@ fn Plan.needed_legs(self, route: [Leg], urgency: Urgency) -> [Leg] {
 pub fn Plan.keep_places_for(edit self, plant: Plant, order: Order) {
   proved require @promises_only_room_in(plant)
   proved require plant.site.is_station(order.from), plant.site.is_station(order.to)
-  claim @promises_only_room_in(plant)
+  claim @promises_only_room_in(plant), identical(@reserved, old @reserved)
 
   if plant.carriers[order.carrier].place is not :rack(_) { return }
   route = routes.between(plant.site.value, order.from, order.to)

@@ -5,8 +5,8 @@ import shared_state { Table }
 import ./blowers { Blowers, Event, only_moved }
 import ./closures { Closures }
 import ./dispatch {
-  Hold, Launch, Plan, can_all_go, is_busy_after, is_in_hand, is_proper, places_used, room,
-  room_after,
+  Hold, Launch, Plan, are_stations, can_all_go, is_busy_after, is_full_for, is_in_hand, is_proper,
+  places_used, room, room_after,
 }
 import ./empties
 import ./journeys { Journey, Journeys, Order, out_of_numbers }
@@ -52,13 +52,13 @@ pub spec fn Snapshot.is_explained_by(self, holds: Map<CarrierId, Hold>) -> Bool 
 }
 
 // A carrier in a bay waits only while its next zone has a carrier in it. If no zone has one, then
-// each journey is waiting for its own bin to have room, or for its destination to open.
-pub spec fn Snapshot.has_no_deadlock(self, closures: Closures) -> Bool {
+// each journey is waiting for its own bin to have room for it, or for its destination to open.
+pub spec fn Snapshot.has_no_deadlock(self, closures: Closures, reserved: Set<DockId>) -> Bool {
   every _, carrier in @plant.carriers {
     if carrier.legs.first() is some(next) { @blowers.runs.has(next.zone) }
   }
     and (not @blowers.runs.is_empty() or every _, journey in @journeys {
-      room(@plant, journey.order.to) <= 0 or closures.is_closed(journey.order.to)
+      is_full_for(@plant, journey.order, reserved) or closures.is_closed(journey.order.to)
     })
 }
 
@@ -85,10 +85,11 @@ pub fn launch_all(
   reserved: Set<DockId>,
 ) -> Map<CarrierId, Hold> {
   proved require snapshot(plant, blowers, journeys).is_in_step()
+  proved require are_stations(plant.site.value, reserved)
   claim never panics except [out_of_numbers]
   claim snapshot(plant, blowers, journeys).is_in_step()
   claim snapshot(plant, blowers, journeys).is_explained_by(result)
-  claim snapshot(plant, blowers, journeys).has_no_deadlock(closures)
+  claim snapshot(plant, blowers, journeys).has_no_deadlock(closures, reserved)
   claim snapshot(plant, blowers, journeys)
     .only_launched_since(old snapshot(plant, blowers, journeys))
   claim snapshot(plant, blowers, journeys)
@@ -96,7 +97,7 @@ pub fn launch_all(
 
   spec start = snapshot(plant, blowers, journeys)
   plan = make_plan(plant, blowers, journeys, closures, reserved)
-  carry_out(edit plant, edit blowers, edit journeys, plan.launches)
+  carry_out(edit plant, edit blowers, edit journeys, reserved, plan.launches)
   proof gives_reasons(plan, start, snapshot(plant, blowers, journeys))
   proof leaves_no_deadlock(plan, start, snapshot(plant, blowers, journeys))
   proof starts_none_for_closed(plan, start, snapshot(plant, blowers, journeys))
@@ -111,10 +112,10 @@ fn make_plan(
   reserved: Set<DockId>,
 ) -> Plan {
   spec start = snapshot(plant, blowers, journeys)
-  proved require start.is_in_step()
+  proved require start.is_in_step(), are_stations(plant.site.value, reserved)
   claim never panics
   claim is_plan_for(result, start), every launch in result.launches { start.allows(launch.order) }
-  claim identical(result.closures, closures)
+  claim identical(result.closures, closures), identical(result.reserved, reserved)
 
   var plan = Plan(plant, blowers.blocked_zones(), closures, reserved)
   plan.serve(plant, line_for(plant, blowers, journeys, plan))
@@ -138,10 +139,11 @@ fn carry_out(
   edit plant: Plant,
   edit blowers: Blowers,
   edit journeys: Journeys,
+  reserved: Set<DockId>,
   launches: [Launch],
 ) {
   spec start = old snapshot(plant, blowers, journeys)
-  proved require start.is_in_step(), can_all_go(plant, launches)
+  proved require start.is_in_step(), can_all_go(plant, reserved, launches)
   proved require every launch in launches { start.allows(launch.order) }
   claim never panics except [out_of_numbers]
   claim has_carried_out(start, snapshot(plant, blowers, journeys), launches)
@@ -149,16 +151,25 @@ fn carry_out(
   for done, launch in launches {
     invariant has_carried_out(start, snapshot(plant, blowers, journeys), launches[..done])
 
-    proof passes_interlock(start, snapshot(plant, blowers, journeys), launches, done)
-    launch_one(edit plant, edit blowers, edit journeys, launch)
+    proof passes_interlock(start, snapshot(plant, blowers, journeys), reserved, launches, done)
+    launch_one(edit plant, edit blowers, edit journeys, reserved, launch)
   }
 }
 
-fn launch_one(edit plant: Plant, edit blowers: Blowers, edit journeys: Journeys, launch: Launch) {
+fn launch_one(
+  edit plant: Plant,
+  edit blowers: Blowers,
+  edit journeys: Journeys,
+  _reserved: Set<DockId>,
+  launch: Launch,
+) {
   spec start = old snapshot(plant, blowers, journeys)
   spec id = launch.order.carrier
   proved require start.is_in_step(), start.allows(launch.order)
   proved require is_proper(plant, launch), plant.can_launch(id, launch.route)
+
+  // Only a stat journey sets out for the last free place in a bin whose reserve is on.
+  proved require start.has_left(id) or not is_full_for(plant, launch.order, _reserved)
   claim never panics except [out_of_numbers]
   claim snapshot(plant, blowers, journeys).is_in_step()
   claim snapshot(plant, blowers, journeys).only_launched_since(start)

@@ -31,7 +31,7 @@ pub type Network {
   claim snapshot(@plant, @blowers, @journeys).is_in_step()
   // Every waiting carrier has a reason, and they never wait for each other in a circle.
   claim snapshot(@plant, @blowers, @journeys).is_explained_by(@holds)
-  claim snapshot(@plant, @blowers, @journeys).has_no_deadlock(@closures)
+  claim snapshot(@plant, @blowers, @journeys).has_no_deadlock(@closures, @reserved)
   // A load's journey goes on until its carrier is in the bin that it was sent to.
   claim every method except [cancel, redirect, close, remove_carrier] {
     @loses_no_load_of(old @journeys.active)
@@ -43,6 +43,11 @@ pub type Network {
       .sent_none_to(@closures, old snapshot(@plant, @blowers, @journeys))
   }
   claim every method except [close, open] { identical(@closures, old @closures) }
+  // A reserve is only ever on a bin that has another place, and only RESERVE changes it.
+  claim every station in @reserved {
+    @plant.site.is_station(station) and @plant.site.docks[station].places > 1
+  }
+  claim every method except [set_reserve] { identical(@reserved, old @reserved) }
 
 spec fn Network.loses_no_load_of(self, earlier: Map<CarrierId, Journey>) -> Bool {
   every id, journey in earlier {
@@ -68,6 +73,16 @@ pub proof fn fragile_load_is_slow(network: Network, id: CarrierId) {
     meters = length_of(network.plant.site.value, position, carrier.legs[0])
     run.carrier == id and run.due == run.since + 250ms * meters
   }
+}
+
+// No reserve keeps a load out of an empty bin. So if a journey to an open station is waiting while
+// the tubes are empty, then there's a carrier in that bin to unload.
+pub proof fn waits_only_for_unloading(network: Network, id: CarrierId) {
+  require network.blowers.runs.is_empty(), network.journeys.active.has(id)
+
+  spec to = network.journeys.active[id].order.to
+  claim network.closures.is_closed(to)
+    or any _, carrier in network.plant.carriers { carrier.place == :dock(to) }
 }
 
 // Starts with each station's stock of empties on its rack.
@@ -231,6 +246,11 @@ pub fn Network.open(edit self, station: DockId) {
 // Turns a station's reserve on or off. While it's on, the bin's last free place is for stat loads.
 pub fn Network.set_reserve(edit self, station: DockId, is_on: Bool) {
   require @plant.site.is_station(station)
+  claim fails == (is_on and @plant.site.docks[station].places < 2)
+  claim every other: DockId {
+    @reserved.has(other)
+      == if succeeds and other == station { is_on } else { (old @reserved).has(other) }
+  }
 
   // With no other place, an urgent or a routine load would wait for ever.
   if is_on and @plant.site.docks[station].places == 1 { fail Refusal.bin_too_small }
@@ -307,7 +327,13 @@ fn Network.advance_to_event(edit self, limit: Duration) -> Bool {
     some(:landed(carrier)) => launching.receive(edit @plant, @blowers, edit @journeys, carrier)
     some(:went_missing) => {}
     none => {
-      proof launching.stays_settled(start, snapshot(@plant, @blowers, @journeys), @holds, @closures)
+      proof launching.stays_settled(
+        start,
+        snapshot(@plant, @blowers, @journeys),
+        @holds,
+        @closures,
+        @reserved,
+      )
       return false
     }
   }

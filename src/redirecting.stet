@@ -2,7 +2,7 @@
 // they take the network's parts.
 import ./blowers { Blowers }
 import ./closures { Closures }
-import ./dispatch { Plan, bookings, room }
+import ./dispatch { Plan, are_stations, bookings, is_full_for, room }
 import ./journeys { Journeys, Order }
 import ./launching { Snapshot, line_for, snapshot }
 import ./layout { DockId, Layout }
@@ -24,7 +24,7 @@ pub fn redirect(
 ) {
   require plant.site.is_station(to)
   spec start = old snapshot(plant, blowers, journeys)
-  proved require start.is_in_step()
+  proved require start.is_in_step(), are_stations(plant.site.value, reserved)
   claim if succeeds {
     has_redirected(start, snapshot(plant, blowers, journeys), id, to)
   }
@@ -52,6 +52,7 @@ pub fn forward(
 ) {
   spec start = old snapshot(plant, blowers, journeys)
   proved require start.is_in_step(), plant.site.is_station(stand_in)
+  proved require are_stations(plant.site.value, reserved)
   claim has_forwarded(start, snapshot(plant, blowers, journeys), station, stand_in)
 
   // One plan is carried down the line. A new one for each of 1,000 journeys would take seconds.
@@ -60,6 +61,7 @@ pub fn forward(
   for at in 0..line.size {
     invariant has_forwarded(start, snapshot(plant, blowers, journeys), station, stand_in)
     invariant plan.promises_only_room_in(plant), are_between_stations(plant.site.value, line)
+    invariant identical(plan.reserved, reserved)
     invariant every later in at..line.size { start.allows(line[later]) }
 
     if line[at].to == station {
@@ -92,7 +94,8 @@ fn keep_places(
   ahead: [Order],
 ) -> Plan {
   proved require are_between_stations(plant.site.value, ahead)
-  claim result.promises_only_room_in(plant)
+  proved require are_stations(plant.site.value, reserved)
+  claim result.promises_only_room_in(plant), identical(result.reserved, reserved)
 
   var plan = Plan(plant, blowers.blocked_zones(), closures, reserved)
   for order in ahead { plan.keep_places_for(plant, order) }
@@ -125,6 +128,11 @@ fn change_destination(
     }
   }
 
+  // Only a stat journey is turned toward the last free place in a bin whose reserve is on.
+  claim if succeeds and start.has_left(id) and start.journeys[id].order.to != to {
+    not is_full_for(start.plant, journeys.active[id].order, plan.reserved)
+  }
+
   order = journeys.active[id].order
   if to == order.to { return }
 
@@ -139,6 +147,7 @@ fn change_destination(
       fail Refusal.no_room
     }
 
+    proof holds_no_other_bin(plant, order, to)
     plant.rebook(id, legs)
   }
 

@@ -3,7 +3,8 @@ part of dispatch
 
 pub spec fn Plan.fits(self, plant: Plant) -> Bool {
   @has_tables_for(plant.site.value)
-    and can_all_go(plant, @launches)
+    and are_stations(plant.site.value, @reserved)
+    and can_all_go(plant, @reserved, @launches)
     and @counts_no_taken_place(plant)
     and @knows_busy_zones(plant)
     and @has_right_holders(plant)
@@ -15,6 +16,10 @@ pub spec fn Plan.fits(self, plant: Plant) -> Bool {
 
 pub spec fn Plan.has_tables_for(self, site: Layout) -> Bool {
   @free_places.items.size == site.docks.size and @usable_places.items.size == site.docks.size
+}
+
+pub spec fn are_stations(site: Layout, docks: Set<DockId>) -> Bool {
+  every dock in docks { site.is_station(dock) }
 }
 
 pub spec fn Plan.starts_none_for_closed(self, plant: Plant) -> Bool {
@@ -32,9 +37,9 @@ pub spec fn Plan.promises_only_room_in(self, plant: Plant) -> Bool {
 }
 
 // Whether each launch will find its zone idle and its places free, after those before it.
-pub spec fn can_all_go(plant: Plant, launches: [Launch]) -> Bool {
+pub spec fn can_all_go(plant: Plant, reserved: Set<DockId>, launches: [Launch]) -> Bool {
   every launch in launches { is_proper(plant, launch) }
-    and every at, launch in launches { can_follow(plant, launches[..at], launch) }
+    and every at, launch in launches { can_follow(plant, reserved, launches[..at], launch) }
 }
 
 // Whether a launch takes a carrier from where it is to where its order says.
@@ -54,13 +59,19 @@ pub spec fn is_proper(plant: Plant, launch: Launch) -> Bool {
     }
 }
 
-pub spec fn can_follow(plant: Plant, earlier: [Launch], launch: Launch) -> Bool {
+pub spec fn can_follow(
+  plant: Plant,
+  reserved: Set<DockId>,
+  earlier: [Launch],
+  launch: Launch,
+) -> Bool {
   opaque
   carrier = plant.carriers.get(launch.order.carrier) else return false
   first = launch.route.first() else return false
   not is_busy_after(plant, earlier, first.zone)
     and (carrier.place is :dock(_)
-      or every leg in launch.route { room_after(plant, earlier, leg.to) > 0 })
+      or (room_after(plant, earlier, launch.order.to) > places_kept_from(launch.order, reserved)
+        and every leg in launch.route { room_after(plant, earlier, leg.to) > 0 }))
 }
 
 pub spec fn is_busy_after(plant: Plant, launches: [Launch], zone: ZoneId) -> Bool {
@@ -167,7 +178,9 @@ pub spec fn Plan.has_settled(self, plant: Plant, order: Order) -> Bool {
   match carrier.place {
     :rack(_) => @has_launched(id)
       or (@holds.has(id)
-        and (not @is_idle(plant) or room(plant, order.to) <= 0 or @closures.is_closed(order.to)))
+        and (not @is_idle(plant)
+          or is_full_for(plant, order, @reserved)
+          or @closures.is_closed(order.to)))
     :dock(_) => @has_settled_in_bay(plant, id)
     :tube(_) => true
   }
@@ -186,15 +199,18 @@ spec fn Plan.adds_to(self, before: Plan) -> Bool {
     and every zone in before.busy_zones { @busy_zones.has(zone) }
     and identical(@blocked_zones, before.blocked_zones)
     and identical(@closures, before.closures)
+    and identical(@reserved, before.reserved)
     and @orders == before.orders
 }
 
 // With nothing under way, the bays are empty and the blowers are idle, so only a bin can be full.
-proof fn idle_plan_holds_nothing(plan: Plan, plant: Plant, route: [Leg], urgency: Urgency) {
+proof fn idle_plan_holds_nothing(plan: Plan, plant: Plant, route: [Leg], order: Order) {
   require plan.fits(plant), plan.is_idle(plant), routes.is_route(plant.site.value, route)
-  require route.size > 0, room(plant, route[route.size - 1].to) > 0
+  require route.size > 0,
+    route[route.size - 1].to == order.to,
+    not is_full_for(plant, order, plan.reserved)
   claim every leg in route {
-    Int(leg.to) < plant.site.docks.size and plan.has_room(leg.to, urgency)
+    Int(leg.to) < plant.site.docks.size and plan.has_room(leg.to, order.urgency)
   }
 
   claim not plan.busy_zones.has(route[0].zone)

@@ -67,8 +67,14 @@ spec fn has_carried_out(before: Snapshot, after: Snapshot, launches: [Launch]) -
 }
 
 // The interlock accepts each of a plan's launches, once those before it have been made.
-proof fn passes_interlock(before: Snapshot, after: Snapshot, launches: [Launch], done: Int) {
-  require 0 <= done < launches.size, can_all_go(before.plant, launches)
+proof fn passes_interlock(
+  before: Snapshot,
+  after: Snapshot,
+  reserved: Set<DockId>,
+  launches: [Launch],
+  done: Int,
+) {
+  require 0 <= done < launches.size, can_all_go(before.plant, reserved, launches)
   require has_carried_out(before, after, launches[..done])
 
   spec launch = launches[done]
@@ -77,6 +83,7 @@ proof fn passes_interlock(before: Snapshot, after: Snapshot, launches: [Launch],
   claim now.carriers.get(id) == before.plant.carriers.get(id)
   claim after.journeys.get(id) == before.journeys.get(id)
   claim is_proper(now, launch), now.can_launch(id, launch.route)
+  claim after.has_left(id) or not is_full_for(now, launch.order, reserved)
 
   prove is_proper(before.plant, launch)
   prove every earlier in launches[..done] {
@@ -105,7 +112,7 @@ proof fn gives_reasons(plan: Plan, before: Snapshot, after: Snapshot) {
 
 proof fn leaves_no_deadlock(plan: Plan, before: Snapshot, after: Snapshot) {
   require is_plan_for(plan, before), has_carried_out(before, after, plan.launches)
-  claim after.has_no_deadlock(plan.closures)
+  claim after.has_no_deadlock(plan.closures, plan.reserved)
 
   (was, now, runs) = (before.plant, after.plant, after.blowers.runs)
   prove every zone: ZoneId {
@@ -130,12 +137,13 @@ proof fn leaves_no_deadlock(plan: Plan, before: Snapshot, after: Snapshot) {
     prove every id, carrier in was.carriers { now.carriers.get(id) == carrier }
     prove plan.is_idle(was)
     prove every id, journey in after.journeys {
-      room(now, journey.order.to) <= 0 or plan.closures.is_closed(journey.order.to)
+      is_full_for(now, journey.order, plan.reserved) or plan.closures.is_closed(journey.order.to)
     } by {
       prove before.journeys.get(id) == journey
       prove plan.has_settled(was, journey.order)
       prove was.carriers.get(id) == now.carriers.get(id)
-      prove room(was, journey.order.to) <= 0 or plan.closures.is_closed(journey.order.to)
+      prove is_full_for(was, journey.order, plan.reserved)
+        or plan.closures.is_closed(journey.order.to)
     }
   }
 }
@@ -177,10 +185,11 @@ pub proof fn stays_settled(
   after: Snapshot,
   holds: Map<CarrierId, Hold>,
   closures: Closures,
+  reserved: Set<DockId>,
 ) {
-  require before.is_explained_by(holds), before.has_no_deadlock(closures)
+  require before.is_explained_by(holds), before.has_no_deadlock(closures, reserved)
   require has_run_until(before, after, none)
-  claim after.is_explained_by(holds), after.has_no_deadlock(closures)
+  claim after.is_explained_by(holds), after.has_no_deadlock(closures, reserved)
 
   if before.blowers.runs.keys().first() is some(zone) { prove after.blowers.runs.has(zone) }
 }

@@ -33,6 +33,20 @@ spec fn are_between_stations(site: Layout, orders: [Order]) -> Bool {
   every order in orders { site.is_station(order.from) and site.is_station(order.to) }
 }
 
+// The only bin in which a carrier has a place is its destination's.
+proof fn holds_no_other_bin(plant: Plant, order: Order, bin: DockId) {
+  require dispatch.is_in_hand(plant, order), plant.site.is_station(bin), bin != order.to
+  claim not plant.carriers[order.carrier].holds(bin)
+
+  has_a_route(plant, order.carrier)
+  spec legs = plant.carriers[order.carrier].legs
+  prove every at in 0..legs.size - 1 {
+    legs[at].to == legs[at + 1].from and plant.site.is_bay(legs[at + 1].from)
+  } by {
+    unfold routes.is_route(plant.site.value, legs)
+  }
+}
+
 // A carrier that stays where it is, and keeps any leg that it's on, needs no change to its run.
 proof fn stays_in_step(before: Snapshot, after: Snapshot, id: CarrierId, to: DockId) {
   require before.is_in_step(), before.plant.site.is_station(to)
