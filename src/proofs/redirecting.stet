@@ -39,12 +39,6 @@ proof fn holds_no_other_bin(plant: Plant, order: Order, bin: DockId) {
   claim not plant.carriers[order.carrier].holds(bin)
 
   has_a_route(plant, order.carrier)
-  spec legs = plant.carriers[order.carrier].legs
-  prove every at in 0..legs.size - 1 {
-    legs[at].to == legs[at + 1].from and plant.site.is_bay(legs[at + 1].from)
-  } by {
-    unfold routes.is_route(plant.site.value, legs)
-  }
 }
 
 // A carrier that stays where it is, and keeps any leg that it's on, needs no change to its run.
