@@ -1,4 +1,5 @@
-import ./fixtures { ask, field, hospital, ring, rows, send, value_of }
+import ./fixtures { ask, field, hospital, ring, rows, send, state_of, value_of }
+import ./layout_file
 import ./network { Network }
 
 fn empties(edit network: Network) -> Text {
@@ -88,4 +89,60 @@ test "a station doesn't wait for an empty that's stuck" {
   network.advance(10m)
   expect field(network, 1, "state") == "missing"
   expect empties(edit network).ends_with(" 1")
+}
+
+const one_lab = """
+  zone z
+  diverter d on z 8m
+  station store on d 40m bin 2 empties 1
+  station ward on d 40m bin 2 empties 1
+  station lab on d 40m bin 2 empties 0
+  """
+
+test "two stations take turns with the only carrier" {
+  var network = Network(layout_file.parse(one_lab)), from_store = 0, from_ward = 0
+  expect ask(edit network, "REMOVE 2") == "OK"
+  for _ in 0..720 {
+    _ = ask(edit network, "UNLOAD lab")
+    if ask(edit network, "SEND store any lab routine").starts_with("OK") { from_store += 1 }
+    if ask(edit network, "SEND ward any lab stat").starts_with("OK") { from_ward += 1 }
+    network.advance(5s)
+  }
+
+  expect from_store >= 40 and from_ward >= 40
+}
+
+test "the station that has been out the longest is served first" {
+  var network = Network(layout_file.parse(one_lab))
+  expect ask(edit network, "REMOVE 2") == "OK"
+  network.advance(10s)
+  send(edit network, "store any lab routine")
+  network.advance(100s)
+  expect rows(edit network, "UNLOAD lab") == ["carrier=1"]
+  expect ask(edit network, "JOURNEY 2")
+    .contains("carrier=1 from=lab to=ward urgency=urgent load=empty sent=110.000 state=moving")
+  network.advance(100s)
+  expect state_of(network, 2) == "state=delivered ended=125.250"
+}
+
+test "every station of the hospital gets its share while they all send to the lab" {
+  var network = Network(hospital), sent_to = Map<Text, Int>()
+  senders =
+    hospital.stations().map(station => hospital.docks[station].name).filter(name => name != "lab")
+  for _ in 0..1_440 {
+    _ = ask(edit network, "UNLOAD lab")
+    for from in senders { _ = ask(edit network, "SEND {from} any lab routine") }
+    network.advance(5s)
+  }
+
+  var journey = 1
+  while ask(edit network, "JOURNEY {journey}") != "ERR unknown_journey" {
+    if field(network, journey, "load") == "empty" {
+      sent_to.increment(field(network, journey, "to"))
+    }
+
+    journey += 1
+  }
+
+  expect senders.filter(station => (sent_to.get(station) else 0) < 15) == []
 }
