@@ -326,3 +326,36 @@ test "a stat load gets into a reserved bin that nobody unloads, whatever was sen
     expect arrives_if_left_alone(trial.network, stat)
   }
 }
+
+// Takes every carrier away, and gives one station a few to share out.
+fn Rush.leave_carriers_only_at(edit self, station: DockId, count: Int) {
+  while not @network.plant.carriers.is_empty() {
+    for id in @network.plant.carriers.keys() { _ = ask(edit @network, "REMOVE {id}") }
+    @network.advance(1m)
+  }
+
+  for _ in 0..count { _ = ask(edit @network, "ADD {@name(station)}") }
+}
+
+test "every station that wants empties keeps getting them, however fast the others use theirs" (
+  seed: u64,
+) {
+  var rush = Rush(seed)
+  site = rush.network.plant.site.value
+  lab = rush.rng.choice(site.stations()) else panic("a layout has a station")
+  rush.leave_carriers_only_at(lab, rush.rng.between(2, 4))
+  senders = site.stations().filter(station => station != lab and site.stock_of(station) > 0)
+  var loads = Map.of(senders, station => (station, 0))
+  for _ in 0..2_000 {
+    if loads.all((_, count) => count >= 3) { return }
+    _ = ask(edit rush.network, "UNLOAD {rush.name(lab)}")
+    for from in senders {
+      request = "SEND {rush.name(from)} any {rush.name(lab)} {Urgency.all[rush.rng.below(3)]}"
+      if ask(edit rush.network, request).starts_with("OK") { loads[from] += 1 }
+    }
+
+    rush.network.advance(10s)
+  }
+
+  expect loads.filter((_, count) => count < 3).is_empty()
+}
