@@ -12,6 +12,13 @@ data Supply { station: DockId, wanted: Stock, on_rack: List<CarrierId> = [], inc
 
 fn Supply.expected(self) -> Int { @on_rack.size + @incoming }
 
+fn Supply.has_run_out(self) -> Bool { @wanted > 0 and @expected() == 0 }
+
+// An unbroken spell in which a station wants empties, and has none on its rack or coming.
+pub data Outage { since: Duration }
+
+pub type Outages = Map<DockId, Outage>
+
 // An empty, with the number that its station would have left without it.
 data Candidate { carrier: CarrierId, from: DockId, left: Size, wanted: Stock }
 
@@ -35,8 +42,15 @@ spec fn is_empty_at(
     and plant.site.is_station(station)
 }
 
-// Proposes one empty for each station that's short, starting with those that have the fewest.
-pub fn propose(plant: Plant, journeys: Map<CarrierId, Journey>, plan: Plan) -> List<Order> {
+// Brings the outages up to date, and proposes one empty for each station that's short. Those that
+// have been out the longest come first, and then those that have the fewest.
+pub fn propose(
+  plant: Plant,
+  journeys: Map<CarrierId, Journey>,
+  plan: Plan,
+  edit outages: Outages,
+  now: Duration,
+) -> List<Order> {
   proved require plan.has_tables_for(plant.site.value)
   proved require every id, journey in journeys {
     plant.carriers.has(id) and plant.site.is_station(journey.order.to)
@@ -56,13 +70,19 @@ pub fn propose(plant: Plant, journeys: Map<CarrierId, Journey>, plan: Plan) -> L
   var candidates = candidates_by_zone(site, supplies), orders = List<Order>()
   prove every supply in supplies { site.is_station(supply.station) }
 
+  outages = Map.of(
+    supplies.filter(each => each.has_run_out()),
+    each => (each.station, outages.get(each.station) else Outage { since: now }),
+  )
+
   // No empty is more than urgent, so none can have a reserved place.
-  shortages =
-    supplies.filter(each => each.expected() < each.wanted and plan.has_room(each.station, :urgent))
+  shortages = supplies
+    .filter(each => each.expected() < each.wanted and plan.has_room(each.station, :urgent))
+    .sorted_by(each => (each.expected(), outages.get(each.station)?.since else now))
 
   // The stations in a zone share one search for open routes, since hundreds may be short at once.
   var sources = Map<ZoneId, List<ZoneId>>()
-  for shortage in shortages.sorted_by(each => each.expected()) {
+  for shortage in shortages {
     invariant lists_by_zone(site, candidates)
     invariant every list in candidates.items {
       every each in list { is_empty_at(plant, journeys, each.carrier, each.from) }
@@ -79,7 +99,7 @@ pub fn propose(plant: Plant, journeys: Map<CarrierId, Journey>, plan: Plan) -> L
 
     zone = choose_zone(candidates, sources[home], shortage) else continue
     Candidate { carrier, from, .. } = candidates[zone].pop() else panic("that zone has a candidate")
-    urgency: Urgency = if shortage.expected() == 0 { :urgent } else { :routine }
+    urgency: Urgency = if shortage.has_run_out() { :urgent } else { :routine }
     orders.push(Order { carrier, from, to: shortage.station, urgency, load: :empty })
   }
 
@@ -207,7 +227,7 @@ fn choose_zone(
     Int(zone) < candidates.items.size and not candidates[zone].is_empty()
   }
 
-  has_run_out = shortage.expected() == 0
+  has_run_out = shortage.has_run_out()
   sources.first_where(zone => candidates[zone].last() is some(offer) and offer.is_surplus())
     else sources.first_where(
       zone => candidates[zone].last() is some(offer) and offer.can_be_spared(has_run_out)

@@ -146,3 +146,31 @@ test "every station of the hospital gets its share while they all send to the la
 
   expect senders.filter(station => (sent_to.get(station) else 0) < 15) == []
 }
+
+// Leaves each station with one empty, which it won't give up.
+fn with_none_to_spare() -> Network {
+  var network = Network(hospital)
+  for id in 1..=30 {
+    if not [1, 13, 17, 19, 22, 24, 26, 28, 30].has(id) { _ = ask(edit network, "REMOVE {id}") }
+  }
+
+  network
+}
+
+test "any break in being out puts a station behind one that has had none" {
+  var network = with_none_to_spare()
+  for id in [22, 30] {  // These are icu's and oncology's.
+    expect ask(edit network, "REMOVE {id}") == "OK"
+    network.advance(10s)
+  }
+
+  (requests, first) = each<(List<Text>, Text)>(
+    ([], "icu"),
+    (["ADD icu", "REMOVE 31"], "oncology"),
+    (["CLOSE icu", "OPEN icu"], "oncology"),
+    (["ADD lab", "REDIRECT 1 surgery"], "oncology"),
+  )
+  for line in requests + ["ADD maternity"] { expect ask(edit network, line).starts_with("OK") }
+  from_maternity = rows(edit network, "JOURNEYS").filter(row => row.contains("from=maternity"))
+  expect from_maternity.map(row => value_of(row, "to")) == [first]
+}

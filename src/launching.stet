@@ -8,7 +8,7 @@ import ./dispatch {
   Hold, Launch, Plan, are_stations, can_all_go, is_busy_after, is_full_for, is_in_hand, is_proper,
   places_used, room, room_after,
 }
-import ./empties
+import ./empties { Outages }
 import ./journeys { Journey, Journeys, Order, out_of_numbers }
 import ./layout { DockId, ZoneId }
 import ./plant { CarrierId, Plant, has_a_route, is_in_its_zone }
@@ -81,6 +81,7 @@ pub fn launch_all(
   edit plant: Plant,
   edit blowers: Blowers,
   edit journeys: Journeys,
+  edit outages: Outages,
   closures: Closures,
   reserved: Set<DockId>,
 ) -> Map<CarrierId, Hold> {
@@ -96,7 +97,13 @@ pub fn launch_all(
     .sent_none_to(closures, old snapshot(plant, blowers, journeys))
 
   spec start = snapshot(plant, blowers, journeys)
-  plan = make_plan(plant, blowers, journeys, closures, reserved)
+  plan = make_plan(plant, blowers, journeys, edit outages, closures, reserved)
+
+  // Only an empty sets out with no journey, and its station then has one coming.
+  for launch in plan.launches {
+    if not journeys.active.has(launch.order.carrier) { _ = outages.swap_remove(launch.order.to) }
+  }
+
   carry_out(edit plant, edit blowers, edit journeys, reserved, plan.launches)
   proof gives_reasons(plan, start, snapshot(plant, blowers, journeys))
   proof leaves_no_deadlock(plan, start, snapshot(plant, blowers, journeys))
@@ -108,6 +115,7 @@ fn make_plan(
   plant: Plant,
   blowers: Blowers,
   journeys: Journeys,
+  edit outages: Outages,
   closures: Closures,
   reserved: Set<DockId>,
 ) -> Plan {
@@ -118,12 +126,18 @@ fn make_plan(
   claim identical(result.closures, closures), identical(result.reserved, reserved)
 
   var plan = Plan(plant, blowers.blocked_zones(), closures, reserved)
-  plan.serve(plant, line_for(plant, blowers, journeys, plan))
+  plan.serve(plant, line_for(plant, blowers, journeys, edit outages, plan))
   plan
 }
 
 // Lines up the journeys, and the empties that should be sent, for a plan that's just been begun.
-pub fn line_for(plant: Plant, blowers: Blowers, journeys: Journeys, plan: Plan) -> List<Order> {
+pub fn line_for(
+  plant: Plant,
+  blowers: Blowers,
+  journeys: Journeys,
+  edit outages: Outages,
+  plan: Plan,
+) -> List<Order> {
   spec start = snapshot(plant, blowers, journeys)
   proved require start.is_in_step(), plan.has_tables_for(plant.site.value)
   claim never panics
@@ -131,7 +145,7 @@ pub fn line_for(plant: Plant, blowers: Blowers, journeys: Journeys, plan: Plan) 
   claim every _, journey in journeys.active { result.has(journey.order) }
   claim dispatch.has_stat_first(result)
 
-  restocking = empties.propose(plant, journeys.active, plan)
+  restocking = empties.propose(plant, journeys.active, plan, edit outages, blowers.now)
   dispatch.line_up(journeys.oldest_first(), restocking, blowers.now)
 }
 

@@ -31,6 +31,7 @@ pub type Model {
   jams: Set<Text> = Set(),
   pub readonly closed: Map<DockId, DockId?> = Map(),  // Each with its stand-in.
   reserved: Set<DockId> = Set(),
+  ran_out: Map<DockId, Duration> = Map(),  // When each station that's out last ran out.
   pub readonly last_carrier: Int = 0,
   pub readonly last_journey: Int = 0,
 }
@@ -392,6 +393,7 @@ fn Model.needed(self, order: Order, route: [Leg], kept: [DockId]) -> List<DockId
 }
 
 fn Model.dispatch(edit self) {
+  @note_who_is_out()
   line = @line()
   var kept = List<DockId>()
   for order in line {
@@ -401,6 +403,8 @@ fn Model.dispatch(edit self) {
       @leave_bay(order)
     }
   }
+
+  @note_who_is_out()
 }
 
 // `kept` has an entry for each place that someone earlier in line has first call on.
@@ -467,10 +471,19 @@ fn Model.expected(self, station: DockId) -> Int {
   )
 }
 
+fn Model.note_who_is_out(edit self) {
+  for station in @site.stations() {
+    is_out = @wanted(station) > 0 and @expected(station) == 0
+    if not is_out { _ = @ran_out.swap_remove(station) }
+    if is_out and not @ran_out.has(station) { @ran_out[station] = @now }
+  }
+}
+
 fn Model.restocking(self) -> List<Order> {
   short = @site.stations().filter(to => @expected(to) < @wanted(to) and @room(to) > @for_stat(to))
   var orders = List<Order>()
-  for to in short.sorted_by(station => @expected(station)) {
+  out = short.filter(to => @expected(to) == 0).sorted_by(to => (@ran_out[to], to))
+  for to in out + short.filter(to => not out.has(to)).sorted_by(to => @expected(to)) {
     has_run_out = @expected(to) == 0
     givers = @site.stations().filter(from => {
       left = @unpromised(from, orders).size - 1

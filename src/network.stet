@@ -4,6 +4,7 @@ import shared_state { SharedState, Table, Visitor }
 import ./blowers { Blowers, length_of }
 import ./closures { Closures }
 import ./dispatch { Hold }
+import ./empties { Outages }
 import ./journeys { Journey, JourneyId, Journeys, Order, out_of_numbers }
 import ./launching { launch_all, snapshot }
 import ./layout { DockId, Layout, Stretch, max_carriers }
@@ -18,6 +19,7 @@ pub type Network {
   pub readonly plant: Plant,
   pub readonly blowers: Blowers = Blowers(),
   pub readonly journeys: Journeys = Journeys(),
+  outages: Outages = Map(),
   pub readonly closures: Closures = Closures(),
   pub readonly reserved: Set<DockId> = Set(),        // The stations whose reserve is on.
   pub readonly holds: Map<CarrierId, Hold> = Map(),  // Why each waiting carrier is waiting.
@@ -139,7 +141,8 @@ pub fn Network.send(edit self, order: Order, asked: DockId) -> JourneyId {
   if not @plant.carriers.has(order.carrier) { fail Refusal.unknown_carrier }
   if not @empties_at(order.from).has(order.carrier) { fail Refusal.carrier_unavailable }
   id = @journeys.begin(order, asked, @blowers.now)
-  @holds = launch_all(edit @plant, edit @blowers, edit @journeys, @closures, @reserved)
+  @holds =
+    launch_all(edit @plant, edit @blowers, edit @journeys, edit @outages, @closures, @reserved)
   id
 }
 
@@ -152,7 +155,8 @@ pub fn Network.cancel(edit self, id: JourneyId) {
   carrier = @carrier_of(id)
   if @plant.carriers[carrier].place is not :rack(_) { fail Refusal.already_launched }
   @journeys.end(carrier, :canceled, @blowers.now)
-  @holds = launch_all(edit @plant, edit @blowers, edit @journeys, @closures, @reserved)
+  @holds =
+    launch_all(edit @plant, edit @blowers, edit @journeys, edit @outages, @closures, @reserved)
 }
 
 // Changes the destination of a load or an empty, and returns the new one.
@@ -174,8 +178,18 @@ pub fn Network.redirect(edit self, id: JourneyId, asked: DockId) -> DockId {
 
   carrier = @carrier_of(id)
   to = @closures.destination_for(asked)
-  redirecting.redirect(edit @plant, @blowers, edit @journeys, @closures, @reserved, carrier, to)
-  @holds = launch_all(edit @plant, edit @blowers, edit @journeys, @closures, @reserved)
+  redirecting.redirect(
+    edit @plant,
+    @blowers,
+    edit @journeys,
+    copy @outages,
+    @closures,
+    @reserved,
+    carrier,
+    to,
+  )
+  @holds =
+    launch_all(edit @plant, edit @blowers, edit @journeys, edit @outages, @closures, @reserved)
   to
 }
 
@@ -208,10 +222,20 @@ pub fn Network.close(edit self, station: DockId, stand_in: DockId?) -> List<Jour
 
   @closures.close(station, stand_in)
   if stand_in is some(other) {
-    redirecting.forward(edit @plant, @blowers, edit @journeys, @closures, @reserved, station, other)
+    redirecting.forward(
+      edit @plant,
+      @blowers,
+      edit @journeys,
+      copy @outages,
+      @closures,
+      @reserved,
+      station,
+      other,
+    )
   }
 
-  @holds = launch_all(edit @plant, edit @blowers, edit @journeys, @closures, @reserved)
+  @holds =
+    launch_all(edit @plant, edit @blowers, edit @journeys, edit @outages, @closures, @reserved)
   @on_their_way_to(station)
 }
 
@@ -240,7 +264,8 @@ pub fn Network.open(edit self, station: DockId) {
   }
 
   @closures.open(station)
-  @holds = launch_all(edit @plant, edit @blowers, edit @journeys, @closures, @reserved)
+  @holds =
+    launch_all(edit @plant, edit @blowers, edit @journeys, edit @outages, @closures, @reserved)
 }
 
 // Turns a station's reserve on or off. While it's on, the bin's last free place is for stat loads.
@@ -255,7 +280,8 @@ pub fn Network.set_reserve(edit self, station: DockId, is_on: Bool) {
   // With no other place, an urgent or a routine load would wait for ever.
   if is_on and @plant.site.docks[station].places == 1 { fail Refusal.bin_too_small }
   if is_on { @reserved.add(station) } else { @reserved.swap_remove(station) }
-  @holds = launch_all(edit @plant, edit @blowers, edit @journeys, @closures, @reserved)
+  @holds =
+    launch_all(edit @plant, edit @blowers, edit @journeys, edit @outages, @closures, @reserved)
 }
 
 pub fn Network.add_carrier(edit self, station: DockId) -> CarrierId {
@@ -263,7 +289,8 @@ pub fn Network.add_carrier(edit self, station: DockId) -> CarrierId {
 
   if @plant.carriers.size >= max_carriers { fail Refusal.too_many_carriers }
   id = @plant.add(station)
-  @holds = launch_all(edit @plant, edit @blowers, edit @journeys, @closures, @reserved)
+  @holds =
+    launch_all(edit @plant, edit @blowers, edit @journeys, edit @outages, @closures, @reserved)
   id
 }
 
@@ -280,7 +307,8 @@ pub fn Network.remove_carrier(edit self, id: CarrierId) {
   }
 
   launching.take_out(edit @plant, edit @blowers, edit @journeys, id)
-  @holds = launch_all(edit @plant, edit @blowers, edit @journeys, @closures, @reserved)
+  @holds =
+    launch_all(edit @plant, edit @blowers, edit @journeys, edit @outages, @closures, @reserved)
 }
 
 // Empties a station's bin. Its carriers go on the rack as empties, and are returned.
@@ -288,7 +316,8 @@ pub fn Network.unload(edit self, station: DockId) -> List<CarrierId> {
   require @plant.site.is_station(station)
 
   arrivals = @plant.unload(station)
-  @holds = launch_all(edit @plant, edit @blowers, edit @journeys, @closures, @reserved)
+  @holds =
+    launch_all(edit @plant, edit @blowers, edit @journeys, edit @outages, @closures, @reserved)
   arrivals
 }
 
@@ -296,7 +325,8 @@ pub fn Network.jam(edit self, stretch: Stretch) { @blowers.jam(stretch) }
 
 pub fn Network.clear(edit self, stretch: Stretch) {
   @blowers.clear(@plant, stretch)
-  @holds = launch_all(edit @plant, edit @blowers, edit @journeys, @closures, @reserved)
+  @holds =
+    launch_all(edit @plant, edit @blowers, edit @journeys, edit @outages, @closures, @reserved)
 }
 
 // Lets simulated time pass.
@@ -338,6 +368,7 @@ fn Network.advance_to_event(edit self, limit: Duration) -> Bool {
     }
   }
 
-  @holds = launch_all(edit @plant, edit @blowers, edit @journeys, @closures, @reserved)
+  @holds =
+    launch_all(edit @plant, edit @blowers, edit @journeys, edit @outages, @closures, @reserved)
   true
 }

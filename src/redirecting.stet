@@ -3,6 +3,7 @@
 import ./blowers { Blowers }
 import ./closures { Closures }
 import ./dispatch { Plan, are_stations, bookings, is_full_for, room }
+import ./empties { Outages }
 import ./journeys { Journeys, Order }
 import ./launching { Snapshot, line_for, snapshot }
 import ./layout { DockId, Layout }
@@ -17,6 +18,7 @@ pub fn redirect(
   edit plant: Plant,
   blowers: Blowers,
   edit journeys: Journeys,
+  take outages: Outages,
   closures: Closures,
   reserved: Set<DockId>,
   id: CarrierId,
@@ -33,7 +35,8 @@ pub fn redirect(
     identical(plant, old plant) and identical(journeys, old journeys)
   }
 
-  line = line_for(plant, blowers, journeys, keep_places(plant, blowers, closures, reserved, []))
+  fresh = keep_places(plant, blowers, closures, reserved, [])
+  line = line_for(plant, blowers, journeys, edit outages, fresh)
   at = line.find_where(order => order.carrier == id) else panic("every journey is in line")
   plan = keep_places(plant, blowers, closures, reserved, line[..at])
   change_destination(edit plant, blowers, edit journeys, plan, id, to)
@@ -45,6 +48,7 @@ pub fn forward(
   edit plant: Plant,
   blowers: Blowers,
   edit journeys: Journeys,
+  take outages: Outages,
   closures: Closures,
   reserved: Set<DockId>,
   station: DockId,
@@ -57,7 +61,7 @@ pub fn forward(
 
   // One plan is carried down the line. A new one for each of 1,000 journeys would take seconds.
   var plan = keep_places(plant, blowers, closures, reserved, [])
-  var line = line_for(plant, blowers, journeys, plan)
+  var line = line_for(plant, blowers, journeys, edit outages, plan)
   for at in 0..line.size {
     invariant has_forwarded(start, snapshot(plant, blowers, journeys), station, stand_in)
     invariant plan.promises_only_room_in(plant), are_between_stations(plant.site.value, line)

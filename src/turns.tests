@@ -347,7 +347,7 @@ test "every station that wants empties keeps getting them, however fast the othe
   senders = site.stations().filter(station => station != lab and site.stock_of(station) > 0)
   var loads = Map.of(senders, station => (station, 0))
   for _ in 0..2_000 {
-    if loads.all((_, count) => count >= 3) { return }
+    if loads.all((_, count) => count >= 3) { break }
     _ = ask(edit rush.network, "UNLOAD {rush.name(lab)}")
     for from in senders {
       request = "SEND {rush.name(from)} any {rush.name(lab)} {Urgency.all[rush.rng.below(3)]}"
