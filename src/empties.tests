@@ -174,3 +174,48 @@ test "any break in being out puts a station behind one that has had none" {
   from_maternity = rows(edit network, "JOURNEYS").filter(row => row.contains("from=maternity"))
   expect from_maternity.map(row => value_of(row, "to")) == [first]
 }
+
+test "a backlog doesn't keep an empty from a station that has run out" {
+  var network = Network(hospital)
+  for step in 0..260 {
+    _ = ask(edit network, "UNLOAD lab")
+    while ask(edit network, "JOURNEYS").count("from=storeroom") < 20 {
+      carrier = value_of(ask(edit network, "ADD storeroom"), "carrier")
+      send(edit network, "storeroom {carrier} lab routine")
+    }
+
+    if step == 140 {  // That's at 700 s.
+      for _ in 0..4 { send(edit network, "pharmacy any lab routine") }
+    }
+
+    network.advance(5s)
+  }
+
+  expect value_of(rows(edit network, "STATIONS")[1], "empties") != "0"
+  expect ask(edit network, "SEND pharmacy any icu stat").starts_with("OK")
+}
+
+test "an empty goes in line as an urgent journey that was sent when its station ran out" {
+  var network = Network(hospital)
+  for _ in 0..5 { _ = ask(edit network, "ADD maternity") }
+  send(edit network, "maternity any pediatrics routine")
+  send(edit network, "maternity any oncology urgent")
+  expect ask(edit network, "REMOVE 30") == "OK"
+  network.advance(10s)
+  send(edit network, "maternity any pediatrics urgent")
+  send(edit network, "maternity any emergency stat")
+
+  var departures = List<Text>()
+  for _ in 0..100 {
+    for row in rows(edit network, "JOURNEYS") {
+      if not row.contains("at=rack:") { _ = departures.push_unique(value_of(row, "journey")) }
+    }
+
+    network.advance(1s)
+  }
+
+  expect departures == ["1", "4", "2", "5", "3"]
+  expect ask(edit network, "JOURNEY 5")
+    .ends_with("to=oncology urgency=urgent load=empty sent=42.000 state=delivered ended=58.375")
+  expect state_of(network, 3) == "state=delivered ended=72.750"
+}
