@@ -359,3 +359,50 @@ test "every station that wants empties keeps getting them, however fast the othe
 
   expect loads.filter((_, count) => count < 3).is_empty()
 }
+
+// Removes each carrier that's in a station's bin or on its rack, and returns how many were empties.
+fn Rush.clear_out(edit self, station: DockId) -> Int {
+  empties = @network.empties_at(station)
+  for carrier in empties + @network.plant.carriers_at(:dock(station)) {
+    _ = ask(edit @network, "REMOVE {carrier}")
+  }
+
+  empties.size
+}
+
+test "each station that runs out gets an empty, however long the store's backlog goes on" (
+  seed: u64,
+) {
+  var rush = Rush(seed)
+  site = rush.network.plant.site.value
+  store = rush.rng.choice(site.stations()) else panic("a layout has a station")
+  others = site.stations().filter(station => station != store)
+  backlog = rush.rng.between(4, 60)
+
+  // Each station that wants empties is to use up its stock, and then two more.
+  var owed = Map.of(
+    others.filter(station => site.stock_of(station) > 0),
+    station => (station, site.stock_of(station) + 2),
+  )
+  for _ in 0..3_600 {
+    while rush.waiting_at(store) < backlog {
+      urgency: Urgency = if rush.rng.chance(rush.urgent_share) { :urgent } else { :routine }
+      rush.load(store, rush.other_station(store, is_near: rush.rng.chance(0.5)), urgency)
+    }
+
+    while rush.network.empties_at(store).size < 2 {
+      _ = ask(edit rush.network, "ADD {rush.name(store)}")
+    }
+
+    for station in others {
+      used = rush.clear_out(station)
+      if edit owed.get(station) is some(count) { count -= used }
+    }
+
+    owed.retain((_, count) => count > 0)
+    if owed.is_empty() { break }
+    rush.network.advance(2s)
+  }
+
+  expect owed.is_empty()
+}
