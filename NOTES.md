@@ -11,7 +11,7 @@
 5. What I send arrives where its `to` says, once that station is open, as long as bins are unloaded, jams are cleared and stat traffic lets up. Only REDIRECT or a stand-in changes its `to`. No amount of urgent or routine traffic, or of empties, can keep it waiting for ever.
 6. A fragile load never travels at full speed.
 7. A carrier that's reported missing is in the stretch that the report names.
-8. No journey gets ahead of a stat one just by having waited.
+8. No journey or empty gets ahead of a stat one just by having waited.
 9. Nothing lands at a closed station, apart from the journeys that its CLOSE listed.
 10. While a station's reserve is on, only a stat journey is given the last free place in its bin.
 11. A station that has run out gets an empty, as long as one stays spare, its bin has a place for it, jams are cleared and stat traffic lets up. No amount of urgent or routine traffic, or of other stations' needs, can keep it waiting for ever.
@@ -20,7 +20,7 @@
 - Carriers travel at 8 m/s, or 4 m/s if fragile. A diverter is 1 m long, a carrier stops 4 m past its junction, and diverters take 2 s to turn, twice in each leg.
 - A route crosses as few bays as possible, and doesn't change to avoid a jam. Traffic isn't spread over equally short routes.
 - "Somewhere to land" means a place in every bay on the way, and in the receiving bin at the end. A carrier leaves its station only once it has them all.
-- Waiting carriers go by urgency, and then in the order that they were sent, with empties that haven't been launched last. A moving carrier is never interrupted.
+- Waiting carriers go by urgency, and then in the order that they were sent. Empties for stations that are only short are last until they're launched. A moving carrier is never interrupted.
 - A routine journey goes in line as an urgent one once it's 300 s old or more, counted from its `sent` time. That goes for a load or an empty, at its station or in a bay, and for its blower, its first call on places and the turn that it lends. Nothing rises to stat, and polls show the urgency that it was sent with.
 - Turning 300 s old launches nothing by itself. It counts from the next time that launches are decided, which is after a landing, a carrier going missing, or any command but JAM that isn't refused.
 - Carriers that land or go missing at the same moment are dealt with one at a time, in the layout's order of zones. So a blower may go to a routine carrier in the same moment that a stat carrier reaches its bay.
@@ -32,7 +32,8 @@
 - A carrier is missing once it's 5 s late for the end of a stretch. Nothing sets out through its zone until it's freed or removed, and carriers that are already under way keep their bookings.
 - No poll shows a jam until it catches a carrier. After CLEAR, a carrier that's due or late starts that stretch again, and any other carries on. Removing a missing carrier also clears its jam.
 - A station that's short of empties gets the nearest surplus, counted in bays, after the routine traffic. Those with the fewest are served first, and each is sent at most one empty after a command, a landing or a carrier going missing. An empty that's held up by a jam isn't counted as coming.
-- A station that wants empties, and has none on its rack or coming, has run out, and gets one ahead of the routine traffic. The one that has been out the longest without a break is served first, and ties go in the layout's order. If no surplus can reach it, it borrows, but never another station's last.
+- A station that wants empties, and has none on its rack or coming, has run out. The one that has been out the longest without a break is served first, and ties go in the layout's order. If no surplus can reach it, it borrows, but never another station's last.
+- Until it's launched, the empty for a station that has run out goes in line as an urgent journey that was sent when the station ran out, behind any journey sent in that same moment. That goes for its blower, its first call on places and the turn that it lends. Its `sent` time is that of its launch.
 - An empty needs a place in the bin like any carrier, but goes straight on to the rack. Until it's launched, its own station can still use it.
 - A redirected journey keeps its number, urgency, load and `sent` time. Naming its present destination leaves it as it is, unless that's closed, when it's like any REDIRECT to a closed station. One that hasn't left can go anywhere but its own station (`same_station`).
 - One in a tube, moving or missing, first finishes that leg, so it's `too_late` if the leg ends in a bin. From the bay that it's in or heading for, it takes the route with the fewest bays, which may lead back, even to its sender. If both ways out are equally short, it keeps the one that it was going to take.

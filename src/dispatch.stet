@@ -10,6 +10,9 @@ part proofs/dispatch
 // Why a carrier is waiting.
 pub type Hold = zone_busy(ZoneId) | zone_blocked(ZoneId) | no_room(DockId) | closed(DockId)
 
+// An empty that hasn't been launched. It goes in line as if it had been sent at `since`.
+pub data Restock { order: Order, since: Duration }
+
 pub data Launch { order: Order, route: List<Leg> }
 
 pub type Plan {
@@ -149,19 +152,21 @@ fn stranded_legs(legs: [Leg], blocked_zones: Set<ZoneId>) -> [Leg] {
   legs[first..]
 }
 
-// Puts the orders in line by urgency. Within one, the journeys go as they're listed, and then the
-// empties that haven't been launched.
-pub fn line_up(journeys: [Journey], restocking: [Order], now: Duration) -> List<Order> {
+// Puts the orders in line by urgency, and then by time. Within one moment, the journeys go as
+// they're listed, and then the empties that haven't been launched.
+pub fn line_up(journeys: [Journey], restocking: [Restock], now: Duration) -> List<Order> {
   claim never panics
   claim every order: Order {
-    result.has(order) == (restocking.has(order) or any each in journeys { each.order == order })
+    result.has(order)
+      == (any each in restocking { each.order == order }
+        or any each in journeys { each.order == order })
   }
 
   claim has_stat_first(result)
 
-  turns = journeys.map(journey => (journey.urgency_at(now), journey.order))
-    + restocking.map(order => (order.urgency, order))
-  turns.sorted_by(((urgency, _)) => Int(urgency)).map(((_, order)) => order)
+  turns = journeys.map(journey => (journey.urgency_at(now), journey.sent, journey.order))
+    + restocking.map(empty => (empty.order.urgency, empty.since, empty.order))
+  turns.sorted_by(((urgency, time, _)) => (Int(urgency), time)).map(((_, _, order)) => order)
 }
 
 // Whether all that's ahead of a stat order was sent as stat too.

@@ -2,7 +2,7 @@
 //
 // The orders are only proposals, and are made afresh at each dispatch. An empty doesn't get a
 // journey until it's launched, so until then its own station can still use it.
-import ./dispatch { Plan, is_in_hand }
+import ./dispatch { Plan, Restock, is_in_hand }
 import ./journeys { Journey, Order, Urgency }
 import ./layout { DockId, Layout, Stock, ZoneId }
 import ./plant { Carrier, CarrierId, Plant, has_a_route }
@@ -50,7 +50,7 @@ pub fn propose(
   plan: Plan,
   edit outages: Outages,
   now: Duration,
-) -> List<Order> {
+) -> List<Restock> {
   proved require plan.has_tables_for(plant.site.value)
   proved require every id, journey in journeys {
     plant.carriers.has(id) and plant.site.is_station(journey.order.to)
@@ -59,7 +59,8 @@ pub fn propose(
   claim never panics
 
   // A carrier that someone has loaded, or that's still in a bin, is never sent off as an empty.
-  claim every order in result {
+  claim every restock in result {
+    order = restock.order
     order.load is :empty
       and is_empty_at(plant, journeys, order.carrier, order.from)
       and plant.site.is_station(order.to)
@@ -67,7 +68,7 @@ pub fn propose(
 
   site = plant.site.value
   supplies = count_supplies(plant, journeys, plan)
-  var candidates = candidates_by_zone(site, supplies), orders = List<Order>()
+  var candidates = candidates_by_zone(site, supplies), restocking = List<Restock>()
   prove every supply in supplies { site.is_station(supply.station) }
 
   outages = Map.of(
@@ -100,10 +101,11 @@ pub fn propose(
     zone = choose_zone(candidates, sources[home], shortage) else continue
     Candidate { carrier, from, .. } = candidates[zone].pop() else panic("that zone has a candidate")
     urgency: Urgency = if shortage.has_run_out() { :urgent } else { :routine }
-    orders.push(Order { carrier, from, to: shortage.station, urgency, load: :empty })
+    order = Order { carrier, from, to: shortage.station, urgency, load: :empty }
+    restocking.push(Restock { order, since: outages.get(shortage.station)?.since else now })
   }
 
-  orders
+  restocking
 }
 
 spec fn Supply.is_right(self, plant: Plant, journeys: Map<CarrierId, Journey>) -> Bool {

@@ -219,3 +219,36 @@ test "an empty goes in line as an urgent journey that was sent when its station 
     .ends_with("to=oncology urgency=urgent load=empty sent=42.000 state=delivered ended=58.375")
   expect state_of(network, 3) == "state=delivered ended=72.750"
 }
+
+test "an empty has first call on its bin before a later urgent load, but never before a stat one" {
+  var network = Network(hospital)
+  send(edit network, "storeroom any oncology routine")
+  network.advance(100s)
+
+  // The nearest empty to borrow is in the wards, whose blower is busy.
+  send(edit network, "maternity any pediatrics routine")
+  expect ask(edit network, "REMOVE 30") == "OK"
+  network.advance(1s)
+  (urgency, state) = each(("urgent", "reason=no_room:oncology"), ("stat", "state=moving"))
+  load = send(edit network, "pharmacy any oncology {urgency}")
+  expect state_of(network, load).contains(state)
+}
+
+test "an empty lends its turn ahead of an urgent load that was sent after its station ran out" {
+  var network = Network(ring())
+  holder = send(edit network, "s0 any s2 routine")
+  network.advance(1s)
+  send(edit network, "t1 any s1 urgent")
+
+  // The only surplus is at s0, so an empty for t1 needs the place in b0 that the holder has.
+  for _ in 0..2 { _ = ask(edit network, "ADD s0") }
+  has_run_out = each(false, true)
+  expect ask(edit network, "REMOVE 9") == "OK"
+  if has_run_out { expect ask(edit network, "REMOVE 10") == "OK" }
+  network.advance(1s)
+  urgent = send(edit network, "s1 any t1 urgent")
+
+  // By now the holder is in b0, and z1 has just finished its first run.
+  network.advance(7s)
+  expect field(network, if has_run_out { holder } else { urgent }, "state") == "moving"
+}

@@ -358,7 +358,7 @@ fn Model.jam_reason(self, route: [Leg]) -> Text? {
   "no_room:{@name((try route.first_where(leg => @is_tied_up(leg.to))).to)}"
 }
 
-// An empty that hasn't been launched has no trip, and so no age.
+// An empty that hasn't been launched has no trip, and never rises.
 fn Model.urgency_in_line(self, order: Order) -> Urgency {
   is_old = @trips.get(order.carrier) is some(trip) and trip.sent + 5m <= @now
   match order.urgency {
@@ -368,8 +368,18 @@ fn Model.urgency_in_line(self, order: Order) -> Urgency {
   }
 }
 
+fn Model.time_in_line(self, order: Order) -> Duration {
+  if @trips.get(order.carrier) is some(trip) { return trip.sent }
+  if order.urgency is :urgent { @ran_out[order.to] } else { @now }
+}
+
 fn Model.line(self) -> List<Order> {
-  orders = @trips.map((_, trip) => trip.order) + @restocking()
+  var orders = @trips.map((_, trip) => trip.order)
+  for empty in @restocking() {
+    later = orders.find_where(order => @time_in_line(order) > @time_in_line(empty))
+    orders.insert(later else orders.size, empty)
+  }
+
   Urgency.all.flat_map(urgency => orders.filter(order => @urgency_in_line(order) == urgency))
 }
 
