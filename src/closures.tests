@@ -208,3 +208,19 @@ test "a place that one forwarded carrier gives up is kept for a stat load, and n
   expect rows(edit network, "CLOSE t3 t1") == ["journey=2"]
   expect field(network, stat, "state") == "moving"
 }
+
+test "a load that's waiting for a closed station is forwarded once its own station has a stand-in" {
+  var network = Network(hospital)
+  send(edit network, "emergency any icu routine")
+  send(edit network, "surgery any icu stat")
+  expect rows(edit network, "CLOSE icu surgery") == ["journey=1"]
+  if each(true, false) { expect ask(edit network, "CLOSE surgery") == "OK 0" }
+  expect state_of(network, 2) == "state=waiting at=rack:surgery reason=closed:icu"
+
+  expect ask(edit network, "CLOSE surgery emergency") == "OK 0"
+  expect field(network, 2, "to") == "emergency" and field(network, 2, "asked") == "icu"
+  network.advance(100s)
+  expect state_of(network, 1) == "state=delivered ended=16.375" and field(network, 1, "to") == "icu"
+  expect state_of(network, 2) == "state=delivered ended=34.750 asked=icu"
+  expect field(network, 2, "to") == "emergency"
+}
