@@ -1,4 +1,4 @@
-import ./fixtures { ask, field, hospital, ring, rows, send, state_of, time_of }
+import ./fixtures { ask, field, hospital, ring, rows, send, state_of, time_of, value_of }
 import ./network { Network }
 
 test "a closed station gives up all its empties, and wants them again once it's open" {
@@ -223,4 +223,39 @@ test "a load that's waiting for a closed station is forwarded once its own stati
   expect state_of(network, 1) == "state=delivered ended=16.375" and field(network, 1, "to") == "icu"
   expect state_of(network, 2) == "state=delivered ended=34.750 asked=icu"
   expect field(network, 2, "to") == "emergency"
+}
+
+type Ward = emergency | icu | surgery | lab
+type Step = send(Ward, Ward) | redirect(Ward) | close(Ward, Ward?) | open(Ward) | wait
+
+fn take_step(edit network: Network, step: Step) {
+  request = match step {
+    :send(from, to) => "SEND {from} any {to} urgent"
+    :redirect(to) => "REDIRECT {network.journeys.oldest_first().last()?.id else return} {to}"
+    :close(station, some(stand_in)) => "CLOSE {station} {stand_in}"
+    :close(station, none) => "CLOSE {station}"
+    :open(station) => "OPEN {station}"
+    :wait => return network.advance(10s)
+  }
+
+  _ = ask(edit network, request)
+}
+
+test "no load waits for a closed station while a new SEND between the two would be forwarded" (
+  steps: List<Step>,
+) {
+  var network = Network(hospital)
+  for from in Ward.all {
+    for _ in 0..20 { _ = ask(edit network, "ADD {from}") }
+    for to in Ward.all { take_step(edit network, :send(from, to)) }
+  }
+
+  for step in steps {
+    take_step(edit network, step)
+    for row in rows(edit network, "JOURNEYS").filter(row => row.contains("reason=closed:")) {
+      var trial = copy network
+      reply = ask(edit trial, "SEND {value_of(row, "from")} any {value_of(row, "to")} stat")
+      expect not reply.starts_with("OK")
+    }
+  }
 }
