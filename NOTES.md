@@ -15,6 +15,7 @@
 9. Nothing lands at a closed station, apart from the journeys that its CLOSE listed.
 10. While a station's reserve is on, only a stat journey is given the last free place in its bin.
 11. A station that has run out gets an empty, as long as one stays spare, its bin has a place for it, jams are cleared and stat traffic lets up. No amount of urgent or routine traffic, or of other stations' needs, can keep it waiting for ever.
+12. No load waits at its station for a closed one while a new SEND between those two would be forwarded.
 
 ## Other rules
 - Carriers travel at 8 m/s, or 4 m/s if fragile. A diverter is 1 m long, a carrier stops 4 m past its junction, and diverters take 2 s to turn, twice in each leg.
@@ -41,6 +42,7 @@
 - Nothing sets out for a closed station. A journey for it that hasn't left shows `closed:STATION` whatever else holds it, has first call on no place, and lends no turn. The station can still send and be unloaded, and wants no empties, so all on its rack are surplus.
 - A stand-in must be open (`station_closed`), and then another station (`same_station`). Closing a closed station starts afresh, with the new stand-in or none.
 - CLOSE redirects each journey that's bound for the station to the stand-in, in the order of the line, and one whose REDIRECT would be refused keeps its destination. The line is drawn up once, as the station closes, and nothing is launched until all have been tried. OPEN brings none of them back.
+- Each CLOSE also tries every load that hasn't left and is bound for any closed station, in its place in that line. It goes where a SEND to that station would now go, or keeps its destination if that's refused with `station_closed` or `same_station`. Journeys that have left for another closed station aren't tried again.
 - A SEND or a REDIRECT to a closed station goes to its stand-in, or if that's closed too, to that one's, and so on. `same_station` goes by where it ends up. If the chain ends at a closed station, it's `station_closed`, and only a malformed request, an unknown station, or an unknown or ended journey is refused before that.
 - While a station's reserve is on, a bin with one free place counts as full for any load or empty that isn't stat, however long it has waited. So it waits with `no_room:STATION`, lending its turn and keeping no bay, and can't be redirected or forwarded into that place. A place is free if no carrier is in it, has booked it, or is ahead in line with first call on it.
 - Every reserve starts off, and only RESERVE changes it, even at a closed station. Turning it on takes no place from a journey that has left, and bays have no reserve. A bad last word is refused (`bad_arguments`) before an unknown station is.

@@ -56,6 +56,11 @@ pub fn Closures.destination_for(self, asked: DockId) -> DockId {
   station
 }
 
+// Whether a SEND that names a closed station goes to this one instead.
+pub fn Closures.forwards(self, asked: DockId, to: DockId) -> Bool {
+  @is_closed(asked) and (@destination_for(asked) catch _ { return false }) == to
+}
+
 // How many empties a station wants.
 pub fn Closures.wanted_at(self, site: Layout, station: DockId) -> Stock {
   if @is_closed(station) { 0 } else { site.stock_of(station) }

@@ -259,3 +259,26 @@ test "no load waits for a closed station while a new SEND between the two would 
     }
   }
 }
+
+test "a journey that has left for another closed station isn't tried again" {
+  var network = Network(hospital)
+  for _ in 0..2 { send(edit network, "storeroom any oncology routine") }
+  network.advance(200s)
+  under_way = send(edit network, "storeroom any icu routine")
+  expect rows(edit network, "CLOSE icu oncology") == ["journey={under_way}"]
+  expect ask(edit network, "CLOSE oncology pediatrics") == "OK 0"
+  expect field(network, under_way, "to") == "icu"
+}
+
+test "a load that's tried again has first call on the stand-in's last place, in its turn" {
+  var network = Network(hospital)
+  send(edit network, "storeroom any oncology routine")
+  network.advance(100s)
+  under_way = send(edit network, "storeroom any surgery urgent")
+  send(edit network, "emergency any icu routine")
+  (urgency, listed) = each<(Text, List<Text>)>(("stat", ["journey={under_way}"]), ("routine", []))
+  waiting = send(edit network, "surgery any icu {urgency}")
+  _ = rows(edit network, "CLOSE icu surgery")
+  expect rows(edit network, "CLOSE surgery oncology") == listed
+  expect field(network, waiting, "to") == "oncology"
+}

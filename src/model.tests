@@ -149,11 +149,11 @@ pub fn Model.close(edit self, station: DockId, stand_in: DockId?) -> Text {
   if stand_in is some(other) and @closed.has(other) { return "ERR station_closed" }
   if stand_in == station { return "ERR same_station" }
   @closed[station] = stand_in
-  if stand_in is some(other) {
-    line = @line()
-    for order in line.filter(each => each.to == station) {
-      _ = @turn(order.carrier, other, line.map(each => @trips.get(each.carrier)?.order else each))
-    }
+  line = @line()
+  for order in line.filter(each => @closed.has(each.to)) {
+    if order.to != station and @trips[order.carrier].has_booked(order.to) { continue }
+    to = @end_of_chain(order.to) else continue
+    _ = @turn(order.carrier, to, line.map(each => @trips.get(each.carrier)?.order else each))
   }
 
   @dispatch()

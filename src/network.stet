@@ -212,10 +212,13 @@ pub fn Network.close(edit self, station: DockId, stand_in: DockId?) -> List<Jour
     if succeeds { result.has(id) == @is_on_its_way(id, station) }
   }
 
-  // Only a journey for this station changes, and only by going to the stand-in.
+  // A journey changes only by going to the stand-in, and only if it's for this station, or is
+  // waiting to leave for another that's closed.
   claim every carrier, journey in old @journeys.active {
     @journeys.active.get(carrier) == journey
-      or (journey.order.to == station
+      or ((journey.order.to == station
+          or (@closures.is_closed(journey.order.to)
+            and not (old snapshot(@plant, @blowers, @journeys)).has_left(carrier)))
         and stand_in is some(other)
         and @journeys.active.get(carrier) == journey.bound_for(other))
   }

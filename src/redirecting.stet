@@ -42,8 +42,9 @@ pub fn redirect(
   change_destination(edit plant, blowers, edit journeys, plan, id, to)
 }
 
-// Redirects the journeys that are bound for a closed station, in the order of the line. One that
-// would be refused keeps its destination.
+// Redirects the journeys that are bound for a station that has just closed, and the loads waiting
+// for any other whose stand-ins now lead the same way, in the order of the line. One that would be
+// refused keeps its destination.
 pub fn forward(
   edit plant: Plant,
   blowers: Blowers,
@@ -57,20 +58,20 @@ pub fn forward(
   spec start = old snapshot(plant, blowers, journeys)
   proved require start.is_in_step(), plant.site.is_station(stand_in)
   proved require are_stations(plant.site.value, reserved)
-  claim has_forwarded(start, snapshot(plant, blowers, journeys), station, stand_in)
+  claim has_forwarded(start, snapshot(plant, blowers, journeys), closures, station, stand_in)
 
   // One plan is carried down the line. A new one for each of 1,000 journeys would take seconds.
   var plan = keep_places(plant, blowers, closures, reserved, [])
   var line = line_for(plant, blowers, journeys, edit outages, plan)
   for at in 0..line.size {
-    invariant has_forwarded(start, snapshot(plant, blowers, journeys), station, stand_in)
+    invariant has_forwarded(start, snapshot(plant, blowers, journeys), closures, station, stand_in)
     invariant plan.promises_only_room_in(plant), are_between_stations(plant.site.value, line)
     invariant identical(plan.reserved, reserved)
     invariant every later in at..line.size { start.allows(line[later]) }
 
-    if line[at].to == station {
-      id = line[at].carrier
-      booked = plant.carriers[id].legs
+    id = line[at].carrier
+    booked = plant.carriers[id].legs
+    if line[at].to == station or (booked.is_empty() and closures.forwards(line[at].to, stand_in)) {
       change_destination(edit plant, blowers, edit journeys, plan, id, stand_in) catch _ {
         continue
       }

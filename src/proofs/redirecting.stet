@@ -10,10 +10,12 @@ pub spec fn has_redirected(before: Snapshot, after: Snapshot, id: CarrierId, to:
     and after.journeys.get(id) == journey.bound_for(to)
 }
 
-// Whether all that has happened is that some journeys for a station now go to its stand-in.
+// Whether all that has happened is that some journeys now go to a station's stand-in. Each was
+// bound for that station, or was waiting to leave for another that's closed.
 pub spec fn has_forwarded(
   before: Snapshot,
   after: Snapshot,
+  closures: Closures,
   station: DockId,
   stand_in: DockId,
 ) -> Bool {
@@ -24,7 +26,8 @@ pub spec fn has_forwarded(
       (after.journeys.get(id) == before.journeys.get(id)
           and after.has_left(id) == before.has_left(id))
         or (before.journeys.get(id) is some(journey)
-          and journey.order.to == station
+          and (journey.order.to == station
+            or (closures.is_closed(journey.order.to) and not before.has_left(id)))
           and after.journeys.get(id) == journey.bound_for(stand_in))
     }
 }
