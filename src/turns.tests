@@ -406,3 +406,32 @@ test "each station that runs out gets an empty, however long the store's backlog
 
   expect owed.is_empty()
 }
+
+test "behind a jam, FULL lists each bin whose unloading a load is waiting for, and no empty one" (
+  seed: u64,
+) {
+  var rush = Rush(seed)
+  if rush.rng.chance(0.5) { _ = rush.reserve_all() }
+  for _ in 0..rush.rng.between(1, 3) {
+    rush.keep_busy()
+    rush.network.advance(125ms * rush.rng.between(16, 48))
+  }
+
+  rush.block_a_zone()
+  for to in rush.network.plant.site.stations() {
+    for _ in 0..3 {
+      rush.load(rush.other_station(to, is_near: true), to, :urgent)
+    }
+  }
+
+  rush.network.advance(1h)
+  full = rows(edit rush.network, "FULL")
+  for row in rows(edit rush.network, "STATIONS") {
+    reason = "reason=no_room:{value_of(row, "station")}"
+    if value_of(row, "holding") == "0" {
+      expect not full.has(row)
+    } else if rows(edit rush.network, "JOURNEYS").any(journey => journey.ends_with(reason)) {
+      expect full.has(row)
+    }
+  }
+}
