@@ -122,7 +122,7 @@ fn count_free_places(plant: Plant) -> SideTable<DockId, Int> {
 
 // A stranded carrier's places on its side of the jam don't count. Either it will pass through them,
 // or the bay leads into a blocked zone, which already stops every route through it.
-fn count_usable_places(plant: Plant, blocked_zones: Set<ZoneId>) -> SideTable<DockId, Int> {
+pub fn count_usable_places(plant: Plant, blocked_zones: Set<ZoneId>) -> SideTable<DockId, Int> {
   claim never panics
   claim result.items.size == plant.site.docks.size
   claim if blocked_zones.is_empty() {

@@ -570,8 +570,15 @@ pub fn Model.station_rows(self) -> List<Text> {
 
 pub fn Model.full_rows(self) -> List<Text> {
   @site.stations()
-    .filter(station => @holding(station) + @for_stat(station) >= @site.docks[station].places)
+    .filter(station => {
+      stuck = @trips.count((_, trip) => trip.has_booked(station) and @is_stranded(trip))
+      @would_be_full(station, 0) or (@holding(station) >= 1 and @would_be_full(station, stuck))
+    })
     .map(station => @station_row(station))
+}
+
+fn Model.would_be_full(self, station: DockId, more: Int) -> Bool {
+  @holding(station) + more + @for_stat(station) >= @site.docks[station].places
 }
 
 fn Model.station_row(self, station: DockId) -> Text {

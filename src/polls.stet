@@ -1,6 +1,6 @@
 // Answers the requests that change nothing.
 import ./blowers { Run }
-import ./dispatch { Hold }
+import ./dispatch { Hold, count_usable_places }
 import ./journeys { Journey }
 import ./layout { DockId, Layout, Stretch, ZoneId }
 import ./network { Network }
@@ -123,12 +123,15 @@ fn station_row(network: Network, station: DockId) -> Text {
   "{row} state=closed forward={forward}"
 }
 
-// A bin needs unloading even if it has a place left, if that's reserved.
+// A bin needs unloading even if it has places left, if they're reserved, or booked by carriers that
+// a jam keeps from reaching it.
 fn full_bins(network: Network) -> List<DockId> {
   plant = network.plant
+  usable_places = count_usable_places(plant, network.blowers.blocked_zones())
   plant.site.stations().filter(station => {
-    left = plant.site.docks[station].places - plant.carriers_at(:dock(station)).size
-    left == 0 or (left == 1 and network.reserved.has(station))
+    holding = plant.carriers_at(:dock(station)).size
+    left = usable_places[station] - holding
+    holding > 0 and (left == 0 or (left == 1 and network.reserved.has(station)))
   })
 }
 
