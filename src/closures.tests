@@ -282,3 +282,19 @@ test "a load that's tried again has first call on the stand-in's last place, in 
   expect rows(edit network, "CLOSE surgery oncology") == listed
   expect field(network, waiting, "to") == "oncology"
 }
+
+test "a stand-in's last place goes to a load, though an empty is ahead of it in line" {
+  var network = Network(hospital)
+  send(edit network, "maternity any pediatrics routine")
+  for station in ["maternity", "storeroom"] { _ = ask(edit network, "ADD {station}") }
+  network.advance(100s)
+  expect ask(edit network, "REMOVE 30") == "OK"
+  expect ask(edit network, "JOURNEY 2").contains("from=storeroom to=oncology urgency=urgent")
+  expect send(edit network, "emergency any oncology routine") == 3
+  expect rows(edit network, "CLOSE oncology pediatrics") == ["journey=2"]
+
+  network.advance(100s)
+  expect state_of(network, 2) == "state=delivered ended=151.875"
+  expect state_of(network, 3) == "state=delivered ended=178.625 asked=oncology"
+  expect field(network, 2, "to") == "oncology" and field(network, 3, "to") == "pediatrics"
+}
