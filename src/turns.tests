@@ -435,3 +435,26 @@ test "behind a jam, FULL lists each bin whose unloading a load is waiting for, a
     }
   }
 }
+
+test "however many empties are on their way, CLOSE forwards a lone load that REDIRECT would" (
+  seed: u64,
+) {
+  var rush = Rush(seed)
+  stations = rush.network.plant.site.stations()
+  for ward in stations {
+    var trial = copy rush
+    store = rush.other_station(ward, is_near: false)
+    for _ in 0..4 { _ = ask(edit trial.network, "ADD {trial.name(store)}") }
+    _ = trial.clear_out(ward)
+    trial.network.advance(125ms * rush.rng.below(80))
+    load = trial.load(rush.other_station(ward, is_near: false), ward, :routine)
+    trial.network.advance(125ms * rush.rng.below(40))
+    for stand_in in stations.filter(station => station != ward) {
+      var redirected = copy trial.network, closed = copy trial.network
+      if ask(edit redirected, "REDIRECT {load} {trial.name(stand_in)}").starts_with("OK") {
+        _ = rows(edit closed, "CLOSE {trial.name(ward)} {trial.name(stand_in)}")
+        expect field(closed, load, "to") == trial.name(stand_in)
+      }
+    }
+  }
+}
