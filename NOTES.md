@@ -41,7 +41,7 @@
 - That route can't enter a blocked zone that the rest of its old one didn't (`zone_blocked`). The leg that it's on counts as part of that, so a missing carrier may turn back through the zone that it's blocking. The route is booked all at once, and the places that are no longer needed are given up. A new place has to be free, and no carrier ahead in line may have first call on it (`no_room`). That line includes empties that haven't been launched, and its ages are as of the request.
 - Nothing sets out for a closed station. A journey for it that hasn't left shows `closed:STATION` whatever else holds it, has first call on no place, and lends no turn. The station can still send and be unloaded, and wants no empties, so all on its rack are surplus.
 - A stand-in must be open (`station_closed`), and then another station (`same_station`). Closing a closed station starts afresh, with the new stand-in or none.
-- CLOSE redirects each journey that's bound for the station to the stand-in, in the order of the line, and one whose REDIRECT would be refused keeps its destination. The line is drawn up once, as the station closes, and nothing is launched until all have been tried. OPEN brings none of them back.
+- CLOSE redirects each journey that's bound for the station to the stand-in, and one whose REDIRECT would be refused keeps its destination. It tries all the loads first, in the order of the line, and then the empties, in that order too. First call on places is as for any REDIRECT. The line is drawn up once, as the station closes, and nothing is launched until all have been tried. OPEN brings none of them back.
 - Each CLOSE also tries every load that hasn't left and is bound for any closed station, in its place in that line. It goes where a SEND to that station would now go, or keeps its destination if that's refused with `station_closed` or `same_station`. Journeys that have left for another closed station aren't tried again.
 - A SEND or a REDIRECT to a closed station goes to its stand-in, or if that's closed too, to that one's, and so on. `same_station` goes by where it ends up. If the chain ends at a closed station, it's `station_closed`, and only a malformed request, an unknown station, or an unknown or ended journey is refused before that.
 - While a station's reserve is on, a bin with one free place counts as full for any load or empty that isn't stat, however long it has waited. So it waits with `no_room:STATION`, lending its turn and keeping no bay, and can't be redirected or forwarded into that place. A place is free if no carrier is in it, has booked it, or is ahead in line with first call on it.

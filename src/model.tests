@@ -150,7 +150,7 @@ pub fn Model.close(edit self, station: DockId, stand_in: DockId?) -> Text {
   if stand_in == station { return "ERR same_station" }
   @closed[station] = stand_in
   line = @line()
-  for order in line.filter(each => @closed.has(each.to)) {
+  for order in line.filter(each => @closed.has(each.to)).sorted_by(each => each.load is :empty) {
     if order.to != station and @trips[order.carrier].has_booked(order.to) { continue }
     to = @end_of_chain(order.to) else continue
     _ = @turn(order.carrier, to, line.map(each => @trips.get(each.carrier)?.order else each))

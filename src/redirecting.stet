@@ -43,8 +43,8 @@ pub fn redirect(
 }
 
 // Redirects the journeys that are bound for a station that has just closed, and the loads waiting
-// for any other whose stand-ins now lead the same way, in the order of the line. One that would be
-// refused keeps its destination.
+// for any other whose stand-ins now lead the same way. The loads are tried first, and then the
+// empties, each in the order of the line. One that would be refused keeps its destination.
 pub fn forward(
   edit plant: Plant,
   blowers: Blowers,
@@ -60,23 +60,52 @@ pub fn forward(
   proved require are_stations(plant.site.value, reserved)
   claim has_forwarded(start, snapshot(plant, blowers, journeys), closures, station, stand_in)
 
+  fresh = keep_places(plant, blowers, closures, reserved, [])
+  var line = line_for(plant, blowers, journeys, edit outages, fresh)
+  affected = line.filter(order => {
+    is_waiting = plant.carriers[order.carrier].legs.is_empty()
+    order.to == station or (is_waiting and closures.forwards(order.to, stand_in))
+  })
+
+  loads = affected.filter(order => order.load is not :empty)
+  empties = affected.filter(order => order.load is :empty)
+  for batch in [loads, empties] {
+    invariant has_forwarded(start, snapshot(plant, blowers, journeys), closures, station, stand_in)
+
+    if batch.is_empty() { continue }
+    chosen = Set.of(batch.map(order => order.carrier))
+    redirect_all(
+      edit plant,
+      blowers,
+      edit journeys,
+      closures,
+      reserved,
+      edit line,
+      chosen,
+      stand_in,
+    )
+  }
+}
+
+// Tries to redirect each of these carriers, in its place in line, and keeps the line up to date.
+fn redirect_all(
+  edit plant: Plant,
+  blowers: Blowers,
+  edit journeys: Journeys,
+  closures: Closures,
+  reserved: Set<DockId>,
+  edit line: List<Order>,
+  chosen: Set<CarrierId>,
+  to: DockId,
+) {
   // One plan is carried down the line. A new one for each of 1,000 journeys would take seconds.
   var plan = keep_places(plant, blowers, closures, reserved, [])
-  var line = line_for(plant, blowers, journeys, edit outages, plan)
   for at in 0..line.size {
-    invariant has_forwarded(start, snapshot(plant, blowers, journeys), closures, station, stand_in)
-    invariant plan.promises_only_room_in(plant), are_between_stations(plant.site.value, line)
-    invariant identical(plan.reserved, reserved)
-    invariant every later in at..line.size { start.allows(line[later]) }
-
     id = line[at].carrier
-    booked = plant.carriers[id].legs
-    if line[at].to == station or (booked.is_empty() and closures.forwards(line[at].to, stand_in)) {
-      change_destination(edit plant, blowers, edit journeys, plan, id, stand_in) catch _ {
-        continue
-      }
-
-      line[at].to = stand_in
+    if chosen.has(id) {
+      booked = plant.carriers[id].legs
+      change_destination(edit plant, blowers, edit journeys, plan, id, to) catch _ { continue }
+      line[at].to = to
 
       // If that changes whom a jam holds, then it changes which of those ahead have first call.
       tied_up = plan.tied_up_docks()
