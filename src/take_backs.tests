@@ -1,0 +1,72 @@
+// An empty isn't a journey until it's launched, so its own station can take it back for a load.
+// These tests have that happen each time, just before its blower is free.
+import ./fixtures { ask, dock, field, send }
+import ./layout_file
+import ./network { Network }
+
+// A ward, with zones around it that each send a load to their own lab every 10 s. A load takes just
+// that long, so their blowers never rest.
+type Wheel { network: Network, spokes: List<Spoke>, second: Int = 0 }
+
+// A spoke's blower is free at `phase` in every 10 s. Its store gets each carrier a second after
+// that, and loads it a second before the next.
+data Spoke { phase: Int, stock: Int = 0, urgency: Text = "routine" }
+
+// The ward has just run out.
+fn Wheel.new(take spokes: List<Spoke>) -> Wheel {
+  var text = "zone hub\ndiverter d on hub 4m\nstation ward on d 4m bin 1 empties 1\n"
+  for i, spoke in spokes {
+    text.add("zone z{i}\ndiverter d{i} on z{i} 4m\nbay b{i} on d{i} 4m and d 4m places 1\n")
+    text.add("station store{i} on d{i} 19m bin 1 empties {spoke.stock}\n")
+    text.add("station lab{i} on d{i} 19m bin 1000 empties 0\n")
+  }
+
+  var wheel = Wheel { network: Network(layout_file.parse(text)), spokes }
+  wheel.run(30)
+  expect ask(edit wheel.network, "REMOVE 1") == "OK"
+  wheel
+}
+
+fn Wheel.add(edit self, station: Str) {
+  expect ask(edit @network, "ADD {station}").starts_with("OK")
+}
+
+fn Wheel.run(edit self, seconds: Int) {
+  for _ in 0..seconds {
+    for i, spoke in copy @spokes {
+      match (@second - spoke.phase).floor_mod(10) {
+        0 if @second < 10 => {
+          @add("store{i}")
+          send(edit @network, "store{i} any lab{i} routine")
+        }
+        1 if @second > spoke.phase => @add("store{i}")
+        9 if @second > spoke.phase =>
+          _ = ask(edit @network, "SEND store{i} any lab{i} {spoke.urgency}")
+        else => {}
+      }
+    }
+
+    @network.advance(1s)
+    @second += 1
+  }
+}
+
+fn Wheel.ward_has_an_empty(self) -> Bool {
+  not @network.empties_at(dock("ward", @network.plant.site.value)).is_empty()
+}
+
+test "a station gets the empty that stays spare, though a nearer one keeps being taken back" {
+  var wheel = Wheel([Spoke { phase: 1 }, Spoke { phase: 6 }])
+  wheel.add("lab1")
+  wheel.run(600)
+  expect wheel.ward_has_an_empty()
+}
+
+test "a load gets into a bin, though an empty that keeps being taken back has first call on it" {
+  var wheel = Wheel([Spoke { phase: 1 }, Spoke { phase: 6 }])
+  wheel.run(1)
+  wheel.add("store1")
+  load = send(edit wheel.network, "store1 any ward urgent")
+  wheel.run(600)
+  expect field(wheel.network, load, "state") == "delivered"
+}
