@@ -1,5 +1,6 @@
 // An empty isn't a journey until it's launched, so its own station can take it back for a load.
 // These tests have that happen each time, just before its blower is free.
+import random
 import ./fixtures { ask, dock, field, send }
 import ./layout_file
 import ./network { Network }
@@ -51,15 +52,15 @@ fn Wheel.run(edit self, seconds: Int) {
   }
 }
 
-fn Wheel.ward_has_an_empty(self) -> Bool {
-  not @network.empties_at(dock("ward", @network.plant.site.value)).is_empty()
+fn Wheel.has_an_empty_at(self, station: Str) -> Bool {
+  not @network.empties_at(dock(station, @network.plant.site.value)).is_empty()
 }
 
 test "a station gets the empty that stays spare, though a nearer one keeps being taken back" {
   var wheel = Wheel([Spoke { phase: 1 }, Spoke { phase: 6 }])
   wheel.add("lab1")
   wheel.run(600)
-  expect wheel.ward_has_an_empty()
+  expect wheel.has_an_empty_at("ward")
 }
 
 test "a load gets into a bin, though an empty that keeps being taken back has first call on it" {
@@ -69,4 +70,36 @@ test "a load gets into a bin, though an empty that keeps being taken back has fi
   load = send(edit wheel.network, "store1 any ward urgent")
   wheel.run(600)
   expect field(wheel.network, load, "state") == "delivered"
+}
+
+// A store with a stock of two can always lend one, so there only its surplus comes and goes.
+test "whichever stores take their empties back, loads arrive, and so does an empty that stays spare" (
+  seed: u64,
+) {
+  var rng = random.new(seed)
+  urgencies: List<Text> = ["urgent", "routine"]
+  spokes = List.filled_by(rng.between(2, 5), _ => Spoke {
+    phase: rng.below(10),
+    stock: rng.below(3),
+    urgency: urgencies[rng.below(2)],
+  })
+
+  var wheel = Wheel(spokes)
+  has_lab_a_spare = rng.chance(0.5)
+  if has_lab_a_spare { wheel.add("lab{rng.below(spokes.size)}") }
+  wheel.run(rng.below(400))
+
+  from = "store{rng.below(spokes.size)}"
+  wheel.add(from)
+  if not wheel.has_an_empty_at(from) { wheel.add(from) }
+  load = send(edit wheel.network, "{from} any ward {urgencies[rng.below(2)]}")
+  wheel.run(600)
+  expect field(wheel.network, load, "state") == "delivered"
+
+  // The load has filled the ward's bin.
+  expect ask(edit wheel.network, "REMOVE {field(wheel.network, load, "carrier")}") == "OK"
+  wheel.run(400)
+  if has_lab_a_spare or spokes.any(spoke => spoke.stock == 2) {
+    expect wheel.has_an_empty_at("ward")
+  }
 }
