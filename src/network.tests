@@ -89,7 +89,13 @@ fn Shift.redirect_something(edit self) {
 fn Shift.close_something(edit self) {
   (station, stand_in) = (@any_station(), if @rng.chance(0.7) { @any_station() } else { "" })
   if stand_in == station or @closed.has(stand_in) { return }
-  bound = rows(edit @network, "JOURNEYS").filter(row => value_of(row, "to") == station)
+
+  // The loads that are waiting for a station that this one stands in for are tried too.
+  reasons = rows(edit @network, "STATIONS")
+    .filter(row => row.ends_with(" forward={station}"))
+    .map(row => "reason=closed:{value_of(row, "station")}")
+  bound = rows(edit @network, "JOURNEYS")
+    .filter(row => value_of(row, "to") == station or row.words().any(word => reasons.has(word)))
   @closed[station] =
     rows(edit @network, "CLOSE {station} {stand_in}").map(row => number(row, "journey"))
   for row in bound {
