@@ -1,7 +1,7 @@
 # Notes
 
 ## Open questions
-- Should a bin with only one place be able to have a reserve? That place is always its last, so no urgent or routine load, and no empty, could ever be sent into it, however often it was unloaded. That's against rule 5, so today `RESERVE station on` answers `ERR bin_too_small` there, though the ticket says `OK`. The built-in hospital has no such bin. The alternative is to make it a bin for stat loads only, and have rule 5 allow for that.
+- Is it right that an empty can lose its place in line by being taken back? The ticket has it go in line from the time that its station ran out, always. But its own station can use it until it's launched, and one that's used each time, just before its blower is free, would then keep a load out of the bin for ever, and hide an empty that does stay spare. That's against rules 5 and 11, so today it's set back, as one of the other rules says, and only after the station has been out for 300 s. The alternative is to forbid a station to use an empty that's been promised to another.
 
 ## What must always hold
 1. A zone never has two carriers moving.
@@ -35,6 +35,7 @@
 - A station that's short of empties gets the nearest surplus, counted in bays, after the routine traffic. Those with the fewest are served first, and each is sent at most one empty after a command, a landing or a carrier going missing. An empty that's held up by a jam isn't counted as coming.
 - A station that wants empties, and has none on its rack or coming, has run out. The one that has been out the longest without a break is served first, and ties go in the layout's order. If no surplus can reach it, it borrows, but never another station's last.
 - Until it's launched, the empty for a station that has run out goes in line as an urgent journey that was sent when the station ran out, behind any journey sent in that same moment. That goes for its blower, its first call on places and the turn that it lends. Its `sent` time is that of its launch.
+- Each zone is two sources for that empty: its surplus, and all that it could lend, which includes the surplus. If the promised source turns out to have none left, it's set back until the station's next break: an empty from it goes in line behind the journeys that were then 300 s old. So nothing changes in a station's first 300 s out. The station uses the source whose empty would go earliest in line, and among those a surplus before a loan, and then the nearest.
 - An empty needs a place in the bin like any carrier, but goes straight on to the rack. Until it's launched, its own station can still use it.
 - A redirected journey keeps its number, urgency, load and `sent` time. Naming its present destination leaves it as it is, unless that's closed, when it's like any REDIRECT to a closed station. One that hasn't left can go anywhere but its own station (`same_station`).
 - One in a tube, moving or missing, first finishes that leg, so it's `too_late` if the leg ends in a bin. From the bay that it's in or heading for, it takes the route with the fewest bays, which may lead back, even to its sender. If both ways out are equally short, it keeps the one that it was going to take.

@@ -3,7 +3,7 @@
 // The orders are only proposals, and are made afresh at each dispatch. An empty doesn't get a
 // journey until it's launched, so until then its own station can still use it.
 import ./dispatch { Plan, Restock, is_in_hand }
-import ./journeys { Journey, Order, Urgency }
+import ./journeys { Journey, Order, Urgency, long_wait }
 import ./layout { DockId, Layout, Stock, ZoneId }
 import ./plant { Carrier, CarrierId, Plant, has_a_route }
 import ./routes
@@ -14,10 +14,39 @@ fn Supply.expected(self) -> Int { @on_rack.size + @incoming }
 
 fn Supply.has_run_out(self) -> Bool { @wanted > 0 and @expected() == 0 }
 
+// A zone's surplus, or all that it could lend.
+data Source { zone: ZoneId, may_lend: Bool }
+
 // An unbroken spell in which a station wants empties, and has none on its rack or coming.
-pub data Outage { since: Duration }
+pub type Outage {
+  since: Duration,
+  promised: Source? = none,  // Where the empty that was last put in line for it was to come from.
+  setbacks: Map<Source, Duration> = Map(),
+}
 
 pub type Outages = Map<DockId, Outage>
+
+// The time from which an empty from this source goes in line.
+fn Outage.time_for(self, source: Source) -> Duration { @setbacks.get(source) else @since }
+
+// Promises an empty from the first of these sources that gives it the best place in line.
+//
+// One that's taken back each time, just before it can leave, would keep its place for ever. It
+// would shut out both the loads behind it and an empty that does stay spare. So a source that
+// breaks its promise goes behind all that have had a long wait by then.
+fn Outage.choose(
+  edit self,
+  candidates: SideTable<ZoneId, List<Candidate>>,
+  sources: [Source],
+  now: Duration,
+) -> Source? {
+  if @promised is some(source) and not source.has_any_of(candidates) and now - long_wait > @since {
+    @setbacks[source] = now - long_wait
+  }
+
+  @promised = sources.filter(each => each.has_any_of(candidates)).min_by(each => @time_for(each))
+  @promised
+}
 
 // An empty, with the number that its station would have left without it.
 data Candidate { carrier: CarrierId, from: DockId, left: Size, wanted: Stock }
@@ -25,8 +54,12 @@ data Candidate { carrier: CarrierId, from: DockId, left: Size, wanted: Stock }
 fn Candidate.is_surplus(self) -> Bool { @left >= @wanted }
 
 // A station gives up more than its surplus only for one that has run out.
-fn Candidate.can_be_spared(self, has_run_out: Bool) -> Bool {
-  @is_surplus() or (has_run_out and @left > 0)
+fn Candidate.can_be_spared(self, may_lend: Bool) -> Bool {
+  @is_surplus() or (may_lend and @left > 0)
+}
+
+fn Source.has_any_of(self, candidates: SideTable<ZoneId, List<Candidate>>) -> Bool {
+  candidates[@zone].last() is some(offer) and offer.can_be_spared(@may_lend)
 }
 
 spec fn is_empty_at(
@@ -82,15 +115,15 @@ pub fn propose(
     .sorted_by(each => (each.expected(), outages.get(each.station)?.since else now))
 
   // The stations in a zone share one search for open routes, since hundreds may be short at once.
-  var sources = Map<ZoneId, List<ZoneId>>()
+  var sources = Map<ZoneId, List<Source>>()
   for shortage in shortages {
     invariant lists_by_zone(site, candidates)
     invariant every list in candidates.items {
       every each in list { is_empty_at(plant, journeys, each.carrier, each.from) }
     }
 
-    invariant every _, zones in sources {
-      every zone in zones { Int(zone) < site.zones.size }
+    invariant every _, list in sources {
+      every source in list { Int(source.zone) < site.zones.size }
     }
 
     home = site.zone_of(shortage.station)
@@ -98,11 +131,19 @@ pub fn propose(
       sources[home] = open_sources(site, plan, candidates, shortage.station)
     }
 
-    zone = choose_zone(candidates, sources[home], shortage) else continue
-    Candidate { carrier, from, .. } = candidates[zone].pop() else panic("that zone has a candidate")
-    urgency: Urgency = if shortage.has_run_out() { :urgent } else { :routine }
+    (source, urgency, since) = if edit outages.get(shortage.station) is some(outage) {
+      chosen = outage.choose(candidates, sources[home], now) else continue
+      (chosen, Urgency.urgent, outage.time_for(chosen))
+    } else {
+      surplus = sources[home].first_where(each => not each.may_lend and each.has_any_of(candidates))
+        else continue
+      (surplus, Urgency.routine, now)
+    }
+
+    Candidate { carrier, from, .. } =
+      candidates[source.zone].pop() else panic("that zone has a candidate")
     order = Order { carrier, from, to: shortage.station, urgency, load: :empty }
-    restocking.push(Restock { order, since: outages.get(shortage.station)?.since else now })
+    restocking.push(Restock { order, since })
   }
 
   restocking
@@ -179,7 +220,7 @@ fn candidates_by_zone(site: Layout, supplies: [Supply]) -> SideTable<ZoneId, Lis
   for supply in supplies {
     for left, carrier in supply.on_rack {
       candidate = Candidate { carrier, from: supply.station, left, wanted: supply.wanted }
-      if candidate.can_be_spared(has_run_out: true) {
+      if candidate.can_be_spared(may_lend: true) {
         candidates[site.zone_of(supply.station)].push(candidate)
       }
     }
@@ -190,18 +231,18 @@ fn candidates_by_zone(site: Layout, supplies: [Supply]) -> SideTable<ZoneId, Lis
   candidates
 }
 
-// Lists the zones that have candidates and an open route to a station, with the nearest first. It's
-// the same list for each station in a zone whose bin has room.
+// Lists the sources that have an open route to a station: the surpluses and then the loans, each
+// with the nearest first. It's the same list for each station in a zone whose bin has room.
 fn open_sources(
   site: Layout,
   plan: Plan,
   candidates: SideTable<ZoneId, List<Candidate>>,
   to: DockId,
-) -> List<ZoneId> {
+) -> List<Source> {
   proved require site.is_sound(), lists_by_zone(site, candidates), site.is_station(to)
   proved require plan.has_tables_for(site)
   claim never panics
-  claim every zone in result { Int(zone) < site.zones.size }
+  claim every source in result { Int(source.zone) < site.zones.size }
 
   home = site.zone_of(to)
   var zones = List<ZoneId>()
@@ -214,24 +255,7 @@ fn open_sources(
     if is_open { zones.push(site.zone_of(offer.from)) }
   }
 
-  zones.sorted_by(zone => site.bays_between(zone, home))
-}
-
-// Returns the first of these zones that has a surplus, or else the first that can lend an empty.
-fn choose_zone(
-  candidates: SideTable<ZoneId, List<Candidate>>,
-  sources: [ZoneId],
-  shortage: Supply,
-) -> ZoneId? {
-  proved require every zone in sources { Int(zone) < candidates.items.size }
-  claim never panics
-  claim if result is some(zone) {
-    Int(zone) < candidates.items.size and not candidates[zone].is_empty()
-  }
-
-  has_run_out = shortage.has_run_out()
-  sources.first_where(zone => candidates[zone].last() is some(offer) and offer.is_surplus())
-    else sources.first_where(
-      zone => candidates[zone].last() is some(offer) and offer.can_be_spared(has_run_out)
-    )
+  zones.sort_by(zone => site.bays_between(zone, home))
+  zones.map(zone => Source { zone, may_lend: false })
+    + zones.map(zone => Source { zone, may_lend: true })
 }

@@ -26,8 +26,9 @@ pub fn ring(zones: Int = 5, bay_places: Int = 1) -> Layout {
 }
 
 // Up to six zones, with trees of any shape. Bays join them all, and may form rings or be doubled.
-// Bins and bays are small, so that carriers get in each other's way.
-pub fn random_layout(seed: u64) -> Layout {
+// Bins and bays are small, so that carriers get in each other's way. The tubes to stations and bays
+// are `scale` times as long as usual.
+pub fn random_layout(seed: u64, scale: Int = 1) -> Layout {
   var rng = random.new(seed), text = ""
   sizes = List.filled_by(rng.between(1, 6), _ => rng.between(1, 4))
   for zone, size in sizes {
@@ -40,13 +41,13 @@ pub fn random_layout(seed: u64) -> Layout {
   var docks = List<Text>()
   for i in 0..rng.between(2, 8) {
     zone = rng.below(sizes.size)
-    branch = any_branch(edit rng, zone, sizes[zone])
+    branch = any_branch(edit rng, zone, sizes[zone], scale)
     docks.push("station s{i} on {branch} bin {rng.between(1, 3)} empties {rng.below(6)}")
   }
 
   for zone in 1..sizes.size {
     for i in 0..rng.between(1, 2) {
-      ends = [zone, rng.below(zone)].map(end => any_branch(edit rng, end, sizes[end]))
+      ends = [zone, rng.below(zone)].map(end => any_branch(edit rng, end, sizes[end], scale))
       docks.push("bay b{zone}-{i} on {ends.join(" and ")} places {rng.between(1, 3)}")
     }
   }
@@ -56,8 +57,8 @@ pub fn random_layout(seed: u64) -> Layout {
 }
 
 // Names one of a zone's first few diverters, and a length of tube from it.
-fn any_branch(edit rng: random.Rng, zone: Int, diverters: Int) -> Text {
-  "d{zone}-{rng.below(diverters)} {rng.between(4, 20)}m"
+fn any_branch(edit rng: random.Rng, zone: Int, diverters: Int, scale: Int = 1) -> Text {
+  "d{zone}-{rng.below(diverters)} {rng.between(4, 20) * scale}m"
 }
 
 pub fn dock(name: Str, site: Layout = hospital) -> DockId {

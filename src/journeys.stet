@@ -5,7 +5,7 @@ import ./layout { DockId }
 import ./plant { CarrierId }
 
 const max_ended = 10_000
-const long_wait = 300s
+pub const long_wait = 300s
 
 pub type JourneyId = distinct Int
 

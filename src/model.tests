@@ -21,6 +21,16 @@ data Trip {
   is_missing: Bool = false,
 }
 
+// An empty that a station could give, out of its surplus or as a loan.
+data Offer { from: DockId, is_loan: Bool }
+
+// What's remembered of a station that has run out. The pairs are a zone, and whether it was a loan.
+data Out {
+  since: Duration,
+  promised: (ZoneId, Bool)? = none,
+  let_down_at: Map<(ZoneId, Bool), Duration> = Map(),
+}
+
 pub type Model {
   site: Layout,
   pub readonly now: Duration = 0s,
@@ -31,7 +41,7 @@ pub type Model {
   jams: Set<Text> = Set(),
   pub readonly closed: Map<DockId, DockId?> = Map(),  // Each with its stand-in.
   reserved: Set<DockId> = Set(),
-  ran_out: Map<DockId, Duration> = Map(),  // When each station that's out last ran out.
+  out: Map<DockId, Out> = Map(),
   pub readonly last_carrier: Int = 0,
   pub readonly last_journey: Int = 0,
 }
@@ -113,7 +123,7 @@ pub fn Model.redirect(edit self, number: Int, asked: DockId) -> Text {
   trips = @trips.values()
   trip = trips.first_where(each => each.number == number) else return "ERR unknown_journey"
   to = @end_of_chain(asked) else return "ERR station_closed"
-  if @turn(trip.order.carrier, to, @line()) is some(refusal) { return "ERR {refusal}" }
+  if @turn(trip.order.carrier, to, @trial_line()) is some(refusal) { return "ERR {refusal}" }
   @dispatch()
   "OK to={@name(to)}"
 }
@@ -149,7 +159,7 @@ pub fn Model.close(edit self, station: DockId, stand_in: DockId?) -> Text {
   if stand_in is some(other) and @closed.has(other) { return "ERR station_closed" }
   if stand_in == station { return "ERR same_station" }
   @closed[station] = stand_in
-  line = @line()
+  line = @trial_line()
   for order in line.filter(each => @closed.has(each.to)).sorted_by(each => each.load is :empty) {
     if order.to != station and @trips[order.carrier].has_booked(order.to) { continue }
     to = @end_of_chain(order.to) else continue
@@ -368,19 +378,20 @@ fn Model.urgency_in_line(self, order: Order) -> Urgency {
   }
 }
 
-fn Model.time_in_line(self, order: Order) -> Duration {
-  if @trips.get(order.carrier) is some(trip) { return trip.sent }
-  if order.urgency is :urgent { @ran_out[order.to] } else { @now }
-}
-
-fn Model.line(self) -> List<Order> {
-  var orders = @trips.map((_, trip) => trip.order)
-  for empty in @restocking() {
-    later = orders.find_where(order => @time_in_line(order) > @time_in_line(empty))
-    orders.insert(later else orders.size, empty)
+fn Model.line(edit self) -> List<Order> {
+  var turns = @trips.map((_, trip) => (trip.sent, trip.order))
+  for (time, empty) in @restocking() {
+    turns.insert(turns.find_where(turn => turn.0 > time) else turns.size, (time, empty))
   }
 
+  orders = turns.map(turn => turn.1)
   Urgency.all.flat_map(urgency => orders.filter(order => @urgency_in_line(order) == urgency))
+}
+
+// Draws up the line, but promises nothing.
+fn Model.trial_line(self) -> List<Order> {
+  var trial = copy self
+  trial.line()
 }
 
 // Has an entry for each place that someone ahead of a carrier has first call on.
@@ -484,30 +495,55 @@ fn Model.expected(self, station: DockId) -> Int {
 fn Model.note_who_is_out(edit self) {
   for station in @site.stations() {
     is_out = @wanted(station) > 0 and @expected(station) == 0
-    if not is_out { _ = @ran_out.swap_remove(station) }
-    if is_out and not @ran_out.has(station) { @ran_out[station] = @now }
+    if not is_out { _ = @out.swap_remove(station) }
+    if is_out and not @out.has(station) { @out[station] = Out { since: @now } }
   }
 }
 
-fn Model.restocking(self) -> List<Order> {
+// Returns each empty with the time from which it goes in line.
+fn Model.restocking(edit self) -> List<(Duration, Order)> {
   short = @site.stations().filter(to => @expected(to) < @wanted(to) and @room(to) > @for_stat(to))
-  var orders = List<Order>()
-  out = short.filter(to => @expected(to) == 0).sorted_by(to => (@ran_out[to], to))
-  for to in out + short.filter(to => not out.has(to)).sorted_by(to => @expected(to)) {
-    has_run_out = @expected(to) == 0
-    givers = @site.stations().filter(from => {
-      left = @unpromised(from, orders).size - 1
-      (left >= @wanted(from) or (has_run_out and left > 0))
-        and @jam_reason(routes.between(@site, from, to)) is none
-    })
+  run_out = short.filter(to => @expected(to) == 0).sorted_by(to => (@out[to].since, to))
+  var orders = List<Order>(), turns = List<(Duration, Order)>()
+  for to in run_out + short.filter(to => not run_out.has(to)).sorted_by(to => @expected(to)) {
+    has_run_out = run_out.has(to)
+    offers = @offers(orders).filter(offer => has_run_out or not offer.is_loan)
+    if has_run_out and @out[to].promised is some(source) {
+      if not offers.any(offer => @source(offer) == source) { @out[to].let_down_at[source] = @now }
+    }
 
-    from = givers.min_by(giver => @rank(giver, to, orders)) else continue
-    carrier = @unpromised(from, orders).last() else panic("a giver has an empty")
+    best = offers
+      .filter(offer => @jam_reason(routes.between(@site, offer.from, to)) is none)
+      .min_by(offer => (@time_in_line(offer, to), @rank(offer, to, orders)))
+    if has_run_out { @out[to].promised = best.map(offer => @source(offer)) }
+    offer = best else continue
+    carrier = @unpromised(offer.from, orders).last() else panic("a giver has an empty")
     urgency: Urgency = if has_run_out { :urgent } else { :routine }
-    orders.push(Order { carrier, from, to, urgency, load: :empty })
+    order = Order { carrier, from: offer.from, to, urgency, load: :empty }
+    orders.push(order)
+    turns.push((@time_in_line(offer, to), order))
   }
 
-  orders
+  turns
+}
+
+fn Model.offers(self, orders: [Order]) -> List<Offer> {
+  var offers = List<Offer>()
+  for from in @site.stations() {
+    left = @unpromised(from, orders).size - 1
+    if left >= @wanted(from) { offers.push(Offer { from, is_loan: false }) }
+    if left >= @wanted(from) or left > 0 { offers.push(Offer { from, is_loan: true }) }
+  }
+
+  offers
+}
+
+fn Model.source(self, offer: Offer) -> (ZoneId, Bool) { (@site.zone_of(offer.from), offer.is_loan) }
+
+fn Model.time_in_line(self, offer: Offer, to: DockId) -> Duration {
+  out = @out.get(to) else return @now
+  let_down_at = out.let_down_at.get(@source(offer)) else return out.since
+  max(out.since, let_down_at - 5m)
 }
 
 fn Model.unpromised(self, station: DockId, orders: [Order]) -> List<CarrierId> {
@@ -516,9 +552,10 @@ fn Model.unpromised(self, station: DockId, orders: [Order]) -> List<CarrierId> {
 
 // A surplus comes before a loan, and then the nearest zone, and there the station with most to
 // spare.
-fn Model.rank(self, from: DockId, to: DockId, orders: [Order]) -> (Bool, Int, ZoneId, Int, Int) {
+fn Model.rank(self, offer: Offer, to: DockId, orders: [Order]) -> (Bool, Int, ZoneId, Int, Int) {
+  Offer { from, is_loan } = offer
   spare = @unpromised(from, orders).size - @wanted(from)
-  (spare <= 0, routes.between(@site, from, to).size, @site.zone_of(from), -spare, -Int(from))
+  (is_loan, routes.between(@site, from, to).size, @site.zone_of(from), -spare, -Int(from))
 }
 
 // The polls, each of which returns its rows.

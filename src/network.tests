@@ -345,9 +345,9 @@ fn compare_polls(edit network: Network, plain: Model) {
     == plain.places.keys().sorted().map(id => "carrier={id} at={plain.places[id]}")
 }
 
-fn compare_with_model(site: Layout, seed: u64) {
+fn compare_with_model(site: Layout, seed: u64, scale: Int = 1) {
   var network = Network(site), plain = Model(site), rng = random.new(seed)
-  longest_wait = rng.between(8, 160)
+  longest_wait = rng.between(8, 160) * scale
   for _ in 0..120 {
     (request, reply) = ask_model(edit plain, site, edit rng)
     expect ask(edit network, request) == reply
@@ -392,4 +392,9 @@ test "the plain model agrees on what a busy station's CLOSE forwards" (seed: u64
 
 test "the plain model agrees in a random layout too" (layout_seed: u64, seed: u64) {
   compare_with_model(random_layout(layout_seed), seed)
+}
+
+// Here loads often wait 300 s, and stations are out of empties for longer.
+test "the plain model agrees where each leg takes minutes" (layout_seed: u64, seed: u64) {
+  compare_with_model(random_layout(layout_seed, scale: 100), seed, scale: 20)
 }

@@ -1,7 +1,7 @@
 // An empty isn't a journey until it's launched, so its own station can take it back for a load.
 // These tests have that happen each time, just before its blower is free.
 import random
-import ./fixtures { ask, dock, field, send }
+import ./fixtures { ask, dock, field, send, time_of }
 import ./layout_file
 import ./network { Network }
 
@@ -102,4 +102,38 @@ test "whichever stores take their empties back, loads arrive, and so does an emp
   if has_lab_a_spare or spokes.any(spoke => spoke.stock == 2) {
     expect wheel.has_an_empty_at("ward")
   }
+}
+
+const slow_tube = """
+  zone z
+  diverter d on z 4m
+  station ward on d 4m bin 1 empties 1
+  station store on d 4m bin 1 empties 0
+  station lab on d 10000m bin 3 empties 0
+  """
+
+test "once an empty is taken back, the next goes behind only the loads that were 300 s old" {
+  var network = Network(layout_file.parse(slow_tube))
+  expect ask(edit network, "ADD store") == "OK carrier=2"
+  send(edit network, "store 2 lab routine")  // This has the blower for over 1,000 s.
+  expect ask(edit network, "REMOVE 1") == "OK"
+  network.advance(1s)
+  expect ask(edit network, "ADD store") == "OK carrier=3"
+  older = send(edit network, "store 3 lab routine")
+
+  // The ward's empty is taken back just before the older load is 300 s old, or just as it is. That
+  // happens twice, since what's offered as a surplus can be had as a loan too.
+  expect ask(edit network, "ADD store") == "OK carrier=4"
+  (wait, is_set_back) = each((299.999s, false), (300s, true))
+  network.advance(wait)
+  expect ask(edit network, "REMOVE 4") == "OK"
+  expect ask(edit network, "ADD store") == "OK carrier=5"
+  newer = send(edit network, "store 5 lab urgent")
+  expect ask(edit network, "ADD store") == "OK carrier=6"
+  network.advance(2h)
+
+  empty = newer + 1
+  expect field(network, empty, "load") == "empty"
+  expect [older, empty, newer].sorted_by(id => time_of(network, id, "ended"))
+    == if is_set_back { [older, empty, newer] } else { [empty, older, newer] }
 }
