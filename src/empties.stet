@@ -26,6 +26,12 @@ pub type Outage {
 
 pub type Outages = Map<DockId, Outage>
 
+pub spec fn name_zones_of(site: Layout, outages: Outages) -> Bool {
+  every _, outage in outages {
+    if outage.promised is some(source) { Int(source.zone) < site.zones.size }
+  }
+}
+
 // The time from which an empty from this source goes in line.
 fn Outage.time_for(self, source: Source) -> Duration { @setbacks.get(source) else @since }
 
@@ -40,6 +46,12 @@ fn Outage.choose(
   sources: [Source],
   now: Duration,
 ) -> Source? {
+  proved require every source in sources { Int(source.zone) < candidates.items.size }
+  proved require if @promised is some(source) { Int(source.zone) < candidates.items.size }
+  claim never panics
+  claim result == @promised
+  claim if result is some(source) { sources.has(source) and source.has_any_of(candidates) }
+
   if @promised is some(source) and not source.has_any_of(candidates) and now - long_wait > @since {
     @setbacks[source] = now - long_wait
   }
@@ -84,12 +96,13 @@ pub fn propose(
   edit outages: Outages,
   now: Duration,
 ) -> List<Restock> {
-  proved require plan.has_tables_for(plant.site.value)
+  proved require plan.has_tables_for(plant.site.value), name_zones_of(plant.site.value, outages)
   proved require every id, journey in journeys {
     plant.carriers.has(id) and plant.site.is_station(journey.order.to)
   }
 
   claim never panics
+  claim name_zones_of(plant.site.value, outages)
 
   // A carrier that someone has loaded, or that's still in a bin, is never sent off as an empty.
   claim every restock in result {
@@ -117,7 +130,7 @@ pub fn propose(
   // The stations in a zone share one search for open routes, since hundreds may be short at once.
   var sources = Map<ZoneId, List<Source>>()
   for shortage in shortages {
-    invariant lists_by_zone(site, candidates)
+    invariant lists_by_zone(site, candidates), name_zones_of(site, outages)
     invariant every list in candidates.items {
       every each in list { is_empty_at(plant, journeys, each.carrier, each.from) }
     }

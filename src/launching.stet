@@ -8,7 +8,7 @@ import ./dispatch {
   Hold, Launch, Plan, are_stations, can_all_go, is_busy_after, is_full_for, is_in_hand, is_proper,
   places_used, room, room_after,
 }
-import ./empties { Outages }
+import ./empties { Outages, name_zones_of }
 import ./journeys { Journey, Journeys, Order, out_of_numbers }
 import ./layout { DockId, ZoneId }
 import ./plant { CarrierId, Plant, has_a_route, is_in_its_zone }
@@ -86,8 +86,9 @@ pub fn launch_all(
   reserved: Set<DockId>,
 ) -> Map<CarrierId, Hold> {
   proved require snapshot(plant, blowers, journeys).is_in_step()
-  proved require are_stations(plant.site.value, reserved)
+  proved require are_stations(plant.site.value, reserved), name_zones_of(plant.site.value, outages)
   claim never panics except [out_of_numbers]
+  claim name_zones_of(plant.site.value, outages)
   claim snapshot(plant, blowers, journeys).is_in_step()
   claim snapshot(plant, blowers, journeys).is_explained_by(result)
   claim snapshot(plant, blowers, journeys).has_no_deadlock(closures, reserved)
@@ -121,7 +122,9 @@ fn make_plan(
 ) -> Plan {
   spec start = snapshot(plant, blowers, journeys)
   proved require start.is_in_step(), are_stations(plant.site.value, reserved)
+  proved require name_zones_of(plant.site.value, outages)
   claim never panics
+  claim name_zones_of(plant.site.value, outages)
   claim is_plan_for(result, start), every launch in result.launches { start.allows(launch.order) }
   claim identical(result.closures, closures), identical(result.reserved, reserved)
 
@@ -140,7 +143,9 @@ pub fn line_for(
 ) -> List<Order> {
   spec start = snapshot(plant, blowers, journeys)
   proved require start.is_in_step(), plan.has_tables_for(plant.site.value)
+  proved require name_zones_of(plant.site.value, outages)
   claim never panics
+  claim name_zones_of(plant.site.value, outages)
   claim every order in result { is_in_hand(plant, order) and start.allows(order) }
   claim every _, journey in journeys.active { result.has(journey.order) }
   claim dispatch.has_stat_first(result)

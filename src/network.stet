@@ -4,7 +4,7 @@ import shared_state { SharedState, Table, Visitor }
 import ./blowers { Blowers, length_of }
 import ./closures { Closures }
 import ./dispatch { Hold }
-import ./empties { Outages }
+import ./empties { Outages, name_zones_of }
 import ./journeys { Journey, JourneyId, Journeys, Order, out_of_numbers }
 import ./launching { launch_all, snapshot }
 import ./layout { DockId, Layout, Stretch, max_carriers }
@@ -50,6 +50,7 @@ pub type Network {
     @plant.site.is_station(station) and @plant.site.docks[station].places > 1
   }
   claim every method except [set_reserve] { identical(@reserved, old @reserved) }
+  claim name_zones_of(@plant.site.value, @outages)
 
 spec fn Network.loses_no_load_of(self, earlier: Map<CarrierId, Journey>) -> Bool {
   every id, journey in earlier {

@@ -3,7 +3,7 @@
 import ./blowers { Blowers }
 import ./closures { Closures }
 import ./dispatch { Plan, are_stations, bookings, is_full_for, room }
-import ./empties { Outages }
+import ./empties { Outages, name_zones_of }
 import ./journeys { Journeys, Order }
 import ./launching { Snapshot, line_for, snapshot }
 import ./layout { DockId, Layout }
@@ -27,6 +27,7 @@ pub fn redirect(
   require plant.site.is_station(to)
   spec start = old snapshot(plant, blowers, journeys)
   proved require start.is_in_step(), are_stations(plant.site.value, reserved)
+  proved require name_zones_of(plant.site.value, outages)
   claim if succeeds {
     has_redirected(start, snapshot(plant, blowers, journeys), id, to)
   }
@@ -57,23 +58,17 @@ pub fn forward(
 ) {
   spec start = old snapshot(plant, blowers, journeys)
   proved require start.is_in_step(), plant.site.is_station(stand_in)
-  proved require are_stations(plant.site.value, reserved)
+  proved require are_stations(plant.site.value, reserved), name_zones_of(plant.site.value, outages)
   claim has_forwarded(start, snapshot(plant, blowers, journeys), closures, station, stand_in)
 
   fresh = keep_places(plant, blowers, closures, reserved, [])
   var line = line_for(plant, blowers, journeys, edit outages, fresh)
-  affected = line.filter(order => {
-    is_waiting = plant.carriers[order.carrier].legs.is_empty()
-    order.to == station or (is_waiting and closures.forwards(order.to, stand_in))
-  })
-
-  loads = affected.filter(order => order.load is not :empty)
-  empties = affected.filter(order => order.load is :empty)
-  for batch in [loads, empties] {
+  for are_empties in [false, true] {
     invariant has_forwarded(start, snapshot(plant, blowers, journeys), closures, station, stand_in)
+    invariant are_between_stations(plant.site.value, line)
 
-    if batch.is_empty() { continue }
-    chosen = Set.of(batch.map(order => order.carrier))
+    chosen = to_forward(plant, journeys, closures, station, stand_in, are_empties)
+    if chosen.is_empty() { continue }
     redirect_all(
       edit plant,
       blowers,
@@ -87,6 +82,29 @@ pub fn forward(
   }
 }
 
+// Returns the carriers of the loads, or else of the empties, that a CLOSE tries to forward.
+fn to_forward(
+  plant: Plant,
+  journeys: Journeys,
+  closures: Closures,
+  station: DockId,
+  stand_in: DockId,
+  are_empties: Bool,
+) -> Set<CarrierId> {
+  claim every id in result {
+    journeys.active.get(id) is some(journey)
+      and (journey.order.to == station
+        or (closures.is_closed(journey.order.to) and plant.carriers[id].legs.is_empty()))
+  }
+
+  Set.of(journeys.active.keys().filter(id => {
+    Order { to, load, .. } = journeys.active[id].order
+    is_waiting = plant.carriers[id].legs.is_empty()
+    (load is :empty) == are_empties
+      and (to == station or (is_waiting and closures.forwards(to, stand_in)))
+  }))
+}
+
 // Tries to redirect each of these carriers, in its place in line, and keeps the line up to date.
 fn redirect_all(
   edit plant: Plant,
@@ -98,9 +116,20 @@ fn redirect_all(
   chosen: Set<CarrierId>,
   to: DockId,
 ) {
+  spec start = old snapshot(plant, blowers, journeys)
+  proved require start.is_in_step(), plant.site.is_station(to)
+  proved require are_stations(plant.site.value, reserved),
+    are_between_stations(plant.site.value, line)
+  claim has_redirected_some(start, snapshot(plant, blowers, journeys), chosen, to)
+  claim are_between_stations(plant.site.value, line)
+
   // One plan is carried down the line. A new one for each of 1,000 journeys would take seconds.
   var plan = keep_places(plant, blowers, closures, reserved, [])
   for at in 0..line.size {
+    invariant has_redirected_some(start, snapshot(plant, blowers, journeys), chosen, to)
+    invariant plan.promises_only_room_in(plant), are_between_stations(plant.site.value, line)
+    invariant identical(plan.reserved, reserved)
+
     id = line[at].carrier
     if chosen.has(id) {
       booked = plant.carriers[id].legs

@@ -32,6 +32,25 @@ pub spec fn has_forwarded(
     }
 }
 
+// Whether all that has happened is that some of these carriers' journeys have a new destination.
+spec fn has_redirected_some(
+  before: Snapshot,
+  after: Snapshot,
+  chosen: Set<CarrierId>,
+  to: DockId,
+) -> Bool {
+  after.is_in_step()
+    and identical(after.plant.site, before.plant.site)
+    and after.plant.carriers.size == before.plant.carriers.size
+    and every id: CarrierId {
+      (after.journeys.get(id) == before.journeys.get(id)
+          and after.has_left(id) == before.has_left(id))
+        or (chosen.has(id)
+          and before.journeys.get(id) is some(journey)
+          and after.journeys.get(id) == journey.bound_for(to))
+    }
+}
+
 spec fn are_between_stations(site: Layout, orders: [Order]) -> Bool {
   every order in orders { site.is_station(order.from) and site.is_station(order.to) }
 }
