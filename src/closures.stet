@@ -29,6 +29,15 @@ pub fn Closures.new() -> Closures { Closures {} }
 pub fn Closures.is_closed(self, station: DockId) -> Bool { @closed.has(station) }
 
 pub fn Closures.close(edit self, station: DockId, stand_in: DockId?) {
+  // Any detour that this makes ends at the stand-in.
+  claim every from: DockId {
+    every to: DockId {
+      if (old self).has_no_detour(from, to) and not @has_no_detour(from, to) {
+        stand_in is some(other) and other != from and @end_of_chain(to) == other
+      }
+    }
+  }
+
   if stand_in is some(other) {
     if @is_closed(other) { fail Refusal.station_closed }
     if other == station { fail Refusal.same_station }
@@ -40,15 +49,33 @@ pub fn Closures.close(edit self, station: DockId, stand_in: DockId?) {
 
 pub fn Closures.open(edit self, station: DockId) { _ = @closed.swap_remove(station) }
 
+// The first open station in a chain of stand-ins, if there is one.
+pub spec fn Closures.end_of_chain(self, station: DockId) -> DockId? {
+  decreases @closed_since(station)
+
+  closure = @closed.get(station) else return station
+  @end_of_chain(try closure.stand_in)
+}
+
+// Whether a station is open, or else its chain of stand-ins stops short or at the sender. OPEN
+// can't make this false, since it leaves no room for other stations in the chain.
+pub spec fn Closures.has_no_detour(self, from: DockId, to: DockId) -> Bool {
+  closure = @closed.get(to) else return true
+  stand_in = closure.stand_in else return true
+  stand_in == from and if @closed.get(from) is some(own) { own.stand_in is none }
+}
+
 // Returns where a SEND or a REDIRECT that names this station goes.
 pub fn Closures.destination_for(self, asked: DockId) -> DockId {
   claim terminates
   claim if succeeds { not @is_closed(result) }
   claim if not @is_closed(asked) { succeeds and result == asked }
+  claim if succeeds { @end_of_chain(asked) == result } else { @end_of_chain(asked) is none }
 
   var station = asked
   while @closed.get(station) is some(closure) {
     decreases @closed_since(station)
+    invariant @end_of_chain(station) == @end_of_chain(asked)
 
     station = closure.stand_in else fail Refusal.station_closed
   }
@@ -58,6 +85,8 @@ pub fn Closures.destination_for(self, asked: DockId) -> DockId {
 
 // Whether a SEND that names a closed station goes to this one instead.
 pub fn Closures.forwards(self, asked: DockId, to: DockId) -> Bool {
+  claim result == (@is_closed(asked) and @end_of_chain(asked) == to)
+
   @is_closed(asked) and (@destination_for(asked) catch _ { return false }) == to
 }
 

@@ -71,6 +71,13 @@ pub spec fn Snapshot.sent_none_to(self, closures: Closures, before: Snapshot) ->
   }
 }
 
+// Whether each load that's waiting for a closed station has no stand-in that it could go to.
+pub spec fn Snapshot.misses_no_detour(self, closures: Closures) -> Bool {
+  every id, journey in @journeys {
+    @has_left(id) or closures.has_no_detour(journey.order.from, journey.order.to)
+  }
+}
+
 pub spec fn Snapshot.has_left(self, id: CarrierId) -> Bool {
   @plant.carriers.get(id) is some(carrier) and not carrier.legs.is_empty()
 }
@@ -96,6 +103,9 @@ pub fn launch_all(
     .only_launched_since(old snapshot(plant, blowers, journeys))
   claim snapshot(plant, blowers, journeys)
     .sent_none_to(closures, old snapshot(plant, blowers, journeys))
+  claim if (old snapshot(plant, blowers, journeys)).misses_no_detour(closures) {
+    snapshot(plant, blowers, journeys).misses_no_detour(closures)
+  }
 
   spec start = snapshot(plant, blowers, journeys)
   plan = make_plan(plant, blowers, journeys, edit outages, closures, reserved)
@@ -217,6 +227,10 @@ pub fn receive(edit plant: Plant, blowers: Blowers, edit journeys: Journeys, id:
   }
 
   claim has_arrived or journeys.active.get(id) == journey
+  claim if journeys.active.has(id) {
+    journeys.active[id] == journey and plant.carriers.get(id) == landed
+  }
+
   claim journey.order.load is :empty or plant.carriers.get(id) == landed
   claim never panics except [Table.put, Table.remove]
   claim snapshot(plant, blowers, journeys).is_in_step()

@@ -44,6 +44,7 @@ pub type Network {
     snapshot(@plant, @blowers, @journeys)
       .sent_none_to(@closures, old snapshot(@plant, @blowers, @journeys))
   }
+  claim snapshot(@plant, @blowers, @journeys).misses_no_detour(@closures)
   claim every method except [close, open] { identical(@closures, old @closures) }
   // A reserve is only ever on a bin that has another place, and only RESERVE changes it.
   claim every station in @reserved {
@@ -88,6 +89,18 @@ pub proof fn waits_only_for_unloading(network: Network, id: CarrierId) {
     or any _, carrier in network.plant.carriers { carrier.place == :dock(to) }
 }
 
+// No load waits at its station for a closed one while a new SEND between those two would be
+// forwarded. That SEND would be refused with `station_closed` or `same_station`.
+pub proof fn waits_only_if_a_send_would_be_refused(network: Network, id: CarrierId) {
+  require network.journeys.active.has(id), network.plant.carriers[id].place is :rack(_)
+
+  spec order = network.journeys.active[id].order
+
+  require network.closures.is_closed(order.to)
+
+  claim if network.closures.end_of_chain(order.to) is some(end) { end == order.from }
+}
+
 // Starts with each station's stock of empties on its rack.
 pub fn Network.new(site: Layout) -> Network {
   proved require site.is_sound()
@@ -123,6 +136,7 @@ pub fn Network.empties_at(self, station: DockId) -> List<CarrierId> {
 // `asked` is the station that the sender named, which the order's may be standing in for.
 pub fn Network.send(edit self, order: Order, asked: DockId) -> JourneyId {
   require @plant.site.is_station(order.to)
+  proved require not @closures.is_closed(order.to)
   claim never panics except [out_of_numbers]
 
   // Any empty on a rack can be sent to any other station.
@@ -368,10 +382,13 @@ fn Network.advance_to_event(edit self, limit: Duration) -> Bool {
         @closures,
         @reserved,
       )
+      prove snapshot(@plant, @blowers, @journeys).misses_no_detour(@closures)
       return false
     }
   }
 
+  prove snapshot(@plant, @blowers, @journeys).only_ended_since(start)
+  prove snapshot(@plant, @blowers, @journeys).misses_no_detour(@closures)
   @holds =
     launch_all(edit @plant, edit @blowers, edit @journeys, edit @outages, @closures, @reserved)
   true

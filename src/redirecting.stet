@@ -4,7 +4,7 @@ import ./blowers { Blowers }
 import ./closures { Closures }
 import ./dispatch { Plan, are_stations, bookings, is_full_for, room }
 import ./empties { Outages, name_zones_of }
-import ./journeys { Journeys, Order }
+import ./journeys { Journey, Journeys, Order }
 import ./launching { Snapshot, line_for, snapshot }
 import ./layout { DockId, Layout }
 import ./plant { Carrier, CarrierId, Plant, can_switch_to, has_a_route }
@@ -57,15 +57,26 @@ pub fn forward(
   stand_in: DockId,
 ) {
   spec start = old snapshot(plant, blowers, journeys)
-  proved require start.is_in_step(), plant.site.is_station(stand_in)
+  proved require start.is_in_step(),
+    plant.site.is_station(stand_in),
+    not closures.is_closed(stand_in)
   proved require are_stations(plant.site.value, reserved), name_zones_of(plant.site.value, outages)
   claim has_forwarded(start, snapshot(plant, blowers, journeys), closures, station, stand_in)
+  claim every id: CarrierId {
+    not could_go_to(snapshot(plant, blowers, journeys), closures, id, stand_in)
+  }
 
   fresh = keep_places(plant, blowers, closures, reserved, [])
   var line = line_for(plant, blowers, journeys, edit outages, fresh)
-  for are_empties in [false, true] {
+  for pass, are_empties in [false, true] {
     invariant has_forwarded(start, snapshot(plant, blowers, journeys), closures, station, stand_in)
     invariant are_between_stations(plant.site.value, line)
+    invariant every id, _ in start.journeys { is_in_line(line, id) }
+    invariant every id: CarrierId {
+      if could_go_to(snapshot(plant, blowers, journeys), closures, id, stand_in) {
+        pass == 0 or (pass == 1 and journeys.active[id].order.load is :empty)
+      }
+    }
 
     chosen = to_forward(plant, journeys, closures, station, stand_in, are_empties)
     if chosen.is_empty() { continue }
@@ -97,6 +108,13 @@ fn to_forward(
         or (closures.is_closed(journey.order.to) and plant.carriers[id].legs.is_empty()))
   }
 
+  claim every id, journey in journeys.active {
+    Order { to, load, .. } = journey.order
+    if (load is :empty) == are_empties and plant.carriers[id].legs.is_empty() {
+      result.has(id) or not closures.is_closed(to) or closures.end_of_chain(to) != stand_in
+    }
+  }
+
   Set.of(journeys.active.keys().filter(id => {
     Order { to, load, .. } = journeys.active[id].order
     is_waiting = plant.carriers[id].legs.is_empty()
@@ -121,14 +139,22 @@ fn redirect_all(
   proved require are_stations(plant.site.value, reserved),
     are_between_stations(plant.site.value, line)
   claim has_redirected_some(start, snapshot(plant, blowers, journeys), chosen, to)
-  claim are_between_stations(plant.site.value, line)
+  claim are_between_stations(plant.site.value, line), has_same_carriers(old line, line)
+  claim every id in chosen {
+    if is_in_line(old line, id) { has_tried(start, journeys.active, id, to) }
+  }
 
   // One plan is carried down the line. A new one for each of 1,000 journeys would take seconds.
   var plan = keep_places(plant, blowers, closures, reserved, [])
   for at in 0..line.size {
     invariant has_redirected_some(start, snapshot(plant, blowers, journeys), chosen, to)
     invariant plan.promises_only_room_in(plant), are_between_stations(plant.site.value, line)
-    invariant identical(plan.reserved, reserved)
+    invariant identical(plan.reserved, reserved), has_same_carriers(old line, line)
+    invariant every done in 0..at {
+      if chosen.has(line[done].carrier) {
+        has_tried(start, journeys.active, line[done].carrier, to)
+      }
+    }
 
     id = line[at].carrier
     if chosen.has(id) {
@@ -184,6 +210,9 @@ fn change_destination(
     identical(plant, old plant) and identical(journeys, old journeys)
   }
 
+  // One that hasn't left can go anywhere but its own station.
+  claim start.has_left(id) or succeeds or start.journeys[id].order.from == to
+  claim snapshot(plant, _blowers, journeys).has_left(id) == start.has_left(id)
   claim every dock: DockId {
     if succeeds and Int(dock) < plant.site.docks.size {
       room(plant, dock) + bookings(plant.carriers[id].legs, dock)

@@ -174,6 +174,13 @@ pub spec fn has_run_until(before: Snapshot, after: Snapshot, event: Event?) -> B
     and (not before.blowers.runs.is_empty() or identical(after.plant, before.plant))
 }
 
+// Whether each journey that's still under way is as it was, and has left only if it had before.
+pub spec fn Snapshot.only_ended_since(self, before: Snapshot) -> Bool {
+  every id, journey in @journeys {
+    before.journeys.get(id) == journey and @has_left(id) == before.has_left(id)
+  }
+}
+
 pub proof fn stays_in_step(before: Snapshot, after: Snapshot, event: Event?) {
   require before.is_in_step(), has_run_until(before, after, event)
   claim if event is some(:landed(id)) { after.has_just_landed(id) } else { after.is_in_step() }

@@ -43,12 +43,45 @@ spec fn has_redirected_some(
     and identical(after.plant.site, before.plant.site)
     and after.plant.carriers.size == before.plant.carriers.size
     and every id: CarrierId {
-      (after.journeys.get(id) == before.journeys.get(id)
-          and after.has_left(id) == before.has_left(id))
-        or (chosen.has(id)
-          and before.journeys.get(id) is some(journey)
-          and after.journeys.get(id) == journey.bound_for(to))
+      after.has_left(id) == before.has_left(id)
+        and (after.journeys.get(id) == before.journeys.get(id)
+          or (chosen.has(id)
+            and before.journeys.get(id) is some(journey)
+            and after.journeys.get(id) == journey.bound_for(to)))
     }
+}
+
+// Whether a load is waiting for a closed station, though a new SEND would go to this stand-in.
+pub spec fn could_go_to(
+  state: Snapshot,
+  closures: Closures,
+  id: CarrierId,
+  stand_in: DockId,
+) -> Bool {
+  state.journeys.get(id) is some(journey)
+    and not state.has_left(id)
+    and closures.is_closed(journey.order.to)
+    and closures.end_of_chain(journey.order.to) == stand_in
+    and journey.order.from != stand_in
+}
+
+// Whether a journey now has this destination, unless it had left or that's its own station.
+spec fn has_tried(
+  before: Snapshot,
+  after: Map<CarrierId, Journey>,
+  id: CarrierId,
+  to: DockId,
+) -> Bool {
+  before.has_left(id)
+    or (after.get(id) is some(journey) and (journey.order.to == to or journey.order.from == to))
+}
+
+spec fn is_in_line(line: [Order], id: CarrierId) -> Bool {
+  any order in line { order.carrier == id }
+}
+
+spec fn has_same_carriers(before: [Order], after: [Order]) -> Bool {
+  after.size == before.size and every at, order in before { after[at].carrier == order.carrier }
 }
 
 spec fn are_between_stations(site: Layout, orders: [Order]) -> Bool {
