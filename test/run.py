@@ -209,6 +209,56 @@ def check_longest_chain_of_stand_ins():
         print(f"all closed, slowest reply {client.slowest:.2f} s")
 
 
+def check_largest_retry():
+    """Has 1,800 loads wait for closed stations, until one CLOSE gives them all a way to go."""
+    wards = [f"ward{i}" for i in range(1800)]
+    with open("wards.layout", "w") as file:
+        write_row_of_zones(file, bay_places=1000)
+        file.write("station store on d0 10000m bin 1 empties 0\n")
+        for name in wards + ["lab"]:
+            file.write(f"station {name} on d63 4m bin 1000 empties 0\n")
+
+    with server("--layout", "wards.layout"):
+        client = Client()
+        for station in ["lab"] + wards:  # The first load keeps the store's blower busy.
+            assert client.ask("ADD store").startswith("OK")
+            assert client.ask(f"SEND store any {station} urgent").startswith("OK")
+        for ward in wards:
+            assert client.rows(f"CLOSE {ward} store") == []
+        assert client.rows("CLOSE store lab") == []
+        assert [row["to"] for row in client.rows("JOURNEYS")] == ["lab"] * 1801
+        print(f"tried again, slowest reply {client.slowest:.2f} s")
+
+
+def check_longest_outages():
+    """Has 1,000 stations wait over 300 s for empties, and then takes back the ones promised."""
+    with open("out.layout", "w") as file:
+        write_row_of_zones(file, bay_places=1000)
+        for i in range(63):
+            file.write(f"station store{i} on d{i} 10000m bin 1 empties 0\n")
+            file.write(f"station lab{i} on d{i} 10000m bin 1 empties 0\n")
+        for i in range(1000):
+            file.write(f"station ward{i} on d63 4m bin 1 empties 1\n")
+
+    with server("--layout", "out.layout", "--speed", "100"):
+        client = Client()
+        for i in range(63):  # These keep each blower busy for 5,000 s.
+            assert client.ask(f"ADD store{i}").startswith("OK")
+            assert client.ask(f"SEND store{i} any lab{i} routine fragile").startswith("OK")
+        for carrier in range(1, 1001):
+            assert client.ask(f"REMOVE {carrier}") == "OK"
+
+        def now():
+            return float(fields(client.ask("STATUS"))["time"])
+
+        ran_out = now()
+        spares = [fields(client.ask(f"ADD store{i % 63}"))["carrier"] for i in range(500)]
+        wait_until(lambda: now() > ran_out + 300)
+        for carrier in spares[::5]:
+            assert client.ask(f"REMOVE {carrier}") == "OK"
+        print(f"all out, slowest reply {client.slowest:.2f} s")
+
+
 def check_reserves_everywhere():
     """Has every station of the largest network keep a reserve, and send to one of a few wards."""
     stations = write_largest_layout("largest.layout", bay_places=1000)
@@ -273,5 +323,7 @@ check_largest_network(bay_places=2)
 check_largest_network(bay_places=1000)
 check_shortages_behind_a_jam()
 check_longest_chain_of_stand_ins()
+check_largest_retry()
+check_longest_outages()
 check_reserves_everywhere()
 check_largest_forwarding()
