@@ -252,3 +252,41 @@ test "an empty lends its turn ahead of an urgent load that was sent after its st
   network.advance(7s)
   expect field(network, if has_run_out { holder } else { urgent }, "state") == "moving"
 }
+
+const four_in_a_row = """
+  zone a
+  diverter da on a 4m
+  station store on da 8m bin 1 empties 0
+  zone b
+  diverter db on b 4m
+  zone c
+  diverter dc on c 4m
+  station lab on dc 8m bin 1 empties 0
+  station office on dc 8m bin 1 empties 0
+  zone d
+  diverter dd on d 4m
+  station clinic on dd 8m bin 2 empties 1
+  station ward on dd 8m bin 2 empties 1
+  station depot on dd 8m bin 1 empties 0
+  bay ab on da 8m and db 8m places 1
+  bay bc on db 8m and dc 8m places 1
+  bay cd on dc 8m and dd 8m places 1
+  """
+
+test "a station is out from the time that a jam cuts off its empty, though that one still moves" {
+  var network = Network(layout_file.parse(four_in_a_row))
+  for line in ["JAM dc/lab", "ADD lab", "SEND lab 3 office routine"] {
+    expect ask(edit network, line).starts_with("OK")
+  }
+
+  network.advance(4s)
+  for line in ["REMOVE 2", "ADD store"] { expect ask(edit network, line).starts_with("OK") }
+
+  // Zone c is blocked at 8 s, and the ward's empty goes on from its first bay at 11.25 s.
+  network.advance(5s)
+  expect ask(edit network, "REMOVE 1") == "OK"
+  network.advance(1m)
+  expect state_of(network, 2) == "state=waiting at=bay:bc reason=zone_blocked:c"
+  expect ask(edit network, "ADD depot") == "OK carrier=5"
+  expect field(network, 3, "to") == "ward"
+}
