@@ -32,8 +32,8 @@
 - A jam holds a carrier at its station if its route crosses the blocked zone, or needs a bin or a bay whose places are all booked by carriers that the jam keeps from reaching it. It then has first call on no place, not even in its bin.
 - A carrier is missing once it's 5 s late for the end of a stretch. Nothing sets out through its zone until it's freed or removed, and carriers that are already under way keep their bookings.
 - No poll shows a jam until it catches a carrier. After CLEAR, a carrier that's due or late starts that stretch again, and any other carries on. Removing a missing carrier also clears its jam.
-- A station that's short of empties gets the nearest surplus, counted in bays, after the routine traffic. Those with the fewest are served first, and each is sent at most one empty after a command, a landing or a carrier going missing. An empty that's held up by a jam isn't counted as coming.
-- A station that wants empties, and has none on its rack or coming, has run out. The one that has been out the longest without a break is served first, and ties go in the layout's order. If no surplus can reach it, it borrows, but never another station's last.
+- A station that's only short of empties gets the nearest surplus, counted in bays, after the routine traffic. Those with the fewest are served first, and any station is sent at most one empty after a command, a landing or a carrier going missing. An empty that's held up by a jam isn't counted as coming.
+- A station that wants empties, and has none on its rack or coming, has run out. The one that has been out the longest without a break is served first, and ties go in the layout's order. It gets the nearest surplus, and if none can reach it, it borrows, but never another station's last.
 - Until it's launched, the empty for a station that has run out goes in line as an urgent journey that was sent when the station ran out, behind any journey sent in that same moment. That goes for its blower, its first call on places and the turn that it lends. Its `sent` time is that of its launch.
 - Each zone is two sources for that empty: its surplus, and all that it could lend, which includes the surplus. If the promised source turns out to have none left, it's set back until the station's next break: an empty from it goes in line behind the journeys that were then 300 s old. So nothing changes in a station's first 300 s out. The station uses the source whose empty would go earliest in line, and among those a surplus before a loan, and then the nearest.
 - An empty needs a place in the bin like any carrier, but goes straight on to the rack. Until it's launched, its own station can still use it.
@@ -46,6 +46,7 @@
 - Each CLOSE also tries every load that hasn't left and is bound for any closed station, in its place in that line. It goes where a SEND to that station would now go, or keeps its destination if that's refused with `station_closed` or `same_station`. Journeys that have left for another closed station aren't tried again.
 - A SEND or a REDIRECT to a closed station goes to its stand-in, or if that's closed too, to that one's, and so on. `same_station` goes by where it ends up. If the chain ends at a closed station, it's `station_closed`, and only a malformed request, an unknown station, or an unknown or ended journey is refused before that.
 - While a station's reserve is on, a bin with one free place counts as full for any load or empty that isn't stat, however long it has waited. So it waits with `no_room:STATION`, lending its turn and keeping no bay, and can't be redirected or forwarded into that place. A place is free if no carrier is in it, has booked it, or is ahead in line with first call on it.
+- A bin with one place can't have a reserve, so `RESERVE station on` answers `ERR bin_too_small` there.
 - Every reserve starts off, and only RESERVE changes it, even at a closed station. Turning it on takes no place from a journey that has left, and bays have no reserve. A bad last word is refused (`bad_arguments`) before an unknown station is.
 - Carrier and journey numbers aren't used twice in a run. The last 10,000 journeys to end can still be polled.
 - If the machine can't keep up, simulated time runs slower than `--speed` asks.

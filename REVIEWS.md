@@ -1,4 +1,5 @@
 # Reviews
+The bug below has been mended, and so have items 1, 6, 7 and 8. The owner has decided that items 2, 3, 4, 5 and 9 stay as they are.
 
 ## 2027-01-08, at 05dac57
 **No bug was found.** All of this was tried on the built server:
