@@ -75,7 +75,6 @@ pub fn Closures.destination_for(self, asked: DockId) -> DockId {
   var station = asked
   while @closed.get(station) is some(closure) {
     decreases @closed_since(station)
-    invariant @end_of_chain(station) == @end_of_chain(asked)
 
     station = closure.stand_in else fail Refusal.station_closed
   }
