@@ -44,8 +44,9 @@ pub type Network {
     snapshot(@plant, @blowers, @journeys)
       .sent_none_to(@closures, old snapshot(@plant, @blowers, @journeys))
   }
-  claim snapshot(@plant, @blowers, @journeys).misses_no_detour(@closures)
   claim every method except [close, open] { identical(@closures, old @closures) }
+  // No load is left waiting for a closed station if a stand-in could take it.
+  claim snapshot(@plant, @blowers, @journeys).misses_no_detour(@closures)
   // A reserve is only ever on a bin that has another place, and only RESERVE changes it.
   claim every station in @reserved {
     @plant.site.is_station(station) and @plant.site.docks[station].places > 1
@@ -239,6 +240,8 @@ pub fn Network.close(edit self, station: DockId, stand_in: DockId?) -> List<Jour
   }
 
   @closures.close(station, stand_in)
+
+  // With no stand-in, no chain of them leads anywhere new.
   if stand_in is some(other) {
     redirecting.forward(
       edit @plant,
