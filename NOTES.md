@@ -1,8 +1,5 @@
 # Notes
 
-## Open questions
-- Is it right that an empty can lose its place in line by being taken back? The ticket has it go in line from the time that its station ran out, always. But its own station can use it until it's launched, and one that's used each time, just before its blower is free, would then keep a load out of the bin for ever, and hide an empty that does stay spare. That's against rules 5 and 11, so today it's set back, as one of the other rules says, and only after the station has been out for 300 s. The alternative is to forbid a station to use an empty that's been promised to another.
-
 ## What must always hold
 1. A zone never has two carriers moving.
 2. A diverter never turns with a carrier inside.
