@@ -298,3 +298,16 @@ test "a stand-in's last place goes to a load, though an empty is ahead of it in 
   expect state_of(network, 3) == "state=delivered ended=178.625 asked=oncology"
   expect field(network, 2, "to") == "oncology" and field(network, 3, "to") == "pediatrics"
 }
+
+test "CLOSE forwards both an empty and a fragile load if the stand-in has room" {
+  var network = Network(hospital)
+  for line in ["ADD storeroom", "REMOVE 30"] { expect ask(edit network, line).starts_with("OK") }
+  expect send(edit network, "emergency any oncology routine fragile") == 2
+  expect ask(edit network, "CLOSE oncology pediatrics") == "OK 0"
+
+  network.advance(200s)
+  expect field(network, 1, "load") == "empty"
+  for id in [1, 2] { expect field(network, id, "to") == "pediatrics" }
+  expect state_of(network, 1) == "state=delivered ended=49.875 asked=oncology"
+  expect state_of(network, 2) == "state=delivered ended=102.750 asked=oncology"
+}

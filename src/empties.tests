@@ -125,6 +125,19 @@ test "the station that has been out the longest is served first" {
   expect state_of(network, 2) == "state=delivered ended=125.250"
 }
 
+test "stations that run out in the same moment are served in the layout's order" {
+  var network = Network(layout_file.parse(one_lab))
+  for id in [2, 1] { expect ask(edit network, "REMOVE {id}") == "OK" }
+  network.advance(10s)
+  for id in [3, 4] { expect ask(edit network, "ADD lab") == "OK carrier={id}" }
+  network.advance(100s)
+  expect ask(edit network, "JOURNEY 1").contains("carrier=3 from=lab to=store")
+  expect state_of(network, 1) == "state=delivered ended=25.250"
+  expect ask(edit network, "JOURNEY 2").contains("carrier=4 from=lab to=ward")
+  expect field(network, 2, "sent") == "25.250"
+  expect state_of(network, 2) == "state=delivered ended=40.500"
+}
+
 test "every station of the hospital gets its share while they all send to the lab" {
   var network = Network(hospital), sent_to = Map<Text, Int>()
   senders =

@@ -124,6 +124,16 @@ test "a line that's too long closes the connection" {
   })
 }
 
+test "a minute's silence closes the connection, with nothing more sent" {
+  with_server(() => {
+    expect ask("a", "STATUS").starts_with("OK")
+    early = write_bytes("a", "", 59.5s)
+    expect early.bytes().is_empty() and not early.is_closed()
+    late = write_bytes("a", "", 1s)
+    expect late.bytes().is_empty() and late.is_closed()
+  })
+}
+
 test "a shutdown doesn't wait for an idle client" {
   with_server(() => {
     expect ask("a", "STRETCHES").starts_with("OK")
