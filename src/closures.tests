@@ -231,7 +231,7 @@ type Step = send(Ward, Ward) | redirect(Ward) | close(Ward, Ward?) | open(Ward) 
 fn take_step(edit network: Network, step: Step) {
   request = match step {
     :send(from, to) => "SEND {from} any {to} urgent"
-    :redirect(to) => "REDIRECT {network.journeys.oldest_first().last()?.id else return} {to}"
+    :redirect(to) => "REDIRECT {network.parts.journeys.oldest_first().last()?.id else return} {to}"
     :close(station, some(stand_in)) => "CLOSE {station} {stand_in}"
     :close(station, none) => "CLOSE {station}"
     :open(station) => "OPEN {station}"

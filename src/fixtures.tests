@@ -71,7 +71,7 @@ pub fn ask(edit network: Network, line: Str) -> Text {
 }
 
 fn respond(edit network: Network, line: Str) -> Text {
-  match protocol.parse(network.plant.site.value, line) {
+  match protocol.parse(network.parts.plant.site.value, line) {
     :command(command) => commands.run(edit network, command)
     :poll(poll) => polls.answer(network, poll)
   }

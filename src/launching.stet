@@ -11,6 +11,7 @@ import ./dispatch {
 import ./empties { Outages, name_zones_of }
 import ./journeys { Journey, Journeys, Order, out_of_numbers }
 import ./layout { DockId, ZoneId }
+import ./parts { Parts }
 import ./plant { CarrierId, Plant, has_a_route, is_in_its_zone }
 
 part proofs/launching
@@ -82,44 +83,51 @@ pub spec fn Snapshot.has_left(self, id: CarrierId) -> Bool {
   @plant.carriers.get(id) is some(carrier) and not carrier.legs.is_empty()
 }
 
-// Launches all that can go, and returns why each of the others is waiting. Call this after any
-// change to the carriers, journeys, closures, reserves or blocked zones.
-pub fn launch_all(
-  edit plant: Plant,
-  edit blowers: Blowers,
-  edit journeys: Journeys,
-  edit outages: Outages,
-  closures: Closures,
-  reserved: Set<DockId>,
-) -> Map<CarrierId, Hold> {
-  proved require snapshot(plant, blowers, journeys).is_in_step()
-  proved require are_stations(plant.site.value, reserved), name_zones_of(plant.site.value, outages)
+// Launches all that can go, and notes why each of the others is waiting. Call this after any change
+// to the carriers, journeys, closures, reserves or blocked zones.
+pub fn launch_all(edit parts: Parts) {
+  proved require parts.snapshot().is_in_step()
+  proved require are_stations(parts.plant.site.value, parts.reserved),
+    name_zones_of(parts.plant.site.value, parts.outages)
   claim never panics except [out_of_numbers]
-  claim name_zones_of(plant.site.value, outages)
-  claim snapshot(plant, blowers, journeys).is_in_step()
-  claim snapshot(plant, blowers, journeys).is_explained_by(result)
-  claim snapshot(plant, blowers, journeys).has_no_deadlock(closures, reserved)
-  claim snapshot(plant, blowers, journeys)
-    .only_launched_since(old snapshot(plant, blowers, journeys))
-  claim snapshot(plant, blowers, journeys)
-    .sent_none_to(closures, old snapshot(plant, blowers, journeys))
-  claim if (old snapshot(plant, blowers, journeys)).misses_no_detour(closures) {
-    snapshot(plant, blowers, journeys).misses_no_detour(closures)
+  claim name_zones_of(parts.plant.site.value, parts.outages)
+  claim parts.snapshot().is_in_step()
+  claim parts.snapshot().is_explained_by(parts.holds)
+  claim parts.snapshot().has_no_deadlock(parts.closures, parts.reserved)
+  claim parts.snapshot().only_launched_since(old parts.snapshot())
+  claim parts.snapshot().sent_none_to(parts.closures, old parts.snapshot())
+  claim if (old parts.snapshot()).misses_no_detour(parts.closures) {
+    parts.snapshot().misses_no_detour(parts.closures)
   }
 
-  spec start = snapshot(plant, blowers, journeys)
-  plan = make_plan(plant, blowers, journeys, edit outages, closures, reserved)
+  spec start = parts.snapshot()
+  plan = make_plan(
+    parts.plant,
+    parts.blowers,
+    parts.journeys,
+    edit parts.outages,
+    parts.closures,
+    parts.reserved,
+  )
 
   // Only an empty sets out with no journey, and its station then has one coming.
   for launch in plan.launches {
-    if not journeys.active.has(launch.order.carrier) { _ = outages.swap_remove(launch.order.to) }
+    if not parts.journeys.active.has(launch.order.carrier) {
+      _ = parts.outages.swap_remove(launch.order.to)
+    }
   }
 
-  carry_out(edit plant, edit blowers, edit journeys, reserved, plan.launches)
-  proof gives_reasons(plan, start, snapshot(plant, blowers, journeys))
-  proof leaves_no_deadlock(plan, start, snapshot(plant, blowers, journeys))
-  proof starts_none_for_closed(plan, start, snapshot(plant, blowers, journeys))
-  plan.holds
+  carry_out(
+    edit parts.plant,
+    edit parts.blowers,
+    edit parts.journeys,
+    parts.reserved,
+    plan.launches,
+  )
+  proof gives_reasons(plan, start, parts.snapshot())
+  proof leaves_no_deadlock(plan, start, parts.snapshot())
+  proof starts_none_for_closed(plan, start, parts.snapshot())
+  parts.holds = plan.holds
 }
 
 fn make_plan(

@@ -8,6 +8,7 @@ import ./empties { Outages, name_zones_of }
 import ./journeys { Journey, JourneyId, Journeys, Order, out_of_numbers }
 import ./launching { launch_all, snapshot }
 import ./layout { DockId, Layout, Stretch, max_carriers }
+import ./parts { Parts }
 import ./plant { CarrierId, Plant }
 import ./redirecting
 import ./refusal { Refusal }
@@ -15,67 +16,58 @@ import ./refusal { Refusal }
 pub shared port Shared = SharedState<Network>
 
 // Each change copies the carriers and the journeys under way, which max_carriers keeps small.
-pub type Network {
-  pub readonly plant: Plant,
-  pub readonly blowers: Blowers = Blowers(),
-  pub readonly journeys: Journeys = Journeys(),
-  outages: Outages = Map(),
-  pub readonly closures: Closures = Closures(),
-  pub readonly reserved: Set<DockId> = Set(),        // The stations whose reserve is on.
-  pub readonly holds: Map<CarrierId, Hold> = Map(),  // Why each waiting carrier is waiting.
-}
+pub type Network { pub readonly parts: Parts }
   // Neither time nor any other command changes the number of carriers.
   claim every method except [add_carrier, remove_carrier] {
-    @plant.carriers.size == old @plant.carriers.size
+    @parts.plant.carriers.size == old @parts.plant.carriers.size
   }
   // The blowers' runs are exactly the carriers in tubes. Each carrier that's under way has a
   // journey, is booked through to that journey's destination, and is timed for its load.
-  claim snapshot(@plant, @blowers, @journeys).is_in_step()
+  claim @parts.snapshot().is_in_step()
   // Every waiting carrier has a reason, and they never wait for each other in a circle.
-  claim snapshot(@plant, @blowers, @journeys).is_explained_by(@holds)
-  claim snapshot(@plant, @blowers, @journeys).has_no_deadlock(@closures, @reserved)
+  claim @parts.snapshot().is_explained_by(@parts.holds)
+  claim @parts.snapshot().has_no_deadlock(@parts.closures, @parts.reserved)
   // A load's journey goes on until its carrier is in the bin that it was sent to.
   claim every method except [cancel, redirect, close, remove_carrier] {
-    @loses_no_load_of(old @journeys.active)
+    @loses_no_load_of(old @parts.journeys.active)
   }
   // Nothing sets out for a closed station, or is turned toward one. So all that lands there had
   // left by the time that it closed, and CLOSE lists those.
   claim every method {
-    snapshot(@plant, @blowers, @journeys)
-      .sent_none_to(@closures, old snapshot(@plant, @blowers, @journeys))
+    @parts.snapshot().sent_none_to(@parts.closures, old @parts.snapshot())
   }
-  claim every method except [close, open] { identical(@closures, old @closures) }
+  claim every method except [close, open] { identical(@parts.closures, old @parts.closures) }
   // No load is left waiting for a closed station if a stand-in could take it.
-  claim snapshot(@plant, @blowers, @journeys).misses_no_detour(@closures)
+  claim @parts.snapshot().misses_no_detour(@parts.closures)
   // A reserve is only ever on a bin that has another place, and only RESERVE changes it.
-  claim every station in @reserved {
-    @plant.site.is_station(station) and @plant.site.docks[station].places > 1
+  claim every station in @parts.reserved {
+    @parts.plant.site.is_station(station) and @parts.plant.site.docks[station].places > 1
   }
-  claim every method except [set_reserve] { identical(@reserved, old @reserved) }
-  claim name_zones_of(@plant.site.value, @outages)
+  claim every method except [set_reserve] { identical(@parts.reserved, old @parts.reserved) }
+  claim name_zones_of(@parts.plant.site.value, @parts.outages)
 
 spec fn Network.loses_no_load_of(self, earlier: Map<CarrierId, Journey>) -> Bool {
   every id, journey in earlier {
     journey.order.load is :empty
-      or @journeys.active.get(id) == journey
+      or @parts.journeys.active.get(id) == journey
       or @has_delivered(id, journey.order.to)
   }
 }
 
 spec fn Network.has_delivered(self, id: CarrierId, bin: DockId) -> Bool {
-  @plant.carriers.get(id) is some(carrier)
+  @parts.plant.carriers.get(id) is some(carrier)
     and carrier.place == :dock(bin)
     and carrier.legs.is_empty()
 }
 
 // A carrier that was sent as fragile is given 250 ms for each meter that it's blown along.
 pub proof fn fragile_load_is_slow(network: Network, id: CarrierId) {
-  require network.journeys.active.get(id) is some(journey) and journey.order.load is :fragile
+  require network.parts.journeys.active.get(id) is some(journey) and journey.order.load is :fragile
 
-  spec carrier = network.plant.carriers[id]
+  spec carrier = network.parts.plant.carriers[id]
   claim if carrier.place is :tube(position) and position.phase is :sucking | :pushing {
-    run = network.blowers.runs[position.zone]
-    meters = length_of(network.plant.site.value, position, carrier.legs[0])
+    run = network.parts.blowers.runs[position.zone]
+    meters = length_of(network.parts.plant.site.value, position, carrier.legs[0])
     run.carrier == id and run.due == run.since + 250ms * meters
   }
 }
@@ -83,23 +75,23 @@ pub proof fn fragile_load_is_slow(network: Network, id: CarrierId) {
 // No reserve keeps a load out of an empty bin. So if a journey to an open station is waiting while
 // the tubes are empty, then there's a carrier in that bin to unload.
 pub proof fn waits_only_for_unloading(network: Network, id: CarrierId) {
-  require network.blowers.runs.is_empty(), network.journeys.active.has(id)
+  require network.parts.blowers.runs.is_empty(), network.parts.journeys.active.has(id)
 
-  spec to = network.journeys.active[id].order.to
-  claim network.closures.is_closed(to)
-    or any _, carrier in network.plant.carriers { carrier.place == :dock(to) }
+  spec to = network.parts.journeys.active[id].order.to
+  claim network.parts.closures.is_closed(to)
+    or any _, carrier in network.parts.plant.carriers { carrier.place == :dock(to) }
 }
 
 // No load waits at its station for a closed one while a new SEND between those two would be
 // forwarded. That SEND would be refused with `station_closed` or `same_station`.
 pub proof fn waits_only_if_a_send_would_be_refused(network: Network, id: CarrierId) {
-  require network.journeys.active.has(id), network.plant.carriers[id].place is :rack(_)
+  require network.parts.journeys.active.has(id), network.parts.plant.carriers[id].place is :rack(_)
 
-  spec order = network.journeys.active[id].order
+  spec order = network.parts.journeys.active[id].order
 
-  require network.closures.is_closed(order.to)
+  require network.parts.closures.is_closed(order.to)
 
-  claim if network.closures.end_of_chain(order.to) is some(end) { end == order.from }
+  claim if network.parts.closures.end_of_chain(order.to) is some(end) { end == order.from }
 }
 
 // Starts with each station's stock of empties on its rack.
@@ -113,7 +105,7 @@ pub fn Network.new(site: Layout) -> Network {
     for _ in 0..site.stock_of(station) { _ = plant.add(station) }
   }
 
-  Network { plant }
+  Network { parts: Parts { plant } }
 }
 
 spec fn is_unused(plant: Plant, site: Layout) -> Bool {
@@ -127,101 +119,100 @@ pub fn share(site: Layout) -> SharedState<Network> {
   shared_state.new(Network(site), Network.visit_tables)
 }
 
-fn Network.visit_tables(edit self, edit visitor: Visitor) { @journeys.visit(edit visitor) }
+fn Network.visit_tables(edit self, edit visitor: Visitor) { @parts.journeys.visit(edit visitor) }
 
 // Returns the carriers on a station's rack that aren't loaded and waiting to leave.
 pub fn Network.empties_at(self, station: DockId) -> List<CarrierId> {
-  @plant.carriers_at(:rack(station)).filter(id => not @journeys.active.has(id))
+  @parts.plant.carriers_at(:rack(station)).filter(id => not @parts.journeys.active.has(id))
 }
 
 // `asked` is the station that the sender named, which the order's may be standing in for.
 pub fn Network.send(edit self, order: Order, asked: DockId) -> JourneyId {
-  require @plant.site.is_station(order.to)
-  proved require not @closures.is_closed(order.to)
+  require @parts.plant.site.is_station(order.to)
+  proved require not @parts.closures.is_closed(order.to)
   claim never panics except [out_of_numbers]
 
   // Any empty on a rack can be sent to any other station.
   claim succeeds
     == (order.from != order.to
-      and not (old @journeys.active).has(order.carrier)
-      and (old @plant.carriers).get(order.carrier) is some(carrier)
+      and not (old @parts.journeys.active).has(order.carrier)
+      and (old @parts.plant.carriers).get(order.carrier) is some(carrier)
       and carrier.place == :rack(order.from))
   claim if succeeds {
-    @journeys.active.get(order.carrier) is some(journey)
+    @parts.journeys.active.get(order.carrier) is some(journey)
       and journey.id == result
       and journey.order == order
       and journey.asked == asked
   }
 
   if order.from == order.to { fail Refusal.same_station }
-  if not @plant.carriers.has(order.carrier) { fail Refusal.unknown_carrier }
+  if not @parts.plant.carriers.has(order.carrier) { fail Refusal.unknown_carrier }
   if not @empties_at(order.from).has(order.carrier) { fail Refusal.carrier_unavailable }
-  id = @journeys.begin(order, asked, @blowers.now)
-  @holds =
-    launch_all(edit @plant, edit @blowers, edit @journeys, edit @outages, @closures, @reserved)
+  id = @parts.journeys.begin(order, asked, @parts.blowers.now)
+  launch_all(edit @parts)
   id
 }
 
 // Calls off a journey that hasn't left its station. The carrier stays there as an empty.
 pub fn Network.cancel(edit self, id: JourneyId) {
-  claim every carrier, other in old @journeys.active {
-    other.id == id or @journeys.active.get(carrier) == other
+  claim every carrier, other in old @parts.journeys.active {
+    other.id == id or @parts.journeys.active.get(carrier) == other
   }
 
   carrier = @carrier_of(id)
-  if @plant.carriers[carrier].place is not :rack(_) { fail Refusal.already_launched }
-  @journeys.end(carrier, :canceled, @blowers.now)
-  @holds =
-    launch_all(edit @plant, edit @blowers, edit @journeys, edit @outages, @closures, @reserved)
+  if @parts.plant.carriers[carrier].place is not :rack(_) { fail Refusal.already_launched }
+  @parts.journeys.end(carrier, :canceled, @parts.blowers.now)
+  launch_all(edit @parts)
 }
 
 // Changes the destination of a load or an empty, and returns the new one.
 pub fn Network.redirect(edit self, id: JourneyId, asked: DockId) -> DockId {
-  require @plant.site.is_station(asked)
+  require @parts.plant.site.is_station(asked)
   claim if fails { identical(self, old self) }
   claim if succeeds {
-    (result == asked or @closures.is_closed(asked))
-      and any _, journey in @journeys.active { journey.id == id and journey.order.to == result }
+    (result == asked or @parts.closures.is_closed(asked))
+      and any _, journey in @parts.journeys.active {
+        journey.id == id and journey.order.to == result
+      }
   }
 
   // Nothing else about that journey changes, and nor does any other.
-  claim every carrier, journey in old @journeys.active {
-    @journeys.active.get(carrier) == journey
+  claim every carrier, journey in old @parts.journeys.active {
+    @parts.journeys.active.get(carrier) == journey
       or (succeeds
         and journey.id == id
-        and @journeys.active.get(carrier) == journey.bound_for(result))
+        and @parts.journeys.active.get(carrier) == journey.bound_for(result))
   }
 
   carrier = @carrier_of(id)
-  to = @closures.destination_for(asked)
+  to = @parts.closures.destination_for(asked)
   redirecting.redirect(
-    edit @plant,
-    @blowers,
-    edit @journeys,
-    copy @outages,
-    @closures,
-    @reserved,
+    edit @parts.plant,
+    @parts.blowers,
+    edit @parts.journeys,
+    copy @parts.outages,
+    @parts.closures,
+    @parts.reserved,
     carrier,
     to,
   )
-  @holds =
-    launch_all(edit @plant, edit @blowers, edit @journeys, edit @outages, @closures, @reserved)
+  launch_all(edit @parts)
   to
 }
 
 // Fails unless the journey is under way.
 fn Network.carrier_of(self, id: JourneyId) -> CarrierId {
-  journey = @journeys.find(id) else fail Refusal.unknown_journey
+  journey = @parts.journeys.find(id) else fail Refusal.unknown_journey
   if journey.ending is not none { fail Refusal.already_ended }
   journey.order.carrier
 }
 
 // Closes a station, and returns the journeys that have left and will still land there.
 pub fn Network.close(edit self, station: DockId, stand_in: DockId?) -> List<JourneyId> {
-  require @plant.site.is_station(station), @plant.site.is_station(stand_in else station)
-  claim if fails { identical(self, old self) } else { @closures.is_closed(station) }
+  require @parts.plant.site.is_station(station), @parts.plant.site.is_station(stand_in else station)
+  claim if fails { identical(self, old self) } else { @parts.closures.is_closed(station) }
   claim every other: DockId {
-    other == station or @closures.is_closed(other) == (old @closures).is_closed(other)
+    other == station or @parts.closures.is_closed(other) == (old @parts.closures).is_closed(other)
   }
 
   claim every id: JourneyId {
@@ -230,50 +221,47 @@ pub fn Network.close(edit self, station: DockId, stand_in: DockId?) -> List<Jour
 
   // A journey changes only by going to the stand-in, and only if it's for this station, or is
   // waiting to leave for another that's closed.
-  claim every carrier, journey in old @journeys.active {
-    @journeys.active.get(carrier) == journey
+  claim every carrier, journey in old @parts.journeys.active {
+    @parts.journeys.active.get(carrier) == journey
       or ((journey.order.to == station
-          or (@closures.is_closed(journey.order.to)
-            and not (old snapshot(@plant, @blowers, @journeys)).has_left(carrier)))
+          or (@parts.closures.is_closed(journey.order.to)
+            and not (old @parts.snapshot()).has_left(carrier)))
         and stand_in is some(other)
-        and @journeys.active.get(carrier) == journey.bound_for(other))
+        and @parts.journeys.active.get(carrier) == journey.bound_for(other))
   }
 
-  @closures.close(station, stand_in)
+  @parts.closures.close(station, stand_in)
 
   // With no stand-in, no chain of them leads anywhere new.
   if stand_in is some(other) {
     redirecting.forward(
-      edit @plant,
-      @blowers,
-      edit @journeys,
-      copy @outages,
-      @closures,
-      @reserved,
+      edit @parts.plant,
+      @parts.blowers,
+      edit @parts.journeys,
+      copy @parts.outages,
+      @parts.closures,
+      @parts.reserved,
       station,
       other,
     )
   }
 
-  @holds =
-    launch_all(edit @plant, edit @blowers, edit @journeys, edit @outages, @closures, @reserved)
+  launch_all(edit @parts)
   @on_their_way_to(station)
 }
 
 spec fn Network.is_on_its_way(self, id: JourneyId, station: DockId) -> Bool {
-  any carrier, journey in @journeys.active {
-    journey.id == id
-      and journey.order.to == station
-      and snapshot(@plant, @blowers, @journeys).has_left(carrier)
+  any carrier, journey in @parts.journeys.active {
+    journey.id == id and journey.order.to == station and @parts.snapshot().has_left(carrier)
   }
 }
 
 fn Network.on_their_way_to(self, station: DockId) -> List<JourneyId> {
   claim every id: JourneyId { result.has(id) == @is_on_its_way(id, station) }
 
-  @journeys.active
+  @parts.journeys.active
     .filter_map((id, journey) => {
-      has_left = not @plant.carriers[id].legs.is_empty()
+      has_left = not @parts.plant.carriers[id].legs.is_empty()
       if has_left and journey.order.to == station { journey.id } else { none }
     })
     .sorted()
@@ -281,73 +269,68 @@ fn Network.on_their_way_to(self, station: DockId) -> List<JourneyId> {
 
 pub fn Network.open(edit self, station: DockId) {
   claim every other: DockId {
-    @closures.is_closed(other) == (other != station and (old @closures).is_closed(other))
+    @parts.closures.is_closed(other)
+      == (other != station and (old @parts.closures).is_closed(other))
   }
 
-  @closures.open(station)
-  @holds =
-    launch_all(edit @plant, edit @blowers, edit @journeys, edit @outages, @closures, @reserved)
+  @parts.closures.open(station)
+  launch_all(edit @parts)
 }
 
 // Turns a station's reserve on or off. While it's on, the bin's last free place is for stat loads.
 pub fn Network.set_reserve(edit self, station: DockId, is_on: Bool) {
-  require @plant.site.is_station(station)
-  claim fails == (is_on and @plant.site.docks[station].places < 2)
+  require @parts.plant.site.is_station(station)
+  claim fails == (is_on and @parts.plant.site.docks[station].places < 2)
   claim every other: DockId {
-    @reserved.has(other)
-      == if succeeds and other == station { is_on } else { (old @reserved).has(other) }
+    @parts.reserved.has(other)
+      == if succeeds and other == station { is_on } else { (old @parts.reserved).has(other) }
   }
 
   // With no other place, an urgent or a routine load would wait for ever.
-  if is_on and @plant.site.docks[station].places == 1 { fail Refusal.bin_too_small }
-  if is_on { @reserved.add(station) } else { @reserved.swap_remove(station) }
-  @holds =
-    launch_all(edit @plant, edit @blowers, edit @journeys, edit @outages, @closures, @reserved)
+  if is_on and @parts.plant.site.docks[station].places == 1 { fail Refusal.bin_too_small }
+  if is_on { @parts.reserved.add(station) } else { @parts.reserved.swap_remove(station) }
+  launch_all(edit @parts)
 }
 
 pub fn Network.add_carrier(edit self, station: DockId) -> CarrierId {
-  require @plant.site.is_station(station)
+  require @parts.plant.site.is_station(station)
 
-  if @plant.carriers.size >= max_carriers { fail Refusal.too_many_carriers }
-  id = @plant.add(station)
-  @holds =
-    launch_all(edit @plant, edit @blowers, edit @journeys, edit @outages, @closures, @reserved)
+  if @parts.plant.carriers.size >= max_carriers { fail Refusal.too_many_carriers }
+  id = @parts.plant.add(station)
+  launch_all(edit @parts)
   id
 }
 
 // Takes out a carrier that's at rest or missing.
 pub fn Network.remove_carrier(edit self, id: CarrierId) {
   claim never panics except [out_of_numbers, Table.put, Table.remove]
-  claim every other, journey in old @journeys.active {
-    other == id or @journeys.active.get(other) == journey
+  claim every other, journey in old @parts.journeys.active {
+    other == id or @parts.journeys.active.get(other) == journey
   }
 
-  carrier = @plant.carriers.get(id) else fail Refusal.unknown_carrier
-  if carrier.place is :tube(position) and not @blowers.runs[position.zone].is_missing {
+  carrier = @parts.plant.carriers.get(id) else fail Refusal.unknown_carrier
+  if carrier.place is :tube(position) and not @parts.blowers.runs[position.zone].is_missing {
     fail Refusal.carrier_moving
   }
 
-  launching.take_out(edit @plant, edit @blowers, edit @journeys, id)
-  @holds =
-    launch_all(edit @plant, edit @blowers, edit @journeys, edit @outages, @closures, @reserved)
+  launching.take_out(edit @parts.plant, edit @parts.blowers, edit @parts.journeys, id)
+  launch_all(edit @parts)
 }
 
 // Empties a station's bin. Its carriers go on the rack as empties, and are returned.
 pub fn Network.unload(edit self, station: DockId) -> List<CarrierId> {
-  require @plant.site.is_station(station)
+  require @parts.plant.site.is_station(station)
 
-  arrivals = @plant.unload(station)
-  @holds =
-    launch_all(edit @plant, edit @blowers, edit @journeys, edit @outages, @closures, @reserved)
+  arrivals = @parts.plant.unload(station)
+  launch_all(edit @parts)
   arrivals
 }
 
-pub fn Network.jam(edit self, stretch: Stretch) { @blowers.jam(stretch) }
+pub fn Network.jam(edit self, stretch: Stretch) { @parts.blowers.jam(stretch) }
 
 pub fn Network.clear(edit self, stretch: Stretch) {
-  @blowers.clear(@plant, stretch)
-  @holds =
-    launch_all(edit @plant, edit @blowers, edit @journeys, edit @outages, @closures, @reserved)
+  @parts.blowers.clear(@parts.plant, stretch)
+  launch_all(edit @parts)
 }
 
 // Lets simulated time pass.
@@ -356,43 +339,43 @@ pub fn Network.advance(edit self, time: Duration) {
 
   // A panic here would end the server. The Table holds the journeys that have ended.
   claim never panics except [out_of_numbers, Table.put, Table.remove]
-  claim @blowers.now == old @blowers.now + time
+  claim @parts.blowers.now == old @parts.blowers.now + time
 
-  limit = @blowers.now + time
+  limit = @parts.blowers.now + time
   while @advance_to_event(limit) {}
 }
 
 // Runs the clock to the next event, and reacts to it. Returns false if `limit` comes first.
 fn Network.advance_to_event(edit self, limit: Duration) -> Bool {
-  proved require limit >= @blowers.now
+  proved require limit >= @parts.blowers.now
   claim never panics except [out_of_numbers, Table.put, Table.remove]
-  claim if result { @blowers.now <= limit } else { @blowers.now == limit }
-  claim every id, carrier in old @plant.carriers {
+  claim if result { @parts.blowers.now <= limit } else { @parts.blowers.now == limit }
+  claim every id, carrier in old @parts.plant.carriers {
     if carrier.place is :dock(bin) and carrier.legs.is_empty() { @has_delivered(id, bin) }
   }
 
-  spec start = snapshot(@plant, @blowers, @journeys)
-  event = @blowers.run_until(edit @plant, limit)
-  proof launching.stays_in_step(start, snapshot(@plant, @blowers, @journeys), event)
+  spec start = @parts.snapshot()
+  event = @parts.blowers.run_until(edit @parts.plant, limit)
+  proof launching.stays_in_step(start, @parts.snapshot(), event)
   match event {
-    some(:landed(carrier)) => launching.receive(edit @plant, @blowers, edit @journeys, carrier)
+    some(:landed(carrier)) =>
+      launching.receive(edit @parts.plant, @parts.blowers, edit @parts.journeys, carrier)
     some(:went_missing) => {}
     none => {
       proof launching.stays_settled(
         start,
-        snapshot(@plant, @blowers, @journeys),
-        @holds,
-        @closures,
-        @reserved,
+        @parts.snapshot(),
+        @parts.holds,
+        @parts.closures,
+        @parts.reserved,
       )
-      prove snapshot(@plant, @blowers, @journeys).misses_no_detour(@closures)
+      prove @parts.snapshot().misses_no_detour(@parts.closures)
       return false
     }
   }
 
-  prove snapshot(@plant, @blowers, @journeys).only_ended_since(start)
-  prove snapshot(@plant, @blowers, @journeys).misses_no_detour(@closures)
-  @holds =
-    launch_all(edit @plant, edit @blowers, edit @journeys, edit @outages, @closures, @reserved)
+  prove @parts.snapshot().only_ended_since(start)
+  prove @parts.snapshot().misses_no_detour(@parts.closures)
+  launch_all(edit @parts)
   true
 }

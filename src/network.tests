@@ -22,14 +22,14 @@ type Shift {
 
 fn Shift.new(site: Layout, seed: u64) -> Shift {
   network = Network(site)
-  Shift { carriers: Set.of(network.plant.carriers.keys()), network, rng: random.new(seed) }
+  Shift { carriers: Set.of(network.parts.plant.carriers.keys()), network, rng: random.new(seed) }
 }
 
 fn number(reply: Str, key: Str) -> Int { value_of(reply, key).to_int() else panic("not a number") }
 
 fn Shift.any_station(edit self) -> Text {
-  stations = @network.plant.site.stations()
-  @network.plant.site.docks[stations[@rng.below(stations.size)]].name
+  stations = @network.parts.plant.site.stations()
+  @network.parts.plant.site.docks[stations[@rng.below(stations.size)]].name
 }
 
 fn Shift.act(edit self) {
@@ -124,12 +124,12 @@ fn Shift.reserve_something(edit self) {
 // If anything less than stat has just booked a place in a reserved bin, then a place is left there,
 // or has just gone to a stat load.
 fn Shift.check_reserves(self, before: Network) {
-  plant = @network.plant
+  plant = @network.parts.plant
   for id: DockId, dock in plant.site.docks {
     if not @reserved.has(dock.name) { continue }
-    booked = @network.journeys.active.values().filter(journey => {
+    booked = @network.parts.journeys.active.values().filter(journey => {
       carrier = journey.order.carrier
-      had_a_place = before.plant.carriers.get(carrier) is some(was) and was.holds(id)
+      had_a_place = before.parts.plant.carriers.get(carrier) is some(was) and was.holds(id)
       plant.carriers[carrier].holds(id) and not had_a_place
     })
 
@@ -141,8 +141,8 @@ fn Shift.check_reserves(self, before: Network) {
 
 // Each carrier that has left has booked a place in its destination's bin, and there's one for it.
 fn check_bookings(network: Network) {
-  plant = network.plant
-  for id, journey in network.journeys.active {
+  plant = network.parts.plant
+  for id, journey in network.parts.journeys.active {
     expect plant.carriers[id].place is :rack(_) or plant.carriers[id].holds(journey.order.to)
   }
 
@@ -171,37 +171,39 @@ fn Shift.watch(edit self, steps: Int) {
   for _ in 0..steps {
     before = copy @network
     @network.advance(step)
-    for _, journey in before.journeys.active { @check_if_landed(journey) }
-    check_diverters(before.plant, @network.plant)
-    moved = before.plant.carriers.keys()
-      .filter(id => before.plant.carriers[id].place != @network.plant.carriers[id].place)
+    for _, journey in before.parts.journeys.active { @check_if_landed(journey) }
+    check_diverters(before.parts.plant, @network.parts.plant)
+    moved = before.parts.plant.carriers.keys().filter(
+      id => before.parts.plant.carriers[id].place != @network.parts.plant.carriers[id].place
+    )
     for id in moved { @check_move(id, just_moved.has(id)) }
     if not moved.is_empty() {
-      check_places(@network.plant)
+      check_places(@network.parts.plant)
       @check_reserves(before)
     }
 
-    just_moved = Set.of(moved.filter(id => @network.plant.carriers[id].place is :tube(_)))
+    just_moved = Set.of(moved.filter(id => @network.parts.plant.carriers[id].place is :tube(_)))
   }
 }
 
 // Empties land too, though they don't stay in the bin.
 fn Shift.check_if_landed(self, journey: Journey) {
-  if @network.journeys.active.get(journey.order.carrier)?.id == journey.id { return }
-  listed = @closed.get(@network.plant.site.docks[journey.order.to].name) else return
+  if @network.parts.journeys.active.get(journey.order.carrier)?.id == journey.id { return }
+  listed = @closed.get(@network.parts.plant.site.docks[journey.order.to].name) else return
   expect listed.has(Int(journey.id))
 }
 
 fn Shift.check_move(self, id: CarrierId, was_quick: Bool) {
   // Only full speed gets a carrier through a diverter in one step.
   if was_quick and @fragile.get(id) is some(journey) {
-    expect @network.journeys.active[id].id != JourneyId(journey)
+    expect @network.parts.journeys.active[id].id != JourneyId(journey)
   }
 
-  :dock(dock) = @network.plant.carriers[id].place else return
-  if @network.plant.site.docks[dock].kind is :bay(_, _) { return }
+  :dock(dock) = @network.parts.plant.carriers[id].place else return
+  if @network.parts.plant.site.docks[dock].kind is :bay(_, _) { return }
   journey = @destinations.keys().filter(each => field(@network, each, "carrier") == "{id}").max()
-  expect @destinations[journey else panic("nobody sent it")] == @network.plant.site.docks[dock].name
+  expect @destinations[journey else panic("nobody sent it")]
+    == @network.parts.plant.site.docks[dock].name
 }
 
 fn check_diverters(before: Plant, after: Plant) {
@@ -221,7 +223,7 @@ fn check_places(plant: Plant) {
 }
 
 fn Shift.check_carriers(edit self) {
-  expect Set.of(@network.plant.carriers.keys()) == @carriers
+  expect Set.of(@network.parts.plant.carriers.keys()) == @carriers
   for row in rows(edit @network, "MISSING") {
     stretch = value_of(row, "stretch")
     expect @jams.has(stretch)

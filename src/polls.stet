@@ -9,14 +9,15 @@ import ./protocol { Poll }
 import ./refusal { Refusal }
 
 pub fn answer(network: Network, poll: Poll) -> Text {
-  plant = network.plant
+  plant = network.parts.plant
   site = plant.site.value
   match poll {
     :journey(id) => {
-      journey = network.journeys.find(id) else fail Refusal.unknown_journey
+      journey = network.parts.journeys.find(id) else fail Refusal.unknown_journey
       "OK {journey_row(network, journey)}"
     }
-    :journeys => listing(network.journeys.oldest_first().map(each => journey_row(network, each)))
+    :journeys =>
+      listing(network.parts.journeys.oldest_first().map(each => journey_row(network, each)))
     :stations => listing(site.stations().map(station => station_row(network, station)))
     :full_bins => listing(full_bins(network).map(station => station_row(network, station)))
     :missing => listing(missing_runs(network).map(run => missing_row(network, run)))
@@ -26,8 +27,8 @@ pub fn answer(network: Network, poll: Poll) -> Text {
     :carriers => listing(carrier_rows(plant))
     :stretches => listing(site.stretches().map(stretch => stretch_row(site, stretch)))
     :status => {
-      "OK time={seconds(network.blowers.now)} carriers={plant.carriers.size}"
-        + " journeys={network.journeys.active.size}"
+      "OK time={seconds(network.parts.blowers.now)} carriers={plant.carriers.size}"
+        + " journeys={network.parts.journeys.active.size}"
     }
   }
 }
@@ -41,7 +42,7 @@ pub fn listing(rows: [Text]) -> Text {
 fn journey_row(network: Network, journey: Journey) -> Text {
   proved require is_current(network, journey)
 
-  site = network.plant.site.value
+  site = network.parts.plant.site.value
   order = journey.order
   asked = if journey.asked == order.to { "" } else { " asked={site.docks[journey.asked].name}" }
   "journey={journey.id} carrier={order.carrier} from={site.docks[order.from].name}"
@@ -50,7 +51,7 @@ fn journey_row(network: Network, journey: Journey) -> Text {
 }
 
 spec fn is_current(network: Network, journey: Journey) -> Bool {
-  journey.ending is not none or network.journeys.active.has(journey.order.carrier)
+  journey.ending is not none or network.parts.journeys.active.has(journey.order.carrier)
 }
 
 fn progress(network: Network, journey: Journey) -> Text {
@@ -61,64 +62,65 @@ fn progress(network: Network, journey: Journey) -> Text {
     return "state={ending.outcome.name} ended={seconds(ending.at)}"
   }
 
-  site = network.plant.site.value
+  site = network.parts.plant.site.value
   carrier = journey.order.carrier
-  proof has_a_route(network.plant, carrier)
-  proof is_in_its_zone(network.plant, carrier)
-  prove every zone, run in network.blowers.runs { Int(zone) < site.zones.size } by {
-    is_in_its_zone(network.plant, run.carrier)
+  proof has_a_route(network.parts.plant, carrier)
+  proof is_in_its_zone(network.parts.plant, carrier)
+  prove every zone, run in network.parts.blowers.runs { Int(zone) < site.zones.size } by {
+    is_in_its_zone(network.parts.plant, run.carrier)
   }
 
-  place = network.plant.carriers[carrier].place
+  place = network.parts.plant.carriers[carrier].place
   at = place_name(site, place)
   :tube(position) =
-    place else return "state=waiting at={at} reason={hold_name(site, network.holds[carrier])}"
+    place else return "state=waiting at={at} reason={hold_name(site, network.parts.holds[carrier])}"
 
-  if network.blowers.runs[position.zone].is_missing { return "state=missing at={at}" }
+  if network.parts.blowers.runs[position.zone].is_missing { return "state=missing at={at}" }
   "state=moving at={at} phase={position.phase.name}"
 }
 
 fn missing_runs(network: Network) -> List<Run> {
   claim every run in result {
-    run.is_missing and any _, each in network.blowers.runs { identical(each, run) }
+    run.is_missing and any _, each in network.parts.blowers.runs { identical(each, run) }
   }
 
-  claim every _, run in network.blowers.runs {
+  claim every _, run in network.parts.blowers.runs {
     not run.is_missing or any each in result { identical(each, run) }
   }
 
-  network.blowers.runs.values().filter(run => run.is_missing).sorted_by(run => run.carrier)
+  network.parts.blowers.runs.values().filter(run => run.is_missing).sorted_by(run => run.carrier)
 }
 
 fn missing_row(network: Network, run: Run) -> Text {
-  proved require run.is_missing and any _, each in network.blowers.runs { identical(each, run) }
+  proved require run.is_missing
+    and any _, each in network.parts.blowers.runs { identical(each, run) }
   claim never panics
 
   // A carrier that's reported missing is in the stretch that the report names.
-  claim network.plant.carriers[run.carrier].place
+  claim network.parts.plant.carriers[run.carrier].place
       is :tube(Position { zone, part: :stretch(node), .. })
     and result
-      == "carrier={run.carrier} journey={network.journeys.active[run.carrier].id}"
-        + " zone={network.plant.site.zones[zone].name}"
-        + " stretch={network.plant.site.stretch_name(Stretch { zone, node })}"
-        + " overdue={seconds(network.blowers.now - run.due)}"
+      == "carrier={run.carrier} journey={network.parts.journeys.active[run.carrier].id}"
+        + " zone={network.parts.plant.site.zones[zone].name}"
+        + " stretch={network.parts.plant.site.stretch_name(Stretch { zone, node })}"
+        + " overdue={seconds(network.parts.blowers.now - run.due)}"
 
-  proof is_in_its_zone(network.plant, run.carrier)
-  site = network.plant.site.value
+  proof is_in_its_zone(network.parts.plant, run.carrier)
+  site = network.parts.plant.site.value
   stretch = run.stretch else panic("a carrier only goes missing in a stretch")
-  "carrier={run.carrier} journey={network.journeys.active[run.carrier].id}"
+  "carrier={run.carrier} journey={network.parts.journeys.active[run.carrier].id}"
     + " zone={site.zones[stretch.zone].name} stretch={site.stretch_name(stretch)}"
-    + " overdue={seconds(network.blowers.now - run.due)}"
+    + " overdue={seconds(network.parts.blowers.now - run.due)}"
 }
 
 fn station_row(network: Network, station: DockId) -> Text {
-  site = network.plant.site.value
+  site = network.parts.plant.site.value
   empties = network.empties_at(station).size
-  wanted = network.closures.wanted_at(site, station)
-  reserved = if network.reserved.has(station) { " reserved=1" } else { "" }
+  wanted = network.parts.closures.wanted_at(site, station)
+  reserved = if network.parts.reserved.has(station) { " reserved=1" } else { "" }
   row = "station={site.docks[station].name} zone={site.zones[site.zone_of(station)].name}"
-    + " empties={empties} wanted={wanted} {occupancy(network.plant, station)}{reserved}"
-  closure = network.closures.closed.get(station) else return row
+    + " empties={empties} wanted={wanted} {occupancy(network.parts.plant, station)}{reserved}"
+  closure = network.parts.closures.closed.get(station) else return row
   forward: Str = if closure.stand_in is some(other) { site.docks[other].name } else { "-" }
   "{row} state=closed forward={forward}"
 }
@@ -126,12 +128,12 @@ fn station_row(network: Network, station: DockId) -> Text {
 // A bin needs unloading even if it has places left, if they're reserved, or booked by carriers that
 // a jam keeps from reaching it.
 fn full_bins(network: Network) -> List<DockId> {
-  plant = network.plant
-  usable_places = count_usable_places(plant, network.blowers.blocked_zones())
+  plant = network.parts.plant
+  usable_places = count_usable_places(plant, network.parts.blowers.blocked_zones())
   plant.site.stations().filter(station => {
     holding = plant.carriers_at(:dock(station)).size
     left = usable_places[station] - holding
-    holding > 0 and (left == 0 or (left == 1 and network.reserved.has(station)))
+    holding > 0 and (left == 0 or (left == 1 and network.parts.reserved.has(station)))
   })
 }
 
@@ -142,12 +144,12 @@ fn occupancy(plant: Plant, dock: DockId) -> Text {
 }
 
 fn zone_row(network: Network, zone: ZoneId) -> Text {
-  proved require Int(zone) < network.plant.site.zones.size
+  proved require Int(zone) < network.parts.plant.site.zones.size
   claim never panics  // Each run's carrier has a journey.
 
-  name = network.plant.site.zones[zone].name
-  run = network.blowers.runs.get(zone) else return "zone={name} state=idle"
-  "zone={name} carrier={run.carrier} {progress(network, network.journeys.active[run.carrier])}"
+  name = network.parts.plant.site.zones[zone].name
+  run = network.parts.blowers.runs.get(zone) else return "zone={name} state=idle"
+  "zone={name} carrier={run.carrier} {progress(network, network.parts.journeys.active[run.carrier])}"
 }
 
 // Describes the diverter at the outer end of a stretch, if there is one.

@@ -53,7 +53,7 @@ fn Wheel.run(edit self, seconds: Int) {
 }
 
 fn Wheel.has_an_empty_at(self, station: Str) -> Bool {
-  not @network.empties_at(dock(station, @network.plant.site.value)).is_empty()
+  not @network.empties_at(dock(station, @network.parts.plant.site.value)).is_empty()
 }
 
 test "a station gets the empty that stays spare, though a nearer one keeps being taken back" {

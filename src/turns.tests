@@ -23,10 +23,10 @@ fn Rush.new(seed: u64) -> Rush {
   Rush { network: Network(site), urgent_share: rng.float() * 0.7, rng }
 }
 
-fn Rush.name(self, station: DockId) -> Text { @network.plant.site.docks[station].name }
+fn Rush.name(self, station: DockId) -> Text { @network.parts.plant.site.docks[station].name }
 
 fn Rush.other_station(edit self, from: DockId, is_near: Bool) -> DockId {
-  site = @network.plant.site.value
+  site = @network.parts.plant.site.value
   others = site.stations().filter(to => to != from)
   near = others.filter(to => site.zone_of(to) == site.zone_of(from))
   @rng.choice(if is_near and not near.is_empty() { near } else { others })
@@ -43,8 +43,8 @@ fn Rush.load(edit self, from: DockId, to: DockId, urgency: Urgency) -> ignorable
 
 // Unloads each bin but one, and has each station load a carrier unless it has two waiting.
 fn Rush.keep_busy(edit self, left_full: DockId? = none) {
-  for station in @network.plant.site.stations() {
-    if station != left_full and not @network.plant.carriers_at(:dock(station)).is_empty() {
+  for station in @network.parts.plant.site.stations() {
+    if station != left_full and not @network.parts.plant.carriers_at(:dock(station)).is_empty() {
       for row in rows(edit @network, "UNLOAD {@name(station)}") {
         _ = ask(edit @network, "REMOVE {value_of(row, "carrier")}")
       }
@@ -57,7 +57,8 @@ fn Rush.keep_busy(edit self, left_full: DockId? = none) {
 }
 
 fn Rush.waiting_at(self, station: DockId) -> Int {
-  @network.plant.carriers_at(:rack(station)).count(id => @network.journeys.active.has(id))
+  @network.parts.plant.carriers_at(:rack(station))
+    .count(id => @network.parts.journeys.active.has(id))
 }
 
 // Unloads the full bins, and keeps a station short by sending off each empty that it gets.
@@ -73,14 +74,14 @@ fn Rush.keep_short(edit self, from: DockId, to: DockId) {
 
 // Jams a carrier in the zone that another has furthest to go to, and waits until it's missing.
 fn Rush.block_a_zone(edit self) {
-  stretches = @network.blowers.runs.filter_map((_, run) => run.stretch)
+  stretches = @network.parts.blowers.runs.filter_map((_, run) => run.stretch)
   stretch = stretches.max_by(each => most_legs_before(@network, each.zone)) else return
-  expect ask(edit @network, "JAM {@network.plant.site.stretch_name(stretch)}") == "OK"
-  @network.advance(@network.blowers.runs[stretch.zone].due + 5s - @network.blowers.now)
+  expect ask(edit @network, "JAM {@network.parts.plant.site.stretch_name(stretch)}") == "OK"
+  @network.advance(@network.parts.blowers.runs[stretch.zone].due + 5s - @network.parts.blowers.now)
 }
 
 fn most_legs_before(network: Network, zone: ZoneId) -> Int {
-  carriers = network.plant.carriers
+  carriers = network.parts.plant.carriers
   carriers.filter_map((_, each) => each.legs.find_where(leg => leg.zone == zone)).max()
     else panic("the zone has a carrier")
 }
@@ -113,7 +114,7 @@ test "a stat load that would arrive if nothing more were sent arrives whatever i
   }
 
   rush.block_a_zone()
-  for from in rush.network.plant.site.stations() {
+  for from in rush.network.parts.plant.site.stations() {
     var trial = copy rush
     to = rush.other_station(from, is_near: false)
     stat = trial.load(from, to, :stat)
@@ -123,22 +124,26 @@ test "a stat load that would arrive if nothing more were sent arrives whatever i
 
 // The zones in which a run has ended.
 fn finished_zones(before: Network, after: Network) -> List<ZoneId> {
-  before.blowers.runs.filter_map(
-    (zone, run) => if after.blowers.runs.get(zone)?.carrier == run.carrier { none } else { zone }
+  before.parts.blowers.runs.filter_map(
+    (zone, run) => if after.parts.blowers.runs.get(zone)?.carrier == run.carrier {
+      none
+    } else {
+      zone
+    }
   )
 }
 
 // Whether the carrier in a zone has just given up the only place in a bay that's left for another.
 fn has_made_the_only_room(network: Network, zone: ZoneId, bay: DockId) -> Bool {
-  plant = network.plant
-  plant.carriers[network.blowers.runs[zone].carrier].legs[0].from == bay
+  plant = network.parts.plant
+  plant.carriers[network.parts.blowers.runs[zone].carrier].legs[0].from == bay
     and plant.carriers.count((_, carrier) => carrier.holds(bay)) == plant.site.docks[bay].places - 1
 }
 
 // Follows a stat load until it leaves its station, or for a minute.
 fn check_launch(take rush: Rush, from: DockId) {
   to = rush.other_station(from, is_near: false)
-  first = routes.between(rush.network.plant.site.value, from, to)[0]
+  first = routes.between(rush.network.parts.plant.site.value, from, to)[0]
   stat = rush.load(from, to, :stat)
   for step in 0..480 {
     if field(rush.network, stat, "state") != "waiting" { return }
@@ -159,7 +164,7 @@ test "a stat load with room gets its blower next, unless another needs it to mak
   seed: u64,
 ) {
   var rush = Rush(seed)
-  for from in rush.network.plant.site.stations() {
+  for from in rush.network.parts.plant.site.stations() {
     rush.keep_busy()
     rush.network.advance(125ms * rush.rng.below(160))
     check_launch(rush, from)
@@ -168,7 +173,7 @@ test "a stat load with room gets its blower next, unless another needs it to mak
 
 // Keeps up the traffic until all the journeys that are now under way have arrived, or for an hour.
 fn all_arrive(edit rush: Rush, keep_sending: fn(edit Rush)) -> Bool {
-  var left = rush.network.journeys.oldest_first().map(journey => Int(journey.id))
+  var left = rush.network.parts.journeys.oldest_first().map(journey => Int(journey.id))
   for _ in 0..3_600 {
     keep_sending(edit rush)
     rush.network.advance(1s)
@@ -182,7 +187,7 @@ fn all_arrive(edit rush: Rush, keep_sending: fn(edit Rush)) -> Bool {
 test "every load arrives, however long urgent and routine traffic goes on" (seed: u64) {
   var rush = Rush(seed)
   rush.keep_busy()
-  for from in rush.network.plant.site.stations() {
+  for from in rush.network.parts.plant.site.stations() {
     urgency = Urgency.all[rush.rng.below(3)]
     rush.load(from, rush.other_station(from, is_near: false), urgency)
   }
@@ -193,8 +198,8 @@ test "every load arrives, however long urgent and routine traffic goes on" (seed
 
 test "every load arrives, however long its destination keeps calling for empties" (seed: u64) {
   var rush = Rush(seed)
-  stations = rush.network.plant.site.stations()
-  short = stations.min_by(station => rush.network.plant.site.docks[station].places)
+  stations = rush.network.parts.plant.site.stations()
+  short = stations.min_by(station => rush.network.parts.plant.site.docks[station].places)
     else panic("a layout has a station")
   to = rush.other_station(short, is_near: false)
   for _ in 0..60 {
@@ -213,7 +218,7 @@ test "a stat load gets the first place in a bin, however long others have waited
   seed: u64,
 ) {
   var rush = Rush(seed)
-  stations = rush.network.plant.site.stations()
+  stations = rush.network.parts.plant.site.stations()
   to = stations[rush.rng.below(stations.size)]
   for _ in 0..8 {
     urgency: Urgency = if rush.rng.chance(0.5) { :urgent } else { :routine }
@@ -226,7 +231,7 @@ test "a stat load gets the first place in a bin, however long others have waited
   expect field(rush.network, stat, "reason") == "no_room:{rush.name(to)}"
 
   // Taking one carrier out of the bin makes room for just one more.
-  first = rush.network.plant.carriers_at(:dock(to))[0]
+  first = rush.network.parts.plant.carriers_at(:dock(to))[0]
   expect ask(edit rush.network, "REMOVE {first}") == "OK"
   expect arrives_if_left_alone(rush.network, stat)
 }
@@ -260,11 +265,11 @@ test "two stat loads do as well after others have waited ten minutes as after on
 // Tries to turn all the traffic toward one station, by REDIRECT or by making it every stand-in.
 fn Rush.turn_all_toward(edit self, to: DockId) {
   if @rng.chance(0.5) {
-    for journey in @network.journeys.oldest_first() {
+    for journey in @network.parts.journeys.oldest_first() {
       _ = ask(edit @network, "REDIRECT {journey.id} {@name(to)}")
     }
   } else {
-    for station in @network.plant.site.stations() {
+    for station in @network.parts.plant.site.stations() {
       _ = ask(edit @network, "CLOSE {@name(station)} {@name(to)}")
     }
   }
@@ -277,7 +282,7 @@ test "nothing less urgent can be redirected into the place that a stat load need
     rush.network.advance(125ms * rush.rng.between(16, 48))
   }
 
-  for from in rush.network.plant.site.stations() {
+  for from in rush.network.parts.plant.site.stations() {
     var trial = copy rush
     to = rush.other_station(from, is_near: false)
     stat = trial.load(from, to, :stat)
@@ -290,7 +295,7 @@ test "nothing less urgent can be redirected into the place that a stat load need
 // Asks for a reserve at every station, and returns those that agree to keep one.
 fn Rush.reserve_all(edit self) -> List<DockId> {
   var reserved = List<DockId>()
-  for station in @network.plant.site.stations() {
+  for station in @network.parts.plant.site.stations() {
     if ask(edit @network, "RESERVE {@name(station)} on") == "OK" { reserved.push(station) }
   }
 
@@ -301,7 +306,7 @@ test "every load arrives, however long the traffic goes on and the reserves stay
   var rush = Rush(seed)
   rush.keep_busy()
   _ = rush.reserve_all()
-  for to in rush.network.plant.site.stations() {
+  for to in rush.network.parts.plant.site.stations() {
     rush.load(rush.other_station(to, is_near: false), to, :routine)
   }
 
@@ -329,8 +334,8 @@ test "a stat load gets into a reserved bin that nobody unloads, whatever was sen
 
 // Takes every carrier away, and gives one station a few to share out.
 fn Rush.leave_carriers_only_at(edit self, station: DockId, count: Int) {
-  while not @network.plant.carriers.is_empty() {
-    for id in @network.plant.carriers.keys() { _ = ask(edit @network, "REMOVE {id}") }
+  while not @network.parts.plant.carriers.is_empty() {
+    for id in @network.parts.plant.carriers.keys() { _ = ask(edit @network, "REMOVE {id}") }
     @network.advance(1m)
   }
 
@@ -341,7 +346,7 @@ test "every station that wants empties keeps getting them, however fast the othe
   seed: u64,
 ) {
   var rush = Rush(seed)
-  site = rush.network.plant.site.value
+  site = rush.network.parts.plant.site.value
   lab = rush.rng.choice(site.stations()) else panic("a layout has a station")
   rush.leave_carriers_only_at(lab, rush.rng.between(2, 4))
   senders = site.stations().filter(station => station != lab and site.stock_of(station) > 0)
@@ -363,7 +368,7 @@ test "every station that wants empties keeps getting them, however fast the othe
 // Removes each carrier that's in a station's bin or on its rack, and returns how many were empties.
 fn Rush.clear_out(edit self, station: DockId) -> Int {
   empties = @network.empties_at(station)
-  for carrier in empties + @network.plant.carriers_at(:dock(station)) {
+  for carrier in empties + @network.parts.plant.carriers_at(:dock(station)) {
     _ = ask(edit @network, "REMOVE {carrier}")
   }
 
@@ -374,7 +379,7 @@ test "each station that runs out gets an empty, however long the store's backlog
   seed: u64,
 ) {
   var rush = Rush(seed)
-  site = rush.network.plant.site.value
+  site = rush.network.parts.plant.site.value
   store = rush.rng.choice(site.stations()) else panic("a layout has a station")
   others = site.stations().filter(station => station != store)
   backlog = rush.rng.between(4, 60)
@@ -418,7 +423,7 @@ test "behind a jam, FULL lists each bin whose unloading a load is waiting for, a
   }
 
   rush.block_a_zone()
-  for to in rush.network.plant.site.stations() {
+  for to in rush.network.parts.plant.site.stations() {
     for _ in 0..3 {
       rush.load(rush.other_station(to, is_near: true), to, :urgent)
     }
@@ -440,7 +445,7 @@ test "however many empties are on their way, CLOSE forwards a lone load that RED
   seed: u64,
 ) {
   var rush = Rush(seed)
-  stations = rush.network.plant.site.stations()
+  stations = rush.network.parts.plant.site.stations()
   for ward in stations {
     var trial = copy rush
     store = rush.other_station(ward, is_near: false)
