@@ -186,16 +186,7 @@ pub fn Network.redirect(edit self, id: JourneyId, asked: DockId) -> DockId {
 
   carrier = @carrier_of(id)
   to = @parts.closures.destination_for(asked)
-  redirecting.redirect(
-    edit @parts.plant,
-    @parts.blowers,
-    edit @parts.journeys,
-    copy @parts.outages,
-    @parts.closures,
-    @parts.reserved,
-    carrier,
-    to,
-  )
+  redirecting.redirect(edit @parts, carrier, to)
   launch_all(edit @parts)
   to
 }
@@ -233,18 +224,7 @@ pub fn Network.close(edit self, station: DockId, stand_in: DockId?) -> List<Jour
   @parts.closures.close(station, stand_in)
 
   // With no stand-in, no chain of them leads anywhere new.
-  if stand_in is some(other) {
-    redirecting.forward(
-      edit @parts.plant,
-      @parts.blowers,
-      edit @parts.journeys,
-      copy @parts.outages,
-      @parts.closures,
-      @parts.reserved,
-      station,
-      other,
-    )
-  }
+  if stand_in is some(other) { redirecting.forward(edit @parts, station, other) }
 
   launch_all(edit @parts)
   @on_their_way_to(station)

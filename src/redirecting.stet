@@ -1,12 +1,11 @@
-// Changes where journeys are going. Like launching's, these steps come partway through a change, so
-// they take the network's parts.
-import ./blowers { Blowers }
+// Changes where journeys are going.
 import ./closures { Closures }
 import ./dispatch { Plan, are_stations, bookings, is_full_for, room }
-import ./empties { Outages, name_zones_of }
-import ./journeys { Journey, Journeys, Order }
-import ./launching { Snapshot, line_for, snapshot }
+import ./empties { name_zones_of }
+import ./journeys { Journey, Order }
+import ./launching { Snapshot, line_for }
 import ./layout { DockId, Layout }
+import ./parts { Parts }
 import ./plant { Carrier, CarrierId, Plant, can_switch_to, has_a_route }
 import ./refusal { Refusal }
 import ./routes { Leg }
@@ -14,237 +13,188 @@ import ./routes { Leg }
 part proofs/redirecting
 
 // Gives a carrier's journey a new destination, or fails and changes nothing.
-pub fn redirect(
-  edit plant: Plant,
-  blowers: Blowers,
-  edit journeys: Journeys,
-  take outages: Outages,
-  closures: Closures,
-  reserved: Set<DockId>,
-  id: CarrierId,
-  to: DockId,
-) {
-  require plant.site.is_station(to)
-  spec start = old snapshot(plant, blowers, journeys)
-  proved require start.is_in_step(), are_stations(plant.site.value, reserved)
-  proved require name_zones_of(plant.site.value, outages)
-  claim if succeeds {
-    has_redirected(start, snapshot(plant, blowers, journeys), id, to)
-  }
+pub fn redirect(edit parts: Parts, id: CarrierId, to: DockId) {
+  require parts.plant.site.is_station(to)
+  spec start = old parts.snapshot()
+  proved require start.is_in_step(), are_stations(parts.plant.site.value, parts.reserved)
+  proved require name_zones_of(parts.plant.site.value, parts.outages)
+  claim if succeeds { has_redirected(start, parts.snapshot(), id, to) }
 
-  claim if fails {
-    identical(plant, old plant) and identical(journeys, old journeys)
-  }
+  claim if fails { identical(parts, old parts) }
 
-  fresh = keep_places(plant, blowers, closures, reserved, [])
-  line = line_for(plant, blowers, journeys, edit outages, fresh)
+  line = trial_line(parts)
   at = line.find_where(order => order.carrier == id) else panic("every journey is in line")
-  plan = keep_places(plant, blowers, closures, reserved, line[..at])
-  change_destination(edit plant, blowers, edit journeys, plan, id, to)
+  plan = keep_places(parts, line[..at])
+  change_destination(edit parts, plan, id, to)
 }
 
 // Redirects the journeys that are bound for a station that has just closed, and the loads waiting
 // for any other whose stand-ins now lead the same way. The loads are tried first, and then the
 // empties, each in the order of the line. One that would be refused keeps its destination.
-pub fn forward(
-  edit plant: Plant,
-  blowers: Blowers,
-  edit journeys: Journeys,
-  take outages: Outages,
-  closures: Closures,
-  reserved: Set<DockId>,
-  station: DockId,
-  stand_in: DockId,
-) {
-  spec start = old snapshot(plant, blowers, journeys)
+pub fn forward(edit parts: Parts, station: DockId, stand_in: DockId) {
+  spec start = old parts.snapshot()
   proved require start.is_in_step(),
-    plant.site.is_station(stand_in),
-    not closures.is_closed(stand_in)
-  proved require are_stations(plant.site.value, reserved), name_zones_of(plant.site.value, outages)
-  claim has_forwarded(start, snapshot(plant, blowers, journeys), closures, station, stand_in)
+    parts.plant.site.is_station(stand_in),
+    not parts.closures.is_closed(stand_in)
+  proved require are_stations(parts.plant.site.value, parts.reserved),
+    name_zones_of(parts.plant.site.value, parts.outages)
+  claim has_forwarded(start, parts.snapshot(), parts.closures, station, stand_in)
   claim every id: CarrierId {
-    not could_go_to(snapshot(plant, blowers, journeys), closures, id, stand_in)
+    not could_go_to(parts.snapshot(), parts.closures, id, stand_in)
   }
 
-  fresh = keep_places(plant, blowers, closures, reserved, [])
-  var line = line_for(plant, blowers, journeys, edit outages, fresh)
+  var line = trial_line(parts)
   for pass, are_empties in [false, true] {
-    invariant has_forwarded(start, snapshot(plant, blowers, journeys), closures, station, stand_in)
-    invariant are_between_stations(plant.site.value, line)
+    invariant has_forwarded(start, parts.snapshot(), parts.closures, station, stand_in)
+    invariant are_between_stations(parts.plant.site.value, line)
     invariant every id, _ in start.journeys { is_in_line(line, id) }
     invariant every id: CarrierId {
-      if could_go_to(snapshot(plant, blowers, journeys), closures, id, stand_in) {
-        pass == 0 or (pass == 1 and journeys.active[id].order.load is :empty)
+      if could_go_to(parts.snapshot(), parts.closures, id, stand_in) {
+        pass == 0 or (pass == 1 and parts.journeys.active[id].order.load is :empty)
       }
     }
 
-    chosen = to_forward(plant, journeys, closures, station, stand_in, are_empties)
+    chosen = to_forward(parts, station, stand_in, are_empties)
     if chosen.is_empty() { continue }
-    redirect_all(
-      edit plant,
-      blowers,
-      edit journeys,
-      closures,
-      reserved,
-      edit line,
-      chosen,
-      stand_in,
-    )
+    redirect_all(edit parts, edit line, chosen, stand_in)
   }
 }
 
 // Returns the carriers of the loads, or else of the empties, that a CLOSE tries to forward.
 fn to_forward(
-  plant: Plant,
-  journeys: Journeys,
-  closures: Closures,
+  parts: Parts,
   station: DockId,
   stand_in: DockId,
   are_empties: Bool,
 ) -> Set<CarrierId> {
   claim every id in result {
-    journeys.active.get(id) is some(journey)
+    parts.journeys.active.get(id) is some(journey)
       and (journey.order.to == station
-        or (closures.is_closed(journey.order.to) and plant.carriers[id].legs.is_empty()))
+        or (parts.closures.is_closed(journey.order.to)
+          and parts.plant.carriers[id].legs.is_empty()))
   }
 
-  claim every id, journey in journeys.active {
+  claim every id, journey in parts.journeys.active {
     Order { to, load, .. } = journey.order
-    if (load is :empty) == are_empties and plant.carriers[id].legs.is_empty() {
-      result.has(id) or not closures.is_closed(to) or closures.end_of_chain(to) != stand_in
+    if (load is :empty) == are_empties and parts.plant.carriers[id].legs.is_empty() {
+      result.has(id)
+        or not parts.closures.is_closed(to)
+        or parts.closures.end_of_chain(to) != stand_in
     }
   }
 
-  Set.of(journeys.active.keys().filter(id => {
-    Order { to, load, .. } = journeys.active[id].order
-    is_waiting = plant.carriers[id].legs.is_empty()
+  Set.of(parts.journeys.active.keys().filter(id => {
+    Order { to, load, .. } = parts.journeys.active[id].order
+    is_waiting = parts.plant.carriers[id].legs.is_empty()
     (load is :empty) == are_empties
-      and (to == station or (is_waiting and closures.forwards(to, stand_in)))
+      and (to == station or (is_waiting and parts.closures.forwards(to, stand_in)))
   }))
 }
 
 // Tries to redirect each of these carriers, in its place in line, and keeps the line up to date.
-fn redirect_all(
-  edit plant: Plant,
-  blowers: Blowers,
-  edit journeys: Journeys,
-  closures: Closures,
-  reserved: Set<DockId>,
-  edit line: List<Order>,
-  chosen: Set<CarrierId>,
-  to: DockId,
-) {
-  spec start = old snapshot(plant, blowers, journeys)
-  proved require start.is_in_step(), plant.site.is_station(to)
-  proved require are_stations(plant.site.value, reserved),
-    are_between_stations(plant.site.value, line)
-  claim has_redirected_some(start, snapshot(plant, blowers, journeys), chosen, to)
-  claim are_between_stations(plant.site.value, line), has_same_carriers(old line, line)
+fn redirect_all(edit parts: Parts, edit line: List<Order>, chosen: Set<CarrierId>, to: DockId) {
+  spec start = old parts.snapshot()
+  proved require start.is_in_step(), parts.plant.site.is_station(to)
+  proved require are_stations(parts.plant.site.value, parts.reserved),
+    are_between_stations(parts.plant.site.value, line)
+  claim has_redirected_some(start, parts.snapshot(), chosen, to)
+  claim are_between_stations(parts.plant.site.value, line), has_same_carriers(old line, line)
   claim every id in chosen {
-    if is_in_line(old line, id) { has_tried(start, journeys.active, id, to) }
+    if is_in_line(old line, id) { has_tried(start, parts.journeys.active, id, to) }
   }
 
   // One plan is carried down the line. A new one for each of 1,000 journeys would take seconds.
-  var plan = keep_places(plant, blowers, closures, reserved, [])
+  var plan = keep_places(parts, [])
   for at in 0..line.size {
-    invariant has_redirected_some(start, snapshot(plant, blowers, journeys), chosen, to)
-    invariant plan.promises_only_room_in(plant), are_between_stations(plant.site.value, line)
-    invariant identical(plan.reserved, reserved), has_same_carriers(old line, line)
+    invariant has_redirected_some(start, parts.snapshot(), chosen, to)
+    invariant plan.promises_only_room_in(parts.plant),
+      are_between_stations(parts.plant.site.value, line)
+    invariant identical(plan.reserved, parts.reserved), has_same_carriers(old line, line)
     invariant every done in 0..at {
       if chosen.has(line[done].carrier) {
-        has_tried(start, journeys.active, line[done].carrier, to)
+        has_tried(start, parts.journeys.active, line[done].carrier, to)
       }
     }
 
     id = line[at].carrier
     if chosen.has(id) {
-      booked = plant.carriers[id].legs
-      change_destination(edit plant, blowers, edit journeys, plan, id, to) catch _ { continue }
+      booked = parts.plant.carriers[id].legs
+      change_destination(edit parts, plan, id, to) catch _ { continue }
       line[at].to = to
 
       // If that changes whom a jam holds, then it changes which of those ahead have first call.
       tied_up = plan.tied_up_docks()
-      plan.rebook(booked, plant.carriers[id].legs)
-      if plan.tied_up_docks() != tied_up {
-        plan = keep_places(plant, blowers, closures, reserved, line[..at])
-      }
+      plan.rebook(booked, parts.plant.carriers[id].legs)
+      if plan.tied_up_docks() != tied_up { plan = keep_places(parts, line[..at]) }
     }
 
-    plan.keep_places_for(plant, line[at])
+    plan.keep_places_for(parts.plant, line[at])
   }
 }
 
-// Returns a plan that has kept places for these orders, and launches nothing.
-fn keep_places(
-  plant: Plant,
-  blowers: Blowers,
-  closures: Closures,
-  reserved: Set<DockId>,
-  ahead: [Order],
-) -> Plan {
-  proved require are_between_stations(plant.site.value, ahead)
-  proved require are_stations(plant.site.value, reserved)
-  claim result.promises_only_room_in(plant), identical(result.reserved, reserved)
+// Draws up the line as it stands. Only deciding launches may promise an empty or set a source back,
+// so this works on a copy of the outages.
+fn trial_line(parts: Parts) -> List<Order> {
+  var outages = copy parts.outages
+  line_for(parts.plant, parts.blowers, parts.journeys, edit outages, keep_places(parts, []))
+}
 
-  var plan = Plan(plant, blowers.blocked_zones(), closures, reserved)
-  for order in ahead { plan.keep_places_for(plant, order) }
+// Returns a plan that has kept places for these orders, and launches nothing.
+fn keep_places(parts: Parts, ahead: [Order]) -> Plan {
+  proved require are_between_stations(parts.plant.site.value, ahead)
+  proved require are_stations(parts.plant.site.value, parts.reserved)
+  claim result.promises_only_room_in(parts.plant), identical(result.reserved, parts.reserved)
+
+  var plan = Plan(parts.plant, parts.blowers.blocked_zones(), parts.closures, parts.reserved)
+  for order in ahead { plan.keep_places_for(parts.plant, order) }
   plan
 }
 
 // The plan has kept places for all who are ahead of this journey in line.
-fn change_destination(
-  edit plant: Plant,
-  _blowers: Blowers,
-  edit journeys: Journeys,
-  plan: Plan,
-  id: CarrierId,
-  to: DockId,
-) {
-  spec start = old snapshot(plant, _blowers, journeys)
-  proved require start.is_in_step(), plan.promises_only_room_in(plant), plant.site.is_station(to)
-  claim if succeeds {
-    has_redirected(start, snapshot(plant, _blowers, journeys), id, to)
-  }
+fn change_destination(edit parts: Parts, plan: Plan, id: CarrierId, to: DockId) {
+  spec start = old parts.snapshot()
+  proved require start.is_in_step(),
+    plan.promises_only_room_in(parts.plant),
+    parts.plant.site.is_station(to)
+  claim if succeeds { has_redirected(start, parts.snapshot(), id, to) }
 
-  claim if fails {
-    identical(plant, old plant) and identical(journeys, old journeys)
-  }
+  claim if fails { identical(parts, old parts) }
 
   // One that hasn't left can go anywhere but its own station.
   claim start.has_left(id) or succeeds or start.journeys[id].order.from == to
-  claim snapshot(plant, _blowers, journeys).has_left(id) == start.has_left(id)
+  claim parts.snapshot().has_left(id) == start.has_left(id)
   claim every dock: DockId {
-    if succeeds and Int(dock) < plant.site.docks.size {
-      room(plant, dock) + bookings(plant.carriers[id].legs, dock)
+    if succeeds and Int(dock) < parts.plant.site.docks.size {
+      room(parts.plant, dock) + bookings(parts.plant.carriers[id].legs, dock)
         == room(start.plant, dock) + bookings(start.plant.carriers[id].legs, dock)
     }
   }
 
   // Only a stat journey is turned toward the last free place in a bin whose reserve is on.
   claim if succeeds and start.has_left(id) and start.journeys[id].order.to != to {
-    not is_full_for(start.plant, journeys.active[id].order, plan.reserved)
+    not is_full_for(start.plant, parts.journeys.active[id].order, plan.reserved)
   }
 
-  order = journeys.active[id].order
+  order = parts.journeys.active[id].order
   if to == order.to { return }
 
-  carrier = plant.carriers[id]
-  proof has_a_route(plant, id)
+  carrier = parts.plant.carriers[id]
+  proof has_a_route(parts.plant, id)
   if carrier.place is :rack(_) {
     if to == order.from { fail Refusal.same_station }
   } else {
-    legs = new_legs(plant.site.value, carrier, to) else fail Refusal.too_late
+    legs = new_legs(parts.plant.site.value, carrier, to) else fail Refusal.too_late
     if legs.any(leg => enters_another_jam(plan, carrier, leg)) { fail Refusal.zone_blocked }
     if not legs.all(leg => plan.has_room(leg.to, order.urgency) or carrier.holds(leg.to)) {
       fail Refusal.no_room
     }
 
-    proof holds_no_other_bin(plant, order, to)
-    plant.rebook(id, legs)
+    proof holds_no_other_bin(parts.plant, order, to)
+    parts.plant.rebook(id, legs)
   }
 
-  journeys.redirect(id, to)
-  proof stays_in_step(start, snapshot(plant, _blowers, journeys), id, to)
+  parts.journeys.redirect(id, to)
+  proof stays_in_step(start, parts.snapshot(), id, to)
 }
 
 // Returns all the legs that a carrier would have left, or none if it has no bay to turn in.
