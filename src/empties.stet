@@ -2,10 +2,10 @@
 //
 // The orders are only proposals, and are made afresh at each dispatch. An empty doesn't get a
 // journey until it's launched, so until then its own station can still use it.
-import ./dispatch { Plan, Restock, is_in_hand }
+import ./dispatch { Plan, Restock }
 import ./journeys { Journey, Order, Urgency, long_wait }
 import ./layout { DockId, Layout, Stock, ZoneId }
-import ./plant { Carrier, CarrierId, Plant, has_a_route }
+import ./plant { CarrierId, Plant, has_a_route }
 import ./routes
 
 data Supply { station: DockId, wanted: Stock, on_rack: List<CarrierId> = [], incoming: Size = 0 }

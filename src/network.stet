@@ -1,12 +1,9 @@
 // The whole simulation, which all connections share, and the changes that a client can make to it.
 // A change runs on a draft, so one that's refused leaves no trace.
 import shared_state { SharedState, Table, Visitor }
-import ./blowers { Blowers, length_of }
-import ./closures { Closures }
-import ./dispatch { Hold }
-import ./empties { Outages, name_zones_of }
-import ./journeys { Journey, JourneyId, Journeys, Order, out_of_numbers }
-import ./launching { launch_all, snapshot }
+import ./blowers { length_of }
+import ./journeys { Journey, JourneyId, Order, out_of_numbers }
+import ./launching { launch_all }
 import ./layout { DockId, Layout, Stretch, max_carriers }
 import ./parts { Parts }
 import ./plant { CarrierId, Plant }
@@ -23,28 +20,25 @@ pub type Network { pub readonly parts: Parts }
   }
   // The blowers' runs are exactly the carriers in tubes. Each carrier that's under way has a
   // journey, is booked through to that journey's destination, and is timed for its load.
-  claim @parts.snapshot().is_in_step()
+  claim @parts.is_in_step()
   // Every waiting carrier has a reason, and they never wait for each other in a circle.
-  claim @parts.snapshot().is_explained_by(@parts.holds)
-  claim @parts.snapshot().has_no_deadlock(@parts.closures, @parts.reserved)
+  claim @parts.is_explained_by(@parts.holds)
+  claim @parts.has_no_deadlock()
   // A load's journey goes on until its carrier is in the bin that it was sent to.
   claim every method except [cancel, redirect, close, remove_carrier] {
     @loses_no_load_of(old @parts.journeys.active)
   }
   // Nothing sets out for a closed station, or is turned toward one. So all that lands there had
   // left by the time that it closed, and CLOSE lists those.
-  claim every method {
-    @parts.snapshot().sent_none_to(@parts.closures, old @parts.snapshot())
-  }
+  claim every method { @parts.sent_none_to_closed_since(old @parts) }
   claim every method except [close, open] { identical(@parts.closures, old @parts.closures) }
   // No load is left waiting for a closed station if a stand-in could take it.
-  claim @parts.snapshot().misses_no_detour(@parts.closures)
+  claim @parts.misses_no_detour()
   // A reserve is only ever on a bin that has another place, and only RESERVE changes it.
   claim every station in @parts.reserved {
     @parts.plant.site.is_station(station) and @parts.plant.site.docks[station].places > 1
   }
   claim every method except [set_reserve] { identical(@parts.reserved, old @parts.reserved) }
-  claim name_zones_of(@parts.plant.site.value, @parts.outages)
 
 spec fn Network.loses_no_load_of(self, earlier: Map<CarrierId, Journey>) -> Bool {
   every id, journey in earlier {
@@ -215,8 +209,7 @@ pub fn Network.close(edit self, station: DockId, stand_in: DockId?) -> List<Jour
   claim every carrier, journey in old @parts.journeys.active {
     @parts.journeys.active.get(carrier) == journey
       or ((journey.order.to == station
-          or (@parts.closures.is_closed(journey.order.to)
-            and not (old @parts.snapshot()).has_left(carrier)))
+          or (@parts.closures.is_closed(journey.order.to) and not (old @parts).has_left(carrier)))
         and stand_in is some(other)
         and @parts.journeys.active.get(carrier) == journey.bound_for(other))
   }
@@ -232,7 +225,7 @@ pub fn Network.close(edit self, station: DockId, stand_in: DockId?) -> List<Jour
 
 spec fn Network.is_on_its_way(self, id: JourneyId, station: DockId) -> Bool {
   any carrier, journey in @parts.journeys.active {
-    journey.id == id and journey.order.to == station and @parts.snapshot().has_left(carrier)
+    journey.id == id and journey.order.to == station and @parts.has_left(carrier)
   }
 }
 
@@ -293,7 +286,7 @@ pub fn Network.remove_carrier(edit self, id: CarrierId) {
     fail Refusal.carrier_moving
   }
 
-  launching.take_out(edit @parts.plant, edit @parts.blowers, edit @parts.journeys, id)
+  launching.take_out(edit @parts, id)
   launch_all(edit @parts)
 }
 
@@ -334,28 +327,21 @@ fn Network.advance_to_event(edit self, limit: Duration) -> Bool {
     if carrier.place is :dock(bin) and carrier.legs.is_empty() { @has_delivered(id, bin) }
   }
 
-  spec start = @parts.snapshot()
+  spec start = @parts
   event = @parts.blowers.run_until(edit @parts.plant, limit)
-  proof launching.stays_in_step(start, @parts.snapshot(), event)
+  proof launching.stays_in_step(start, @parts, event)
   match event {
-    some(:landed(carrier)) =>
-      launching.receive(edit @parts.plant, @parts.blowers, edit @parts.journeys, carrier)
+    some(:landed(carrier)) => launching.receive(edit @parts, carrier)
     some(:went_missing) => {}
     none => {
-      proof launching.stays_settled(
-        start,
-        @parts.snapshot(),
-        @parts.holds,
-        @parts.closures,
-        @parts.reserved,
-      )
-      prove @parts.snapshot().misses_no_detour(@parts.closures)
+      proof launching.stays_settled(start, @parts)
+      prove @parts.misses_no_detour()
       return false
     }
   }
 
-  prove @parts.snapshot().only_ended_since(start)
-  prove @parts.snapshot().misses_no_detour(@parts.closures)
+  prove @parts.only_ended_since(start)
+  prove @parts.misses_no_detour()
   launch_all(edit @parts)
   true
 }

@@ -1,9 +1,7 @@
 // Changes where journeys are going.
-import ./closures { Closures }
-import ./dispatch { Plan, are_stations, bookings, is_full_for, room }
-import ./empties { name_zones_of }
+import ./dispatch { Plan, bookings, is_full_for, room }
 import ./journeys { Journey, Order }
-import ./launching { Snapshot, line_for }
+import ./launching { line_for }
 import ./layout { DockId, Layout }
 import ./parts { Parts }
 import ./plant { Carrier, CarrierId, Plant, can_switch_to, has_a_route }
@@ -15,11 +13,8 @@ part proofs/redirecting
 // Gives a carrier's journey a new destination, or fails and changes nothing.
 pub fn redirect(edit parts: Parts, id: CarrierId, to: DockId) {
   require parts.plant.site.is_station(to)
-  spec start = old parts.snapshot()
-  proved require start.is_in_step(), are_stations(parts.plant.site.value, parts.reserved)
-  proved require name_zones_of(parts.plant.site.value, parts.outages)
-  claim if succeeds { has_redirected(start, parts.snapshot(), id, to) }
-
+  proved require parts.is_in_step()
+  claim if succeeds { has_redirected(old parts, parts, id, to) }
   claim if fails { identical(parts, old parts) }
 
   line = trial_line(parts)
@@ -32,24 +27,20 @@ pub fn redirect(edit parts: Parts, id: CarrierId, to: DockId) {
 // for any other whose stand-ins now lead the same way. The loads are tried first, and then the
 // empties, each in the order of the line. One that would be refused keeps its destination.
 pub fn forward(edit parts: Parts, station: DockId, stand_in: DockId) {
-  spec start = old parts.snapshot()
+  spec start = old parts
   proved require start.is_in_step(),
     parts.plant.site.is_station(stand_in),
     not parts.closures.is_closed(stand_in)
-  proved require are_stations(parts.plant.site.value, parts.reserved),
-    name_zones_of(parts.plant.site.value, parts.outages)
-  claim has_forwarded(start, parts.snapshot(), parts.closures, station, stand_in)
-  claim every id: CarrierId {
-    not could_go_to(parts.snapshot(), parts.closures, id, stand_in)
-  }
+  claim has_forwarded(start, parts, station, stand_in)
+  claim every id: CarrierId { not could_go_to(parts, id, stand_in) }
 
   var line = trial_line(parts)
   for pass, are_empties in [false, true] {
-    invariant has_forwarded(start, parts.snapshot(), parts.closures, station, stand_in)
+    invariant has_forwarded(start, parts, station, stand_in)
     invariant are_between_stations(parts.plant.site.value, line)
-    invariant every id, _ in start.journeys { is_in_line(line, id) }
+    invariant every id, _ in start.journeys.active { is_in_line(line, id) }
     invariant every id: CarrierId {
-      if could_go_to(parts.snapshot(), parts.closures, id, stand_in) {
+      if could_go_to(parts, id, stand_in) {
         pass == 0 or (pass == 1 and parts.journeys.active[id].order.load is :empty)
       }
     }
@@ -93,11 +84,10 @@ fn to_forward(
 
 // Tries to redirect each of these carriers, in its place in line, and keeps the line up to date.
 fn redirect_all(edit parts: Parts, edit line: List<Order>, chosen: Set<CarrierId>, to: DockId) {
-  spec start = old parts.snapshot()
+  spec start = old parts
   proved require start.is_in_step(), parts.plant.site.is_station(to)
-  proved require are_stations(parts.plant.site.value, parts.reserved),
-    are_between_stations(parts.plant.site.value, line)
-  claim has_redirected_some(start, parts.snapshot(), chosen, to)
+  proved require are_between_stations(parts.plant.site.value, line)
+  claim has_redirected_some(start, parts, chosen, to)
   claim are_between_stations(parts.plant.site.value, line), has_same_carriers(old line, line)
   claim every id in chosen {
     if is_in_line(old line, id) { has_tried(start, parts.journeys.active, id, to) }
@@ -106,7 +96,7 @@ fn redirect_all(edit parts: Parts, edit line: List<Order>, chosen: Set<CarrierId
   // One plan is carried down the line. A new one for each of 1,000 journeys would take seconds.
   var plan = keep_places(parts, [])
   for at in 0..line.size {
-    invariant has_redirected_some(start, parts.snapshot(), chosen, to)
+    invariant has_redirected_some(start, parts, chosen, to)
     invariant plan.promises_only_room_in(parts.plant),
       are_between_stations(parts.plant.site.value, line)
     invariant identical(plan.reserved, parts.reserved), has_same_carriers(old line, line)
@@ -135,14 +125,15 @@ fn redirect_all(edit parts: Parts, edit line: List<Order>, chosen: Set<CarrierId
 // Draws up the line as it stands. Only deciding launches may promise an empty or set a source back,
 // so this works on a copy of the outages.
 fn trial_line(parts: Parts) -> List<Order> {
+  proved require parts.is_in_step()
+
   var outages = copy parts.outages
-  line_for(parts.plant, parts.blowers, parts.journeys, edit outages, keep_places(parts, []))
+  line_for(parts, edit outages, keep_places(parts, []))
 }
 
 // Returns a plan that has kept places for these orders, and launches nothing.
 fn keep_places(parts: Parts, ahead: [Order]) -> Plan {
-  proved require are_between_stations(parts.plant.site.value, ahead)
-  proved require are_stations(parts.plant.site.value, parts.reserved)
+  proved require parts.is_in_step(), are_between_stations(parts.plant.site.value, ahead)
   claim result.promises_only_room_in(parts.plant), identical(result.reserved, parts.reserved)
 
   var plan = Plan(parts.plant, parts.blowers.blocked_zones(), parts.closures, parts.reserved)
@@ -152,17 +143,16 @@ fn keep_places(parts: Parts, ahead: [Order]) -> Plan {
 
 // The plan has kept places for all who are ahead of this journey in line.
 fn change_destination(edit parts: Parts, plan: Plan, id: CarrierId, to: DockId) {
-  spec start = old parts.snapshot()
+  spec start = old parts
   proved require start.is_in_step(),
     plan.promises_only_room_in(parts.plant),
     parts.plant.site.is_station(to)
-  claim if succeeds { has_redirected(start, parts.snapshot(), id, to) }
-
+  claim if succeeds { has_redirected(start, parts, id, to) }
   claim if fails { identical(parts, old parts) }
 
   // One that hasn't left can go anywhere but its own station.
-  claim start.has_left(id) or succeeds or start.journeys[id].order.from == to
-  claim parts.snapshot().has_left(id) == start.has_left(id)
+  claim start.has_left(id) or succeeds or start.journeys.active[id].order.from == to
+  claim parts.has_left(id) == start.has_left(id)
   claim every dock: DockId {
     if succeeds and Int(dock) < parts.plant.site.docks.size {
       room(parts.plant, dock) + bookings(parts.plant.carriers[id].legs, dock)
@@ -171,7 +161,7 @@ fn change_destination(edit parts: Parts, plan: Plan, id: CarrierId, to: DockId) 
   }
 
   // Only a stat journey is turned toward the last free place in a bin whose reserve is on.
-  claim if succeeds and start.has_left(id) and start.journeys[id].order.to != to {
+  claim if succeeds and start.has_left(id) and start.journeys.active[id].order.to != to {
     not is_full_for(start.plant, parts.journeys.active[id].order, plan.reserved)
   }
 
@@ -194,7 +184,7 @@ fn change_destination(edit parts: Parts, plan: Plan, id: CarrierId, to: DockId) 
   }
 
   parts.journeys.redirect(id, to)
-  proof stays_in_step(start, parts.snapshot(), id, to)
+  proof stays_in_step(start, parts, id, to)
 }
 
 // Returns all the legs that a carrier would have left, or none if it has no bay to turn in.

@@ -2,72 +2,61 @@
 part of redirecting
 
 // Whether one journey has a new destination, and its carrier is where it was.
-pub spec fn has_redirected(before: Snapshot, after: Snapshot, id: CarrierId, to: DockId) -> Bool {
+pub spec fn has_redirected(before: Parts, after: Parts, id: CarrierId, to: DockId) -> Bool {
   after.is_in_step()
     and after.differs_only_in(id, before)
     and after.plant.carriers.size == before.plant.carriers.size
-    and before.journeys.get(id) is some(journey)
-    and after.journeys.get(id) == journey.bound_for(to)
+    and before.journeys.active.get(id) is some(journey)
+    and after.journeys.active.get(id) == journey.bound_for(to)
 }
 
 // Whether all that has happened is that some journeys now go to a station's stand-in. Each was
 // bound for that station, or was waiting to leave for another that's closed.
-pub spec fn has_forwarded(
-  before: Snapshot,
-  after: Snapshot,
-  closures: Closures,
-  station: DockId,
-  stand_in: DockId,
-) -> Bool {
+pub spec fn has_forwarded(before: Parts, after: Parts, station: DockId, stand_in: DockId) -> Bool {
   after.is_in_step()
-    and identical(after.plant.site, before.plant.site)
+    and after.has_settings_of(before)
     and after.plant.carriers.size == before.plant.carriers.size
     and every id: CarrierId {
-      (after.journeys.get(id) == before.journeys.get(id)
+      (after.journeys.active.get(id) == before.journeys.active.get(id)
           and after.has_left(id) == before.has_left(id))
-        or (before.journeys.get(id) is some(journey)
+        or (before.journeys.active.get(id) is some(journey)
           and (journey.order.to == station
-            or (closures.is_closed(journey.order.to) and not before.has_left(id)))
-          and after.journeys.get(id) == journey.bound_for(stand_in))
+            or (before.closures.is_closed(journey.order.to) and not before.has_left(id)))
+          and after.journeys.active.get(id) == journey.bound_for(stand_in))
     }
 }
 
 // Whether all that has happened is that some of these carriers' journeys have a new destination.
 spec fn has_redirected_some(
-  before: Snapshot,
-  after: Snapshot,
+  before: Parts,
+  after: Parts,
   chosen: Set<CarrierId>,
   to: DockId,
 ) -> Bool {
   after.is_in_step()
-    and identical(after.plant.site, before.plant.site)
+    and after.has_settings_of(before)
     and after.plant.carriers.size == before.plant.carriers.size
     and every id: CarrierId {
       after.has_left(id) == before.has_left(id)
-        and (after.journeys.get(id) == before.journeys.get(id)
+        and (after.journeys.active.get(id) == before.journeys.active.get(id)
           or (chosen.has(id)
-            and before.journeys.get(id) is some(journey)
-            and after.journeys.get(id) == journey.bound_for(to)))
+            and before.journeys.active.get(id) is some(journey)
+            and after.journeys.active.get(id) == journey.bound_for(to)))
     }
 }
 
 // Whether a load is waiting for a closed station, though a new SEND would go to this stand-in.
-pub spec fn could_go_to(
-  state: Snapshot,
-  closures: Closures,
-  id: CarrierId,
-  stand_in: DockId,
-) -> Bool {
-  state.journeys.get(id) is some(journey)
+pub spec fn could_go_to(state: Parts, id: CarrierId, stand_in: DockId) -> Bool {
+  state.journeys.active.get(id) is some(journey)
     and not state.has_left(id)
-    and closures.is_closed(journey.order.to)
-    and closures.end_of_chain(journey.order.to) == stand_in
+    and state.closures.is_closed(journey.order.to)
+    and state.closures.end_of_chain(journey.order.to) == stand_in
     and journey.order.from != stand_in
 }
 
 // Whether a journey now has this destination, unless it had left or that's its own station.
 spec fn has_tried(
-  before: Snapshot,
+  before: Parts,
   after: Map<CarrierId, Journey>,
   id: CarrierId,
   to: DockId,
@@ -97,11 +86,12 @@ proof fn holds_no_other_bin(plant: Plant, order: Order, bin: DockId) {
 }
 
 // A carrier that stays where it is, and keeps any leg that it's on, needs no change to its run.
-proof fn stays_in_step(before: Snapshot, after: Snapshot, id: CarrierId, to: DockId) {
+proof fn stays_in_step(before: Parts, after: Parts, id: CarrierId, to: DockId) {
   require before.is_in_step(), before.plant.site.is_station(to)
-  require identical(after.blowers, before.blowers), after.differs_only_in(id, before)
-  require before.journeys.get(id) is some(journey)
-    and after.journeys.get(id) == journey.bound_for(to)
+  require identical(after.blowers, before.blowers), identical(after.outages, before.outages)
+  require after.differs_only_in(id, before)
+  require before.journeys.active.get(id) is some(journey)
+    and after.journeys.active.get(id) == journey.bound_for(to)
   require before.plant.carriers.has(id), after.plant.carriers.has(id)
 
   spec was = before.plant.carriers[id]
