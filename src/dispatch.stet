@@ -1,14 +1,12 @@
 // Decides which waiting carriers to launch. It only proposes, and the plant checks each launch.
-import ./closures { Closures }
-import ./journeys { Journey, Order, Urgency }
-import ./layout { DockId, Layout, ZoneId }
-import ./plant { Carrier, CarrierId, Plant, has_a_route, inside_or_coming }
+import ./journeys { Hold, Journey, Order, Urgency }
+import ./layout { DockId, ZoneId }
+import ./parts { Parts }
+import ./plant { Carrier, CarrierId, Plant, has_a_route }
 import ./routes { Leg }
+import ./vacancies { Vacancies, are_stations, bookings, is_full_for, places_kept_from, room }
 
 part proofs/dispatch
-
-// Why a carrier is waiting.
-pub type Hold = zone_busy(ZoneId) | zone_blocked(ZoneId) | no_room(DockId) | closed(DockId)
 
 // An empty that hasn't been launched. It goes in line as if it had been sent at `since`.
 pub data Restock { order: Order, since: Duration }
@@ -19,13 +17,7 @@ pub type Plan {
   pub readonly launches: List<Launch> = [],
   pub readonly holds: Map<CarrierId, Hold> = Map(),
   busy_zones: Set<ZoneId> = Set(),
-  pub readonly blocked_zones: Set<ZoneId>,
-  pub readonly closures: Closures,
-  pub readonly reserved: Set<DockId>,
-  // The places that aren't booked by a carrier that a jam keeps from reaching them.
-  usable_places: SideTable<DockId, Int>,
-  // The places that aren't held by any carrier, or set aside earlier in this plan.
-  free_places: SideTable<DockId, Int>,
+  pub readonly vacancies: Vacancies,
   // For each dock, the carriers that hold a place in it and are waiting in some bay, in turn.
   holders: Map<DockId, List<Order>> = Map(),
   // The carriers in bays that have had their turn.
@@ -44,38 +36,13 @@ pub spec fn is_in_hand(plant: Plant, order: Order) -> Bool {
     }
 }
 
-// How many of the free places in an order's bin it may not have.
-pub spec fn places_kept_from(order: Order, reserved: Set<DockId>) -> Int {
-  if reserved.has(order.to) and order.urgency is not :stat { 1 } else { 0 }
-}
-
-pub spec fn is_full_for(plant: Plant, order: Order, reserved: Set<DockId>) -> Bool {
-  room(plant, order.to) <= places_kept_from(order, reserved)
-}
-
-pub fn Plan.new(
-  plant: Plant,
-  blocked_zones: Set<ZoneId>,
-  closures: Closures,
-  reserved: Set<DockId>,
-) -> Plan {
-  proved require are_stations(plant.site.value, reserved)
+pub fn Plan.new(parts: Parts) -> Plan {
+  proved require parts.is_in_step()
   claim never panics
-  claim result.fits(plant),
-    result.launches.is_empty(),
-    result.orders.is_empty(),
-    identical(result.blocked_zones, blocked_zones),
-    identical(result.closures, closures),
-    identical(result.reserved, reserved)
+  claim result.fits(parts.plant), result.launches.is_empty(), result.orders.is_empty()
+  claim result.vacancies.is_for(parts)
 
-  Plan {
-    busy_zones: zones_in_use(plant),
-    blocked_zones,
-    closures,
-    reserved,
-    usable_places: count_usable_places(plant, blocked_zones),
-    free_places: count_free_places(plant),
-  }
+  Plan { busy_zones: zones_in_use(parts.plant), vacancies: Vacancies(parts) }
 }
 
 fn zones_in_use(plant: Plant) -> Set<ZoneId> {
@@ -90,66 +57,6 @@ fn zones_in_use(plant: Plant) -> Set<ZoneId> {
   }
 
   zones
-}
-
-fn all_places(plant: Plant) -> SideTable<DockId, Int> {
-  SideTable<DockId, Int>.filled_by(plant.site.docks, dock => Int(dock.places))
-}
-
-fn count_free_places(plant: Plant) -> SideTable<DockId, Int> {
-  claim never panics
-  claim result.items.size == plant.site.docks.size
-  claim every dock: DockId {
-    Int(dock) >= result.items.size or result[dock] == room(plant, dock)
-  }
-
-  var places = all_places(plant)
-  for id, carrier in plant.carriers {
-    invariant places.items.size == plant.site.docks.size
-    invariant every dock: DockId {
-      Int(dock) >= places.items.size
-        or places[dock]
-          == room(plant, dock) + _rest.entry_list().count(entry => entry.value.holds(dock))
-    }
-
-    proof has_a_route(plant, id)
-    subtract_bookings(edit places, carrier.legs)
-    if carrier.place is :dock(dock) { places[dock] -= 1 }
-  }
-
-  places
-}
-
-// A stranded carrier's places on its side of the jam don't count. Either it will pass through them,
-// or the bay leads into a blocked zone, which already stops every route through it.
-pub fn count_usable_places(plant: Plant, blocked_zones: Set<ZoneId>) -> SideTable<DockId, Int> {
-  claim never panics
-  claim result.items.size == plant.site.docks.size
-  claim if blocked_zones.is_empty() {
-    every usable in result.items { usable > 0 }
-  }
-
-  var places = all_places(plant)
-  if blocked_zones.is_empty() { return places }
-
-  for id, carrier in plant.carriers {
-    invariant every dock: DockId {
-      Int(dock) >= places.items.size or places[dock] > _rest.size() - plant.carriers.size
-    }
-
-    proof has_a_route(plant, id)
-    subtract_bookings(edit places, stranded_legs(carrier.legs, blocked_zones))
-  }
-
-  places
-}
-
-// The legs that a carrier can't finish until a jam is cleared.
-fn stranded_legs(legs: [Leg], blocked_zones: Set<ZoneId>) -> [Leg] {
-  from legs
-
-  first = legs.find_where(leg => blocked_zones.has(leg.zone)) else legs.size
-  legs[first..]
 }
 
 // Puts the orders in line by urgency, and then by time. Within one moment, the journeys go as
@@ -183,8 +90,7 @@ pub fn Plan.serve(edit self, plant: Plant, line: [Order]) {
   proved require @fits(plant), @orders.is_empty(), every order in line { is_in_hand(plant, order) }
   proved require has_stat_first(line)
   claim never panics
-  claim @fits(plant), @orders == line, identical(@blocked_zones, old @blocked_zones)
-  claim identical(@closures, old @closures), identical(@reserved, old @reserved)
+  claim @fits(plant), @orders == line, @vacancies.has_rules_of(old @vacancies)
   claim every order in line { @has_settled(plant, order) }
 
   @orders = proof_only(line)
@@ -207,10 +113,9 @@ pub fn Plan.serve(edit self, plant: Plant, line: [Order]) {
   }
 
   for done, order in line {
-    invariant @fits(plant), @orders == line, identical(@blocked_zones, old @blocked_zones)
+    invariant @fits(plant), @orders == line, @vacancies.has_rules_of(old @vacancies)
     invariant every at in 0..done { @has_settled(plant, line[at]) }
-    invariant @lists_all_holders(plant, line), identical(@closures, old @closures)
-    invariant identical(@reserved, old @reserved)
+    invariant @lists_all_holders(plant, line)
 
     match plant.carriers[order.carrier].place {
       :rack(_) => @leave_station(plant, order)
@@ -220,58 +125,17 @@ pub fn Plan.serve(edit self, plant: Plant, line: [Order]) {
   }
 }
 
-// Whether a carrier that's under way can't finish until a jam is cleared.
-pub fn Plan.is_stranded(self, carrier: Carrier) -> Bool {
-  carrier.legs.any(leg => @blocked_zones.has(leg.zone))
-}
-
-// Whether there's a place for a carrier that was sent with this urgency. The last in a bin whose
-// reserve is on is only for a stat one.
-pub fn Plan.has_room(self, dock: DockId, urgency: Urgency) -> Bool {
-  free = @free_places[dock]
-  free > 1 or (free == 1 and (urgency is :stat or not @reserved.has(dock)))
-}
-
-fn subtract_bookings(edit places: SideTable<DockId, Int>, legs: [Leg]) {
-  proved require routes.has_no_repeats(legs)
-  proved require every leg in legs {
-    Int(leg.to) < places.items.size and places[leg.to] > Int.min_value()
-  }
-
-  claim never panics
-  claim places.items.size == old places.items.size
-  claim every dock: DockId {
-    if Int(dock) < places.items.size { places[dock] == (old places)[dock] - bookings(legs, dock) }
-  }
-
-  for leg in legs { places[leg.to] -= 1 }
-}
-
 // Returns what keeps a carrier off a route that no jam affects. A full bin is named before a bay.
 fn Plan.hold(self, route: [Leg], urgency: Urgency) -> Hold? {
-  if route.last_where(leg => not @has_room(leg.to, urgency)) is some(full) {
+  if route.last_where(leg => not @vacancies.has_room(leg.to, urgency)) is some(full) {
     return :no_room(full.to)
   }
 
   @hold_by_zone(route[0].zone)
 }
 
-// Returns what keeps a carrier at its station with first call on no place.
-fn Plan.lasting_hold(self, order: Order, route: [Leg]) -> Hold? {
-  if @closures.is_closed(order.to) { :closed(order.to) } else { @hold_by_jam(route) }
-}
-
-pub fn Plan.hold_by_jam(self, route: [Leg]) -> Hold? {
-  if route.first_where(leg => @blocked_zones.has(leg.zone)) is some(blocked) {
-    return :zone_blocked(blocked.zone)
-  }
-
-  full = try route.first_where(leg => @usable_places[leg.to] == 0)
-  :no_room(full.to)
-}
-
 fn Plan.hold_by_zone(self, zone: ZoneId) -> Hold? {
-  if @blocked_zones.has(zone) { return :zone_blocked(zone) }
+  if @vacancies.blocked_zones.has(zone) { return :zone_blocked(zone) }
   if @busy_zones.has(zone) { :zone_busy(zone) } else { none }
 }
 
@@ -284,89 +148,31 @@ fn Plan.leave_station(edit self, plant: Plant, order: Order) {
   claim @has_settled(plant, order)
 
   route = routes.between(plant.site.value, order.from, order.to)
-
-  // A closure, a jam or a full bin may last for hours, so a carrier that's held by one keeps no bay
-  // for itself.
-  if @lasting_hold(order, route) is some(lasting) {
+  if @vacancies.lasting_hold(order, route) is some(lasting) {
     @holds[order.carrier] = lasting
     return
   }
 
-  needed = @needed_legs(route, order.urgency)
+  // It has no use for a bay until its bin has room.
+  needed = if @vacancies.has_room(order.to, order.urgency) {
+    route[..]
+  } else {
+    route.last_items(1)
+  }
+
   for leg in needed {
     invariant @fits(plant), @adds_to(old self), @lists_all_holders(plant, @orders)
 
     @make_way(plant, leg.to, route[0].zone, order.urgency)
   }
 
-  proof if @is_idle(plant) and not is_full_for(plant, order, @reserved) {
+  proof if @is_idle(plant) and not is_full_for(plant, order, @vacancies.reserved) {
     idle_plan_holds_nothing(self, plant, route, order)
   }
 
   hold = @hold(route, order.urgency) else return @book_and_launch(plant, order, route)
   @holds[order.carrier] = hold
-
-  // Those who are later in line mustn't take a place that this carrier needs. Otherwise a long
-  // route's places and its blower might never all be free at once.
-  @set_aside(needed, order.urgency)
-}
-
-// The legs at whose ends a carrier that's waiting at its station has first call on a place.
-fn Plan.needed_legs(self, route: [Leg], urgency: Urgency) -> [Leg] {
-  from route
-
-  bin = route.last_items(1)
-  if @has_room(bin[0].to, urgency) { route } else { bin }
-}
-
-// Gives an order in the line its first call on places, but launches nothing. This is how to find
-// the places that are left for a carrier that's being redirected. A full dock's count goes below 0,
-// so that a place that's given up later goes to those who were waiting for it.
-pub fn Plan.keep_places_for(edit self, plant: Plant, order: Order) {
-  proved require @promises_only_room_in(plant)
-  proved require plant.site.is_station(order.from), plant.site.is_station(order.to)
-  claim @promises_only_room_in(plant), identical(@reserved, old @reserved)
-
-  if plant.carriers[order.carrier].place is not :rack(_) { return }
-  route = routes.between(plant.site.value, order.from, order.to)
-  if @lasting_hold(order, route) is not none { return }
-  for leg in @needed_legs(route, order.urgency) { @free_places[leg.to] -= 1 }
-}
-
-// Counts the places of a carrier that's been redirected, in place of those that it had.
-pub fn Plan.rebook(edit self, before: [Leg], after: [Leg]) {
-  proved require routes.has_no_repeats(before), routes.has_no_repeats(after)
-  claim @free_places.items.size == old @free_places.items.size
-  claim @usable_places.items.size == old @usable_places.items.size
-  claim every dock: DockId {
-    if Int(dock) < @free_places.items.size {
-      @free_places[dock]
-        == (old @free_places)[dock] + bookings(before, dock) - bookings(after, dock)
-    }
-  }
-
-  for leg in before { @free_places[leg.to] += 1 }
-  for leg in after { @free_places[leg.to] -= 1 }
-  for leg in stranded_legs(before, @blocked_zones) { @usable_places[leg.to] += 1 }
-  for leg in stranded_legs(after, @blocked_zones) { @usable_places[leg.to] -= 1 }
-}
-
-// For each dock, whether all its places are booked by carriers that a jam keeps from reaching it.
-pub fn Plan.tied_up_docks(self) -> List<Bool> { @usable_places.items.map(places => places == 0) }
-
-fn Plan.set_aside(edit self, legs: [Leg], urgency: Urgency) {
-  proved require every leg in legs { Int(leg.to) < @free_places.items.size }
-  claim never panics
-  claim identical(self, Plan { ..old self, free_places: @free_places })
-  claim @free_places.items.size == old @free_places.items.size
-  claim every at, free in @free_places.items { free <= (old @free_places.items)[at] }
-  claim if every leg in legs { not (old self).has_room(leg.to, urgency) } {
-    identical(self, old self)
-  }
-
-  for leg in legs {
-    if @has_room(leg.to, urgency) { @free_places[leg.to] -= 1 }
-  }
+  @vacancies.give_first_call(order, route)
 }
 
 // While a dock has no room, those who hold a place in it take the current turn, to get out of the
@@ -378,15 +184,15 @@ fn Plan.make_way(edit self, plant: Plant, dock: DockId, own_zone: ZoneId, urgenc
   claim @fits(plant), @adds_to(old self), @lists_all_holders(plant, @orders)
 
   // Whoever asks, the dock is left full only if each carrier that's in the way has had a turn.
-  claim @has_room(dock, urgency) or every order in @orders {
+  claim @vacancies.has_room(dock, urgency) or every order in @orders {
     if is_in_the_way(plant, order.carrier, dock) { @served.has(order.carrier) }
   }
 
-  if @has_room(dock, urgency) { return }
+  if @vacancies.has_room(dock, urgency) { return }
   holders = @holders.swap_remove(dock) else return
   for order in in_order_of_lending(plant, holders, dock, own_zone, urgency) {
     @leave_bay(plant, order)
-    if @has_room(dock, urgency) {
+    if @vacancies.has_room(dock, urgency) {
       @holders[dock] = holders  // Someone later in line may need a place too.
       return
     }
@@ -445,7 +251,7 @@ fn Plan.leave_bay(edit self, plant: Plant, order: Order) {
   match @hold_by_zone(route[0].zone) {
     some(hold) => @holds[order.carrier] = hold
     none => {
-      @free_places[route[0].from] += 1
+      @vacancies.release(route[0].from)
       @launch(Launch { order, route })
     }
   }
@@ -455,14 +261,14 @@ fn Plan.book_and_launch(edit self, _plant: Plant, order: Order, route: [Leg]) {
   proved require @fits(_plant), @orders.has(order), is_proper(_plant, Launch { order, route })
   proved require _plant.carriers[order.carrier].place is :rack(_)
   proved require every leg in route {
-    Int(leg.to) < _plant.site.docks.size and @has_room(leg.to, order.urgency)
+    Int(leg.to) < _plant.site.docks.size and @vacancies.has_room(leg.to, order.urgency)
   }
 
-  proved require not @busy_zones.has(route[0].zone), not @closures.is_closed(order.to)
+  proved require not @busy_zones.has(route[0].zone), not @vacancies.closures.is_closed(order.to)
   claim never panics
   claim @fits(_plant), @adds_to(old self), @has_launched(order.carrier)
 
-  subtract_bookings(edit @free_places, route)
+  @vacancies.book(route)
   @launch(Launch { order, route })
 }
 

@@ -2,11 +2,12 @@
 //
 // The orders are only proposals, and are made afresh at each dispatch. An empty doesn't get a
 // journey until it's launched, so until then its own station can still use it.
-import ./dispatch { Plan, Restock }
+import ./dispatch { Restock }
 import ./journeys { Journey, Order, Urgency, long_wait }
 import ./layout { DockId, Layout, Stock, ZoneId }
 import ./plant { CarrierId, Plant, has_a_route }
 import ./routes
+import ./vacancies { Vacancies }
 
 data Supply { station: DockId, wanted: Stock, on_rack: List<CarrierId> = [], incoming: Size = 0 }
 
@@ -92,11 +93,12 @@ spec fn is_empty_at(
 pub fn propose(
   plant: Plant,
   journeys: Map<CarrierId, Journey>,
-  plan: Plan,
+  vacancies: Vacancies,
   edit outages: Outages,
   now: Duration,
 ) -> List<Restock> {
-  proved require plan.has_tables_for(plant.site.value), name_zones_of(plant.site.value, outages)
+  proved require vacancies.has_tables_for(plant.site.value),
+    name_zones_of(plant.site.value, outages)
   proved require every id, journey in journeys {
     plant.carriers.has(id) and plant.site.is_station(journey.order.to)
   }
@@ -113,7 +115,7 @@ pub fn propose(
   }
 
   site = plant.site.value
-  supplies = count_supplies(plant, journeys, plan)
+  supplies = count_supplies(plant, journeys, vacancies)
   var candidates = candidates_by_zone(site, supplies), restocking = List<Restock>()
   prove every supply in supplies { site.is_station(supply.station) }
 
@@ -124,7 +126,7 @@ pub fn propose(
 
   // No empty is more than urgent, so none can have a reserved place.
   shortages = supplies
-    .filter(each => each.expected() < each.wanted and plan.has_room(each.station, :urgent))
+    .filter(each => each.expected() < each.wanted and vacancies.has_room(each.station, :urgent))
     .sorted_by(each => (each.expected(), outages.get(each.station)?.since else now))
 
   // The stations in a zone share one search for open routes, since hundreds may be short at once.
@@ -141,7 +143,7 @@ pub fn propose(
 
     home = site.zone_of(shortage.station)
     if not sources.has(home) {
-      sources[home] = open_sources(site, plan, candidates, shortage.station)
+      sources[home] = open_sources(site, vacancies, candidates, shortage.station)
     }
 
     (source, urgency, since) = if edit outages.get(shortage.station) is some(outage) {
@@ -167,7 +169,11 @@ spec fn Supply.is_right(self, plant: Plant, journeys: Map<CarrierId, Journey>) -
     and every id in @on_rack { is_empty_at(plant, journeys, id, @station) }
 }
 
-fn count_supplies(plant: Plant, journeys: Map<CarrierId, Journey>, plan: Plan) -> List<Supply> {
+fn count_supplies(
+  plant: Plant,
+  journeys: Map<CarrierId, Journey>,
+  vacancies: Vacancies,
+) -> List<Supply> {
   proved require every id, journey in journeys {
     plant.carriers.has(id) and plant.site.is_station(journey.order.to)
   }
@@ -178,7 +184,7 @@ fn count_supplies(plant: Plant, journeys: Map<CarrierId, Journey>, plan: Plan) -
   site = plant.site.value
   var supplies = Map.of(
     site.stations(),
-    station => (station, Supply { station, wanted: plan.closures.wanted_at(site, station) }),
+    station => (station, Supply { station, wanted: vacancies.closures.wanted_at(site, station) }),
   )
   for id, carrier in plant.carriers {
     invariant every dock: DockId { supplies.has(dock) == site.is_station(dock) }
@@ -200,7 +206,7 @@ fn count_supplies(plant: Plant, journeys: Map<CarrierId, Journey>, plan: Plan) -
         and supply.incoming <= journeys.size - _rest.size()
     }
 
-    if journey.order.load is :empty and not plan.is_stranded(plant.carriers[id]) {
+    if journey.order.load is :empty and not vacancies.is_stranded(plant.carriers[id]) {
       supplies[journey.order.to].incoming += 1
     }
   }
@@ -248,12 +254,12 @@ fn candidates_by_zone(site: Layout, supplies: [Supply]) -> SideTable<ZoneId, Lis
 // with the nearest first. It's the same list for each station in a zone whose bin has room.
 fn open_sources(
   site: Layout,
-  plan: Plan,
+  vacancies: Vacancies,
   candidates: SideTable<ZoneId, List<Candidate>>,
   to: DockId,
 ) -> List<Source> {
   proved require site.is_sound(), lists_by_zone(site, candidates), site.is_station(to)
-  proved require plan.has_tables_for(site)
+  proved require vacancies.has_tables_for(site)
   claim never panics
   claim every source in result { Int(source.zone) < site.zones.size }
 
@@ -263,8 +269,8 @@ fn open_sources(
     invariant every zone in zones { Int(zone) < site.zones.size }
 
     offer = list.last() else continue
-    is_open = plan.blocked_zones.is_empty()
-      or plan.hold_by_jam(routes.between(site, offer.from, to)) is none
+    is_open = vacancies.blocked_zones.is_empty()
+      or vacancies.hold_by_jam(routes.between(site, offer.from, to)) is none
     if is_open { zones.push(site.zone_of(offer.from)) }
   }
 

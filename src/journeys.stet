@@ -1,7 +1,7 @@
 // The record of journeys: those under way, and the latest ones to have ended.
 import shared_state { Queue, Table, Visitor }
 import ./blowers { Load }
-import ./layout { DockId }
+import ./layout { DockId, ZoneId }
 import ./plant { CarrierId }
 
 const max_ended = 10_000
@@ -13,6 +13,9 @@ pub type JourneyId = distinct Int
 pub type Urgency = stat | urgent | routine
 
 pub data Order { carrier: CarrierId, from: DockId, to: DockId, urgency: Urgency, load: Load }
+
+// Why a carrier is waiting.
+pub type Hold = zone_busy(ZoneId) | zone_blocked(ZoneId) | no_room(DockId) | closed(DockId)
 
 pub type Outcome = delivered | canceled | removed
 

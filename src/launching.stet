@@ -2,14 +2,14 @@
 import shared_state { Table }
 import ./blowers { Event, only_moved }
 import ./dispatch {
-  Launch, Plan, can_all_go, is_busy_after, is_full_for, is_in_hand, is_proper, places_used, room,
-  room_after,
+  Launch, Plan, can_all_go, is_busy_after, is_in_hand, is_proper, places_used, room_after,
 }
 import ./empties { Outages, name_zones_of }
 import ./journeys { Journeys, Order, out_of_numbers }
 import ./layout { DockId, ZoneId }
 import ./parts { Parts }
 import ./plant { CarrierId, has_a_route, is_in_its_zone }
+import ./vacancies { Vacancies, is_full_for, room }
 
 part proofs/launching
 
@@ -45,16 +45,16 @@ fn make_plan(edit parts: Parts) -> Plan {
   claim parts.is_in_step(), is_plan_for(result, parts)
   claim every launch in result.launches { parts.allows(launch.order) }
 
-  var plan = Plan(parts.plant, parts.blowers.blocked_zones(), parts.closures, parts.reserved)
+  var plan = Plan(parts)
   var outages = replace(edit parts.outages, Map())
-  plan.serve(parts.plant, line_for(parts, edit outages, plan))
+  plan.serve(parts.plant, line_for(parts, edit outages, plan.vacancies))
   parts.outages = outages
   plan
 }
 
-// Lines up the journeys, and the empties that should be sent, for a plan that's just been begun.
-pub fn line_for(parts: Parts, edit outages: Outages, plan: Plan) -> List<Order> {
-  proved require parts.is_in_step(), plan.has_tables_for(parts.plant.site.value)
+// Lines up the journeys, and the empties that should be sent. The vacancies are a fresh count.
+pub fn line_for(parts: Parts, edit outages: Outages, vacancies: Vacancies) -> List<Order> {
+  proved require parts.is_in_step(), vacancies.has_tables_for(parts.plant.site.value)
   proved require name_zones_of(parts.plant.site.value, outages)
   claim never panics
   claim name_zones_of(parts.plant.site.value, outages)
@@ -63,7 +63,7 @@ pub fn line_for(parts: Parts, edit outages: Outages, plan: Plan) -> List<Order> 
   claim dispatch.has_stat_first(result)
 
   now = parts.blowers.now
-  restocking = empties.propose(parts.plant, parts.journeys.active, plan, edit outages, now)
+  restocking = empties.propose(parts.plant, parts.journeys.active, vacancies, edit outages, now)
   dispatch.line_up(parts.journeys.oldest_first(), restocking, now)
 }
 

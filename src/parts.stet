@@ -4,11 +4,12 @@
 // take these parts, which have no claims of their own, and each says what it needs of them.
 import ./blowers { Blowers }
 import ./closures { Closures }
-import ./dispatch { Hold, are_stations, is_full_for, is_in_hand }
+import ./dispatch { is_in_hand }
 import ./empties { Outages, name_zones_of }
-import ./journeys { Journeys, Order }
+import ./journeys { Hold, Journeys, Order }
 import ./layout { DockId, ZoneId }
 import ./plant { CarrierId, Plant }
+import ./vacancies { are_stations, is_full_for }
 
 part proofs/parts
 

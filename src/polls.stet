@@ -1,12 +1,12 @@
 // Answers the requests that change nothing.
 import ./blowers { Run }
-import ./dispatch { Hold, count_usable_places }
-import ./journeys { Journey }
+import ./journeys { Hold, Journey }
 import ./layout { DockId, Layout, Stretch, ZoneId }
 import ./network { Network }
 import ./plant { Diverter, Place, Plant, Position, has_a_route, is_in_its_zone }
 import ./protocol { Poll }
 import ./refusal { Refusal }
+import ./vacancies { count_usable_places, has_a_place }
 
 pub fn answer(network: Network, poll: Poll) -> Text {
   plant = network.parts.plant
@@ -133,7 +133,7 @@ fn full_bins(network: Network) -> List<DockId> {
   plant.site.stations().filter(station => {
     holding = plant.carriers_at(:dock(station)).size
     left = usable_places[station] - holding
-    holding > 0 and (left == 0 or (left == 1 and network.parts.reserved.has(station)))
+    holding > 0 and not has_a_place(station, left, :urgent, network.parts.reserved)
   })
 }
 

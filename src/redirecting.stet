@@ -1,5 +1,5 @@
 // Changes where journeys are going.
-import ./dispatch { Plan, bookings, is_full_for, room }
+import ./dispatch
 import ./journeys { Journey, Order }
 import ./launching { line_for }
 import ./layout { DockId, Layout }
@@ -7,6 +7,7 @@ import ./parts { Parts }
 import ./plant { Carrier, CarrierId, Plant, can_switch_to, has_a_route }
 import ./refusal { Refusal }
 import ./routes { Leg }
+import ./vacancies { Vacancies, bookings, is_full_for, room }
 
 part proofs/redirecting
 
@@ -19,8 +20,8 @@ pub fn redirect(edit parts: Parts, id: CarrierId, to: DockId) {
 
   line = trial_line(parts)
   at = line.find_where(order => order.carrier == id) else panic("every journey is in line")
-  plan = keep_places(parts, line[..at])
-  change_destination(edit parts, plan, id, to)
+  vacancies = vacancies_behind(parts, line[..at])
+  change_destination(edit parts, vacancies, id, to)
 }
 
 // Redirects the journeys that are bound for a station that has just closed, and the loads waiting
@@ -93,13 +94,13 @@ fn redirect_all(edit parts: Parts, edit line: List<Order>, chosen: Set<CarrierId
     if is_in_line(old line, id) { has_tried(start, parts.journeys.active, id, to) }
   }
 
-  // One plan is carried down the line. A new one for each of 1,000 journeys would take seconds.
-  var plan = keep_places(parts, [])
+  // One count is carried down the line. A new one for each of 1,000 journeys would take seconds.
+  var vacancies = Vacancies(parts)
   for at in 0..line.size {
     invariant has_redirected_some(start, parts, chosen, to)
-    invariant plan.promises_only_room_in(parts.plant),
+    invariant vacancies.promises_only_room_in(parts.plant),
       are_between_stations(parts.plant.site.value, line)
-    invariant identical(plan.reserved, parts.reserved), has_same_carriers(old line, line)
+    invariant identical(vacancies.reserved, parts.reserved), has_same_carriers(old line, line)
     invariant every done in 0..at {
       if chosen.has(line[done].carrier) {
         has_tried(start, parts.journeys.active, line[done].carrier, to)
@@ -109,16 +110,16 @@ fn redirect_all(edit parts: Parts, edit line: List<Order>, chosen: Set<CarrierId
     id = line[at].carrier
     if chosen.has(id) {
       booked = parts.plant.carriers[id].legs
-      change_destination(edit parts, plan, id, to) catch _ { continue }
+      change_destination(edit parts, vacancies, id, to) catch _ { continue }
       line[at].to = to
 
       // If that changes whom a jam holds, then it changes which of those ahead have first call.
-      tied_up = plan.tied_up_docks()
-      plan.rebook(booked, parts.plant.carriers[id].legs)
-      if plan.tied_up_docks() != tied_up { plan = keep_places(parts, line[..at]) }
+      tied_up = vacancies.tied_up_docks()
+      vacancies.rebook(booked, parts.plant.carriers[id].legs)
+      if vacancies.tied_up_docks() != tied_up { vacancies = vacancies_behind(parts, line[..at]) }
     }
 
-    plan.keep_places_for(parts.plant, line[at])
+    keep_places_for(edit vacancies, parts.plant, line[at])
   }
 }
 
@@ -128,24 +129,35 @@ fn trial_line(parts: Parts) -> List<Order> {
   proved require parts.is_in_step()
 
   var outages = copy parts.outages
-  line_for(parts, edit outages, keep_places(parts, []))
+  line_for(parts, edit outages, Vacancies(parts))
 }
 
-// Returns a plan that has kept places for these orders, and launches nothing.
-fn keep_places(parts: Parts, ahead: [Order]) -> Plan {
-  proved require parts.is_in_step(), are_between_stations(parts.plant.site.value, ahead)
+// Counts the places that are left once these orders have had their first call.
+fn vacancies_behind(parts: Parts, ahead: [Order]) -> Vacancies {
+  proved require are_between_stations(parts.plant.site.value, ahead)
   claim result.promises_only_room_in(parts.plant), identical(result.reserved, parts.reserved)
 
-  var plan = Plan(parts.plant, parts.blowers.blocked_zones(), parts.closures, parts.reserved)
-  for order in ahead { plan.keep_places_for(parts.plant, order) }
-  plan
+  var vacancies = Vacancies(parts)
+  for order in ahead { keep_places_for(edit vacancies, parts.plant, order) }
+  vacancies
 }
 
-// The plan has kept places for all who are ahead of this journey in line.
-fn change_destination(edit parts: Parts, plan: Plan, id: CarrierId, to: DockId) {
+// Gives an order its first call on places, as its turn would if it couldn't be launched.
+fn keep_places_for(edit vacancies: Vacancies, plant: Plant, order: Order) {
+  proved require vacancies.promises_only_room_in(plant)
+  proved require plant.site.is_station(order.from), plant.site.is_station(order.to)
+  claim vacancies.promises_only_room_in(plant), vacancies.has_rules_of(old vacancies)
+
+  if plant.carriers[order.carrier].place is not :rack(_) { return }
+  route = routes.between(plant.site.value, order.from, order.to)
+  if vacancies.lasting_hold(order, route) is none { vacancies.give_first_call(order, route) }
+}
+
+// The vacancies are those that are left behind all who are ahead of this journey in line.
+fn change_destination(edit parts: Parts, vacancies: Vacancies, id: CarrierId, to: DockId) {
   spec start = old parts
   proved require start.is_in_step(),
-    plan.promises_only_room_in(parts.plant),
+    vacancies.promises_only_room_in(parts.plant),
     parts.plant.site.is_station(to)
   claim if succeeds { has_redirected(start, parts, id, to) }
   claim if fails { identical(parts, old parts) }
@@ -162,7 +174,7 @@ fn change_destination(edit parts: Parts, plan: Plan, id: CarrierId, to: DockId) 
 
   // Only a stat journey is turned toward the last free place in a bin whose reserve is on.
   claim if succeeds and start.has_left(id) and start.journeys.active[id].order.to != to {
-    not is_full_for(start.plant, parts.journeys.active[id].order, plan.reserved)
+    not is_full_for(start.plant, parts.journeys.active[id].order, vacancies.reserved)
   }
 
   order = parts.journeys.active[id].order
@@ -174,8 +186,8 @@ fn change_destination(edit parts: Parts, plan: Plan, id: CarrierId, to: DockId) 
     if to == order.from { fail Refusal.same_station }
   } else {
     legs = new_legs(parts.plant.site.value, carrier, to) else fail Refusal.too_late
-    if legs.any(leg => enters_another_jam(plan, carrier, leg)) { fail Refusal.zone_blocked }
-    if not legs.all(leg => plan.has_room(leg.to, order.urgency) or carrier.holds(leg.to)) {
+    if legs.any(leg => enters_another_jam(vacancies, carrier, leg)) { fail Refusal.zone_blocked }
+    if not legs.all(leg => vacancies.has_room(leg.to, order.urgency) or carrier.holds(leg.to)) {
       fail Refusal.no_room
     }
 
@@ -205,6 +217,6 @@ fn new_legs(site: Layout, carrier: Carrier, to: DockId) -> List<Leg>? {
   carrier.legs[..kept] + routes.from_bay(site, next.from, next.zone, to)
 }
 
-fn enters_another_jam(plan: Plan, carrier: Carrier, leg: Leg) -> Bool {
-  plan.blocked_zones.has(leg.zone) and not carrier.legs.any(booked => booked.zone == leg.zone)
+fn enters_another_jam(vacancies: Vacancies, carrier: Carrier, leg: Leg) -> Bool {
+  vacancies.blocked_zones.has(leg.zone) and not carrier.legs.any(booked => booked.zone == leg.zone)
 }

@@ -2,9 +2,9 @@
 part of dispatch
 
 pub spec fn Plan.fits(self, plant: Plant) -> Bool {
-  @has_tables_for(plant.site.value)
-    and are_stations(plant.site.value, @reserved)
-    and can_all_go(plant, @reserved, @launches)
+  @vacancies.has_tables_for(plant.site.value)
+    and are_stations(plant.site.value, @vacancies.reserved)
+    and can_all_go(plant, @vacancies.reserved, @launches)
     and @counts_no_taken_place(plant)
     and @knows_busy_zones(plant)
     and @has_right_holders(plant)
@@ -14,25 +14,10 @@ pub spec fn Plan.fits(self, plant: Plant) -> Bool {
     and (not @is_idle(plant) or @keeps_no_place(plant))
 }
 
-pub spec fn Plan.has_tables_for(self, site: Layout) -> Bool {
-  @free_places.items.size == site.docks.size and @usable_places.items.size == site.docks.size
-}
-
-pub spec fn are_stations(site: Layout, docks: Set<DockId>) -> Bool {
-  every dock in docks { site.is_station(dock) }
-}
-
 pub spec fn Plan.starts_none_for_closed(self, plant: Plant) -> Bool {
   every launch in @launches {
-    not @closures.is_closed(launch.order.to)
+    not @vacancies.closures.is_closed(launch.order.to)
       or plant.carriers.get(launch.order.carrier) is some(Carrier { place: :dock(_), .. })
-  }
-}
-
-// Whether each place that the plan calls free is so now, with no launch needed to free it.
-pub spec fn Plan.promises_only_room_in(self, plant: Plant) -> Bool {
-  @has_tables_for(plant.site.value) and every dock: DockId {
-    if Int(dock) < @free_places.items.size { @free_places[dock] <= room(plant, dock) }
   }
 }
 
@@ -79,11 +64,6 @@ pub spec fn is_busy_after(plant: Plant, launches: [Launch], zone: ZoneId) -> Boo
     or any launch in launches { launch.route.size > 0 and launch.route[0].zone == zone }
 }
 
-pub spec fn room(plant: Plant, dock: DockId) -> Int {
-  if Int(dock) >= plant.site.docks.size { return 0 }
-  plant.site.docks[dock].places - inside_or_coming(plant.carriers, dock)
-}
-
 pub spec fn room_after(plant: Plant, launches: [Launch], dock: DockId) -> Int {
   claim result <= room(plant, dock) + launches.size
 
@@ -100,14 +80,10 @@ pub spec fn places_used(plant: Plant, launch: Launch, dock: DockId) -> Int {
   }
 }
 
-pub spec fn bookings(legs: [Leg], dock: DockId) -> Int {
-  if legs.any(leg => leg.to == dock) { 1 } else { 0 }
-}
-
 spec fn Plan.counts_no_taken_place(self, plant: Plant) -> Bool {
   every dock: DockId {
-    if Int(dock) < @free_places.items.size {
-      @free_places[dock] <= room_after(plant, @launches, dock)
+    if Int(dock) < @vacancies.free_places.items.size {
+      @vacancies.free_places[dock] <= room_after(plant, @launches, dock)
     }
   }
 }
@@ -147,9 +123,9 @@ spec fn Plan.lists_all_holders(self, plant: Plant, orders: [Order]) -> Bool {
 spec fn Plan.has_true_holds(self) -> Bool {
   every _, hold in @holds {
     match hold {
-      :zone_busy(zone) => @busy_zones.has(zone) and not @blocked_zones.has(zone)
-      :zone_blocked(zone) => @blocked_zones.has(zone)
-      :no_room(dock) | :closed(dock) => Int(dock) < @free_places.items.size
+      :zone_busy(zone) => @busy_zones.has(zone) and not @vacancies.blocked_zones.has(zone)
+      :zone_blocked(zone) => @vacancies.blocked_zones.has(zone)
+      :no_room(dock) | :closed(dock) => Int(dock) < @vacancies.free_places.items.size
     }
   }
 }
@@ -157,14 +133,13 @@ spec fn Plan.has_true_holds(self) -> Bool {
 // Whether nothing is under way or about to be.
 pub spec fn Plan.is_idle(self, plant: Plant) -> Bool {
   @launches.is_empty()
-    and @blocked_zones.is_empty()
+    and @vacancies.blocked_zones.is_empty()
     and every _, carrier in plant.carriers { carrier.legs.is_empty() }
 }
 
 spec fn Plan.keeps_no_place(self, plant: Plant) -> Bool {
-  every usable in @usable_places.items { usable > 0 } and every dock: DockId {
-    if Int(dock) < @free_places.items.size { @free_places[dock] == room(plant, dock) }
-  }
+  every usable in @vacancies.usable_places.items { usable > 0 }
+    and @vacancies.counts_all_room_in(plant)
 }
 
 pub spec fn Plan.has_launched(self, id: CarrierId) -> Bool {
@@ -179,8 +154,8 @@ pub spec fn Plan.has_settled(self, plant: Plant, order: Order) -> Bool {
     :rack(_) => @has_launched(id)
       or (@holds.has(id)
         and (not @is_idle(plant)
-          or is_full_for(plant, order, @reserved)
-          or @closures.is_closed(order.to)))
+          or is_full_for(plant, order, @vacancies.reserved)
+          or @vacancies.closures.is_closed(order.to)))
     :dock(_) => @has_settled_in_bay(plant, id)
     :tube(_) => true
   }
@@ -190,16 +165,14 @@ spec fn Plan.has_settled_in_bay(self, plant: Plant, id: CarrierId) -> Bool {
   carrier = plant.carriers.get(id) else return false
   next = carrier.legs.first() else return false
   (@has_launched(id) or @holds.has(id))
-    and (@busy_zones.has(next.zone) or @blocked_zones.has(next.zone))
+    and (@busy_zones.has(next.zone) or @vacancies.blocked_zones.has(next.zone))
 }
 
 spec fn Plan.adds_to(self, before: Plan) -> Bool {
   before.launches.is_prefix_of(@launches)
     and every id, _ in before.holds { @holds.has(id) }
     and every zone in before.busy_zones { @busy_zones.has(zone) }
-    and identical(@blocked_zones, before.blocked_zones)
-    and identical(@closures, before.closures)
-    and identical(@reserved, before.reserved)
+    and @vacancies.has_rules_of(before.vacancies)
     and @orders == before.orders
 }
 
@@ -208,9 +181,9 @@ proof fn idle_plan_holds_nothing(plan: Plan, plant: Plant, route: [Leg], order: 
   require plan.fits(plant), plan.is_idle(plant), routes.is_route(plant.site.value, route)
   require route.size > 0,
     route[route.size - 1].to == order.to,
-    not is_full_for(plant, order, plan.reserved)
+    not is_full_for(plant, order, plan.vacancies.reserved)
   claim every leg in route {
-    Int(leg.to) < plant.site.docks.size and plan.has_room(leg.to, order.urgency)
+    Int(leg.to) < plant.site.docks.size and plan.vacancies.has_room(leg.to, order.urgency)
   }
 
   claim not plan.busy_zones.has(route[0].zone)

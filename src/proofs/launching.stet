@@ -3,11 +3,7 @@ part of launching
 
 spec fn is_plan_for(plan: Plan, start: Parts) -> Bool {
   plan.fits(start.plant)
-    and identical(plan.closures, start.closures)
-    and identical(plan.reserved, start.reserved)
-    and every zone: ZoneId {
-      plan.blocked_zones.has(zone) == (start.blowers.runs.get(zone) is some(run) and run.is_missing)
-    }
+    and plan.vacancies.is_for(start)
     and every _, journey in start.journeys.active { plan.has_settled(start.plant, journey.order) }
 }
 
@@ -97,13 +93,14 @@ proof fn leaves_no_deadlock(plan: Plan, before: Parts, after: Parts) {
     prove every id, carrier in was.carriers { now.carriers.get(id) == carrier }
     prove plan.is_idle(was)
     prove every id, journey in after.journeys.active {
-      is_full_for(now, journey.order, plan.reserved) or plan.closures.is_closed(journey.order.to)
+      is_full_for(now, journey.order, before.reserved)
+        or before.closures.is_closed(journey.order.to)
     } by {
       prove before.journeys.active.get(id) == journey
       prove plan.has_settled(was, journey.order)
       prove was.carriers.get(id) == now.carriers.get(id)
-      prove is_full_for(was, journey.order, plan.reserved)
-        or plan.closures.is_closed(journey.order.to)
+      prove is_full_for(was, journey.order, before.reserved)
+        or before.closures.is_closed(journey.order.to)
     }
   }
 }
