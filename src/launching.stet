@@ -4,9 +4,10 @@ import ./blowers { Event, only_moved }
 import ./dispatch {
   Launch, Plan, can_all_go, is_busy_after, is_in_hand, is_proper, places_used, room_after,
 }
-import ./empties { Outages, name_zones_of }
+import ./empties
 import ./journeys { Journeys, Order, out_of_numbers }
 import ./layout { DockId, ZoneId }
+import ./outages { Outages }
 import ./parts { Parts }
 import ./plant { CarrierId, has_a_route, is_in_its_zone }
 import ./vacancies { Vacancies, is_full_for, room }
@@ -23,14 +24,6 @@ pub fn launch_all(edit parts: Parts) {
   claim if (old parts).misses_no_detour() { parts.misses_no_detour() }
 
   plan = make_plan(edit parts)
-
-  // Only an empty sets out with no journey, and its station then has one coming.
-  for launch in plan.launches {
-    if not parts.journeys.active.has(launch.order.carrier) {
-      _ = parts.outages.swap_remove(launch.order.to)
-    }
-  }
-
   spec start = parts
   carry_out(edit parts, plan.launches)
   proof gives_reasons(plan, start, parts)
@@ -39,6 +32,7 @@ pub fn launch_all(edit parts: Parts) {
   parts.holds = plan.holds
 }
 
+// Decides what to launch, and remembers the promises of empties that it makes.
 fn make_plan(edit parts: Parts) -> Plan {
   proved require parts.is_in_step()
   claim never panics
@@ -46,25 +40,28 @@ fn make_plan(edit parts: Parts) -> Plan {
   claim every launch in result.launches { parts.allows(launch.order) }
 
   var plan = Plan(parts)
-  var outages = replace(edit parts.outages, Map())
-  plan.serve(parts.plant, line_for(parts, edit outages, plan.vacancies))
+  Line { orders, outages } = line_for(parts, plan.vacancies)
+  plan.serve(parts.plant, orders)
   parts.outages = outages
+  parts.outages.end_for(plan.launches, parts.journeys)
   plan
 }
 
-// Lines up the journeys, and the empties that should be sent. The vacancies are a fresh count.
-pub fn line_for(parts: Parts, edit outages: Outages, vacancies: Vacancies) -> List<Order> {
-  proved require parts.is_in_step(), vacancies.has_tables_for(parts.plant.site.value)
-  proved require name_zones_of(parts.plant.site.value, outages)
-  claim never panics
-  claim name_zones_of(parts.plant.site.value, outages)
-  claim every order in result { is_in_hand(parts.plant, order) and parts.allows(order) }
-  claim every _, journey in parts.journeys.active { result.has(journey.order) }
-  claim dispatch.has_stat_first(result)
+// The orders in turn, and the outages as they'd be if the empties among them were promised.
+pub data Line { orders: List<Order>, outages: Outages }
 
-  now = parts.blowers.now
-  restocking = empties.propose(parts.plant, parts.journeys.active, vacancies, edit outages, now)
-  dispatch.line_up(parts.journeys.oldest_first(), restocking, now)
+// Lines up the journeys, and the empties that should be sent. The vacancies are a fresh count.
+pub fn line_for(parts: Parts, vacancies: Vacancies) -> Line {
+  proved require parts.is_in_step(), vacancies.has_tables_for(parts.plant.site.value)
+  claim never panics
+  claim result.outages.rely_only_on_zones_of(parts.plant.site.value)
+  claim every order in result.orders { is_in_hand(parts.plant, order) and parts.allows(order) }
+  claim every _, journey in parts.journeys.active { result.orders.has(journey.order) }
+  claim dispatch.has_stat_first(result.orders)
+
+  (restocking, outages) = empties.propose(parts, vacancies)
+  orders = dispatch.line_up(parts.journeys.oldest_first(), restocking, parts.blowers.now)
+  Line { orders, outages }
 }
 
 fn carry_out(edit parts: Parts, launches: [Launch]) {

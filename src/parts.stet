@@ -5,9 +5,9 @@
 import ./blowers { Blowers }
 import ./closures { Closures }
 import ./dispatch { is_in_hand }
-import ./empties { Outages, name_zones_of }
 import ./journeys { Hold, Journeys, Order }
 import ./layout { DockId, ZoneId }
+import ./outages { Outages }
 import ./plant { CarrierId, Plant }
 import ./vacancies { are_stations, is_full_for }
 
@@ -17,7 +17,7 @@ pub data Parts {
   plant: Plant,
   blowers: Blowers = Blowers(),
   journeys: Journeys = Journeys(),
-  outages: Outages = Map(),
+  outages: Outages = Outages(),
   closures: Closures = Closures(),
   reserved: Set<DockId> = Set(),        // The stations whose reserve is on.
   holds: Map<CarrierId, Hold> = Map(),  // Why each waiting carrier is waiting.
@@ -32,7 +32,7 @@ pub spec fn Parts.is_in_step(self) -> Bool {
 
 // Whether the reserves and the outages name only the layout's own stations and zones.
 pub spec fn Parts.fits_its_layout(self) -> Bool {
-  are_stations(@plant.site.value, @reserved) and name_zones_of(@plant.site.value, @outages)
+  are_stations(@plant.site.value, @reserved) and @outages.rely_only_on_zones_of(@plant.site.value)
 }
 
 // Whether each carrier that's under way has a journey, and in a tube, a run with that load.

@@ -123,13 +123,12 @@ fn redirect_all(edit parts: Parts, edit line: List<Order>, chosen: Set<CarrierId
   }
 }
 
-// Draws up the line as it stands. Only deciding launches may promise an empty or set a source back,
-// so this works on a copy of the outages.
+// Draws up the line as it stands, only to see who is ahead of whom. Its outages are dropped, since
+// only a plan that launches may promise an empty or set a source back.
 fn trial_line(parts: Parts) -> List<Order> {
   proved require parts.is_in_step()
 
-  var outages = copy parts.outages
-  line_for(parts, edit outages, Vacancies(parts))
+  line_for(parts, Vacancies(parts)).orders
 }
 
 // Counts the places that are left once these orders have had their first call.
