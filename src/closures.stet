@@ -57,12 +57,31 @@ pub spec fn Closures.end_of_chain(self, station: DockId) -> DockId? {
   @end_of_chain(try closure.stand_in)
 }
 
-// Whether a station is open, or else its chain of stand-ins stops short or at the sender. OPEN
-// can't make this false, since it leaves no room for other stations in the chain.
+// Whether a load that's waiting at `from` for `to` has no stand-in that it could go to instead.
+// Either `to` is open or has no stand-in, or its stand-in is `from` and the chain stops there.
+//
+// That says more than that a new SEND wouldn't be forwarded. A longer chain might lead nowhere now,
+// and somewhere after an OPEN. This stays true after any OPEN, so OPEN has nothing to forward.
 pub spec fn Closures.has_no_detour(self, from: DockId, to: DockId) -> Bool {
   closure = @closed.get(to) else return true
   stand_in = closure.stand_in else return true
   stand_in == from and if @closed.get(from) is some(own) { own.stand_in is none }
+}
+
+// Returns the station itself if it's open, or else the first open one in its chain of stand-ins.
+fn Closures.first_open(self, asked: DockId) -> DockId? {
+  claim terminates
+  claim result == @end_of_chain(asked)
+  claim if result is some(station) { not @is_closed(station) }
+
+  var station = asked
+  while @closed.get(station) is some(closure) {
+    decreases @closed_since(station)
+
+    station = try closure.stand_in
+  }
+
+  station
 }
 
 // Returns where a SEND or a REDIRECT that names this station goes.
@@ -72,21 +91,14 @@ pub fn Closures.destination_for(self, asked: DockId) -> DockId {
   claim if not @is_closed(asked) { succeeds and result == asked }
   claim if succeeds { @end_of_chain(asked) == result } else { @end_of_chain(asked) is none }
 
-  var station = asked
-  while @closed.get(station) is some(closure) {
-    decreases @closed_since(station)
-
-    station = closure.stand_in else fail Refusal.station_closed
-  }
-
-  station
+  @first_open(asked) else fail Refusal.station_closed
 }
 
 // Whether a SEND that names a closed station goes to this one instead.
 pub fn Closures.forwards(self, asked: DockId, to: DockId) -> Bool {
   claim result == (@is_closed(asked) and @end_of_chain(asked) == to)
 
-  @is_closed(asked) and (@destination_for(asked) catch _ { return false }) == to
+  @is_closed(asked) and @first_open(asked) == to
 }
 
 // How many empties a station wants.

@@ -154,7 +154,7 @@ pub fn Network.cancel(edit self, id: JourneyId) {
   }
 
   carrier = @carrier_of(id)
-  if @parts.plant.carriers[carrier].place is not :rack(_) { fail Refusal.already_launched }
+  if @parts.plant.carriers[carrier].has_left() { fail Refusal.already_launched }
   @parts.journeys.end(carrier, :canceled, @parts.blowers.now)
   launch_all(edit @parts)
 }
@@ -234,7 +234,7 @@ fn Network.on_their_way_to(self, station: DockId) -> List<JourneyId> {
 
   @parts.journeys.active
     .filter_map((id, journey) => {
-      has_left = not @parts.plant.carriers[id].legs.is_empty()
+      has_left = @parts.plant.carriers[id].has_left()
       if has_left and journey.order.to == station { journey.id } else { none }
     })
     .sorted()

@@ -86,6 +86,7 @@ pub spec fn Parts.misses_no_detour(self) -> Bool {
   }
 }
 
+// This is kept apart from `Carrier.has_left`, so that a slip in the code can't also be in a claim.
 pub spec fn Parts.has_left(self, id: CarrierId) -> Bool {
   @plant.carriers.get(id) is some(carrier) and not carrier.legs.is_empty()
 }

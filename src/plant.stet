@@ -50,6 +50,9 @@ pub data Carrier {
   legs: List<Leg> = [],  // The legs that it hasn't finished. It has a place at the end of each.
 }
 
+// Whether a carrier that has a journey has left its station.
+pub fn Carrier.has_left(self) -> Bool { not @legs.is_empty() }
+
 // Whether the carrier is in this dock, or has booked a place in it.
 pub fn Carrier.holds(self, dock: DockId) -> Bool {
   @place == :dock(dock) or @legs.any(leg => leg.to == dock)

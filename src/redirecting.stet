@@ -1,6 +1,6 @@
 // Changes where journeys are going.
 import ./dispatch
-import ./journeys { Journey, Order }
+import ./journeys { Order }
 import ./launching { line_for }
 import ./layout { DockId, Layout }
 import ./parts { Parts }
@@ -28,83 +28,61 @@ pub fn redirect(edit parts: Parts, id: CarrierId, to: DockId) {
 // for any other whose stand-ins now lead the same way. The loads are tried first, and then the
 // empties, each in the order of the line. One that would be refused keeps its destination.
 pub fn forward(edit parts: Parts, station: DockId, stand_in: DockId) {
-  spec start = old parts
-  proved require start.is_in_step(),
-    parts.plant.site.is_station(stand_in),
-    not parts.closures.is_closed(stand_in)
-  claim has_forwarded(start, parts, station, stand_in)
-  claim every id: CarrierId { not could_go_to(parts, id, stand_in) }
+  proved require parts.is_in_step(), parts.plant.site.is_station(stand_in)
+  proved require not parts.closures.is_closed(stand_in)
+
+  // The only detours to be had are those that this closure has made, which end at its stand-in.
+  proved require every id, journey in parts.journeys.active {
+    Order { from, to, .. } = journey.order
+    parts.has_left(id)
+      or parts.closures.has_no_detour(from, to)
+      or (from != stand_in and parts.closures.end_of_chain(to) == stand_in)
+  }
+
+  claim has_redirected_some(old parts, parts, stand_in), parts.misses_no_detour()
+  claim every id, journey in old parts.journeys.active {
+    parts.journeys.active.get(id) == journey
+      or journey.order.to == station
+      or (parts.closures.is_closed(journey.order.to) and not (old parts).has_left(id))
+  }
 
   var line = trial_line(parts)
-  for pass, are_empties in [false, true] {
-    invariant has_forwarded(start, parts, station, stand_in)
-    invariant are_between_stations(parts.plant.site.value, line)
-    invariant every id, _ in start.journeys.active { is_in_line(line, id) }
-    invariant every id: CarrierId {
-      if could_go_to(parts, id, stand_in) {
-        pass == 0 or (pass == 1 and parts.journeys.active[id].order.load is :empty)
-      }
-    }
-
-    chosen = to_forward(parts, station, stand_in, are_empties)
-    if chosen.is_empty() { continue }
-    redirect_all(edit parts, edit line, chosen, stand_in)
-  }
+  orders = parts.journeys.active
+    .map((_, journey) => journey.order)
+    .filter(order => should_forward(parts, order, station, stand_in))
+  loads = Set.of(orders.filter(order => order.load is not :empty).map(order => order.carrier))
+  empties = Set.of(orders.filter(order => order.load is :empty).map(order => order.carrier))
+  redirect_all(edit parts, edit line, loads, stand_in)
+  redirect_all(edit parts, edit line, empties, stand_in)
 }
 
-// Returns the carriers of the loads, or else of the empties, that a CLOSE tries to forward.
-fn to_forward(
-  parts: Parts,
-  station: DockId,
-  stand_in: DockId,
-  are_empties: Bool,
-) -> Set<CarrierId> {
-  claim every id in result {
-    parts.journeys.active.get(id) is some(journey)
-      and (journey.order.to == station
-        or (parts.closures.is_closed(journey.order.to)
-          and parts.plant.carriers[id].legs.is_empty()))
-  }
-
-  claim every id, journey in parts.journeys.active {
-    Order { to, load, .. } = journey.order
-    if (load is :empty) == are_empties and parts.plant.carriers[id].legs.is_empty() {
-      result.has(id)
-        or not parts.closures.is_closed(to)
-        or parts.closures.end_of_chain(to) != stand_in
-    }
-  }
-
-  Set.of(parts.journeys.active.keys().filter(id => {
-    Order { to, load, .. } = parts.journeys.active[id].order
-    is_waiting = parts.plant.carriers[id].legs.is_empty()
-    (load is :empty) == are_empties
-      and (to == station or (is_waiting and parts.closures.forwards(to, stand_in)))
-  }))
+// Whether closing a station, with this stand-in, is a reason to try to redirect an order.
+fn should_forward(parts: Parts, order: Order, station: DockId, stand_in: DockId) -> Bool {
+  is_waiting = not parts.plant.carriers[order.carrier].has_left()
+  order.to == station or (is_waiting and parts.closures.forwards(order.to, stand_in))
 }
 
 // Tries to redirect each of these carriers, in its place in line, and keeps the line up to date.
 fn redirect_all(edit parts: Parts, edit line: List<Order>, chosen: Set<CarrierId>, to: DockId) {
   spec start = old parts
-  proved require start.is_in_step(), parts.plant.site.is_station(to)
-  proved require are_between_stations(parts.plant.site.value, line)
-  claim has_redirected_some(start, parts, chosen, to)
-  claim are_between_stations(parts.plant.site.value, line), has_same_carriers(old line, line)
+  spec site = start.plant.site.value
+  proved require start.is_in_step(), site.is_station(to), are_between_stations(site, line)
+  claim has_redirected_some(start, parts, to), leaves_the_rest(start, parts, chosen)
+  claim are_between_stations(site, line), has_same_carriers(old line, line)
   claim every id in chosen {
-    if is_in_line(old line, id) { has_tried(start, parts.journeys.active, id, to) }
+    if is_in_line(old line, id) { has_tried(start, parts, id, to) }
   }
+
+  if chosen.is_empty() { return }
 
   // One count is carried down the line. A new one for each of 1,000 journeys would take seconds.
   var vacancies = Vacancies(parts)
   for at in 0..line.size {
-    invariant has_redirected_some(start, parts, chosen, to)
-    invariant vacancies.promises_only_room_in(parts.plant),
-      are_between_stations(parts.plant.site.value, line)
+    invariant has_redirected_some(start, parts, to), leaves_the_rest(start, parts, chosen)
+    invariant vacancies.promises_only_room_in(parts.plant), are_between_stations(site, line)
     invariant identical(vacancies.reserved, parts.reserved), has_same_carriers(old line, line)
     invariant every done in 0..at {
-      if chosen.has(line[done].carrier) {
-        has_tried(start, parts.journeys.active, line[done].carrier, to)
-      }
+      if chosen.has(line[done].carrier) { has_tried(start, parts, line[done].carrier, to) }
     }
 
     id = line[at].carrier
@@ -147,7 +125,7 @@ fn keep_places_for(edit vacancies: Vacancies, plant: Plant, order: Order) {
   proved require plant.site.is_station(order.from), plant.site.is_station(order.to)
   claim vacancies.promises_only_room_in(plant), vacancies.has_rules_of(old vacancies)
 
-  if plant.carriers[order.carrier].place is not :rack(_) { return }
+  if plant.carriers[order.carrier].has_left() { return }
   route = routes.between(plant.site.value, order.from, order.to)
   if vacancies.lasting_hold(order, route) is none { vacancies.give_first_call(order, route) }
 }
@@ -181,7 +159,7 @@ fn change_destination(edit parts: Parts, vacancies: Vacancies, id: CarrierId, to
 
   carrier = parts.plant.carriers[id]
   proof has_a_route(parts.plant, id)
-  if carrier.place is :rack(_) {
+  if not carrier.has_left() {
     if to == order.from { fail Refusal.same_station }
   } else {
     legs = new_legs(parts.plant.site.value, carrier, to) else fail Refusal.too_late

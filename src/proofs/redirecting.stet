@@ -10,59 +10,31 @@ pub spec fn has_redirected(before: Parts, after: Parts, id: CarrierId, to: DockI
     and after.journeys.active.get(id) == journey.bound_for(to)
 }
 
-// Whether all that has happened is that some journeys now go to a station's stand-in. Each was
-// bound for that station, or was waiting to leave for another that's closed.
-pub spec fn has_forwarded(before: Parts, after: Parts, station: DockId, stand_in: DockId) -> Bool {
-  after.is_in_step()
-    and after.has_settings_of(before)
-    and after.plant.carriers.size == before.plant.carriers.size
-    and every id: CarrierId {
-      (after.journeys.active.get(id) == before.journeys.active.get(id)
-          and after.has_left(id) == before.has_left(id))
-        or (before.journeys.active.get(id) is some(journey)
-          and (journey.order.to == station
-            or (before.closures.is_closed(journey.order.to) and not before.has_left(id)))
-          and after.journeys.active.get(id) == journey.bound_for(stand_in))
-    }
-}
-
-// Whether all that has happened is that some of these carriers' journeys have a new destination.
-spec fn has_redirected_some(
-  before: Parts,
-  after: Parts,
-  chosen: Set<CarrierId>,
-  to: DockId,
-) -> Bool {
+// Whether all that has happened is that some journeys now go to this station.
+pub spec fn has_redirected_some(before: Parts, after: Parts, to: DockId) -> Bool {
   after.is_in_step()
     and after.has_settings_of(before)
     and after.plant.carriers.size == before.plant.carriers.size
     and every id: CarrierId {
       after.has_left(id) == before.has_left(id)
         and (after.journeys.active.get(id) == before.journeys.active.get(id)
-          or (chosen.has(id)
-            and before.journeys.active.get(id) is some(journey)
+          or (before.journeys.active.get(id) is some(journey)
             and after.journeys.active.get(id) == journey.bound_for(to)))
     }
 }
 
-// Whether a load is waiting for a closed station, though a new SEND would go to this stand-in.
-pub spec fn could_go_to(state: Parts, id: CarrierId, stand_in: DockId) -> Bool {
-  state.journeys.active.get(id) is some(journey)
-    and not state.has_left(id)
-    and state.closures.is_closed(journey.order.to)
-    and state.closures.end_of_chain(journey.order.to) == stand_in
-    and journey.order.from != stand_in
+// Whether only these carriers' journeys have changed.
+spec fn leaves_the_rest(before: Parts, after: Parts, chosen: Set<CarrierId>) -> Bool {
+  every id: CarrierId {
+    chosen.has(id) or after.journeys.active.get(id) == before.journeys.active.get(id)
+  }
 }
 
 // Whether a journey now has this destination, unless it had left or that's its own station.
-spec fn has_tried(
-  before: Parts,
-  after: Map<CarrierId, Journey>,
-  id: CarrierId,
-  to: DockId,
-) -> Bool {
+spec fn has_tried(before: Parts, after: Parts, id: CarrierId, to: DockId) -> Bool {
   before.has_left(id)
-    or (after.get(id) is some(journey) and (journey.order.to == to or journey.order.from == to))
+    or (after.journeys.active.get(id) is some(journey)
+      and (journey.order.to == to or journey.order.from == to))
 }
 
 spec fn is_in_line(line: [Order], id: CarrierId) -> Bool {
