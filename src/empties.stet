@@ -34,7 +34,7 @@ pub fn propose(parts: Parts, vacancies: Vacancies) -> (List<Restock>, Outages) {
   counts = count_supplies(parts, vacancies)
   prove every supply in counts { site.is_station(supply.station) }
 
-  run_out = counts.filter(each => each.has_run_out()).map(each => each.station)
+  run_out = counts.filter_map(each => if each.has_run_out() { each.station } else { none })
   var outages = parts.outages.updated(run_out, now)
   var candidates = candidates_by_zone(site, counts), restocking = List<Restock>()
 
@@ -64,18 +64,21 @@ pub fn propose(parts: Parts, vacancies: Vacancies) -> (List<Restock>, Outages) {
 }
 
 // Lists the stations that are short and have room for an empty. Those that have been out the
-// longest come first, and then those that have the fewest.
+// longest come first, and then those that have the fewest. Ties go in the layout's order.
 fn short_stations(
   counts: [Supply],
   vacancies: Vacancies,
   outages: Outages,
   now: Duration,
 ) -> List<DockId> {
-  // No empty is more than urgent, so none can have a reserved place.
-  counts
-    .filter(each => each.expected() < each.wanted and vacancies.has_room(each.station, :urgent))
-    .sorted_by(each => (each.expected(), outages.since(each.station) else now))
-    .map(each => each.station)
+  shortages = counts.filter_map(each => {
+    // No empty is more than urgent, so none can have a reserved place.
+    is_short = each.expected() < each.wanted and vacancies.has_room(each.station, :urgent)
+    if not is_short { return none }
+    (each.expected(), outages.since(each.station) else now, each.station)
+  })
+
+  shortages.sorted().map(((_, _, station)) => station)
 }
 
 // Returns the source of a station's empty, and the urgency and time with which that goes in line.
