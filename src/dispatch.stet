@@ -40,7 +40,7 @@ pub fn Plan.new(parts: Parts) -> Plan {
   proved require parts.is_in_step()
   claim never panics
   claim result.fits(parts.plant), result.launches.is_empty(), result.orders.is_empty()
-  claim result.vacancies.is_for(parts)
+  claim result.vacancies.is_for(parts), result.vacancies.has_no_count_below(0)
 
   Plan { busy_zones: zones_in_use(parts.plant), vacancies: Vacancies(parts) }
 }
@@ -88,7 +88,7 @@ pub spec fn has_stat_first(line: [Order]) -> Bool {
 // Gives each order in the line its turn.
 pub fn Plan.serve(edit self, plant: Plant, line: [Order]) {
   proved require @fits(plant), @orders.is_empty(), every order in line { is_in_hand(plant, order) }
-  proved require has_stat_first(line)
+  proved require has_stat_first(line), @vacancies.has_no_count_below(0)
   claim never panics
   claim @fits(plant), @orders == line, @vacancies.has_rules_of(old @vacancies)
   claim every order in line { @has_settled(plant, order) }
@@ -115,7 +115,7 @@ pub fn Plan.serve(edit self, plant: Plant, line: [Order]) {
   for done, order in line {
     invariant @fits(plant), @orders == line, @vacancies.has_rules_of(old @vacancies)
     invariant every at in 0..done { @has_settled(plant, line[at]) }
-    invariant @lists_all_holders(plant, line)
+    invariant @lists_all_holders(plant, line), @vacancies.has_no_count_below(-done)
 
     match plant.carriers[order.carrier].place {
       :rack(_) => @leave_station(plant, order)
@@ -143,9 +143,10 @@ fn Plan.leave_station(edit self, plant: Plant, order: Order) {
   proved require @fits(plant), @orders.has(order), is_in_hand(plant, order)
   proved require plant.carriers[order.carrier].place is :rack(_)
   proved require @lists_all_holders(plant, @orders)
+  proved require @vacancies.has_no_count_below(Int.min_value() + 1)
   claim never panics
   claim @fits(plant), @adds_to(old self), @lists_all_holders(plant, @orders)
-  claim @has_settled(plant, order)
+  claim @has_settled(plant, order), @vacancies.has_lost_at_most(1, old @vacancies)
 
   route = routes.between(plant.site.value, order.from, order.to)
   if @vacancies.lasting_hold(order, route) is some(lasting) {
@@ -162,6 +163,7 @@ fn Plan.leave_station(edit self, plant: Plant, order: Order) {
 
   for leg in needed {
     invariant @fits(plant), @adds_to(old self), @lists_all_holders(plant, @orders)
+    invariant @vacancies.has_lost_at_most(0, old @vacancies)
 
     @make_way(plant, leg.to, route[0].zone, order.urgency)
   }
@@ -182,6 +184,7 @@ fn Plan.make_way(edit self, plant: Plant, dock: DockId, own_zone: ZoneId, urgenc
   proved require @lists_all_holders(plant, @orders)
   claim never panics
   claim @fits(plant), @adds_to(old self), @lists_all_holders(plant, @orders)
+  claim @vacancies.has_lost_at_most(0, old @vacancies)
 
   // Whoever asks, the dock is left full only if each carrier that's in the way has had a turn.
   claim @vacancies.has_room(dock, urgency) or every order in @orders {
@@ -241,7 +244,7 @@ fn Plan.leave_bay(edit self, plant: Plant, order: Order) {
   proved require plant.carriers[order.carrier].place is :dock(_)
   claim never panics
   claim @fits(plant), @adds_to(old self)
-  claim @has_settled(plant, order)
+  claim @has_settled(plant, order), @vacancies.has_lost_at_most(0, old @vacancies)
   claim every id: CarrierId {
     @served.has(id) == (id == order.carrier or (old @served).has(id))
   }
@@ -267,6 +270,7 @@ fn Plan.book_and_launch(edit self, _plant: Plant, order: Order, route: [Leg]) {
   proved require not @busy_zones.has(route[0].zone), not @vacancies.closures.is_closed(order.to)
   claim never panics
   claim @fits(_plant), @adds_to(old self), @has_launched(order.carrier)
+  claim @vacancies.has_lost_at_most(1, old @vacancies)
 
   @vacancies.book(route)
   @launch(Launch { order, route })

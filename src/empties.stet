@@ -5,7 +5,7 @@
 // outage, with the source that it was promised and those that were set back (outages.stet).
 import ./dispatch { Restock }
 import ./journeys { Order, Urgency }
-import ./layout { DockId, ZoneId }
+import ./layout { DockId, Layout, ZoneId }
 import ./outages { Outages }
 import ./parts { Parts }
 import ./supplies {
@@ -54,7 +54,8 @@ pub fn propose(parts: Parts, vacancies: Vacancies) -> (List<Restock>, Outages) {
       site.zone_of(to),
       () => open_sources(site, vacancies, candidates, to),
     )
-    (source, urgency, since) = choose(edit outages, to, sources, candidates, now) else continue
+    (source, urgency, since) =
+      choose(edit outages, site, to, sources, candidates, now) else continue
     Candidate { carrier, from, .. } =
       candidates[source.zone].pop() else panic("that zone has a candidate")
     restocking.push(Restock { order: Order { carrier, from, to, urgency, load: :empty }, since })
@@ -85,16 +86,23 @@ fn short_stations(
 // One that has run out may borrow. One that's only short gets the nearest surplus, and goes last.
 fn choose(
   edit outages: Outages,
+  site: Layout,
   station: DockId,
   sources: [Source],
   candidates: Candidates,
   now: Duration,
 ) -> (Source, Urgency, Duration)? {
+  proved require outages.rely_only_on_zones_of(site), candidates.items.size == site.zones.size
+  proved require every source in sources { Int(source.zone) < site.zones.size }
+  claim never panics
+  claim outages.rely_only_on_zones_of(site)
+  claim if result is some((source, _, _)) { sources.has(source) and source.has_any_of(candidates) }
+
   if outages.since(station) is none {
     surplus = try sources.first_where(each => not each.may_lend and each.has_any_of(candidates))
     return (surplus, :routine, now)
   }
 
-  (source, since) = try outages.renew_promise(station, sources, candidates, now)
+  (source, since) = try outages.renew_promise(site, station, sources, candidates, now)
   (source, :urgent, since)
 }

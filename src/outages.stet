@@ -45,12 +45,18 @@ pub fn Outages.since(self, station: DockId) -> Duration? { @by_station.get(stati
 // promise. Returns its source, and the time from which its empty goes in line.
 pub fn Outages.renew_promise(
   edit self,
+  _site: Layout,
   station: DockId,
   sources: [Source],
   candidates: Candidates,
   now: Duration,
 ) -> (Source, Duration)? {
-  proved require @since(station) is not none
+  proved require @since(station) is not none, @rely_only_on_zones_of(_site)
+  proved require candidates.items.size == _site.zones.size
+  proved require every source in sources { Int(source.zone) < _site.zones.size }
+  claim never panics
+  claim @rely_only_on_zones_of(_site)
+  claim if result is some((source, _)) { sources.has(source) and source.has_any_of(candidates) }
 
   edit outage = @by_station[station]
   outage.set_back_if_let_down(candidates, now)

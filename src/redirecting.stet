@@ -47,19 +47,50 @@ pub fn forward(edit parts: Parts, station: DockId, stand_in: DockId) {
   }
 
   var line = trial_line(parts)
-  orders = parts.journeys.active
-    .map((_, journey) => journey.order)
-    .filter(order => should_forward(parts, order, station, stand_in))
-  loads = Set.of(orders.filter(order => order.load is not :empty).map(order => order.carrier))
-  empties = Set.of(orders.filter(order => order.load is :empty).map(order => order.carrier))
+  prove every id, _ in parts.journeys.active { is_in_line(line, id) }
+
+  chosen = to_forward(parts, station, stand_in)
+  empties = Set.of(chosen.keys().filter(id => parts.journeys.active[id].order.load is :empty))
+  loads = chosen.difference(empties)
+  prove every id: CarrierId { chosen.has(id) == (loads.has(id) or empties.has(id)) }
   redirect_all(edit parts, edit line, loads, stand_in)
+  prove every id, _ in old parts.journeys.active { is_in_line(line, id) }
   redirect_all(edit parts, edit line, empties, stand_in)
+  prove leaves_the_rest(old parts, parts, chosen)
+  prove every id in loads { has_tried(old parts, parts, id, stand_in) }
+  prove every id in empties { has_tried(old parts, parts, id, stand_in) }
+  prove has_redirected_some(old parts, parts, stand_in)
+  prove every id, journey in parts.journeys.active {
+    if not parts.has_left(id) {
+      parts.closures.has_no_detour(journey.order.from, journey.order.to)
+    }
+  } by {
+    prove (old parts).journeys.active.has(id)
+    cases journey.order.to == stand_in
+    cases chosen.has(id)
+  }
 }
 
-// Whether closing a station, with this stand-in, is a reason to try to redirect an order.
-fn should_forward(parts: Parts, order: Order, station: DockId, stand_in: DockId) -> Bool {
-  is_waiting = not parts.plant.carriers[order.carrier].has_left()
-  order.to == station or (is_waiting and parts.closures.forwards(order.to, stand_in))
+// Returns the carriers of the journeys that a CLOSE tries to forward.
+fn to_forward(parts: Parts, station: DockId, stand_in: DockId) -> Set<CarrierId> {
+  claim every id in result {
+    parts.journeys.active.get(id) is some(journey)
+      and (journey.order.to == station
+        or (parts.closures.is_closed(journey.order.to) and not parts.has_left(id)))
+  }
+
+  claim every id, journey in parts.journeys.active {
+    to = journey.order.to
+    if parts.closures.is_closed(to) and parts.closures.end_of_chain(to) == stand_in {
+      result.has(id) or parts.has_left(id)
+    }
+  }
+
+  Set.of(parts.journeys.active.keys().filter(id => {
+    to = parts.journeys.active[id].order.to
+    is_waiting = not parts.plant.carriers[id].has_left()
+    to == station or (is_waiting and parts.closures.forwards(to, stand_in))
+  }))
 }
 
 // Tries to redirect each of these carriers, in its place in line, and keeps the line up to date.
@@ -81,6 +112,7 @@ fn redirect_all(edit parts: Parts, edit line: List<Order>, chosen: Set<CarrierId
     invariant has_redirected_some(start, parts, to), leaves_the_rest(start, parts, chosen)
     invariant vacancies.promises_only_room_in(parts.plant), are_between_stations(site, line)
     invariant identical(vacancies.reserved, parts.reserved), has_same_carriers(old line, line)
+    invariant vacancies.has_no_count_below(-2 * at)
     invariant every done in 0..at {
       if chosen.has(line[done].carrier) { has_tried(start, parts, line[done].carrier, to) }
     }
@@ -113,9 +145,15 @@ fn trial_line(parts: Parts) -> List<Order> {
 fn vacancies_behind(parts: Parts, ahead: [Order]) -> Vacancies {
   proved require are_between_stations(parts.plant.site.value, ahead)
   claim result.promises_only_room_in(parts.plant), identical(result.reserved, parts.reserved)
+  claim result.has_no_count_below(-ahead.size)
 
   var vacancies = Vacancies(parts)
-  for order in ahead { keep_places_for(edit vacancies, parts.plant, order) }
+  for done, order in ahead {
+    invariant vacancies.has_no_count_below(-done)
+
+    keep_places_for(edit vacancies, parts.plant, order)
+  }
+
   vacancies
 }
 
@@ -123,7 +161,9 @@ fn vacancies_behind(parts: Parts, ahead: [Order]) -> Vacancies {
 fn keep_places_for(edit vacancies: Vacancies, plant: Plant, order: Order) {
   proved require vacancies.promises_only_room_in(plant)
   proved require plant.site.is_station(order.from), plant.site.is_station(order.to)
+  proved require vacancies.has_no_count_below(Int.min_value() + 1)
   claim vacancies.promises_only_room_in(plant), vacancies.has_rules_of(old vacancies)
+  claim vacancies.has_lost_at_most(1, old vacancies)
 
   if plant.carriers[order.carrier].has_left() { return }
   route = routes.between(plant.site.value, order.from, order.to)

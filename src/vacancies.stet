@@ -33,7 +33,7 @@ pub spec fn is_full_for(plant: Plant, order: Order, reserved: Set<DockId>) -> Bo
 // Starts at the head of the line, where nobody has first call on anything yet.
 pub fn Vacancies.new(parts: Parts) -> Vacancies {
   claim never panics
-  claim result.is_for(parts), result.counts_all_room_in(parts.plant)
+  claim result.is_for(parts), result.counts_all_room_in(parts.plant), result.has_no_count_below(0)
   claim if result.blocked_zones.is_empty() {
     every usable in result.usable_places.items { usable > 0 }
   }
@@ -159,8 +159,16 @@ pub fn Vacancies.hold_by_jam(self, route: [Leg]) -> Hold? {
 // A full bay's count goes below 0, so that a place that's given up later goes to those who were
 // waiting for it.
 pub fn Vacancies.give_first_call(edit self, order: Order, route: [Leg]) {
-  if not @has_room(order.to, order.urgency) { return }
-  for leg in route { @free_places[leg.to] -= 1 }
+  proved require routes.has_no_repeats(route), @has_no_count_below(Int.min_value() + 1)
+  proved require Int(order.to) < @free_places.items.size
+  proved require every leg in route { Int(leg.to) < @free_places.items.size }
+  claim never panics
+  claim identical(self, Vacancies { ..old self, free_places: @free_places })
+  claim @has_lost_at_most(1, old self)
+  claim every at, free in @free_places.items { free <= (old @free_places.items)[at] }
+  claim if not (old self).has_room(order.to, order.urgency) { identical(self, old self) }
+
+  if @has_room(order.to, order.urgency) { subtract_bookings(edit @free_places, route) }
 }
 
 // Counts the places that a carrier books as it leaves its station.

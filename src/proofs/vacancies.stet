@@ -47,3 +47,13 @@ pub spec fn Vacancies.promises_only_room_in(self, plant: Plant) -> Bool {
     if Int(dock) < @free_places.items.size { @free_places[dock] <= room(plant, dock) }
   }
 }
+
+// Each turn takes at most a place or two from a dock's count, which is why none overflows.
+pub spec fn Vacancies.has_no_count_below(self, floor: Int) -> Bool {
+  every free in @free_places.items { free >= floor }
+}
+
+pub spec fn Vacancies.has_lost_at_most(self, places: Int, before: Vacancies) -> Bool {
+  @free_places.items.size == before.free_places.items.size
+    and every at, free in @free_places.items { free >= before.free_places.items[at] - places }
+}
