@@ -1,5 +1,6 @@
 import ./fixtures { ask, field, hospital, ring, rows, send, state_of, time_of, value_of }
 import ./network { Network }
+import ./rush { Rush }
 
 test "a closed station gives up all its empties, and wants them again once it's open" {
   var network = Network(hospital)
@@ -310,4 +311,27 @@ test "CLOSE forwards both an empty and a fragile load if the stand-in has room" 
   for id in [1, 2] { expect field(network, id, "to") == "pediatrics" }
   expect state_of(network, 1) == "state=delivered ended=49.875 asked=oncology"
   expect state_of(network, 2) == "state=delivered ended=102.750 asked=oncology"
+}
+
+test "however many empties are on their way, CLOSE forwards a lone load that REDIRECT would" (
+  seed: u64,
+) {
+  var rush = Rush(seed)
+  stations = rush.stations()
+  for ward in stations {
+    var trial = copy rush
+    store = rush.other_station(ward, is_near: false)
+    for _ in 0..4 { _ = ask(edit trial.network, "ADD {trial.name(store)}") }
+    _ = trial.clear_out(ward)
+    trial.network.advance(125ms * rush.rng.below(80))
+    load = trial.load(rush.other_station(ward, is_near: false), ward, :routine)
+    trial.network.advance(125ms * rush.rng.below(40))
+    for stand_in in stations.filter(station => station != ward) {
+      var redirected = copy trial.network, closed = copy trial.network
+      if ask(edit redirected, "REDIRECT {load} {trial.name(stand_in)}").starts_with("OK") {
+        _ = rows(edit closed, "CLOSE {trial.name(ward)} {trial.name(stand_in)}")
+        expect field(closed, load, "to") == trial.name(stand_in)
+      }
+    }
+  }
 }

@@ -1,5 +1,6 @@
-import ./fixtures { ask, field, hospital, rows, send, state_of }
+import ./fixtures { ask, field, hospital, rows, send, state_of, value_of }
 import ./network { Network }
+import ./rush { Rush }
 
 // Lands one load in a station's bin, and sends it another that a jam will catch.
 fn land_one_and_jam_one(edit network: Network, station: Str) {
@@ -51,4 +52,29 @@ test "FULL lists a bin whose other place is booked from a bay, until that carrie
   expect state_of(network, 2) == "state=removed ended=200.000"
   expect ask(edit network, "FULL") == "OK 0"
   expect rows(edit network, "BAYS").all(row => row.contains("holding=0 incoming=0"))
+}
+
+test "behind a jam, FULL lists each bin whose unloading a load is waiting for, and no empty one" (
+  seed: u64,
+) {
+  var rush = Rush(seed)
+  if rush.rng.chance(0.5) { _ = rush.reserve_all() }
+  rush.warm_up()
+  rush.block_a_zone()
+  for to in rush.stations() {
+    for _ in 0..3 {
+      rush.load(rush.other_station(to, is_near: true), to, :urgent)
+    }
+  }
+
+  rush.network.advance(1h)
+  full = rows(edit rush.network, "FULL")
+  for row in rows(edit rush.network, "STATIONS") {
+    reason = "reason=no_room:{value_of(row, "station")}"
+    if value_of(row, "holding") == "0" {
+      expect not full.has(row)
+    } else if rows(edit rush.network, "JOURNEYS").any(journey => journey.ends_with(reason)) {
+      expect full.has(row)
+    }
+  }
 }
