@@ -1,4 +1,6 @@
-import ./fixtures { ask, field, hospital, ring, rows, send, state_of, time_of, value_of }
+import ./fixtures {
+  ask, field, hospital, land_loads, ring, rows, send, state_of, time_of, value_of,
+}
 import ./network { Network }
 import ./rush { Rush }
 
@@ -170,8 +172,7 @@ test "CLOSE forwards each journey that it can, and one that starts at the stand-
 
 test "a stand-in's last place goes to the first in line, and stays theirs after OPEN" {
   var network = Network(hospital)
-  send(edit network, "storeroom any oncology routine")
-  network.advance(100s)
+  land_loads(edit network, "oncology")
   send(edit network, "storeroom any icu routine")
   send(edit network, "maternity any icu stat")
   expect rows(edit network, "CLOSE icu oncology") == ["journey=2"]
@@ -185,8 +186,7 @@ test "a stand-in's last place goes to the first in line, and stays theirs after 
 
 test "a stat load that's forwarded before it leaves has first call on the stand-in's last place" {
   var network = Network(hospital)
-  send(edit network, "storeroom any oncology routine")
-  network.advance(100s)
+  land_loads(edit network, "oncology")
   for urgency in ["routine", "stat"] { send(edit network, "storeroom any icu {urgency}") }
   expect rows(edit network, "CLOSE icu oncology") == ["journey=2"]
   network.advance(100s)
@@ -263,8 +263,7 @@ test "no load waits for a closed station while a new SEND between the two would 
 
 test "a journey that has left for another closed station isn't tried again" {
   var network = Network(hospital)
-  for _ in 0..2 { send(edit network, "storeroom any oncology routine") }
-  network.advance(200s)
+  land_loads(edit network, "oncology", count: 2)
   under_way = send(edit network, "storeroom any icu routine")
   expect rows(edit network, "CLOSE icu oncology") == ["journey={under_way}"]
   expect ask(edit network, "CLOSE oncology pediatrics") == "OK 0"
@@ -273,8 +272,7 @@ test "a journey that has left for another closed station isn't tried again" {
 
 test "a load that's tried again has first call on the stand-in's last place, in its turn" {
   var network = Network(hospital)
-  send(edit network, "storeroom any oncology routine")
-  network.advance(100s)
+  land_loads(edit network, "oncology")
   under_way = send(edit network, "storeroom any surgery urgent")
   send(edit network, "emergency any icu routine")
   (urgency, listed) = each<(Text, List<Text>)>(("stat", ["journey={under_way}"]), ("routine", []))

@@ -1,4 +1,4 @@
-import ./fixtures { ask, field, hospital, ring, rows, send, state_of, time_of }
+import ./fixtures { ask, field, hospital, land_loads, ring, rows, send, state_of, time_of }
 import ./layout_file
 import ./network { Network }
 
@@ -19,8 +19,7 @@ test "the most urgent journey goes next, and then the oldest" {
 
 test "a carrier waits at its station for a full bin, and doesn't hold up others" {
   var network = Network(hospital)
-  for _ in 0..2 { send(edit network, "storeroom any oncology routine") }
-  network.advance(10m)
+  land_loads(edit network, "oncology", count: 2)
   held = send(edit network, "storeroom any oncology stat")
   other = send(edit network, "storeroom any maternity routine")
   network.advance(10m)
@@ -221,15 +220,9 @@ test "a routine load gets into the bin of a station that keeps running out of em
   expect field(network, load, "state") == "delivered"
 }
 
-fn with_oncology_full() -> Network {
-  var network = Network(hospital)
-  for _ in 0..2 { send(edit network, "storeroom any oncology routine") }
-  network.advance(200s)
-  network
-}
-
 test "a routine load that has waited 300 s goes ahead of a later urgent one, but not a stat one" {
-  var network = with_oncology_full()
+  var network = Network(hospital)
+  land_loads(edit network, "oncology", count: 2)
   routine = send(edit network, "storeroom any oncology routine")
   network.advance(310s)
   urgent = send(edit network, "storeroom any oncology urgent")
@@ -242,7 +235,8 @@ test "a routine load that has waited 300 s goes ahead of a later urgent one, but
 }
 
 test "a routine load that has waited less stays behind a later urgent one" {
-  var network = with_oncology_full()
+  var network = Network(hospital)
+  land_loads(edit network, "oncology", count: 2)
   routine = send(edit network, "storeroom any oncology routine")
   network.advance(200s)
   urgent = send(edit network, "storeroom any oncology urgent")
@@ -254,7 +248,8 @@ test "a routine load that has waited less stays behind a later urgent one" {
 }
 
 test "an urgent load never rises to stat" {
-  var network = with_oncology_full()
+  var network = Network(hospital)
+  land_loads(edit network, "oncology", count: 2)
   urgent = send(edit network, "storeroom any oncology urgent")
   network.advance(400s)
   stats = List.filled_by(2, _ => send(edit network, "storeroom any oncology stat"))
@@ -298,7 +293,8 @@ test "a routine empty that has waited 300 s in a bay goes in line as an urgent o
 }
 
 test "a routine load that has waited 300 s stays behind an urgent one that was sent before it" {
-  var network = with_oncology_full()
+  var network = Network(hospital)
+  land_loads(edit network, "oncology", count: 2)
   ids = ["urgent", "routine", "urgent"].map(
     urgency => send(edit network, "storeroom any oncology {urgency}")
   )

@@ -1,4 +1,4 @@
-import ./fixtures { ask, field, hospital, ring, rows, send, state_of, value_of }
+import ./fixtures { ask, field, hospital, land_loads, ring, rows, send, state_of, value_of }
 import ./layout_file
 import ./network { Network }
 
@@ -55,13 +55,20 @@ test "a station that has run out borrows one empty, ahead of routine traffic" {
   expect empties(edit network) == "9 3 1 3 2 2 2 2 1"
 }
 
-test "no station gives up its last empty" {
+// Leaves each station with only its first empty, which it won't give up.
+fn with_none_to_spare() -> Network {
   var network = Network(hospital)
-  kept = [1, 13, 17, 19, 22, 24, 26, 28]
-  for id in 1..=30 {
-    if not kept.has(id) { expect ask(edit network, "REMOVE {id}") == "OK" }
+  for station in hospital.stations() {
+    on_rack = network.empties_at(station)
+    for id in on_rack[1..] { expect ask(edit network, "REMOVE {id}") == "OK" }
   }
 
+  network
+}
+
+test "no station gives up its last empty" {
+  var network = with_none_to_spare()
+  expect ask(edit network, "REMOVE 30") == "OK"  // That's oncology's.
   expect ask(edit network, "JOURNEYS") == "OK 0"
   expect empties(edit network) == "1 1 1 1 1 1 1 1 0"
 }
@@ -160,16 +167,6 @@ test "every station of the hospital gets its share while they all send to the la
   expect senders.filter(station => (sent_to.get(station) else 0) < 15) == []
 }
 
-// Leaves each station with one empty, which it won't give up.
-fn with_none_to_spare() -> Network {
-  var network = Network(hospital)
-  for id in 1..=30 {
-    if not [1, 13, 17, 19, 22, 24, 26, 28, 30].has(id) { _ = ask(edit network, "REMOVE {id}") }
-  }
-
-  network
-}
-
 test "any break in being out puts a station behind one that has had none" {
   var network = with_none_to_spare()
   for id in [22, 30] {  // These are icu's and oncology's.
@@ -235,8 +232,7 @@ test "an empty goes in line as an urgent journey that was sent when its station 
 
 test "an empty has first call on its bin before a later urgent load, but never before a stat one" {
   var network = Network(hospital)
-  send(edit network, "storeroom any oncology routine")
-  network.advance(100s)
+  land_loads(edit network, "oncology")
 
   // The nearest empty to borrow is in the wards, whose blower is busy.
   send(edit network, "maternity any pediatrics routine")

@@ -99,6 +99,13 @@ pub fn send(edit network: Network, arguments: Str) -> ignorable Int {
   value_of(ask(edit network, "SEND {arguments}"), "journey").to_int() else panic("not a number")
 }
 
+// In an idle hospital, sends routine loads from the storeroom, and waits 100 s for each to land.
+pub fn land_loads(edit network: Network, station: Str, count: Int = 1) {
+  journeys = List.filled_by(count, _ => send(edit network, "storeroom any {station} routine"))
+  network.advance(100s * count)
+  for id in journeys { expect field(network, id, "state") == "delivered" }
+}
+
 pub fn value_of(row: Str, key: Str) -> Text {
   for word in row.words() {
     if word.strip_prefix("{key}=") is some(value) { return value }

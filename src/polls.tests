@@ -1,11 +1,10 @@
-import ./fixtures { ask, field, hospital, rows, send, state_of, value_of }
+import ./fixtures { ask, field, hospital, land_loads, rows, send, state_of, value_of }
 import ./network { Network }
 import ./rush { Rush }
 
 // Lands one load in a station's bin, and sends it another that a jam will catch.
 fn land_one_and_jam_one(edit network: Network, station: Str) {
-  send(edit network, "storeroom any {station} routine")
-  network.advance(100s)
+  land_loads(edit network, station)
   expect ask(edit network, "JAM stores-1/storeroom") == "OK"
   send(edit network, "storeroom any {station} routine")
   expect ask(edit network, "FULL") == "OK 0"  // No carrier is missing yet.
@@ -38,8 +37,7 @@ test "FULL lists a bin that a missing carrier leaves with only its reserved plac
 
 test "FULL lists a bin whose other place is booked from a bay, until that carrier is removed" {
   var network = Network(hospital)
-  send(edit network, "storeroom any oncology routine")
-  network.advance(100s)
+  land_loads(edit network, "oncology")
   expect ask(edit network, "JAM wards-1/maternity") == "OK"
   expect send(edit network, "storeroom any oncology routine") == 2
   send(edit network, "maternity any pediatrics routine")

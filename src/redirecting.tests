@@ -1,4 +1,4 @@
-import ./fixtures { ask, field, hospital, incoming, ring, rows, send, state_of }
+import ./fixtures { ask, field, hospital, incoming, land_loads, ring, rows, send, state_of }
 import ./layout_file
 import ./network { Network }
 
@@ -35,8 +35,7 @@ test "a carrier that's waiting behind a jam can be sent elsewhere, but not back 
 
 test "a redirected carrier can't take a place on which one ahead of it has first call" {
   var network = Network(hospital)
-  send(edit network, "storeroom any oncology routine")
-  network.advance(100s)
+  land_loads(edit network, "oncology")
   send(edit network, "storeroom any icu routine")
   send(edit network, "storeroom any oncology stat")
   expect field(network, 3, "reason") == "zone_busy:stores"
@@ -135,8 +134,7 @@ test "an empty can be redirected, and its station is sent another" {
 
 test "only a more urgent load can take the place that a station with no empties is waiting to use" {
   var network = Network(hospital)
-  send(edit network, "storeroom any oncology routine")
-  network.advance(100s)
+  land_loads(edit network, "oncology")
   (urgency, reply) = each(("routine", "ERR no_room"), ("stat", "OK to=oncology"))
   load = send(edit network, "maternity any icu {urgency}")
   expect ask(edit network, "REMOVE 30") == "OK"

@@ -1,4 +1,4 @@
-import ./fixtures { ask, field, hospital, ring, rows, send, state_of, value_of }
+import ./fixtures { ask, field, hospital, land_loads, ring, rows, send, state_of, value_of }
 import ./network { Network }
 
 test "a closed station's reserve can be set, and CLOSE and OPEN leave it as it is" {
@@ -84,8 +84,7 @@ test "journeys that have left keep their places when the reserve is turned on" {
 fn with_only_the_reserved_place_at_oncology() -> Network {
   var network = Network(hospital)
   expect ask(edit network, "RESERVE oncology on") == "OK"
-  send(edit network, "storeroom any oncology routine")
-  network.advance(100s)
+  land_loads(edit network, "oncology")
   network
 }
 
