@@ -1,5 +1,6 @@
 import ./fixtures { ask, field, hospital, rows, send, state_of, value_of }
 import ./layout_file
+import ./protocol
 
 test "each station starts with its stock of empties" {
   var network = Network(hospital)
@@ -238,21 +239,31 @@ test "a carrier in a tube can be removed only once it's missing, which reopens i
   expect field(network, 2, "state") == "delivered"
 }
 
-test "any line is answered, and one that's refused changes nothing" (
-  verb: u8,
-  picks: List<u8>,
-  noise: Text,
-) {
-  verbs = [
-    "SEND", "UNLOAD", "CANCEL", "REDIRECT", "CLOSE", "OPEN", "ADD", "REMOVE", "JAM", "CLEAR",
-    "JOURNEY",
+test "any line is answered, and one that's refused changes nothing" (picks: List<u8>, noise: Text) {
+  words: List<Text> = [
+    "icu",
+    "lab",
+    "any",
+    "1",
+    "22",
+    "stat",
+    "fragile",
+    "on",
+    "off",
+    "acute-2/icu",
+    noise,
   ]
-  words: List<Text> = ["icu", "lab", "any", "1", "22", "stat", "fragile", "acute-2/icu", noise]
   arguments = picks.map(pick => words[pick % words.size]).join(" ")
-  var network = Network(hospital)
-  send(edit network, "storeroom any lab routine")
-  before = ask(edit network, "JOURNEYS") + ask(edit network, "CARRIERS")
-  if ask(edit network, "{verbs[verb % verbs.size]} {arguments}").starts_with("ERR") {
-    expect ask(edit network, "JOURNEYS") + ask(edit network, "CARRIERS") == before
+  for verb in protocol.verbs.words() {
+    var network = Network(hospital)
+    send(edit network, "storeroom any lab routine")
+    before = overview(edit network)
+    if ask(edit network, "{verb} {arguments}").starts_with("ERR") {
+      expect overview(edit network) == before
+    }
   }
+}
+
+fn overview(edit network: Network) -> List<Text> {
+  ["JOURNEYS", "CARRIERS", "STATIONS"].map(poll => ask(edit network, poll))
 }

@@ -36,7 +36,7 @@ pub type Poll =
   | stretches
   | status
 
-const verbs = """
+pub const verbs = """
   SEND UNLOAD CANCEL REDIRECT CLOSE OPEN RESERVE ADD REMOVE JAM CLEAR
   JOURNEY JOURNEYS STATIONS FULL MISSING BAYS ZONES DIVERTERS CARRIERS STRETCHES STATUS
   """
