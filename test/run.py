@@ -47,6 +47,14 @@ class Client:
         assert status == "OK", count
         return [fields(self.replies.readline()) for _ in range(int(count))]
 
+    def add_and_send(self, station, arguments):
+        assert self.ask(f"ADD {station}").startswith("OK")
+        assert self.ask(f"SEND {station} any {arguments}").startswith("OK")
+
+    def station(self, name):
+        [row] = [row for row in self.rows("STATIONS") if row["station"] == name]
+        return row
+
 
 def fields(line):
     return dict(word.split("=") for word in line.removeprefix("OK ").split())
@@ -79,7 +87,7 @@ def check_jammed_delivery():
         assert client.ask("CLEAR acute-2/icu") == "OK"
         wait_until(lambda: "state=delivered" in client.ask("JOURNEY 1"))
         assert client.rows("UNLOAD icu") == [{"carrier": "1"}]
-        wait_until(lambda: client.rows("STATIONS")[0]["empties"] == "12")
+        wait_until(lambda: client.station("storeroom")["empties"] == "12")
 
 
 def check_stall_is_not_made_up():
@@ -120,9 +128,14 @@ def check_layouts():
     check_starts(f"{tubes}station x-ray on d 4m bin 1 empties 1\n", "x-ray")
 
 
-def write_row_of_zones(file, bay_places):
+def write_zones(file):
+    """Writes as many zones as a layout may have, each with one diverter."""
     for i in range(64):
         file.write(f"zone z{i}\ndiverter d{i} on z{i} 4m\n")
+
+
+def write_row_of_zones(file, bay_places):
+    write_zones(file)
     for i in range(63):
         file.write(f"bay b{i} on d{i} 4m and d{i + 1} 4m places {bay_places}\n")
 
@@ -189,8 +202,7 @@ def check_shortages_behind_a_jam():
 
         # These loads all land at about the same time, and each landing makes a new plan.
         for i in range(63):
-            assert client.ask(f"ADD from{i}").startswith("OK")
-            assert client.ask(f"SEND from{i} any to{i} routine").startswith("OK")
+            client.add_and_send(f"from{i}", f"to{i} routine")
         for i in range(63):
             assert client.ask(f"ADD from{i}").startswith("OK")
         wait_until(lambda: client.ask("STATUS").endswith("journeys=1"))
@@ -221,8 +233,7 @@ def check_largest_retry():
     with server("--layout", "wards.layout"):
         client = Client()
         for station in ["lab"] + wards:  # The first load keeps the store's blower busy.
-            assert client.ask("ADD store").startswith("OK")
-            assert client.ask(f"SEND store any {station} urgent").startswith("OK")
+            client.add_and_send("store", f"{station} urgent")
         for ward in wards:
             assert client.rows(f"CLOSE {ward} store") == []
         assert client.rows("CLOSE store lab") == []
@@ -243,8 +254,7 @@ def check_longest_outages():
     with server("--layout", "out.layout", "--speed", "100"):
         client = Client()
         for i in range(63):  # These keep each blower busy for 5,000 s.
-            assert client.ask(f"ADD store{i}").startswith("OK")
-            assert client.ask(f"SEND store{i} any lab{i} routine fragile").startswith("OK")
+            client.add_and_send(f"store{i}", f"lab{i} routine fragile")
         for carrier in range(1, 1001):
             assert client.ask(f"REMOVE {carrier}") == "OK"
 
@@ -284,8 +294,7 @@ def check_reserves_everywhere():
 def check_largest_forwarding():
     """Forwards 990 loads that have set out on long routes, with 1,000 stat ones ahead in line."""
     with open("fan.layout", "w") as file:
-        for i in range(64):
-            file.write(f"zone z{i}\ndiverter d{i} on z{i} 4m\n")
+        write_zones(file)
 
         # 30 zones feed z30, whose blower is so slow that their loads pile up in the bays.
         for i in range(30):
@@ -299,18 +308,13 @@ def check_largest_forwarding():
 
     with server("--layout", "fan.layout", "--speed", "100"):
         client = Client()
-
-        def send(station, arguments):
-            assert client.ask(f"ADD {station}").startswith("OK")
-            assert client.ask(f"SEND {station} any {arguments} fragile").startswith("OK")
-
         for i in range(990):
-            send(f"from{i % 30}", "ward routine")
-        wait_until(lambda: client.rows("STATIONS")[31]["incoming"] == "990")
+            client.add_and_send(f"from{i % 30}", "ward routine fragile")
+        wait_until(lambda: client.station("ward")["incoming"] == "990")
         for _ in range(1000):
-            send("hub", "lab stat")
+            client.add_and_send("hub", "lab stat fragile")
         assert client.rows("CLOSE ward stand-in") == []
-        assert client.rows("STATIONS")[32]["incoming"] == "990"
+        assert client.station("stand-in")["incoming"] == "990"
         assert client.ask("REDIRECT 990 from0") == "OK to=from0"
         print(f"forwarded, slowest reply {client.slowest:.2f} s")
 
