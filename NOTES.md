@@ -15,35 +15,46 @@
 12. No load waits at its station for a closed one while a new SEND between those two would be forwarded.
 
 ## Other rules
-- Carriers travel at 8 m/s, or 4 m/s if fragile. A diverter is 1 m long, a carrier stops 4 m past its junction, and diverters take 2 s to turn, twice in each leg.
-- A route crosses as few bays as possible, and doesn't change to avoid a jam. Traffic isn't spread over equally short routes.
-- "Somewhere to land" means a place in every bay on the way, and in the receiving bin at the end. A carrier leaves its station only once it has them all.
-- Waiting carriers go by urgency, and then in the order that they were sent. Empties for stations that are only short are last until they're launched. A moving carrier is never interrupted.
-- A routine journey goes in line as an urgent one once it's 300 s old or more, counted from its `sent` time. That goes for a load or an empty, at its station or in a bay, and for its blower, its first call on places and the turn that it lends. Nothing rises to stat, and polls show the urgency that it was sent with.
-- Turning 300 s old launches nothing by itself. It counts from the next time that launches are decided, which is after a landing, a carrier going missing, or any command but JAM that isn't refused.
-- Carriers that land or go missing at the same moment are dealt with one at a time, in the layout's order of zones. So a blower may go to a routine carrier in the same moment that a stat carrier reaches its bay.
-- A waiting carrier has first call on the places that it needs, so one behind it may show `no_room` for a bin or a bay that still looks free.
-- A carrier in a bay takes the turn of one that's waiting for a place that it holds, but only until a place is free. Those inside the full bay go first, starting with any that don't need the waiting carrier's blower. Otherwise they go by their places in line, except that a long wait doesn't change which way out of the bay a stat carrier's turn is used. Once one leaves, its place in that bay goes to the first in line.
-- When a stat turn is lent and two carriers want the same blower, age counts, even if a second stat load then waits a run longer. That isn't against rule 8.
-- A carrier that's waiting at its station for a full bin keeps no bay for itself. Even a stat carrier waits for a full bin.
-- A jam holds a carrier at its station if its route crosses the blocked zone, or needs a bin or a bay whose places are all booked by carriers that the jam keeps from reaching it. It then has first call on no place, not even in its bin.
-- A carrier is missing once it's 5 s late for the end of a stretch. Nothing sets out through its zone until it's freed or removed, and carriers that are already under way keep their bookings.
-- No poll shows a jam until it catches a carrier. After CLEAR, a carrier that's due or late starts that stretch again, and any other carries on. Removing a missing carrier also clears its jam.
-- A station that's only short of empties gets the nearest surplus, counted in bays, after the routine traffic. Those with the fewest are served first, and any station is sent at most one empty after a command, a landing or a carrier going missing. An empty that's held up by a jam isn't counted as coming.
-- A station that wants empties, and has none on its rack or coming, has run out. The one that has been out the longest without a break is served first, and ties go in the layout's order. It gets the nearest surplus, and if none can reach it, it borrows, but never another station's last.
-- Until it's launched, the empty for a station that has run out goes in line as an urgent journey that was sent when the station ran out, behind any journey sent in that same moment. That goes for its blower, its first call on places and the turn that it lends. Its `sent` time is that of its launch.
-- Each zone is two sources for that empty: its surplus, and all that it could lend, which includes the surplus. If the promised source turns out to have none left, it's set back until the station's next break: an empty from it goes in line behind the journeys that were then 300 s old. So nothing changes in a station's first 300 s out. The station uses the source whose empty would go earliest in line, and among those a surplus before a loan, and then the nearest.
-- An empty needs a place in the bin like any carrier, but goes straight on to the rack. Until it's launched, its own station can still use it.
-- A redirected journey keeps its number, urgency, load and `sent` time. Naming its present destination leaves it as it is, unless that's closed, when it's like any REDIRECT to a closed station. One that hasn't left can go anywhere but its own station (`same_station`).
-- One in a tube, moving or missing, first finishes that leg, so it's `too_late` if the leg ends in a bin. From the bay that it's in or heading for, it takes the route with the fewest bays, which may lead back, even to its sender. If both ways out are equally short, it keeps the one that it was going to take.
-- That route can't enter a blocked zone that the rest of its old one didn't (`zone_blocked`). The leg that it's on counts as part of that, so a missing carrier may turn back through the zone that it's blocking. The route is booked all at once, and the places that are no longer needed are given up. A new place has to be free, and no carrier ahead in line may have first call on it (`no_room`). That line includes empties that haven't been launched, and its ages are as of the request.
-- Nothing sets out for a closed station. A journey for it that hasn't left shows `closed:STATION` whatever else holds it, has first call on no place, and lends no turn. The station can still send and be unloaded, and wants no empties, so all on its rack are surplus.
+README.md explains the terms, and has the rules that aren't here.
+
+### Travel
+- Carriers travel at 8 m/s, or 4 m/s if fragile. A diverter is 1 m long, a carrier stops 4 m past its junction, and diverters take 2 s to turn, twice in each leg. A moving carrier is never interrupted.
+- A route crosses as few bays as possible. Traffic isn't spread over equally short routes.
+
+### The line
+- Launches are decided after a landing, a carrier going missing, or any command but JAM that isn't refused. Turning 300 s old launches nothing by itself. Carriers that land or go missing at the same moment are dealt with one at a time, in the layout's order of zones, so a blower may go to a routine carrier in the same moment that a stat one reaches its bay.
+- A place in line counts for a carrier's blower, its first call on places and the turn that it lends. A routine load or empty rises to urgent when it's 300 s old or more, counted from its `sent` time, at its station or in a bay. Nothing rises to stat, and polls show the urgency that it was sent with. An empty that hasn't been launched goes last if its station is only short. If its station has run out, it goes as an urgent journey that was sent when that happened, behind any journey sent in the same moment.
+- A carrier at its station has first call on no place if its bin is full, its destination is closed or a jam holds it. Even a stat carrier waits for a full bin. Otherwise it has first call on every place that it needs, so one behind it may show `no_room` for a bin or a bay that still looks free.
+- A carrier that's waiting for a place lends its turn to the carriers in bays that hold the places, until one is free. That place then goes to the first in line. If its bin is full, it lends its turn only for the bin, and if a closure or a jam holds it, it lends none.
+- A lent turn goes first to those inside the full bay, starting with any that don't need the lender's blower, and otherwise by their places in line. A long wait doesn't change which way out of the bay a stat carrier's turn is used. But if two want the same blower, age counts, even if a second stat load then waits a run longer. That isn't against rule 8.
+
+### Jams
+- No poll shows a jam until it catches a carrier, whose 5 s count from when it was due at the end of that stretch. Nothing sets out through a blocked zone, and carriers that are already under way keep their bookings.
+- A jam holds a carrier at its station if its route crosses the blocked zone, or needs a bin or a bay whose places are all booked by carriers that the jam keeps from reaching it.
+- After CLEAR, a carrier that's due or late starts that stretch again, and any other carries on. Removing a missing carrier also clears its jam.
+
+### Empties
+- An empty needs a place in the bin like any carrier, but goes straight on to the rack. Until it's launched, its own station can still use it, and its `sent` time is that of its launch. One that's on its way counts toward its station's empties, unless a jam holds it up.
+- A station that wants empties, and has none on its rack or coming, has run out. Those are served first, starting with the one that has been out the longest without a break, and ties go in the layout's order. Then come the other short stations, starting with those that have the fewest. A station is sent at most one empty each time that launches are decided.
+- A short station gets the nearest surplus, counted in bays. If none can reach one that has run out, it borrows, but never another station's last.
+- For a station that has run out, each zone is two sources: its surplus, and all that it could lend, which includes the surplus. If the source that was promised turns out to have none left, it's set back until the station's next break. An empty from it then goes in line behind the journeys that were 300 s old when it failed, which matters only once the station has been out for over 300 s. The station uses the source whose empty would go earliest in line, and among those a surplus before a loan, and then the nearest.
+
+### REDIRECT
+- A journey that hasn't left can go anywhere but its own station (`same_station`). Naming a journey's present destination leaves it as it is, unless that's closed, when it's like any REDIRECT to a closed station.
+- One in a tube, moving or missing, first finishes that leg, so it's `too_late` if the leg ends in a bin. From its bay it takes the route with the fewest bays, which may lead back, even to its sender. If both ways out are equally short, it keeps the one that it was going to take.
+- That route can't enter a blocked zone that the rest of its old one didn't (`zone_blocked`). The leg that it's on counts as part of that, so a missing carrier may turn back through the zone that it's blocking.
+- The route is booked all at once, and the places that are no longer needed are given up. A new place has to be free, and no carrier ahead in line may have first call on it (`no_room`). That line includes empties that haven't been launched, and its ages are as of the request.
+
+### Closed stations
+- A closed station can still send and be unloaded, and all the empties on its rack are surplus. A journey for it that hasn't left shows `closed:STATION`, whatever else holds it.
 - A stand-in must be open (`station_closed`), and then another station (`same_station`). Closing a closed station starts afresh, with the new stand-in or none.
-- CLOSE redirects each journey that's bound for the station to the stand-in, and one whose REDIRECT would be refused keeps its destination. It tries all the loads first, in the order of the line, and then the empties, in that order too. First call on places is as for any REDIRECT. The line is drawn up once, as the station closes, and nothing is launched until all have been tried. OPEN brings none of them back.
-- Each CLOSE also tries every load that hasn't left and is bound for any closed station, in its place in that line. It goes where a SEND to that station would now go, or keeps its destination if that's refused with `station_closed` or `same_station`. Journeys that have left for another closed station aren't tried again.
-- A SEND or a REDIRECT to a closed station goes to its stand-in, or if that's closed too, to that one's, and so on. `same_station` goes by where it ends up. If the chain ends at a closed station, it's `station_closed`, and only a malformed request, an unknown station, or an unknown or ended journey is refused before that.
-- While a station's reserve is on, a bin with one free place counts as full for any load or empty that isn't stat, however long it has waited. So it waits with `no_room:STATION`, lending its turn and keeping no bay, and can't be redirected or forwarded into that place. A place is free if no carrier is in it, has booked it, or is ahead in line with first call on it.
-- A bin with one place can't have a reserve, so `RESERVE station on` answers `ERR bin_too_small` there.
-- Every reserve starts off, and only RESERVE changes it, even at a closed station. Turning it on takes no place from a journey that has left, and bays have no reserve. A bad last word is refused (`bad_arguments`) before an unknown station is.
+- If a stand-in has been closed too, a SEND or a REDIRECT goes to that one's, and so on. `same_station` goes by where it ends up. If the chain ends at a closed station, it's `station_closed`, and only a malformed request, an unknown station, or an unknown or ended journey is refused before that.
+- CLOSE tries to forward each journey that's bound for the station, and each load that hasn't left and is bound for any other closed one. Each is redirected to where a SEND to its destination would now go, and keeps its destination if that REDIRECT would be refused. The loads are tried first and then the empties, both in the order of the line. The line is drawn up once, as the station closes, and nothing is launched until all have been tried.
+
+### Reserves
+- A reserve shuts out any load or empty that isn't stat, however long it has waited. It then waits with `no_room:STATION` as for any full bin, and can't be redirected or forwarded into that place. A place is free if no carrier is in it, has booked it, or is ahead in line with first call on it.
+- Every reserve starts off, and a closed station can have one. Turning it on takes no place from a journey that has left, and bays have no reserve. RESERVE refuses a bad last word (`bad_arguments`) before an unknown station.
+
+### Numbers and time
 - Carrier and journey numbers aren't used twice in a run. The last 10,000 journeys to end can still be polled.
 - If the machine can't keep up, simulated time runs slower than `--speed` asks.

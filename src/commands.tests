@@ -59,6 +59,23 @@ test "a refused request is told why" {
   }
 }
 
+test "the session in README.md runs as shown" {
+  var network = Network(hospital)
+  network.advance(5s)
+  expect ask(edit network, "SEND storeroom any lab stat") == "OK journey=1 carrier=1"
+  load = "OK journey=1 carrier=1 from=storeroom to=lab urgency=stat load=supplies sent=5.000"
+  expect ask(edit network, "JOURNEY 1")
+    == "{load} state=moving at=stretch:stores-1/storeroom phase=aligning"
+
+  network.advance(20s)
+  expect ask(edit network, "JOURNEY 1") == "{load} state=delivered ended=22.375"
+  expect rows(edit network, "UNLOAD lab") == ["carrier=1"]
+  expect rows(edit network, "JOURNEYS") == [
+    "journey=2 carrier=18 from=lab to=storeroom urgency=routine load=empty sent=25.000"
+      + " state=moving at=stretch:stores-2/lab phase=aligning",
+  ]
+}
+
 test "polls follow a journey through three zones" {
   var network = Network(hospital)
   expect ask(edit network, "SEND storeroom 5 icu stat fragile") == "OK journey=1 carrier=5"

@@ -46,29 +46,15 @@ pub fn forward(edit parts: Parts, station: DockId, stand_in: DockId) {
       or (parts.closures.is_closed(journey.order.to) and not (old parts).has_left(id))
   }
 
-  var line = trial_line(parts)
-  prove every id, _ in parts.journeys.active { is_in_line(line, id) }
-
   chosen = to_forward(parts, station, stand_in)
   empties = Set.of(chosen.keys().filter(id => parts.journeys.active[id].order.load is :empty))
   loads = chosen.difference(empties)
   prove every id: CarrierId { chosen.has(id) == (loads.has(id) or empties.has(id)) }
+
+  var line = trial_line(parts)
   redirect_all(edit parts, edit line, loads, stand_in)
-  prove every id, _ in old parts.journeys.active { is_in_line(line, id) }
   redirect_all(edit parts, edit line, empties, stand_in)
-  prove leaves_the_rest(old parts, parts, chosen)
-  prove every id in loads { has_tried(old parts, parts, id, stand_in) }
-  prove every id in empties { has_tried(old parts, parts, id, stand_in) }
-  prove has_redirected_some(old parts, parts, stand_in)
-  prove every id, journey in parts.journeys.active {
-    if not parts.has_left(id) {
-      parts.closures.has_no_detour(journey.order.from, journey.order.to)
-    }
-  } by {
-    prove (old parts).journeys.active.has(id)
-    cases journey.order.to == stand_in
-    cases chosen.has(id)
-  }
+  proof leaves_no_detour(old parts, parts, chosen, stand_in)
 }
 
 // Returns the carriers of the journeys that a CLOSE tries to forward.
@@ -98,10 +84,11 @@ fn redirect_all(edit parts: Parts, edit line: List<Order>, chosen: Set<CarrierId
   spec start = old parts
   spec site = start.plant.site.value
   proved require start.is_in_step(), site.is_station(to), are_between_stations(site, line)
+  proved require lists_every_journey(start, line)
   claim has_redirected_some(start, parts, to), leaves_the_rest(start, parts, chosen)
-  claim are_between_stations(site, line), has_same_carriers(old line, line)
+  claim are_between_stations(site, line), lists_every_journey(parts, line)
   claim every id in chosen {
-    if is_in_line(old line, id) { has_tried(start, parts, id, to) }
+    if start.journeys.active.has(id) { has_tried(start, parts, id, to) }
   }
 
   if chosen.is_empty() { return }
@@ -137,6 +124,7 @@ fn redirect_all(edit parts: Parts, edit line: List<Order>, chosen: Set<CarrierId
 // only a plan that launches may promise an empty or set a source back.
 fn trial_line(parts: Parts) -> List<Order> {
   proved require parts.is_in_step()
+  claim lists_every_journey(parts, result), are_between_stations(parts.plant.site.value, result)
 
   line_for(parts, Vacancies(parts)).orders
 }
@@ -148,12 +136,7 @@ fn vacancies_behind(parts: Parts, ahead: [Order]) -> Vacancies {
   claim result.has_no_count_below(-ahead.size)
 
   var vacancies = Vacancies(parts)
-  for done, order in ahead {
-    invariant vacancies.has_no_count_below(-done)
-
-    keep_places_for(edit vacancies, parts.plant, order)
-  }
-
+  for order in ahead { keep_places_for(edit vacancies, parts.plant, order) }
   vacancies
 }
 

@@ -37,8 +37,10 @@ spec fn has_tried(before: Parts, after: Parts, id: CarrierId, to: DockId) -> Boo
       and (journey.order.to == to or journey.order.from == to))
 }
 
-spec fn is_in_line(line: [Order], id: CarrierId) -> Bool {
-  any order in line { order.carrier == id }
+spec fn lists_every_journey(parts: Parts, line: [Order]) -> Bool {
+  every id, _ in parts.journeys.active {
+    any order in line { order.carrier == id }
+  }
 }
 
 spec fn has_same_carriers(before: [Order], after: [Order]) -> Bool {
@@ -47,6 +49,20 @@ spec fn has_same_carriers(before: [Order], after: [Order]) -> Bool {
 
 spec fn are_between_stations(site: Layout, orders: [Order]) -> Bool {
   every order in orders { site.is_station(order.from) and site.is_station(order.to) }
+}
+
+// If each waiting load that had a detour has been tried, then none is left with one.
+proof fn leaves_no_detour(before: Parts, after: Parts, chosen: Set<CarrierId>, stand_in: DockId) {
+  require has_redirected_some(before, after, stand_in), not before.closures.is_closed(stand_in)
+  require every id in chosen { has_tried(before, after, id, stand_in) }
+  require every id, journey in before.journeys.active {
+    Order { from, to, .. } = journey.order
+    before.has_left(id)
+      or before.closures.has_no_detour(from, to)
+      or (chosen.has(id) and from != stand_in)
+  }
+
+  claim after.misses_no_detour()
 }
 
 // The only bin in which a carrier has a place is its destination's.
